@@ -1,0 +1,55 @@
+// The command: reads the files, and prints the report.
+import cli
+import io
+import system
+import ./meter { Meter, Recording }
+import ./report
+import ./sheet { BadRow }
+
+// Checks a phone's battery estimates against a power meter's recording.
+data Options {
+  meter: cli.File,  // the meter's samples: time_s,power_mw
+  max_step: Step?,  // a longer time between samples is a gap (default: 1.5 times the usual)
+}
+
+type Step = Duration where 0s < it <= 24h, "must be above 0s and at most 24h"
+
+Options is cli.Cli { meter as "--meter FILE" }
+
+data Failure { exit_code: u8, message: Text }
+
+fn bad_input(file: cli.File, reason: Str) -> Failure {
+  Failure { exit_code: 2, message: "{file}: {reason}" }
+}
+
+fn read_rows(file: cli.File, columns: [Str], handle: fn([Str]) fails BadRow) {
+  sheet.each_row(file.path(), columns, handle) catch e {
+    fail match e {
+      sheet.BadLine(line) => bad_input(file, "line {line.number}: {line.reason}")
+      io.Error(error) => Failure { exit_code: 2, message: "{error.unquoted()}" }
+    }
+  }
+}
+
+fn read_meter(options: Options) -> Meter {
+  var recording = Recording()
+  read_rows(options.meter, meter.columns, cells => recording.add(meter.parse_sample(cells)))
+  recording.finish(options.max_step.map(step => step.micros()))
+    else fail bad_input(options.meter, "there are fewer than two samples")
+}
+
+fn run(options: Options) {
+  text = report.recording(read_meter(options))
+  io.with_stdout(add => add(text)) catch e {
+    fail Failure { exit_code: 3, message: "the report is incomplete: {e}" }
+  }
+}
+
+fn main() -> u8 {
+  options = cli.read<Options>("meterfit") catch e { return cli.report(e) }
+  run(options) catch e {
+    return io.report(e.exit_code, "meterfit: {system.unquoted_line(e.message)}")
+  }
+
+  0
+}

@@ -1,0 +1,91 @@
+// The meter's recording. This module alone decides what was measured and what is a gap.
+import sorted
+import ./sheet { BadRow }
+import ./units { Power, Span, Time }
+
+// A row of the meter's file. Its power holds until the next row, and is none for a lost reading.
+pub data Sample { time: Time, power: Power? }
+
+// The samples that have been read so far.
+pub type Recording { pub readonly samples: List<Sample> = [] }
+
+pub const columns: [Str] = ["time_s", "power_mw"]
+
+pub fn Recording.new() -> Recording { Recording {} }
+
+pub fn Recording.add(edit self, sample: Sample) {
+  if @samples.last() is some(last) and sample.time <= last.time {
+    fail BadRow { reason: "time_s isn't later than in the row before" }
+  }
+
+  @samples.push(sample)
+}
+
+pub fn parse_sample(cells: [Str]) -> Sample {
+  is_lost = cells[1].is_empty() or cells[1].equals_no_case_ascii("nan")
+  Sample {
+    time: sheet.time_cell(cells[0]),
+    power: if is_lost { none } else { sheet.power_cell(cells[1]) },
+  }
+}
+
+pub type Meter {
+  pub readonly samples: List<Sample>,
+  pub readonly period: Int,    // the usual time from one sample to the next
+  pub readonly max_step: Int,  // any longer than this is a gap
+}
+
+// Returns none if there are fewer than two samples. By default, one missing sample makes a gap.
+pub fn Recording.finish(take self, max_step: Int? = none) -> Meter? {
+  if @samples.size < 2 { return none }
+  var steps = List.filled_by(@samples.size - 1, i => @samples[i + 1].time - @samples[i].time)
+  middle = (steps.size - 1) / 2
+  sorted.select_nth(edit steps, middle, (a, b) => a < b)
+  period = steps[middle]
+  Meter { samples: take @samples, period, max_step: max_step else period + period / 2 }
+}
+
+// From the first sample to the last, with any gaps.
+pub fn Meter.span(self) -> Span {
+  Span { start: @samples[0].time, end: @samples[@samples.size - 1].time }
+}
+
+// The power from sample i until the next one, or none if that's a gap.
+fn Meter.power_after(self, i: Int) -> Power? {
+  if @samples[i + 1].time - @samples[i].time > @max_step { none } else { @samples[i].power }
+}
+
+pub data Measured { time: Int, picojoules: i128 }
+
+// How much of a span was recorded, and the energy in that part.
+pub fn Meter.measure(self, span: Span) -> Measured {
+  var time = 0, picojoules: i128 = 0
+  first = max(@samples.partition_point(sample => sample.time <= span.start) - 1, 0)
+  for i in first..@samples.size - 1 {
+    if @samples[i].time >= span.end { break }
+    power = @power_after(i) else continue
+    start = max(@samples[i].time, span.start)
+    end = min(@samples[i + 1].time, span.end)
+    if start < end {
+      time += end - start
+      picojoules += i128(end - start) * power
+    }
+  }
+
+  Measured { time, picojoules }
+}
+
+pub fn Meter.gaps(self) -> List<Span> {
+  var gaps = List<Span>()
+  for i in 0..@samples.size - 1 {
+    if @power_after(i) is not none { continue }
+    step = Span { start: @samples[i].time, end: @samples[i + 1].time }
+    if edit gaps.last() is some(last) and last.end == step.start {
+      last.end = step.end
+    } else {
+      gaps.push(step)
+    }
+  }
+
+  gaps
+}

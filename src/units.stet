@@ -1,0 +1,67 @@
+// Times are whole microseconds and powers are whole microwatts, so energy is exact in picojoules.
+// The files and the report use seconds and milliwatts.
+
+// A clock's reading, up to 300 years either side of its zero. Unix times fit.
+pub type Time = Int where -10_000_000_000_000_000 <= it <= 10_000_000_000_000_000
+
+// Up to a megawatt. A meter's noise can take a reading below zero.
+pub type Power = Int where -1_000_000_000_000 <= it <= 1_000_000_000_000
+
+// What being in a state draws.
+pub type Cost = Power where it >= 0
+
+pub const second = 1_000_000
+
+// A stretch of time that includes its start and not its end. It's empty unless start < end.
+pub data Span { start: Int, end: Int }
+
+pub fn Span.length(self) -> Int { max(@end - @start, 0) }
+
+type Seconds = Decimal(6)
+type ShownSeconds = Decimal(3)
+type Milliwatts = Decimal(3)
+
+// Reads a number exactly if it fits, and otherwise rounds off the extra places.
+fn parse_rounded<D: Decimal>(text: Str) -> D? {
+  D.read(text) else D.from_float(try text.to_float(), :half_even)
+}
+
+pub fn parse_seconds(text: Str) -> Time? { Time.of((try parse_rounded<Seconds>(text)).units) }
+
+pub fn parse_milliwatts(text: Str) -> Power? {
+  Power.of((try parse_rounded<Milliwatts>(text)).units)
+}
+
+pub fn whole_microjoules(picojoules: i128) -> i128 {
+  claim -500_000 <= result * 1_000_000 - picojoules <= 500_000
+
+  picojoules.div_round(1_000_000, :half_even) else never
+}
+
+// Shows a time to the millisecond.
+pub fn seconds(time: Int) -> Text {
+  "{ShownSeconds.units(time.mul_div(1, 1000, :half_even) else never)}"
+}
+
+test parse_seconds {
+  "1.5"               => 1_500_000
+  "-2e-3"             => -2000
+  "0.30000000000004"  => 300_000
+  "1799999999.000001" => 1_799_999_999_000_001
+  "1e11"              => none
+  "nan"               => none
+  ""                  => none
+}
+
+test parse_milliwatts {
+  "412.0626" => 412_063
+  "-0.2"     => -200
+  "1e10"     => none
+  "5 mW"     => none
+}
+
+test seconds {
+  1_234_567 => "1.235"
+  -400      => "0.000"
+  -20_000   => "-0.020"
+}
