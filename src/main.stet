@@ -3,18 +3,24 @@ import cli
 import io
 import system
 import ./meter { Meter, Recording }
+import ./phone_log { LogReader, PhoneLog }
+import ./profile { Profile }
 import ./report
 import ./sheet { BadRow }
 
 // Checks a phone's battery estimates against a power meter's recording.
 data Options {
-  meter: cli.File,  // the meter's samples: time_s,power_mw
-  max_step: Step?,  // a longer time between samples is a gap (default: 1.5 times the usual)
+  profile: cli.File,  // the phone's estimates: component,state,power_mw
+  log: cli.File,      // the phone's state changes: time_s,component,state
+  meter: cli.File,    // the meter's samples: time_s,power_mw
+  max_step: Step?,    // a longer time between samples is a gap (default: 1.5 times the usual)
 }
 
 type Step = Duration where 0s < it <= 24h, "must be above 0s and at most 24h"
 
-Options is cli.Cli { meter as "--meter FILE" }
+Options is cli.Cli {
+  profile as "--profile FILE", log as "--log FILE", meter as "--meter FILE"
+}
 
 data Failure { exit_code: u8, message: Text }
 
@@ -31,6 +37,18 @@ fn read_rows(file: cli.File, columns: [Str], handle: fn([Str]) fails BadRow) {
   }
 }
 
+fn read_profile(file: cli.File) -> Profile {
+  var estimates = Profile()
+  read_rows(file, profile.columns, cells => estimates.add_row(cells))
+  estimates
+}
+
+fn read_log(file: cli.File, estimates: Profile) -> PhoneLog {
+  var reader = LogReader(estimates)
+  read_rows(file, phone_log.columns, cells => reader.add_row(estimates, cells))
+  reader.finish() else fail bad_input(file, "the log covers no time")
+}
+
 fn read_meter(options: Options) -> Meter {
   var recording = Recording()
   read_rows(options.meter, meter.columns, cells => recording.add(meter.parse_sample(cells)))
@@ -39,7 +57,9 @@ fn read_meter(options: Options) -> Meter {
 }
 
 fn run(options: Options) {
-  text = report.recording(read_meter(options))
+  estimates = read_profile(options.profile)
+  log = read_log(options.log, estimates)
+  text = report.recording(read_meter(options), log)
   io.with_stdout(add => add(text)) catch e {
     fail Failure { exit_code: 3, message: "the report is incomplete: {e}" }
   }

@@ -79,12 +79,7 @@ pub fn Meter.gaps(self) -> List<Span> {
   var gaps = List<Span>()
   for i in 0..@samples.size - 1 {
     if @power_after(i) is not none { continue }
-    step = Span { start: @samples[i].time, end: @samples[i + 1].time }
-    if edit gaps.last() is some(last) and last.end == step.start {
-      last.end = step.end
-    } else {
-      gaps.push(step)
-    }
+    units.append_span(edit gaps, Span { start: @samples[i].time, end: @samples[i + 1].time })
   }
 
   gaps

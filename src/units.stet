@@ -17,6 +17,15 @@ pub data Span { start: Int, end: Int }
 
 pub fn Span.length(self) -> Int { max(@end - @start, 0) }
 
+// Adds a span after the others, and joins it to the last one if they touch.
+pub fn append_span(edit spans: List<Span>, span: Span) {
+  if edit spans.last() is some(last) and last.end == span.start {
+    last.end = span.end
+  } else {
+    spans.push(span)
+  }
+}
+
 type Seconds = Decimal(6)
 type ShownSeconds = Decimal(3)
 type Milliwatts = Decimal(3)
