@@ -55,13 +55,31 @@ fn Meter.power_after(self, i: Int) -> Power? {
   if @samples[i + 1].time - @samples[i].time > @max_step { none } else { @samples[i].power }
 }
 
+// The sample in force at a time, or the first one if the recording starts later.
+fn Meter.sample_at(self, time: Int) -> Int {
+  max(@samples.partition_point(sample => sample.time <= time) - 1, 0)
+}
+
+// The measured time from one sample to the next.
+pub data Reading { span: Span, power: Power }
+
+// Visits the readings that lie wholly inside a span, in order.
+pub fn Meter.each_reading(self, span: Span, visit: fn(Reading)) {
+  for i in @sample_at(span.start)..@samples.size - 1 {
+    step = Span { start: @samples[i].time, end: @samples[i + 1].time }
+    if step.end > span.end { break }
+    if step.start >= span.start and @power_after(i) is some(power) {
+      visit(Reading { span: step, power })
+    }
+  }
+}
+
 pub data Measured { time: Int, picojoules: i128 }
 
 // How much of a span was recorded, and the energy in that part.
 pub fn Meter.measure(self, span: Span) -> Measured {
   var time = 0, picojoules: i128 = 0
-  first = max(@samples.partition_point(sample => sample.time <= span.start) - 1, 0)
-  for i in first..@samples.size - 1 {
+  for i in @sample_at(span.start)..@samples.size - 1 {
     if @samples[i].time >= span.end { break }
     power = @power_after(i) else continue
     start = max(@samples[i].time, span.start)
