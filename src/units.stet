@@ -41,6 +41,11 @@ pub fn parse_milliwatts(text: Str) -> Power? {
   Power.of((try parse_rounded<Milliwatts>(text)).units)
 }
 
+// Rounds a time or a power that was worked out in floating point.
+pub fn nearest(number: F64) -> Int {
+  number.round().to_int() else panic("times and powers stay near the range of those that were read")
+}
+
 pub fn whole_microjoules(picojoules: i128) -> i128 {
   claim -500_000 <= result * 1_000_000 - picojoules <= 500_000
 
