@@ -1,0 +1,180 @@
+// Aligns the clocks, by matching the log's markers to pulses in the recording.
+import ./clocks { Clocks, Sighting }
+import ./edges { Edges }
+import ./meter { Meter }
+import ./units { Span }
+
+pub data Limits {
+  min_jump: Int = 500_000,  // the least that a marker adds to the power
+  max_drift: F64 = 0.001,
+}
+
+pub data Alignment {
+  clocks: Clocks,
+  found: List<Span>,  // the markers that were matched, on the phone's clock
+  tried: Int,
+  worst_error: Int,  // of the matched edges
+}
+
+pub type NotAligned = too_few_markers | no_match | ambiguous
+
+// The search tries pairs of markers, and more than this many wouldn't improve the fit.
+const max_markers = 64
+
+// How much the delay between logging a marker and its pulse may vary.
+const logging_jitter = 25_000
+
+// A marker on the phone's clock, and its pulse on the meter's.
+data Pairing { marker: Span, pulse: Span }
+
+// One way to match the markers.
+data Matching { line: Clocks, pairings: List<Pairing> }
+
+data Search {
+  markers: List<Span>,
+  candidates: List<List<Span>>,  // for each marker, the pulses that are as wide
+  lead_in: Int,                  // how much must be recorded around an edge for it to be seen
+  tolerance: Int,
+  max_drift: F64,
+}
+
+pub fn align(meter: Meter, all_markers: [Span], limits: Limits) -> Alignment {
+  if all_markers.size < 2 { fail NotAligned.too_few_markers }
+  search = Search(meter, spread_out(all_markers), limits)
+  matchings = search.fullest_matchings(meter)
+  best = matchings.first() else fail NotAligned.no_match
+  if matchings.any(other => search.disagree(best, other)) { fail NotAligned.ambiguous }
+
+  var sightings = List<Sighting>()
+  for pairing in best.pairings {
+    sightings.push(Sighting { phone: pairing.marker.start, meter: pairing.pulse.start })
+    sightings.push(Sighting { phone: pairing.marker.end, meter: pairing.pulse.end })
+  }
+
+  fitted = clocks.best_fit(sightings, meter.period, limits.max_drift)
+  errors = sightings.map(each => (fitted.meter_time(each.phone) - each.meter).abs())
+  Alignment {
+    clocks: fitted,
+    found: best.pairings.map(pairing => pairing.marker),
+    tried: search.markers.size,
+    worst_error: errors.max() else panic("a matching has two markers"),
+  }
+}
+
+// At most `max_markers`, including the first and the last.
+fn spread_out(markers: [Span]) -> List<Span> {
+  count = min(markers.size, max_markers)
+  List.filled_by(count, i => markers[i * (markers.size - 1) / (count - 1)])
+}
+
+fn Search.new(meter: Meter, markers: [Span], limits: Limits) -> Search {
+  // Edges are found by averaging, over a window that mustn't reach the next marker's edge.
+  var window = max(units.second / 10, 3 * meter.period)
+  for at, marker in markers {
+    window = min(window, marker.length() / 2)
+    if at > 0 {
+      window = min(window, (marker.start - markers[at - 1].end) / 2)
+    }
+  }
+
+  reach = max(window / meter.period, 1)
+  found = edges.find(meter, reach, limits.min_jump)
+  tolerance = meter.period + meter.period / 2 + logging_jitter
+  var search = Search {
+    markers,
+    candidates: [],
+    lead_in: (reach + 1) * meter.period,
+    tolerance,
+    max_drift: limits.max_drift,
+  }
+
+  search.candidates = markers.map(marker => search.pulses_of_width(found, marker.length()))
+  search
+}
+
+// How much the two clocks may differ about the length of an interval.
+fn Search.slack(self, length: Int) -> Int { @tolerance + units.nearest(F64(length) * @max_drift) }
+
+fn Search.pulses_of_width(self, found: Edges, width: Int) -> List<Span> {
+  found.rises.filter_map(start => {
+    end = try closest(found.falls, start + width, @slack(width), time => time)
+    if end > start { Span { start, end } } else { none }
+  })
+}
+
+// The items whose times are within `slack` of `target`, from a list that's in order of time.
+fn around<T>(items: [T], target: Int, slack: Int, time: fn(T) -> Int) -> [T] {
+  later = items[items.partition_point(item => time(item) < target - slack)..]
+  later[..later.partition_point(item => time(item) <= target + slack)]
+}
+
+fn closest<T: Copy>(items: [T], target: Int, slack: Int, time: fn(T) -> Int) -> T? {
+  around(items, target, slack, time).min_by(item => (time(item) - target).abs())
+}
+
+// The believable matchings that account for the most markers. Each is fixed by its first and last
+// pairings. Those that are furthest apart are tried first, since they can hold the most between.
+fn Search.fullest_matchings(self, meter: Meter) -> List<Matching> {
+  var fullest = List<Matching>(), most = 2
+  for distance in reverse 1..@markers.size {
+    if distance + 1 < most { break }
+    for first in 0..@markers.size - distance {
+      @each_line(first, first + distance, line => {
+        pairings = @pairings_on(line, first, first + distance)
+        if pairings.size < most or not @is_believable(meter, line, pairings) { return }
+        if pairings.size > most { fullest.clear() }
+        most = pairings.size
+        fullest.push(Matching { line, pairings })
+      })
+    }
+  }
+
+  fullest
+}
+
+// Visits each way to put these two markers on pulses without too much drift.
+fn Search.each_line(self, first: Int, last: Int, visit: fn(Clocks)) {
+  interval = @markers[last].start - @markers[first].start
+  for early in @candidates[first] {
+    for late in around(@candidates[last], early.start + interval, @slack(interval), p => p.start) {
+      visit(
+        clocks.through(
+          Sighting { phone: @markers[first].start, meter: early.start },
+          Sighting { phone: @markers[last].start, meter: late.start },
+        )
+      )
+    }
+  }
+}
+
+fn Search.pairings_on(self, line: Clocks, first: Int, last: Int) -> List<Pairing> {
+  var pairings = List<Pairing>()
+  for at in first..=last {
+    expected = line.meter_time(@markers[at].start)
+    pulse = closest(@candidates[at], expected, @tolerance, each => each.start) else continue
+    if pairings.last() is some(before) and pulse.start < before.pulse.end { continue }
+    pairings.push(Pairing { marker: @markers[at], pulse })
+  }
+
+  pairings
+}
+
+// Other activity can hide a marker, but most of those that the meter could have seen must be there.
+fn Search.is_believable(self, meter: Meter, line: Clocks, pairings: [Pairing]) -> Bool {
+  limited = Clocks { ..line, drift: line.drift.clamp(-@max_drift, @max_drift) }
+  missed = @markers.count(marker => {
+    if pairings.any(pairing => pairing.marker == marker) { return false }
+    expected = limited.meter_span(marker)
+    needed = Span { start: expected.start - @lead_in, end: expected.end + @lead_in }
+    meter.measure(needed).time == needed.length()
+  })
+
+  pairings.size > missed
+}
+
+// Whether two matchings put some marker in clearly different places.
+fn Search.disagree(self, one: Matching, other: Matching) -> Bool {
+  other.pairings.any(pairing => {
+    (one.line.meter_time(pairing.marker.start) - pairing.pulse.start).abs() > 2 * @tolerance
+  })
+}

@@ -1,0 +1,81 @@
+import ./bench { Bench }
+
+fn aligned(bench: Bench) -> Alignment { align(bench.meter(), bench.log().markers, Limits {}) }
+
+// The bench's meter shows a change at its next sample, which is half a period late on average. The
+// alignment is meant to follow the recording, so it includes that delay.
+fn expect_within_a_sample(bench: Bench) {
+  fitted = aligned(bench).clocks
+  for time in [0, bench.length] {
+    recorded = bench.meter_time(time) + bench.period * 500
+    expect (fitted.meter_time(time * 1000) - recorded).abs() <= bench.period * 1000
+  }
+}
+
+type Ppm = Int where -900 <= it <= 900
+type Period = Int where 40 <= it <= 200
+
+test "any offset and drift are recovered" (offset: i32, ppm: Ppm, period: Period, seed: u8) {
+  var bench = Bench { ..Bench(200_000), offset, drift: F64(ppm) / 1e6, period, noise: 30.0, seed }
+  bench.mark(4100, 5000)
+  bench.mark(193_000, 194_070)
+  expect_within_a_sample(bench)
+}
+
+test "bursts of activity that are as wide as the markers aren't taken for them" {
+  var bench = Bench(60_000)
+  for start in 4000..50_000 by 5000 {
+    bench.draw(start, start + 700, 3000)
+    bench.draw(start + 2000, start + 3300, 3000)
+  }
+
+  expect_within_a_sample(bench)
+}
+
+test "a marker in a gap is done without" {
+  var bench = Bench { ..Bench(60_000), gaps: [(500, 1200)] }
+  bench.mark(20_000, 21_000)
+  expect aligned(bench).found.size == 2
+  expect_within_a_sample(bench)
+}
+
+test "evenly spaced markers are ambiguous only if the meter missed one at an end" {
+  var bench = Bench { length: 40_000 }
+  for start in 1000..40_000 by 10_000 { bench.mark(start, start + 1000) }
+  expect_within_a_sample(bench)
+  bench.gaps = [(-2000, 5000)]
+  expect aligned(bench) fails :ambiguous
+}
+
+test "a second copy of the markers is ambiguous" {
+  var bench = Bench { ..Bench(20_000), lead_in: 6000 }
+  bench.draw(4000, 4700, 2000)
+  bench.draw(20_700, 22_000, 2000)
+  expect aligned(bench) fails :ambiguous
+}
+
+test "another run's recording is refused" {
+  markers = Bench(60_000).log().markers
+  expect align(Bench(61_000).meter(), markers, Limits {}) fails :no_match
+}
+
+test "two matches aren't believed if as many markers are missing" {
+  var bench = Bench(60_000)
+  bench.use("marker", "on", 10_000, 11_000)
+  expect_within_a_sample(bench)
+  bench.use("marker", "on", 20_000, 21_000)
+  expect aligned(bench) fails :no_match
+}
+
+test "one marker isn't enough" {
+  var bench = Bench { length: 10_000 }
+  bench.mark(1000, 2000)
+  expect aligned(bench) fails :too_few_markers
+}
+
+test "a long train of uneven markers is thinned out" {
+  var bench = Bench { length: 150_000 }
+  for i in 0..100 { bench.mark(i * 1500 + i * i % 7 * 100, i * 1500 + 1000) }
+  expect aligned(bench).tried == 64
+  expect_within_a_sample(bench)
+}

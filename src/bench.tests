@@ -1,0 +1,116 @@
+// A simulated phone on a meter, whose true costs the tests know. Times are in milliseconds on the
+// phone's clock, and powers are in milliwatts.
+import random
+import ./meter { Meter, Recording, Sample }
+import ./phone_log { LogReader, PhoneLog }
+import ./profile { Profile }
+
+data Listed { component: Text, state: Text, estimate: Int, actual: Int }
+data Use { component: Text, state: Text, start: Int, end: Int }
+data Extra { start: Int, end: Int, power: Int }
+
+pub data Bench {
+  length: Int,  // of the log
+  period: Int = 50,
+  noise: F64 = 0.0,  // the standard deviation of each sample
+  seed: Int = 0,
+  offset: Int = 7000,  // how far ahead the meter's clock starts
+  drift: F64 = 0.0,
+  lead_in: Int = 2000,  // how long the meter runs before and after the log
+  gaps: List<(Int, Int)> = [],
+  listed: List<Listed> = [],
+  uses: List<Use> = [],
+  extras: List<Extra> = [],
+}
+
+// A phone with a marker near each end of its log.
+pub fn Bench.new(length: Int) -> Bench {
+  var bench = Bench { length }
+  bench.mark(1000, 1700)
+  bench.mark(length - 2300, length - 1000)
+  bench
+}
+
+// Lists a state. Its component is in the first of its states whenever it isn't in use.
+pub fn Bench.state(edit self, component: Str, state: Str, estimate: Int, actual: Int) {
+  @listed.push(Listed { component, state, estimate, actual })
+}
+
+// A component's uses have to be added in order.
+pub fn Bench.use(edit self, component: Str, state: Str, start: Int, end: Int) {
+  @uses.push(Use { component, state, start, end })
+}
+
+// Draws power that the log doesn't mention.
+pub fn Bench.draw(edit self, start: Int, end: Int, power: Int) {
+  @extras.push(Extra { start, end, power })
+}
+
+pub fn Bench.mark(edit self, start: Int, end: Int) {
+  @use("marker", "on", start, end)
+  @draw(start, end, 2000)
+}
+
+pub fn Bench.profile(self) -> Profile {
+  var estimates = Profile()
+  for each in @listed {
+    estimates.add(each.component, each.state, each.estimate * 1000)
+  }
+
+  estimates
+}
+
+fn Bench.unused_state(self, component: Str) -> Text {
+  @listed.first_where(each => each.component == component)?.state else "off"
+}
+
+pub fn Bench.log(self) -> PhoneLog {
+  estimates = @profile()
+  var rows = estimates.components.map(component => (0, component, @unused_state(component)))
+  for each in @uses {
+    rows.push((each.start, each.component, each.state))
+    rows.push((each.end, each.component, @unused_state(each.component)))
+  }
+
+  rows.push((@length, "marker", "off"))
+  rows.sort_by(row => row.0)
+  var reader = LogReader(estimates)
+  for (time, component, state) in rows {
+    reader.add(estimates, time * 1000, estimates.find(component, state) else panic("it's listed"))
+  }
+
+  reader.finish() else panic("the log has a length")
+}
+
+fn Bench.actual(self, component: Str, state: Str) -> Int {
+  @listed.first_where(each => each.component == component and each.state == state)?.actual else 0
+}
+
+// In microseconds.
+pub fn Bench.meter_time(self, time: Int) -> Int {
+  (time + @offset) * 1000 + (F64(time * 1000) * @drift).round().to_int_clamped()
+}
+
+pub fn Bench.meter(self) -> Meter {
+  unused = @profile().components.sum(name => @actual(name, @unused_state(name)))
+  var loads = copy @extras
+  for each in @uses {
+    before = @actual(each.component, @unused_state(each.component))
+    power = @actual(each.component, each.state) - before
+    loads.push(Extra { start: each.start, end: each.end, power })
+  }
+
+  var recording = Recording(), rng = random.new(@seed)
+  for time in -@lead_in..=@length + @lead_in by @period {
+    var power = unused * 1000 + (rng.normal() * @noise * 1000.0).to_int_clamped()
+    for load in loads {
+      if load.start <= time < load.end { power += load.power * 1000 }
+    }
+
+    if not @gaps.any(((start, end)) => start <= time < end) {
+      recording.add(Sample { time: @meter_time(time), power })
+    }
+  }
+
+  recording.finish() else panic("the meter ran")
+}
