@@ -1,0 +1,72 @@
+// Cuts the recording into the short slices that every fit and search works on. A slice is made of
+// whole readings, in which no state changes, so nothing that uses slices can see a gap.
+import sorted
+import ./meter { Meter }
+import ./phone_log { Timeline }
+import ./units { Span }
+
+// `power` is the mean, and `mix` is a position in the timeline's mixes.
+pub data TimeSlice { span: Span, power: F64, mix: Int }
+
+pub fn TimeSlice.length(self) -> F64 { F64(@span.length()) }
+
+pub fn TimeSlice.middle(self) -> Int { @span.start + @span.length() / 2 }
+
+pub data Sliced {
+  slices: List<TimeSlice>,  // in order
+  length: Int,              // of a full slice
+  noise: F64,               // the variance of a slice's power, times the slice's length
+}
+
+// The standard deviation of the mean power over this much time.
+pub fn Sliced.deviation(self, time: F64) -> F64 { (@noise / time).sqrt() }
+
+const preferred_length = 100_000
+
+// Leaves out the time within `guard` of a state change, when the state isn't certain.
+pub fn cut(meter: Meter, timeline: Timeline, guard: Int) -> Sliced {
+  length = max((preferred_length + meter.period / 2) / meter.period, 1) * meter.period
+  var slices = List<TimeSlice>()
+  for stretch in timeline.stretches {
+    steady = Span { start: stretch.span.start + guard, end: stretch.span.end - guard }
+    meter.each_reading(steady, reading => {
+      if edit slices.last() is some(last)
+          and last.mix == stretch.mix
+          and last.span.end == reading.span.start
+          and last.span.length() < length - meter.period / 2 {
+        last.span.end = reading.span.end
+        last.power += (F64(reading.power) - last.power) * F64(reading.span.length()) / last.length()
+      } else {
+        slices.push(TimeSlice { span: reading.span, power: F64(reading.power), mix: stretch.mix })
+      }
+    })
+  }
+
+  Sliced { noise: noise_of(slices), slices, length }
+}
+
+// Compares each slice with the last one of the same mix. That needs no costs, and taking the median
+// ignores the few places where the power really changed.
+fn noise_of(slices: [TimeSlice]) -> F64 {
+  var latest = Map<Int, TimeSlice>(), squares = List<F64>()
+  for slice in slices {
+    if latest.get(slice.mix) is some(before) {
+      squares.push(
+        (slice.power - before.power).powi(2) / (1.0 / slice.length() + 1.0 / before.length())
+      )
+    }
+
+    latest[slice.mix] = slice
+  }
+
+  median_of_a_squared_normal = 0.4549
+  (lower_median(edit squares) else 0.0) / median_of_a_squared_normal
+}
+
+// Reorders the values.
+pub fn lower_median(edit values: [F64]) -> F64? {
+  if values.is_empty() { return none }
+  middle = (values.size - 1) / 2
+  sorted.select_nth(edit values, middle, (a, b) => a < b)
+  values[middle]
+}
