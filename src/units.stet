@@ -4,8 +4,10 @@
 // A clock's reading, up to 300 years either side of its zero. Unix times fit.
 pub type Time = Int where -10_000_000_000_000_000 <= it <= 10_000_000_000_000_000
 
-// Up to a megawatt. A meter's noise can take a reading below zero.
-pub type Power = Int where -1_000_000_000_000 <= it <= 1_000_000_000_000
+pub const max_power = 1_000_000_000_000  // a megawatt
+
+// A meter's noise can take a reading below zero.
+pub type Power = Int where -max_power <= it <= max_power
 
 // What being in a state draws.
 pub type Cost = Power where it >= 0

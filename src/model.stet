@@ -1,0 +1,50 @@
+// What there is to fit: which groups of states have a cost, and when each is active.
+//
+// Every component is always in some state, so a meter can't say how much of a resting phone's power
+// is whose. Each component therefore has a resting state, which has no cost of its own. The
+// baseline stands for all of those together, and every other state's cost is what it adds.
+import ./groups { Combination, Grouping }
+import ./phone_log { Mix, Timeline }
+import ./profile { Profile, marker_off }
+import ./slices { TimeSlice }
+
+// Is treated as one more state, which is always active.
+pub const baseline = -1
+
+pub data Model {
+  rests: Mix,
+  groups: List<Combination>,
+  groups_by_mix: List<List<Int>>,  // the positions of the groups that are active in each mix
+}
+
+fn observed_mixes(timeline: Timeline, slices: [TimeSlice]) -> List<Mix> {
+  var seen = Set<Int>()
+  for slice in slices { seen.add(slice.mix) }
+  seen.keys().map(mix => timeline.mixes[mix])
+}
+
+// Of the states that the meter saw, those that the phone thinks are the cheapest.
+pub fn usual_rests(estimates: Profile, timeline: Timeline, slices: [TimeSlice]) -> Mix {
+  require not slices.is_empty()
+
+  seen = Set.of(observed_mixes(timeline, slices).flat_map(mix => mix))
+  estimates.cheapest_states(state => seen.has(state) or state == marker_off)
+}
+
+fn active_states(mix: Mix, rests: Mix) -> Combination {
+  var active: Combination = [baseline]
+  for component, state in mix {
+    if state != rests[component] { active.push(state) }
+  }
+
+  active.sorted()
+}
+
+pub fn Model.new(timeline: Timeline, slices: [TimeSlice], take rests: Mix) -> Model {
+  grouping = Grouping(observed_mixes(timeline, slices).map(mix => active_states(mix, rests)))
+  Model {
+    groups_by_mix: timeline.mixes.map(mix => grouping.groups_in(active_states(mix, rests))),
+    groups: grouping.groups,
+    rests,
+  }
+}
