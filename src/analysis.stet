@@ -1,7 +1,9 @@
 // Compares a phone's log and estimates with a meter's recording, from alignment to findings.
 import ./align { Alignment }
+import ./findings { Finding, Percent }
 import ./meter { Meter }
-import ./phone_log { PhoneLog }
+import ./model { Model }
+import ./phone_log { PhoneLog, Timeline }
 import ./profile { Profile }
 import ./slices
 import ./solution { Solution }
@@ -10,6 +12,7 @@ import ./units { Span }
 pub data Settings {
   markers: align.Limits = align.Limits {},
   settle: Int = 10_000,  // how long the power may take to follow the log
+  tolerance: Percent = 10,
 }
 
 pub data Analysis {
@@ -17,6 +20,7 @@ pub data Analysis {
   log_span: Span,  // on the meter's clock
   fitted_time: Int,
   solution: Solution,
+  findings: List<Finding>,  // one for each of the solution's groups
 }
 
 // No reading lies clear of the state changes.
@@ -29,10 +33,24 @@ pub fn analyze(estimates: Profile, log: PhoneLog, meter: Meter, settings: Settin
   sliced = slices.cut(meter, timeline, guard)
   if sliced.slices.is_empty() { fail NothingSteady {} }
 
+  solved = solution.solve(estimates, timeline, sliced)
+  times = group_times(meter, timeline, solved.model)
   Analysis {
     alignment,
     log_span: timeline.span(),
     fitted_time: sliced.slices.sum(slice => slice.span.length()),
-    solution: solution.solve(estimates, timeline, sliced),
+    findings: findings.compare(estimates, solved, times, settings.tolerance),
+    solution: solved,
   }
+}
+
+// How long each group was active while the meter measured.
+fn group_times(meter: Meter, timeline: Timeline, fitted: Model) -> List<Int> {
+  var times = List.filled(fitted.groups.size, 0)
+  for stretch in timeline.stretches {
+    time = meter.measure(stretch.span).time
+    for group in fitted.groups_by_mix[stretch.mix] { times[group] += time }
+  }
+
+  times
 }

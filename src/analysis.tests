@@ -80,3 +80,54 @@ test "a log that changes faster than the meter samples is refused" {
   for start in 0..10_000 by 80 { bench.use("cpu", "busy", start, start + 40) }
   expect analyzed(bench) fails NothingSteady {}
 }
+
+// Each finding's estimate and corrected cost in milliwatts, and its verdict.
+fn verdicts(bench: Bench) -> List<Text> {
+  analyzed(bench).findings.map(finding => {
+    estimate = finding.estimate.map(power => "{power / 1000}") else "-"
+    "{estimate} {finding.corrected / 1000} {finding.verdict.name}"
+  })
+}
+
+test "a corrected cost includes its component's resting estimate" {
+  expect verdicts(phone())
+    == ["20 20 right", "- 2000 no_estimate", "300 420 too_low", "600 600 right"]
+}
+
+test "a group is judged by the sum of its estimates" {
+  var bench = phone()
+  bench.state("gpu", "idle", 7, 7)
+  bench.state("gpu", "on", 400, 150)
+  bench.use("gpu", "on", 5000, 20_000)
+  bench.use("gpu", "on", 40_000, 45_000)
+  expect verdicts(bench)[2] == "700 570 too_high"
+}
+
+test "a group with the baseline counts each component once" {
+  var bench = phone()
+  bench.state("doze", "light", 3, 3)
+  bench.state("doze", "deep", 5, 5)
+  for (start, end) in [(0, 5000), (20_000, 40_000), (45_000, 60_000)] {
+    bench.use("doze", "deep", start, end)
+  }
+
+  expect verdicts(bench)[..2] == ["323 443 too_low", "25 25 right"]
+}
+
+test "a brief state in a noisy recording gets no verdict, and a briefer one no cost" {
+  var bench = Bench { ..phone(), noise: 20.0 }
+  bench.state("gps", "off", 0, 0)
+  bench.state("gps", "on", 50, 50)
+  bench.state("gps", "starting", 90, 90)
+  bench.use("gps", "starting", 29_000, 29_060)
+  bench.use("gps", "on", 30_000, 30_300)
+  analysis = analyzed(bench)
+  expect analysis.findings[4].verdict == :unsure
+  unmeasured = findings.unmeasured_states(bench.profile(), analysis.solution.model)
+  expect unmeasured.map(state => bench.profile().label(state)) == ["gps starting"]
+}
+
+test "a state's time leaves out the gaps" {
+  bench = Bench { ..phone(), gaps: [(6050, 8000)] }
+  expect analyzed(bench).findings[2].time == 18_000_000
+}
