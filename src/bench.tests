@@ -64,18 +64,21 @@ fn Bench.unused_state(self, component: Str) -> Text {
   @listed.first_where(each => each.component == component)?.state else "off"
 }
 
-pub fn Bench.log(self) -> PhoneLog {
-  estimates = @profile()
-  var rows = estimates.components.map(component => (0, component, @unused_state(component)))
+fn Bench.log_rows(self) -> List<(Int, Text, Text)> {
+  var rows = @profile().components.map(component => (0, component, @unused_state(component)))
   for each in @uses {
     rows.push((each.start, each.component, each.state))
     rows.push((each.end, each.component, @unused_state(each.component)))
   }
 
   rows.push((@length, "marker", "off"))
-  rows.sort_by(row => row.0)
+  rows.sorted_by(row => row.0)
+}
+
+pub fn Bench.log(self) -> PhoneLog {
+  estimates = @profile()
   var reader = LogReader(estimates)
-  for (time, component, state) in rows {
+  for (time, component, state) in @log_rows() {
     reader.add(estimates, time * 1000, estimates.find(component, state) else panic("it's listed"))
   }
 
@@ -113,4 +116,17 @@ pub fn Bench.meter(self) -> Meter {
   }
 
   recording.finish() else panic("the meter ran")
+}
+
+// The three files, by name.
+pub fn Bench.files(self) -> List<(Text, Text)> {
+  listed = @listed.map(each => "{each.component},{each.state},{each.estimate}\n")
+  rows = @log_rows().map(((time, component, state)) => "{time}e-3,{component},{state}\n")
+  samples =
+    @meter().samples.map(each => "{each.time}e-6,{each.power else panic("none is lost")}e-3\n")
+  [
+    ("profile.csv", "component,state,power_mw\n" + listed.join("")),
+    ("log.csv", "time_s,component,state\n" + rows.join("")),
+    ("meter.csv", "time_s,power_mw\n" + samples.join("")),
+  ]
 }

@@ -2,24 +2,48 @@
 import cli
 import io
 import system
+import ./align
+import ./analysis { Settings }
+import ./findings { Percent }
 import ./meter { Meter, Recording }
 import ./phone_log { LogReader, PhoneLog }
 import ./profile { Profile }
-import ./report
+import ./report { Report }
 import ./sheet { BadRow }
 
 // Checks a phone's battery estimates against a power meter's recording.
 data Options {
   profile: cli.File,  // the phone's estimates: component,state,power_mw
-  log: cli.File,      // the phone's state changes: time_s,component,state
-  meter: cli.File,    // the meter's samples: time_s,power_mw
-  max_step: Step?,    // a longer time between samples is a gap (default: 1.5 times the usual)
+  log: cli.File,  // the phone's state changes: time_s,component,state
+  meter: cli.File,  // the meter's samples: time_s,power_mw
+  max_step: Step?,  // a longer time between samples is a gap (default: 1.5 times the usual)
+  marker_rise: Milliwatts = 500,  // the least that a marker adds to the power, in mW
+  max_drift: Ppm = 1000,  // the most that the clocks may drift apart, in parts per million
+  settle: Delay = 10ms,  // how long the power may take to follow a logged change
+  tolerance: Percent = 10,  // how far off an estimate may be before it's wrong, in percent
 }
 
+type Milliwatts = Int where 1 <= it <= 1_000_000_000
+type Ppm = Int where 0 <= it <= 100_000
+type Delay = Duration where 0s <= it <= 24h, "must be from 0s to 24h"
 type Step = Duration where 0s < it <= 24h, "must be above 0s and at most 24h"
 
 Options is cli.Cli {
   profile as "--profile FILE", log as "--log FILE", meter as "--meter FILE"
+}
+
+fn Options.settings(self) -> Settings {
+  Settings {
+    markers: align.Limits { min_jump: @marker_rise * 1000, max_drift: F64(@max_drift) / 1e6 },
+    settle: @settle.micros(),
+    tolerance: @tolerance,
+  }
+}
+
+table explain(reason: align.NotAligned) -> Str {
+  :too_few_markers => "it needs at least two markers"
+  :no_match        => "its markers aren't in the recording (see --marker-rise and --max-drift)"
+  :ambiguous       => "its markers fit the recording in more than one way, so space them unevenly"
 }
 
 data Failure { exit_code: u8, message: Text }
@@ -59,7 +83,17 @@ fn read_meter(options: Options) -> Meter {
 fn run(options: Options) {
   estimates = read_profile(options.profile)
   log = read_log(options.log, estimates)
-  text = report.recording(read_meter(options), log)
+  recorded = read_meter(options)
+  results = analysis.analyze(estimates, log, recorded, options.settings()) catch e {
+    message: Text = match e {
+      align.NotAligned(reason) => "the log can't be aligned: {explain(reason)}"
+      analysis.NothingSteady(_) => "no state lasts long enough for this meter to measure it"
+    }
+
+    fail Failure { exit_code: 1, message }
+  }
+
+  text = Report { estimates, analysis: results }.text(recorded)
   io.with_stdout(add => add(text)) catch e {
     fail Failure { exit_code: 3, message: "the report is incomplete: {e}" }
   }

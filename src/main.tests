@@ -1,20 +1,36 @@
 // These tests run the real main on a simulated machine.
 import server/scenarios { CommandResult, run_command, write_file }
+import ./bench { Bench }
 
 const arguments = "--profile profile.csv --log log.csv --meter meter.csv"
 
-fn with_files(scene: fn()) {
-  scenarios.run(
-    main,
-    autostart: false,
-    files: [
-      ("profile.csv", "component,state,power_mw\nscreen,off,0\nscreen,on,300\n"),
-      ("log.csv", "time_s,component,state\n10,marker,on\n11,marker,off\n14,screen,on\n"),
-      ("meter.csv", "time_s,power_mw\n0,100\n1,200\n2,\n3,50\n4,0\n"),
-    ],
-    scene,
-  )
+// The screen draws more than the phone thinks, and the radio and the GPS are only used together.
+fn phone() -> Bench {
+  var bench = Bench { ..Bench(40_000), period: 100, gaps: [(8100, 9000)] }
+  bench.state("screen", "off", 0, 0)
+  bench.state("screen", "on", 300, 420)
+  bench.state("screen", "dim", 100, 100)
+  bench.state("radio", "idle", 20, 20)
+  bench.state("radio", "active", 600, 600)
+  bench.state("gps", "off", 0, 0)
+  bench.state("gps", "on", 50, 60)
+  bench.use("screen", "on", 5000, 15_000)
+  for (component, state) in [("radio", "active"), ("gps", "on")] {
+    bench.use(component, state, 12_000, 17_000)
+    bench.use(component, state, 24_000, 26_000)
+  }
+
+  bench
 }
+
+fn with_bench(bench: Bench, scene: fn()) {
+  scenarios.run(main, autostart: false, () => {
+    for (name, contents) in bench.files() { write_file(name, contents) }
+    scene()
+  })
+}
+
+fn with_files(scene: fn()) { with_bench(phone(), scene) }
 
 fn expect_refusal(file: Str, contents: Str, reason: Str) {
   with_files(() => {
@@ -24,15 +40,63 @@ fn expect_refusal(file: Str, contents: Str, reason: Str) {
   })
 }
 
-test "the meter's total leaves out its gaps" with scenarios {
+test "the whole report" with scenarios {
   with_files(() => {
     expect run_command(arguments).stdout == """
+      Wrong estimates
+        screen on draws 420.0 mW, not 300.0: the phone counts 1.080 J too little.
+
+      Costs
+        State                  Time s  Estimate mW  Corrected mW  ± mW  Verdict
+        baseline               39.000         20.0          20.0   0.0  ok
+        marker on               2.000            -        2000.0   0.0  no estimate
+        screen on               9.000        300.0         420.0   0.0  too low
+        radio active + gps on   7.000        650.0         660.0   0.0  ok
+        The baseline is the phone at rest: screen off, radio idle, gps off.
+        Other rows take the phone's estimates for those resting states as right.
+        States joined by + can't be told apart in this run, so they share one cost.
+        Not measured, being unused, unrecorded or too brief: screen dim.
+
+      Alignment
+        Found 2 of 2 markers, to within 0.000 s.
+        The log runs from 7.000 to 47.000 s on the meter's clock.
+        The markers show no drift between the clocks.
+
       Recording
-        The meter measured 3.000 s and 350,000 µJ.
-        The log covers 4.000 s and has 1 marker.
-        Gap from 2.000 to 3.000 s on its clock, excluded.
+        The meter measured 43.000 s, and the costs rest on 36.800 s of that.
+        Gap from 15.000 to 16.000 s on the meter's clock, excluded.
 
       """
+  })
+}
+
+test "each option has its effect" with scenarios {
+  (option, exit_code, words) = each(
+    ("--tolerance 50", 0, "Wrong estimates\n  None found."),
+    ("--max-step 1s", 0, "The meter measured 44.000 s"),
+    ("--marker-rise 2001", 1, "its markers aren't in the recording"),
+    ("--settle 1m", 1, "no state lasts long enough"),
+    ("--max-step 0s", 2, "must be above 0s"),
+  )
+  with_files(() => {
+    run = run_command("{arguments} {option}")
+    expect run.exit_code == exit_code and (run.stdout + run.stderr).contains(words)
+  })
+}
+
+test "a large drift needs --max-drift" with scenarios {
+  with_bench(Bench { ..phone(), drift: -0.02 }, () => {
+    expect run_command(arguments).exit_code == 1
+    expect run_command("{arguments} --max-drift 30000").stdout.contains("20000.0 ppm slow")
+  })
+}
+
+test "markers at only one end get a warning" with scenarios {
+  var bench = Bench { length: 30_000 }
+  bench.mark(1000, 2000)
+  bench.mark(3000, 3500)
+  with_bench(bench, () => {
+    expect run_command(arguments).stdout.contains("Warning: those markers")
   })
 }
 
@@ -63,7 +127,7 @@ test "a bad log is refused, with its line" with scenarios {
   (rows, reason) = each(
     ("1,screen,on\n1,screen,off", "the log covers no time"),
     ("2,screen,on\n1,screen,off", "line 3: time_s is earlier than in the row before"),
-    ("1,screen,dim", "line 2: the profile has no estimate for screen dim"),
+    ("1,screen,up", "line 2: the profile has no estimate for screen up"),
   )
   expect_refusal("log.csv", "time_s,component,state\n{rows}\n", reason)
 }

@@ -1,20 +1,140 @@
 // Words the results for a terminal.
+import printf
+import unicode
+import ./analysis { Analysis }
+import ./findings { Finding }
 import ./meter { Meter }
-import ./phone_log { PhoneLog }
-import ./units { seconds }
+import ./model { baseline }
+import ./profile { Profile, marker_off }
+import ./units { milliwatts, seconds }
 
-pub fn recording(meter: Meter, log: PhoneLog) -> Text {
-  whole = meter.measure(meter.span())
-  var text = "Recording\n"
-  text.add("  The meter measured {seconds(whole.time)} s")
-  text.add(" and {microjoules(units.whole_microjoules(whole.picojoules))} µJ.\n")
-  text.add("  The log covers {seconds(log.timeline.span().length())} s")
-  text.add(" and has {log.markers.size.with_noun("marker", "markers")}.\n")
-  for gap in meter.gaps() {
-    text.add("  Gap from {seconds(gap.start)} to {seconds(gap.end)} s on its clock, excluded.\n")
-  }
+pub data Report { estimates: Profile, analysis: Analysis }
 
+pub fn Report.text(self, meter: Meter) -> Text {
+  sections = [
+    section("Wrong estimates", @wrong_estimates()),
+    section("Costs", @costs()),
+    section("Alignment", @alignment()),
+    section("Recording", @recording(meter)),
+  ]
+
+  sections.join("\n")
+}
+
+fn section(title: Str, lines: [Text]) -> Text {
+  var text = "{title}\n"
+  for line in lines { text.add("  {printf.replace_control_chars(line)}\n") }
+  if lines.is_empty() { text.add("  None found.\n") }
   text
 }
 
-fn microjoules(energy: i128) -> Text { energy.text().with_commas() }
+// Lines up rows under a header. `layout` has an l or an r for each column, for left or right.
+fn table_lines(layout: Str, rows: [List<Text>]) -> List<Text> {
+  alignments = layout.bytes.map(side => if side == 'r' { unicode.Align.right } else { :left })
+  unicode.format_table(rows, alignments).lines().map(line => copy line)
+}
+
+fn Report.name(self, states: [Int]) -> Text {
+  names = states.map(state => if state == baseline { "baseline" } else { @estimates.label(state) })
+  names.join(" + ")
+}
+
+fn Report.list(self, states: [Int]) -> Text {
+  states.map(state => @estimates.label(state)).join(", ")
+}
+
+// The energy that the phone's estimate leaves out, in joules.
+fn missed_joules(finding: Finding, estimate: Int) -> F64 {
+  F64(finding.corrected - estimate) * F64(finding.time) / 1e12
+}
+
+// The ones that matter most to the battery come first.
+fn Report.wrong_estimates(self) -> List<Text> {
+  var wrong = List<(F64, Text)>()
+  for finding in @analysis.findings {
+    if finding.verdict is :too_low | :too_high and finding.estimate is some(estimate) {
+      missed = missed_joules(finding, estimate)
+      powers = "draws {milliwatts(finding.corrected)} mW, not {milliwatts(estimate)}"
+      effect = "{missed.abs().to_fixed(3)} J too {if missed > 0.0 { "little" } else { "much" }}"
+      wrong.push((missed.abs(), "{@name(finding.states)} {powers}: the phone counts {effect}."))
+    }
+  }
+
+  wrong.sorted_by(each => -each.0).map(each => each.1)
+}
+
+fn Report.costs(self) -> List<Text> {
+  var rows: List<List<Text>> = [
+    ["State", "Time s", "Estimate mW", "Corrected mW", "± mW", "Verdict"],
+  ]
+  for finding in @analysis.findings {
+    rows.push([
+      @name(finding.states),
+      seconds(finding.time),
+      finding.estimate.map(power => milliwatts(power)) else "-",
+      milliwatts(finding.corrected),
+      finding.margin.map(power => milliwatts(power)) else "?",
+      finding.verdict.words,
+    ])
+  }
+
+  var lines = table_lines("lrrrrl", rows)
+  fitted = @analysis.solution.model
+  rests = fitted.rests.filter(state => state != marker_off)
+  if not rests.is_empty() {
+    lines.push("The baseline is the phone at rest: {@list(rests)}.")
+    lines.push("Other rows take the phone's estimates for those resting states as right.")
+  }
+
+  if fitted.groups.any(group => group.size > 1) {
+    lines.push("States joined by + can't be told apart in this run, so they share one cost.")
+  }
+
+  unmeasured = findings.unmeasured_states(@estimates, fitted)
+  if not unmeasured.is_empty() {
+    lines.push("Not measured, being unused, unrecorded or too brief: {@list(unmeasured)}.")
+  }
+
+  lines
+}
+
+fn Report.alignment(self) -> List<Text> {
+  aligned = @analysis.alignment
+  start = @analysis.log_span.start
+  drift = aligned.clocks.drift * 1e6
+  var lines: List<Text> = [
+    "Found {aligned.found.size} of {aligned.tried} markers, to within {seconds(aligned.worst_error)} s.",
+    "The log runs from {seconds(start)} to {seconds(@analysis.log_span.end)} s on the meter's clock.",
+  ]
+
+  pace = if drift > 0.0 { "fast" } else { "slow" }
+  lines.push(
+    if drift == 0.0 {
+      "The markers show no drift between the clocks."
+    } else {
+      "The meter's clock runs {drift.abs().to_fixed(1)} ppm {pace}."
+    }
+  )
+
+  marked = aligned.found[aligned.found.size - 1].end - aligned.found[0].start
+  if 2 * marked < @analysis.log_span.length() {
+    lines.push("Warning: those markers span under half of the log, so the rest may be misaligned.")
+  }
+
+  lines
+}
+
+fn Report.recording(self, meter: Meter) -> List<Text> {
+  measured = seconds(meter.measure(meter.span()).time)
+  var lines: List<Text> = [
+    "The meter measured {measured} s, and the costs rest on {seconds(@analysis.fitted_time)} s of that.",
+  ]
+
+  for gap in meter.gaps() {
+    lines.push(
+      "Gap from {seconds(gap.start)} to {seconds(gap.end)} s on the meter's clock, excluded."
+    )
+  }
+
+  lines
+}

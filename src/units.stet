@@ -30,6 +30,7 @@ pub fn append_span(edit spans: List<Span>, span: Span) {
 
 type Seconds = Decimal(6)
 type ShownSeconds = Decimal(3)
+type ShownMilliwatts = Decimal(1)
 type Milliwatts = Decimal(3)
 
 // Reads a number exactly if it fits, and otherwise rounds off the extra places.
@@ -57,6 +58,11 @@ pub fn whole_microjoules(picojoules: i128) -> i128 {
 // Shows a time to the millisecond.
 pub fn seconds(time: Int) -> Text {
   "{ShownSeconds.units(time.mul_div(1, 1000, :half_even) else never)}"
+}
+
+// Shows a power to a tenth of a milliwatt.
+pub fn milliwatts(power: Int) -> Text {
+  "{ShownMilliwatts.units(power.mul_div(1, 100, :half_even) else never)}"
 }
 
 test parse_seconds {

@@ -2,7 +2,14 @@
 # Runs the built program, $PROGRAM, in an empty folder.
 set -eu
 
-printf 'time_s,power_mw\n0,100\n1,200\n2,0\n' > meter.csv
-printf 'component,state,power_mw\n' > profile.csv
-printf 'time_s,component,state\n0,marker,on\n1,marker,off\n' > log.csv
-"$PROGRAM" --profile profile.csv --log log.csv --meter meter.csv | grep -qF '300,000 µJ'
+printf 'component,state,power_mw\ncpu,idle,50\n' > profile.csv
+printf 'time_s,component,state\n0,marker,on\n3,marker,off\n10,marker,on\n16,marker,off\n' > log.csv
+{
+  echo time_s,power_mw
+  for second in $(seq 100 125); do
+    case $second in 10[3-5] | 11[3-8]) echo "$second,1080" ;; *) echo "$second,80" ;; esac
+  done
+} > meter.csv
+
+"$PROGRAM" --profile profile.csv --log log.csv --meter meter.csv > report
+grep -qF 'baseline draws 80.0 mW, not 50.0' report
