@@ -1,6 +1,7 @@
 // Compares a phone's log and estimates with a meter's recording, from alignment to findings.
 import ./align { Alignment }
 import ./findings { Finding, Percent }
+import ./ledger { Charge, Ledger }
 import ./meter { Meter }
 import ./model { Model }
 import ./phone_log { PhoneLog, Timeline }
@@ -21,6 +22,7 @@ pub data Analysis {
   fitted_time: Int,
   solution: Solution,
   findings: List<Finding>,  // one for each of the solution's groups
+  ledger: Ledger,           // with a share for each of those
 }
 
 // No reading lies clear of the state changes.
@@ -35,11 +37,14 @@ pub fn analyze(estimates: Profile, log: PhoneLog, meter: Meter, settings: Settin
 
   solved = solution.solve(estimates, timeline, sliced)
   times = group_times(meter, timeline, solved.model)
+  charges = List.filled_by(times.size, at => Charge { cost: solved.costs[at], time: times[at] })
+  outside_log = meter.measure(meter.span()).picojoules - meter.measure(timeline.span()).picojoules
   Analysis {
     alignment,
     log_span: timeline.span(),
     fitted_time: sliced.slices.sum(slice => slice.span.length()),
     findings: findings.compare(estimates, solved, times, settings.tolerance),
+    ledger: Ledger(meter, charges, outside_log),
     solution: solved,
   }
 }

@@ -57,6 +57,18 @@ test "the whole report" with scenarios {
         States joined by + can't be told apart in this run, so they share one cost.
         Not measured, being unused, unrecorded or too brief: screen dim.
 
+      Energy
+                                           µJ
+        Attributed                 13,040,000
+          baseline                    780,000
+          marker on                 4,000,000
+          screen on                 3,780,000
+          radio active + gps on     4,480,000
+        Remainder                     +80,000
+          before or after the log     +80,000
+          scattered                         0
+        Meter's total              13,120,000
+
       Alignment
         Found 2 of 2 markers, to within 0.000 s.
         The log runs from 7.000 to 47.000 s on the meter's clock.

@@ -14,6 +14,7 @@ pub fn Report.text(self, meter: Meter) -> Text {
   sections = [
     section("Wrong estimates", @wrong_estimates()),
     section("Costs", @costs()),
+    section("Energy", @energy()),
     section("Alignment", @alignment()),
     section("Recording", @recording(meter)),
   ]
@@ -96,6 +97,27 @@ fn Report.costs(self) -> List<Text> {
   }
 
   lines
+}
+
+fn plain(energy: i128) -> Text { energy.text().with_commas() }
+
+fn signed(energy: i128) -> Text {
+  if energy > 0 { "+{plain(energy)}" } else { plain(energy) }
+}
+
+// Each share is what its source adds to the baseline, so that nothing is counted twice.
+fn Report.energy(self) -> List<Text> {
+  ledger = @analysis.ledger
+  var rows: List<List<Text>> = [["", "µJ"], ["Attributed", plain(ledger.attributed)]]
+  for at, finding in @analysis.findings {
+    rows.push(["  {@name(finding.states)}", plain(ledger.shares[at])])
+  }
+
+  rows.push(["Remainder", signed(ledger.remainder)])
+  rows.push(["  before or after the log", signed(ledger.outside_log)])
+  rows.push(["  scattered", signed(ledger.scattered)])
+  rows.push(["Meter's total", plain(ledger.total)])
+  table_lines("lr", rows)
 }
 
 fn Report.alignment(self) -> List<Text> {
