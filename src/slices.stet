@@ -15,11 +15,12 @@ pub fn TimeSlice.middle(self) -> Int { @span.start + @span.length() / 2 }
 pub data Sliced {
   slices: List<TimeSlice>,  // in order
   length: Int,              // of a full slice
-  noise: F64,               // the variance of a slice's power, times the slice's length
+  guard: Int,
+  noises: List<F64>,  // for each mix, the variance of a slice's power times the slice's length
 }
 
-// The standard deviation of the mean power over this much time.
-pub fn Sliced.deviation(self, time: F64) -> F64 { (@noise / time).sqrt() }
+// The standard deviation of a full slice's power. A busy phone is far noisier than a resting one.
+pub fn Sliced.deviation(self, mix: Int) -> F64 { (@noises[mix] / F64(@length)).sqrt() }
 
 const preferred_length = 100_000
 
@@ -42,23 +43,29 @@ pub fn cut(meter: Meter, timeline: Timeline, guard: Int) -> Sliced {
     })
   }
 
-  Sliced { noise: noise_of(slices), slices, length }
+  Sliced { noises: noises_of(slices, timeline.mixes.size), slices, length, guard }
 }
 
 // Compares each slice with the last one of the same mix. That needs no costs, and taking the median
 // ignores the few places where the power really changed.
-fn noise_of(slices: [TimeSlice]) -> F64 {
-  var latest = Map<Int, TimeSlice>(), squares = List<F64>()
+fn noises_of(slices: [TimeSlice], mix_count: Size) -> List<F64> {
+  var latest = Map<Int, TimeSlice>(), squares = List.filled(mix_count, List<F64>())
   for slice in slices {
     if latest.get(slice.mix) is some(before) {
-      squares.push(
-        (slice.power - before.power).powi(2) / (1.0 / slice.length() + 1.0 / before.length())
-      )
+      square = (slice.power - before.power).powi(2) / (1.0 / slice.length() + 1.0 / before.length())
+      squares[slice.mix].push(square)
     }
 
     latest[slice.mix] = slice
   }
 
+  // A mix with few slices can look quiet by chance.
+  overall = variance_of(squares.flat_map(each => each))
+  squares.map(own => if own.size < 50 { max(variance_of(own), overall) } else { variance_of(own) })
+}
+
+// With nothing to compare, there's no sign of noise.
+fn variance_of(take squares: List<F64>) -> F64 {
   median_of_a_squared_normal = 0.4549
   (lower_median(edit squares) else 0.0) / median_of_a_squared_normal
 }

@@ -31,5 +31,7 @@ test "slices stay clear of gaps and of state changes" {
 test "the noise is measured, whatever else the power does" {
   var bench = Bench { ..Bench(200_000), noise: 40.0 }
   bench.draw(50_000, 90_000, 700)
-  expect sliced(bench).deviation(50_000.0).is_near(40_000.0, 3000.0)
+
+  // A slice has two samples.
+  expect sliced(bench).deviation(0).is_near(40_000.0 / 2.0.sqrt(), 2100.0)
 }
