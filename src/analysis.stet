@@ -14,6 +14,14 @@ pub data Settings {
   markers: align.Limits = align.Limits {},
   settle: Int = 10_000,  // how long the power may take to follow the log
   tolerance: Percent = 10,
+  min_power: Int = 20_000,  // the least drain that's reported
+}
+
+// A period that the logged activity doesn't explain, on the meter's clock.
+pub data Unexplained {
+  span: Span,
+  time: Int,   // how much of the span was measured
+  power: Int,  // beyond the fitted costs, or below them if it's negative
 }
 
 pub data Analysis {
@@ -22,7 +30,8 @@ pub data Analysis {
   fitted_time: Int,
   solution: Solution,
   findings: List<Finding>,  // one for each of the solution's groups
-  ledger: Ledger,           // with a share for each of those
+  unexplained: List<Unexplained>,
+  ledger: Ledger,  // with a share for each finding
 }
 
 // No reading lies clear of the state changes.
@@ -35,16 +44,27 @@ pub fn analyze(estimates: Profile, log: PhoneLog, meter: Meter, settings: Settin
   sliced = slices.cut(meter, timeline, guard)
   if sliced.slices.is_empty() { fail NothingSteady {} }
 
-  solved = solution.solve(estimates, timeline, sliced)
+  solved = solution.solve(estimates, timeline, sliced, F64(settings.min_power))
   times = group_times(meter, timeline, solved.model)
   charges = List.filled_by(times.size, at => Charge { cost: solved.costs[at], time: times[at] })
+  unexplained = solved.periods.map(period => {
+    span = period.span(sliced)
+    Unexplained { span, time: meter.measure(span).time, power: units.nearest(period.power) }
+  })
+
   outside_log = meter.measure(meter.span()).picojoules - meter.measure(timeline.span()).picojoules
   Analysis {
     alignment,
     log_span: timeline.span(),
-    fitted_time: sliced.slices.sum(slice => slice.span.length()),
+    fitted_time: solved.fitted_time,
     findings: findings.compare(estimates, solved, times, settings.tolerance),
-    ledger: Ledger(meter, charges, outside_log),
+    ledger: Ledger(
+      meter,
+      charges,
+      outside_log,
+      unexplained.map(each => i128(each.power) * each.time),
+    ),
+    unexplained,
     solution: solved,
   }
 }

@@ -1,3 +1,4 @@
+import random
 import ./bench { Bench }
 
 fn analyzed(bench: Bench) -> Analysis {
@@ -85,7 +86,7 @@ test "a log that changes faster than the meter samples is refused" {
 fn verdicts(bench: Bench) -> List<Text> {
   analyzed(bench).findings.map(finding => {
     estimate = finding.estimate.map(power => "{power / 1000}") else "-"
-    "{estimate} {finding.corrected / 1000} {finding.verdict.name}"
+    "{estimate} {units.nearest(F64(finding.corrected) / 1000.0)} {finding.verdict.name}"
   })
 }
 
@@ -130,4 +131,75 @@ test "a brief state in a noisy recording gets no verdict, and a briefer one no c
 test "a state's time leaves out the gaps" {
   bench = Bench { ..phone(), gaps: [(6050, 8000)] }
   expect analyzed(bench).findings[2].time == 18_000_000
+}
+
+// Each unexplained period's start and end in milliseconds on the phone's clock, and its milliwatts.
+fn unexplained_in(bench: Bench) -> List<(Int, Int, Int)> {
+  analysis = analyzed(bench)
+  clocks = analysis.alignment.clocks
+  analysis.unexplained.map(each => {
+    (
+      clocks.phone_time(each.span.start) / 1000,
+      clocks.phone_time(each.span.end) / 1000,
+      units.nearest(F64(each.power) / 1000.0),
+    )
+  })
+}
+
+type DrainStart = Int where 3 <= it <= 50
+type DrainLength = Int where 1 <= it <= 5
+type DrainPower = Int where 40 <= it <= 5000
+
+test "a hidden drain is reported, and moves no cost" (
+  start: DrainStart,
+  length: DrainLength,
+  power: DrainPower,
+) {
+  var bench = phone()
+  bench.draw(start * 1000, (start + length) * 1000, power)
+  for at, cost in analyzed(bench).solution.costs {
+    expect (cost - [20_000, 2_000_000, 420_000, 580_000][at]).abs() <= 10
+  }
+
+  found = unexplained_in(bench)
+  expect found.size == 1
+  (from, to, drawn) = found[0]
+  expect (from - start * 1000).abs() <= 100 and (to - (start + length) * 1000).abs() <= 100
+
+  // The power is a mean over whole slices. The drain may fill only half of the one at each end, and
+  // there's none for the 100 ms around a state change.
+  changes = bench.log().timeline.stretches.count(each => from < each.span.start / 1000 < to)
+  sliced = to - from - 100 * changes
+  expect power * (sliced - 100) / sliced <= drawn <= power
+}
+
+test "a drain through most of a state's time isn't its cost, but makes that unsure" {
+  var bench = phone()
+  bench.state("gps", "off", 0, 0)
+  bench.state("gps", "on", 50, 50)
+  bench.use("gps", "on", 27_000, 37_000)
+  bench.draw(30_050, 36_050, 300)
+  expect verdicts(bench)[4] == "50 50 unsure"
+  expect unexplained_in(bench) == [(30_050, 36_050, 300)]
+}
+
+test "a dip is reported, and doesn't turn the rest of its state into a drain" {
+  var bench = phone()
+  bench.draw(7050, 10_050, -400)
+  expect unexplained_in(bench) == [(7050, 10_050, -400)]
+  expect verdicts(bench)[2] == "300 420 too_low"
+}
+
+test "a state that's noisier than the others isn't full of drains, and has a wider margin" {
+  var bench = Bench { ..phone(), noise: 2.0 }, rng = random.new(1)
+  bench.state("camera", "off", 0, 0)
+  bench.state("camera", "on", 900, 900)
+  bench.use("camera", "on", 27_000, 37_000)
+  for start in 27_000..37_000 by 50 { bench.draw(start, start + 50, rng.between(-300, 300)) }
+  analysis = analyzed(bench)
+  expect analysis.unexplained.is_empty()
+
+  // Three standard errors of its mean are 37 mW. The baseline that's subtracted from that is taken
+  // to be as noisy, which adds about a quarter.
+  expect analysis.findings[4].margin is some(margin) and 40_000 < margin < 50_000
 }

@@ -78,8 +78,8 @@ fn total_estimate(estimates: Profile, states: [Int]) -> Int? {
 
 // Three standard errors, or none if that's beyond any power.
 fn margin_of(solved: Solution, group: Int) -> Int? {
-  errors = try solved.standard_errors
-  (3.0 * errors[group]).round().to_int(0, units.max_power)
+  error = try solved.standard_errors[group]
+  (3.0 * error).round().to_int(0, units.max_power)
 }
 
 // The states that the fit says nothing about, because they were too brief or weren't recorded.

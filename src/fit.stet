@@ -39,34 +39,77 @@ pub fn Design.fit(self, slices: [TimeSlice], trust: [F64]) -> Fit {
   Fit { costs, residuals }
 }
 
-// The weighted residuals of some slices.
-data Block { weight: F64, total: F64 }
+// The residuals of some blocks of slices.
+data Scatter { blocks: Int = 0, squares: F64 = 0.0 }
 
-// Estimates the variance at a weight of one, or returns none if the costs could fit any data.
-fn scatter(blocks: [Block], term_count: Int) -> F64? {
-  if blocks.size <= term_count { return none }
-  blocks.sum(block => block.total.powi(2) / block.weight) / F64(blocks.size - term_count)
+fn Scatter.add_block(edit self, time: F64, energy: F64) {
+  @blocks += 1
+  @squares += energy * energy / time
 }
 
-// Each cost's standard error. A state's power may differ from one use to the next by far more than
-// the noise within each use would suggest, so this goes by the larger of the two.
-pub fn Design.standard_errors(self, slices: [TimeSlice], trust: [F64], fit: Fit) -> List<F64>? {
-  var singles = List<Block>(), runs = List<Block>()
-  var last_row = -1, last_end = 0
+// The variance at a weight of one, or none if that many costs could fit any data.
+fn variance_of(scatters: [Scatter], cost_count: Int) -> F64? {
+  blocks = scatters.sum(each => each.blocks)
+  if blocks <= cost_count { return none }
+  scatters.sum(each => each.squares) / F64(blocks - cost_count)
+}
+
+// How well a row's slices fit, one by one and in unbroken runs. Only trusted slices count.
+data Evidence {
+  slices: Scatter = Scatter {},
+  runs: Scatter = Scatter {},
+  trusted_time: F64 = 0.0,
+  doubted_time: F64 = 0.0,
+}
+
+fn Design.evidence(self, slices: [TimeSlice], trust: [F64], fit: Fit) -> List<Evidence> {
+  var by_row = List.filled(@rows.size, Evidence {}), run_time = 0.0, run_energy = 0.0
   for at, slice in slices {
-    if trust[at] < 1.0 { continue }
-    single = Block { weight: slice.length(), total: slice.length() * fit.residuals[at] }
-    singles.push(single)
-    if @row_of[at] == last_row and slice.span.start == last_end and edit runs.last() is some(run) {
-      run = Block { weight: run.weight + single.weight, total: run.total + single.total }
-    } else {
-      runs.push(single)
+    edit row = by_row[@row_of[at]]
+    if trust[at] < 1.0 {
+      row.doubted_time += slice.length()
+      continue
     }
 
-    (last_row, last_end) = (@row_of[at], slice.span.end)
+    energy = slice.length() * fit.residuals[at]
+    row.trusted_time += slice.length()
+    row.slices.add_block(slice.length(), energy)
+    run_time += slice.length()
+    run_energy += energy
+    run_goes_on = at + 1 < slices.size
+      and slices[at + 1].span.start == slice.span.end
+      and @row_of[at + 1] == @row_of[at]
+      and trust[at + 1] == 1.0
+    if not run_goes_on {
+      row.runs.add_block(run_time, run_energy)
+      (run_time, run_energy) = (0.0, 0.0)
+    }
   }
 
-  within = try scatter(singles, @term_count)
-  variance = max(within, scatter(runs, @term_count) else within)
-  @equations(slices, trust).variances().map(each => (each * variance).sqrt())
+  by_row
+}
+
+// A state's power may differ from one use to the next by far more than the noise within each use
+// would suggest, so this is the larger of the two.
+fn worst_variance(rows: [Evidence], cost_count: Int) -> F64? {
+  within = try variance_of(rows.map(row => row.slices), cost_count)
+  max(within, variance_of(rows.map(row => row.runs), cost_count) else within)
+}
+
+// Each cost's standard error. It's none if there's too little data to say, or if most of the
+// term's time isn't trusted, since the rest may then not be typical.
+pub fn Design.standard_errors(self, slices: [TimeSlice], trust: [F64], fit: Fit) -> List<F64?> {
+  by_row = @evidence(slices, trust, fit)
+  overall = worst_variance(by_row, @term_count)
+  variances = @equations(slices, trust).variances()
+  var by_term = List.filled(@term_count, List<Evidence>())
+  for row, terms in @rows {
+    for term in terms { by_term[term].push(by_row[row]) }
+  }
+
+  List.filled_by(@term_count, term => {
+    own = by_term[term]
+    if own.sum(row => row.doubted_time - row.trusted_time) > 0.0 { return none }
+    (variances[term] * max(try overall, try worst_variance(own, 1))).sqrt()
+  })
 }

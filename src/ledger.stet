@@ -12,26 +12,41 @@ pub type Ledger {
   pub readonly shares: List<i128>,  // one for each charge
   pub readonly attributed: i128,
   pub readonly remainder: i128,
-  pub readonly outside_log: i128,  // this and the next are the parts of the remainder
+
+  // The parts of the remainder.
+  pub readonly outside_log: i128,
+  pub readonly periods: List<i128>,  // one for each unexplained period
+  pub readonly in_periods: i128,
   pub readonly scattered: i128,
 }
   claim @attributed + @remainder == @total
   claim @shares.sum() == @attributed
-  claim @outside_log + @scattered == @remainder
+  claim @outside_log + @in_periods + @scattered == @remainder
+  claim @periods.sum() == @in_periods
 
-// `outside_log` is the picojoules that were measured before or after the log.
-pub fn Ledger.new(meter: Meter, charges: [Charge], outside_log: i128) -> Ledger {
+// `outside_log` is what was measured before or after the log, and `unexplained` has each period's
+// excess. Both are in picojoules.
+pub fn Ledger.new(
+  meter: Meter,
+  charges: [Charge],
+  outside_log: i128,
+  unexplained: [i128],
+) -> Ledger {
   total = whole_microjoules(meter.measure(meter.span()).picojoules)
   shares = charges.map(charge => whole_microjoules(charge.picojoules()))
   attributed = shares.sum()
   remainder = total - attributed
   outside = whole_microjoules(outside_log)
+  periods = unexplained.map(energy => whole_microjoules(energy))
+  in_periods = periods.sum()
   Ledger {
     total,
     shares,
     attributed,
     remainder,
     outside_log: outside,
-    scattered: remainder - outside,
+    periods,
+    in_periods,
+    scattered: remainder - outside - in_periods,
   }
 }

@@ -21,6 +21,7 @@ data Options {
   max_drift: Ppm = 1000,  // the most that the clocks may drift apart, in parts per million
   settle: Delay = 10ms,  // how long the power may take to follow a logged change
   tolerance: Percent = 10,  // how far off an estimate may be before it's wrong, in percent
+  min_drain: Milliwatts = 20,  // the least unexplained power to report, in mW
 }
 
 type Milliwatts = Int where 1 <= it <= 1_000_000_000
@@ -37,6 +38,7 @@ fn Options.settings(self) -> Settings {
     markers: align.Limits { min_jump: @marker_rise * 1000, max_drift: F64(@max_drift) / 1e6 },
     settle: @settle.micros(),
     tolerance: @tolerance,
+    min_power: @min_drain * 1000,
   }
 }
 

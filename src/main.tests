@@ -5,6 +5,7 @@ import ./bench { Bench }
 const arguments = "--profile profile.csv --log log.csv --meter meter.csv"
 
 // The screen draws more than the phone thinks, and the radio and the GPS are only used together.
+// Something unlogged draws power for three seconds.
 fn phone() -> Bench {
   var bench = Bench { ..Bench(40_000), period: 100, gaps: [(8100, 9000)] }
   bench.state("screen", "off", 0, 0)
@@ -15,6 +16,7 @@ fn phone() -> Bench {
   bench.state("gps", "off", 0, 0)
   bench.state("gps", "on", 50, 60)
   bench.use("screen", "on", 5000, 15_000)
+  bench.draw(30_000, 33_000, 150)
   for (component, state) in [("radio", "active"), ("gps", "on")] {
     bench.use(component, state, 12_000, 17_000)
     bench.use(component, state, 24_000, 26_000)
@@ -57,6 +59,10 @@ test "the whole report" with scenarios {
         States joined by + can't be told apart in this run, so they share one cost.
         Not measured, being unused, unrecorded or too brief: screen dim.
 
+      Unexplained drain
+         Phone's clock s   Meter's clock s  Measured s     mW        µJ
+        30.000 to 33.000  37.000 to 40.000       3.000  150.0  +450,000
+
       Energy
                                            µJ
         Attributed                 13,040,000
@@ -64,10 +70,11 @@ test "the whole report" with scenarios {
           marker on                 4,000,000
           screen on                 3,780,000
           radio active + gps on     4,480,000
-        Remainder                     +80,000
+        Remainder                    +530,000
           before or after the log     +80,000
+          in unexplained periods     +450,000
           scattered                         0
-        Meter's total              13,120,000
+        Meter's total              13,570,000
 
       Alignment
         Found 2 of 2 markers, to within 0.000 s.
@@ -75,7 +82,7 @@ test "the whole report" with scenarios {
         The markers show no drift between the clocks.
 
       Recording
-        The meter measured 43.000 s, and the costs rest on 36.800 s of that.
+        The meter measured 43.000 s, and the costs rest on 33.600 s of that.
         Gap from 15.000 to 16.000 s on the meter's clock, excluded.
 
       """
@@ -85,6 +92,7 @@ test "the whole report" with scenarios {
 test "each option has its effect" with scenarios {
   (option, exit_code, words) = each(
     ("--tolerance 50", 0, "Wrong estimates\n  None found."),
+    ("--min-drain 151", 0, "Unexplained drain\n  None found."),
     ("--max-step 1s", 0, "The meter measured 44.000 s"),
     ("--marker-rise 2001", 1, "its markers aren't in the recording"),
     ("--settle 1m", 1, "no state lasts long enough"),

@@ -6,19 +6,25 @@ import ./findings { Finding }
 import ./meter { Meter }
 import ./model { baseline }
 import ./profile { Profile, marker_off }
-import ./units { milliwatts, seconds }
+import ./units { Span, milliwatts, seconds }
 
 pub data Report { estimates: Profile, analysis: Analysis }
 
 pub fn Report.text(self, meter: Meter) -> Text {
-  sections = [
+  var sections: List<Text> = [
     section("Wrong estimates", @wrong_estimates()),
     section("Costs", @costs()),
-    section("Energy", @energy()),
-    section("Alignment", @alignment()),
-    section("Recording", @recording(meter)),
+    section("Unexplained drain", @unexplained(power => power > 0)),
   ]
 
+  dips = @unexplained(power => power <= 0)
+  if not dips.is_empty() {
+    sections.push(section("Less power than the log accounts for", dips))
+  }
+
+  sections.push(section("Energy", @energy()))
+  sections.push(section("Alignment", @alignment()))
+  sections.push(section("Recording", @recording(meter)))
   sections.join("\n")
 }
 
@@ -99,6 +105,24 @@ fn Report.costs(self) -> List<Text> {
   lines
 }
 
+fn Report.unexplained(self, is_wanted: fn(Int) -> Bool) -> List<Text> {
+  clocks = @analysis.alignment.clocks
+  var rows: List<List<Text>> = [["Phone's clock s", "Meter's clock s", "Measured s", "mW", "µJ"]]
+  for at, period in @analysis.unexplained {
+    if not is_wanted(period.power) { continue }
+    Span { start, end } = period.span
+    rows.push([
+      "{seconds(clocks.phone_time(start))} to {seconds(clocks.phone_time(end))}",
+      "{seconds(start)} to {seconds(end)}",
+      seconds(period.time),
+      milliwatts(period.power),
+      signed(@analysis.ledger.periods[at]),
+    ])
+  }
+
+  if rows.size == 1 { [] } else { table_lines("rrrrr", rows) }
+}
+
 fn plain(energy: i128) -> Text { energy.text().with_commas() }
 
 fn signed(energy: i128) -> Text {
@@ -115,6 +139,7 @@ fn Report.energy(self) -> List<Text> {
 
   rows.push(["Remainder", signed(ledger.remainder)])
   rows.push(["  before or after the log", signed(ledger.outside_log)])
+  rows.push(["  in unexplained periods", signed(ledger.in_periods)])
   rows.push(["  scattered", signed(ledger.scattered)])
   rows.push(["Meter's total", plain(ledger.total)])
   table_lines("lr", rows)

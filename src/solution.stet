@@ -3,16 +3,20 @@ import ./fit { Design }
 import ./model { Model }
 import ./phone_log { Timeline }
 import ./profile { Profile }
+import ./robust
 import ./slices { Sliced }
+import ./unexplained { Period }
 import ./units { Cost }
 
 pub data Solution {
   model: Model,
-  costs: List<Cost>,            // what each group adds to the power
-  standard_errors: List<F64>?,  // none if there's too little data to say
+  costs: List<Cost>,  // what each group adds to the power
+  standard_errors: List<F64?>,
+  periods: List<Period>,
+  fitted_time: Int,  // in the slices that the costs rest on
 }
 
-pub fn solve(estimates: Profile, timeline: Timeline, sliced: Sliced) -> Solution {
+pub fn solve(estimates: Profile, timeline: Timeline, sliced: Sliced, min_power: F64) -> Solution {
   chosen = Model(timeline, sliced.slices, model.usual_rests(estimates, timeline, sliced.slices))
   design = Design {
     term_count: chosen.groups.size,
@@ -20,13 +24,23 @@ pub fn solve(estimates: Profile, timeline: Timeline, sliced: Sliced) -> Solution
     row_of: sliced.slices.map(slice => slice.mix),
   }
 
-  trust = List.filled(sliced.slices.size, 1.0)
-  fitted = design.fit(sliced.slices, trust)
+  found = robust.solve(design, sliced, min_power)
   Solution {
     model: chosen,
-    costs: fitted.costs.map(cost => whole_cost(cost)),
-    standard_errors: design.standard_errors(sliced.slices, trust, fitted),
+    costs: found.fit.costs.map(cost => whole_cost(cost)),
+    standard_errors: design.standard_errors(sliced.slices, found.trust, found.fit),
+    periods: found.periods,
+    fitted_time: trusted_time(sliced, found.trust),
   }
+}
+
+fn trusted_time(sliced: Sliced, trust: [F64]) -> Int {
+  var time = 0
+  for at, slice in sliced.slices {
+    if trust[at] == 1.0 { time += slice.span.length() }
+  }
+
+  time
 }
 
 // No fitted cost is above the highest reading, apart from rounding.
