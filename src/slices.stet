@@ -22,6 +22,12 @@ pub data Sliced {
 // The standard deviation of a full slice's power. A busy phone is far noisier than a resting one.
 pub fn Sliced.deviation(self, mix: Int) -> F64 { (@noises[mix] / F64(@length)).sqrt() }
 
+// The first of the slices whose middles are in a span, and the one after the last.
+pub fn Sliced.positions_in(self, span: Span) -> (Int, Int) {
+  first = @slices.partition_point(slice => slice.middle() < span.start)
+  (first, first + @slices[first..].partition_point(slice => slice.middle() < span.end))
+}
+
 const preferred_length = 100_000
 
 // Leaves out the time within `guard` of a state change, when the state isn't certain.
@@ -66,14 +72,9 @@ fn noises_of(slices: [TimeSlice], mix_count: Size) -> List<F64> {
 
 // With nothing to compare, there's no sign of noise.
 fn variance_of(take squares: List<F64>) -> F64 {
+  if squares.is_empty() { return 0.0 }
+  middle = (squares.size - 1) / 2
+  sorted.select_nth(edit squares, middle, (a, b) => a < b)
   median_of_a_squared_normal = 0.4549
-  (lower_median(edit squares) else 0.0) / median_of_a_squared_normal
-}
-
-// Reorders the values.
-pub fn lower_median(edit values: [F64]) -> F64? {
-  if values.is_empty() { return none }
-  middle = (values.size - 1) / 2
-  sorted.select_nth(edit values, middle, (a, b) => a < b)
-  values[middle]
+  squares[middle] / median_of_a_squared_normal
 }

@@ -1,0 +1,156 @@
+// Looks for a tail: power that lingers after most endings of one kind, and then steps down.
+//
+// The lulls are laid over each other, and the median residual is taken at each lag, so that a drain
+// in one of them changes nothing. Only steps in that curve count, and not its level, since a fit
+// that lacks the tail has spread some of its power over the resting states.
+import ./endings { Ending }
+import ./slices { Sliced }
+import ./units { Span }
+
+// A slice's residual, at its lag from the start of a lull.
+data Point { lag: Int, power: F64, noise: F64 }
+
+// The points of several lulls at about the same lag.
+data Bin { lag: Int, power: F64, count: F64, noise: F64 }
+
+data Curve {
+  lulls: List<List<Point>>,
+  bins: List<Bin>,  // in order of lag
+  width: Int,       // of a bin
+  min_power: F64,
+}
+
+// Each step may have more on both sides, to this depth, so a tail has at most seven stages.
+const step_depth = 3
+
+// The lags that each stage of the tail covers. There are none if there's no tail.
+pub fn find_stages(ending: Ending, sliced: Sliced, residuals: [F64], min_power: F64) -> List<Span> {
+  lulls = ending.lulls.map(lull => points_in(lull, sliced, residuals))
+  curve = Curve { bins: bins_of(lulls, sliced.length), lulls, width: sliced.length, min_power }
+  steps = curve.steps(0, curve.bins.size, step_depth)
+  if steps.is_empty() or not curve.starts_at_once(steps[0], steps.get(1) else curve.bins.size) {
+    return []
+  }
+
+  ends = steps.map(step => curve.lag_of(step))
+  List.filled_by(ends.size, at => Span {
+    start: if at == 0 { 0 } else { ends[at - 1] },
+    end: ends[at],
+  })
+}
+
+fn points_in(lull: Span, sliced: Sliced, residuals: [F64]) -> List<Point> {
+  (first, end) = sliced.positions_in(lull)
+  List.filled_by(end - first, i => {
+    slice = sliced.slices[first + i]
+    noise = sliced.noises[slice.mix] / slice.length()
+    Point { lag: slice.middle() - lull.start, power: residuals[first + i], noise }
+  })
+}
+
+// Leaves out the lags that only one lull reaches, since a tail has to repeat.
+fn bins_of(lulls: [List<Point>], width: Int) -> List<Bin> {
+  var by_lag = Map<Int, List<Point>>()
+  for points in lulls {
+    for at, point in points {
+      if at > 0 and points[at - 1].lag / width == point.lag / width { continue }
+      by_lag.get_or_insert(point.lag / width, []).push(point)
+    }
+  }
+
+  var bins = List<Bin>()
+  for _, points in by_lag {
+    if points.size < 2 { continue }
+    bins.push(Bin {
+      lag: points.sum(point => point.lag) / points.size,
+      power: median_power(points) else panic("there are two points"),
+      count: F64(points.size),
+      noise: points.sum(point => point.noise),
+    })
+  }
+
+  bins.sorted_by(bin => bin.lag)
+}
+
+// Of two middle values, the higher only counts as far as noise explains it, since it may be a
+// drain. Ignoring it would make a false step wherever the number of lulls changes from odd to even.
+fn median_power(points: [Point]) -> F64? {
+  if points.is_empty() { return none }
+  in_order = points.sorted_by(point => point.power)
+  (low, high) = (in_order[(points.size - 1) / 2], in_order[points.size / 2])
+  low.power + min((high.power - low.power) / 2.0, 2.0 * low.noise.sqrt())
+}
+
+fn level(bins: [Bin]) -> F64 {
+  bins.sum(bin => bin.power * bin.count) / bins.sum(bin => bin.count)
+}
+
+// A median varies about 1.6 times as much as a mean.
+fn variance_of_level(bins: [Bin]) -> F64 {
+  1.6 * bins.sum(bin => bin.noise) / bins.sum(bin => bin.count).powi(2)
+}
+
+// The positions of the bins in `from..to` at which the curve clearly steps down.
+fn Curve.steps(self, from: Int, to: Int, depth: Int) -> List<Int> {
+  if depth == 0 { return [] }
+  step = from + (best_step(@bins[from..to]) else return [])
+  if not @is_clear(from, step, to) { return [] }
+  @steps(from, step, depth - 1) + [step] + @steps(step, to, depth - 1)
+}
+
+// Where a step down would fit the bins best, by least squares.
+fn best_step(bins: [Bin]) -> Int? {
+  count = bins.sum(bin => bin.count)
+  total = bins.sum(bin => bin.power * bin.count)
+  var best: Int? = none, best_gain = 0.0, early_count = 0.0, early_total = 0.0
+  for at in 1..bins.size {
+    early_count += bins[at - 1].count
+    early_total += bins[at - 1].power * bins[at - 1].count
+    height = early_total / early_count - (total - early_total) / (count - early_count)
+    gain = height * height.abs() * early_count * (count - early_count)
+    if gain > best_gain { (best, best_gain) = (at, gain) }
+  }
+
+  best
+}
+
+fn Curve.is_clear(self, from: Int, step: Int, to: Int) -> Bool {
+  // The slices beside a step are left out of the fit, and each stage needs one more.
+  if step - from < (if from == 0 { 2 } else { 3 }) or to - step < 3 { return false }
+
+  (early, late) = (@bins[from..step], @bins[step..to])
+  height = level(early) - level(late)
+  deviation = (variance_of_level(early) + variance_of_level(late)).sqrt()
+  if height < max(@min_power, 5.0 * deviation) { return false }
+
+  // Most of the lulls that cover the step have to show it by themselves.
+  drops = @lulls.filter_map(
+    points => (try @power_during(points, early)) - (try @power_during(points, late))
+  )
+  showing = drops.count(drop => drop >= height / 2.0)
+  showing >= 2 and 2 * showing > drops.size
+}
+
+// One lull's usual power at these bins' lags, if it has any there.
+fn Curve.power_during(self, points: [Point], bins: [Bin]) -> F64? {
+  (first, last) = (bins[0].lag / @width, bins[bins.size - 1].lag / @width)
+  median_power(points.filter(point => first <= point.lag / @width <= last))
+}
+
+// Power that only rises some time after the activity has ended isn't lingering.
+fn Curve.starts_at_once(self, step: Int, next_step: Int) -> Bool {
+  halfway = (level(@bins[..step]) + level(@bins[step..next_step])) / 2.0
+  level(@bins[..step.ceil_div(4)]) > halfway
+}
+
+// A step may fall inside either bin beside it, whose power then says where.
+fn Curve.lag_of(self, step: Int) -> Int {
+  (high, low) = (@bins[step - 2].power, @bins[step + 1].power)
+  bins_filled = if high <= low {
+    1.0
+  } else {
+    @bins[step - 1..step + 1].sum(bin => ((bin.power - low) / (high - low)).clamp(0.0, 1.0))
+  }
+
+  @bins[step - 1].lag + units.nearest((bins_filled - 0.5) * F64(@width))
+}
