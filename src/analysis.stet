@@ -1,5 +1,6 @@
 // Compares a phone's log and estimates with a meter's recording, from alignment to findings.
 import ./align { Alignment }
+import ./endings { Ending }
 import ./findings { Finding, Percent }
 import ./ledger { Charge, Ledger }
 import ./meter { Meter }
@@ -24,14 +25,26 @@ pub data Unexplained {
   power: Int,  // beyond the fitted costs, or below them if it's negative
 }
 
+// A stage of a tail.
+pub data Lingering {
+  // the step down, from one state to another, and any that always go with it
+  after: List<(Int, Int)>,
+  lags: Span,
+  count: Int,  // of the times that it was measured
+  time: Int,
+  power: Int,
+  margin: Int?,
+}
+
 pub data Analysis {
   alignment: Alignment,
   log_span: Span,  // on the meter's clock
   fitted_time: Int,
   solution: Solution,
   findings: List<Finding>,  // one for each of the solution's groups
+  lingering: List<Lingering>,
   unexplained: List<Unexplained>,
-  ledger: Ledger,  // with a share for each finding
+  ledger: Ledger,  // with a share for each finding, and then each stage that lingers
 }
 
 // No reading lies clear of the state changes.
@@ -46,10 +59,13 @@ pub fn analyze(estimates: Profile, log: PhoneLog, meter: Meter, settings: Settin
 
   solved = solution.solve(estimates, timeline, sliced, F64(settings.min_power))
   times = group_times(meter, timeline, solved.model)
-  charges = List.filled_by(times.size, at => Charge { cost: solved.costs[at], time: times[at] })
-  unexplained = solved.periods.map(period => {
-    span = period.span(sliced)
-    Unexplained { span, time: meter.measure(span).time, power: units.nearest(period.power) }
+  lingering =
+    lingering_in(solved, meter, endings.find(estimates, timeline, solved.model.rests), guard)
+  term_times = times + lingering.map(stage => stage.time)
+  charges =
+    List.filled_by(term_times.size, at => Charge { cost: solved.costs[at], time: term_times[at] })
+  unexplained = solved.misfits.map(each => {
+    Unexplained { span: each.span, time: meter.measure(each.span).time, power: each.power }
   })
 
   outside_log = meter.measure(meter.span()).picojoules - meter.measure(timeline.span()).picojoules
@@ -64,6 +80,7 @@ pub fn analyze(estimates: Profile, log: PhoneLog, meter: Meter, settings: Settin
       outside_log,
       unexplained.map(each => i128(each.power) * each.time),
     ),
+    lingering,
     unexplained,
     solution: solved,
   }
@@ -78,4 +95,30 @@ fn group_times(meter: Meter, timeline: Timeline, fitted: Model) -> List<Int> {
   }
 
   times
+}
+
+fn lingering_in(
+  solved: Solution,
+  meter: Meter,
+  all_endings: [Ending],
+  guard: Int,
+) -> List<Lingering> {
+  var lingering = List<Lingering>()
+  for at, tail in solved.tails {
+    together = all_endings.filter(other => other.coincides_with(tail.ending, 2 * guard))
+    for stage, lags in tail.stages {
+      term = solved.first_term(at) + stage
+      times = tail.ending.spans_at(lags).map(span => meter.measure(span).time)
+      lingering.push(Lingering {
+        after: together.map(ending => (ending.from, ending.to)),
+        lags,
+        count: times.count(time => time > 0),
+        time: times.sum(),
+        power: solved.costs[term],
+        margin: solved.margin(term),
+      })
+    }
+  }
+
+  lingering
 }

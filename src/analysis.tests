@@ -203,3 +203,54 @@ test "a state that's noisier than the others isn't full of drains, and has a wid
   // to be as noisy, which adds about a quarter.
   expect analysis.findings[4].margin is some(margin) and 40_000 < margin < 50_000
 }
+
+// Each stage that lingers, with its end in milliseconds and its milliwatts.
+fn lingering_after(bench: Bench) -> List<Text> {
+  analyzed(bench).lingering.map(stage => {
+    names = stage.after.map(step => bench.profile().label(step.0))
+    "{names.join(" + ")} {stage.lags.end / 1000} {F64(stage.power) / 1000.0}"
+  })
+}
+
+// The radio's uses end at these times, and its tail is cut short by the next use.
+fn with_radio(take bench: Bench, ends: [Int], tail_length: Int) -> Bench {
+  bench.state("radio", "idle", 10, 10)
+  bench.state("radio", "active", 700, 700)
+  for at, end in ends {
+    bench.use("radio", "active", end - 1000, end)
+    bench.draw(end, min(end + tail_length, (ends.get(at + 1) else Int.max_value()) - 1000), 350)
+  }
+
+  bench
+}
+
+test "a tail is neither a cost nor unexplained, even if it fills most of the time" {
+  length = each(1250, 4000, 11_000)
+  bench = with_radio(phone(), [4000, 7000, 22_000, 37_000], length)
+  expect lingering_after(bench) == ["radio active {length} 350"]
+  expect added_powers(bench)[..5] == ["base 30"] + true_costs[1..] + ["radio active 690"]
+  expect unexplained_in(bench).is_empty()
+}
+
+test "a tail isn't blamed on a component that often stops at the same time" {
+  var bench = with_radio(phone(), [4000, 11_000, 22_000, 30_000, 37_000], 3000)
+  bench.state("gps", "off", 0, 0)
+  bench.state("gps", "on", 50, 50)
+  for end in [4000, 11_000, 22_000, 30_000, 47_000] { bench.use("gps", "on", end - 2000, end) }
+  expect lingering_after(bench) == ["radio active 3000 350"]
+}
+
+test "two tails that overlap, a gap and a drain are all told apart" {
+  var bench =
+    with_radio(Bench { ..phone(), gaps: [(23_000, 24_000)] }, [4000, 19_000, 32_000], 6000)
+  for end in [20_000, 45_000] { bench.draw(end, end + 2000, 120) }
+  bench.draw(35_050, 39_050, 500)
+  expect lingering_after(bench) == ["radio active 6000 350", "screen on 2000 120"]
+  expect unexplained_in(bench) == [(35_050, 39_050, 500)]
+}
+
+test "power that lingers only once is unexplained" {
+  bench = with_radio(phone(), [30_000], 3050)
+  expect lingering_after(bench).is_empty()
+  expect unexplained_in(bench) == [(30_050, 33_050, 350)]
+}

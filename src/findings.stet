@@ -2,7 +2,6 @@
 import ./model { Model, baseline }
 import ./profile { Profile }
 import ./solution { Solution }
-import ./units
 
 pub table Verdict | words: Str {
   right           | "ok"
@@ -59,7 +58,7 @@ pub fn compare(
 
     estimate = total_estimate(estimates, covered)
     corrected = assumed + solved.costs[at]
-    margin = margin_of(solved, at)
+    margin = solved.margin(at)
     verdict: Verdict = match (estimate, margin) {
       (none, _) => :no_estimate
       (some(_), none) => :unsure
@@ -74,12 +73,6 @@ fn total_estimate(estimates: Profile, states: [Int]) -> Int? {
   var total = 0
   for state in states { total += try estimates.states[state].estimate }
   total
-}
-
-// Three standard errors, or none if that's beyond any power.
-fn margin_of(solved: Solution, group: Int) -> Int? {
-  error = try solved.standard_errors[group]
-  (3.0 * error).round().to_int(0, units.max_power)
 }
 
 // The states that the fit says nothing about, because they were too brief or weren't recorded.

@@ -5,6 +5,24 @@ import ./slices { TimeSlice }
 // Which terms are active in each slice. Slices share rows, since there are far fewer of those.
 pub data Design { term_count: Int, rows: List<List<Int>>, row_of: List<Int> }
 
+// Adds a term that's active in these ranges of slices, which don't overlap.
+pub fn Design.add_term(edit self, ranges: [(Int, Int)]) {
+  var with_term = Map<Int, Int>()
+  for (first, end) in ranges {
+    for at in first..end {
+      row = @row_of[at]
+      if not with_term.has(row) {
+        with_term[row] = @rows.size
+        @rows.push(@rows[row] + [@term_count])
+      }
+
+      @row_of[at] = with_term[row]
+    }
+  }
+
+  @term_count += 1
+}
+
 pub data Fit {
   costs: List<F64>,
   residuals: List<F64>,  // each slice's power, less the costs of its terms
@@ -34,9 +52,12 @@ fn Design.equations(self, slices: [TimeSlice], trust: [F64]) -> Equations {
 
 pub fn Design.fit(self, slices: [TimeSlice], trust: [F64]) -> Fit {
   costs = @equations(slices, trust).solve(precision)
+  Fit { residuals: @residuals(slices, costs), costs }
+}
+
+pub fn Design.residuals(self, slices: [TimeSlice], costs: [F64]) -> List<F64> {
   predicted = @rows.map(terms => terms.sum(term => costs[term]))
-  residuals = List.filled_by(slices.size, at => slices[at].power - predicted[@row_of[at]])
-  Fit { costs, residuals }
+  List.filled_by(slices.size, at => slices[at].power - predicted[@row_of[at]])
 }
 
 // The residuals of some blocks of slices.

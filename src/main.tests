@@ -5,7 +5,7 @@ import ./bench { Bench }
 const arguments = "--profile profile.csv --log log.csv --meter meter.csv"
 
 // The screen draws more than the phone thinks, and the radio and the GPS are only used together.
-// Something unlogged draws power for three seconds.
+// Power lingers after them, and something unlogged draws power for three seconds.
 fn phone() -> Bench {
   var bench = Bench { ..Bench(40_000), period: 100, gaps: [(8100, 9000)] }
   bench.state("screen", "off", 0, 0)
@@ -16,6 +16,8 @@ fn phone() -> Bench {
   bench.state("gps", "off", 0, 0)
   bench.state("gps", "on", 50, 60)
   bench.use("screen", "on", 5000, 15_000)
+  bench.draw(17_000, 19_000, 250)
+  bench.draw(26_000, 28_000, 250)
   bench.draw(30_000, 33_000, 150)
   for (component, state) in [("radio", "active"), ("gps", "on")] {
     bench.use(component, state, 12_000, 17_000)
@@ -47,6 +49,7 @@ test "the whole report" with scenarios {
     expect run_command(arguments).stdout == """
       Wrong estimates
         screen on draws 420.0 mW, not 300.0: the phone counts 1.080 J too little.
+        radio active + gps on leaves 250.0 mW lingering from 0.0 to 2.0 s: the phone counts 1.000 J too little.
 
       Costs
         State                  Time s  Estimate mW  Corrected mW  ± mW  Verdict
@@ -59,22 +62,27 @@ test "the whole report" with scenarios {
         States joined by + can't be told apart in this run, so they share one cost.
         Not measured, being unused, unrecorded or too brief: screen dim.
 
+      Lingering power
+        After                  While                 Times   Lasting s  Extra mW  ± mW
+        radio active + gps on  radio idle + gps off      2  0.0 to 2.0     250.0   0.0
+
       Unexplained drain
          Phone's clock s   Meter's clock s  Measured s     mW        µJ
         30.000 to 33.000  37.000 to 40.000       3.000  150.0  +450,000
 
       Energy
-                                           µJ
-        Attributed                 13,040,000
-          baseline                    780,000
-          marker on                 4,000,000
-          screen on                 3,780,000
-          radio active + gps on     4,480,000
-        Remainder                    +530,000
-          before or after the log     +80,000
-          in unexplained periods     +450,000
-          scattered                         0
-        Meter's total              13,570,000
+                                                            µJ
+        Attributed                                  14,040,000
+          baseline                                     780,000
+          marker on                                  4,000,000
+          screen on                                  3,780,000
+          radio active + gps on                      4,480,000
+          0.0 to 2.0 s after radio active + gps on   1,000,000
+        Remainder                                     +530,000
+          before or after the log                      +80,000
+          in unexplained periods                      +450,000
+          scattered                                          0
+        Meter's total                               14,570,000
 
       Alignment
         Found 2 of 2 markers, to within 0.000 s.
@@ -82,7 +90,7 @@ test "the whole report" with scenarios {
         The markers show no drift between the clocks.
 
       Recording
-        The meter measured 43.000 s, and the costs rest on 33.600 s of that.
+        The meter measured 43.000 s, and the costs rest on 33.200 s of that.
         Gap from 15.000 to 16.000 s on the meter's clock, excluded.
 
       """
@@ -91,7 +99,7 @@ test "the whole report" with scenarios {
 
 test "each option has its effect" with scenarios {
   (option, exit_code, words) = each(
-    ("--tolerance 50", 0, "Wrong estimates\n  None found."),
+    ("--tolerance 50", 0, "420.0   0.0  ok"),
     ("--min-drain 151", 0, "Unexplained drain\n  None found."),
     ("--max-step 1s", 0, "The meter measured 44.000 s"),
     ("--marker-rise 2001", 1, "its markers aren't in the recording"),

@@ -1,7 +1,7 @@
 // Words the results for a terminal.
 import printf
 import unicode
-import ./analysis { Analysis }
+import ./analysis { Analysis, Lingering }
 import ./findings { Finding }
 import ./meter { Meter }
 import ./model { baseline }
@@ -14,6 +14,7 @@ pub fn Report.text(self, meter: Meter) -> Text {
   var sections: List<Text> = [
     section("Wrong estimates", @wrong_estimates()),
     section("Costs", @costs()),
+    section("Lingering power", @lingering()),
     section("Unexplained drain", @unexplained(power => power > 0)),
   ]
 
@@ -67,6 +68,17 @@ fn Report.wrong_estimates(self) -> List<Text> {
     }
   }
 
+  for stage in @analysis.lingering {
+    missed = F64(stage.power) * F64(stage.time) / 1e12
+    power = "leaves {milliwatts(stage.power)} mW lingering from {lags(stage)} s"
+    wrong.push(
+      (
+        missed,
+        "{@ended_states(stage)} {power}: the phone counts {missed.to_fixed(3)} J too little.",
+      )
+    )
+  }
+
   wrong.sorted_by(each => -each.0).map(each => each.1)
 }
 
@@ -105,6 +117,29 @@ fn Report.costs(self) -> List<Text> {
   lines
 }
 
+fn Report.ended_states(self, stage: Lingering) -> Text { @name(stage.after.map(step => step.0)) }
+
+fn Report.lingering(self) -> List<Text> {
+  var rows: List<List<Text>> = [["After", "While", "Times", "Lasting s", "Extra mW", "± mW"]]
+  for stage in @analysis.lingering {
+    rows.push([
+      @ended_states(stage),
+      @name(stage.after.map(step => step.1)),
+      "{stage.count}",
+      lags(stage),
+      milliwatts(stage.power),
+      stage.margin.map(power => milliwatts(power)) else "?",
+    ])
+  }
+
+  if rows.size == 1 { [] } else { table_lines("llrrrr", rows) }
+}
+
+// These are only known to about the length of a slice.
+fn lags(stage: Lingering) -> Text {
+  "{(F64(stage.lags.start) / 1e6).to_fixed(1)} to {(F64(stage.lags.end) / 1e6).to_fixed(1)}"
+}
+
 fn Report.unexplained(self, is_wanted: fn(Int) -> Bool) -> List<Text> {
   clocks = @analysis.alignment.clocks
   var rows: List<List<Text>> = [["Phone's clock s", "Meter's clock s", "Measured s", "mW", "µJ"]]
@@ -135,6 +170,11 @@ fn Report.energy(self) -> List<Text> {
   var rows: List<List<Text>> = [["", "µJ"], ["Attributed", plain(ledger.attributed)]]
   for at, finding in @analysis.findings {
     rows.push(["  {@name(finding.states)}", plain(ledger.shares[at])])
+  }
+
+  for at, stage in @analysis.lingering {
+    share = ledger.shares[@analysis.findings.size + at]
+    rows.push(["  {lags(stage)} s after {@ended_states(stage)}", plain(share)])
   }
 
   rows.push(["Remainder", signed(ledger.remainder)])

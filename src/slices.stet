@@ -28,6 +28,21 @@ pub fn Sliced.positions_in(self, span: Span) -> (Int, Int) {
   (first, first + @slices[first..].partition_point(slice => slice.middle() < span.end))
 }
 
+// Leaves out the slices whose middles are in these spans.
+pub fn Sliced.without(self, spans: [Span]) -> Sliced {
+  var is_kept = List.filled(@slices.size, true), kept = List<TimeSlice>()
+  for span in spans {
+    (first, end) = @positions_in(span)
+    for at in first..end { is_kept[at] = false }
+  }
+
+  for at, slice in @slices {
+    if is_kept[at] { kept.push(slice) }
+  }
+
+  Sliced { slices: kept, length: @length, guard: @guard, noises: @noises }
+}
+
 const preferred_length = 100_000
 
 // Leaves out the time within `guard` of a state change, when the state isn't certain.

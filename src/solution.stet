@@ -1,36 +1,168 @@
-// Finds the costs that best explain a recording.
+// Finds the costs and the tails that best explain a recording.
+import ./endings { Ending }
 import ./fit { Design }
 import ./model { Model }
 import ./phone_log { Timeline }
 import ./profile { Profile }
 import ./robust
 import ./slices { Sliced }
-import ./unexplained { Period }
-import ./units { Cost }
+import ./tails { Curve }
+import ./units { Cost, Span }
 
+// The power that lingers after one kind of ending. Each stage is a range of lags.
+pub data Tail { ending: Ending, stages: List<Span> }
+
+// A period whose power is above the fitted costs, or below them if `power` is negative.
+pub data Misfit { span: Span, power: Int }
+
+// Its terms are the model's groups, and then each stage of each tail.
 pub data Solution {
   model: Model,
-  costs: List<Cost>,  // what each group adds to the power
+  tails: List<Tail>,
+  costs: List<Cost>,  // what each term adds to the power
   standard_errors: List<F64?>,
-  periods: List<Period>,
+  misfits: List<Misfit>,
   fitted_time: Int,  // in the slices that the costs rest on
 }
 
+// The term of a tail's first stage.
+pub fn Solution.first_term(self, tail: Int) -> Int {
+  @model.groups.size + @tails[..tail].sum(each => each.stages.size)
+}
+
+// Three standard errors of a term's cost, or none if that isn't known or is beyond any power.
+pub fn Solution.margin(self, term: Int) -> Int? {
+  error = try @standard_errors[term]
+  (3.0 * error).round().to_int(0, units.max_power)
+}
+
+data Problem { model: Model, sliced: read Sliced, min_power: F64 }
+
 pub fn solve(estimates: Profile, timeline: Timeline, sliced: Sliced, min_power: F64) -> Solution {
-  chosen = Model(timeline, sliced.slices, model.usual_rests(estimates, timeline, sliced.slices))
-  design = Design {
-    term_count: chosen.groups.size,
-    rows: chosen.groups_by_mix,
+  rests = model.usual_rests(estimates, timeline, sliced.slices)
+  problem = Problem { model: Model(timeline, sliced.slices, rests), sliced, min_power }
+  problem.solve(endings.find(estimates, timeline, rests))
+}
+
+// Adds tails one at a time, the most useful first. One component's tail also shows after any other
+// that often stops with it, but no longer once it's been fitted.
+fn Problem.solve(self, take untried: List<Ending>) -> Solution {
+  var best = @fit([])
+  loop {
+    residuals = @residuals(best.tails, best.costs)
+    proposals = untried.filter_map(ending => @propose(ending, best.tails, residuals))
+    chosen = proposals.min_by(tail => @squared_error(copy best.tails + [tail])) else break
+    untried.retain(ending => ending != chosen.ending)
+    best = @fit(take best.tails + [chosen])
+  }
+
+  // Each tail was measured against costs that it or the later ones still distorted.
+  if not best.tails.is_empty() {
+    best =
+      @fit(List.filled_by(best.tails.size, at => at).filter_map(at => @measure_again(best, at)))
+  }
+
+  loop {
+    strong = @without_weak_stages(best)
+    if strong == best.tails { return best }
+    best = @fit(strong)
+  }
+}
+
+fn tail_of(ending: Ending, curve: Curve) -> Tail? {
+  stages = curve.stages()
+  if stages.is_empty() { none } else { Tail { ending, stages } }
+}
+
+fn Problem.propose(self, ending: Ending, known: [Tail], residuals: [F64]) -> Tail? {
+  curve = Curve(ending, @sliced, residuals, @min_power)
+  if tail_of(ending, curve) is some(tail) { return tail }
+
+  // A long tail can distort the costs enough to hide its own shape, until it's roughly fitted.
+  trial = Tail { ending, stages: curve.trial_stages() }
+  if trial.stages.is_empty() { none } else { @measure_again(@fit(known + [trial]), known.size) }
+}
+
+// Looks for a fitted tail in what all the other terms leave.
+fn Problem.measure_again(self, solved: Solution, tail: Int) -> Tail? {
+  var costs = copy solved.costs
+  for term in solved.first_term(tail)..solved.first_term(tail + 1) { costs[term] = 0 }
+  ending = solved.tails[tail].ending
+  tail_of(ending, Curve(ending, @sliced, @residuals(solved.tails, costs), @min_power))
+}
+
+// Ends each tail at its first stage that's below the least power to report.
+fn Problem.without_weak_stages(self, solved: Solution) -> List<Tail> {
+  var strong = List<Tail>()
+  for at, tail in solved.tails {
+    costs = solved.costs[solved.first_term(at)..solved.first_term(at + 1)]
+    kept = costs.find_where(cost => F64(cost) < @min_power) else costs.size
+    if kept > 0 { strong.push(Tail { ..tail, stages: tail.stages[..kept] }) }
+  }
+
+  strong
+}
+
+fn Problem.design(self, sliced: Sliced, with_tails: [Tail]) -> Design {
+  var design = Design {
+    term_count: @model.groups.size,
+    rows: @model.groups_by_mix,
     row_of: sliced.slices.map(slice => slice.mix),
   }
 
-  found = robust.solve(design, sliced, min_power)
+  for tail in with_tails {
+    for stage in tail.stages {
+      design.add_term(tail.ending.spans_at(stage).map(span => sliced.positions_in(span)))
+    }
+  }
+
+  design
+}
+
+fn Problem.residuals(self, with_tails: [Tail], costs: [Cost]) -> List<F64> {
+  @design(@sliced, with_tails).residuals(@sliced.slices, costs.map(cost => F64(cost)))
+}
+
+// Counts every slice, since a tail that isn't fitted yet looks like unexplained drain.
+fn Problem.squared_error(self, with_tails: [Tail]) -> F64 {
+  trust = List.filled(@sliced.slices.size, 1.0)
+  var total = 0.0
+  for at, residual in @design(@sliced, with_tails).fit(@sliced.slices, trust).residuals {
+    total += residual * residual * @sliced.slices[at].length()
+  }
+
+  total
+}
+
+// A tail's steps are as uncertain as any other change of state, so the slices there are left out.
+fn Problem.steady_slices(self, with_tails: [Tail]) -> Sliced {
+  var steps = List<Span>()
+  for tail in with_tails {
+    for stage in tail.stages {
+      steps += tail.ending.spans_at(Span {
+        start: stage.end - @sliced.length,
+        end: stage.end + @sliced.length,
+      })
+    }
+  }
+
+  @sliced.without(steps)
+}
+
+fn Problem.fit(self, take with_tails: List<Tail>) -> Solution {
+  steady = @steady_slices(with_tails)
+  design = @design(steady, with_tails)
+  found = robust.solve(design, steady, @min_power)
   Solution {
-    model: chosen,
+    model: @model,
+    tails: with_tails,
     costs: found.fit.costs.map(cost => whole_cost(cost)),
-    standard_errors: design.standard_errors(sliced.slices, found.trust, found.fit),
-    periods: found.periods,
-    fitted_time: trusted_time(sliced, found.trust),
+    standard_errors: design.standard_errors(steady.slices, found.trust, found.fit),
+    misfits: found.periods.map(each => Misfit {
+      span: each.span(steady),
+      power: units.nearest(each.power),
+    }),
+    fitted_time: trusted_time(steady, found.trust),
   }
 }
 

@@ -13,7 +13,8 @@ data Point { lag: Int, power: F64, noise: F64 }
 // The points of several lulls at about the same lag.
 data Bin { lag: Int, power: F64, count: F64, noise: F64 }
 
-data Curve {
+// The usual residual at each lag after one kind of ending.
+pub type Curve {
   lulls: List<List<Point>>,
   bins: List<Bin>,  // in order of lag
   width: Int,       // of a bin
@@ -23,20 +24,35 @@ data Curve {
 // Each step may have more on both sides, to this depth, so a tail has at most seven stages.
 const step_depth = 3
 
-// The lags that each stage of the tail covers. There are none if there's no tail.
-pub fn find_stages(ending: Ending, sliced: Sliced, residuals: [F64], min_power: F64) -> List<Span> {
+pub fn Curve.new(ending: Ending, sliced: Sliced, residuals: [F64], min_power: F64) -> Curve {
   lulls = ending.lulls.map(lull => points_in(lull, sliced, residuals))
-  curve = Curve { bins: bins_of(lulls, sliced.length), lulls, width: sliced.length, min_power }
-  steps = curve.steps(0, curve.bins.size, step_depth)
-  if steps.is_empty() or not curve.starts_at_once(steps[0], steps.get(1) else curve.bins.size) {
-    return []
-  }
+  Curve { bins: bins_of(lulls, sliced.length), lulls, width: sliced.length, min_power }
+}
 
-  ends = steps.map(step => curve.lag_of(step))
+// The lags that each stage of the tail covers. There are none if there's no tail.
+pub fn Curve.stages(self) -> List<Span> {
+  steps = @steps(0, @bins.size, step_depth)
+  if steps.is_empty() or not @starts_at_once(steps[0], steps.get(1) else @bins.size) { return [] }
+  ends = steps.map(step => @lag_of(step))
   List.filled_by(ends.size, at => Span {
     start: if at == 0 { 0 } else { ends[at - 1] },
     end: ends[at],
   })
+}
+
+// Ever longer stages that could follow a tail of any shape. There are none unless the curve has a
+// clear step down, which needn't look like the end of a tail.
+pub fn Curve.trial_stages(self) -> List<Span> {
+  step = best_step(@bins) else return []
+  if not @is_clear(0, step, @bins.size) { return [] }
+  var stages = List<Span>(), start = 0
+  while start < @bins[@bins.size - 1].lag {
+    end = start + max(start / 2, 4 * @width)
+    stages.push(Span { start, end })
+    start = end
+  }
+
+  stages
 }
 
 fn points_in(lull: Span, sliced: Sliced, residuals: [F64]) -> List<Point> {
@@ -94,7 +110,7 @@ fn variance_of_level(bins: [Bin]) -> F64 {
 fn Curve.steps(self, from: Int, to: Int, depth: Int) -> List<Int> {
   if depth == 0 { return [] }
   step = from + (best_step(@bins[from..to]) else return [])
-  if not @is_clear(from, step, to) { return [] }
+  if not @is_clear(from, step, to) or not @is_repeated(from, step, to) { return [] }
   @steps(from, step, depth - 1) + [step] + @steps(step, to, depth - 1)
 }
 
@@ -121,9 +137,14 @@ fn Curve.is_clear(self, from: Int, step: Int, to: Int) -> Bool {
   (early, late) = (@bins[from..step], @bins[step..to])
   height = level(early) - level(late)
   deviation = (variance_of_level(early) + variance_of_level(late)).sqrt()
-  if height < max(@min_power, 5.0 * deviation) { return false }
+  height >= max(@min_power, 5.0 * deviation)
+}
 
-  // Most of the lulls that cover the step have to show it by themselves.
+// Whether most of the lulls that cover a step show it by themselves.
+fn Curve.is_repeated(self, from: Int, step: Int, to: Int) -> Bool {
+  reach = min(step - from, to - step)
+  (early, late) = (@bins[step - reach..step], @bins[step..step + reach])
+  height = level(@bins[from..step]) - level(@bins[step..to])
   drops = @lulls.filter_map(
     points => (try @power_during(points, early)) - (try @power_during(points, late))
   )
