@@ -254,3 +254,21 @@ test "power that lingers only once is unexplained" {
   expect lingering_after(bench).is_empty()
   expect unexplained_in(bench) == [(30_050, 33_050, 350)]
 }
+
+test "a state that draws less than the supposed rest becomes the rest" {
+  var bench = phone()
+  bench.state("link", "wifi", 100, 300)
+  bench.state("link", "cell", 150, 150)
+  bench.use("link", "cell", 10_000, 30_000)
+  expect added_powers(bench) == ["base 170"] + true_costs[1..] + ["link wifi 150"]
+  expect verdicts(bench)[4] == "100 300 too_low"
+  expect unexplained_in(bench).is_empty()
+}
+
+test "a state that draws the same as its rest doesn't replace it" {
+  var bench = phone()
+  bench.state("link", "wifi", 100, 100)
+  bench.state("link", "cell", 150, 100)
+  bench.use("link", "cell", 10_000, 30_000)
+  expect verdicts(bench)[4] == "150 100 too_high"
+}

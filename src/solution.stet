@@ -2,7 +2,7 @@
 import ./endings { Ending }
 import ./fit { Design }
 import ./model { Model }
-import ./phone_log { Timeline }
+import ./phone_log { Mix, Timeline }
 import ./profile { Profile }
 import ./robust
 import ./slices { Sliced }
@@ -40,6 +40,46 @@ data Problem { model: Model, sliced: read Sliced, min_power: F64 }
 
 pub fn solve(estimates: Profile, timeline: Timeline, sliced: Sliced, min_power: F64) -> Solution {
   rests = model.usual_rests(estimates, timeline, sliced.slices)
+  var best = solve_with_rests(estimates, timeline, sliced, min_power, rests)
+
+  // The phone may even be wrong about which state is the cheapest. A state that's below its rest is
+  // held at zero, so try it as the rest, and see whether the old one then costs more. A rest
+  // that's estimated at zero is taken to be off, and nothing is cheaper than that.
+  for state in 0..estimates.states.size {
+    component = estimates.states[state].component
+    rest = best.model.rests[component]
+    if estimates.states[rest].estimate == 0 or not best.is_held_at_zero(state) { continue }
+    var swapped = copy best.model.rests
+    swapped[component] = state
+    trial = solve_with_rests(estimates, timeline, sliced, min_power, swapped)
+    if trial.surely_costs(rest, min_power) { best = trial }
+  }
+
+  best
+}
+
+// Is none for a state that's a rest, is grouped with others or wasn't measured.
+fn Solution.own_term(self, state: Int) -> Int? {
+  @model.groups.find_where(group => group == [state])
+}
+
+fn Solution.is_held_at_zero(self, state: Int) -> Bool {
+  @own_term(state) is some(term) and @costs[term] == 0
+}
+
+fn Solution.surely_costs(self, state: Int, power: F64) -> Bool {
+  @own_term(state) is some(term)
+    and @margin(term) is some(margin)
+    and F64(@costs[term] - margin) >= power
+}
+
+fn solve_with_rests(
+  estimates: Profile,
+  timeline: Timeline,
+  sliced: Sliced,
+  min_power: F64,
+  rests: Mix,
+) -> Solution {
   problem = Problem { model: Model(timeline, sliced.slices, rests), sliced, min_power }
   problem.solve(endings.find(estimates, timeline, rests))
 }
