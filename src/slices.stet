@@ -14,13 +14,19 @@ pub fn TimeSlice.middle(self) -> Int { @span.start + @span.length() / 2 }
 
 pub data Sliced {
   slices: List<TimeSlice>,  // in order
-  length: Int,              // of a full slice
-  guard: Int,
+  length: Int,  // of a full slice
+  long_gaps: List<Span>,  // those of a second or more
   noises: List<F64>,  // for each mix, the variance of a slice's power times the slice's length
 }
 
 // The standard deviation of a full slice's power. A busy phone is far noisier than a resting one.
 pub fn Sliced.deviation(self, mix: Int) -> F64 { (@noises[mix] / F64(@length)).sqrt() }
+
+// Whether there's one between this slice and the one before it.
+pub fn Sliced.has_long_gap_before(self, at: Int) -> Bool {
+  next = @long_gaps.partition_point(gap => gap.start < @slices[at - 1].span.end)
+  next < @long_gaps.size and @long_gaps[next].start < @slices[at].span.start
+}
 
 // The first of the slices whose middles are in a span, and the one after the last.
 pub fn Sliced.positions_in(self, span: Span) -> (Int, Int) {
@@ -40,7 +46,7 @@ pub fn Sliced.without(self, spans: [Span]) -> Sliced {
     if is_kept[at] { kept.push(slice) }
   }
 
-  Sliced { slices: kept, length: @length, guard: @guard, noises: @noises }
+  Sliced { slices: kept, length: @length, long_gaps: @long_gaps, noises: @noises }
 }
 
 const preferred_length = 100_000
@@ -64,7 +70,8 @@ pub fn cut(meter: Meter, timeline: Timeline, guard: Int) -> Sliced {
     })
   }
 
-  Sliced { noises: noises_of(slices, timeline.mixes.size), slices, length, guard }
+  long_gaps = meter.gaps().filter(gap => gap.length() >= units.second)
+  Sliced { noises: noises_of(slices, timeline.mixes.size), slices, length, long_gaps }
 }
 
 // Compares each slice with the last one of the same mix. That needs no costs, and taking the median

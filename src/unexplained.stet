@@ -20,7 +20,7 @@ pub fn find(sliced: Sliced, residuals: [F64], min_power: F64) -> List<Period> {
 fn with_sign(sliced: Sliced, residuals: [F64], min_power: F64, sign: F64) -> List<Period> {
   excess = List.filled_by(residuals.size, at => {
     slice = sliced.slices[at]
-    (sign * residuals[at] - max(min_power, sliced.deviation(slice.mix))) * slice.length()
+    (sign * residuals[at] - max(min_power, sliced.deviation(slice.mix) / 2.0)) * slice.length()
   })
 
   var periods = List<Period>(), first = 0
@@ -44,13 +44,20 @@ fn with_sign(sliced: Sliced, residuals: [F64], min_power: F64, sign: F64) -> Lis
 // Follows the running total of the excess to its peak. That carries a period across noise, a state
 // change or the pauses in a bursty drain, but not across a long lull or a long gap.
 fn end_of_excess(sliced: Sliced, excess: [F64], first: Int) -> Int {
-  patience = max(units.second, 3 * sliced.length) + 2 * sliced.guard
-  var total = 0.0, peak = 0.0, last = first
-  for at in first..excess.size {
-    if sliced.slices[at].span.start - sliced.slices[last].span.end >= patience { break }
+  var total = excess[first], peak = total, last = first
+  var time_since_peak = 0, variance_since_peak = 0.0
+  for at in first + 1..excess.size {
+    slice = sliced.slices[at]
     total += excess[at]
-    if total <= 0.0 { break }
-    if total > peak { (peak, last) = (total, at) }
+    if total <= 0.0 or sliced.has_long_gap_before(at) { break }
+    if total > peak {
+      (peak, last, time_since_peak, variance_since_peak) = (total, at, 0, 0.0)
+      continue
+    }
+
+    time_since_peak += slice.span.length()
+    variance_since_peak += sliced.noises[slice.mix] * slice.length()
+    if time_since_peak >= units.second and peak - total > 3.0 * variance_since_peak.sqrt() { break }
   }
 
   last

@@ -34,3 +34,19 @@ test "a long gap splits a drain, and no gap lowers its power" {
 test "noise isn't drain" (seed: u8) {
   expect periods_in(Bench { length: 100_000, noise: 150.0, seed }).is_empty()
 }
+
+test "a long drain that's weaker than the noise is still one period" {
+  var bench = Bench { length: 200_000, noise: 140.0 }
+  bench.draw(50_000, 150_000, 90)
+  [(start, end, power)] = periods_in(bench) else panic("there should be one")
+  expect (start - 50_000).abs() < 3000 and (end - 150_000).abs() < 3000 and (power - 90).abs() < 10
+}
+
+test "states that are too brief to measure don't split a drain" {
+  var bench = Bench { length: 20_000 }
+  bench.state("cpu", "idle", 0, 0)
+  bench.state("cpu", "busy", 0, 0)
+  for start in 6000..9000 by 80 { bench.use("cpu", "busy", start, start + 40) }
+  bench.draw(2000, 15_000, 100)
+  expect periods_in(bench) == [(2000, 15_000, 100)]
+}
