@@ -49,7 +49,7 @@ test "the whole report" with scenarios {
     expect run_command(arguments).stdout == """
       Wrong estimates
         screen on draws 420.0 mW, not 300.0: the phone counts 1.080 J too little.
-        radio active + gps on leaves 250.0 mW lingering from 0.0 to 2.0 s: the phone counts 1.000 J too little.
+        radio active + gps on lingers for 2.0 s: the phone counts 1.000 J too little.
 
       Costs
         State                  Time s  Estimate mW  Corrected mW  ± mW  Verdict
@@ -94,6 +94,28 @@ test "the whole report" with scenarios {
         Gap from 15.000 to 16.000 s on the meter's clock, excluded.
 
       """
+  })
+}
+
+test "a tail with two stages is one wrong estimate" with scenarios {
+  var bench = phone()
+  for end in [17_000, 26_000] { bench.draw(end, end + 1000, 300) }
+  with_bench(bench, () => {
+    text = run_command(arguments).stdout
+    expect text.count("lingers") == 1
+      and text.contains("lingers for 2.0 s: the phone counts 1.600 J")
+    expect text.contains("0.0 to 1.0     550.0") and text.contains("1.0 to 2.0     250.0")
+  })
+}
+
+test "a dip is listed apart from the drains" with scenarios {
+  var bench = phone()
+  bench.draw(6000, 7000, -300)
+  with_bench(bench, () => {
+    (drains, dips) = run_command(arguments).stdout.cut_text("Less power than the log accounts for")
+    expect not drains.contains("-300.0")
+      and dips is some(text)
+      and text.contains("-300.0  -300,000")
   })
 }
 

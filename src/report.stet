@@ -68,15 +68,11 @@ fn Report.wrong_estimates(self) -> List<Text> {
     }
   }
 
-  for stage in @analysis.lingering {
-    missed = F64(stage.power) * F64(stage.time) / 1e12
-    power = "leaves {milliwatts(stage.power)} mW lingering from {lags(stage)} s"
-    wrong.push(
-      (
-        missed,
-        "{@ended_states(stage)} {power}: the phone counts {missed.to_fixed(3)} J too little.",
-      )
-    )
+  for stages in @analysis.lingering.chunks_by(stage => stage.after) {
+    missed = stages.sum(stage => F64(stage.power) * F64(stage.time)) / 1e12
+    length = tenths(stages[stages.size - 1].lags.end)
+    effect = "the phone counts {missed.to_fixed(3)} J too little"
+    wrong.push((missed, "{@ended_states(stages[0])} lingers for {length} s: {effect}."))
   }
 
   wrong.sorted_by(each => -each.0).map(each => each.1)
@@ -135,10 +131,10 @@ fn Report.lingering(self) -> List<Text> {
   if rows.size == 1 { [] } else { table_lines("llrrrr", rows) }
 }
 
-// These are only known to about the length of a slice.
-fn lags(stage: Lingering) -> Text {
-  "{(F64(stage.lags.start) / 1e6).to_fixed(1)} to {(F64(stage.lags.end) / 1e6).to_fixed(1)}"
-}
+// A tail's steps are only known to about the length of a slice.
+fn tenths(time: Int) -> Text { (F64(time) / 1e6).to_fixed(1) }
+
+fn lags(stage: Lingering) -> Text { "{tenths(stage.lags.start)} to {tenths(stage.lags.end)}" }
 
 fn Report.unexplained(self, is_wanted: fn(Int) -> Bool) -> List<Text> {
   clocks = @analysis.alignment.clocks
