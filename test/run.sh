@@ -13,3 +13,8 @@ printf 'time_s,component,state\n0,marker,on\n3,marker,off\n10,marker,on\n16,mark
 
 "$PROGRAM" --profile profile.csv --log log.csv --meter meter.csv > report
 grep -qF 'baseline draws 80.0 mW, not 50.0' report
+
+# The example's report is kept beside it.
+example=$(dirname "$0")/../example
+"$PROGRAM" --profile "$example/profile.csv" --log "$example/log.csv" --meter "$example/meter.csv" > report
+diff "$example/report.txt" report
