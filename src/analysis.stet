@@ -4,7 +4,6 @@ import ./endings { Ending }
 import ./findings { Finding, Percent }
 import ./ledger { Charge, Ledger }
 import ./meter { Meter }
-import ./model { Model }
 import ./phone_log { PhoneLog, Timeline }
 import ./profile { Profile }
 import ./slices
@@ -27,8 +26,7 @@ pub data Unexplained {
 
 // A stage of a tail.
 pub data Lingering {
-  // the step down, from one state to another, and any that always go with it
-  after: List<(Int, Int)>,
+  after: List<(Int, Int)>,  // the step from one state to another, and any that go with it
   lags: Span,
   count: Int,  // of the times that it was measured
   time: Int,
@@ -41,7 +39,7 @@ pub data Analysis {
   log_span: Span,  // on the meter's clock
   fitted_time: Int,
   solution: Solution,
-  findings: List<Finding>,  // one for each of the solution's groups
+  findings: List<Finding>,
   lingering: List<Lingering>,
   unexplained: List<Unexplained>,
   ledger: Ledger,  // with a share for each finding, and then each stage that lingers
@@ -58,12 +56,11 @@ pub fn analyze(estimates: Profile, log: PhoneLog, meter: Meter, settings: Settin
   if sliced.slices.is_empty() { fail NothingSteady {} }
 
   solved = solution.solve(estimates, timeline, sliced, F64(settings.min_power))
-  times = group_times(meter, timeline, solved.model)
+  found = findings.compare(estimates, solved, mix_times(meter, timeline), settings.tolerance)
   lingering =
     lingering_in(solved, meter, endings.find(estimates, timeline, solved.model.rests), guard)
-  term_times = times + lingering.map(stage => stage.time)
-  charges =
-    List.filled_by(term_times.size, at => Charge { cost: solved.costs[at], time: term_times[at] })
+  charges = found.map(finding => Charge { cost: finding.added, time: finding.time })
+    + lingering.map(stage => Charge { cost: stage.power, time: stage.time })
   unexplained = solved.misfits.map(each => {
     Unexplained { span: each.span, time: meter.measure(each.span).time, power: each.power }
   })
@@ -73,7 +70,7 @@ pub fn analyze(estimates: Profile, log: PhoneLog, meter: Meter, settings: Settin
     alignment,
     log_span: timeline.span(),
     fitted_time: solved.fitted_time,
-    findings: findings.compare(estimates, solved, times, settings.tolerance),
+    findings: found,
     ledger: Ledger(
       meter,
       charges,
@@ -86,14 +83,10 @@ pub fn analyze(estimates: Profile, log: PhoneLog, meter: Meter, settings: Settin
   }
 }
 
-// How long each group was active while the meter measured.
-fn group_times(meter: Meter, timeline: Timeline, fitted: Model) -> List<Int> {
-  var times = List.filled(fitted.groups.size, 0)
-  for stretch in timeline.stretches {
-    time = meter.measure(stretch.span).time
-    for group in fitted.groups_by_mix[stretch.mix] { times[group] += time }
-  }
-
+// How long each mix was active while the meter measured.
+fn mix_times(meter: Meter, timeline: Timeline) -> List<Int> {
+  var times = List.filled(timeline.mixes.size, 0)
+  for stretch in timeline.stretches { times[stretch.mix] += meter.measure(stretch.span).time }
   times
 }
 

@@ -272,3 +272,23 @@ test "a state that draws the same as its rest doesn't replace it" {
   bench.use("link", "cell", 10_000, 30_000)
   expect verdicts(bench)[4] == "150 100 too_high"
 }
+
+test "a pool that has the baseline is the whole phone's mean power" {
+  var bench = Bench(72_000)
+  bench.state("doze", "off", 0, 0)
+  bench.state("doze", "on", 2, 2)
+  bench.use("doze", "on", 0, 18_000)
+  bench.use("doze", "on", 54_000, 72_000)
+  for cpu in ["little", "big"] {
+    bench.state(cpu, "asleep", 5, 5)
+    for speed in 1..=6 { bench.state(cpu, "speed{speed}", 100 * speed, 150 * speed) }
+  }
+
+  for second in 0..36 {
+    start = 18_000 + 1000 * second
+    bench.use("little", "speed{1 + second / 6}", start, start + 1000)
+    bench.use("big", "speed{1 + second % 6}", start, start + 1000)
+  }
+
+  expect verdicts(bench) == ["356 531 too_low", "- 2000 no_estimate"]
+}

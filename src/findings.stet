@@ -11,12 +11,14 @@ pub table Verdict | words: Str {
   no_estimate     | "no estimate"
 }
 
-// The result for one state, or for a group of them.
+// The result for one state, a group of them or a pool. A pool's powers are means over its time.
 pub data Finding {
   states: List<Int>,  // which may include the baseline
-  time: Int,          // how long it was active while the meter measured
-  estimate: Int?,     // none for a marker
+  is_pool: Bool,
+  time: Int,       // how long it was active while the meter measured
+  estimate: Int?,  // none for a marker
   corrected: Int,
+  added: Int,    // the part of `corrected` that the meter showed
   margin: Int?,  // how far off `corrected` may be, if that's known
   verdict: Verdict,
 }
@@ -35,38 +37,74 @@ pub fn judge(estimate: Int, corrected: Int, margin: Int, tolerance: Percent) -> 
   if error.abs() + margin <= allowance { :right } else { :unsure }
 }
 
-// `times` has the measured time of each group.
+// One finding for each of the model's entries. `mix_times` has the measured time of each mix.
 pub fn compare(
   estimates: Profile,
   solved: Solution,
-  times: [Int],
+  mix_times: [Int],
   tolerance: Percent,
 ) -> List<Finding> {
-  List.filled_by(solved.model.groups.size, at => {
-    group = solved.model.groups[at]
-    states = group.filter(state => state != baseline)
-    rests = solved.model.rests
-    replaced = states.map(state => rests[estimates.states[state].component])
+  solved.model.entries.map(entry => {
+    (time, group_times) = solved.model.times_of(entry, mix_times)
+    var estimated: i128? = 0, assumed: i128 = 0, added: i128 = 0
+    for at, group in entry {
+      basis = basis_of(estimates, solved.model.groups[group], solved.model.rests)
+      estimated = if (estimated, basis.estimate) is (some(total), some(estimate)) {
+        total + i128(estimate) * group_times[at]
+      } else {
+        none
+      }
 
-    // The baseline was measured whole. Any other group was measured as what it adds to its
-    // components' resting states, for which there's only the phone's word.
-    (covered, assumed) = if group.has(baseline) {
-      (states + rests.filter(state => not replaced.has(state)), 0)
-    } else {
-      (states, total_estimate(estimates, replaced) else panic("a marker's pulse is never a rest"))
+      assumed += i128(basis.assumed) * group_times[at]
+      added += i128(solved.costs[group]) * group_times[at]
     }
 
-    estimate = total_estimate(estimates, covered)
-    corrected = assumed + solved.costs[at]
-    margin = solved.margin(at)
+    // A pool that has the baseline already counts the resting states.
+    states = entry.flat_map(group => solved.model.groups[group])
+    counted_twice = if states.has(baseline) { assumed } else { 0 }
+    estimate = estimated.map(energy => mean_power(energy - counted_twice, time))
+    corrected = mean_power(assumed + added - counted_twice, time)
+    margin = solved.margin(entry[0])
     verdict: Verdict = match (estimate, margin) {
       (none, _) => :no_estimate
       (some(_), none) => :unsure
       (some(expected), some(known)) => judge(expected, corrected, known, tolerance)
     }
 
-    Finding { states: group, time: times[at], estimate, corrected, margin, verdict }
+    Finding {
+      states,
+      is_pool: entry.size > 1,
+      time,
+      estimate,
+      corrected,
+      added: mean_power(added, time),
+      margin,
+      verdict,
+    }
   })
+}
+
+fn mean_power(picojoules: i128, time: Int) -> Int {
+  Int(picojoules.div_round(time, :half_even) else panic("every group was measured for some time"))
+}
+
+// What the phone expects a group to draw, and how much of that the meter can't check.
+data Basis { estimate: Int?, assumed: Int }
+
+// The baseline was measured whole. Any other group was measured as what it adds to its components'
+// resting states, for which there's only the phone's word.
+fn basis_of(estimates: Profile, group: [Int], rests: [Int]) -> Basis {
+  states = group.filter(state => state != baseline)
+  replaced = states.map(state => rests[estimates.states[state].component])
+  if group.has(baseline) {
+    still_resting = rests.filter(state => not replaced.has(state))
+    return Basis { estimate: total_estimate(estimates, states + still_resting), assumed: 0 }
+  }
+
+  Basis {
+    estimate: total_estimate(estimates, states),
+    assumed: total_estimate(estimates, replaced) else panic("a marker's pulse is never a rest"),
+  }
 }
 
 fn total_estimate(estimates: Profile, states: [Int]) -> Int? {

@@ -117,20 +117,38 @@ fn worst_variance(rows: [Evidence], cost_count: Int) -> F64? {
   max(within, variance_of(rows.map(row => row.runs), cost_count) else within)
 }
 
-// Each cost's standard error. It's none if there's too little data to say, or if most of the
-// term's time isn't trusted, since the rest may then not be typical.
-pub fn Design.standard_errors(self, slices: [TimeSlice], trust: [F64], fit: Fit) -> List<F64?> {
+// For each entry, which is a set of terms, the standard error of what they add on average while
+// any is active. It's none if there's too little data to say, or if most of that time isn't
+// trusted, since the rest may then not be typical.
+pub fn Design.standard_errors(
+  self,
+  slices: [TimeSlice],
+  trust: [F64],
+  fit: Fit,
+  entries: [List<Int>],
+) -> List<F64?> {
   by_row = @evidence(slices, trust, fit)
-  overall = worst_variance(by_row, @term_count)
-  variances = @equations(slices, trust).variances()
-  var by_term = List.filled(@term_count, List<Evidence>())
+  var rows_with = List.filled(@term_count, List<Int>())
   for row, terms in @rows {
-    for term in terms { by_term[term].push(by_row[row]) }
+    for term in terms { rows_with[term].push(row) }
   }
 
-  List.filled_by(@term_count, term => {
-    own = by_term[term]
-    if own.sum(row => row.doubted_time - row.trusted_time) > 0.0 { return none }
-    (variances[term] * max(try overall, try worst_variance(own, 1))).sqrt()
+  trusted_times = entries.map(terms => {
+    var times = List.filled(@term_count, 0.0)
+    for term in terms {
+      times[term] = rows_with[term].sum(row => by_row[row].trusted_time)
+    }
+
+    times
+  })
+
+  energy_variances = @equations(slices, trust).variances(trusted_times)
+  overall = worst_variance(by_row, @term_count)
+  List.filled_by(entries.size, at => {
+    own = Set.of(entries[at].flat_map(term => rows_with[term])).map(row => by_row[row])
+    time = own.sum(row => row.trusted_time)
+    if own.sum(row => row.doubted_time) > time { return none }
+    (energy_variances[at] * max(try overall, try worst_variance(own, entries[at].size))).sqrt()
+      / time
   })
 }

@@ -51,3 +51,13 @@ test "no two sets of groups look alike" (rows: List<[Bool; 5]>) {
 
   expect looks.size == 1 << grouping.groups.size
 }
+
+test "a cluster with too many combinations is one entry" {
+  (speeds, entry_sizes) = each((5, List.filled(27, 1)), (6, [1, 12, 1]))
+  var observed: List<Combination> = [[0], [0, 99]]
+  for a in 0..speeds {
+    for b in 0..speeds { observed.push([0, 10 + a, 20 + b]) }
+  }
+
+  expect Grouping(observed).entries().map(entry => entry.size) == entry_sizes
+}

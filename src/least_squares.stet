@@ -122,11 +122,8 @@ fn Equations.descend(self, edit free: List<Int>, edit values: List<F64>) {
   }
 }
 
-// Each unknown's variance, if an observation's is one over its weight.
-pub fn Equations.variances(self) -> List<F64> {
-  count = @totals.size
-  factor = @factor(List.filled_by(count, i => i))
-  List.filled_by(count, unknown => {
-    factor.forward(List.filled_by(count, i => if i == unknown { 1.0 } else { 0.0 })).sum(x => x * x)
-  })
+// The variance of each weighted sum of the unknowns, if an observation's is one over its weight.
+pub fn Equations.variances(self, sums: [List<F64>]) -> List<F64> {
+  factor = @factor(List.filled_by(@totals.size, i => i))
+  sums.map(weights => factor.forward(weights).sum(x => x * x))
 }

@@ -10,15 +10,16 @@ test "a difference of two observations has both their variances" {
   var equations = Equations(2)
   equations.observe([0], 10.0, 4.0)
   equations.observe([0, 1], 16.0, 2.0)
-  variances = equations.variances()
+  variances = equations.variances([[1.0, 0.0], [0.0, 1.0]])
   expect variances[0].is_near(0.25, 1e-6) and variances[1].is_near(0.75, 1e-6)
 }
 
-test "unknowns that can't be separated have a huge variance" {
+test "unknowns that can't be separated have a huge variance, but their sum doesn't" {
   var equations = Equations(2)
   equations.observe([0, 1], 8.0, 1.0)
   expect equations.solve(1e-6).sum().is_near(8.0, 1e-6)
-  expect equations.variances().all(variance => variance > 1e9)
+  variances = equations.variances([[1.0, 0.0], [0.0, 1.0], [1.0, 1.0]])
+  expect variances[0] > 1e9 and variances[1] > 1e9 and variances[2].is_near(1.0, 1e-6)
 }
 
 type Weight = Int where 1 <= it <= 50

@@ -1,9 +1,9 @@
 // Accounts for all the energy that the meter measured, in whole microjoules.
 import ./meter { Meter }
-import ./units { Cost, whole_microjoules }
+import ./units { whole_microjoules }
 
 // A fitted cost, and how long it was drawn while the meter measured.
-pub data Charge { cost: Cost, time: Size }
+pub data Charge { cost: Size, time: Size }
 
 pub fn Charge.picojoules(self) -> i128 { i128(@cost) * @time }
 

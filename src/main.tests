@@ -119,6 +119,30 @@ test "a dip is listed apart from the drains" with scenarios {
   })
 }
 
+test "two processors that always wake together, at many speeds, get one mean cost" with scenarios {
+  var bench = Bench(60_000)
+  for cpu in ["little", "big"] {
+    bench.state(cpu, "asleep", 5, 5)
+    for speed in 1..=6 { bench.state(cpu, "speed{speed}", 100 * speed, 150 * speed) }
+  }
+
+  for second in 0..36 {
+    start = 10_000 + 1000 * second
+    bench.use("little", "speed{1 + second / 6}", start, start + 1000)
+    bench.use("big", "speed{1 + second % 6}", start, start + 1000)
+  }
+
+  bench.state("screen", "off", 0, 0)
+  bench.state("screen", "on", 300, 300)
+  bench.use("screen", "on", 5000, 20_000)
+  with_bench(bench, () => {
+    text = run_command(arguments).stdout
+    expect text.contains("little + big (mean)  36.000        700.0        1050.0   0.0  too low")
+    expect text.contains("screen on            15.000        300.0         300.0   0.0  ok")
+    expect text.contains("Unexplained drain\n  None found.")
+  })
+}
+
 test "each option has its effect" with scenarios {
   (option, exit_code, words) = each(
     ("--tolerance 50", 0, "420.0   0.0  ok"),

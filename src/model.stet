@@ -14,6 +14,7 @@ pub const baseline = -1
 pub data Model {
   rests: Mix,
   groups: List<Combination>,
+  entries: List<List<Int>>,        // the positions of the groups that are reported together
   groups_by_mix: List<List<Int>>,  // the positions of the groups that are active in each mix
 }
 
@@ -44,7 +45,20 @@ pub fn Model.new(timeline: Timeline, slices: [TimeSlice], take rests: Mix) -> Mo
   grouping = Grouping(observed_mixes(timeline, slices).map(mix => active_states(mix, rests)))
   Model {
     groups_by_mix: timeline.mixes.map(mix => grouping.groups_in(active_states(mix, rests))),
+    entries: grouping.entries(),
     groups: grouping.groups,
     rests,
   }
+}
+
+// For how long any of these groups was active, and for how long each was.
+pub fn Model.times_of(self, entry: [Int], mix_times: [Int]) -> (Int, List<Int>) {
+  var time = 0, group_times = List.filled(entry.size, 0)
+  for mix, active in @groups_by_mix {
+    members = active.filter_map(group => entry.find(group))
+    if not members.is_empty() { time += mix_times[mix] }
+    for member in members { group_times[member] += mix_times[mix] }
+  }
+
+  (time, group_times)
 }

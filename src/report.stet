@@ -47,6 +47,20 @@ fn Report.name(self, states: [Int]) -> Text {
   names.join(" + ")
 }
 
+// A pool has too many states to list, so it goes by their components.
+fn Report.title(self, finding: Finding) -> Text {
+  if not finding.is_pool { return @name(finding.states) }
+  names = finding.states.map(state => {
+    if state == baseline {
+      "baseline"
+    } else {
+      @estimates.components[@estimates.states[state].component]
+    }
+  })
+
+  "{Set.of(names).keys().join(" + ")} (mean)"
+}
+
 fn Report.list(self, states: [Int]) -> Text {
   states.map(state => @estimates.label(state)).join(", ")
 }
@@ -64,7 +78,7 @@ fn Report.wrong_estimates(self) -> List<Text> {
       missed = missed_joules(finding, estimate)
       powers = "draws {milliwatts(finding.corrected)} mW, not {milliwatts(estimate)}"
       effect = "{missed.abs().to_fixed(3)} J too {if missed > 0.0 { "little" } else { "much" }}"
-      wrong.push((missed.abs(), "{@name(finding.states)} {powers}: the phone counts {effect}."))
+      wrong.push((missed.abs(), "{@title(finding)} {powers}: the phone counts {effect}."))
     }
   }
 
@@ -84,7 +98,7 @@ fn Report.costs(self) -> List<Text> {
   ]
   for finding in @analysis.findings {
     rows.push([
-      @name(finding.states),
+      @title(finding),
       seconds(finding.time),
       finding.estimate.map(power => milliwatts(power)) else "-",
       milliwatts(finding.corrected),
@@ -103,6 +117,10 @@ fn Report.costs(self) -> List<Text> {
 
   if fitted.groups.any(group => group.size > 1) {
     lines.push("States joined by + can't be told apart in this run, so they share one cost.")
+  }
+
+  if @analysis.findings.any(finding => finding.is_pool) {
+    lines.push("A mean covers states that are tied together in too many combinations to list.")
   }
 
   unmeasured = findings.unmeasured_states(@estimates, fitted)
@@ -165,7 +183,7 @@ fn Report.energy(self) -> List<Text> {
   ledger = @analysis.ledger
   var rows: List<List<Text>> = [["", "µJ"], ["Attributed", plain(ledger.attributed)]]
   for at, finding in @analysis.findings {
-    rows.push(["  {@name(finding.states)}", plain(ledger.shares[at])])
+    rows.push(["  {@title(finding)}", plain(ledger.shares[at])])
   }
 
   for at, stage in @analysis.lingering {

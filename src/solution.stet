@@ -19,8 +19,8 @@ pub data Misfit { span: Span, power: Int }
 pub data Solution {
   model: Model,
   tails: List<Tail>,
-  costs: List<Cost>,  // what each term adds to the power
-  standard_errors: List<F64?>,
+  costs: List<Cost>,            // what each term adds to the power
+  standard_errors: List<F64?>,  // for each term, that of its whole entry
   misfits: List<Misfit>,
   fitted_time: Int,  // in the slices that the costs rest on
 }
@@ -60,7 +60,8 @@ pub fn solve(estimates: Profile, timeline: Timeline, sliced: Sliced, min_power: 
 
 // Is none for a state that's a rest, is grouped with others or wasn't measured.
 fn Solution.own_term(self, state: Int) -> Int? {
-  @model.groups.find_where(group => group == [state])
+  term = try @model.groups.find_where(group => group == [state])
+  if @model.entries.any(entry => entry == [term]) { term } else { none }
 }
 
 fn Solution.is_held_at_zero(self, state: Int) -> Bool {
@@ -193,11 +194,20 @@ fn Problem.fit(self, take with_tails: List<Tail>) -> Solution {
   steady = @steady_slices(with_tails)
   design = @design(steady, with_tails)
   found = robust.solve(design, steady, @min_power)
+  stages: List<List<Int>> =
+    List.filled_by(design.term_count - @model.groups.size, at => [@model.groups.size + at])
+  entries = @model.entries + stages
+  var standard_errors = List<F64?>()
+  standard_errors.grow_by(design.term_count, none)
+  for at, error in design.standard_errors(steady.slices, found.trust, found.fit, entries) {
+    for term in entries[at] { standard_errors[term] = error }
+  }
+
   Solution {
     model: @model,
     tails: with_tails,
     costs: found.fit.costs.map(cost => whole_cost(cost)),
-    standard_errors: design.standard_errors(steady.slices, found.trust, found.fit),
+    standard_errors,
     misfits: found.periods.map(each => Misfit {
       span: each.span(steady),
       power: units.nearest(each.power),
