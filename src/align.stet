@@ -95,10 +95,17 @@ fn Search.new(meter: Meter, markers: [Span], limits: Limits) -> Search {
 // How much the two clocks may differ about the length of an interval.
 fn Search.slack(self, length: Int) -> Int { @tolerance + units.nearest(F64(length) * @max_drift) }
 
+// Smaller loads may come and go during a pulse, but it's over once it has lost most of its height.
 fn Search.pulses_of_width(self, found: Edges, width: Int) -> List<Span> {
-  found.rises.filter_map(start => {
-    end = try closest(found.falls, start + width, @slack(width), time => time)
-    if end > start { Span { start, end } } else { none }
+  found.rises.filter_map(rise => {
+    later = found.falls[found.falls.partition_point(fall => fall.time <= rise.time)..]
+    end = (try closest(later, rise.time + width, @slack(width), fall => fall.time)).time
+    for fall in later {
+      if fall.time >= end { break }
+      if 4 * fall.size.abs() >= 3 * rise.size { return none }
+    }
+
+    Span { start: rise.time, end }
   })
 }
 
@@ -175,6 +182,7 @@ fn Search.is_believable(self, meter: Meter, line: Clocks, pairings: [Pairing]) -
 // Whether two matchings put some marker in clearly different places.
 fn Search.disagree(self, one: Matching, other: Matching) -> Bool {
   other.pairings.any(pairing => {
-    (one.line.meter_time(pairing.marker.start) - pairing.pulse.start).abs() > 2 * @tolerance
+    seen = Sighting { phone: pairing.marker.start, meter: pairing.pulse.start }
+    one.line.distance_from(seen) > F64(2 * @tolerance)
   })
 }

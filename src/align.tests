@@ -1,3 +1,4 @@
+import random
 import ./bench { Bench }
 
 fn aligned(bench: Bench) -> Alignment { align(bench.meter(), bench.log().markers, Limits {}) }
@@ -77,5 +78,17 @@ test "a long train of uneven markers is thinned out" {
   var bench = Bench { length: 150_000 }
   for i in 0..100 { bench.mark(i * 1500 + i * i % 7 * 100, i * 1500 + 1000) }
   expect aligned(bench).tried == 64
+  expect_within_a_sample(bench)
+}
+
+test "two markers are found among constant bursts of activity, which also run through them" {
+  var bench = Bench { ..Bench(120_000), period: 10, lead_in: 20_000 }, rng = random.new(1)
+  var start = -20_000
+  while start < 140_000 {
+    end = start + rng.between(100, 300)
+    bench.draw(start, end, 800)
+    start = end + rng.between(100, 300)
+  }
+
   expect_within_a_sample(bench)
 }

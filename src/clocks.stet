@@ -26,6 +26,12 @@ pub fn Clocks.phone_time(self, meter_time: Int) -> Int {
   @origin + units.nearest(F64(meter_time - @offset - @origin) / (1.0 + @drift))
 }
 
+// How far off the clocks are about an instant. This is a float, since a line through two close
+// sightings can be beyond any time by the other end of a log.
+pub fn Clocks.distance_from(self, seen: Sighting) -> F64 {
+  (F64(seen.phone + @offset - seen.meter) + F64(seen.phone - @origin) * @drift).abs()
+}
+
 pub fn through(first: Sighting, last: Sighting) -> Clocks {
   require first.phone < last.phone
 

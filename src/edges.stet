@@ -1,11 +1,11 @@
 // Finds the sharp rises and falls in a recording, among which are the markers' edges.
 import ./meter { Meter, Reading }
 
-// Times on the meter's clock, in order.
-pub data Edges { rises: List<Int>, falls: List<Int> }
+// The mean power just after a time on the meter's clock, less the mean just before it.
+pub data Jump { time: Int, size: Int }
 
-// The mean power just after a time, less the mean just before it.
-data Jump { time: Int, size: Int }
+// Each list is in order of time.
+pub data Edges { rises: List<Jump>, falls: List<Jump> }
 
 // Two adjacent windows of `reach` readings each, which slide over a recording.
 type Windows { reach: Int, readings: Deque<Reading> = Deque(), before: Int = 0, after: Int = 0 }
@@ -33,7 +33,7 @@ fn Windows.slide(edit self, reading: Reading) -> Jump? {
 }
 
 fn Edges.add(edit self, jump: Jump) {
-  if jump.size > 0 { @rises.push(jump.time) } else { @falls.push(jump.time) }
+  if jump.size > 0 { @rises.push(jump) } else { @falls.push(jump) }
 }
 
 // The times at which the power, averaged over `reach` readings, jumps by at least `min_jump`.

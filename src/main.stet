@@ -45,7 +45,7 @@ fn Options.settings(self) -> Settings {
 table explain(reason: align.NotAligned) -> Str {
   :too_few_markers => "it needs at least two markers"
   :no_match        => "its markers aren't in the recording (see --marker-rise and --max-drift)"
-  :ambiguous       => "its markers fit the recording in more than one way, so space them unevenly"
+  :ambiguous       => "its markers fit in more than one way (raise --marker-rise, or space them unevenly)"
 }
 
 data Failure { exit_code: u8, message: Text }

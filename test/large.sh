@@ -34,7 +34,7 @@ awk -v length_ms="${LENGTH_MS:-3600000}" '
         change("cpu", cpu ? "busy" : "idle")
       }
 
-      power = 30 + 2500 * marker + 420 * screen + 690 * radio + 380 * cpu + 250 * (t < tail_end)
+      power = 30 + 2500 * marker + 420 * screen + 690 * radio + 610 * cpu + 250 * (t < tail_end)
       if (t >= 600000 && t < 900000) power += 150
       if (t < 1200000 || t >= 1500000) {
         printf "%.6f,%.2f\n", t * 0.00100008, power + 10 * (rand() - 0.5) > "meter.csv"
@@ -50,7 +50,7 @@ expect_line() {
 
 expect_line 'screen on .* 300\.0 +420\.0 .* too low'
 expect_line 'radio active .* 700\.0 +700\.0 .* ok'
-expect_line 'cpu busy .* 900\.0 +400\.0 .* too high'
+expect_line 'cpu busy .* 900\.0 +630\.0 .* too high'
 expect_line 'radio active +radio idle .* 0\.0 to 6\.0 +250\.0'
 expect_line '^ +1800000(599\.9|600\.0).* to 1800000(899\.9|900\.0).* 150\.0 '
 expect_line 'runs 80\.0 ppm fast'
