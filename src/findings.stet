@@ -17,7 +17,7 @@ pub data Finding {
   is_pool: Bool,
   time: Int,       // how long it was active while the meter measured
   estimate: Int?,  // none for a marker
-  corrected: Int,
+  corrected: Size,
   added: Int,    // the part of `corrected` that the meter showed
   margin: Int?,  // how far off `corrected` may be, if that's known
   verdict: Verdict,
@@ -30,6 +30,15 @@ const least_allowance = 1000
 
 // An estimate is only called right or wrong if it would be wherever the cost lies in its margin.
 pub fn judge(estimate: Int, corrected: Int, margin: Int, tolerance: Percent) -> Verdict {
+  // No estimate is blamed for what the margin or the tolerance could explain.
+  claim if result == :too_low { 100 * (corrected - margin) > (100 + tolerance) * estimate }
+  claim if result == :too_high { 100 * (corrected + margin) < (100 - tolerance) * estimate }
+
+  // Nor is one passed that may be further off than that, and by more than a milliwatt.
+  claim if result == :right {
+    100 * ((corrected - estimate).abs() + margin) <= max(tolerance * estimate, 100 * 1000)
+  }
+
   allowance = max(i128(estimate) * tolerance / 100, least_allowance)
   error = i128(corrected) - estimate
   if error - margin > allowance { return :too_low }

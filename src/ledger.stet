@@ -32,6 +32,13 @@ pub fn Ledger.new(
   outside_log: i128,
   unexplained: [i128],
 ) -> Ledger {
+  // The total and each share are the true energy, to the nearest microjoule.
+  claim (result.total * 1_000_000 - meter.energy_in(meter.span())).abs() <= 500_000
+  claim result.shares.size == charges.size
+  claim every at, charge in charges {
+    (result.shares[at] * 1_000_000 - charge.cost * charge.time).abs() <= 500_000
+  }
+
   total = whole_microjoules(meter.measure(meter.span()).picojoules)
   shares = charges.map(charge => whole_microjoules(charge.picojoules()))
   attributed = shares.sum()

@@ -8,12 +8,21 @@ pub data Sample { time: Time, power: Power? }
 
 // The samples that have been read so far.
 pub type Recording { pub readonly samples: List<Sample> = [] }
+  claim is_in_order(@samples)
+
+spec fn is_in_order(samples: [Sample]) -> Bool {
+  every i in 0..samples.size {
+    every j in 0..i { samples[j].time < samples[i].time }
+  }
+}
 
 pub const columns: [Str] = ["time_s", "power_mw"]
 
 pub fn Recording.new() -> Recording { Recording {} }
 
 pub fn Recording.add(edit self, sample: Sample) {
+  claim if succeeds { @samples == old @samples + [sample] }
+
   if @samples.last() is some(last) and sample.time <= last.time {
     fail BadRow { reason: "time_s isn't later than in the row before" }
   }
@@ -34,9 +43,43 @@ pub type Meter {
   pub readonly period: Int,    // the usual time from one sample to the next
   pub readonly max_step: Int,  // any longer than this is a gap
 }
+  claim @samples.size >= 2 and is_in_order(@samples)
+
+// Whether the time from sample i to the next is a gap.
+pub spec fn Meter.is_gap(self, i: Int) -> Bool {
+  0 <= i < @samples.size - 1
+    and (@samples[i].power is none or @samples[i + 1].time > @samples[i].time + @max_step)
+}
+
+// How much of a span lies between sample i and the next.
+pub spec fn Meter.overlap(self, i: Int, span: Span) -> Int {
+  if not 0 <= i < @samples.size - 1 { return 0 }
+  max(min(@samples[i + 1].time, span.end) - max(@samples[i].time, span.start), 0)
+}
+
+pub spec fn Meter.time_after(self, i: Int, span: Span) -> Int {
+  if @is_gap(i) { 0 } else { @overlap(i, span) }
+}
+
+pub spec fn Meter.energy_after(self, i: Int, span: Span) -> Int {
+  if @samples.get(i)?.power is some(power) { @time_after(i, span) * power } else { 0 }
+}
+
+// The picojoules that were recorded in a span.
+pub spec fn Meter.energy_in(self, span: Span) -> Int {
+  range_list(0, @samples.size - 1).sum(i => @energy_after(i, span))
+}
+
+pub spec fn Meter.avoids_gaps(self, span: Span) -> Bool {
+  every i in 0..@samples.size - 1 {
+    if @is_gap(i) { @overlap(i, span) == 0 }
+  }
+}
 
 // Returns none if there are fewer than two samples. By default, one missing sample makes a gap.
 pub fn Recording.finish(take self, max_step: Int? = none) -> Meter? {
+  claim if result is some(meter) { meter.samples == old @samples }
+
   if @samples.size < 2 { return none }
   var steps = List.filled_by(@samples.size - 1, i => @samples[i + 1].time - @samples[i].time)
   middle = (steps.size - 1) / 2
@@ -47,6 +90,8 @@ pub fn Recording.finish(take self, max_step: Int? = none) -> Meter? {
 
 // From the first sample to the last, with any gaps.
 pub fn Meter.span(self) -> Span {
+  claim every sample in @samples { result.start <= sample.time <= result.end }
+
   Span { start: @samples[0].time, end: @samples[@samples.size - 1].time }
 }
 
@@ -57,6 +102,8 @@ fn Meter.power_after(self, i: Int) -> Power? {
 
 // The sample in force at a time, or the first one if the recording starts later.
 fn Meter.sample_at(self, time: Int) -> Int {
+  claim 0 <= result < @samples.size and (result == 0 or @samples[result].time <= time)
+
   max(@samples.partition_point(sample => sample.time <= time) - 1, 0)
 }
 
@@ -78,9 +125,23 @@ pub data Measured { time: Int, picojoules: i128 }
 
 // How much of a span was recorded, and the energy in that part.
 pub fn Meter.measure(self, span: Span) -> Measured {
+  // Each reading counts for just the time that it shares with the span, and a gap counts for
+  // nothing.
+  claim result.time == range_list(0, @samples.size - 1).sum(i => @time_after(i, span))
+  claim result.picojoules == @energy_in(span)
+
   var time = 0, picojoules: i128 = 0
-  for i in @sample_at(span.start)..@samples.size - 1 {
-    if @samples[i].time >= span.end { break }
+  first = @sample_at(span.start)
+  prove every i in 0..first { @overlap(i, span) == 0 }
+  for i in first..@samples.size - 1 {
+    invariant time == range_list(0, i).sum(j => @time_after(j, span))
+    invariant picojoules == range_list(0, i).sum(j => @energy_after(j, span))
+
+    if @samples[i].time >= span.end {
+      prove every j in i..@samples.size - 1 { @overlap(j, span) == 0 }
+      break
+    }
+
     power = @power_after(i) else continue
     start = max(@samples[i].time, span.start)
     end = min(@samples[i + 1].time, span.end)

@@ -53,11 +53,15 @@ const preferred_length = 100_000
 
 // Leaves out the time within `guard` of a state change, when the state isn't certain.
 pub fn cut(meter: Meter, timeline: Timeline, guard: Int) -> Sliced {
+  claim every slice in result.slices { meter.avoids_gaps(slice.span) }
+
   length = max((preferred_length + meter.period / 2) / meter.period, 1) * meter.period
   var slices = List<TimeSlice>()
   for stretch in timeline.stretches {
     steady = Span { start: stretch.span.start + guard, end: stretch.span.end - guard }
     meter.each_reading(steady, reading => {
+      invariant every slice in slices { meter.avoids_gaps(slice.span) }
+
       if edit slices.last() is some(last)
           and last.mix == stretch.mix
           and last.span.end == reading.span.start
