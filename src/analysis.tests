@@ -292,3 +292,18 @@ test "a pool that has the baseline is the whole phone's mean power" {
 
   expect verdicts(bench) == ["356 531 too_low", "- 2000 no_estimate"]
 }
+
+test "a tail that fades is followed in stages, and leaves nothing unexplained" {
+  var bench = with_radio(phone(), [4000, 22_000, 37_000], 0)
+  for end in [4000, 22_000, 37_000] {
+    for step in 1..=60 { bench.draw(end, end + 100 * step, 4) }
+  }
+
+  analysis = analyzed(bench)
+  powers = analysis.lingering.map(stage => stage.power)
+  expect powers.size > 3 and powers.reversed().is_sorted() and analysis.unexplained.is_empty()
+
+  // Each of the three holds 732 mJ. The faintest end of it is left in the baseline.
+  energy = analysis.lingering.sum(stage => stage.power * stage.time) / 1_000_000_000
+  expect 3 * 732 * 95 / 100 < energy <= 3 * 732
+}

@@ -143,6 +143,37 @@ test "two processors that always wake together, at many speeds, get one mean cos
   })
 }
 
+test "blank and NaN readings give the same report as missing rows" with scenarios {
+  var bench = phone()
+  bench.gaps = []
+  lines = bench.files()[2].1.lines().map(line => {
+    (time, _) = line.cut(',')
+    is_lost = time.to_float() is some(second) and 14.95 < second < 15.95
+    if is_lost { "{time},{if time.starts_with("155") { " NaN" } else { "" }}" } else { "{line}" }
+  })
+
+  with_files(() => {
+    with_missing_rows = run_command(arguments)
+    write_file("meter.csv", lines.join("\r\n"))
+    expect run_command(arguments) == with_missing_rows
+  })
+}
+
+test "a log that can't be aligned gives a reason and no report" with scenarios {
+  var bench = Bench { length: 10_000 }
+  bench.mark(1000, 2000)
+  reason = each("it needs at least two markers", "its markers fit in more than one way")
+  if reason.contains("fit") {
+    bench.mark(4000, 5000)
+    bench.draw(7000, 8000, 2000)
+  }
+
+  with_bench(bench, () => {
+    run = run_command(arguments)
+    expect run.exit_code == 1 and run.stdout == "" and run.stderr.contains(reason)
+  })
+}
+
 test "each option has its effect" with scenarios {
   (option, exit_code, words) = each(
     ("--tolerance 50", 0, "420.0   0.0  ok"),
