@@ -14,3 +14,18 @@ SPEC.md is a brief, so these were decided without the owner.
 4. States that always occur together are reported as a group, and never given separate costs.
 5. The clocks are never aligned by a guess. If the markers don't fit the recording, or fit it in two ways, there's no report.
 6. Drain that no logged activity explains is reported as that, and isn't blamed on the states that happened to be active.
+
+## Other rules
+- Until its first row in the log, a component is in its cheapest state in the profile. A state that isn't in the profile is an error.
+- The sample before a missing row, and the last sample, cover no time.
+- A time may be up to 10^10 s either side of zero, and a power up to 10^9 mW. A meter's reading may be negative.
+- At least two markers must be found, and more than the meter should have seen and didn't. Of more than 64 markers, 64 are used, spread evenly.
+- The clocks differ by an offset and one steady drift. A drift that the markers can't tell from zero is taken as zero.
+- The fit leaves out the time within `--settle` of a state change, or within the alignment's error if that's more. So states that are logged that close together count as occurring together.
+- A state that's never active for longer than that isn't measured, and its energy stays in the remainder.
+- A component's resting state is its cheapest by the profile, of those that the meter saw. Another replaces it if the meter shows that one to be cheaper by `--min-drain`, unless the rest's estimate is zero.
+- States that are tied together in over 32 combinations, and in more than there are states, get one mean cost.
+- An estimate that's off by 1 mW or less is never called wrong.
+- A tail must be at least `--min-drain` and last about 0.2 s or two samples, whichever is longer. Power that lingers only once is unexplained drain. If two activities always end together, the tail names both.
+- A drain must hold at least a second's worth of `--min-drain`, and stand clear of the noise. It's split at a gap of a second or more. Its energy is its mean excess times its measured time.
+- A drain that fills most of a state's time may be taken for that state's cost, and the rest of the time is then listed as drawing less. A state gets no verdict but `unsure` if over half of its time is unexplained.
