@@ -21,7 +21,7 @@ Lingering power
 
 Unexplained drain
        Phone's clock s   Meter's clock s  Measured s     mW          µJ
-  5086.950 to 5096.050  89.000 to 98.100       9.100  138.7  +1,262,106
+  5087.000 to 5096.000  89.050 to 98.050       9.000  140.2  +1,261,989
 
 Energy
                                              µJ
@@ -35,8 +35,8 @@ Energy
     0.0 to 5.0 s after radio active   4,997,632
   Remainder                          +1,383,637
     before or after the log            +120,700
-    in unexplained periods           +1,262,106
-    scattered                              +831
+    in unexplained periods           +1,261,989
+    scattered                              +948
   Meter's total                      57,121,725
 
 Alignment

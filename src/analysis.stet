@@ -55,7 +55,7 @@ pub fn analyze(estimates: Profile, log: PhoneLog, meter: Meter, settings: Settin
   sliced = slices.cut(meter, timeline, guard)
   if sliced.slices.is_empty() { fail NothingSteady {} }
 
-  solved = solution.solve(estimates, timeline, sliced, F64(settings.min_power))
+  solved = solution.solve(estimates, timeline, meter, sliced, F64(settings.min_power))
   found = findings.compare(estimates, solved, mix_times(meter, timeline), settings.tolerance)
   lingering =
     lingering_in(solved, meter, endings.find(estimates, timeline, solved.model.rests), guard)

@@ -20,7 +20,7 @@ pub fn solve(design: Design, sliced: Sliced, min_power: F64) -> RobustFit {
     fitted = design.fit(sliced.slices, trust)
     next = unexplained.find(sliced, fitted.residuals, min_power)
     round += 1
-    if extents(next) == extents(periods) or round == max_rounds {
+    if next == periods or round == max_rounds {
       return RobustFit { fit: fitted, periods: next, trust }
     }
 
@@ -43,8 +43,6 @@ fn trust_without(periods: [Period], slices: [TimeSlice]) -> List<F64> {
 
   trust
 }
-
-fn extents(periods: [Period]) -> List<(Int, Int)> { periods.map(each => (each.first, each.last)) }
 
 // A first fit that goes by the power that each state usually draws, and not by its mean, which a
 // drain would pull. It's close to a regression on the lower third, since hidden drain is far more

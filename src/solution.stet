@@ -1,19 +1,18 @@
 // Finds the costs and the tails that best explain a recording.
 import ./endings { Ending }
 import ./fit { Design }
+import ./meter { Meter }
 import ./model { Model }
 import ./phone_log { Mix, Timeline }
 import ./profile { Profile }
 import ./robust
 import ./slices { Sliced }
 import ./tails { Curve }
+import ./unexplained { Misfit }
 import ./units { Cost, Span }
 
 // The power that lingers after one kind of ending. Each stage is a range of lags.
 pub data Tail { ending: Ending, stages: List<Span> }
-
-// A period whose power is above the fitted costs, or below them if `power` is negative.
-pub data Misfit { span: Span, power: Int }
 
 // Its terms are the model's groups, and then each stage of each tail.
 pub data Solution {
@@ -36,11 +35,17 @@ pub fn Solution.margin(self, term: Int) -> Int? {
   (3.0 * error).round().to_int(0, units.max_power)
 }
 
-data Problem { model: Model, sliced: read Sliced, min_power: F64 }
+data Problem { model: Model, meter: read Meter, sliced: read Sliced, min_power: F64 }
 
-pub fn solve(estimates: Profile, timeline: Timeline, sliced: Sliced, min_power: F64) -> Solution {
+pub fn solve(
+  estimates: Profile,
+  timeline: Timeline,
+  meter: Meter,
+  sliced: Sliced,
+  min_power: F64,
+) -> Solution {
   rests = model.usual_rests(estimates, timeline, sliced.slices)
-  var best = solve_with_rests(estimates, timeline, sliced, min_power, rests)
+  var best = solve_with_rests(estimates, timeline, meter, sliced, min_power, rests)
 
   // The phone may even be wrong about which state is the cheapest. A state that's below its rest is
   // held at zero, so try it as the rest, and see whether the old one then costs more. A rest
@@ -51,7 +56,7 @@ pub fn solve(estimates: Profile, timeline: Timeline, sliced: Sliced, min_power: 
     if estimates.states[rest].estimate == 0 or not best.is_held_at_zero(state) { continue }
     var swapped = copy best.model.rests
     swapped[component] = state
-    trial = solve_with_rests(estimates, timeline, sliced, min_power, swapped)
+    trial = solve_with_rests(estimates, timeline, meter, sliced, min_power, swapped)
     if trial.surely_costs(rest, min_power) { best = trial }
   }
 
@@ -77,11 +82,12 @@ fn Solution.surely_costs(self, state: Int, power: F64) -> Bool {
 fn solve_with_rests(
   estimates: Profile,
   timeline: Timeline,
+  meter: Meter,
   sliced: Sliced,
   min_power: F64,
   rests: Mix,
 ) -> Solution {
-  problem = Problem { model: Model(timeline, sliced.slices, rests), sliced, min_power }
+  problem = Problem { model: Model(timeline, sliced.slices, rests), meter, sliced, min_power }
   problem.solve(endings.find(estimates, timeline, rests))
 }
 
@@ -208,10 +214,9 @@ fn Problem.fit(self, take with_tails: List<Tail>) -> Solution {
     tails: with_tails,
     costs: found.fit.costs.map(cost => whole_cost(cost)),
     standard_errors,
-    misfits: found.periods.map(each => Misfit {
-      span: each.span(steady),
-      power: units.nearest(each.power),
-    }),
+    misfits: found.periods.map(
+      each => each.measure(@meter, steady, found.fit.residuals, @min_power)
+    ),
     fitted_time: trusted_time(steady, found.trust),
   }
 }

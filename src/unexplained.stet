@@ -1,14 +1,14 @@
 // Finds the periods in which the meter and the fitted costs clearly disagree.
-import ./slices { Sliced }
+import ./meter { Meter }
+import ./slices { Sliced, TimeSlice }
 import ./units { Span }
 
-// The slices from `first` to `last`, and their mean residual. That's positive for a drain, and
-// negative for a dip, when the phone drew less than its logged activity accounts for.
-pub data Period { first: Int, last: Int, power: F64 }
+// The slices from `first` to `last`. `sign` is 1 for a drain, and -1 for a dip, when the phone drew
+// less than its logged activity accounts for.
+pub data Period { first: Int, last: Int, sign: F64 }
 
-pub fn Period.span(self, sliced: Sliced) -> Span {
-  Span { start: sliced.slices[@first].span.start, end: sliced.slices[@last].span.end }
-}
+// A period whose power is above the fitted costs, or below them if `power` is negative.
+pub data Misfit { span: Span, power: Int }
 
 // In order of their starts. `min_power` is the least disagreement that counts.
 pub fn find(sliced: Sliced, residuals: [F64], min_power: F64) -> List<Period> {
@@ -30,12 +30,9 @@ fn with_sign(sliced: Sliced, residuals: [F64], min_power: F64, sign: F64) -> Lis
       continue
     }
 
-    last = end_of_excess(sliced, excess, first)
-    if clear_period(sliced, residuals, first, last, min_power) is some(period) {
-      periods.push(period)
-    }
-
-    first = last + 1
+    period = Period { first, last: end_of_excess(sliced, excess, first), sign }
+    if period.is_clear(sliced, residuals, min_power) { periods.push(period) }
+    first = period.last + 1
   }
 
   periods
@@ -64,21 +61,65 @@ fn end_of_excess(sliced: Sliced, excess: [F64], first: Int) -> Int {
 }
 
 // A period has to hold a second's worth of `min_power`, and be far beyond what noise could do.
-fn clear_period(
-  sliced: Sliced,
-  residuals: [F64],
-  first: Int,
-  last: Int,
-  min_power: F64,
-) -> Period? {
-  var time = 0.0, energy = 0.0, variance = 0.0
-  for at in first..=last {
+fn Period.is_clear(self, sliced: Sliced, residuals: [F64], min_power: F64) -> Bool {
+  var energy = 0.0, variance = 0.0
+  for at in @first..=@last {
     slice = sliced.slices[at]
-    time += slice.length()
     energy += residuals[at] * slice.length()
     variance += sliced.noises[slice.mix] * slice.length()
   }
 
-  if energy.abs() < max(min_power * F64(units.second), 6.0 * variance.sqrt()) { return none }
-  Period { first, last, power: energy / time }
+  energy.abs() >= max(min_power * F64(units.second), 6.0 * variance.sqrt())
+}
+
+// A slice or a reading, and how far its power is from the fitted costs.
+data Piece { span: Span, residual: F64 }
+
+// A period starts and ends partway through its outer slices. Their quiet readings are left out,
+// since they would dilute its power.
+pub fn Period.measure(
+  self,
+  meter: Meter,
+  sliced: Sliced,
+  residuals: [F64],
+  min_power: F64,
+) -> Misfit {
+  var pieces = readings_in(meter, sliced.slices[@first], residuals[@first])
+  pieces.remove_range(0, @quiet_count(pieces, min_power))
+  for at in @first + 1..@last {
+    pieces.push(Piece { span: sliced.slices[at].span, residual: residuals[at] })
+  }
+
+  last_slice = sliced.slices[@last]
+  if @last > @first { pieces += readings_in(meter, last_slice, residuals[@last]) }
+  from_end = pieces.filter(piece => piece.span.start >= last_slice.span.start).reversed()
+  pieces.truncate(pieces.size - @quiet_count(from_end, min_power))
+
+  time = pieces.sum(piece => piece.span.length())
+  energy = pieces.sum(piece => piece.residual * F64(piece.span.length()))
+  Misfit {
+    span: Span { start: pieces[0].span.start, end: pieces[pieces.size - 1].span.end },
+    power: units.nearest(energy / F64(time)),
+  }
+}
+
+fn readings_in(meter: Meter, slice: TimeSlice, residual: F64) -> List<Piece> {
+  fitted = slice.power - residual
+  var pieces = List<Piece>()
+  meter.each_reading(slice.span, reading => {
+    pieces.push(Piece { span: reading.span, residual: F64(reading.power) - fitted })
+  })
+
+  pieces
+}
+
+// How many pieces come before the running total of the excess is at its lowest. It's never all.
+fn Period.quiet_count(self, pieces: [Piece], min_power: F64) -> Int {
+  var total = 0.0, lowest = 0.0, count = 0
+  for at, piece in pieces {
+    if total < lowest { (lowest, count) = (total, at) }
+    total += (@sign * piece.residual - min_power) * F64(piece.span.length())
+  }
+
+  count
 }

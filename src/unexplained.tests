@@ -2,10 +2,12 @@ import ./bench { Bench }
 
 // The periods in a phone that should draw nothing, as milliseconds and milliwatts.
 fn periods_in(bench: Bench) -> List<(Int, Int, Int)> {
-  sliced = slices.cut(Bench { ..bench, offset: 0 }.meter(), bench.log().timeline, 0)
-  find(sliced, sliced.slices.map(slice => slice.power), 20_000.0).map(period => {
-    span = period.span(sliced)
-    (span.start / 1000, span.end / 1000, units.nearest(period.power / 1000.0))
+  recorded = Bench { ..bench, offset: 0 }.meter()
+  sliced = slices.cut(recorded, bench.log().timeline, 0)
+  residuals = sliced.slices.map(slice => slice.power)
+  find(sliced, residuals, 20_000.0).map(period => {
+    misfit = period.measure(recorded, sliced, residuals, 20_000.0)
+    (misfit.span.start / 1000, misfit.span.end / 1000, units.nearest(F64(misfit.power) / 1000.0))
   })
 }
 
@@ -17,6 +19,28 @@ test "drains and dips are found, unless they're weak or hold little energy" {
   bench.draw(30_000, 30_100, 150)
   bench.draw(35_000, 35_100, 3000)
   expect periods_in(bench) == [(2000, 5000, 100), (8000, 12_000, -50), (35_000, 35_100, 3000)]
+}
+
+test "a period that starts and ends inside slices has its own times and its full power" {
+  start = 2000 + each(0, 10, 50, 80)
+  end = 3000 + each(0, 20, 50, 90)
+  power = each(150, -150)
+  var bench = Bench { length: 5000, period: 10 }
+  bench.draw(start, end, power)
+  expect periods_in(bench) == [(start, end, power)]
+}
+
+test "a spike inside one slice has its own times and its full power" {
+  var bench = Bench { length: 5000, period: 10 }
+  bench.draw(2030, 2060, 3000)
+  expect periods_in(bench) == [(2030, 2060, 3000)]
+}
+
+test "a drain that starts and ends weakly keeps those parts" {
+  var bench = Bench { length: 5000, period: 10 }
+  bench.draw(2000, 3000, 30)
+  bench.draw(2100, 2900, 1000)
+  expect periods_in(bench) == [(2000, 3000, 830)]
 }
 
 test "a bursty drain is one period" {
