@@ -20,6 +20,7 @@ SPEC.md is a brief, so these were decided without the owner.
 - The sample before a missing row, and the last sample, cover no time.
 - A time may be up to 10^10 s either side of zero, and a power up to 10^9 mW. A meter's reading may be negative.
 - At least two markers must be found, and more than the meter should have seen and didn't. Of more than 64 markers, 64 are used, spread evenly.
+- The marker is taken to be one load. So a match whose pulses differ in height by over three times gives way to a match of as many markers whose pulses don't.
 - The clocks differ by an offset and one steady drift. A drift that the markers can't tell from zero is taken as zero.
 - The fit leaves out the time within `--settle` of a state change, or within the alignment's error if that's more. So states that are logged that close together count as occurring together.
 - A state that's never active for longer than that isn't measured, and its energy stays in the remainder.
@@ -27,5 +28,5 @@ SPEC.md is a brief, so these were decided without the owner.
 - States that are tied together in over 32 combinations, and in more than there are states, get one mean cost.
 - An estimate that's off by 1 mW or less is never called wrong.
 - A tail must be at least `--min-drain` and last about 0.2 s or two samples, whichever is longer. Power that lingers only once is unexplained drain. If two activities always end together, the tail names both.
-- A drain must hold at least a second's worth of `--min-drain`, and stand clear of the noise. It's split at a gap of a second or more. Its energy is its mean excess times its measured time.
+- A drain must hold at least a second's worth of `--min-drain`, and stand clear of the noise. Its start and end may be off by about 0.1 s or a sample, and by more where it's close to the noise. It's split at a gap of a second or more. Its energy is its mean excess times its measured time.
 - A drain that fills most of a state's time may be taken for that state's cost, and the rest of the time is then listed as drawing less. A state gets no verdict but `unsure` if over half of its time is unexplained.

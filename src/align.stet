@@ -24,16 +24,26 @@ const max_markers = 64
 // How much the delay between logging a marker and its pulse may vary.
 const logging_jitter = 25_000
 
-// A marker on the phone's clock, and its pulse on the meter's.
-data Pairing { marker: Span, pulse: Span }
+// A pulse on the meter's clock, and how far the power jumps at each end.
+data Pulse { start: Int, end: Int, rise: Int, fall: Int }
+
+// A marker on the phone's clock, and its pulse.
+data Pairing { marker: Span, pulse: Pulse }
 
 // One way to match the markers.
 data Matching { line: Clocks, pairings: List<Pairing> }
 
+// Whether the pulses could all be one load. Other activity can change the height of an edge, so
+// this only asks that no pulse is over three times another at both of its ends.
+fn Matching.has_like_pulses(self) -> Bool {
+  pulses = @pairings.map(pairing => pairing.pulse)
+  pulses.all(one => pulses.all(other => min(one.rise, one.fall) <= 3 * max(other.rise, other.fall)))
+}
+
 data Search {
   markers: List<Span>,
-  candidates: List<List<Span>>,  // for each marker, the pulses that are as wide
-  lead_in: Int,                  // how much must be recorded around an edge for it to be seen
+  candidates: List<List<Pulse>>,  // for each marker, the pulses that are as wide
+  lead_in: Int,                   // how much must be recorded around an edge for it to be seen
   tolerance: Int,
   max_drift: F64,
 }
@@ -41,7 +51,11 @@ data Search {
 pub fn align(meter: Meter, all_markers: [Span], limits: Limits) -> Alignment {
   if all_markers.size < 2 { fail NotAligned.too_few_markers }
   search = Search(meter, spread_out(all_markers), limits)
-  matchings = search.fullest_matchings(meter)
+  var matchings = search.fullest_matchings(meter)
+  if matchings.any(each => each.has_like_pulses()) {
+    matchings.retain(each => each.has_like_pulses())
+  }
+
   best = matchings.first() else fail NotAligned.no_match
   if matchings.any(other => search.disagree(best, other)) { fail NotAligned.ambiguous }
 
@@ -96,16 +110,16 @@ fn Search.new(meter: Meter, markers: [Span], limits: Limits) -> Search {
 fn Search.slack(self, length: Int) -> Int { @tolerance + units.nearest(F64(length) * @max_drift) }
 
 // Smaller loads may come and go during a pulse, but it's over once it has lost most of its height.
-fn Search.pulses_of_width(self, found: Edges, width: Int) -> List<Span> {
+fn Search.pulses_of_width(self, found: Edges, width: Int) -> List<Pulse> {
   found.rises.filter_map(rise => {
     later = found.falls[found.falls.partition_point(fall => fall.time <= rise.time)..]
-    end = (try closest(later, rise.time + width, @slack(width), fall => fall.time)).time
+    end = try closest(later, rise.time + width, @slack(width), fall => fall.time)
     for fall in later {
-      if fall.time >= end { break }
+      if fall.time >= end.time { break }
       if 4 * fall.size.abs() >= 3 * rise.size { return none }
     }
 
-    Span { start: rise.time, end }
+    Pulse { start: rise.time, end: end.time, rise: rise.size, fall: -end.size }
   })
 }
 

@@ -55,6 +55,27 @@ test "a second copy of the markers is ambiguous" {
   expect aligned(bench) fails :ambiguous
 }
 
+// The drift that's allowed over so long a run lets a burst stand in for the first marker.
+fn burst_beside_a_marker(power: Int) -> Bench {
+  var bench = Bench { ..Bench(1_500_000), period: 100 }
+  bench.draw(2200, 2900, power)
+  bench
+}
+
+test "a burst that's far weaker than the markers is no rival to one of them" {
+  expect_within_a_sample(burst_beside_a_marker(610))
+}
+
+test "a burst that could be the marker's load is ambiguous" {
+  expect aligned(burst_beside_a_marker(each(700, 2000, 5900))) fails :ambiguous
+}
+
+test "markers of unlike heights are found if they have no rival" {
+  var bench = Bench(60_000)
+  bench.draw(1000, 1700, 9000)
+  expect_within_a_sample(bench)
+}
+
 test "another run's recording is refused" {
   markers = Bench(60_000).log().markers
   expect align(Bench(61_000).meter(), markers, Limits {}) fails :no_match
