@@ -13,12 +13,14 @@ cpu,idle,20
 cpu,busy,900
 END
 
-awk -v length_ms="${LENGTH_MS:-3600000}" '
+# Some awks seed themselves from the clock, so the seed is given. Set SEED to try another run.
+awk -v length_ms="${LENGTH_MS:-3600000}" -v seed="${SEED:-37}" '
   function change(component, state) {
     printf "%.3f,%s,%s\n", 1800000000 + t / 1000, component, state > "log.csv"
   }
 
   BEGIN {
+    srand(seed)
     print "time_s,component,state" > "log.csv"
     print "time_s,power_mw" > "meter.csv"
     tail_end = -1
