@@ -243,3 +243,222 @@ test "a missing file is refused" with scenarios {
       == CommandResult { exit_code: 2, stderr: "meterfit: x: no such file or folder\n" }
   })
 }
+
+// A script that tries one component after another, sampled once a second. Its estimates are right.
+fn scripted_phone() -> Bench {
+  var bench = Bench { length: 110_000, period: 1000, offset: 2000 }
+  bench.mark(3000, 7000)
+  bench.mark(99_000, 105_000)
+  bench.state("cpu", "idle", 30, 30)
+  bench.state("screen", "off", 0, 0)
+  bench.state("screen", "on", 300, 300)
+  bench.state("gps", "off", 0, 0)
+  bench.state("gps", "on", 60, 60)
+  for start in [11_000, 26_000, 36_000] { bench.use("screen", "on", start, start + 6000) }
+  for start in [52_000, 66_000] { bench.use("gps", "on", start, start + 6000) }
+  bench
+}
+
+fn expect_report(bench: Bench, report: Str) {
+  with_bench(bench, () => {
+    expect run_command(arguments) == CommandResult { exit_code: 0, stdout: report }
+  })
+}
+
+test "a stuck wake lock isn't blamed on a state that's only used during it" with scenarios {
+  var bench = scripted_phone()
+  bench.draw(47_000, 77_000, 80)
+  expect_report(bench, """
+    Wrong estimates
+      None found.
+
+    Costs
+      State       Time s  Estimate mW  Corrected mW  ± mW  Verdict
+      baseline   110.000         30.0          30.0   0.0  ok
+      marker on   10.000            -        2000.0   0.0  no estimate
+      screen on   18.000        300.0         300.0   0.0  ok
+      gps on      12.000         60.0          60.0   0.0  ok
+      The baseline is the phone at rest: cpu idle, screen off, gps off.
+      Other rows take the phone's estimates for those resting states as right.
+
+    Lingering power
+      None found.
+
+    Unexplained drain
+       Phone's clock s   Meter's clock s  Measured s    mW          µJ
+      47.000 to 77.000  49.000 to 79.000      30.000  80.0  +2,400,000
+
+    Energy
+                                         µJ
+      Attributed                 29,420,000
+        baseline                  3,300,000
+        marker on                20,000,000
+        screen on                 5,400,000
+        gps on                      720,000
+      Remainder                  +2,520,000
+        before or after the log    +120,000
+        in unexplained periods   +2,400,000
+        scattered                         0
+      Meter's total              31,940,000
+
+    Alignment
+      Found 2 of 2 markers, to within 0.000 s.
+      The log runs from 2.000 to 112.000 s on the meter's clock.
+      The markers show no drift between the clocks.
+
+    Recording
+      The meter measured 114.000 s, and the costs rest on 56.000 s of that.
+
+    """)
+}
+
+test "a wrong estimate is still caught during a stuck wake lock" with scenarios {
+  var bench = scripted_phone()
+  bench.draw(47_000, 77_000, 80)
+  for start in [52_000, 66_000] { bench.draw(start, start + 6000, 40) }
+  expect_report(bench, """
+    Wrong estimates
+      gps on draws 100.0 mW, not 60.0: the phone counts 0.480 J too little.
+
+    Costs
+      State       Time s  Estimate mW  Corrected mW  ± mW  Verdict
+      baseline   110.000         30.0          30.0   0.0  ok
+      marker on   10.000            -        2000.0   0.0  no estimate
+      screen on   18.000        300.0         300.0   0.0  ok
+      gps on      12.000         60.0         100.0   0.0  too low
+      The baseline is the phone at rest: cpu idle, screen off, gps off.
+      Other rows take the phone's estimates for those resting states as right.
+
+    Lingering power
+      None found.
+
+    Unexplained drain
+       Phone's clock s   Meter's clock s  Measured s    mW          µJ
+      47.000 to 77.000  49.000 to 79.000      30.000  80.0  +2,400,000
+
+    Energy
+                                         µJ
+      Attributed                 29,900,000
+        baseline                  3,300,000
+        marker on                20,000,000
+        screen on                 5,400,000
+        gps on                    1,200,000
+      Remainder                  +2,520,000
+        before or after the log    +120,000
+        in unexplained periods   +2,400,000
+        scattered                         0
+      Meter's total              32,420,000
+
+    Alignment
+      Found 2 of 2 markers, to within 0.000 s.
+      The log runs from 2.000 to 112.000 s on the meter's clock.
+      The markers show no drift between the clocks.
+
+    Recording
+      The meter measured 114.000 s, and the costs rest on 56.000 s of that.
+
+    """)
+}
+
+test "a stuck wake lock isn't blamed on a group, and is split at a long gap" with scenarios {
+  var bench = Bench { ..scripted_phone(), gaps: [(62_000, 63_000)] }
+  bench.state("compass", "off", 0, 0)
+  bench.state("compass", "on", 15, 15)
+  for start in [52_000, 66_000] { bench.use("compass", "on", start, start + 6000) }
+  bench.draw(47_000, 77_000, 80)
+  expect_report(bench, """
+    Wrong estimates
+      None found.
+
+    Costs
+      State                 Time s  Estimate mW  Corrected mW  ± mW  Verdict
+      baseline             108.000         30.0          30.0   0.0  ok
+      marker on             10.000            -        2000.0   0.0  no estimate
+      screen on             18.000        300.0         300.0   0.0  ok
+      gps on + compass on   12.000         75.0          75.0   0.0  ok
+      The baseline is the phone at rest: cpu idle, screen off, gps off, compass off.
+      Other rows take the phone's estimates for those resting states as right.
+      States joined by + can't be told apart in this run, so they share one cost.
+
+    Lingering power
+      None found.
+
+    Unexplained drain
+       Phone's clock s   Meter's clock s  Measured s    mW          µJ
+      47.000 to 61.000  49.000 to 63.000      14.000  80.0  +1,120,000
+      63.000 to 77.000  65.000 to 79.000      14.000  80.0  +1,120,000
+
+    Energy
+                                         µJ
+      Attributed                 29,540,000
+        baseline                  3,240,000
+        marker on                20,000,000
+        screen on                 5,400,000
+        gps on + compass on         900,000
+      Remainder                  +2,360,000
+        before or after the log    +120,000
+        in unexplained periods   +2,240,000
+        scattered                         0
+      Meter's total              31,900,000
+
+    Alignment
+      Found 2 of 2 markers, to within 0.000 s.
+      The log runs from 2.000 to 112.000 s on the meter's clock.
+      The markers show no drift between the clocks.
+
+    Recording
+      The meter measured 112.000 s, and the costs rest on 56.000 s of that.
+      Gap from 63.000 to 65.000 s on the meter's clock, excluded.
+
+    """)
+}
+
+test "a dip within one state isn't the true level" with scenarios {
+  var bench = scripted_phone()
+  bench.draw(28_000, 30_000, -300)
+  expect_report(bench, """
+    Wrong estimates
+      None found.
+
+    Costs
+      State       Time s  Estimate mW  Corrected mW  ± mW  Verdict
+      baseline   110.000         30.0          30.0   0.0  ok
+      marker on   10.000            -        2000.0   0.0  no estimate
+      screen on   18.000        300.0         300.0   0.0  ok
+      gps on      12.000         60.0          60.0   0.0  ok
+      The baseline is the phone at rest: cpu idle, screen off, gps off.
+      Other rows take the phone's estimates for those resting states as right.
+
+    Lingering power
+      None found.
+
+    Unexplained drain
+      None found.
+
+    Less power than the log accounts for
+       Phone's clock s   Meter's clock s  Measured s      mW        µJ
+      28.000 to 30.000  30.000 to 32.000       2.000  -300.0  -600,000
+
+    Energy
+                                         µJ
+      Attributed                 29,420,000
+        baseline                  3,300,000
+        marker on                20,000,000
+        screen on                 5,400,000
+        gps on                      720,000
+      Remainder                    -480,000
+        before or after the log    +120,000
+        in unexplained periods     -600,000
+        scattered                         0
+      Meter's total              28,940,000
+
+    Alignment
+      Found 2 of 2 markers, to within 0.000 s.
+      The log runs from 2.000 to 112.000 s on the meter's clock.
+      The markers show no drift between the clocks.
+
+    Recording
+      The meter measured 114.000 s, and the costs rest on 76.000 s of that.
+
+    """)
+}
