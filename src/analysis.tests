@@ -307,3 +307,56 @@ test "a tail that fades is followed in stages, and leaves nothing unexplained" {
   energy = analysis.lingering.sum(stage => stage.power * stage.time) / 1_000_000_000
   expect 3 * 732 * 95 / 100 < energy <= 3 * 732
 }
+
+// Two minutes in which each component is used up to three times, at even seconds. The uses are
+// close together, so that one drain can cover them all. Only the camera's estimate is wrong.
+fn random_phone(seed: Int, noise: F64) -> Bench {
+  var bench = Bench { ..Bench(120_000), period: 100, noise, seed }, rng = random.new(seed)
+  bench.state("cpu", "idle", 30, 30)
+  for (name, estimate, actual) in [("screen", 300, 300), ("gps", 60, 60), ("camera", 200, 350)] {
+    bench.state(name, "off", 0, 0)
+    bench.state(name, "on", estimate, actual)
+    var start = 2000 * rng.between(2, 35)
+    for _ in 0..rng.between(1, 3) {
+      end = start + 2000 * rng.between(1, 4)
+      bench.use(name, "on", start, end)
+      start = end + 2000 * rng.between(1, 4)
+    }
+  }
+
+  bench
+}
+
+// Adding the drain moves no cost beyond the noise and gets no right estimate called wrong. It's
+// reported as one period, with its own times and power.
+fn expect_harmless(bench: Bench, start: Int, end: Int, power: Int) {
+  var drained = copy bench
+  drained.draw(start, end, power)
+  (before, after) = (analyzed(bench).findings, analyzed(drained).findings)
+  expect after.map(finding => finding.states) == before.map(finding => finding.states)
+  for at, finding in after {
+    expect F64((finding.corrected - before[at].corrected).abs()) <= 10.0 + 2000.0 * bench.noise
+    expect finding.verdict == before[at].verdict or finding.verdict == :unsure
+  }
+
+  found = unexplained_in(drained)
+  expect found.size == 1
+  (from, to, drawn) = found[0]
+  expect (from - start).abs() <= 100 and (to - end).abs() <= 100
+  expect F64((drawn - power).abs()) <= bench.noise
+}
+
+type OddSecond = Int where 3 <= it <= 115 and it % 2 == 1
+type LockPower = Int where 30 <= it <= 400
+
+test "a steady drain is harmless, whichever states it covers" (
+  seed: u16,
+  one: OddSecond,
+  other: OddSecond,
+  power: LockPower,
+  is_noisy: Bool,
+) {
+  if one == other or (one - other).abs() > 60 { return }
+  bench = random_phone(seed, if is_noisy { 2.0 } else { 0.0 })
+  expect_harmless(bench, 1000 * min(one, other), 1000 * max(one, other), power)
+}
