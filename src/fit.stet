@@ -3,33 +3,64 @@ import ./least_squares { Equations }
 import ./slices { TimeSlice }
 
 // Which terms are active in each slice. Slices share rows, since there are far fewer of those.
-pub data Design { term_count: Int, rows: List<List<Int>>, row_of: List<Int> }
+//
+// A row may be in a steady drain, whose power is unknown but the same in all its rows. Such rows
+// only tell what the terms add to each other. Drains aren't terms, since there may be thousands.
+pub data Design {
+  term_count: Int,
+  rows: List<List<Int>>,
+  row_of: List<Int>,
+  drain_of: Map<Int, Int> = Map(),  // by row
+  drain_count: Size = 0,
+}
 
 // Adds a term that's active in these ranges of slices, which don't overlap.
 pub fn Design.add_term(edit self, ranges: [(Int, Int)]) {
-  var with_term = Map<Int, Int>()
+  require @drain_count == 0
+
+  for row in @split_rows(ranges)..@rows.size { @rows[row].push(@term_count) }
+  @term_count += 1
+}
+
+// Puts these slices in a new drain, and takes them out of any earlier one.
+pub fn Design.add_drain(edit self, first: Int, end: Int) {
+  for row in @split_rows([(first, end)])..@rows.size { @drain_of[row] = @drain_count }
+  @drain_count += 1
+}
+
+// Gives these slices copies of their rows, and returns the position of the first copy.
+fn Design.split_rows(edit self, ranges: [(Int, Int)]) -> Int {
+  first_copy = @rows.size
+  var copies = Map<Int, Int>()
   for (first, end) in ranges {
     for at in first..end {
       row = @row_of[at]
-      if not with_term.has(row) {
-        with_term[row] = @rows.size
-        @rows.push(@rows[row] + [@term_count])
+      if not copies.has(row) {
+        copies[row] = @rows.size
+        @rows.push(@rows[row])
       }
 
-      @row_of[at] = with_term[row]
+      @row_of[at] = copies[row]
     }
   }
 
-  @term_count += 1
+  first_copy
 }
 
 pub data Fit {
   costs: List<F64>,
-  residuals: List<F64>,  // each slice's power, less the costs of its terms
+  residuals: List<F64>,  // each slice's power, less the costs of its terms and any steady drain
 }
 
 // A thousandth of a microwatt, which is well below anything that's reported.
 const precision = 0.001
+
+// A trace of each drain's mean stays in the fit, so that a term which only occurs in drains, and is
+// never switched during one, still gets a cost.
+const share_of_mean_kept = 1e-9
+
+// The weighted sums of a drain's slices.
+data Pooled { weight: F64 = 0.0, total: F64 = 0.0, by_term: Map<Int, F64> = Map() }
 
 // A slice's weight is its length times its trust, which is from 0 to 1.
 fn Design.equations(self, slices: [TimeSlice], trust: [F64]) -> Equations {
@@ -40,11 +71,21 @@ fn Design.equations(self, slices: [TimeSlice], trust: [F64]) -> Equations {
     totals[@row_of[at]] += weight * slice.power
   }
 
-  var equations = Equations(@term_count)
+  var equations = Equations(@term_count), drains = Map<Int, Pooled>()
   for row, terms in @rows {
-    if weights[row] > 0.0 {
-      equations.observe(terms, totals[row] / weights[row], weights[row])
-    }
+    if weights[row] == 0.0 { continue }
+    equations.observe(terms, totals[row] / weights[row], weights[row])
+    edit drain = drains.get_or_insert(@drain_of.get(row) else continue, Pooled {})
+    drain.weight += weights[row]
+    drain.total += totals[row]
+    for term in terms { drain.by_term.get_or_insert(term, 0.0) += weights[row] }
+  }
+
+  // Taking back what a drain's mean says leaves just how its rows differ from that mean.
+  for _, drain in drains {
+    shares = drain.by_term.map((term, weight) => (term, weight / drain.weight))
+    taken_back = drain.weight * (1.0 - share_of_mean_kept)
+    equations.observe_scaled(shares, drain.total / drain.weight, -taken_back)
   }
 
   equations
@@ -52,9 +93,33 @@ fn Design.equations(self, slices: [TimeSlice], trust: [F64]) -> Equations {
 
 pub fn Design.fit(self, slices: [TimeSlice], trust: [F64]) -> Fit {
   costs = @equations(slices, trust).solve(precision)
-  Fit { residuals: @residuals(slices, costs), costs }
+  Fit { residuals: @without_drains(slices, trust, @residuals(slices, costs)), costs }
 }
 
+// A drain's power is the mean of what the costs leave in it.
+fn Design.without_drains(
+  self,
+  slices: [TimeSlice],
+  trust: [F64],
+  take residuals: List<F64>,
+) -> List<F64> {
+  if @drain_count == 0 { return residuals }
+  drains = List.filled_by(@rows.size, row => @drain_of.get(row))
+  var weights = List.filled(@drain_count, 0.0), totals = List.filled(@drain_count, 0.0)
+  for at, slice in slices {
+    drain = drains[@row_of[at]] else continue
+    weights[drain] += slice.length() * trust[at]
+    totals[drain] += slice.length() * trust[at] * residuals[at]
+  }
+
+  for at, row in @row_of {
+    if drains[row] is some(drain) { residuals[at] -= totals[drain] / weights[drain] }
+  }
+
+  residuals
+}
+
+// Each slice's power, less the costs of its terms.
 pub fn Design.residuals(self, slices: [TimeSlice], costs: [F64]) -> List<F64> {
   predicted = @rows.map(terms => terms.sum(term => costs[term]))
   List.filled_by(slices.size, at => slices[at].power - predicted[@row_of[at]])
@@ -82,6 +147,8 @@ data Evidence {
   trusted_time: F64 = 0.0,
   doubted_time: F64 = 0.0,
 }
+
+fn Evidence.time(self) -> F64 { @trusted_time + @doubted_time }
 
 fn Design.evidence(self, slices: [TimeSlice], trust: [F64], fit: Fit) -> List<Evidence> {
   var by_row = List.filled(@rows.size, Evidence {}), run_time = 0.0, run_energy = 0.0
@@ -117,9 +184,27 @@ fn worst_variance(rows: [Evidence], cost_count: Int) -> F64? {
   max(within, variance_of(rows.map(row => row.runs), cost_count) else within)
 }
 
+// For each term, the drains during which it's switched on or off.
+fn Design.drains_switched_in(self, by_row: [Evidence]) -> List<Set<Int>> {
+  var row_counts = Map<Int, Int>(), active_counts = Map<(Int, Int), Int>()
+  for row, drain in @drain_of {
+    if by_row[row].trusted_time == 0.0 { continue }
+    row_counts.increment(drain)
+    for term in @rows[row] { active_counts.increment((term, drain)) }
+  }
+
+  var drains = List.filled(@term_count, Set<Int>())
+  for (term, drain), count in active_counts {
+    if count < row_counts[drain] { drains[term].add(drain) }
+  }
+
+  drains
+}
+
 // For each entry, which is a set of terms, the standard error of what they add on average while
 // any is active. It's none if there's too little data to say, or if most of that time isn't
-// trusted, since the rest may then not be typical.
+// trusted, since the rest may then not be typical. Time in a drain is only trusted for an entry
+// that's switched during it, or that's always active.
 pub fn Design.standard_errors(
   self,
   slices: [TimeSlice],
@@ -143,11 +228,23 @@ pub fn Design.standard_errors(
   })
 
   energy_variances = @equations(slices, trust).variances(trusted_times)
-  overall = worst_variance(by_row, @term_count)
+  overall = worst_variance(by_row, @term_count + @drain_count)
+  switched_in = @drains_switched_in(by_row)
+  rows_in_use = by_row.count(row => row.time() > 0.0)
   List.filled_by(entries.size, at => {
-    own = Set.of(entries[at].flat_map(term => rows_with[term])).map(row => by_row[row])
+    own_rows = Set.of(entries[at].flat_map(term => rows_with[term])).keys()
+    own = own_rows.map(row => by_row[row])
+    is_always_active = own.count(row => row.time() > 0.0) == rows_in_use
+    telling = own_rows.filter(row => {
+      drain = @drain_of.get(row) else return true
+      is_always_active or entries[at].any(term => switched_in[term].has(drain))
+    })
+
+    if 2.0 * telling.sum(row => by_row[row].trusted_time) < own.sum(row => row.time()) {
+      return none
+    }
+
     time = own.sum(row => row.trusted_time)
-    if own.sum(row => row.doubted_time) > time { return none }
     (energy_variances[at] * max(try overall, try worst_variance(own, entries[at].size))).sqrt()
       / time
   })

@@ -18,6 +18,15 @@ pub fn Equations.observe(edit self, unknowns: [Int], value: F64, weight: F64) {
   }
 }
 
+// The same, where each unknown is multiplied by its factor. A negative weight takes an observation
+// back.
+pub fn Equations.observe_scaled(edit self, factors: [(Int, F64)], value: F64, weight: F64) {
+  for (a, factor) in factors {
+    @totals[a] += factor * value * weight
+    for (b, other) in factors { @gram[a][b] += factor * other * weight }
+  }
+}
+
 // Is added to the diagonal, so that unknowns which the data can't separate get a huge variance
 // and not a division by zero. It's far too small to move any others.
 fn Equations.ridge(self, unknown: Int) -> F64 { @gram[unknown][unknown] * 1e-11 + 1e-30 }
