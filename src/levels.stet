@@ -1,0 +1,89 @@
+// Divides the recording into levels, in each of which the power that a fit leaves over is constant.
+import ./slices { Sliced }
+
+// The slices from `first` until `end`. Its weight is one over the variance of its power.
+pub data Level { first: Int, end: Int, power: F64, weight: F64 }
+
+// How many standard errors apart two levels have to be.
+const least_deviations = 6.0
+
+// The levels are in order and cover every slice. Each differs from the next by at least `min_step`,
+// and by far more than noise could. `row_of` changes wherever the logged activity does.
+pub fn find(sliced: Sliced, row_of: [Int], residuals: [F64], min_step: F64) -> List<Level> {
+  // Even a meter without noise needs a finite weight.
+  least_variance = (min_step / 100.0).powi(2)
+  singles = List.filled_by(residuals.size, at => {
+    slice = sliced.slices[at]
+    variance = sliced.noises[slice.mix] / slice.length() + least_variance
+    Level { first: at, end: at + 1, power: residuals[at], weight: 1.0 / variance }
+  })
+
+  // Slices of the same activity are joined first. So a level that starts with a logged change
+  // starts exactly there, and isn't moved a little way off by noise.
+  pieces =
+    singles.chunks_by(single => row_of[single.first]).flat_map(run => merged(run, min_step, 0.7))
+  merged(pieces, min_step, 1.0)
+}
+
+// Joins neighbors until the clarity of every step is `goal`. The faintest steps go first, so that a
+// part beside an edge joins the side that it's most like.
+fn merged(parts: [Level], min_step: F64, goal: F64) -> List<Level> {
+  var levels = parts.list()
+  rounds = 10
+  for round in 1..=rounds {
+    var kept = 0
+    for at in 0..levels.size {
+      var level = levels[at]
+      while kept > 0
+          and clarity(levels[kept - 1], level, min_step) < goal * F64(round) / F64(rounds) {
+        kept -= 1
+        level = joined(levels[kept], level)
+      }
+
+      levels[kept] = level
+      kept += 1
+    }
+
+    levels.truncate(kept)
+  }
+
+  for at in 1..levels.size {
+    (before, after) = with_best_edge(levels[at - 1], levels[at], parts)
+    levels[at - 1] = before
+    levels[at] = after
+  }
+
+  levels
+}
+
+// In heavy noise, merging only finds an edge roughly. This moves it to where it fits best.
+fn with_best_edge(before: Level, after: Level, parts: [Level]) -> (Level, Level) {
+  first = parts.partition_point(part => part.first < before.first)
+  both = parts[first..parts.partition_point(part => part.first < after.end)]
+  (halfway, rise) = ((before.power + after.power) / 2.0, after.power - before.power)
+  var total = 0.0, lowest = F64.infinity(), edge = 1
+  for at in 1..both.size {
+    total += (both[at - 1].power - halfway) * rise * both[at - 1].weight
+    if total < lowest { (lowest, edge) = (total, at) }
+  }
+
+  (joined_all(both[..edge]), joined_all(both[edge..]))
+}
+
+// Is 1 for a step that's just high enough, and just far enough beyond the noise.
+fn clarity(before: Level, after: Level, min_step: F64) -> F64 {
+  deviation = (1.0 / before.weight + 1.0 / after.weight).sqrt()
+  (after.power - before.power).abs() / max(min_step, least_deviations * deviation)
+}
+
+fn joined(before: Level, after: Level) -> Level {
+  weight = before.weight + after.weight
+  power = before.power + (after.power - before.power) * after.weight / weight
+  Level { first: before.first, end: after.end, power, weight }
+}
+
+fn joined_all(parts: [Level]) -> Level {
+  var whole = parts[0]
+  for part in parts[1..] { whole = joined(whole, part) }
+  whole
+}
