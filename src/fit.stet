@@ -47,13 +47,21 @@ fn Design.split_rows(edit self, ranges: [(Int, Int)]) -> Int {
   first_copy
 }
 
+// The terms that differ between two slices, with 1 for one that's switched on and -1 for off.
+pub fn Design.switches(self, from: Int, to: Int) -> List<(Int, F64)> {
+  if @row_of[from] == @row_of[to] { return [] }
+  (before, after) = (@rows[@row_of[from]], @rows[@row_of[to]])
+  after.filter(term => not before.has(term)).map(term => (term, 1.0))
+    + before.filter(term => not after.has(term)).map(term => (term, -1.0))
+}
+
 pub data Fit {
   costs: List<F64>,
   residuals: List<F64>,  // each slice's power, less the costs of its terms and any steady drain
 }
 
 // A thousandth of a microwatt, which is well below anything that's reported.
-const precision = 0.001
+pub const precision = 0.001
 
 // A trace of each drain's mean stays in the fit, so that a term which only occurs in drains, and is
 // never switched during one, still gets a cost.
