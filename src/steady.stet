@@ -1,0 +1,130 @@
+// Finds the steady drains, such as a stuck wake lock. One starts or stops with no logged change,
+// and keeps its power across the logged changes in its time.
+import ./fit { Design }
+import ./levels
+import ./meter { Meter }
+import ./slices { Sliced }
+import ./units { Span }
+
+// `power` is roughly what it adds to the costs, and to any drain that it's within.
+pub data Drain { span: Span, power: F64 }
+
+// The slices from `first` until `end`, which are all `power` above the costs.
+data Plateau {
+  first: Int,
+  end: Int,
+  power: F64,
+  time: Int,  // that was measured from its start until the next plateau
+  has_rest: Bool,
+}
+
+pub data Search {
+  meter: read Meter,
+  sliced: read Sliced,
+  design: read Design,
+  rest_mix: Int?,
+  min_power: F64,
+}
+
+// A drain comes before those that are within it. `costs` must be those that the power steps by,
+// apart from the baseline's, which may be anything.
+pub fn Search.drains(self, costs: [F64]) -> List<Drain> {
+  plateaus = @plateaus(costs)
+  floor = @lowest_level(plateaus, 1.0 / 3.0) else return []
+  @drains_above(plateaus, floor)
+}
+
+// Anything briefer is a burst or a pause, and neither makes a drain nor ends one.
+const shortest_plateau = units.second / 2
+
+fn Search.plateaus(self, costs: [F64]) -> List<Plateau> {
+  all = @sliced.slices
+  lasting = levels.find(@sliced, @design.row_of, @design.residuals(all, costs), @min_power)
+    .filter(level => @span_of(level.first, level.end).length() >= shortest_plateau)
+  List.filled_by(lasting.size, at => {
+    level = lasting[at]
+    end = if lasting.get(at + 1) is some(next) {
+      all[next.first].span.start
+    } else {
+      all[all.size - 1].span.end
+    }
+
+    Plateau {
+      first: level.first,
+      end: level.end,
+      power: level.power,
+      time: @meter.measure(Span { start: all[level.first].span.start, end }).time,
+      has_rest: all[level.first..level.end].any(slice => slice.mix == @rest_mix),
+    }
+  })
+}
+
+fn Search.span_of(self, first: Int, end: Int) -> Span {
+  Span { start: @sliced.slices[first].span.start, end: @sliced.slices[end - 1].span.end }
+}
+
+// The lowest power that fills this share of the plateaus' time.
+fn Search.lowest_level(self, plateaus: [Plateau], share: F64) -> F64? {
+  needed = share * F64(plateaus.sum(plateau => plateau.time))
+  in_order = plateaus.sorted_by(plateau => plateau.power)
+  for at, lowest in in_order {
+    higher = in_order[at..]
+    alike = higher[..higher.partition_point(other => other.power < lowest.power + @min_power)]
+    time = F64(alike.sum(plateau => plateau.time))
+    if time >= needed {
+      return alike.sum(plateau => plateau.power * F64(plateau.time)) / time
+    }
+  }
+
+  none
+}
+
+// One use of a state may draw less than its others, and that doesn't end a drain.
+fn Search.drains_above(self, plateaus: [Plateau], floor: F64) -> List<Drain> {
+  is_high = floor + @min_power
+  plateaus
+    .filter(
+      each => each.power >= is_high or each.has_rest or not @follows_log(each.first, each.end)
+    )
+    .split_where(each => each.power < is_high)
+    .flat_map(raised => @drains_in(raised, floor))
+}
+
+// These plateaus are all above the floor. If no level fills a quarter of their time, they're one
+// drain that isn't steady.
+fn Search.drains_in(self, raised: [Plateau], floor: F64) -> List<Drain> {
+  level = @lowest_level(raised, 1.0 / 4.0) else return []
+  from = raised.find_where(each => each.power > level - @min_power) else panic("one is that high")
+  to = raised.find_last_where(each => each.power > level - @min_power)
+    else panic("one is that high")
+  (first, end) = (raised[from].first, raised[to].end)
+  var drains = @drains_in(raised[..from], floor)
+  if not @follows_log(first, end) {
+    drains.push(Drain { span: @span_of(first, end), power: level - floor })
+  }
+
+  drains + @drains_above(raised[from..=to], level) + @drains_in(raised[to + 1..], floor)
+}
+
+// Whether these slices both start and stop with a logged change.
+fn Search.follows_log(self, first: Int, end: Int) -> Bool {
+  [first, end].all(edge => @switches_within(edge, first, end) is some(count) and count < frequent)
+}
+
+// A busy processor changes state so often that every edge is beside some change. So a change only
+// accounts for an edge if the slices span fewer than this many others like it.
+const frequent = 10
+
+// Of the terms that are switched just before slice `edge`, how often the least busy is switched
+// within these slices. It's none if nothing is switched there.
+fn Search.switches_within(self, edge: Int, first: Int, end: Int) -> Int? {
+  if not 0 < edge < @sliced.slices.size { return none }
+  var counts = Map.of(@design.switches(edge - 1, edge), ((term, _)) => (term, 0))
+  for at in first + 1..end {
+    for (term, _) in @design.switches(at - 1, at) {
+      if counts.has(term) { counts.increment(term) }
+    }
+  }
+
+  counts.values().min()
+}

@@ -1,0 +1,67 @@
+import ./bench { Bench }
+
+// A GPS that's used from 10 to 20 s and from 30 to 40 s. Only what the log leaves out draws power.
+fn phone() -> Bench {
+  var bench = Bench { length: 100_000, offset: 0 }
+  bench.state("gps", "off", 0, 0)
+  bench.state("gps", "on", 0, 0)
+  for start in [10_000, 30_000] { bench.use("gps", "on", start, start + 10_000) }
+  bench
+}
+
+// Each drain's start and end in milliseconds, and its milliwatts.
+fn found_in(bench: Bench) -> List<(Int, Int, Int)> {
+  (meter, timeline) = (bench.meter(), bench.log().timeline)
+  sliced = slices.cut(meter, timeline, 0)
+  term_count = bench.profile().states.size
+  design = Design {
+    term_count,
+    rows: timeline.mixes,
+    row_of: sliced.slices.map(slice => slice.mix),
+  }
+
+  search = Search { meter, sliced, design, rest_mix: 0, min_power: 20_000.0 }
+  search.drains(List.filled(term_count, 0.0)).map(drain => {
+    (drain.span.start / 1000, drain.span.end / 1000, units.nearest(drain.power / 1000.0))
+  })
+}
+
+fn found_with(draws: [(Int, Int, Int)]) -> List<(Int, Int, Int)> {
+  var bench = phone()
+  for (start, end, power) in draws { bench.draw(start, end, power) }
+  found_in(bench)
+}
+
+test "a drain is steady if it starts or stops with no logged change" {
+  drain = each((5000, 45_000, 80), (10_000, 45_000, 80), (5000, 40_000, 80), (0, 40_000, 80))
+  expect found_with([drain]) == [drain]
+}
+
+test "a drain that starts and stops with logged changes isn't steady" {
+  expect found_with([(10_000, each(20_000, 30_000, 40_000), 80)]).is_empty()
+}
+
+test "a drain's edges aren't put down to a state that changes all the time" {
+  var bench = phone()
+  bench.state("cpu", "idle", 0, 0)
+  bench.state("cpu", "busy", 0, 0)
+  for start in 1000..99_000 by 200 { bench.use("cpu", "busy", start, start + 100) }
+  bench.draw(5000, 25_100, 80)
+  bench.draw(30_000, 40_000, 80)
+  expect found_in(bench) == [(5000, 25_100, 80)]
+}
+
+test "a drain goes on through a spike, and through a use that draws more or less than others" {
+  other = each((25_000, 25_200, 3000), (10_000, 20_000, 50), (10_000, 20_000, -80))
+  expect found_with([(5000, 55_000, 80), other]) == [(5000, 55_000, 80)]
+}
+
+test "each of two drains is found, side by side or one within the other" {
+  other = each((50_000, 55_000, 80), (25_000, 35_000, 200))
+  expect found_with([(5000, 45_000, 80), other]) == [(5000, 45_000, 80), other]
+}
+
+test "a drain that comes in bursts, or keeps growing, isn't steady" {
+  expect found_with(List.filled_by(80, i => (5000 + 500 * i, 5100 + 500 * i, 400))).is_empty()
+  expect found_with(List.filled_by(20, i => (5000 + 2000 * i, 45_000, 25))).is_empty()
+}
