@@ -360,3 +360,32 @@ test "a steady drain is harmless, whichever states it covers" (
   bench = random_phone(seed, if is_noisy { 2.0 } else { 0.0 })
   expect_harmless(bench, 1000 * min(one, other), 1000 * max(one, other), power)
 }
+
+test "a steady drain is one period, even through a state whose noise hides it" {
+  var bench = Bench { ..phone(), noise: 1.0 }, rng = random.new(1)
+  bench.state("camera", "off", 0, 0)
+  bench.state("camera", "on", 900, 900)
+  bench.use("camera", "on", 27_000, 37_000)
+  for start in 27_000..37_000 by 100 {
+    jitter = rng.between(-500, 500)
+    bench.draw(start + 50, start + 150, jitter)
+  }
+
+  bench.draw(25_550, 38_550, 40)
+  expect unexplained_in(bench).map(each => (each.0, each.1)) == [(25_550, 38_550)]
+}
+
+test "a state that's only used during a drain that isn't steady is unsure" {
+  var bench = phone()
+  bench.state("gps", "off", 0, 0)
+  bench.state("gps", "on", 50, 50)
+  bench.use("gps", "on", 29_000, 35_000)
+  for start in 27_050..38_000 by 800 { bench.draw(start, start + 200, 400) }
+  expect analyzed(bench).findings[4].verdict == :unsure
+}
+
+test "a drain that starts and stops with a state is that state's cost" {
+  var bench = phone()
+  for (start, end) in [(15_000, 25_000), (48_000, 52_000)] { bench.draw(start, end, 80) }
+  expect verdicts(bench)[3] == "600 680 too_low" and unexplained_in(bench).is_empty()
+}

@@ -10,13 +10,13 @@ pub data Design {
   term_count: Int,
   rows: List<List<Int>>,
   row_of: List<Int>,
+  drains: List<(Int, Int)> = [],    // the first slice of each, and the one after its last
   drain_of: Map<Int, Int> = Map(),  // by row
-  drain_count: Size = 0,
 }
 
 // Adds a term that's active in these ranges of slices, which don't overlap.
 pub fn Design.add_term(edit self, ranges: [(Int, Int)]) {
-  require @drain_count == 0
+  require @drains.is_empty()
 
   for row in @split_rows(ranges)..@rows.size { @rows[row].push(@term_count) }
   @term_count += 1
@@ -24,8 +24,8 @@ pub fn Design.add_term(edit self, ranges: [(Int, Int)]) {
 
 // Puts these slices in a new drain, and takes them out of any earlier one.
 pub fn Design.add_drain(edit self, first: Int, end: Int) {
-  for row in @split_rows([(first, end)])..@rows.size { @drain_of[row] = @drain_count }
-  @drain_count += 1
+  for row in @split_rows([(first, end)])..@rows.size { @drain_of[row] = @drains.size }
+  @drains.push((first, end))
 }
 
 // Gives these slices copies of their rows, and returns the position of the first copy.
@@ -111,9 +111,9 @@ fn Design.without_drains(
   trust: [F64],
   take residuals: List<F64>,
 ) -> List<F64> {
-  if @drain_count == 0 { return residuals }
+  if @drains.is_empty() { return residuals }
   drains = List.filled_by(@rows.size, row => @drain_of.get(row))
-  var weights = List.filled(@drain_count, 0.0), totals = List.filled(@drain_count, 0.0)
+  var weights = List.filled(@drains.size, 0.0), totals = List.filled(@drains.size, 0.0)
   for at, slice in slices {
     drain = drains[@row_of[at]] else continue
     weights[drain] += slice.length() * trust[at]
@@ -236,7 +236,7 @@ pub fn Design.standard_errors(
   })
 
   energy_variances = @equations(slices, trust).variances(trusted_times)
-  overall = worst_variance(by_row, @term_count + @drain_count)
+  overall = worst_variance(by_row, @term_count + @drains.size)
   switched_in = @drains_switched_in(by_row)
   rows_in_use = by_row.count(row => row.time() > 0.0)
   List.filled_by(entries.size, at => {

@@ -13,6 +13,7 @@ pub const baseline = -1
 
 pub data Model {
   rests: Mix,
+  rest_mix: Int?,  // the position of the mix in which the whole phone rests, if it ever does
   groups: List<Combination>,
   entries: List<List<Int>>,        // the positions of the groups that are reported together
   groups_by_mix: List<List<Int>>,  // the positions of the groups that are active in each mix
@@ -47,6 +48,7 @@ pub fn Model.new(timeline: Timeline, slices: [TimeSlice], take rests: Mix) -> Mo
     groups_by_mix: timeline.mixes.map(mix => grouping.groups_in(active_states(mix, rests))),
     entries: grouping.entries(),
     groups: grouping.groups,
+    rest_mix: timeline.mixes.find(rests),
     rests,
   }
 }

@@ -4,7 +4,11 @@ import ./fit { Design, Fit }
 import ./slices { Sliced, TimeSlice }
 import ./unexplained { Period }
 
-pub data RobustFit { fit: Fit, periods: List<Period>, trust: List<F64> }
+pub data RobustFit {
+  fit: Fit,
+  periods: List<Period>,  // which include the design's steady drains
+  trust: List<F64>,
+}
 
 // This isn't zero, so that a state that only occurs in such periods still gets a cost.
 const trust_in_unexplained = 1e-6
@@ -13,19 +17,55 @@ const trust_in_unexplained = 1e-6
 const max_rounds = 50
 
 pub fn solve(design: Design, sliced: Sliced, min_power: F64) -> RobustFit {
-  var fitted = usual_levels(design, sliced, min_power)
-  var periods = unexplained.find(sliced, fitted.residuals, min_power), round = 0
-  loop {
-    trust = trust_without(periods, sliced.slices)
-    fitted = design.fit(sliced.slices, trust)
-    next = unexplained.find(sliced, fitted.residuals, min_power)
-    round += 1
-    if next == periods or round == max_rounds {
-      return RobustFit { fit: fitted, periods: next, trust }
-    }
-
-    periods = next
+  var found = review(design, sliced, usual_levels(design, sliced, min_power), min_power)
+  for _ in 0..max_rounds {
+    next = review(design, sliced, design.fit(sliced.slices, found.trust), min_power)
+    before = replace(edit found, next)
+    if found.trust == before.trust { break }
   }
+
+  found
+}
+
+// Finds what a fit leaves unexplained, and so how far to trust each slice. Those in a steady drain
+// are trusted, unless something else is unexplained there too.
+fn review(design: Design, sliced: Sliced, take fit: Fit, min_power: F64) -> RobustFit {
+  beyond_drains = unexplained.find(sliced, fit.residuals, min_power)
+  trust_in_drains = trust_without(beyond_drains, sliced.slices)
+  if design.drains.is_empty() {
+    return RobustFit { fit, periods: beyond_drains, trust: trust_in_drains }
+  }
+
+  beyond_costs = design.residuals(sliced.slices, fit.costs)
+  periods = unexplained.find_with_drains(sliced, beyond_costs, design.drains, min_power)
+  var trust = trust_without(periods, sliced.slices)
+  for (first, end) in design.drains { trust[first..end].copy_from(trust_in_drains[first..end]) }
+
+  // A drain may fill only part of a slice at its edge, so that's left out if another can stand in.
+  for (first, end) in design.drains {
+    for (at, next) in [
+      (first - 1, first - 2),
+      (first, first + 1),
+      (end - 1, end - 2),
+      (end, end + 1),
+    ] {
+      if design.row_of.get(next) is some(row) and design.row_of.get(at) == row {
+        trust[at] = trust_in_unexplained
+      }
+    }
+  }
+
+  RobustFit { fit, periods, trust }
+}
+
+// The time in the slices that are clear of every unexplained period, steady or not.
+pub fn RobustFit.explained_time(self, slices: [TimeSlice]) -> Int {
+  var time = 0
+  for at, trust in trust_without(@periods, slices) {
+    if trust == 1.0 { time += slices[at].span.length() }
+  }
+
+  time
 }
 
 // A period may start or end partway through the slice beside it, so that isn't trusted either.

@@ -7,6 +7,8 @@ import ./phone_log { Mix, Timeline }
 import ./profile { Profile }
 import ./robust
 import ./slices { Sliced }
+import ./steady { Drain }
+import ./steps
 import ./tails { Curve }
 import ./unexplained { Misfit }
 import ./units { Cost, Span }
@@ -21,7 +23,7 @@ pub data Solution {
   costs: List<Cost>,            // what each term adds to the power
   standard_errors: List<F64?>,  // for each term, that of its whole entry
   misfits: List<Misfit>,
-  fitted_time: Int,  // in the slices that the costs rest on
+  fitted_time: Int,  // in the slices that were fitted, outside the unexplained periods
 }
 
 // The term of a tail's first stage.
@@ -91,9 +93,30 @@ fn solve_with_rests(
   problem.solve(endings.find(estimates, timeline, rests))
 }
 
+// A fit that knows of no steady drain blames it on the states that it covers. That's a good enough
+// start to find the drains from, and the costs are then fitted again around them.
+fn Problem.solve(self, take all_endings: List<Ending>) -> Solution {
+  plain = @solve_with_tails(all_endings)
+  drains = @steady_drains(plain)
+  if drains.is_empty() { plain } else { @fit(plain.tails, drains) }
+}
+
+fn Problem.steady_drains(self, solved: Solution) -> List<Drain> {
+  sliced = @settled_slices(solved.tails)
+  design = @design(sliced, solved.tails)
+  costs = steps.mend(design, sliced, solved.costs.map(cost => F64(cost)), @min_power)
+  steady.Search {
+    meter: @meter,
+    sliced,
+    design,
+    rest_mix: @model.rest_mix,
+    min_power: @min_power,
+  }.drains(costs)
+}
+
 // Adds tails one at a time, the most useful first. One component's tail also shows after any other
 // that often stops with it, but no longer once it's been fitted.
-fn Problem.solve(self, take untried: List<Ending>) -> Solution {
+fn Problem.solve_with_tails(self, take untried: List<Ending>) -> Solution {
   var best = @fit([])
   loop {
     residuals = @residuals(best.tails, best.costs)
@@ -182,30 +205,36 @@ fn Problem.squared_error(self, with_tails: [Tail]) -> F64 {
 }
 
 // A tail's steps are as uncertain as any other change of state, so the slices there are left out.
-fn Problem.steady_slices(self, with_tails: [Tail]) -> Sliced {
-  var steps = List<Span>()
+fn Problem.settled_slices(self, with_tails: [Tail]) -> Sliced {
+  var unsettled = List<Span>()
   for tail in with_tails {
     for stage in tail.stages {
-      steps += tail.ending.spans_at(Span {
+      unsettled += tail.ending.spans_at(Span {
         start: stage.end - @sliced.length,
         end: stage.end + @sliced.length,
       })
     }
   }
 
-  @sliced.without(steps)
+  @sliced.without(unsettled)
 }
 
-fn Problem.fit(self, take with_tails: List<Tail>) -> Solution {
-  steady = @steady_slices(with_tails)
-  design = @design(steady, with_tails)
-  found = robust.solve(design, steady, @min_power)
+fn Problem.fit(self, take with_tails: List<Tail>, drains: [Drain] = []) -> Solution {
+  sliced = @settled_slices(with_tails)
+  var design = @design(sliced, with_tails)
+  for drain in drains {
+    (first, end) = sliced.positions_in(drain.span)
+    design.add_drain(first, end)
+  }
+
+  found = robust.solve(design, sliced, @min_power)
+  residuals = design.residuals(sliced.slices, found.fit.costs)
   stages: List<List<Int>> =
     List.filled_by(design.term_count - @model.groups.size, at => [@model.groups.size + at])
   entries = @model.entries + stages
   var standard_errors = List<F64?>()
   standard_errors.grow_by(design.term_count, none)
-  for at, error in design.standard_errors(steady.slices, found.trust, found.fit, entries) {
+  for at, error in design.standard_errors(sliced.slices, found.trust, found.fit, entries) {
     for term in entries[at] { standard_errors[term] = error }
   }
 
@@ -214,20 +243,9 @@ fn Problem.fit(self, take with_tails: List<Tail>) -> Solution {
     tails: with_tails,
     costs: found.fit.costs.map(cost => whole_cost(cost)),
     standard_errors,
-    misfits: found.periods.map(
-      each => each.measure(@meter, steady, found.fit.residuals, @min_power)
-    ),
-    fitted_time: trusted_time(steady, found.trust),
+    misfits: found.periods.map(each => each.measure(@meter, sliced, residuals, @min_power)),
+    fitted_time: found.explained_time(sliced.slices),
   }
-}
-
-fn trusted_time(sliced: Sliced, trust: [F64]) -> Int {
-  var time = 0
-  for at, slice in sliced.slices {
-    if trust[at] == 1.0 { time += slice.span.length() }
-  }
-
-  time
 }
 
 // No fitted cost is above the highest reading, apart from rounding.

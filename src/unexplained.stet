@@ -17,6 +17,61 @@ pub fn find(sliced: Sliced, residuals: [F64], min_power: F64) -> List<Period> {
   periods.sorted_by(period => period.first)
 }
 
+// The same, but a steady drain is one period even where noise would hide it. It's only split at a
+// long gap or a dip. Each drain is its first slice and the one after its last.
+pub fn find_with_drains(
+  sliced: Sliced,
+  residuals: [F64],
+  drains: [(Int, Int)],
+  min_power: F64,
+) -> List<Period> {
+  dips = with_sign(sliced, residuals, min_power, -1.0)
+  var is_in_dip = List.filled(residuals.size, false)
+  for dip in dips { is_in_dip[dip.first..=dip.last].fill(true) }
+  parts = drains
+    .flat_map(((first, end)) => unbroken_parts(sliced, is_in_dip, first, end))
+    .filter(part => part.holds_enough(sliced, residuals, min_power))
+
+  overlapping = with_sign(sliced, residuals, min_power, 1.0) + parts
+  var joined = List<Period>()
+  for period in overlapping.sorted_by(each => each.first) {
+    if edit joined.last() is some(before) and period.first <= before.last {
+      before.last = max(before.last, period.last)
+    } else {
+      joined.push(period)
+    }
+  }
+
+  (joined + dips).sorted_by(period => period.first)
+}
+
+fn unbroken_parts(sliced: Sliced, is_in_dip: [Bool], first: Int, end: Int) -> List<Period> {
+  var parts = List<Period>()
+  for at in first..end {
+    if is_in_dip[at] { continue }
+    if edit parts.last() is some(part)
+        and part.last == at - 1
+        and not sliced.has_long_gap_before(at) {
+      part.last = at
+    } else {
+      parts.push(Period { first: at, last: at, sign: 1.0 })
+    }
+  }
+
+  parts
+}
+
+// Whether it holds `min_power` for its whole time, and for at least a second.
+fn Period.holds_enough(self, sliced: Sliced, residuals: [F64], min_power: F64) -> Bool {
+  var energy = 0.0, time = 0.0
+  for at in @first..=@last {
+    energy += residuals[at] * sliced.slices[at].length()
+    time += sliced.slices[at].length()
+  }
+
+  energy >= min_power * max(time, F64(units.second))
+}
+
 fn with_sign(sliced: Sliced, residuals: [F64], min_power: F64, sign: F64) -> List<Period> {
   excess = List.filled_by(residuals.size, at => {
     slice = sliced.slices[at]
