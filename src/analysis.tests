@@ -356,9 +356,23 @@ test "a steady drain is harmless, whichever states it covers" (
   power: LockPower,
   is_noisy: Bool,
 ) {
-  if one == other or (one - other).abs() > 60 { return }
+  if one == other or (one - other).abs() > 108 { return }
   bench = random_phone(seed, if is_noisy { 2.0 } else { 0.0 })
   expect_harmless(bench, 1000 * min(one, other), 1000 * max(one, other), power)
+}
+
+type HealthySeconds = Int where 13 <= it <= 115 and it % 2 == 1
+
+test "a steady drain is harmless if it leaves a tenth of the log, at either end" (
+  seed: u16,
+  healthy: HealthySeconds,
+  is_released: Bool,
+  power: LockPower,
+  is_noisy: Bool,
+) {
+  (start, end) = if is_released { (0, 120 - healthy) } else { (healthy, 120) }
+  bench = random_phone(seed, if is_noisy { 2.0 } else { 0.0 })
+  expect_harmless(bench, 1000 * start, 1000 * end, power)
 }
 
 test "a steady drain is one period, even through a state whose noise hides it" {
