@@ -30,9 +30,14 @@ pub data Search {
 // apart from the baseline's, which may be anything.
 pub fn Search.drains(self, costs: [F64]) -> List<Drain> {
   plateaus = @plateaus(costs)
-  floor = @lowest_level(plateaus, 1.0 / 3.0) else return []
-  @drains_above(plateaus, floor)
+  floor = @lowest_level(plateaus, least_true_share, needs_rest: true)
+    else @lowest_level(plateaus, 1.0 / 3.0)
+  @drains_above(plateaus, floor else return [])
 }
+
+// The phone's true level is the lowest that fills a tenth of the log and is seen at rest. This is a
+// little less, since a level's edges may be mistimed. If there's none, it's the lower third.
+const least_true_share = 1.0 / 12.0
 
 // Anything briefer is a burst or a pause, and neither makes a drain nor ends one.
 const shortest_plateau = units.second / 2
@@ -64,16 +69,15 @@ fn Search.span_of(self, first: Int, end: Int) -> Span {
 }
 
 // The lowest power that fills this share of the plateaus' time.
-fn Search.lowest_level(self, plateaus: [Plateau], share: F64) -> F64? {
+fn Search.lowest_level(self, plateaus: [Plateau], share: F64, needs_rest: Bool = false) -> F64? {
   needed = share * F64(plateaus.sum(plateau => plateau.time))
   in_order = plateaus.sorted_by(plateau => plateau.power)
   for at, lowest in in_order {
     higher = in_order[at..]
     alike = higher[..higher.partition_point(other => other.power < lowest.power + @min_power)]
     time = F64(alike.sum(plateau => plateau.time))
-    if time >= needed {
-      return alike.sum(plateau => plateau.power * F64(plateau.time)) / time
-    }
+    if time < needed or (needs_rest and not alike.any(plateau => plateau.has_rest)) { continue }
+    return alike.sum(plateau => plateau.power * F64(plateau.time)) / time
   }
 
   none

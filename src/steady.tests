@@ -20,7 +20,8 @@ fn found_in(bench: Bench) -> List<(Int, Int, Int)> {
     row_of: sliced.slices.map(slice => slice.mix),
   }
 
-  search = Search { meter, sliced, design, rest_mix: 0, min_power: 20_000.0 }
+  rest_mix = timeline.mixes.find(bench.profile().cheapest_states(_ => true))
+  search = Search { meter, sliced, design, rest_mix, min_power: 20_000.0 }
   search.drains(List.filled(term_count, 0.0)).map(drain => {
     (drain.span.start / 1000, drain.span.end / 1000, units.nearest(drain.power / 1000.0))
   })
@@ -64,4 +65,26 @@ test "each of two drains is found, side by side or one within the other" {
 test "a drain that comes in bursts, or keeps growing, isn't steady" {
   expect found_with(List.filled_by(80, i => (5000 + 500 * i, 5100 + 500 * i, 400))).is_empty()
   expect found_with(List.filled_by(20, i => (5000 + 2000 * i, 45_000, 25))).is_empty()
+}
+
+test "the lower level is the true one if it fills a tenth of the measured time" {
+  expect found_with([(0, 90_000, 80)]) == [(0, 90_000, 80)]
+  expect found_with([(0, 95_000, 80)]).is_empty()
+
+  var bench = Bench { ..phone(), gaps: [(40_050, 90_000)] }
+  bench.draw(0, 95_000, 80)
+  expect found_in(bench) == [(0, 95_000, 80)]
+}
+
+test "a lower level that's never seen at rest isn't the true one" {
+  expect found_with([(11_000, 19_000, -80), (31_000, 39_000, -80)]).is_empty()
+}
+
+test "a phone that never rests still has its steady drains found" {
+  var bench = phone()
+  bench.state("screen", "off", 0, 0)
+  bench.state("screen", "on", 0, 0)
+  bench.use("screen", "on", 0, 100_000)
+  bench.draw(5000, 45_000, 80)
+  expect found_in(bench) == [(5000, 45_000, 80)]
 }
