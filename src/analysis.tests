@@ -403,3 +403,16 @@ test "a drain that starts and stops with a state is that state's cost" {
   for (start, end) in [(15_000, 25_000), (48_000, 52_000)] { bench.draw(start, end, 80) }
   expect verdicts(bench)[3] == "600 680 too_low" and unexplained_in(bench).is_empty()
 }
+
+test "a state that's slow to start each time keeps its cost, and its tail" {
+  var bench = with_radio(phone(), [], 0)
+  for start in [3000, 26_000, 33_000, 53_000] {
+    bench.use("radio", "active", start, start + 3000)
+    bench.draw(start, start + 800, -690)
+    bench.draw(start + 3000, start + 4000, 350)
+  }
+
+  bench.gaps = [(35_500, 37_500)]
+  expect verdicts(bench)[4] == "700 700 right"
+  expect lingering_after(bench) == ["radio active 1000 350"]
+}

@@ -1,8 +1,14 @@
 // Divides the recording into levels, in each of which the power that a fit leaves over is constant.
 import ./slices { Sliced }
+import ./units
 
 // The slices from `first` until `end`. Its weight is one over the variance of its power.
 pub data Level { first: Int, end: Int, power: F64, weight: F64 }
+
+// Anything briefer is a burst, a pause or the power catching up with the log.
+pub fn Level.lasts(self, sliced: Sliced) -> Bool {
+  sliced.span_of(@first, @end).length() >= units.second / 2
+}
 
 // How many standard errors apart two levels have to be.
 const least_deviations = 6.0

@@ -34,6 +34,11 @@ pub fn Sliced.positions_in(self, span: Span) -> (Int, Int) {
   (first, first + @slices[first..].partition_point(slice => slice.middle() < span.end))
 }
 
+// From the start of slice `first` to the end of the one before `end`.
+pub fn Sliced.span_of(self, first: Int, end: Int) -> Span {
+  Span { start: @slices[first].span.start, end: @slices[end - 1].span.end }
+}
+
 // Leaves out the slices whose middles are in these spans.
 pub fn Sliced.without(self, spans: [Span]) -> Sliced {
   var is_kept = List.filled(@slices.size, true), kept = List<TimeSlice>()

@@ -39,13 +39,11 @@ pub fn Search.drains(self, costs: [F64]) -> List<Drain> {
 // little less, since a level's edges may be mistimed. If there's none, it's the lower third.
 const least_true_share = 1.0 / 12.0
 
-// Anything briefer is a burst or a pause, and neither makes a drain nor ends one.
-const shortest_plateau = units.second / 2
-
+// A level that doesn't last neither makes a drain nor ends one.
 fn Search.plateaus(self, costs: [F64]) -> List<Plateau> {
   all = @sliced.slices
   lasting = levels.find(@sliced, @design.row_of, @design.residuals(all, costs), @min_power)
-    .filter(level => @span_of(level.first, level.end).length() >= shortest_plateau)
+    .filter(level => level.lasts(@sliced))
   List.filled_by(lasting.size, at => {
     level = lasting[at]
     end = if lasting.get(at + 1) is some(next) {
@@ -62,10 +60,6 @@ fn Search.plateaus(self, costs: [F64]) -> List<Plateau> {
       has_rest: all[level.first..level.end].any(slice => slice.mix == @rest_mix),
     }
   })
-}
-
-fn Search.span_of(self, first: Int, end: Int) -> Span {
-  Span { start: @sliced.slices[first].span.start, end: @sliced.slices[end - 1].span.end }
 }
 
 // The lowest power that fills this share of the plateaus' time.
@@ -104,7 +98,7 @@ fn Search.drains_in(self, raised: [Plateau], floor: F64) -> List<Drain> {
   (first, end) = (raised[from].first, raised[to].end)
   var drains = @drains_in(raised[..from], floor)
   if not @follows_log(first, end) {
-    drains.push(Drain { span: @span_of(first, end), power: level - floor })
+    drains.push(Drain { span: @sliced.span_of(first, end), power: level - floor })
   }
 
   drains + @drains_above(raised[from..=to], level) + @drains_in(raised[to + 1..], floor)

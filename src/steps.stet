@@ -4,42 +4,80 @@ import ./fit { Design }
 import ./least_squares { Equations }
 import ./levels
 import ./slices { Sliced }
-import ./units
 
 // How far the power moved when these terms were switched.
-data Step { switches: List<(Int, F64)>, height: F64 }
+data Step { switches: List<(Int, F64)>, height: F64, weight: F64 }
 
 // The search usually settles in a few rounds, but isn't sure to.
 const max_rounds = 50
 
 // Mends fitted costs by what most of the steps show. Where the steps can't decide, as for the
 // baseline or between a state's only start and its only end, a cost stays as it was.
-pub fn mend(design: Design, sliced: Sliced, take costs: List<F64>, min_power: F64) -> List<F64> {
+pub fn mend(design: Design, sliced: Sliced, fitted: [F64], min_power: F64) -> List<F64> {
   // Better costs leave longer levels, which measure the steps better.
+  var costs = fitted.list(), points = points_of(design, sliced, costs, min_power)
   for _ in 0..3 {
-    costs = usual_costs(measure(design, sliced, costs, min_power), costs, min_power)
+    costs = usual_costs(measure(design, points, costs), costs, min_power)
+    points = points_of(design, sliced, costs, min_power)
+  }
+
+  // A state whose power follows the log very late shows no step at all, but rises in most uses.
+  for term, uses in uses_by_term(design, points) {
+    if costs[term] >= min_power / 4.0 or uses.is_empty() { continue }
+    rises = uses.map(each => each.last - each.before).sorted_by(rise => rise)
+    costs[term] = max(costs[term], min(fitted[term], rises[(rises.size - 1) / 2]))
   }
 
   costs
 }
 
-// The power may follow the log late, which would look like no step at all. So each one is measured
-// twice: at the change, and from half a second before it to half a second after.
-fn measure(design: Design, sliced: Sliced, costs: [F64], min_power: F64) -> List<Step> {
+// A slice, and the level that the costs leave over around it.
+data Point { at: Int, level: F64, lasts: Bool }
+
+fn points_of(design: Design, sliced: Sliced, costs: [F64], min_power: F64) -> List<Point> {
   residuals = design.residuals(sliced.slices, costs)
-  smooth = levels.find(sliced, design.row_of, residuals, min_power / 4.0)
-    .flat_map(level => List.filled(level.end - level.first, level.power))
-  reach = units.second / 2 / sliced.length
-  var steps = List<Step>()
-  for at in 1..smooth.size {
-    switches = design.switches(at - 1, at)
-    if switches.is_empty() { continue }
-    near = (at - 1, at)
-    far = (max(at - 1 - reach, 0), min(at + reach, smooth.size - 1))
-    lasting = design.switches(far.0, far.1)
-    for (from, to) in [near, if switches.all(each => lasting.has(each)) { far } else { near }] {
-      steps.push(Step { switches, height: total(switches, costs) + smooth[to] - smooth[from] })
+  levels.find(sliced, design.row_of, residuals, min_power / 4.0).flat_map(level => {
+    lasts = level.lasts(sliced)
+    List.filled_by(level.end - level.first, i => Point {
+      at: level.first + i,
+      level: level.power,
+      lasts,
+    })
+  })
+}
+
+// The levels just before a term is switched on, and just before it's switched off.
+data Use { before: F64, last: F64 }
+
+fn uses_by_term(design: Design, points: [Point]) -> List<List<Use>> {
+  var uses = List.filled(design.term_count, List<Use>()), starts = Map<Int, Int>()
+  for at in 1..points.size {
+    for (term, sign) in design.switches(at - 1, at) {
+      if sign > 0.0 {
+        starts[term] = at
+      } else if starts.get(term) is some(start) {
+        uses[term].push(Use { before: points[start - 1].level, last: points[at - 1].level })
+      }
     }
+  }
+
+  uses
+}
+
+// The power may follow the log a little late, so steps are measured between levels that last.
+// Others count for less, but are all that a brief state has.
+fn measure(design: Design, points: [Point], costs: [F64]) -> List<Step> {
+  steps_between(points.filter(point => point.lasts), design, costs, 1.0)
+    + steps_between(points, design, costs, 0.1)
+}
+
+fn steps_between(points: [Point], design: Design, costs: [F64], weight: F64) -> List<Step> {
+  var steps = List<Step>()
+  for i in 1..points.size {
+    (from, to) = (points[i - 1], points[i])
+    switches = design.switches(from.at, to.at)
+    if switches.is_empty() { continue }
+    steps.push(Step { switches, height: total(switches, costs) + to.level - from.level, weight })
   }
 
   steps
@@ -51,14 +89,17 @@ fn total(switches: [(Int, F64)], costs: [F64]) -> F64 {
 
 fn Step.miss(self, costs: [F64]) -> F64 { (@height - total(@switches, costs)).abs() }
 
-// Least absolute error, so that a drain which starts at one of the changes is outvoted.
+// Least absolute error, so that a drain which starts at one of the changes is outvoted. Steps that
+// agree with the given costs count double, or a stray vote could tip a tie between starts and ends.
 fn usual_costs(steps: [Step], take costs: List<F64>, min_power: F64) -> List<F64> {
   close = min_power / 20.0
+  votes = steps.map(step => step.weight * if step.miss(costs) < min_power { 2.0 } else { 1.0 })
   for _ in 0..max_rounds {
     var equations = Equations(costs.size)
     for term, cost in costs { equations.observe([term], cost, 1e-6) }
-    for step in steps {
-      equations.observe_scaled(step.switches, step.height, close / max(step.miss(costs), close))
+    for at, step in steps {
+      trust = close / max(step.miss(costs), close)
+      equations.observe_scaled(step.switches, step.height, votes[at] * trust)
     }
 
     before = replace(edit costs, equations.solve(fit.precision))

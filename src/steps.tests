@@ -37,12 +37,27 @@ test "a cost stays if a state's starts and ends disagree" {
   expect mends(bench, cost, cost)
 }
 
-test "power that follows the log a little late is still a state's cost" {
-  var bench = phone([10_000, 20_000])
-  for start in [10_000, 20_000] {
-    bench.draw(start, start + 300, -60)
-    bench.draw(start + 4000, start + 4300, 60)
+test "power that follows the log late is still a state's cost" {
+  starts = [10_000, 20_000][..each(1, 2)].list()
+  delay = each(300, 1500)
+  var bench = phone(starts)
+  for start in starts {
+    bench.draw(start, start + delay, -60)
+    bench.draw(start + 4000, start + 4000 + delay, 60)
   }
 
+  expect mends(bench, 60.0, 60.0)
+}
+
+test "a state that draws nothing isn't given a drain's power" {
+  var bench = phone([10_000, 20_000])
+  for start in [10_000, 20_000] { bench.draw(start, start + 4000, -60) }
+  bench.draw(each(5000, 11_000), 30_000, 80)
+  expect mends(bench, 80.0, 0.0)
+}
+
+test "a stray step doesn't tip a tie between a slow state's starts and its ends" {
+  var bench = phone([10_000, 20_000, 30_000, 36_000])
+  for start in [10_000, 20_000, 30_000, 36_000] { bench.draw(start, start + 1000, -30) }
   expect mends(bench, 60.0, 60.0)
 }
