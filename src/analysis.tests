@@ -327,8 +327,12 @@ fn random_phone(seed: Int, noise: F64) -> Bench {
   bench
 }
 
-// Adding the drain moves no cost beyond the noise and gets no right estimate called wrong. It's
-// reported as one period, with its own times and power.
+fn tail_powers(bench: Bench) -> List<Int> {
+  analyzed(bench).lingering.map(stage => units.nearest(F64(stage.power) / 1000.0))
+}
+
+// Adding the drain moves no cost beyond the noise, gets no right estimate called wrong and changes
+// no tail. It's reported as one period, with its own times and power.
 fn expect_harmless(bench: Bench, start: Int, end: Int, power: Int) {
   var drained = copy bench
   drained.draw(start, end, power)
@@ -339,6 +343,7 @@ fn expect_harmless(bench: Bench, start: Int, end: Int, power: Int) {
     expect finding.verdict == before[at].verdict or finding.verdict == :unsure
   }
 
+  expect tail_powers(drained) == tail_powers(bench)
   found = unexplained_in(drained)
   expect found.size == 1
   (from, to, drawn) = found[0]
@@ -415,4 +420,33 @@ test "a state that's slow to start each time keeps its cost, and its tail" {
   bench.gaps = [(35_500, 37_500)]
   expect verdicts(bench)[4] == "700 700 right"
   expect lingering_after(bench) == ["radio active 1000 350"]
+}
+
+test "a steady drain isn't taken for the tail of a state that's used during it" {
+  var bench = Bench { ..Bench(120_000), period: 100 }
+  for name in ["cpu", "camera"] {
+    bench.state(name, "off", 0, 0)
+    bench.state(name, "on", 500, 500)
+  }
+
+  for start in [64_000, 79_000, 93_000] { bench.use("cpu", "on", start, start + 6000) }
+  for start in [73_000, 88_000] { bench.use("camera", "on", start, start + 6000) }
+  expect_harmless(bench, 56_000, 102_000, 80)
+}
+
+test "a steady drain neither hides a tail nor changes it" (
+  one: OddSecond,
+  other: OddSecond,
+  power: LockPower,
+) {
+  if one == other or (one - other).abs() > 90 { return }
+  var bench = Bench { ..Bench(120_000), period: 100 }
+  bench.state("radio", "idle", 10, 10)
+  bench.state("radio", "active", 700, 700)
+  for end in [14_000, 30_000, 74_000] {
+    bench.use("radio", "active", end - 4000, end)
+    bench.draw(end, end + 4000, 60)
+  }
+
+  expect_harmless(bench, 1000 * min(one, other), 1000 * max(one, other), power)
 }

@@ -54,6 +54,17 @@ pub fn Sliced.without(self, spans: [Span]) -> Sliced {
   Sliced { slices: kept, length: @length, long_gaps: @long_gaps, noises: @noises }
 }
 
+// Takes each power off the slices in its span.
+pub fn Sliced.lowered(self, loads: [(Span, F64)]) -> Sliced {
+  var lowered = copy self
+  for (span, power) in loads {
+    (first, end) = @positions_in(span)
+    for edit slice in lowered.slices[first..end] { slice.power -= power }
+  }
+
+  lowered
+}
+
 const preferred_length = 100_000
 
 // Leaves out the time within `guard` of a state change, when the state isn't certain.

@@ -20,6 +20,7 @@ pub data Tail { ending: Ending, stages: List<Span> }
 pub data Solution {
   model: Model,
   tails: List<Tail>,
+  drains: List<Drain>,          // the steady ones
   costs: List<Cost>,            // what each term adds to the power
   standard_errors: List<F64?>,  // for each term, that of its whole entry
   misfits: List<Misfit>,
@@ -95,10 +96,25 @@ fn solve_with_rests(
 
 // A fit that knows of no steady drain blames it on the states that it covers. That's a good enough
 // start to find the drains from, and the costs are then fitted again around them.
-fn Problem.solve(self, take all_endings: List<Ending>) -> Solution {
-  plain = @solve_with_tails(all_endings)
-  drains = @steady_drains(plain)
-  if drains.is_empty() { plain } else { @fit(plain.tails, drains) }
+//
+// A drain can also hide a tail or pass for one, and a tail can pass for several drains. So tails
+// are looked for with the likely drains taken out too, and the simpler account wins.
+fn Problem.solve(self, all_endings: [Ending]) -> Solution {
+  without_tails = @fit([])
+  likely = @steady_drains(without_tails).filter(drain => not drain.may_be_tail)
+  usual = @around_drains(@add_tails(without_tails, all_endings))
+  if likely.is_empty() { return usual }
+
+  lowered = @sliced.lowered(likely.map(drain => (drain.span, drain.power)))
+  cleared = Problem { ..self, sliced: lowered }
+  other = @around_drains(cleared.add_tails(cleared.fit([]), all_endings))
+  if other.part_count() < usual.part_count() { other } else { usual }
+}
+
+fn Solution.part_count(self) -> Int { @tails.size + @drains.size + @misfits.size }
+
+fn Problem.around_drains(self, solved: Solution) -> Solution {
+  @with_strong_tails(@fit(solved.tails, @steady_drains(solved)))
 }
 
 fn Problem.steady_drains(self, solved: Solution) -> List<Drain> {
@@ -116,8 +132,8 @@ fn Problem.steady_drains(self, solved: Solution) -> List<Drain> {
 
 // Adds tails one at a time, the most useful first. One component's tail also shows after any other
 // that often stops with it, but no longer once it's been fitted.
-fn Problem.solve_with_tails(self, take untried: List<Ending>) -> Solution {
-  var best = @fit([])
+fn Problem.add_tails(self, take without_tails: Solution, take untried: List<Ending>) -> Solution {
+  var best = without_tails
   loop {
     residuals = @residuals(best.tails, best.costs)
     proposals = untried.filter_map(ending => @propose(ending, best.tails, residuals))
@@ -132,10 +148,14 @@ fn Problem.solve_with_tails(self, take untried: List<Ending>) -> Solution {
       @fit(List.filled_by(best.tails.size, at => at).filter_map(at => @measure_again(best, at)))
   }
 
+  @with_strong_tails(best)
+}
+
+fn Problem.with_strong_tails(self, take solved: Solution) -> Solution {
   loop {
-    strong = @without_weak_stages(best)
-    if strong == best.tails { return best }
-    best = @fit(strong)
+    strong = @without_weak_stages(solved)
+    if strong == solved.tails { return solved }
+    solved = @fit(strong, solved.drains)
   }
 }
 
@@ -241,6 +261,7 @@ fn Problem.fit(self, take with_tails: List<Tail>, drains: [Drain] = []) -> Solut
   Solution {
     model: @model,
     tails: with_tails,
+    drains,
     costs: found.fit.costs.map(cost => whole_cost(cost)),
     standard_errors,
     misfits: found.periods.map(each => each.measure(@meter, sliced, residuals, @min_power)),

@@ -7,7 +7,11 @@ import ./slices { Sliced }
 import ./units { Span }
 
 // `power` is roughly what it adds to the costs, and to any drain that it's within.
-pub data Drain { span: Span, power: F64 }
+pub data Drain {
+  span: Span,
+  power: F64,
+  may_be_tail: Bool,  // it rises as a state starts or stops, and ends before that state's next use
+}
 
 // The slices from `first` until `end`, which are all `power` above the costs.
 data Plateau {
@@ -85,23 +89,25 @@ fn Search.drains_above(self, plateaus: [Plateau], floor: F64) -> List<Drain> {
       each => each.power >= is_high or each.has_rest or not @follows_log(each.first, each.end)
     )
     .split_where(each => each.power < is_high)
-    .flat_map(raised => @drains_in(raised, floor))
+    .filter(raised => not raised.is_empty())
+    .flat_map(raised => @drains_in(raised, floor, raised[0].first))
 }
 
-// These plateaus are all above the floor. If no level fills a quarter of their time, they're one
-// drain that isn't steady.
-fn Search.drains_in(self, raised: [Plateau], floor: F64) -> List<Drain> {
+// These plateaus are all above the floor, which the power left at slice `rise`. If no level fills a
+// quarter of their time, they're one drain that isn't steady.
+fn Search.drains_in(self, raised: [Plateau], floor: F64, rise: Int) -> List<Drain> {
   level = @lowest_level(raised, 1.0 / 4.0) else return []
   from = raised.find_where(each => each.power > level - @min_power) else panic("one is that high")
   to = raised.find_last_where(each => each.power > level - @min_power)
     else panic("one is that high")
   (first, end) = (raised[from].first, raised[to].end)
-  var drains = @drains_in(raised[..from], floor)
+  var drains = @drains_in(raised[..from], floor, rise)
   if not @follows_log(first, end) {
-    drains.push(Drain { span: @sliced.span_of(first, end), power: level - floor })
+    may_be_tail = @switches_within(rise, rise, end) is some(0 | 1)
+    drains.push(Drain { span: @sliced.span_of(first, end), power: level - floor, may_be_tail })
   }
 
-  drains + @drains_above(raised[from..=to], level) + @drains_in(raised[to + 1..], floor)
+  drains + @drains_above(raised[from..=to], level) + @drains_in(raised[to + 1..], floor, rise)
 }
 
 // Whether these slices both start and stop with a logged change.
