@@ -450,3 +450,23 @@ test "a steady drain neither hides a tail nor changes it" (
 
   expect_harmless(bench, 1000 * min(one, other), 1000 * max(one, other), power)
 }
+
+test "a weak drain in a noisy run is found, though the states in it overlap briefly" {
+  var bench = Bench { ..Bench(120_000), noise: 20.0, seed: each(0..10) }
+  for (name, power) in [("gps", 60), ("radio", 690)] {
+    bench.state(name, "off", 0, 0)
+    bench.state(name, "on", power, power)
+  }
+
+  for (start, end) in [(79_900, 82_400), (84_700, 89_400)] { bench.use("gps", "on", start, end) }
+  for (start, end) in [(82_600, 85_600), (93_800, 96_500), (101_500, 105_900)] {
+    bench.use("radio", "on", start, end)
+  }
+
+  bench.draw(71_000, 104_800, 50)
+  analysis = analyzed(bench)
+  expect analysis.unexplained.size == 1
+  for finding in analysis.findings[2..] {
+    expect finding.estimate is some(estimate) and (finding.corrected - estimate).abs() < 10_000
+  }
+}

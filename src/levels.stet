@@ -16,6 +16,18 @@ const least_deviations = 6.0
 // The levels are in order and cover every slice. Each differs from the next by at least `min_step`,
 // and by far more than noise could. `row_of` changes wherever the logged activity does.
 pub fn find(sliced: Sliced, row_of: [Int], residuals: [F64], min_step: F64) -> List<Level> {
+  // Slices of the same activity are joined first. So a level that starts with a logged change
+  // starts exactly there, and isn't moved a little way off by noise.
+  merged(between_changes(sliced, row_of, residuals, min_step), min_step, 1.0)
+}
+
+// Levels that also end at every logged change. Their other steps may be somewhat fainter.
+pub fn between_changes(
+  sliced: Sliced,
+  row_of: [Int],
+  residuals: [F64],
+  min_step: F64,
+) -> List<Level> {
   // Even a meter without noise needs a finite weight.
   least_variance = (min_step / 100.0).powi(2)
   singles = List.filled_by(residuals.size, at => {
@@ -24,11 +36,7 @@ pub fn find(sliced: Sliced, row_of: [Int], residuals: [F64], min_step: F64) -> L
     Level { first: at, end: at + 1, power: residuals[at], weight: 1.0 / variance }
   })
 
-  // Slices of the same activity are joined first. So a level that starts with a logged change
-  // starts exactly there, and isn't moved a little way off by noise.
-  pieces =
-    singles.chunks_by(single => row_of[single.first]).flat_map(run => merged(run, min_step, 0.7))
-  merged(pieces, min_step, 1.0)
+  singles.chunks_by(single => row_of[single.first]).flat_map(run => merged(run, min_step, 0.7))
 }
 
 // Joins neighbors until the clarity of every step is `goal`. The faintest steps go first, so that a

@@ -2,11 +2,11 @@
 // itself, that isn't moved by a drain that goes on across the switch.
 import ./fit { Design }
 import ./least_squares { Equations }
-import ./levels
+import ./levels { Level }
 import ./slices { Sliced }
 
 // How far the power moved when these terms were switched.
-data Step { switches: List<(Int, F64)>, height: F64, weight: F64 }
+data Step { switches: List<(Int, F64)>, height: F64, deviation: F64, weight: F64 }
 
 // The search usually settles in a few rounds, but isn't sure to.
 const max_rounds = 50
@@ -14,16 +14,21 @@ const max_rounds = 50
 // Mends fitted costs by what most of the steps show. Where the steps can't decide, as for the
 // baseline or between a state's only start and its only end, a cost stays as it was.
 pub fn mend(design: Design, sliced: Sliced, fitted: [F64], min_power: F64) -> List<F64> {
-  // Better costs leave longer levels, which measure the steps better.
-  var costs = fitted.list(), points = points_of(design, sliced, costs, min_power)
+  // The first steps owe nothing to the fitted costs. Once the costs are close, levels reach across
+  // the logged changes, and so measure the steps with less noise.
+  min_step = min_power / 4.0
+  residuals = design.residuals(sliced.slices, fitted)
+  var points = points_of(levels.between_changes(sliced, design.row_of, residuals, min_step), sliced)
+  var costs = fitted.list()
   for _ in 0..3 {
     costs = usual_costs(measure(design, points, costs), costs, min_power)
-    points = points_of(design, sliced, costs, min_power)
+    left = design.residuals(sliced.slices, costs)
+    points = points_of(levels.find(sliced, design.row_of, left, min_step), sliced)
   }
 
   // A state whose power follows the log very late shows no step at all, but rises in most uses.
   for term, uses in uses_by_term(design, points) {
-    if costs[term] >= min_power / 4.0 or uses.is_empty() { continue }
+    if costs[term] >= min_power / 2.0 or uses.is_empty() { continue }
     rises = uses.map(each => each.last - each.before).sorted_by(rise => rise)
     costs[term] = max(costs[term], min(fitted[term], rises[(rises.size - 1) / 2]))
   }
@@ -32,16 +37,13 @@ pub fn mend(design: Design, sliced: Sliced, fitted: [F64], min_power: F64) -> Li
 }
 
 // A slice, and the level that the costs leave over around it.
-data Point { at: Int, level: F64, lasts: Bool }
+data Point { at: Int, level: F64, variance: F64, lasts: Bool }
 
-fn points_of(design: Design, sliced: Sliced, costs: [F64], min_power: F64) -> List<Point> {
-  residuals = design.residuals(sliced.slices, costs)
-  levels.find(sliced, design.row_of, residuals, min_power / 4.0).flat_map(level => {
-    lasts = level.lasts(sliced)
-    List.filled_by(level.end - level.first, i => Point {
-      at: level.first + i,
-      level: level.power,
-      lasts,
+fn points_of(all: [Level], sliced: Sliced) -> List<Point> {
+  all.flat_map(level => {
+    (variance, lasts) = (1.0 / level.weight, level.lasts(sliced))
+    List.filled_by(level.end - level.first, i => {
+      Point { at: level.first + i, level: level.power, variance, lasts }
     })
   })
 }
@@ -77,7 +79,8 @@ fn steps_between(points: [Point], design: Design, costs: [F64], weight: F64) -> 
     (from, to) = (points[i - 1], points[i])
     switches = design.switches(from.at, to.at)
     if switches.is_empty() { continue }
-    steps.push(Step { switches, height: total(switches, costs) + to.level - from.level, weight })
+    height = total(switches, costs) + to.level - from.level
+    steps.push(Step { switches, height, deviation: (from.variance + to.variance).sqrt(), weight })
   }
 
   steps
@@ -91,21 +94,38 @@ fn Step.miss(self, costs: [F64]) -> F64 { (@height - total(@switches, costs)).ab
 
 // Least absolute error, so that a drain which starts at one of the changes is outvoted. Steps that
 // agree with the given costs count double, or a stray vote could tip a tie between starts and ends.
-fn usual_costs(steps: [Step], take costs: List<F64>, min_power: F64) -> List<F64> {
+fn usual_costs(steps: [Step], given: [F64], min_power: F64) -> List<F64> {
   close = min_power / 20.0
-  votes = steps.map(step => step.weight * if step.miss(costs) < min_power { 2.0 } else { 1.0 })
+  votes = steps.map(step => step.weight * if step.miss(given) < min_power { 2.0 } else { 1.0 })
+  var costs = given.list()
   for _ in 0..max_rounds {
-    var equations = Equations(costs.size)
-    for term, cost in costs { equations.observe([term], cost, 1e-6) }
-    for at, step in steps {
-      trust = close / max(step.miss(costs), close)
-      equations.observe_scaled(step.switches, step.height, votes[at] * trust)
-    }
+    weights = List.filled_by(steps.size, at => {
+      step = steps[at]
+      sureness = min_power / (min_power + step.deviation)
+      votes[at] * sureness * close / max(step.miss(costs), close + step.deviation)
+    })
 
-    before = replace(edit costs, equations.solve(fit.precision))
+    before = replace(edit costs, fit_steps(steps, weights, costs))
     moves = List.filled_by(costs.size, term => costs[term] - before[term])
     if moves.all(move => move.abs() < close / 10.0) { break }
   }
 
-  costs
+  // In noise, even the outvoted steps pull a little, so they're left out in the end.
+  weights = steps.map(step => {
+    is_outvoted = step.miss(costs) > min_power + 3.0 * step.deviation
+    if is_outvoted { 0.0 } else { step.weight * (close / (close + step.deviation)).powi(2) }
+  })
+
+  fit_steps(steps, weights, costs)
+}
+
+// What the steps say nothing about stays as it's given.
+fn fit_steps(steps: [Step], weights: [F64], given: [F64]) -> List<F64> {
+  var equations = Equations(given.size)
+  for term, cost in given { equations.observe([term], cost, 1e-6) }
+  for at, step in steps {
+    equations.observe_scaled(step.switches, step.height, weights[at])
+  }
+
+  equations.solve(fit.precision)
 }
