@@ -470,3 +470,19 @@ test "a weak drain in a noisy run is found, though the states in it overlap brie
     expect finding.estimate is some(estimate) and (finding.corrected - estimate).abs() < 10_000
   }
 }
+
+test "a steady drain may start or stop with a state, even one that's used only once" {
+  var bench = Bench { ..phone(), period: 100 }
+  bench.state("gps", "off", 0, 0)
+  bench.state("gps", "on", 60, 60)
+  bench.use("gps", "on", 29_000, 35_000)
+  (start, end) = each(
+    (29_000, 38_000),
+    (27_000, 35_000),
+    (35_000, 38_000),
+    (27_000, 29_000),
+    (30_000, 35_000),
+    (29_000, 34_000),
+  )
+  expect_harmless(bench, start, end, 80)
+}

@@ -57,7 +57,7 @@ pub fn compare(
     (time, group_times) = solved.model.times_of(entry, mix_times)
     var estimated: i128? = 0, assumed: i128 = 0, added: i128 = 0
     for at, group in entry {
-      basis = basis_of(estimates, solved.model.groups[group], solved.model.rests)
+      basis = model.basis_of(estimates, solved.model.groups[group], solved.model.rests)
       estimated = if (estimated, basis.estimate) is (some(total), some(estimate)) {
         total + i128(estimate) * group_times[at]
       } else {
@@ -95,31 +95,6 @@ pub fn compare(
 
 fn mean_power(picojoules: i128, time: Int) -> Int {
   Int(picojoules.div_round(time, :half_even) else panic("every group was measured for some time"))
-}
-
-// What the phone expects a group to draw, and how much of that the meter can't check.
-data Basis { estimate: Int?, assumed: Int }
-
-// The baseline was measured whole. Any other group was measured as what it adds to its components'
-// resting states, for which there's only the phone's word.
-fn basis_of(estimates: Profile, group: [Int], rests: [Int]) -> Basis {
-  states = group.filter(state => state != baseline)
-  replaced = states.map(state => rests[estimates.states[state].component])
-  if group.has(baseline) {
-    still_resting = rests.filter(state => not replaced.has(state))
-    return Basis { estimate: total_estimate(estimates, states + still_resting), assumed: 0 }
-  }
-
-  Basis {
-    estimate: total_estimate(estimates, states),
-    assumed: total_estimate(estimates, replaced) else panic("a marker's pulse is never a rest"),
-  }
-}
-
-fn total_estimate(estimates: Profile, states: [Int]) -> Int? {
-  var total = 0
-  for state in states { total += try estimates.states[state].estimate }
-  total
 }
 
 // The states that the fit says nothing about, because they were too brief or weren't recorded.

@@ -16,6 +16,7 @@ pub data Model {
   rest_mix: Int?,  // the position of the mix in which the whole phone rests, if it ever does
   groups: List<Combination>,
   entries: List<List<Int>>,        // the positions of the groups that are reported together
+  estimates: List<Int?>,           // of what each group adds, by the phone's word
   groups_by_mix: List<List<Int>>,  // the positions of the groups that are active in each mix
 }
 
@@ -42,11 +43,20 @@ fn active_states(mix: Mix, rests: Mix) -> Combination {
   active.sorted()
 }
 
-pub fn Model.new(timeline: Timeline, slices: [TimeSlice], take rests: Mix) -> Model {
+pub fn Model.new(
+  estimates: Profile,
+  timeline: Timeline,
+  slices: [TimeSlice],
+  take rests: Mix,
+) -> Model {
   grouping = Grouping(observed_mixes(timeline, slices).map(mix => active_states(mix, rests)))
   Model {
     groups_by_mix: timeline.mixes.map(mix => grouping.groups_in(active_states(mix, rests))),
     entries: grouping.entries(),
+    estimates: grouping.groups.map(group => {
+      basis = basis_of(estimates, group, rests)
+      basis.estimate.map(estimate => estimate - basis.assumed)
+    }),
     groups: grouping.groups,
     rest_mix: timeline.mixes.find(rests),
     rests,
@@ -63,4 +73,29 @@ pub fn Model.times_of(self, entry: [Int], mix_times: [Int]) -> (Int, List<Int>) 
   }
 
   (time, group_times)
+}
+
+// What the phone expects a group to draw, and how much of that the meter can't check.
+pub data Basis { estimate: Int?, assumed: Int }
+
+// The baseline was measured whole. Any other group was measured as what it adds to its components'
+// resting states, for which there's only the phone's word.
+pub fn basis_of(estimates: Profile, group: [Int], rests: [Int]) -> Basis {
+  states = group.filter(state => state != baseline)
+  replaced = states.map(state => rests[estimates.states[state].component])
+  if group.has(baseline) {
+    still_resting = rests.filter(state => not replaced.has(state))
+    return Basis { estimate: total_estimate(estimates, states + still_resting), assumed: 0 }
+  }
+
+  Basis {
+    estimate: total_estimate(estimates, states),
+    assumed: total_estimate(estimates, replaced) else panic("a marker's pulse is never a rest"),
+  }
+}
+
+fn total_estimate(estimates: Profile, states: [Int]) -> Int? {
+  var total = 0
+  for state in states { total += try estimates.states[state].estimate }
+  total
 }

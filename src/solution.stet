@@ -90,7 +90,13 @@ fn solve_with_rests(
   min_power: F64,
   rests: Mix,
 ) -> Solution {
-  problem = Problem { model: Model(timeline, sliced.slices, rests), meter, sliced, min_power }
+  problem = Problem {
+    model: Model(estimates, timeline, sliced.slices, rests),
+    meter,
+    sliced,
+    min_power,
+  }
+
   problem.solve(endings.find(estimates, timeline, rests))
 }
 
@@ -120,7 +126,8 @@ fn Problem.around_drains(self, solved: Solution) -> Solution {
 fn Problem.steady_drains(self, solved: Solution) -> List<Drain> {
   sliced = @settled_slices(solved.tails)
   design = @design(sliced, solved.tails)
-  costs = steps.mend(design, sliced, solved.costs.map(cost => F64(cost)), @min_power)
+  fitted = solved.costs.map(cost => F64(cost))
+  costs = steps.mend(design, sliced, fitted, @model.estimates, @min_power)
   steady.Search {
     meter: @meter,
     sliced,

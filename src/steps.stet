@@ -12,8 +12,15 @@ data Step { switches: List<(Int, F64)>, height: F64, deviation: F64, weight: F64
 const max_rounds = 50
 
 // Mends fitted costs by what most of the steps show. Where the steps can't decide, as for the
-// baseline or between a state's only start and its only end, a cost stays as it was.
-pub fn mend(design: Design, sliced: Sliced, fitted: [F64], min_power: F64) -> List<F64> {
+// baseline or between a state's starts and its ends, a cost stays as it was. `estimates` are the
+// phone's, for the terms that come first.
+pub fn mend(
+  design: Design,
+  sliced: Sliced,
+  fitted: [F64],
+  estimates: [Int?],
+  min_power: F64,
+) -> List<F64> {
   // The first steps owe nothing to the fitted costs. Once the costs are close, levels reach across
   // the logged changes, and so measure the steps with less noise.
   min_step = min_power / 4.0
@@ -26,14 +33,36 @@ pub fn mend(design: Design, sliced: Sliced, fitted: [F64], min_power: F64) -> Li
     points = points_of(levels.find(sliced, design.row_of, left, min_step), sliced)
   }
 
-  // A state whose power follows the log very late shows no step at all, but rises in most uses.
   for term, uses in uses_by_term(design, points) {
-    if costs[term] >= min_power / 2.0 or uses.is_empty() { continue }
-    rises = uses.map(each => each.last - each.before).sorted_by(rise => rise)
-    costs[term] = max(costs[term], min(fitted[term], rises[(rises.size - 1) / 2]))
+    cost = costs[term]
+    costs[term] = late_cost(uses, cost, fitted[term], min_power)
+      else expected_cost(uses, cost, estimates.get(term) else none, min_power)
+      else cost
   }
 
   costs
+}
+
+// A state whose power follows the log very late shows no step at all, but rises in most uses.
+fn late_cost(uses: [Use], cost: F64, fitted: F64, min_power: F64) -> F64? {
+  if cost >= min_power / 2.0 or uses.is_empty() { return none }
+  rises = uses.map(each => each.last - each.before).sorted_by(rise => rise)
+  rise = min(fitted, cost + rises[(rises.size - 1) / 2])
+  if rise >= min_power { rise } else { none }
+}
+
+// If a state is used once, and steps up and down by different amounts, a drain started or stopped
+// with it. The meter can't say at which end, so a step that the phone expects is believed.
+fn expected_cost(uses: [Use], cost: F64, estimate: Int?, min_power: F64) -> F64? {
+  [only] = uses else return none
+  (up, down) = (cost + only.first - only.before, cost + only.last - only.after)
+  expected = F64(try estimate)
+  nearest = if (up - expected).abs() < (down - expected).abs() { up } else { down }
+  if (up - down).abs() >= min_power and (nearest - expected).abs() < min_power {
+    nearest
+  } else {
+    none
+  }
 }
 
 // A slice, and the level that the costs leave over around it.
@@ -48,8 +77,8 @@ fn points_of(all: [Level], sliced: Sliced) -> List<Point> {
   })
 }
 
-// The levels just before a term is switched on, and just before it's switched off.
-data Use { before: F64, last: F64 }
+// The levels on both sides of where a term is switched on, and of where it's switched off.
+data Use { before: F64, first: F64, last: F64, after: F64 }
 
 fn uses_by_term(design: Design, points: [Point]) -> List<List<Use>> {
   var uses = List.filled(design.term_count, List<Use>()), starts = Map<Int, Int>()
@@ -58,7 +87,12 @@ fn uses_by_term(design: Design, points: [Point]) -> List<List<Use>> {
       if sign > 0.0 {
         starts[term] = at
       } else if starts.get(term) is some(start) {
-        uses[term].push(Use { before: points[start - 1].level, last: points[at - 1].level })
+        uses[term].push(Use {
+          before: points[start - 1].level,
+          first: points[start].level,
+          last: points[at - 1].level,
+          after: points[at].level,
+        })
       }
     }
   }

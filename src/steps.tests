@@ -14,7 +14,7 @@ fn mends(bench: Bench, fitted: F64, expected: F64) -> Bool {
   sliced = slices.cut(bench.meter(), bench.log().timeline, 0)
   row_of = sliced.slices.map(slice => slice.mix)
   design = Design { term_count: 2, rows: [[0], [0, 1]], row_of }
-  costs = mend(design, sliced, [50_000.0, fitted * 1000.0], 20_000.0)
+  costs = mend(design, sliced, [50_000.0, fitted * 1000.0], [], 20_000.0)
   costs[0].is_near(50_000.0, 1.0) and costs[1].is_near(expected * 1000.0, 4000.0)
 }
 
