@@ -486,3 +486,24 @@ test "a steady drain may start or stop with a state, even one that's used only o
   )
   expect_harmless(bench, start, end, 80)
 }
+
+test "a steady drain that starts as a state ends doesn't give another state a tail" {
+  var bench = Bench { length: 120_000, period: 1000 }
+  bench.mark(3000, 7000)
+  bench.mark(109_000, 115_000)
+  uses = [
+    ("gps", 60, [12_500, 26_200, 47_800][..]),
+    ("radio", 690, [64_800][..]),
+    ("cpu", 500, [63_700, 78_500, 92_900][..]),
+    ("camera", 200, [73_700, 88_800][..]),
+  ]
+  for (name, power, starts) in uses {
+    bench.state(name, "off", 0, 0)
+    bench.state(name, "on", power, power)
+    for start in starts { bench.use(name, "on", start, start + 6000) }
+  }
+
+  bench.draw(53_800, 101_800, 400)
+  expect verdicts(bench)[2..] == ["60 60 right", "690 690 right", "500 500 right", "200 200 right"]
+  expect lingering_after(bench).is_empty()
+}

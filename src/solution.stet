@@ -107,7 +107,7 @@ fn solve_with_rests(
 // are looked for with the likely drains taken out too, and the simpler account wins.
 fn Problem.solve(self, all_endings: [Ending]) -> Solution {
   without_tails = @fit([])
-  likely = @steady_drains(without_tails).filter(drain => not drain.may_be_tail)
+  likely = steady.unlike_tails(@steady_drains(without_tails))
   usual = @around_drains(@add_tails(without_tails, all_endings))
   if likely.is_empty() { return usual }
 
@@ -117,7 +117,8 @@ fn Problem.solve(self, all_endings: [Ending]) -> Solution {
   if other.part_count() < usual.part_count() { other } else { usual }
 }
 
-fn Solution.part_count(self) -> Int { @tails.size + @drains.size + @misfits.size }
+// Most steady drains are misfits too, but several may make up one.
+fn Solution.part_count(self) -> Int { @tails.size + max(@drains.size, @misfits.size) }
 
 fn Problem.around_drains(self, solved: Solution) -> Solution {
   @with_strong_tails(@fit(solved.tails, @steady_drains(solved)))

@@ -10,7 +10,17 @@ import ./units { Span }
 pub data Drain {
   span: Span,
   power: F64,
-  may_be_tail: Bool,  // it rises as a state starts or stops, and ends before that state's next use
+  follows: List<Int>,  // the terms that were switched as it rose, if it ends before their next use
+}
+
+// Leaves out those that follow the same term as another, since together they may be a tail.
+pub fn unlike_tails(drains: [Drain]) -> List<Drain> {
+  var counts = Map<Int, Int>()
+  for drain in drains {
+    for term in drain.follows { counts.increment(term) }
+  }
+
+  drains.filter(drain => drain.follows.all(term => counts[term] == 1))
 }
 
 // The slices from `first` until `end`, which are all `power` above the costs.
@@ -103,8 +113,9 @@ fn Search.drains_in(self, raised: [Plateau], floor: F64, rise: Int) -> List<Drai
   (first, end) = (raised[from].first, raised[to].end)
   var drains = @drains_in(raised[..from], floor, rise)
   if not @follows_log(first, end) {
-    may_be_tail = @switches_within(rise, rise, end) is some(0 | 1)
-    drains.push(Drain { span: @sliced.span_of(first, end), power: level - floor, may_be_tail })
+    is_over_soon = @switches_within(rise, rise, end) is some(0 | 1)
+    follows = if is_over_soon { @design.switches(rise - 1, rise).map(each => each.0) } else { [] }
+    drains.push(Drain { span: @sliced.span_of(first, end), power: level - floor, follows })
   }
 
   drains + @drains_above(raised[from..=to], level) + @drains_in(raised[to + 1..], floor, rise)
