@@ -55,6 +55,11 @@ pub fn Design.switches(self, from: Int, to: Int) -> List<(Int, F64)> {
     + before.filter(term => not after.has(term)).map(term => (term, -1.0))
 }
 
+// How far these switches move the power.
+pub fn total(switches: [(Int, F64)], costs: [F64]) -> F64 {
+  switches.sum(((term, sign)) => sign * costs[term])
+}
+
 pub data Fit {
   costs: List<F64>,
   residuals: List<F64>,  // each slice's power, less the costs of its terms and any steady drain

@@ -129,13 +129,8 @@ fn Problem.steady_drains(self, solved: Solution) -> List<Drain> {
   design = @design(sliced, solved.tails)
   fitted = solved.costs.map(cost => F64(cost))
   costs = steps.mend(design, sliced, fitted, @model.estimates, @min_power)
-  steady.Search {
-    meter: @meter,
-    sliced,
-    design,
-    rest_mix: @model.rest_mix,
-    min_power: @min_power,
-  }.drains(costs)
+  rest_mix = @model.rest_mix
+  steady.Search { meter: @meter, sliced, design, costs, rest_mix, min_power: @min_power }.drains()
 }
 
 // Adds tails one at a time, the most useful first. One component's tail also shows after any other

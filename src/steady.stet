@@ -36,14 +36,15 @@ pub data Search {
   meter: read Meter,
   sliced: read Sliced,
   design: read Design,
+  // those that the power steps by, apart from the baseline's, which may be anything
+  costs: List<F64>,
   rest_mix: Int?,
   min_power: F64,
 }
 
-// A drain comes before those that are within it. `costs` must be those that the power steps by,
-// apart from the baseline's, which may be anything.
-pub fn Search.drains(self, costs: [F64]) -> List<Drain> {
-  plateaus = @plateaus(costs)
+// A drain comes before those that are within it.
+pub fn Search.drains(self) -> List<Drain> {
+  plateaus = @plateaus()
   floor = @lowest_level(plateaus, least_true_share, needs_rest: true)
     else @lowest_level(plateaus, 1.0 / 3.0)
   @drains_above(plateaus, floor else return [])
@@ -54,9 +55,9 @@ pub fn Search.drains(self, costs: [F64]) -> List<Drain> {
 const least_true_share = 1.0 / 12.0
 
 // A level that doesn't last neither makes a drain nor ends one.
-fn Search.plateaus(self, costs: [F64]) -> List<Plateau> {
+fn Search.plateaus(self) -> List<Plateau> {
   all = @sliced.slices
-  lasting = levels.find(@sliced, @design.row_of, @design.residuals(all, costs), @min_power)
+  lasting = levels.find(@sliced, @design.row_of, @design.residuals(all, @costs), @min_power)
     .filter(level => level.lasts(@sliced))
   List.filled_by(lasting.size, at => {
     level = lasting[at]
@@ -123,7 +124,30 @@ fn Search.drains_in(self, raised: [Plateau], floor: F64, rise: Int) -> List<Drai
 
 // Whether these slices both start and stop with a logged change.
 fn Search.follows_log(self, first: Int, end: Int) -> Bool {
-  [first, end].all(edge => @switches_within(edge, first, end) is some(count) and count < frequent)
+  [first, end].all(edge => {
+    @switches_within(edge, first, end) is some(count)
+      and count < frequent
+      and not @steps_twice(edge)
+  })
+}
+
+// Whether the logged change just before slice `edge` and the rest of the step there came at
+// different times. A reading between the slices then has the power that just one of them would
+// give.
+fn Search.steps_twice(self, edge: Int) -> Bool {
+  (before, after) = (@sliced.slices[edge - 1], @sliced.slices[edge])
+  logged = fit.total(@design.switches(edge - 1, edge), @costs)
+  noise = max(@sliced.noises[before.mix], @sliced.noises[after.mix])
+  var is_seen = false
+  @meter.each_reading(Span { start: before.span.end, end: after.span.start }, reading => {
+    (risen, to_rise) = (F64(reading.power) - before.power, after.power - F64(reading.power))
+    from_sides = min(risen.abs(), to_rise.abs())
+    from_between = min((risen - logged).abs(), (to_rise - logged).abs())
+    deviation = (noise / F64(reading.span.length())).sqrt()
+    if from_sides > max(@min_power / 2.0, 4.0 * max(deviation, from_between)) { is_seen = true }
+  })
+
+  is_seen
 }
 
 // A busy processor changes state so often that every edge is beside some change. So a change only

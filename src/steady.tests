@@ -21,8 +21,9 @@ fn found_in(bench: Bench) -> List<(Int, Int, Int)> {
   }
 
   rest_mix = timeline.mixes.find(bench.profile().cheapest_states(_ => true))
-  search = Search { meter, sliced, design, rest_mix, min_power: 20_000.0 }
-  search.drains(List.filled(term_count, 0.0)).map(drain => {
+  costs = List.filled(term_count, 0.0)
+  search = Search { meter, sliced, design, costs, rest_mix, min_power: 20_000.0 }
+  search.drains().map(drain => {
     (drain.span.start / 1000, drain.span.end / 1000, units.nearest(drain.power / 1000.0))
   })
 }

@@ -51,18 +51,14 @@ fn late_cost(uses: [Use], cost: F64, fitted: F64, min_power: F64) -> F64? {
   if rise >= min_power { rise } else { none }
 }
 
-// If a state is used once, and steps up and down by different amounts, a drain started or stopped
-// with it. The meter can't say at which end, so a step that the phone expects is believed.
+// A drain that starts or stops with a state spoils a step or two, which may be half of those that
+// the state has. The meter can't say which half, so the one that the phone expects is believed.
 fn expected_cost(uses: [Use], cost: F64, estimate: Int?, min_power: F64) -> F64? {
-  [only] = uses else return none
-  (up, down) = (cost + only.first - only.before, cost + only.last - only.after)
   expected = F64(try estimate)
-  nearest = if (up - expected).abs() < (down - expected).abs() { up } else { down }
-  if (up - down).abs() >= min_power and (nearest - expected).abs() < min_power {
-    nearest
-  } else {
-    none
-  }
+  heights = uses.flat_map(each => [cost + each.first - each.before, cost + each.last - each.after])
+  agreeing = heights.filter(height => (height - expected).abs() < min_power)
+  if not 1 <= uses.size <= 2 or agreeing.size != uses.size { return none }
+  agreeing.sum() / F64(agreeing.size)
 }
 
 // A slice, and the level that the costs leave over around it.
@@ -113,18 +109,14 @@ fn steps_between(points: [Point], design: Design, costs: [F64], weight: F64) -> 
     (from, to) = (points[i - 1], points[i])
     switches = design.switches(from.at, to.at)
     if switches.is_empty() { continue }
-    height = total(switches, costs) + to.level - from.level
+    height = fit.total(switches, costs) + to.level - from.level
     steps.push(Step { switches, height, deviation: (from.variance + to.variance).sqrt(), weight })
   }
 
   steps
 }
 
-fn total(switches: [(Int, F64)], costs: [F64]) -> F64 {
-  switches.sum(((term, sign)) => sign * costs[term])
-}
-
-fn Step.miss(self, costs: [F64]) -> F64 { (@height - total(@switches, costs)).abs() }
+fn Step.miss(self, costs: [F64]) -> F64 { (@height - fit.total(@switches, costs)).abs() }
 
 // Least absolute error, so that a drain which starts at one of the changes is outvoted. Steps that
 // agree with the given costs count double, or a stray vote could tip a tie between starts and ends.
