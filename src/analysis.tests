@@ -507,3 +507,14 @@ test "a steady drain that starts as a state ends doesn't give another state a ta
   expect verdicts(bench)[2..] == ["60 60 right", "690 690 right", "500 500 right", "200 200 right"]
   expect lingering_after(bench).is_empty()
 }
+
+test "noise that wanders slowly isn't taken for steady drains" {
+  var bench = Bench { ..Bench(200_000), period: 100 }, rng = random.new(each(0..5)), level = 0.0
+  bench.state("cpu", "idle", 30, 30)
+  for start in 0..200_000 by 200 {
+    level = 0.6 * level + 30.0 * rng.normal()
+    bench.draw(start, start + 200, units.nearest(level))
+  }
+
+  expect analyzed(bench).solution.drains.is_empty()
+}

@@ -18,7 +18,28 @@ const least_deviations = 6.0
 pub fn find(sliced: Sliced, row_of: [Int], residuals: [F64], min_step: F64) -> List<Level> {
   // Slices of the same activity are joined first. So a level that starts with a logged change
   // starts exactly there, and isn't moved a little way off by noise.
-  merged(between_changes(sliced, row_of, residuals, min_step), min_step, 1.0)
+  pieces = between_changes(sliced, row_of, residuals, min_step, slow_noise(sliced, residuals))
+  merged(pieces, min_step, 1.0)
+}
+
+// Noise that wanders hardly shows from one slice to the next, and would pass for many levels. This
+// is what it adds to each mix's noise, going by the medians of blocks of a few seconds. That's a
+// rough estimate, so it needs twenty blocks, and only counts beyond three times the quick noise.
+fn slow_noise(sliced: Sliced, residuals: [F64]) -> F64 {
+  size = (3 * units.second).ceil_div(sliced.length)
+  blocks = List.filled_by(residuals.size / size, block => {
+    (first, end) = (block * size, (block + 1) * size)
+    median = residuals[first..end].sorted_by(residual => residual)[size / 2]
+    (median, sliced.slices[first..end].sum(slice => slice.length()))
+  })
+
+  if blocks.size < 20 { return 0.0 }
+  squares = List.filled_by(blocks.size - 1, at => {
+    (blocks[at + 1].0 - blocks[at].0).powi(2) / (1.0 / blocks[at + 1].1 + 1.0 / blocks[at].1)
+  })
+
+  quick = sliced.slices.sum(slice => sliced.noises[slice.mix]) / F64(residuals.size)
+  max(slices.variance_of(squares) - 3.0 * quick, 0.0)
 }
 
 // Levels that also end at every logged change. Their other steps may be somewhat fainter.
@@ -27,12 +48,13 @@ pub fn between_changes(
   row_of: [Int],
   residuals: [F64],
   min_step: F64,
+  extra_noise: F64 = 0.0,
 ) -> List<Level> {
   // Even a meter without noise needs a finite weight.
   least_variance = (min_step / 100.0).powi(2)
   singles = List.filled_by(residuals.size, at => {
     slice = sliced.slices[at]
-    variance = sliced.noises[slice.mix] / slice.length() + least_variance
+    variance = (sliced.noises[slice.mix] + extra_noise) / slice.length() + least_variance
     Level { first: at, end: at + 1, power: residuals[at], weight: 1.0 / variance }
   })
 

@@ -113,7 +113,7 @@ fn noises_of(slices: [TimeSlice], mix_count: Size) -> List<F64> {
 }
 
 // With nothing to compare, there's no sign of noise.
-fn variance_of(take squares: List<F64>) -> F64 {
+pub fn variance_of(take squares: List<F64>) -> F64 {
   if squares.is_empty() { return 0.0 }
   middle = (squares.size - 1) / 2
   sorted.select_nth(edit squares, middle, (a, b) => a < b)
