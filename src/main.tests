@@ -606,7 +606,8 @@ test "a drain that fills the whole log is the baseline" with scenarios {
 // At one sample a second, no slice lies within a second of a logged change.
 test "a wake lock may start and stop just one sample from logged changes" with scenarios {
   var bench = scripted_phone()
-  (start, end) = each((43_000, 98_000), (42_000, 100_000), (51_000, 73_000), (25_000, 71_000))
+  (start, end) =
+    each((43_000, 98_000), (42_000, 100_000), (51_000, 73_000), (10_000, 43_000), (25_000, 71_000))
   bench.draw(start, end, 80)
   with_bench(bench, () => {
     expect run_command(arguments).stdout.starts_with("Wrong estimates\n  None found.\n")

@@ -51,14 +51,15 @@ fn late_cost(uses: [Use], cost: F64, fitted: F64, min_power: F64) -> F64? {
   if rise >= min_power { rise } else { none }
 }
 
-// A drain that starts or stops with a state spoils a step or two, which may be half of those that
-// the state has. The meter can't say which half, so the one that the phone expects is believed.
+// A drain that starts or stops with a state spoils one or two of its steps, which may be too many
+// to outvote. The meter can't say which are spoiled, so those that the phone expects are believed.
 fn expected_cost(uses: [Use], cost: F64, estimate: Int?, min_power: F64) -> F64? {
   expected = F64(try estimate)
   heights = uses.flat_map(each => [cost + each.first - each.before, cost + each.last - each.after])
   agreeing = heights.filter(height => (height - expected).abs() < min_power)
-  if not 1 <= uses.size <= 2 or agreeing.size != uses.size { return none }
-  agreeing.sum() / F64(agreeing.size)
+  if not 1 <= heights.size - agreeing.size <= min(agreeing.size, 2) { return none }
+  mean = agreeing.sum() / F64(agreeing.size)
+  if (mean - cost).abs() >= min_power { mean } else { none }
 }
 
 // A slice, and the level that the costs leave over around it.
