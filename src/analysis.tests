@@ -518,3 +518,24 @@ test "noise that wanders slowly isn't taken for steady drains" {
 
   expect analyzed(bench).solution.drains.is_empty()
 }
+
+test "a stuck wake lock in a noisy ten-minute run gets no right estimate called wrong" {
+  var bench = Bench { ..Bench(600_000), period: 100, noise: 10.0, seed: each(0..3) }
+  bench.state("cpu", "idle", 30, 30)
+  for (name, power, first) in [("screen", 300, 40_000), ("gps", 60, 300_000)] {
+    bench.state(name, "off", 0, 0)
+    bench.state(name, "on", power, power)
+    for start in first..first + 150_000 by 50_000 { bench.use(name, "on", start, start + 25_000) }
+  }
+
+  (start, end) = each((280_000, 450_000), (80_000, 600_000), (0, 520_000))
+  bench.draw(start, end, 80)
+  analysis = analyzed(bench)
+  for finding in analysis.findings {
+    estimate = finding.estimate else continue
+    expect finding.verdict == :right and (finding.corrected - estimate).abs() < 2000
+  }
+
+  [(from, to, power)] = unexplained_in(bench) else panic("there should be one")
+  expect (from - start).abs() <= 300 and (to - end).abs() <= 300 and (power - 80).abs() <= 2
+}

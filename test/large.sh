@@ -57,3 +57,12 @@ expect_line 'radio active +radio idle .* 0\.0 to 6\.0 +250\.0'
 expect_line '^ +1800000(599\.9|600\.0).* to 1800000(899\.9|900\.0).* 150\.0 '
 expect_line 'runs 80\.0 ppm fast'
 expect_line 'Gap from 1200\.095 to 1500\.120'
+
+# The same run, with a wake lock that sticks after 400 s and is never released.
+awk -F, 'NR > 1 && $1 >= 400 { printf "%s,%.2f\n", $1, $2 + 80; next } 1' meter.csv > locked.csv
+"$PROGRAM" --profile profile.csv --log log.csv --meter locked.csv > report
+
+expect_line 'baseline .* 30\.0 +30\.0 .* ok'
+expect_line 'screen on .* 300\.0 +420\.0 .* too low'
+expect_line 'radio active +radio idle .* 0\.0 to 6\.0 +250\.0'
+expect_line ' 1500\.1[0-9]* to 3600\.[0-9]* .* 80\.0 '
