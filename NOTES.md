@@ -1,11 +1,8 @@
 # Notes
 
 ## Open questions
-SPEC.md is a brief, so these were decided without the owner.
-
-- **What do the files look like?** No format is given. The program reads three CSV files: the phone's table of estimates, its log of state changes, and the meter's samples. It reads no vendor's format.
-- **What does a state cost when its component is never off?** A meter sees only the sum of all components, so it can't divide the power of a resting phone among them. The resting states are reported as one group, the baseline. Every other state's corrected cost is what it was measured to add, plus the phone's own estimate for its component's resting state.
-- **Is "the meter's total" the whole recording?** Yes. Energy that was recorded before or after the log is part of the remainder, and has its own line there.
+- **May the phone's estimate settle a tie?** If a drain starts or stops with a rarely used state, the meter alone can't tell it from a drain just before or after that use. When up to two of a state's steps disagree with its estimate, and at least as many agree to within `--min-drain`, those that agree are believed. So a right estimate isn't called wrong, but one that's wrong by just the drain's power can pass.
+- **Is a lock that's taken at one logged change and released at another steady?** As the ticket defines it, no. So it can still be blamed on the states that it covers.
 
 ## Rules that must always hold
 1. The attributed energy and the signed remainder add up exactly to the meter's total, in whole microjoules.
@@ -14,8 +11,10 @@ SPEC.md is a brief, so these were decided without the owner.
 4. States that always occur together are reported as a group, and never given separate costs.
 5. The clocks are never aligned by a guess. If the markers don't fit the recording, or fit it in two ways, there's no report.
 6. Drain that no logged activity explains is reported as that, and isn't blamed on the states that happened to be active.
+7. Within the limits in README.md, adding a steady drain to a recording moves no corrected cost by more than the noise does, and never gets a right estimate called wrong.
 
 ## Other rules
+- The meter's total is the whole recording. Energy from before or after the log is part of the remainder, and has its own line there.
 - Until its first row in the log, a component is in its cheapest state in the profile. A state that isn't in the profile is an error.
 - The sample before a missing row, and the last sample, cover no time.
 - A time may be up to 10^10 s either side of zero, and a power up to 10^9 mW. A meter's reading may be negative.
@@ -29,4 +28,10 @@ SPEC.md is a brief, so these were decided without the owner.
 - An estimate that's off by 1 mW or less is never called wrong.
 - A tail must be at least `--min-drain` and last about 0.2 s or two samples, whichever is longer. Power that lingers only once is unexplained drain. If two activities always end together, the tail names both.
 - A drain must hold at least a second's worth of `--min-drain`, and stand clear of the noise. Its start and end may be off by about 0.1 s or a sample, and by more where it's close to the noise. It's split at a gap of a second or more. Its energy is its mean excess times its measured time.
-- A drain that fills most of a state's time may be taken for that state's cost, and the rest of the time is then listed as drawing less. A state gets no verdict but `unsure` if over half of its time is unexplained.
+- A steady drain must last half a second, and its edges must stand clear of the noise, including noise that wanders over seconds. An end of the log isn't a logged change. An edge within about a sample of a logged change counts as part of it, unless the drain spans ten more such changes.
+- A drain whose power keeps changing isn't steady, unless one level fills a quarter of its time.
+- Other drain on top of a steady one is reported in the same period, at their mean power. A dip below the fitted costs splits the period.
+- The lower of two levels is in fact taken as true from a twelfth of the log's measured time, since its edges may be mistimed. If no level qualifies, the true one is the lowest that fills a third.
+- A drain that isn't steady and fills most of a state's time may be taken for that state's cost, and the rest of the time is then listed as drawing less.
+- A state gets no verdict but `unsure` if over half of its time is unexplained. Time in a steady drain doesn't count against the baseline, or against a state that's switched during that drain.
+- The time that "the costs rest on" leaves out every unexplained period, steady or not.
