@@ -434,12 +434,8 @@ test "a steady drain isn't taken for the tail of a state that's used during it" 
   expect_harmless(bench, 56_000, 102_000, 80)
 }
 
-test "a steady drain neither hides a tail nor changes it" (
-  one: OddSecond,
-  other: OddSecond,
-  power: LockPower,
-) {
-  if one == other or (one - other).abs() > 90 { return }
+// A radio whose three tails are weak, and whose lulls differ widely in length.
+fn weak_tailed_phone() -> Bench {
   var bench = Bench { ..Bench(120_000), period: 100 }
   bench.state("radio", "idle", 10, 10)
   bench.state("radio", "active", 700, 700)
@@ -448,7 +444,21 @@ test "a steady drain neither hides a tail nor changes it" (
     bench.draw(end, end + 4000, 60)
   }
 
-  expect_harmless(bench, 1000 * min(one, other), 1000 * max(one, other), power)
+  bench
+}
+
+test "a steady drain neither hides a tail nor changes it" (
+  one: OddSecond,
+  other: OddSecond,
+  power: LockPower,
+) {
+  if one == other or (one - other).abs() > 90 { return }
+  expect_harmless(weak_tailed_phone(), 1000 * min(one, other), 1000 * max(one, other), power)
+}
+
+test "a steady drain that starts in one tail and stops in another doesn't hide them" {
+  (start, end, power) = each((15_000, 75_000, 42), (15_000, 75_000, 400), (17_000, 75_000, 60))
+  expect_harmless(weak_tailed_phone(), start, end, power)
 }
 
 test "a weak drain in a noisy run is found, though the states in it overlap briefly" {

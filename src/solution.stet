@@ -104,17 +104,41 @@ fn solve_with_rests(
 // start to find the drains from, and the costs are then fitted again around them.
 //
 // A drain can also hide a tail or pass for one, and a tail can pass for several drains. So tails
-// are looked for with the likely drains taken out too, and the simpler account wins.
+// are also looked for with the likely drains taken out, and where several drains end alike. The
+// simplest account wins.
 fn Problem.solve(self, all_endings: [Ending]) -> Solution {
   without_tails = @fit([])
-  likely = steady.unlike_tails(@steady_drains(without_tails))
-  usual = @around_drains(@add_tails(without_tails, all_endings))
-  if likely.is_empty() { return usual }
+  drains = @steady_drains(without_tails)
+  var accounts: List<Solution> = [@around_drains(@add_tails(without_tails, all_endings))]
+  likely = steady.unlike_tails(drains)
+  if not likely.is_empty() {
+    lowered = @sliced.lowered(likely.map(drain => (drain.span, drain.power)))
+    cleared = Problem { ..self, sliced: lowered }
+    accounts.push(@around_drains(cleared.add_tails(cleared.fit([]), all_endings)))
+    repeated = all_endings.filter_map(ending => @tail_among(drains, ending))
+    if not repeated.is_empty() { accounts.push(@around_drains(@fit(repeated))) }
+  }
 
-  lowered = @sliced.lowered(likely.map(drain => (drain.span, drain.power)))
-  cleared = Problem { ..self, sliced: lowered }
-  other = @around_drains(cleared.add_tails(cleared.fit([]), all_endings))
-  if other.part_count() < usual.part_count() { other } else { usual }
+  accounts.min_by(account => account.part_count()) else panic("there's the first")
+}
+
+// The tail that would explain why a drain ends at the same lag in most of an ending's lulls.
+fn Problem.tail_among(self, drains: [Drain], ending: Ending) -> Tail? {
+  ends = Set.of(drains.map(drain => drain.span.end)).keys().sorted()
+  var lags = List<Int>()
+  for lull in ending.lulls {
+    later = ends[ends.partition_point(end => end <= lull.start)..]
+    lags += later[..later.partition_point(end => end < lull.end)].map(end => end - lull.start)
+  }
+
+  lags.sort()
+  counts = List.filled_by(lags.size, at => {
+    lags[at..].partition_point(other => other <= lags[at] + @sliced.length)
+  })
+
+  best = try counts.find_max_by(count => count)
+  if counts[best] < 2 or 2 * counts[best] <= ending.lulls.size { return none }
+  Tail { ending, stages: [Span { start: 0, end: lags[best + counts[best] / 2] }] }
 }
 
 // Most steady drains are misfits too, but several may make up one.
