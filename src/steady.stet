@@ -36,8 +36,7 @@ pub data Search {
   meter: read Meter,
   sliced: read Sliced,
   design: read Design,
-  // those that the power steps by, apart from the baseline's, which may be anything
-  costs: List<F64>,
+  costs: List<F64>,  // as the steps show them, so the baseline's may be anything
   rest_mix: Int?,
   min_power: F64,
 }
