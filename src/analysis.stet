@@ -49,6 +49,10 @@ pub data Analysis {
 pub data NothingSteady {}
 
 pub fn analyze(estimates: Profile, log: PhoneLog, meter: Meter, settings: Settings) -> Analysis {
+  claim if succeeds {
+    every finding in result.findings { finding.is_judged(settings.tolerance) }
+  }
+
   alignment = align.align(meter, log.markers, settings.markers)
   timeline = alignment.clocks.meter_timeline(log.timeline)
   guard = max(settings.settle, alignment.worst_error + meter.period / 2)

@@ -28,8 +28,31 @@ pub type Percent = Int where 0 <= it <= 1000
 // A difference this small is never called wrong, even if the estimate is zero.
 const least_allowance = 1000
 
+// The verdict on an estimate, if the true cost were known exactly.
+spec fn exact_verdict(estimate: Int, cost: Int, tolerance: Int) -> Verdict {
+  is_close =
+    100 * (cost - estimate).abs() <= tolerance * estimate or (cost - estimate).abs() <= 1000
+  if is_close { :right } else if estimate < cost { :too_low } else { :too_high }
+}
+
+spec fn verdict_for(estimate: Int, corrected: Int, margin: Int, tolerance: Int) -> Verdict {
+  at_least = exact_verdict(estimate, corrected - margin, tolerance)
+  if at_least == exact_verdict(estimate, corrected + margin, tolerance) {
+    at_least
+  } else {
+    :unsure
+  }
+}
+
+// Whether its verdict follows from the figures that are shown beside it.
+pub spec fn Finding.is_judged(self, tolerance: Int) -> Bool {
+  estimate = @estimate else return @verdict == :no_estimate
+  margin = @margin else return @verdict == :unsure
+  @verdict == verdict_for(estimate, @corrected, margin, tolerance)
+}
+
 // An estimate is only called right or wrong if it would be wherever the cost lies in its margin.
-pub fn judge(estimate: Int, corrected: Int, margin: Int, tolerance: Percent) -> Verdict {
+pub fn judge(estimate: Int, corrected: Int, margin: Size, tolerance: Percent) -> Verdict {
   // No estimate is blamed for what the margin or the tolerance could explain.
   claim if result == :too_low { 100 * (corrected - margin) > (100 + tolerance) * estimate }
   claim if result == :too_high { 100 * (corrected + margin) < (100 - tolerance) * estimate }
@@ -38,6 +61,9 @@ pub fn judge(estimate: Int, corrected: Int, margin: Int, tolerance: Percent) -> 
   claim if result == :right {
     100 * ((corrected - estimate).abs() + margin) <= max(tolerance * estimate, 100 * 1000)
   }
+
+  // A verdict is given whenever both ends of the margin agree on it.
+  claim result == verdict_for(estimate, corrected, margin, tolerance)
 
   allowance = max(i128(estimate) * tolerance / 100, least_allowance)
   error = i128(corrected) - estimate
@@ -53,44 +79,57 @@ pub fn compare(
   mix_times: [Int],
   tolerance: Percent,
 ) -> List<Finding> {
-  solved.model.entries.map(entry => {
-    (time, group_times) = solved.model.times_of(entry, mix_times)
-    var estimated: i128? = 0, assumed: i128 = 0, added: i128 = 0
-    for at, group in entry {
-      basis = model.basis_of(estimates, solved.model.groups[group], solved.model.rests)
-      estimated = if (estimated, basis.estimate) is (some(total), some(estimate)) {
-        total + i128(estimate) * group_times[at]
-      } else {
-        none
-      }
+  claim result.size == solved.model.entries.size
+  claim every finding in result { finding.is_judged(tolerance) }
 
-      assumed += i128(basis.assumed) * group_times[at]
-      added += i128(solved.costs[group]) * group_times[at]
+  solved.model.entries.map(entry => finding_for(entry, estimates, solved, mix_times, tolerance))
+}
+
+fn finding_for(
+  entry: [Int],
+  estimates: Profile,
+  solved: Solution,
+  mix_times: [Int],
+  tolerance: Percent,
+) -> Finding {
+  claim result.is_judged(tolerance)
+
+  (time, group_times) = solved.model.times_of(entry, mix_times)
+  var estimated: i128? = 0, assumed: i128 = 0, added: i128 = 0
+  for at, group in entry {
+    basis = model.basis_of(estimates, solved.model.groups[group], solved.model.rests)
+    estimated = if (estimated, basis.estimate) is (some(total), some(estimate)) {
+      total + i128(estimate) * group_times[at]
+    } else {
+      none
     }
 
-    // A pool that has the baseline already counts the resting states.
-    states = entry.flat_map(group => solved.model.groups[group])
-    counted_twice = if states.has(baseline) { assumed } else { 0 }
-    estimate = estimated.map(energy => mean_power(energy - counted_twice, time))
-    corrected = mean_power(assumed + added - counted_twice, time)
-    margin = solved.margin(entry[0])
-    verdict: Verdict = match (estimate, margin) {
-      (none, _) => :no_estimate
-      (some(_), none) => :unsure
-      (some(expected), some(known)) => judge(expected, corrected, known, tolerance)
-    }
+    assumed += i128(basis.assumed) * group_times[at]
+    added += i128(solved.costs[group]) * group_times[at]
+  }
 
-    Finding {
-      states,
-      is_pool: entry.size > 1,
-      time,
-      estimate,
-      corrected,
-      added: mean_power(added, time),
-      margin,
-      verdict,
-    }
-  })
+  // A pool that has the baseline already counts the resting states.
+  states = entry.flat_map(group => solved.model.groups[group])
+  counted_twice = if states.has(baseline) { assumed } else { 0 }
+  estimate = estimated.map(energy => mean_power(energy - counted_twice, time))
+  corrected = mean_power(assumed + added - counted_twice, time)
+  margin = solved.margin(entry[0])
+  verdict: Verdict = match (estimate, margin) {
+    (none, _) => :no_estimate
+    (some(_), none) => :unsure
+    (some(expected), some(known)) => judge(expected, corrected, known, tolerance)
+  }
+
+  Finding {
+    states,
+    is_pool: entry.size > 1,
+    time,
+    estimate,
+    corrected,
+    added: mean_power(added, time),
+    margin,
+    verdict,
+  }
 }
 
 fn mean_power(picojoules: i128, time: Int) -> Int {
