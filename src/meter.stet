@@ -21,6 +21,7 @@ pub const columns: [Str] = ["time_s", "power_mw"]
 pub fn Recording.new() -> Recording { Recording {} }
 
 pub fn Recording.add(edit self, sample: Sample) {
+  claim succeeds == every earlier in old @samples { earlier.time < sample.time }
   claim if succeeds { @samples == old @samples + [sample] }
 
   if @samples.last() is some(last) and sample.time <= last.time {
@@ -63,6 +64,11 @@ pub spec fn Meter.time_after(self, i: Int, span: Span) -> Int {
   if @is_gap(i) { 0 } else { @overlap(i, span) }
 }
 
+// How much of a span was recorded.
+pub spec fn Meter.time_in(self, span: Span) -> Int {
+  range_list(0, @samples.size - 1).sum(i => @time_after(i, span))
+}
+
 pub spec fn Meter.energy_after(self, i: Int, span: Span) -> Int {
   if @samples.get(i)?.power is some(power) { @time_after(i, span) * power } else { 0 }
 }
@@ -78,16 +84,57 @@ pub spec fn Meter.avoids_gaps(self, span: Span) -> Bool {
   }
 }
 
+// The time from sample i to the next.
+pub spec fn Meter.step(self, i: Int) -> Int {
+  if 0 <= i < @samples.size - 1 { @samples[i + 1].time - @samples[i].time } else { 0 }
+}
+
+// Of two middle values, it's the lower.
+spec fn is_median(middle: Int, values: [Int]) -> Bool {
+  2 * values.count(value => value < middle) < values.size
+    and 2 * values.count(value => value > middle) <= values.size
+}
+
 // Returns none if there are fewer than two samples. By default, one missing sample makes a gap.
 pub fn Recording.finish(take self, max_step: Int? = none) -> Meter? {
+  claim (result is none) == ((old @samples).size < 2)
   claim if result is some(meter) { meter.samples == old @samples }
 
+  // The usual step is the median one.
+  claim if result is some(meter) {
+    is_median(meter.period, range_list(0, meter.samples.size - 1).map(i => meter.step(i)))
+  }
+
+  // A gap is a lost reading, or a step that's over the given limit, or else over 1.5 usual steps.
+  claim if result is some(meter) {
+    every i in 0..meter.samples.size - 1 {
+      is_long = if max_step is some(limit) {
+        meter.step(i) > limit
+      } else {
+        2 * meter.step(i) > 3 * meter.period
+      }
+
+      meter.is_gap(i) == (meter.samples[i].power is none or is_long)
+    }
+  }
+
   if @samples.size < 2 { return none }
-  var steps = List.filled_by(@samples.size - 1, i => @samples[i + 1].time - @samples[i].time)
-  middle = (steps.size - 1) / 2
-  sorted.select_nth(edit steps, middle, (a, b) => a < b)
-  period = steps[middle]
+  steps = List.filled_by(@samples.size - 1, i => @samples[i + 1].time - @samples[i].time)
+  period = median(steps)
   Meter { samples: take @samples, period, max_step: max_step else period + period / 2 }
+}
+
+// Selecting takes less time and memory than sorting, but has no proof, so its answer is checked.
+fn median(take values: List<Int>) -> Int {
+  require not values.is_empty()
+  claim is_median(result, old values)
+
+  at = (values.size - 1) / 2
+  sorted.select_nth(edit values, at, (a, b) => a < b)
+  middle = values[at]
+  (below, above) = (values.count(value => value < middle), values.count(value => value > middle))
+  if 2 * below >= values.size or 2 * above > values.size { panic("select_nth finds the median") }
+  middle
 }
 
 // From the first sample to the last, with any gaps.
@@ -129,7 +176,7 @@ pub data Measured { time: Int, picojoules: i128 }
 pub fn Meter.measure(self, span: Span) -> Measured {
   // Each reading counts for just the time that it shares with the span, and a gap counts for
   // nothing.
-  claim result.time == range_list(0, @samples.size - 1).sum(i => @time_after(i, span))
+  claim result.time == @time_in(span)
   claim result.picojoules == @energy_in(span)
 
   var time = 0, picojoules: i128 = 0
@@ -156,9 +203,36 @@ pub fn Meter.measure(self, span: Span) -> Measured {
   Measured { time, picojoules }
 }
 
+// Whether a time is after the recording starts and before it ends, and yet counts for nothing.
+pub spec fn Meter.excludes(self, time: Int) -> Bool {
+  any i in 0..@samples.size - 1 {
+    @is_gap(i) and @samples[i].time <= time < @samples[i + 1].time
+  }
+}
+
+// Whether these spans cover all the excluded time and no other, in order, and none touches the
+// next.
+pub spec fn Meter.has_gaps(self, spans: [Span]) -> Bool {
+  (every time: Int {
+    @excludes(time) == any span in spans { span.start <= time < span.end }
+  })
+    and (every span in spans { span.start < span.end })
+    and every at in 1..spans.size { spans[at - 1].end < spans[at].start }
+}
+
 pub fn Meter.gaps(self) -> List<Span> {
+  claim @has_gaps(result)
+
   var gaps = List<Span>()
   for i in 0..@samples.size - 1 {
+    invariant every time: Int {
+      (@excludes(time) and time < @samples[i].time)
+        == any gap in gaps { gap.start <= time < gap.end }
+    }
+
+    invariant every gap in gaps { gap.start < gap.end <= @samples[i].time }
+    invariant every at in 1..gaps.size { gaps[at - 1].end < gaps[at].start }
+
     if @power_after(i) is not none { continue }
     units.append_span(edit gaps, Span { start: @samples[i].time, end: @samples[i + 1].time })
   }

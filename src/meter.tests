@@ -16,6 +16,11 @@ test "a step as long as the limit isn't a gap" {
   expect meter_of(samples, 16).gaps().is_empty()
 }
 
+test "the usual step is the median, and the shorter of two middle ones" {
+  expect meter_of([(0, 1), (90, 1), (91, 1), (101, 1)]).period == 10
+  expect meter_of([(0, 1), (20, 1), (30, 1)]).gaps() == [Span { start: 0, end: 20 }]
+}
+
 test "the longest recording at the highest power doesn't overflow" {
   meter = meter_of([(-10_000_000_000_000_000, 1_000_000_000_000), (10_000_000_000_000_000, 0)])
   expect meter.measure(meter.span()).picojoules == 20_000_000_000_000_000_000_000_000_000
