@@ -497,6 +497,16 @@ test "a steady drain may start or stop with a state, even one that's used only o
   expect_harmless(bench, start, end, 80)
 }
 
+// The GPS's estimate is wrong, so it can't help to find the cost.
+test "a steady drain may start or stop a moment from the only use of a state" {
+  var bench = Bench { ..phone(), period: 100 }
+  bench.state("gps", "off", 0, 0)
+  bench.state("gps", "on", 200, 60)
+  bench.use("gps", "on", 29_000, 35_000)
+  (start, end) = each((29_400, 38_000), (27_000, 34_600), (28_600, 38_000), (27_000, 35_400))
+  expect_harmless(bench, start, end, 80)
+}
+
 test "a steady drain that starts as a state ends doesn't give another state a tail" {
   var bench = Bench { length: 120_000, period: 1000 }
   bench.mark(3000, 7000)

@@ -5,8 +5,21 @@ import ./least_squares { Equations }
 import ./levels { Level }
 import ./slices { Sliced }
 
-// How far the power moved when these terms were switched.
-data Step { switches: List<(Int, F64)>, height: F64, deviation: F64, weight: F64 }
+part close_votes
+
+// How far the power moved when these terms were switched, between slices `from` and `to`.
+data Step {
+  switches: List<(Int, F64)>,
+  from: Int,
+  to: Int,
+  height: F64,
+  deviation: F64,
+  weight: F64,
+}
+
+// The power may follow the log a little late, so steps are measured between levels that last. Those
+// between adjacent slices count for less, but are all that a brief state has.
+data Steps { settled: List<Step>, immediate: List<Step> }
 
 // The search usually settles in a few rounds, but isn't sure to.
 const max_rounds = 50
@@ -28,11 +41,14 @@ pub fn mend(
   var points = points_of(levels.between_changes(sliced, design.row_of, residuals, min_step), sliced)
   var costs = fitted.list()
   for _ in 0..3 {
-    costs = usual_costs(measure(design, points, costs), costs, min_power)
+    steps = measure(design, points, costs)
+    costs = usual_costs(steps.settled + steps.immediate, costs, min_power)
     left = design.residuals(sliced.slices, costs)
     points = points_of(levels.find(sliced, design.row_of, left, min_step), sliced)
   }
 
+  close_votes = CloseVotes(measure(design, points, costs), costs, min_power)
+  costs = close_votes.allow_for_near_edges(costs)
   for term, uses in uses_by_term(design, points) {
     cost = costs[term]
     costs[term] = late_cost(uses, cost, fitted[term], min_power)
@@ -97,11 +113,11 @@ fn uses_by_term(design: Design, points: [Point]) -> List<List<Use>> {
   uses
 }
 
-// The power may follow the log a little late, so steps are measured between levels that last.
-// Others count for less, but are all that a brief state has.
-fn measure(design: Design, points: [Point], costs: [F64]) -> List<Step> {
-  steps_between(points.filter(point => point.lasts), design, costs, 1.0)
-    + steps_between(points, design, costs, 0.1)
+fn measure(design: Design, points: [Point], costs: [F64]) -> Steps {
+  Steps {
+    settled: steps_between(points.filter(point => point.lasts), design, costs, 1.0),
+    immediate: steps_between(points, design, costs, 0.1),
+  }
 }
 
 fn steps_between(points: [Point], design: Design, costs: [F64], weight: F64) -> List<Step> {
@@ -111,13 +127,19 @@ fn steps_between(points: [Point], design: Design, costs: [F64], weight: F64) -> 
     switches = design.switches(from.at, to.at)
     if switches.is_empty() { continue }
     height = fit.total(switches, costs) + to.level - from.level
-    steps.push(Step { switches, height, deviation: (from.variance + to.variance).sqrt(), weight })
+    deviation = (from.variance + to.variance).sqrt()
+    steps.push(Step { switches, from: from.at, to: to.at, height, deviation, weight })
   }
 
   steps
 }
 
 fn Step.miss(self, costs: [F64]) -> F64 { (@height - fit.total(@switches, costs)).abs() }
+
+// The most that noise, or a drain too weak to report, could add to it.
+fn Step.leeway(self, min_power: F64) -> F64 { min_power + 3.0 * @deviation }
+
+fn Step.fits(self, costs: [F64], min_power: F64) -> Bool { @miss(costs) <= @leeway(min_power) }
 
 // Least absolute error, so that a drain which starts at one of the changes is outvoted. Steps that
 // agree with the given costs count double, or a stray vote could tip a tie between starts and ends.
@@ -139,7 +161,7 @@ fn usual_costs(steps: [Step], given: [F64], min_power: F64) -> List<F64> {
 
   // In noise, even the outvoted steps pull a little, so they're left out in the end.
   weights = steps.map(step => {
-    is_outvoted = step.miss(costs) > min_power + 3.0 * step.deviation
+    is_outvoted = not step.fits(costs, min_power)
     if is_outvoted { 0.0 } else { step.weight * (close / (close + step.deviation)).powi(2) }
   })
 

@@ -1,0 +1,70 @@
+// A rarely used state has too few steps to outvote those that a drain's edges spoil. This tries
+// other costs for such states, and goes by which logged changes they account for.
+part of steps
+
+// A term that's switched more often than this is left as most of its steps show it.
+const max_switches = 10
+
+data CloseVotes {
+  steps: Steps,      // just those that switch a rare term, so that each trial is quick
+  held: List<Step>,  // one for each of the other terms
+  min_power: F64,
+}
+
+fn CloseVotes.new(all: Steps, costs: [F64], min_power: F64) -> CloseVotes {
+  var counts = List.filled(costs.size, 0), held = List<Step>()
+  for step in all.immediate {
+    for (term, _) in step.switches { counts[term] += 1 }
+  }
+
+  for term, count in counts {
+    if count > max_switches { held.push(hold(term, costs[term])) }
+  }
+
+  steps = Steps {
+    settled: with_rare_term(all.settled, counts),
+    immediate: with_rare_term(all.immediate, counts),
+  }
+
+  CloseVotes { steps, held, min_power }
+}
+
+fn with_rare_term(steps: [Step], counts: [Int]) -> List<Step> {
+  steps.filter(step => step.switches.any(((term, _)) => counts[term] <= max_switches))
+}
+
+// A made-up step that no others can outvote.
+fn hold(term: Int, cost: F64) -> Step {
+  Step { switches: [(term, 1.0)], from: 0, to: 0, height: cost, deviation: 0.0, weight: 1e6 }
+}
+
+// The logged changes that these costs don't account for, either at once or when the power has
+// settled. If nothing happens at once, the power may just be late, so that accounts for nothing.
+fn CloseVotes.unexplained(self, costs: [F64]) -> Set<Int> {
+  var changes = Set<Int>()
+  for step in @steps.immediate {
+    is_late = step.height.abs() <= step.leeway(@min_power)
+    if not is_late and step.fits(costs, @min_power) { continue }
+    next = @steps.settled.partition_point(each => each.to < step.to)
+    fits_later = @steps.settled.get(next) is some(around)
+      and around.from <= step.from
+      and around.switches == step.switches
+      and around.fits(costs, @min_power)
+    if not fits_later { changes.add(step.to) }
+  }
+
+  changes
+}
+
+// A drain that starts or stops a moment from a logged change spoils the settled step there, but not
+// the immediate one. So the steps that skip such a moment are tried with under half a vote. A state
+// that's slow to start has them too, and keeps its cost because the trial may lose no change.
+fn CloseVotes.allow_for_near_edges(self, take costs: List<F64>) -> List<F64> {
+  doubted = @steps.settled.map(step => {
+    if step.to == step.from + 1 { step } else { Step { ..step, weight: 0.4 } }
+  })
+
+  trial = usual_costs(doubted + @steps.immediate + @held, costs, @min_power)
+  (before, after) = (@unexplained(costs), @unexplained(trial))
+  if after.size < before.size and before.has_all(after) { trial } else { costs }
+}
