@@ -497,6 +497,30 @@ test "a steady drain may start or stop with a state, even one that's used only o
   expect_harmless(bench, start, end, 80)
 }
 
+test "a steady drain may start or stop with a state that only steps to another" {
+  var bench = Bench { ..phone(), period: 100 }
+  for (state, power) in [("off", 0), ("searching", 150), ("tracking", 60)] {
+    bench.state("gps", state, power, power)
+  }
+
+  bench.use("gps", "searching", 29_000, 32_000)
+  bench.use("gps", "tracking", 32_000, 35_000)
+  (start, end) = each((29_000, 38_000), (27_000, 35_000), (27_000, 29_000), (35_000, 38_000))
+  expect_harmless(bench, start, end, 80)
+}
+
+test "an estimate isn't believed because the power passes through it on its way up" {
+  var bench = phone()
+  bench.state("gps", "off", 0, 0)
+  bench.state("gps", "on", 100, 200)
+  bench.use("gps", "on", 29_000, 35_000)
+  bench.draw(29_000, 29_250, -100)
+  bench.draw(35_000, 35_250, 100)
+
+  // The slow start takes 4 mW off the mean.
+  expect verdicts(bench)[4] == "100 196 too_low"
+}
+
 // The GPS's estimate is wrong, so it can't help to find the cost.
 test "a steady drain may start or stop a moment from the only use of a state" {
   var bench = Bench { ..phone(), period: 100 }

@@ -8,17 +8,22 @@ const max_switches = 10
 data CloseVotes {
   steps: Steps,      // just those that switch a rare term, so that each trial is quick
   held: List<Step>,  // one for each of the other terms
+  rare_terms: List<Int>,
   min_power: F64,
 }
 
 fn CloseVotes.new(all: Steps, costs: [F64], min_power: F64) -> CloseVotes {
-  var counts = List.filled(costs.size, 0), held = List<Step>()
+  var counts = List.filled(costs.size, 0), held = List<Step>(), rare_terms = List<Int>()
   for step in all.immediate {
     for (term, _) in step.switches { counts[term] += 1 }
   }
 
   for term, count in counts {
-    if count > max_switches { held.push(hold(term, costs[term])) }
+    if count > max_switches {
+      held.push(hold(term, costs[term]))
+    } else if count > 0 {
+      rare_terms.push(term)
+    }
   }
 
   steps = Steps {
@@ -26,7 +31,7 @@ fn CloseVotes.new(all: Steps, costs: [F64], min_power: F64) -> CloseVotes {
     immediate: with_rare_term(all.immediate, counts),
   }
 
-  CloseVotes { steps, held, min_power }
+  CloseVotes { steps, held, rare_terms, min_power }
 }
 
 fn with_rare_term(steps: [Step], counts: [Int]) -> List<Step> {
@@ -67,4 +72,32 @@ fn CloseVotes.allow_for_near_edges(self, take costs: List<F64>) -> List<F64> {
   trial = usual_costs(doubted + @steps.immediate + @held, costs, @min_power)
   (before, after) = (@unexplained(costs), @unexplained(trial))
   if after.size < before.size and before.has_all(after) { trial } else { costs }
+}
+
+// The meter can't say which of a state's changes a drain's edge fell on. So a cost is moved to the
+// phone's estimate if that accounts for a change at the price of no more than one other, and makes
+// more estimates right. The states that it steps to or from, or is switched with, may move too.
+fn CloseVotes.settle_ties(self, take costs: List<F64>, estimates: [Int?]) -> List<F64> {
+  all = @steps.settled + @steps.immediate + @held
+  for term in @rare_terms {
+    expected = F64((estimates.get(term) else none) else continue)
+    if (costs[term] - expected).abs() < @min_power { continue }
+    var moved = copy costs
+    moved[term] = expected
+    moved = usual_costs(copy all + [hold(term, expected)], moved, @min_power)
+
+    // Letting go again leaves it near the estimate only if the steps themselves bear that out.
+    trial = usual_costs(all, moved, @min_power)
+    (before, after) = (@unexplained(costs), @unexplained(trial))
+    is_tie = after.size <= before.size and not after.has_all(before)
+    if is_tie and @right_count(trial, estimates) > @right_count(costs, estimates) { costs = trial }
+  }
+
+  costs
+}
+
+fn CloseVotes.right_count(self, costs: [F64], estimates: [Int?]) -> Int {
+  @rare_terms.count(term => {
+    estimates.get(term) is some(some(estimate)) and (costs[term] - F64(estimate)).abs() < @min_power
+  })
 }

@@ -43,12 +43,16 @@ pub fn mend(
   for _ in 0..3 {
     steps = measure(design, points, costs)
     costs = usual_costs(steps.settled + steps.immediate, costs, min_power)
-    left = design.residuals(sliced.slices, costs)
-    points = points_of(levels.find(sliced, design.row_of, left, min_step), sliced)
+    points = points_around(design, sliced, costs, min_step)
   }
 
   close_votes = CloseVotes(measure(design, points, costs), costs, min_power)
-  costs = close_votes.allow_for_near_edges(costs)
+  recounted = close_votes.settle_ties(close_votes.allow_for_near_edges(costs), estimates)
+  if recounted != costs {
+    costs = recounted
+    points = points_around(design, sliced, costs, min_step)
+  }
+
   for term, uses in uses_by_term(design, points) {
     cost = costs[term]
     costs[term] = late_cost(uses, cost, fitted[term], min_power)
@@ -80,6 +84,11 @@ fn expected_cost(uses: [Use], cost: F64, estimate: Int?, min_power: F64) -> F64?
 
 // A slice, and the level that the costs leave over around it.
 data Point { at: Int, level: F64, variance: F64, lasts: Bool }
+
+fn points_around(design: Design, sliced: Sliced, costs: [F64], min_step: F64) -> List<Point> {
+  left = design.residuals(sliced.slices, costs)
+  points_of(levels.find(sliced, design.row_of, left, min_step), sliced)
+}
 
 fn points_of(all: [Level], sliced: Sliced) -> List<Point> {
   all.flat_map(level => {
