@@ -509,6 +509,32 @@ test "a steady drain may start or stop with a state that only steps to another" 
   expect_harmless(bench, start, end, 80)
 }
 
+test "a weak steady drain may stop with a state, though a fit splits it between two steps" {
+  var bench = Bench { ..Bench(120_000), period: 100 }
+  for (state, power) in [("idle", 30), ("slow", 210), ("fast", 352)] {
+    bench.state("cpu", state, power, power)
+  }
+
+  bench.use("cpu", "slow", 12_000, 18_000)
+  bench.use("cpu", "fast", 18_000, 23_000)
+  bench.use("cpu", "slow", 25_000, 28_000)
+  expect_harmless(bench, each(4400, 9000, 15_000), 23_000, each(30, 35, 40))
+}
+
+test "a steady drain may stop just before a change that hardly moves the power" {
+  var bench = Bench(120_000)
+  for (name, estimate, actual, start) in [
+    ("screen", 200, 125, 44_000),
+    ("radio", 90, 130, 46_000),
+  ] {
+    bench.state(name, "off", 0, 0)
+    bench.state(name, "on", estimate, actual)
+    bench.use(name, "on", start, start + 2000)
+  }
+
+  expect_harmless(bench, 33_000, 45_550, 95)
+}
+
 test "an estimate isn't believed because the power passes through it on its way up" {
   var bench = phone()
   bench.state("gps", "off", 0, 0)

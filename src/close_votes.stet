@@ -9,7 +9,7 @@ data CloseVotes {
   steps: Steps,      // just those that switch a rare term, so that each trial is quick
   held: List<Step>,  // one for each of the other terms
   rare_terms: List<Int>,
-  min_power: F64,
+  close: F64,  // half of the least drain, since a fit may have split its edge between two steps
 }
 
 fn CloseVotes.new(all: Steps, costs: [F64], min_power: F64) -> CloseVotes {
@@ -31,7 +31,7 @@ fn CloseVotes.new(all: Steps, costs: [F64], min_power: F64) -> CloseVotes {
     immediate: with_rare_term(all.immediate, counts),
   }
 
-  CloseVotes { steps, held, rare_terms, min_power }
+  CloseVotes { steps, held, rare_terms, close: min_power / 2.0 }
 }
 
 fn with_rare_term(steps: [Step], counts: [Int]) -> List<Step> {
@@ -44,17 +44,18 @@ fn hold(term: Int, cost: F64) -> Step {
 }
 
 // The logged changes that these costs don't account for, either at once or when the power has
-// settled. If nothing happens at once, the power may just be late, so that accounts for nothing.
+// settled. If a lone switch does nothing at once, the power may just be late, so that doesn't
+// count.
 fn CloseVotes.unexplained(self, costs: [F64]) -> Set<Int> {
   var changes = Set<Int>()
   for step in @steps.immediate {
-    is_late = step.height.abs() <= step.leeway(@min_power)
-    if not is_late and step.fits(costs, @min_power) { continue }
+    is_late = step.switches.size == 1 and step.height.abs() <= step.leeway(@close)
+    if not is_late and step.fits(costs, @close) { continue }
     next = @steps.settled.partition_point(each => each.to < step.to)
     fits_later = @steps.settled.get(next) is some(around)
       and around.from <= step.from
       and around.switches == step.switches
-      and around.fits(costs, @min_power)
+      and around.fits(costs, @close)
     if not fits_later { changes.add(step.to) }
   }
 
@@ -69,27 +70,27 @@ fn CloseVotes.allow_for_near_edges(self, take costs: List<F64>) -> List<F64> {
     if step.to == step.from + 1 { step } else { Step { ..step, weight: 0.4 } }
   })
 
-  trial = usual_costs(doubted + @steps.immediate + @held, costs, @min_power)
+  trial = usual_costs(doubted + @steps.immediate + @held, costs, @close)
   (before, after) = (@unexplained(costs), @unexplained(trial))
   if after.size < before.size and before.has_all(after) { trial } else { costs }
 }
 
 // The meter can't say which of a state's changes a drain's edge fell on. So a cost is moved to the
-// phone's estimate if that accounts for a change at the price of no more than one other, and makes
-// more estimates right. The states that it steps to or from, or is switched with, may move too.
+// phone's estimate if that fits some step better, leaves no more changes unexplained and makes more
+// estimates right. The states that it steps to or from, or is switched with, may move too.
 fn CloseVotes.settle_ties(self, take costs: List<F64>, estimates: [Int?]) -> List<F64> {
   all = @steps.settled + @steps.immediate + @held
   for term in @rare_terms {
     expected = F64((estimates.get(term) else none) else continue)
-    if (costs[term] - expected).abs() < @min_power { continue }
+    if (costs[term] - expected).abs() < @close { continue }
     var moved = copy costs
     moved[term] = expected
-    moved = usual_costs(copy all + [hold(term, expected)], moved, @min_power)
+    moved = usual_costs(copy all + [hold(term, expected)], moved, @close)
 
     // Letting go again leaves it near the estimate only if the steps themselves bear that out.
-    trial = usual_costs(all, moved, @min_power)
-    (before, after) = (@unexplained(costs), @unexplained(trial))
-    is_tie = after.size <= before.size and not after.has_all(before)
+    trial = usual_costs(all, moved, @close)
+    is_tie = @unexplained(trial).size <= @unexplained(costs).size
+      and @steps.settled.any(step => step.miss(costs) - step.miss(trial) > @close / 2.0)
     if is_tie and @right_count(trial, estimates) > @right_count(costs, estimates) { costs = trial }
   }
 
@@ -98,6 +99,6 @@ fn CloseVotes.settle_ties(self, take costs: List<F64>, estimates: [Int?]) -> Lis
 
 fn CloseVotes.right_count(self, costs: [F64], estimates: [Int?]) -> Int {
   @rare_terms.count(term => {
-    estimates.get(term) is some(some(estimate)) and (costs[term] - F64(estimate)).abs() < @min_power
+    estimates.get(term) is some(some(estimate)) and (costs[term] - F64(estimate)).abs() < @close
   })
 }
