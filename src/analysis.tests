@@ -331,16 +331,16 @@ fn tail_powers(bench: Bench) -> List<Int> {
   analyzed(bench).lingering.map(stage => units.nearest(F64(stage.power) / 1000.0))
 }
 
-// Adding the drain moves no cost beyond the noise, gets no right estimate called wrong and changes
-// no tail. It's reported as one period, with its own times and power.
-fn expect_harmless(bench: Bench, start: Int, end: Int, power: Int) {
+// Adding the drain moves no cost beyond the noise, and changes no tail and no verdict, except that
+// the finding at `unsure` turns to that. It's reported as one period, with its own times and power.
+fn expect_harmless(bench: Bench, start: Int, end: Int, power: Int, unsure: Int? = none) {
   var drained = copy bench
   drained.draw(start, end, power)
   (before, after) = (analyzed(bench).findings, analyzed(drained).findings)
   expect after.map(finding => finding.states) == before.map(finding => finding.states)
   for at, finding in after {
     expect F64((finding.corrected - before[at].corrected).abs()) <= 10.0 + 2000.0 * bench.noise
-    expect finding.verdict == before[at].verdict or finding.verdict == :unsure
+    expect finding.verdict == if at == unsure { :unsure } else { before[at].verdict }
   }
 
   expect tail_powers(drained) == tail_powers(bench)
@@ -494,7 +494,10 @@ test "a steady drain may start or stop with a state, even one that's used only o
     (30_000, 35_000),
     (29_000, 34_000),
   )
-  expect_harmless(bench, start, end, 80)
+
+  // If the drain fills most of the use and no more, the GPS isn't switched during it.
+  is_within_use = 29_000 <= start and end <= 35_000
+  expect_harmless(bench, start, end, 80, unsure: if is_within_use { 4 } else { none })
 }
 
 test "a steady drain may start or stop with a state that only steps to another" {
@@ -533,6 +536,20 @@ test "a steady drain may stop just before a change that hardly moves the power" 
   }
 
   expect_harmless(bench, 33_000, 45_550, 95)
+}
+
+// That's why README.md has a limit for an edge at a change of a state whose estimate is wrong.
+test "two phones with different costs can give the same files" {
+  files = [(60, 29_000), (140, 35_000)][..].map(((cost, start)) => {
+    var bench = phone()
+    bench.state("gps", "off", 0, 0)
+    bench.state("gps", "on", 100, cost)
+    bench.use("gps", "on", 29_000, 35_000)
+    bench.draw(start, 38_000, 80)
+    bench.files()
+  })
+
+  expect files[0] == files[1]
 }
 
 test "an estimate isn't believed because the power passes through it on its way up" {

@@ -85,7 +85,7 @@ pub fn Bench.log(self) -> PhoneLog {
   reader.finish() else panic("the log has a length")
 }
 
-fn Bench.actual(self, component: Str, state: Str) -> Int {
+pub fn Bench.actual(self, component: Str, state: Str) -> Int {
   @listed.first_where(each => each.component == component and each.state == state)?.actual else 0
 }
 

@@ -1,0 +1,238 @@
+// Phones of many shapes, each drawn from a seed, and what the analysis has to find in them.
+import random
+import ./analysis { Analysis, Settings }
+import ./bench { Bench }
+import ./findings { Finding, Verdict }
+import ./model { baseline }
+import ./profile
+
+// A phone is laid out in beats, so that even a slow meter has ten samples between logged changes.
+fn Bench.beat(self) -> Int { max(1000, 10 * @period) }
+
+// It has three components of two to four states, which may step straight from one to another. Its
+// meter takes 1 to 50 samples a second, with up to 20 mW of noise, two gaps and a drifting clock.
+// Each estimate is one of these percentages of the truth.
+fn phone(seed: Int, percentages: [Int] = [100, 100, 70, 150]) -> Bench {
+  var rng = random.new(seed)
+  var bench = Bench {
+    length: 0,
+    period: [20, 50, 70, 100, 250, 1000][rng.below(6)],
+    seed,
+    noise: [0.0, 0.0, 2.0, 10.0, 20.0][rng.below(5)],
+    drift: F64(rng.between(-300, 300) * rng.below(2)) / 1e6,
+  }
+
+  beat = bench.beat()
+  (bench.length, bench.lead_in) = (120 * beat, 2 * beat)
+  bench.mark(beat, 2 * beat)
+  bench.mark(117 * beat, 119 * beat)
+  for name in ["cpu", "screen", "radio"] {
+    (rest, count) = ([0, 10, 30][rng.below(3)], rng.between(1, 3))
+    bench.state(name, "rest", rest, rest)
+    for level in 1..=count {
+      actual = rest + 200 * level - rng.between(0, 140)
+      estimate = actual * percentages[rng.below(percentages.size)] / 100
+      bench.state(name, "level{level}", estimate, actual)
+    }
+
+    var start = rng.between(4, 60)
+    for _ in 0..rng.between(1, 5) {
+      end = start + rng.between(2, 6)
+      bench.use(name, "level{rng.between(1, count)}", start * beat, end * beat)
+      start = end + rng.below(2) * rng.between(1, 5)
+    }
+  }
+
+  for _ in 0..rng.below(3) {
+    start = rng.between(4 * beat, 113 * beat)
+    bench.gaps.push((start, start + rng.between(bench.period, 3 * beat / 2)))
+  }
+
+  bench
+}
+
+// A steady drain.
+data Lock { start: Int, end: Int, power: Int }
+
+// Where one of a drain's edges is. Near a change is from four samples to a beat away, and at one is
+// within three samples.
+type Placing = anywhere | near_a_change | at_a_change
+
+// In milliseconds, counting only what the meter measured.
+fn Bench.measured(self, start: Int, end: Int) -> Int {
+  var time = 0
+  for sample in -@lead_in..@length + @lead_in by @period {
+    is_lost = @gaps.any(((from, to)) => sample + @period >= from and sample < to)
+    if not is_lost {
+      time += max(min(sample + @period, end) - max(sample, start), 0)
+    }
+  }
+
+  time
+}
+
+fn Bench.changes(self) -> List<Int> {
+  @log().timeline.stretches[1..].map(stretch => stretch.span.start / 1000)
+}
+
+// Whether the meter measured this long between a time and every logged change.
+fn Bench.is_clear(self, time: Int, length: Int) -> Bool {
+  near = @changes().filter(change => (change - time).abs() < 5 * @beat())
+  time == 0
+    or time == @length
+    or near.all(change => @measured(min(time, change), max(time, change)) >= length)
+}
+
+// The drain is within README.md's limits. It's well above the noise, and one edge is clear of the
+// logged changes or is an end of the log.
+fn Bench.lock(self, placing: Placing) -> Lock {
+  var rng = random.new(@seed + (1 << 40))
+  (beat, changes) = (@beat(), @changes())
+  loop {
+    one = [0, @length][..].get(rng.below(8)) else rng.between(3 * beat, 116 * beat)
+    change = changes[rng.between(2, changes.size - 3)]
+    other = match placing {
+      :anywhere => rng.between(3 * beat, 116 * beat)
+      :near_a_change => change + [-1, 1][rng.below(2)] * rng.between(0, beat)
+      :at_a_change => change + rng.below(2) * rng.between(-3 * @period, 3 * @period)
+    }
+
+    (start, end) = (min(one, other), max(one, other))
+    is_placed = @is_clear(one, max(700, 4 * @period))
+      and (placing == :at_a_change or @is_clear(other, max(250, 4 * @period)))
+    if not is_placed or end - start > 100 * beat or @measured(start, end) < 2 * beat { continue }
+    least = max(30, (5.0 * @noise).to_int_clamped())
+    return Lock { start, end, power: rng.between(least, [least + 30, 400][rng.below(2)]) }
+  }
+}
+
+// A phone, the drain that was added to it if there is one, and the analysis.
+data Run { bench: Bench, lock: Lock?, results: Analysis }
+
+fn Run.new(take bench: Bench, lock: Lock?) -> Run {
+  if lock is some(drain) { bench.draw(drain.start, drain.end, drain.power) }
+  results = analysis.analyze(bench.profile(), bench.log(), bench.meter(), Settings {})
+  Run { bench, lock, results }
+}
+
+fn Run.true_cost(self, finding: Finding) -> Int {
+  estimates = @bench.profile()
+  states = finding.states.filter(state => state != baseline).map(state => estimates.states[state])
+  var total = 0
+  for at, name in estimates.components {
+    if states.first_where(state => state.component == at) is some(state) {
+      total += @bench.actual(name, state.name)
+    } else if finding.states.has(baseline) {
+      total += @bench.actual(name, "rest")
+    }
+  }
+
+  1000 * total
+}
+
+// Only a state that's mostly within the drain, and isn't switched during it, may go unjudged.
+fn Run.owes_verdict(self, finding: Finding) -> Bool {
+  lock = @lock else return true
+  if finding.states == [baseline] { return true }
+  uses = @bench.log().timeline
+    .spans_where(mix => finding.states.all(state => mix.has(state)))
+    .map(span => (span.start / 1000, span.end / 1000))
+  clear = 4 * max(@bench.period, 100)
+  is_switched = uses.flat_map(((start, end)) => [start, end]).any(time => {
+    min(@bench.measured(lock.start, time), @bench.measured(time, lock.end)) >= clear
+  })
+
+  within = uses.sum(((start, end)) => @bench.measured(max(start, lock.start), min(end, lock.end)))
+  is_switched or 3000 * within < finding.time
+}
+
+fn verdict_on(estimate: Int, cost: Int) -> Verdict {
+  allowance = max(estimate / 10, 1000)
+  if cost > estimate + allowance { return :too_low }
+  if cost < estimate - allowance { :too_high } else { :right }
+}
+
+// What's wrong with a finding. A cost is a difference of means, over its own samples and those of
+// the states around it, so it may be off by several times the standard error of one such mean.
+fn Run.faults_in(self, finding: Finding) -> List<Text> {
+  samples = min(finding.time / 1000, 3 * @bench.beat()) / @bench.period
+  error = (1000.0 * @bench.noise / F64(samples).sqrt()).to_int_clamped() + 20
+  truth = @true_cost(finding)
+  var faults = List<Text>()
+  if (finding.corrected - truth).abs() > 7 * error { faults.push("its cost is {truth}") }
+  estimate = finding.estimate else return faults
+  if estimate == truth and finding.verdict is :too_low | :too_high {
+    faults.push("its estimate is right")
+  }
+
+  if not @owes_verdict(finding) { return faults }
+  margin = finding.margin else return faults + ["it needs a margin"]
+  if margin > 12 * error { faults.push("its margin is too wide") }
+  expected = verdict_on(estimate, truth - 2 * margin - 7 * error)
+  if expected == verdict_on(estimate, truth + 2 * margin + 7 * error)
+      and finding.verdict != expected {
+    faults.push("it should be {expected}")
+  }
+
+  faults
+}
+
+// The drain is one period, or one more for each long gap in it, with its own times and energy.
+fn Run.lists_the_drain(self) -> Bool {
+  periods = @results.unexplained
+  lock = @lock else return periods.is_empty()
+  long_gaps = @bench.gaps.count(((start, end)) => {
+    end - start + 2 * @bench.period >= 1000 and start < lock.end and end > lock.start
+  })
+
+  if not 1 <= periods.size <= 1 + long_gaps { return false }
+
+  // Noise that's near --min-drain can carry a period on for several slices.
+  slice = max(@bench.period, 100)
+  slack = slice * if @bench.noise < 10.0 { 4 } else { 16 }
+  edges = [(lock.start, periods[0].span.start), (lock.end, periods[periods.size - 1].span.end)]
+  is_timed = edges.all(((edge, seen)) => {
+    time = @results.alignment.clocks.phone_time(seen) / 1000
+    @bench.measured(min(edge, time), max(edge, time)) <= slack
+  })
+
+  time = @bench.measured(lock.start, lock.end)
+  missed = (periods.sum(each => each.power * each.time) / 1_000_000 - lock.power * time).abs()
+  is_timed and F64(missed) <= F64(4 * slice * lock.power) + @bench.noise * F64(time + slack)
+}
+
+fn Run.faults(self) -> List<Text> {
+  var faults = List<Text>()
+  for finding in @results.findings {
+    if finding.states.has(profile.marker_on) { continue }
+    faults += @faults_in(finding).map(fault => "{finding}: {fault}")
+  }
+
+  if not @results.lingering.is_empty() { faults.push("nothing lingers") }
+  if not @lists_the_drain() { faults.push("{@results.unexplained} isn't the drain") }
+  faults
+}
+
+fn faults_with_lock(bench: Bench, placing: Placing) -> List<Text> {
+  Run(bench, bench.lock(placing)).faults()
+}
+
+// The seeds are fixed, since noise and the rare misses that README.md counts would fail a few in
+// every thousand of those that a search drew.
+const seeds = 200
+
+test "a phone of any shape gets its true costs and verdicts" {
+  set_time_limit(120s)
+  expect Run(phone(each(0..seeds)), none).faults() == []
+}
+
+test "a steady drain changes no cost or verdict on a phone of any shape" {
+  set_time_limit(120s)
+  expect faults_with_lock(phone(each(0..seeds)), each(:anywhere, :near_a_change)) == []
+}
+
+// Only the estimates can then say which change the edge fell on.
+test "a steady drain with an edge at a logged change gets no right estimate called wrong" {
+  set_time_limit(120s)
+  expect faults_with_lock(phone(each(0..seeds), [100]), :at_a_change) == []
+}
