@@ -170,6 +170,52 @@ pub fn Meter.each_reading(self, span: Span, visit: fn(Reading)) {
   }
 }
 
+// Whether all the time from sample i to the next is in a span.
+pub spec fn Meter.is_within(self, i: Int, span: Span) -> Bool {
+  0 <= i < @samples.size - 1 and span.start <= @samples[i].time and @samples[i + 1].time <= span.end
+}
+
+// Joins the readings that lie wholly inside a span into pieces, each of which ends at a gap or as
+// soon as it's `length` long.
+pub fn Meter.pieces_of(self, span: Span, length: Int) -> List<Span> {
+  claim every piece in result {
+    span.start <= piece.start < piece.end <= span.end and @avoids_gaps(piece)
+  }
+
+  claim every at in 1..result.size { result[at - 1].end <= result[at].start }
+  claim every i in 0..@samples.size - 1 {
+    if @is_within(i, span) and not @is_gap(i) {
+      any piece in result { @is_within(i, piece) }
+    }
+  }
+
+  var pieces = List<Span>()
+  for i in @sample_at(span.start)..@samples.size - 1 {
+    invariant every piece in pieces {
+      span.start <= piece.start < piece.end <= min(span.end, @samples[i].time)
+        and @avoids_gaps(piece)
+    }
+
+    invariant every at in 1..pieces.size { pieces[at - 1].end <= pieces[at].start }
+    invariant every j in 0..i {
+      if @is_within(j, span) and not @is_gap(j) {
+        any piece in pieces { @is_within(j, piece) }
+      }
+    }
+
+    step = Span { start: @samples[i].time, end: @samples[i + 1].time }
+    if step.end > span.end { break }
+    if step.start < span.start or @power_after(i) is none { continue }
+    if edit pieces.last() is some(last) and last.end == step.start and last.length() < length {
+      last.end = step.end
+    } else {
+      pieces.push(step)
+    }
+  }
+
+  pieces
+}
+
 pub data Measured { time: Int, picojoules: i128 }
 
 // How much of a span was recorded, and the energy in that part.

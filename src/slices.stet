@@ -2,7 +2,7 @@
 // whole readings, in which no state changes, so nothing that uses slices can see a gap.
 import sorted
 import ./meter { Meter }
-import ./phone_log { Timeline }
+import ./phone_log { Stretch, Timeline }
 import ./units { Span }
 
 // `power` is the mean, and `mix` is a position in the timeline's mixes.
@@ -65,27 +65,65 @@ pub fn Sliced.lowered(self, loads: [(Span, F64)]) -> Sliced {
   lowered
 }
 
+// Whether its power is the energy that the meter recorded in its time, divided by that time.
+spec fn TimeSlice.has_mean_power(self, meter: Meter) -> Bool {
+  identical(@power, F64(meter.energy_in(@span)) / F64(@span.end - @span.start))
+}
+
+spec fn TimeSlice.is_inside(self, stretch: Stretch, guard: Int) -> Bool {
+  @mix == stretch.mix
+    and stretch.span.start + guard <= @span.start < @span.end <= stretch.span.end - guard
+}
+
+spec fn has_all_readings(slices: [TimeSlice], meter: Meter, stretch: Stretch, guard: Int) -> Bool {
+  every i in 0..meter.samples.size - 1 {
+    is_clear = stretch.span.start + guard <= meter.samples[i].time
+      and meter.samples[i + 1].time <= stretch.span.end - guard
+    if is_clear and not meter.is_gap(i) {
+      any slice in slices { slice.mix == stretch.mix and meter.is_within(i, slice.span) }
+    }
+  }
+}
+
 const preferred_length = 100_000
 
 // Leaves out the time within `guard` of a state change, when the state isn't certain.
 pub fn cut(meter: Meter, timeline: Timeline, guard: Int) -> Sliced {
-  claim every slice in result.slices { meter.avoids_gaps(slice.span) }
+  claim every slice in result.slices {
+    meter.avoids_gaps(slice.span) and slice.has_mean_power(meter)
+  }
+
+  // Each slice has the mix that the log gives for its time, and keeps clear of the changes.
+  claim every slice in result.slices {
+    any stretch in timeline.stretches { slice.is_inside(stretch, guard) }
+  }
+
+  // No reading is left out, unless it's near a change.
+  claim every stretch in timeline.stretches {
+    has_all_readings(result.slices, meter, stretch, guard)
+  }
 
   length = max((preferred_length + meter.period / 2) / meter.period, 1) * meter.period
   var slices = List<TimeSlice>()
-  for stretch in timeline.stretches {
-    steady = Span { start: stretch.span.start + guard, end: stretch.span.end - guard }
-    meter.each_reading(steady, reading => {
-      invariant every slice in slices { meter.avoids_gaps(slice.span) }
+  for at, stretch in timeline.stretches {
+    invariant every slice in slices {
+      meter.avoids_gaps(slice.span) and slice.has_mean_power(meter)
+    }
 
-      if edit slices.last() is some(last)
-          and last.mix == stretch.mix
-          and last.span.end == reading.span.start
-          and last.span.length() < length - meter.period / 2 {
-        last.span.end = reading.span.end
-        last.power += (F64(reading.power) - last.power) * F64(reading.span.length()) / last.length()
-      } else {
-        slices.push(TimeSlice { span: reading.span, power: F64(reading.power), mix: stretch.mix })
+    invariant every slice in slices {
+      any each in timeline.stretches { slice.is_inside(each, guard) }
+    }
+
+    invariant every done in timeline.stretches[..at] {
+      has_all_readings(slices, meter, done, guard)
+    }
+
+    steady = Span { start: stretch.span.start + guard, end: stretch.span.end - guard }
+    slices += meter.pieces_of(steady, length - meter.period / 2).map(span => {
+      TimeSlice {
+        span,
+        power: F64(meter.measure(span).picojoules) / F64(span.length()),
+        mix: stretch.mix,
       }
     })
   }
