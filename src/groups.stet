@@ -10,6 +10,8 @@
 // meaning.
 import ./independence
 
+part proofs/groups
+
 // States that are active at the same time, in increasing order.
 pub type Combination = List<Int>
 
@@ -18,29 +20,126 @@ pub type Grouping {
   pooled: Set<Int> = Set(),                     // clusters
   pub readonly groups: List<Combination> = [],  // most have just one state
   positions: Map<Combination, Int> = Map(),
+
+  // What can be reported: each entry is one group, or all the groups of a pooled cluster.
+  pub readonly entries: List<List<Int>> = [],
+}
+
+pub spec fn always_together(observed: [Combination], a: Int, b: Int) -> Bool {
+  every states in observed { states.has(a) == states.has(b) }
+}
+
+// Whether a state is in one of an entry's groups.
+pub spec fn lists(groups: [Combination], entry: [Int], state: Int) -> Bool {
+  any group in entry { 0 <= group < groups.size and groups[group].has(state) }
+}
+
+// Whether an entry that has one of two states that always occur together has the other too.
+pub spec fn keeps_together(
+  groups: [Combination],
+  entries: [List<Int>],
+  observed: [Combination],
+) -> Bool {
+  every a: Int {
+    every b: Int {
+      every entry in entries {
+        if always_together(observed, a, b) and lists(groups, entry, a) { lists(groups, entry, b) }
+      }
+    }
+  }
+}
+
+pub spec fn leaves_none_out(
+  groups: [Combination],
+  entries: [List<Int>],
+  observed: [Combination],
+) -> Bool {
+  every states in observed {
+    every state in states {
+      any entry in entries { lists(groups, entry, state) }
+    }
+  }
 }
 
 pub fn Grouping.new(observed: [Combination]) -> Grouping {
-  var cluster_of = Map<Int, Int>()
-  for states in observed {
-    for state in states { cluster_of[state] = state }
-  }
+  claim keeps_together(result.groups, result.entries, observed)
+  claim leaves_none_out(result.groups, result.entries, observed)
+
+  var cluster_of = first_clusters(observed)
 
   // The groups of a cluster that isn't pooled never overlap in time, so they're independent. Each
   // round joins two clusters or more, so the loop ends.
   loop {
+    invariant are_clusters_for(cluster_of, observed)
+
     grouping = with_clusters(cluster_of, observed)
     rows = observed.map(states => grouping.groups_in(states))
     dependencies = independence.dependent_columns(rows, grouping.groups.size)
       .filter(tied => tied.any(group => grouping.cluster(group) != grouping.cluster(tied[0])))
-    if dependencies.is_empty() { return grouping }
+    if dependencies.is_empty() {
+      proof pairs_share_entries(grouping, observed)
+      proof all_are_listed(grouping, observed)
+      return grouping
+    }
 
     for dependency in dependencies {
-      joined = dependency.map(group => cluster_of[grouping.groups[group][0]])
-      for state in cluster_of.keys() {
-        if joined.has(cluster_of[state]) { cluster_of[state] = joined[0] }
-      }
+      invariant are_clusters_for(cluster_of, observed)
+
+      join(edit cluster_of, dependency.map(group => cluster_of[grouping.groups[group][0]]))
     }
+  }
+}
+
+// States that always occur together start in one cluster. The search for dependencies would join
+// them too, but this way that doesn't rest on its arithmetic.
+fn first_clusters(observed: [Combination]) -> Map<Int, Int> {
+  claim are_clusters_for(result, observed)
+
+  var cluster_of = Map<Int, Int>()
+  for at, states in observed {
+    invariant has_no_split_pair(cluster_of, observed)
+    invariant every done in observed[..at] {
+      every state in done { cluster_of.has(state) }
+    }
+
+    for i, state in states {
+      invariant has_no_split_pair(cluster_of, observed)
+      invariant every done in observed[..at] {
+        every each in done { cluster_of.has(each) }
+      }
+
+      invariant every each in states[..i] { cluster_of.has(each) }
+
+      if cluster_of.has(state) { continue }
+      together = states.filter(other => observed.all(each => each.has(other) == each.has(state)))
+      prove every other: Int {
+        together.has(other) == always_together(observed, other, state)
+      }
+
+      put_all(edit cluster_of, together, state)
+    }
+  }
+
+  cluster_of
+}
+
+fn put_all(edit cluster_of: Map<Int, Int>, states: [Int], cluster: Int) {
+  claim every state: Int {
+    cluster_of.get(state) == if states.has(state) { cluster } else { (old cluster_of).get(state) }
+  }
+
+  for state in states { cluster_of[state] = cluster }
+}
+
+fn join(edit cluster_of: Map<Int, Int>, clusters: [Int]) {
+  require not clusters.is_empty()
+  claim every state: Int {
+    cluster_of.get(state)
+      == (old cluster_of).get(state).map(was => if clusters.has(was) { clusters[0] } else { was })
+  }
+
+  for _, edit cluster in cluster_of {
+    if clusters.has(cluster) { cluster = clusters[0] }
   }
 }
 
@@ -50,6 +149,9 @@ fn Grouping.cluster(self, group: Int) -> Int { @cluster_of[@groups[group][0]] }
 const max_combinations = 32
 
 fn with_clusters(take cluster_of: Map<Int, Int>, observed: [Combination]) -> Grouping {
+  claim identical(result.cluster_of, old cluster_of)
+  claim result.are_parts_of(result.groups, observed) and result.are_entries(result.entries)
+
   var grouping = Grouping { cluster_of }, sizes = Map<Int, Int>()
   for _, cluster in grouping.cluster_of { sizes.increment(cluster) }
   var counts = Map<Int, Int>()
@@ -60,19 +162,46 @@ fn with_clusters(take cluster_of: Map<Int, Int>, observed: [Combination]) -> Gro
 
   grouping.groups = grouping.parts_of(observed).sorted()
   for at, group in grouping.groups { grouping.positions[group] = at }
+  grouping.entries = grouping.find_entries()
   grouping
 }
 
 fn Grouping.parts_of(self, observed: [Combination]) -> List<Combination> {
+  claim @are_parts_of(result, observed)
+
   var seen = Set<Combination>()
-  for states in observed { seen.extend(@split(states)) }
+  for at, states in observed {
+    invariant @are_parts_of(seen.keys(), observed[..at])
+
+    seen.extend(@split(states))
+  }
+
   seen.keys()
 }
 
 // Divides states among their clusters, and leaves out any that were never observed.
 fn Grouping.split(self, states: [Int]) -> List<Combination> {
+  claim (every part in result { @is_part(part, states) }) and @covers(result, states)
+
   var parts = Map<Int, Combination>(), singles = List<Combination>()
-  for state in states {
+  for at, state in states {
+    invariant every cluster, part in parts {
+      @is_part(part, states[..at])
+        and @cluster_of.get(part[0]) == cluster
+        and not @pooled.has(cluster)
+    }
+
+    invariant every part in singles { @is_part(part, states) }
+    invariant every done in states[..at] {
+      if @cluster_of.get(done) is some(cluster) {
+        if @pooled.has(cluster) {
+          any part in singles { part.has(done) }
+        } else {
+          parts.has(cluster)
+        }
+      }
+    }
+
     cluster = @cluster_of.get(state) else continue
     if @pooled.has(cluster) {
       singles.push([state])
@@ -90,14 +219,33 @@ pub fn Grouping.groups_in(self, states: [Int]) -> List<Int> {
   @split(states).filter_map(part => @positions.get(part))
 }
 
-// What can be reported: each entry is one group, or all the groups of a pooled cluster.
-pub fn Grouping.entries(self) -> List<List<Int>> {
-  var by_first = Map<Int, List<Int>>(), first_in_pool = Map<Int, Int>()
+fn Grouping.find_entries(self) -> List<List<Int>> {
+  claim @are_entries(result)
+
+  var entries = List<List<Int>>()
+  all = List.filled_by(@groups.size, group => group)
   for group in 0..@groups.size {
+    invariant every done in 0..group {
+      any entry in entries { entry.has(done) }
+    }
+
+    invariant every entry in entries {
+      every member in entry {
+        every other in 0..@groups.size {
+          if @pool_of(member) is not none and @pool_of(other) == @pool_of(member) {
+            entry.has(other)
+          }
+        }
+      }
+    }
+
     cluster = @cluster(group)
-    first = if @pooled.has(cluster) { first_in_pool.get_or_insert(cluster, group) } else { group }
-    by_first.get_or_insert(first, []).push(group)
+    if not @pooled.has(cluster) {
+      entries.push([group])
+    } else if not entries.any(entry => entry.has(group)) {
+      entries.push(all.filter(other => @cluster(other) == cluster))
+    }
   }
 
-  by_first.values()
+  entries
 }

@@ -59,5 +59,5 @@ test "a cluster with too many combinations is one entry" {
     for b in 0..speeds { observed.push([0, 10 + a, 20 + b]) }
   }
 
-  expect Grouping(observed).entries().map(entry => entry.size) == entry_sizes
+  expect Grouping(observed).entries.map(entry => entry.size) == entry_sizes
 }

@@ -52,7 +52,7 @@ pub fn Model.new(
   grouping = Grouping(observed_mixes(timeline, slices).map(mix => active_states(mix, rests)))
   Model {
     groups_by_mix: timeline.mixes.map(mix => grouping.groups_in(active_states(mix, rests))),
-    entries: grouping.entries(),
+    entries: grouping.entries,
     estimates: grouping.groups.map(group => {
       basis = basis_of(estimates, group, rests)
       basis.estimate.map(estimate => estimate - basis.assumed)
