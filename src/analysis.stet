@@ -4,6 +4,7 @@ import ./endings { Ending }
 import ./findings { Finding, Percent }
 import ./ledger { Charge, Ledger }
 import ./meter { Meter }
+import ./model
 import ./phone_log { PhoneLog, Timeline }
 import ./profile { Profile }
 import ./slices
@@ -48,9 +49,29 @@ pub data Analysis {
 // No reading lies clear of the state changes.
 pub data NothingSteady {}
 
+spec fn always_together(timeline: Timeline, a: Int, b: Int) -> Bool {
+  every stretch in timeline.stretches {
+    model.is_in(timeline.mixes, stretch.mix, a) == model.is_in(timeline.mixes, stretch.mix, b)
+  }
+}
+
 pub fn analyze(estimates: Profile, log: PhoneLog, meter: Meter, settings: Settings) -> Analysis {
   claim if succeeds {
     every finding in result.findings { finding.is_judged(settings.tolerance) }
+  }
+
+  // States that the log only ever has together are in the same rows, unless one is a resting state.
+  claim if succeeds {
+    every a: Int {
+      every b: Int {
+        every finding in result.findings {
+          rests = result.solution.model.rests
+          if always_together(log.timeline, a, b) and not rests.has(a) and not rests.has(b) {
+            finding.states.has(a) == finding.states.has(b)
+          }
+        }
+      }
+    }
   }
 
   alignment = align.align(meter, log.markers, settings.markers)

@@ -1,4 +1,5 @@
 // Sets each fitted cost beside the phone's estimate, and decides whether that's wrong.
+import ./groups { lists }
 import ./model { Model, baseline }
 import ./profile { Profile }
 import ./solution { Solution }
@@ -81,6 +82,11 @@ pub fn compare(
 ) -> List<Finding> {
   claim result.size == solved.model.entries.size
   claim every finding in result { finding.is_judged(tolerance) }
+  claim every at, entry in solved.model.entries {
+    every state: Int {
+      result[at].states.has(state) == lists(solved.model.groups, entry, state)
+    }
+  }
 
   solved.model.entries.map(entry => finding_for(entry, estimates, solved, mix_times, tolerance))
 }
@@ -93,6 +99,9 @@ fn finding_for(
   tolerance: Percent,
 ) -> Finding {
   claim result.is_judged(tolerance)
+  claim every state: Int {
+    result.states.has(state) == lists(solved.model.groups, entry, state)
+  }
 
   (time, group_times) = solved.model.times_of(entry, mix_times)
   var estimated: i128? = 0, assumed: i128 = 0, added: i128 = 0

@@ -3,7 +3,7 @@
 // Every component is always in some state, so a meter can't say how much of a resting phone's power
 // is whose. Each component therefore has a resting state, which has no cost of its own. The
 // baseline stands for all of those together, and every other state's cost is what it adds.
-import ./groups { Combination, Grouping }
+import ./groups { Combination, Grouping, lists }
 import ./phone_log { Mix, Timeline }
 import ./profile { Profile, marker_off }
 import ./slices { TimeSlice }
@@ -20,9 +20,62 @@ pub data Model {
   groups_by_mix: List<List<Int>>,  // the positions of the groups that are active in each mix
 }
 
+// Whether the phone is in a state, in the mix at this position.
+pub spec fn is_in(mixes: [Mix], mix: Int, state: Int) -> Bool {
+  0 <= mix < mixes.size and (state == baseline or mixes[mix].has(state))
+}
+
+// Whether states that are together in all the slices are in the same entries, and every state in
+// the slices is in some entry. A resting state has no cost of its own, and so no entry.
+pub spec fn Model.is_grouped_for(self, mixes: [Mix], slices: [TimeSlice]) -> Bool {
+  opaque
+  @keeps_pairs(mixes, slices) and @lists_all(mixes, slices)
+}
+
+pub spec fn Model.keeps_pairs(self, mixes: [Mix], slices: [TimeSlice]) -> Bool {
+  every a: Int {
+    every b: Int {
+      every entry in @entries {
+        are_together = every slice in slices {
+          is_in(mixes, slice.mix, a) == is_in(mixes, slice.mix, b)
+        }
+
+        if are_together and not @rests.has(a) and not @rests.has(b) and lists(@groups, entry, a) {
+          lists(@groups, entry, b)
+        }
+      }
+    }
+  }
+}
+
+pub spec fn Model.lists_all(self, mixes: [Mix], slices: [TimeSlice]) -> Bool {
+  every slice in slices {
+    every state: Int {
+      if is_in(mixes, slice.mix, state) and not @rests.has(state) {
+        any entry in @entries { lists(@groups, entry, state) }
+      }
+    }
+  }
+}
+
 fn observed_mixes(timeline: Timeline, slices: [TimeSlice]) -> List<Mix> {
+  claim every mix in result {
+    any slice in slices { timeline.mixes.get(slice.mix) == mix }
+  }
+
+  claim every slice in slices {
+    any mix in result { timeline.mixes.get(slice.mix) == mix }
+  }
+
   var seen = Set<Int>()
-  for slice in slices { seen.add(slice.mix) }
+  for at, slice in slices {
+    invariant every mix: Int {
+      seen.has(mix) == any done in slices[..at] { done.mix == mix }
+    }
+
+    seen.add(slice.mix)
+  }
+
   seen.keys().map(mix => timeline.mixes[mix])
 }
 
@@ -35,6 +88,10 @@ pub fn usual_rests(estimates: Profile, timeline: Timeline, slices: [TimeSlice]) 
 }
 
 fn active_states(mix: Mix, rests: Mix) -> Combination {
+  claim every state: Int {
+    if not rests.has(state) { result.has(state) == (state == baseline or mix.has(state)) }
+  }
+
   var active: Combination = [baseline]
   for component, state in mix {
     if state != rests[component] { active.push(state) }
@@ -49,7 +106,10 @@ pub fn Model.new(
   slices: [TimeSlice],
   take rests: Mix,
 ) -> Model {
-  grouping = Grouping(observed_mixes(timeline, slices).map(mix => active_states(mix, rests)))
+  claim result.is_grouped_for(timeline.mixes, slices)
+
+  observed = observed_mixes(timeline, slices).map(mix => active_states(mix, rests))
+  grouping = Grouping(observed)
   Model {
     groups_by_mix: timeline.mixes.map(mix => grouping.groups_in(active_states(mix, rests))),
     entries: grouping.entries,

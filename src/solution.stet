@@ -47,6 +47,8 @@ pub fn solve(
   sliced: Sliced,
   min_power: F64,
 ) -> Solution {
+  claim result.model.is_grouped_for(timeline.mixes, sliced.slices)
+
   rests = model.usual_rests(estimates, timeline, sliced.slices)
   var best = solve_with_rests(estimates, timeline, meter, sliced, min_power, rests)
 
@@ -54,6 +56,8 @@ pub fn solve(
   // held at zero, so try it as the rest, and see whether the old one then costs more. A rest
   // that's estimated at zero is taken to be off, and nothing is cheaper than that.
   for state in 0..estimates.states.size {
+    invariant best.model.is_grouped_for(timeline.mixes, sliced.slices)
+
     component = estimates.states[state].component
     rest = best.model.rests[component]
     if estimates.states[rest].estimate == 0 or not best.is_held_at_zero(state) { continue }
@@ -90,6 +94,8 @@ fn solve_with_rests(
   min_power: F64,
   rests: Mix,
 ) -> Solution {
+  claim result.model.is_grouped_for(timeline.mixes, sliced.slices)
+
   problem = Problem {
     model: Model(estimates, timeline, sliced.slices, rests),
     meter,
@@ -107,6 +113,8 @@ fn solve_with_rests(
 // are also looked for with the likely drains taken out, and where several drains end alike. The
 // simplest account wins.
 fn Problem.solve(self, all_endings: [Ending]) -> Solution {
+  claim identical(result.model, @model)
+
   without_tails = @fit([])
   drains = @steady_drains(without_tails)
   var accounts: List<Solution> = [@around_drains(@add_tails(without_tails, all_endings))]
@@ -145,6 +153,8 @@ fn Problem.tail_among(self, drains: [Drain], ending: Ending) -> Tail? {
 fn Solution.part_count(self) -> Int { @tails.size + max(@drains.size, @misfits.size) }
 
 fn Problem.around_drains(self, solved: Solution) -> Solution {
+  claim identical(result.model, @model)
+
   @with_strong_tails(@fit(solved.tails, @steady_drains(solved)))
 }
 
@@ -179,6 +189,8 @@ fn Problem.add_tails(self, take without_tails: Solution, take untried: List<Endi
 }
 
 fn Problem.with_strong_tails(self, take solved: Solution) -> Solution {
+  claim identical(result.model, @model) or identical(result, old solved)
+
   loop {
     strong = @without_weak_stages(solved)
     if strong == solved.tails { return solved }
@@ -267,6 +279,8 @@ fn Problem.settled_slices(self, with_tails: [Tail]) -> Sliced {
 }
 
 fn Problem.fit(self, take with_tails: List<Tail>, drains: [Drain] = []) -> Solution {
+  claim identical(result.model, @model)
+
   sliced = @settled_slices(with_tails)
   var design = @design(sliced, with_tails)
   for drain in drains {
