@@ -4,12 +4,14 @@ import ./endings { Ending }
 import ./findings { Finding, Percent }
 import ./ledger { Charge, Ledger }
 import ./meter { Meter }
-import ./model
-import ./phone_log { PhoneLog, Timeline }
+import ./model { Model }
+import ./phone_log { PhoneLog, Stretch, Timeline }
 import ./profile { Profile }
 import ./slices
 import ./solution { Solution }
 import ./units { Span }
+
+part proofs/analysis
 
 pub data Settings {
   markers: align.Limits = align.Limits {},
@@ -37,7 +39,7 @@ pub data Lingering {
 
 pub data Analysis {
   alignment: Alignment,
-  log_span: Span,  // on the meter's clock
+  timeline: Timeline,  // the log's, on the meter's clock
   fitted_time: Int,
   solution: Solution,
   findings: List<Finding>,
@@ -53,6 +55,15 @@ spec fn always_together(timeline: Timeline, a: Int, b: Int) -> Bool {
   every stretch in timeline.stretches {
     model.is_in(timeline.mixes, stretch.mix, a) == model.is_in(timeline.mixes, stretch.mix, b)
   }
+}
+
+// How long the meter measured while any of an entry's groups was active.
+spec fn active_time(meter: Meter, timeline: Timeline, fitted: Model, entry: [Int]) -> Int {
+  timeline.stretches.sum(stretch => if fitted.is_active(entry, stretch.mix) {
+    meter.time_in(stretch.span)
+  } else {
+    0
+  })
 }
 
 pub fn analyze(estimates: Profile, log: PhoneLog, meter: Meter, settings: Settings) -> Analysis {
@@ -74,6 +85,18 @@ pub fn analyze(estimates: Profile, log: PhoneLog, meter: Meter, settings: Settin
     }
   }
 
+  // Each row's time is what the meter measured while the log had its states, and leaves out the
+  // gaps.
+  claim if succeeds {
+    fitted = result.solution.model
+    identical(result.timeline, result.alignment.clocks.meter_timeline(log.timeline))
+      and result.findings.size == fitted.entries.size
+      and fitted.follows_log(log.timeline.mixes)
+      and every at, entry in fitted.entries {
+        result.findings[at].time == active_time(meter, result.timeline, fitted, entry)
+      }
+  }
+
   alignment = align.align(meter, log.markers, settings.markers)
   timeline = alignment.clocks.meter_timeline(log.timeline)
   guard = max(settings.settle, alignment.worst_error + meter.period / 2)
@@ -81,7 +104,14 @@ pub fn analyze(estimates: Profile, log: PhoneLog, meter: Meter, settings: Settin
   if sliced.slices.is_empty() { fail NothingSteady {} }
 
   solved = solution.solve(estimates, timeline, meter, sliced, F64(settings.min_power))
-  found = findings.compare(estimates, solved, mix_times(meter, timeline), settings.tolerance)
+  times = mix_times(meter, timeline)
+  found = findings.compare(estimates, solved, times, settings.tolerance)
+  prove every entry in solved.model.entries {
+    solved.model.time_of(entry, times) == active_time(meter, timeline, solved.model, entry)
+  } by {
+    by_mix_or_stretch(meter, timeline, solved.model, entry, times)
+  }
+
   lingering =
     lingering_in(solved, meter, endings.find(estimates, timeline, solved.model.rests), guard)
   charges = found.map(finding => Charge { cost: finding.added, time: finding.time })
@@ -93,7 +123,6 @@ pub fn analyze(estimates: Profile, log: PhoneLog, meter: Meter, settings: Settin
   outside_log = meter.measure(meter.span()).picojoules - meter.measure(timeline.span()).picojoules
   Analysis {
     alignment,
-    log_span: timeline.span(),
     fitted_time: solved.fitted_time,
     findings: found,
     ledger: Ledger(
@@ -105,13 +134,22 @@ pub fn analyze(estimates: Profile, log: PhoneLog, meter: Meter, settings: Settin
     lingering,
     unexplained,
     solution: solved,
+    timeline,
   }
 }
 
 // How long each mix was active while the meter measured.
 fn mix_times(meter: Meter, timeline: Timeline) -> List<Int> {
+  claim result.size == timeline.mixes.size
+  claim every mix, time in result { time == mix_time(meter, timeline.stretches, mix) }
+
   var times = List.filled(timeline.mixes.size, 0)
-  for stretch in timeline.stretches { times[stretch.mix] += meter.measure(stretch.span).time }
+  for at, stretch in timeline.stretches {
+    invariant every mix, time in times { time == mix_time(meter, timeline.stretches[..at], mix) }
+
+    times[stretch.mix] += meter.measure(stretch.span).time
+  }
+
   times
 }
 

@@ -83,6 +83,10 @@ pub fn compare(
   claim result.size == solved.model.entries.size
   claim every finding in result { finding.is_judged(tolerance) }
   claim every at, entry in solved.model.entries {
+    result[at].time == solved.model.time_of(entry, mix_times)
+  }
+
+  claim every at, entry in solved.model.entries {
     every state: Int {
       result[at].states.has(state) == lists(solved.model.groups, entry, state)
     }
@@ -99,6 +103,7 @@ fn finding_for(
   tolerance: Percent,
 ) -> Finding {
   claim result.is_judged(tolerance)
+  claim result.time == solved.model.time_of(entry, mix_times)
   claim every state: Int {
     result.states.has(state) == lists(solved.model.groups, entry, state)
   }

@@ -24,6 +24,7 @@ pub type Grouping {
   // What can be reported: each entry is one group, or all the groups of a pooled cluster.
   pub readonly entries: List<List<Int>> = [],
 }
+  claim every group, at in @positions { @groups.get(at) == group }
 
 pub spec fn always_together(observed: [Combination], a: Int, b: Int) -> Bool {
   every states in observed { states.has(a) == states.has(b) }
@@ -216,6 +217,10 @@ fn Grouping.split(self, states: [Int]) -> List<Combination> {
 // The groups that are active when just these states are. If the states weren't observed together,
 // some of them may be in none of the groups.
 pub fn Grouping.groups_in(self, states: [Int]) -> List<Int> {
+  claim every at in result {
+    0 <= at < @groups.size and every state in @groups[at] { states.has(state) }
+  }
+
   @split(states).filter_map(part => @positions.get(part))
 }
 

@@ -29,7 +29,32 @@ pub spec fn is_in(mixes: [Mix], mix: Int, state: Int) -> Bool {
 // the slices is in some entry. A resting state has no cost of its own, and so no entry.
 pub spec fn Model.is_grouped_for(self, mixes: [Mix], slices: [TimeSlice]) -> Bool {
   opaque
-  @keeps_pairs(mixes, slices) and @lists_all(mixes, slices)
+  @groups_by_mix.size == mixes.size
+    and @keeps_pairs(mixes, slices)
+    and @lists_all(mixes, slices)
+    and @follows_log(mixes)
+}
+
+// Whether a group is only ever active in a mix that has all of its states.
+pub spec fn Model.follows_log(self, mixes: [Mix]) -> Bool {
+  every mix, active in @groups_by_mix {
+    every group in active {
+      0 <= group < @groups.size and every state in @groups[group] { is_in(mixes, mix, state) }
+    }
+  }
+}
+
+// Whether any of an entry's groups is active in the mix at this position.
+pub spec fn Model.is_active(self, entry: [Int], mix: Int) -> Bool {
+  0 <= mix < @groups_by_mix.size and any group in @groups_by_mix[mix] { entry.has(group) }
+}
+
+pub spec fn Model.time_of(self, entry: [Int], mix_times: [Int]) -> Int {
+  range_list(0, @groups_by_mix.size).sum(mix => @time_for(entry, mix, mix_times))
+}
+
+pub spec fn Model.time_for(self, entry: [Int], mix: Int, mix_times: [Int]) -> Int {
+  if @is_active(entry, mix) { mix_times.get(mix) else 0 } else { 0 }
 }
 
 pub spec fn Model.keeps_pairs(self, mixes: [Mix], slices: [TimeSlice]) -> Bool {
@@ -88,6 +113,7 @@ pub fn usual_rests(estimates: Profile, timeline: Timeline, slices: [TimeSlice]) 
 }
 
 fn active_states(mix: Mix, rests: Mix) -> Combination {
+  claim every state in result { state == baseline or mix.has(state) }
   claim every state: Int {
     if not rests.has(state) { result.has(state) == (state == baseline or mix.has(state)) }
   }
@@ -125,8 +151,12 @@ pub fn Model.new(
 
 // For how long any of these groups was active, and for how long each was.
 pub fn Model.times_of(self, entry: [Int], mix_times: [Int]) -> (Int, List<Int>) {
+  claim result.0 == @time_of(entry, mix_times)
+
   var time = 0, group_times = List.filled(entry.size, 0)
   for mix, active in @groups_by_mix {
+    invariant time == range_list(0, mix).sum(done => @time_for(entry, done, mix_times))
+
     members = active.filter_map(group => entry.find(group))
     if not members.is_empty() { time += mix_times[mix] }
     for member in members { group_times[member] += mix_times[mix] }

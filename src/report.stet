@@ -201,11 +201,11 @@ fn Report.energy(self) -> List<Text> {
 
 fn Report.alignment(self) -> List<Text> {
   aligned = @analysis.alignment
-  start = @analysis.log_span.start
+  start = @analysis.timeline.span().start
   drift = aligned.clocks.drift * 1e6
   var lines: List<Text> = [
     "Found {aligned.found.size} of {aligned.tried} markers, to within {seconds(aligned.worst_error)} s.",
-    "The log runs from {seconds(start)} to {seconds(@analysis.log_span.end)} s on the meter's clock.",
+    "The log runs from {seconds(start)} to {seconds(@analysis.timeline.span().end)} s on the meter's clock.",
   ]
 
   pace = if drift > 0.0 { "fast" } else { "slow" }
@@ -218,7 +218,7 @@ fn Report.alignment(self) -> List<Text> {
   )
 
   marked = aligned.found[aligned.found.size - 1].end - aligned.found[0].start
-  if 2 * marked < @analysis.log_span.length() {
+  if 2 * marked < @analysis.timeline.span().length() {
     lines.push("Warning: those markers span under half of the log, so the rest may be misaligned.")
   }
 
