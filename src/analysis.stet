@@ -31,7 +31,8 @@ pub data Unexplained {
 pub data Lingering {
   after: List<(Int, Int)>,  // the step from one state to another, and any that go with it
   lags: Span,
-  count: Int,  // of the times that it was measured
+  spans: List<Span>,  // those lags in each lull, on the meter's clock
+  count: Int,         // of the times that it was measured
   time: Int,
   power: Int,
   margin: Int?,
@@ -66,6 +67,30 @@ spec fn active_time(meter: Meter, timeline: Timeline, fitted: Model, entry: [Int
   })
 }
 
+spec fn rounds_to(picojoules: Int, microjoules: Int) -> Bool {
+  (microjoules * 1_000_000 - picojoules).abs() <= 500_000
+}
+
+// Whether each figure in the ledger is the energy of what it stands for.
+pub spec fn Analysis.is_accounted_for(self, meter: Meter) -> Bool {
+  (total, shares) = (meter.energy_in(meter.span()), @ledger.shares)
+  rounds_to(total, @ledger.total)
+    and rounds_to(total - meter.energy_in(@timeline.span()), @ledger.outside_log)
+    and shares.size == @findings.size + @lingering.size
+    and (every at, finding in @findings { rounds_to(finding.added * finding.time, shares[at]) })
+    and (every at, stage in @lingering {
+      rounds_to(stage.power * stage.time, shares[@findings.size + at])
+    })
+    and @ledger.periods.size == @unexplained.size
+    and every at, period in @unexplained {
+      rounds_to(period.power * period.time, @ledger.periods[at])
+    }
+}
+
+spec fn Lingering.leaves_out_gaps(self, meter: Meter) -> Bool {
+  @time == @spans.sum(span => meter.time_in(span))
+}
+
 pub fn analyze(estimates: Profile, log: PhoneLog, meter: Meter, settings: Settings) -> Analysis {
   claim if succeeds {
     every finding in result.findings { finding.is_judged(settings.tolerance) }
@@ -95,6 +120,14 @@ pub fn analyze(estimates: Profile, log: PhoneLog, meter: Meter, settings: Settin
       and every at, entry in fitted.entries {
         result.findings[at].time == active_time(meter, result.timeline, fitted, entry)
       }
+  }
+
+  claim if succeeds { result.is_accounted_for(meter) }
+
+  // Nor does a gap add to the time of a tail or of an unexplained period.
+  claim if succeeds {
+    (every stage in result.lingering { stage.leaves_out_gaps(meter) })
+      and every period in result.unexplained { period.time == meter.time_in(period.span) }
   }
 
   alignment = align.align(meter, log.markers, settings.markers)
@@ -159,15 +192,19 @@ fn lingering_in(
   all_endings: [Ending],
   guard: Int,
 ) -> List<Lingering> {
+  claim every stage in result { stage.leaves_out_gaps(meter) }
+
   var lingering = List<Lingering>()
   for at, tail in solved.tails {
     together = all_endings.filter(other => other.coincides_with(tail.ending, 2 * guard))
     for stage, lags in tail.stages {
       term = solved.first_term(at) + stage
-      times = tail.ending.spans_at(lags).map(span => meter.measure(span).time)
+      spans = tail.ending.spans_at(lags)
+      times = spans.map(span => meter.measure(span).time)
       lingering.push(Lingering {
         after: together.map(ending => (ending.from, ending.to)),
         lags,
+        spans,
         count: times.count(time => time > 0),
         time: times.sum(),
         power: solved.costs[term],

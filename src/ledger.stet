@@ -39,6 +39,13 @@ pub fn Ledger.new(
     (result.shares[at] * 1_000_000 - charge.cost * charge.time).abs() <= 500_000
   }
 
+  // So are the parts of the remainder that it's given.
+  claim (result.outside_log * 1_000_000 - outside_log).abs() <= 500_000
+  claim result.periods.size == unexplained.size
+  claim every at, energy in unexplained {
+    (result.periods[at] * 1_000_000 - energy).abs() <= 500_000
+  }
+
   total = whole_microjoules(meter.measure(meter.span()).picojoules)
   shares = charges.map(charge => whole_microjoules(charge.picojoules()))
   attributed = shares.sum()
