@@ -71,12 +71,16 @@ spec fn rounds_to(picojoules: Int, microjoules: Int) -> Bool {
   (microjoules * 1_000_000 - picojoules).abs() <= 500_000
 }
 
+pub spec fn Analysis.has_all_shares(self) -> Bool {
+  @ledger.shares.size == @findings.size + @lingering.size
+}
+
 // Whether each figure in the ledger is the energy of what it stands for.
 pub spec fn Analysis.is_accounted_for(self, meter: Meter) -> Bool {
   (total, shares) = (meter.energy_in(meter.span()), @ledger.shares)
   rounds_to(total, @ledger.total)
     and rounds_to(total - meter.energy_in(@timeline.span()), @ledger.outside_log)
-    and shares.size == @findings.size + @lingering.size
+    and @has_all_shares()
     and (every at, finding in @findings { rounds_to(finding.added * finding.time, shares[at]) })
     and (every at, stage in @lingering {
       rounds_to(stage.power * stage.time, shares[@findings.size + at])

@@ -83,6 +83,17 @@ fn read_meter(options: Options) -> Meter {
 }
 
 fn run(options: Options) {
+  // What's printed is the report, of the analysis of the recording that was read.
+  claim before Report.text(shown, shown_meter) {
+    shown.analysis.is_accounted_for(shown_meter)
+      and (any read_meter(_) returned recorded { identical(recorded, shown_meter) })
+      and any analysis.analyze(_, _, _, _) returned results { identical(results, shown.analysis) }
+  }
+
+  claim if succeeds {
+    any Report.text(_, _) returned text { io.printed() == text.bytes }
+  }
+
   estimates = read_profile(options.profile)
   log = read_log(options.log, estimates)
   recorded = read_meter(options)

@@ -97,6 +97,72 @@ test "the whole report" with scenarios {
   })
 }
 
+// The lines under one of the report's titles.
+fn section_in(report: Str, title: Str) -> List<Text> {
+  part = report.split_text("\n\n").first_where(each => each.starts_with("{title}\n"))
+    else panic("the report has that section")
+  part.lines()[1..].map(line => copy line)
+}
+
+fn last_figure(line: Str) -> Int {
+  (_, some(figure)) = line.cut_last(' ') else panic("the line has a label")
+  figure.replace(",", "").to_int() else panic("the line ends in a number")
+}
+
+fn in_seconds(milliseconds: Int) -> Text {
+  "{milliseconds / 1000}.{(milliseconds % 1000).zero_pad(3)}"
+}
+
+type GapStart = Int where 3000 <= it <= 35_000
+type GapLength = Int where 1 <= it <= 1200
+type Gaps = List<(GapStart, GapLength)> where it.size <= 4
+
+// This works from the samples alone, which are 100 ms apart and 7 s ahead of the log.
+test "the printed times, gaps and energies are the recording's" (gaps: Gaps, seed: u8)
+    with scenarios {
+  lost: List<(Int, Int)> = gaps.map(((start, length)) => (start, start + length))
+  bench = Bench { ..phone(), gaps: lost, noise: 3.0, seed }
+  samples = bench.meter().samples
+  var nanojoules = 0, measured = List<Int>(), gap_lines = List<Text>()
+  var gap_start: Int? = none
+  for at in 0..samples.size - 1 {
+    (start, end) = (samples[at].time / 1000, samples[at + 1].time / 1000)
+    if end - start > 100 {
+      gap_start = gap_start else start
+      continue
+    }
+
+    if gap_start.take() is some(from) {
+      times = "{in_seconds(from)} to {in_seconds(start)}"
+      gap_lines.push("  Gap from {times} s on the meter's clock, excluded.")
+    }
+
+    nanojoules += 100 * (samples[at].power else panic("none is blank"))
+    measured.push(start - 7000)
+  }
+
+  with_bench(bench, () => {
+    report = run_command(arguments).stdout
+    expect section_in(report, "Recording")[1..] == gap_lines
+    for (name, uses) in [
+      ("baseline", [(0, 40_000)][..]),
+      ("screen on", [(5000, 15_000)][..]),
+      ("radio active + gps on", [(12_000, 17_000), (24_000, 26_000)][..]),
+    ] {
+      time = 100 * measured.count(at => uses.any(((start, end)) => start <= at < end))
+      row = section_in(report, "Costs")
+        .filter_map(line => line.strip_prefix("  {name} ").map(rest => copy rest))
+      expect row.size == 1 and row[0].words().first() == in_seconds(time)
+    }
+
+    figures = section_in(report, "Energy")[1..].map(line => last_figure(line))
+    end = figures.size - 5
+    (attributed, remainder, total) = (figures[0], figures[end], figures[end + 4])
+    expect attributed + remainder == total and (1000 * total - nanojoules).abs() <= 500
+    expect figures[1..end].sum() == attributed and figures[end + 1..end + 4].sum() == remainder
+  })
+}
+
 test "a tail with two stages is one wrong estimate" with scenarios {
   var bench = phone()
   for end in [17_000, 26_000] { bench.draw(end, end + 1000, 300) }

@@ -3,6 +3,7 @@ import printf
 import unicode
 import ./analysis { Analysis, Lingering }
 import ./findings { Finding }
+import ./ledger { Ledger }
 import ./meter { Meter }
 import ./model { baseline }
 import ./profile { Profile, marker_off }
@@ -11,6 +12,17 @@ import ./units { Span, milliwatts, seconds }
 pub data Report { estimates: Profile, analysis: Analysis }
 
 pub fn Report.text(self, meter: Meter) -> Text {
+  // This only repeats the code, but it ties the claims on the sections to what's printed.
+  claim result == @sections(meter).join("\n")
+
+  @sections(meter).join("\n")
+}
+
+fn Report.sections(self, meter: Meter) -> List<Text> {
+  claim result.has(section("Costs", @costs()))
+  claim result.has(section("Energy", table_lines("lr", @energy_rows())))
+  claim result.has(section("Recording", @recording(meter)))
+
   var sections: List<Text> = [
     section("Wrong estimates", @wrong_estimates()),
     section("Costs", @costs()),
@@ -23,10 +35,10 @@ pub fn Report.text(self, meter: Meter) -> Text {
     sections.push(section("Less power than the log accounts for", dips))
   }
 
-  sections.push(section("Energy", @energy()))
+  sections.push(section("Energy", table_lines("lr", @energy_rows())))
   sections.push(section("Alignment", @alignment()))
   sections.push(section("Recording", @recording(meter)))
-  sections.join("\n")
+  sections
 }
 
 fn section(title: Str, lines: [Text]) -> Text {
@@ -92,7 +104,18 @@ fn Report.wrong_estimates(self) -> List<Text> {
   wrong.sorted_by(each => -each.0).map(each => each.1)
 }
 
-fn Report.costs(self) -> List<Text> {
+fn Report.cost_rows(self) -> List<List<Text>> {
+  // Under the header, each finding has a row with its own time, cost and verdict.
+  claim result.size == 1 + @analysis.findings.size
+  claim every at, finding in @analysis.findings {
+    row = result[1 + at]
+    row.size == 6
+      and row[0] == @title(finding)
+      and row[1] == seconds(finding.time)
+      and row[3] == milliwatts(finding.corrected)
+      and row[5] == finding.verdict.words
+  }
+
   var rows: List<List<Text>> = [
     ["State", "Time s", "Estimate mW", "Corrected mW", "± mW", "Verdict"],
   ]
@@ -107,7 +130,13 @@ fn Report.costs(self) -> List<Text> {
     ])
   }
 
-  var lines = table_lines("lrrrrl", rows)
+  rows
+}
+
+fn Report.costs(self) -> List<Text> {
+  claim table_lines("lrrrrl", @cost_rows()).is_prefix_of(result)
+
+  var lines = table_lines("lrrrrl", @cost_rows())
   fitted = @analysis.solution.model
   rests = fitted.rests.filter(state => state != marker_off)
   if not rests.is_empty() {
@@ -172,14 +201,45 @@ fn Report.unexplained(self, is_wanted: fn(Int) -> Bool) -> List<Text> {
   if rows.size == 1 { [] } else { table_lines("rrrrr", rows) }
 }
 
-fn plain(energy: i128) -> Text { energy.text().with_commas() }
+fn plain(energy: i128) -> Text {
+  claim result == decimal_with_commas(energy)
+
+  energy.text().with_commas()
+}
+
+spec fn with_sign(energy: Int) -> [u8] {
+  if energy > 0 { ['+'] + decimal_with_commas(energy) } else { decimal_with_commas(energy) }
+}
 
 fn signed(energy: i128) -> Text {
+  claim result == with_sign(energy)
+
   if energy > 0 { "+{plain(energy)}" } else { plain(energy) }
 }
 
+spec fn shows(row: [Text], label: [u8], figure: [u8]) -> Bool {
+  row.size == 2 and row[0] == label and row[1] == figure
+}
+
+// Whether these are the ledger's figures, digit for digit: all of its shares and no other amounts.
+spec fn shows_ledger(rows: [List<Text>], ledger: Ledger) -> Bool {
+  end = 2 + ledger.shares.size
+  rows.size == end + 5
+    and shows(rows[1], "Attributed", decimal_with_commas(ledger.attributed))
+    and (every at, share in ledger.shares {
+      rows[2 + at].size == 2 and rows[2 + at][1] == decimal_with_commas(share)
+    })
+    and shows(rows[end], "Remainder", with_sign(ledger.remainder))
+    and shows(rows[end + 1], "  before or after the log", with_sign(ledger.outside_log))
+    and shows(rows[end + 2], "  in unexplained periods", with_sign(ledger.in_periods))
+    and shows(rows[end + 3], "  scattered", with_sign(ledger.scattered))
+    and shows(rows[end + 4], "Meter's total", decimal_with_commas(ledger.total))
+}
+
 // Each share is what its source adds to the baseline, so that nothing is counted twice.
-fn Report.energy(self) -> List<Text> {
+fn Report.energy_rows(self) -> List<List<Text>> {
+  claim if @analysis.has_all_shares() { shows_ledger(result, @analysis.ledger) }
+
   ledger = @analysis.ledger
   var rows: List<List<Text>> = [["", "µJ"], ["Attributed", plain(ledger.attributed)]]
   for at, finding in @analysis.findings {
@@ -196,7 +256,7 @@ fn Report.energy(self) -> List<Text> {
   rows.push(["  in unexplained periods", signed(ledger.in_periods)])
   rows.push(["  scattered", signed(ledger.scattered)])
   rows.push(["Meter's total", plain(ledger.total)])
-  table_lines("lr", rows)
+  rows
 }
 
 fn Report.alignment(self) -> List<Text> {
@@ -225,17 +285,22 @@ fn Report.alignment(self) -> List<Text> {
   lines
 }
 
+fn gap_line(gap: Span) -> Text {
+  "Gap from {seconds(gap.start)} to {seconds(gap.end)} s on the meter's clock, excluded."
+}
+
 fn Report.recording(self, meter: Meter) -> List<Text> {
+  // After the first line, there's one for each gap and no others.
+  claim if meter.gaps() returns gaps {
+    meter.has_gaps(gaps)
+      and result.size == 1 + gaps.size
+      and every at, gap in gaps { result[1 + at] == gap_line(gap) }
+  }
+
   measured = seconds(meter.measure(meter.span()).time)
-  var lines: List<Text> = [
+  lines: List<Text> = [
     "The meter measured {measured} s, and the costs rest on {seconds(@analysis.fitted_time)} s of that.",
   ]
 
-  for gap in meter.gaps() {
-    lines.push(
-      "Gap from {seconds(gap.start)} to {seconds(gap.end)} s on the meter's clock, excluded."
-    )
-  }
-
-  lines
+  lines + meter.gaps().map(gap => gap_line(gap))
 }
