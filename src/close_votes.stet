@@ -85,16 +85,27 @@ fn CloseVotes.settle_ties(self, take costs: List<F64>, estimates: [Int?]) -> Lis
     if (costs[term] - expected).abs() < @close { continue }
     var moved = copy costs
     moved[term] = expected
+    limit = @unexplained(costs).size
+    if @lone_misses(term, moved) > limit { continue }
     moved = usual_costs(copy all + [hold(term, expected)], moved, @close)
 
     // Letting go again leaves it near the estimate only if the steps themselves bear that out.
     trial = usual_costs(all, moved, @close)
-    is_tie = @unexplained(trial).size <= @unexplained(costs).size
+    is_tie = @unexplained(trial).size <= limit
       and @steps.settled.any(step => step.miss(costs) - step.miss(trial) > @close / 2.0)
     if is_tie and @right_count(trial, estimates) > @right_count(costs, estimates) { costs = trial }
   }
 
   costs
+}
+
+// The unexplained changes that switch just this term, which no other cost could mend. Counting them
+// rules out most trials before they're solved.
+fn CloseVotes.lone_misses(self, term: Int, costs: [F64]) -> Int {
+  changes = @unexplained(costs)
+  @steps.immediate.count(step => {
+    step.switches is [(switched, _)] and switched == term and changes.has(step.to)
+  })
 }
 
 fn CloseVotes.right_count(self, costs: [F64], estimates: [Int?]) -> Int {
