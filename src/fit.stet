@@ -105,6 +105,8 @@ fn Design.equations(self, slices: [TimeSlice], trust: [F64]) -> Equations {
 }
 
 pub fn Design.fit(self, slices: [TimeSlice], trust: [F64]) -> Fit {
+  claim least_squares.none_negative(result.costs)
+
   costs = @equations(slices, trust).solve(precision)
   Fit { residuals: @without_drains(slices, trust, @residuals(slices, costs)), costs }
 }

@@ -71,8 +71,12 @@ fn Cholesky.solve(self, take totals: List<F64>) -> List<F64> {
 
 // The best values of either sign for the free unknowns, with the others held at zero.
 fn Equations.solve_for(self, free: [Int]) -> List<F64> {
+  claim every unknown, value in result { free.has(unknown) or value == 0.0 }
+
   var values = List.filled(@totals.size, 0.0)
   for at, value in @factor(free).solve(free.map(unknown => @totals[unknown])) {
+    invariant every unknown, each in values { free.has(unknown) or each == 0.0 }
+
     values[free[at]] = value
   }
 
@@ -86,12 +90,20 @@ fn Equations.pull(self, values: [F64], unknown: Int) -> F64 {
   left / (@gram[unknown][unknown] + @ridge(unknown))
 }
 
+pub spec fn none_negative(values: [F64]) -> Bool {
+  every value in values { not value < 0.0 }
+}
+
 // Lawson and Hanson's active set method. An unknown stays at zero unless freeing it would move it
 // by more than `precision`.
 pub fn Equations.solve(self, precision: F64) -> List<F64> {
+  claim none_negative(result)
+
   // Most unknowns end up free, so start with all of them, and drop those that aren't positive.
   var free = List.filled_by(@totals.size, i => i), values = @solve_for(free)
   while free.any(unknown => values[unknown] <= 0.0) {
+    invariant every unknown, value in values { free.has(unknown) or value == 0.0 }
+
     free.retain(unknown => values[unknown] > 0.0)
     values = @solve_for(free)
   }
@@ -99,6 +111,8 @@ pub fn Equations.solve(self, precision: F64) -> List<F64> {
   // Each round lowers the error, so no set comes up twice unless rounding hides the progress.
   var tried = Set<List<Int>>()
   while not tried.has(free) {
+    invariant none_negative(values)
+
     tried.add(free)
     pulls = List.filled_by(values.size, i => if free.has(i) { 0.0 } else { @pull(values, i) })
     strongest = pulls.find_max_by(pull => pull) else break
@@ -113,6 +127,8 @@ pub fn Equations.solve(self, precision: F64) -> List<F64> {
 
 // Moves to the best values of the free unknowns, holding each at zero if it gets there on the way.
 fn Equations.descend(self, edit free: List<Int>, edit values: List<F64>) {
+  claim none_negative(values)
+
   loop {
     target = @solve_for(free)
     negative = free.filter(i => target[i] < 0.0)

@@ -1,6 +1,7 @@
 // Fits the costs without the unexplained periods, so that hidden drain isn't blamed on whichever
 // states happened to be active.
 import ./fit { Design, Fit }
+import ./least_squares
 import ./slices { Sliced, TimeSlice }
 import ./unexplained { Period }
 
@@ -17,6 +18,8 @@ const trust_in_unexplained = 1e-6
 const max_rounds = 50
 
 pub fn solve(design: Design, sliced: Sliced, min_power: F64) -> RobustFit {
+  claim least_squares.none_negative(result.fit.costs)
+
   var found = review(design, sliced, usual_levels(design, sliced, min_power), min_power)
   for _ in 0..max_rounds {
     next = review(design, sliced, design.fit(sliced.slices, found.trust), min_power)
