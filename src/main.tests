@@ -174,6 +174,18 @@ test "a tail with two stages is one wrong estimate" with scenarios {
   })
 }
 
+test "an estimate that's too high is worded so, and a cost with no margin shows none"
+    with scenarios {
+  var bench = phone()
+  bench.draw(5000, 15_000, -220)
+  bench.use("screen", "dim", 20_000, 20_300)
+  with_bench(bench, () => {
+    text = run_command(arguments).stdout
+    expect text.contains("screen on draws 200.0 mW, not 300.0: the phone counts 0.900 J too much.")
+    expect text.contains("screen dim              0.300        100.0         100.0     ?  unsure")
+  })
+}
+
 test "a dip is listed apart from the drains" with scenarios {
   var bench = phone()
   bench.draw(6000, 7000, -300)
@@ -279,6 +291,10 @@ test "a bad meter file is refused, with its line" with scenarios {
     ("time_s,power_mw\n1,5\n\n1,6\n", "line 4: time_s isn't later than in the row before"),
     ("time_s,power_mw\nnoon,5\n", "line 2: time_s isn't a number from -1e10 to 1e10"),
     ("time_s,power_mw\n1,1e30\n", "line 2: power_mw isn't a number from -1e9 to 1e9"),
+    (
+      "time_s,power_mw\n1,5\n2\n3,5\n",
+      "line 3: a row has a different number of cells than the header",
+    ),
     ("time_s,power_mw\n1,\"5\n", "line 2: a quote isn't closed"),
   )
   expect_refusal("meter.csv", contents, reason)

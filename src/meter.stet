@@ -32,6 +32,11 @@ pub fn Recording.add(edit self, sample: Sample) {
 }
 
 pub fn parse_sample(cells: [Str]) -> Sample {
+  // A lost reading is never taken for a power, such as zero, and no other reading is dropped.
+  claim if succeeds {
+    (result.power is none) == (cells[1] == "" or cells[1].equals_no_case_ascii("NaN"))
+  }
+
   is_lost = cells[1].is_empty() or cells[1].equals_no_case_ascii("nan")
   Sample {
     time: sheet.time_cell(cells[0]),

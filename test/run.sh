@@ -18,3 +18,11 @@ grep -qF 'baseline draws 80.0 mW, not 50.0' report
 example=$(dirname "$0")/../example
 "$PROGRAM" --profile "$example/profile.csv" --log "$example/log.csv" --meter "$example/meter.csv" > report
 diff "$example/report.txt" report
+
+# A report that can't be written isn't a success.
+if [ -w /dev/full ]; then
+  status=0
+  "$PROGRAM" --profile profile.csv --log log.csv --meter meter.csv > /dev/full 2> errors || status=$?
+  [ "$status" = 3 ] || { echo "expected exit code 3, not $status"; exit 1; }
+  grep -qF 'the report is incomplete' errors
+fi
