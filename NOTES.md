@@ -1,7 +1,8 @@
 # Notes
 
 ## Open questions
-- **May the phone's estimate settle a tie?** If a drain starts or stops with a rarely used state, the meter alone can't tell it from a drain just before or after that use. When up to two of a state's steps disagree with its estimate, and at least as many agree to within `--min-drain`, those that agree are believed. So a right estimate isn't called wrong, but one that's wrong by just the drain's power can pass.
+- **May the phone's estimate settle a tie?** If a drain starts or stops with a rarely used state, the meter alone can't tell it from a drain just before or after that use. When up to two of a state's steps disagree with its estimate, and at least as many agree to within `--min-drain`, those that agree are believed. The same goes for states that are switched up to ten times and step into each other. So a right estimate isn't called wrong, but one that's wrong by just the drain's power can pass.
+- **Should such a tie give `unsure` when no estimate settles it?** Rule 7 can't hold there, since two phones with different costs give the same files. Today one of the two costs is reported, with its usual margin and verdict. README.md lists this as a limit.
 - **Is a lock that's taken at one logged change and released at another steady?** As the ticket defines it, no. So it can still be blamed on the states that it covers.
 
 ## Rules that must always hold
@@ -27,8 +28,8 @@
 - States that are tied together in over 32 combinations, and in more than there are states, get one mean cost.
 - An estimate that's off by 1 mW or less is never called wrong.
 - A tail must be at least `--min-drain` and last about 0.2 s or two samples, whichever is longer. Power that lingers only once is unexplained drain. If two activities always end together, the tail names both.
-- A drain must hold at least a second's worth of `--min-drain`, and stand clear of the noise. Its start and end may be off by about 0.1 s or a sample, and by more where it's close to the noise. It's split at a gap of a second or more. Its energy is its mean excess times its measured time.
-- A steady drain must last half a second, and its edges must stand clear of the noise, including noise that wanders over seconds. An end of the log isn't a logged change. An edge within about a sample of a logged change counts as part of it, unless the drain spans ten more such changes.
+- A drain must hold at least a second's worth of `--min-drain`, and stand clear of the noise. Its start and end may be off by about 0.1 s or a sample, and by more where it's close to the noise, or the noise is close to `--min-drain`. It's split at a gap of a second or more. Its energy is its mean excess times its measured time.
+- A steady drain must last half a second, and its edges must stand clear of the noise, including noise that wanders over seconds. An end of the log isn't a logged change. An edge within about 0.1 s or a sample of a logged change counts as part of it, unless the drain spans ten more such changes.
 - A drain whose power keeps changing isn't steady, unless one level fills a quarter of its time.
 - Other drain on top of a steady one is reported in the same period, at their mean power. A dip below the fitted costs splits the period.
 - The lower of two levels is in fact taken as true from a twelfth of the log's measured time, since its edges may be mistimed. If no level qualifies, the true one is the lowest that fills a third.
