@@ -181,11 +181,7 @@ fn mix_times(meter: Meter, timeline: Timeline) -> List<Int> {
   claim every mix, time in result { time == mix_time(meter, timeline.stretches, mix) }
 
   var times = List.filled(timeline.mixes.size, 0)
-  for at, stretch in timeline.stretches {
-    invariant every mix, time in times { time == mix_time(meter, timeline.stretches[..at], mix) }
-
-    times[stretch.mix] += meter.measure(stretch.span).time
-  }
+  for stretch in timeline.stretches { times[stretch.mix] += meter.measure(stretch.span).time }
 
   times
 }

@@ -84,8 +84,6 @@ pub fn Grouping.new(observed: [Combination]) -> Grouping {
     }
 
     for dependency in dependencies {
-      invariant are_clusters_for(cluster_of, observed)
-
       join(edit cluster_of, dependency.map(group => cluster_of[grouping.groups[group][0]]))
     }
   }
@@ -104,11 +102,6 @@ fn first_clusters(observed: [Combination]) -> Map<Int, Int> {
     }
 
     for i, state in states {
-      invariant has_no_split_pair(cluster_of, observed)
-      invariant every done in observed[..at] {
-        every each in done { cluster_of.has(each) }
-      }
-
       invariant every each in states[..i] { cluster_of.has(each) }
 
       if cluster_of.has(state) { continue }

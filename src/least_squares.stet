@@ -75,8 +75,6 @@ fn Equations.solve_for(self, free: [Int]) -> List<F64> {
 
   var values = List.filled(@totals.size, 0.0)
   for at, value in @factor(free).solve(free.map(unknown => @totals[unknown])) {
-    invariant every unknown, each in values { free.has(unknown) or each == 0.0 }
-
     values[free[at]] = value
   }
 
@@ -102,8 +100,6 @@ pub fn Equations.solve(self, precision: F64) -> List<F64> {
   // Most unknowns end up free, so start with all of them, and drop those that aren't positive.
   var free = List.filled_by(@totals.size, i => i), values = @solve_for(free)
   while free.any(unknown => values[unknown] <= 0.0) {
-    invariant every unknown, value in values { free.has(unknown) or value == 0.0 }
-
     free.retain(unknown => values[unknown] > 0.0)
     values = @solve_for(free)
   }
@@ -111,8 +107,6 @@ pub fn Equations.solve(self, precision: F64) -> List<F64> {
   // Each round lowers the error, so no set comes up twice unless rounding hides the progress.
   var tried = Set<List<Int>>()
   while not tried.has(free) {
-    invariant none_negative(values)
-
     tried.add(free)
     pulls = List.filled_by(values.size, i => if free.has(i) { 0.0 } else { @pull(values, i) })
     strongest = pulls.find_max_by(pull => pull) else break

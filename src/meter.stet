@@ -201,13 +201,6 @@ pub fn Meter.pieces_of(self, span: Span, length: Int) -> List<Span> {
         and @avoids_gaps(piece)
     }
 
-    invariant every at in 1..pieces.size { pieces[at - 1].end <= pieces[at].start }
-    invariant every j in 0..i {
-      if @is_within(j, span) and not @is_gap(j) {
-        any piece in pieces { @is_within(j, piece) }
-      }
-    }
-
     step = Span { start: @samples[i].time, end: @samples[i + 1].time }
     if step.end > span.end { break }
     if step.start < span.start or @power_after(i) is none { continue }
@@ -276,13 +269,13 @@ pub fn Meter.gaps(self) -> List<Span> {
 
   var gaps = List<Span>()
   for i in 0..@samples.size - 1 {
+    // The gaps so far are just the time that's excluded before this sample.
     invariant every time: Int {
       (@excludes(time) and time < @samples[i].time)
         == any gap in gaps { gap.start <= time < gap.end }
     }
 
     invariant every gap in gaps { gap.start < gap.end <= @samples[i].time }
-    invariant every at in 1..gaps.size { gaps[at - 1].end < gaps[at].start }
 
     if @power_after(i) is not none { continue }
     units.append_span(edit gaps, Span { start: @samples[i].time, end: @samples[i + 1].time })

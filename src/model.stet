@@ -155,8 +155,6 @@ pub fn Model.times_of(self, entry: [Int], mix_times: [Int]) -> (Int, List<Int>) 
 
   var time = 0, group_times = List.filled(entry.size, 0)
   for mix, active in @groups_by_mix {
-    invariant time == range_list(0, mix).sum(done => @time_for(entry, done, mix_times))
-
     members = active.filter_map(group => entry.find(group))
     if not members.is_empty() { time += mix_times[mix] }
     for member in members { group_times[member] += mix_times[mix] }

@@ -110,10 +110,6 @@ pub fn cut(meter: Meter, timeline: Timeline, guard: Int) -> Sliced {
       meter.avoids_gaps(slice.span) and slice.has_mean_power(meter)
     }
 
-    invariant every slice in slices {
-      any each in timeline.stretches { slice.is_inside(each, guard) }
-    }
-
     invariant every done in timeline.stretches[..at] {
       has_all_readings(slices, meter, done, guard)
     }

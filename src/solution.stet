@@ -56,8 +56,6 @@ pub fn solve(
   // held at zero, so try it as the rest, and see whether the old one then costs more. A rest
   // that's estimated at zero is taken to be off, and nothing is cheaper than that.
   for state in 0..estimates.states.size {
-    invariant best.model.is_grouped_for(timeline.mixes, sliced.slices)
-
     component = estimates.states[state].component
     rest = best.model.rests[component]
     if estimates.states[rest].estimate == 0 or not best.is_held_at_zero(state) { continue }

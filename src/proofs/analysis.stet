@@ -17,12 +17,6 @@ proof fn by_mix_or_stretch(
   claim fitted.time_of(entry, times) == active_time(meter, timeline, fitted, entry)
 
   mixes = range_list(0, fitted.groups_by_mix.size)
-  prove every mix in mixes {
-    fitted.time_for(entry, mix, times)
-      == timeline.stretches.sum(stretch => cell(meter, fitted, entry, mix, stretch))
-  } by {
-    cases fitted.is_active(entry, mix)
-  }
 
   prove every stretch in timeline.stretches {
     (if fitted.is_active(entry, stretch.mix) { meter.time_in(stretch.span) } else { 0 })

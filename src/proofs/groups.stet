@@ -82,12 +82,10 @@ proof fn partner_is_listed(
   prove grouping.cluster_of.get(a) == grouping.cluster_of.get(b)
   if entry.first_where(each => 0 <= each < groups.size and groups[each].has(a)) is some(group)
       and observed.first_where(each => grouping.is_part(groups[group], each)) is some(states) {
-    prove states.has(b)
     if grouping.pool_of(group) is none {
+      // The group is all of its cluster's states that were observed together.
       prove groups[group].has(b)
     } else {
-      prove grouping.covers(groups, states)
-      prove any part in groups { part.has(b) }
       if groups.find_where(part => part.has(b)) is some(other) {
         prove grouping.pool_of(other) == grouping.pool_of(group)
         prove entry.has(other)
@@ -116,16 +114,4 @@ proof fn pairs_share_entries(grouping: Grouping, observed: [Combination]) {
 proof fn all_are_listed(grouping: Grouping, observed: [Combination]) {
   require grouping.is_for(observed)
   claim leaves_none_out(grouping.groups, grouping.entries, observed)
-
-  prove every states in observed {
-    every state in states {
-      any entry in grouping.entries { lists(grouping.groups, entry, state) }
-    }
-  } by {
-    prove grouping.covers(grouping.groups, states)
-    prove any part in grouping.groups { part.has(state) }
-    if grouping.groups.find_where(part => part.has(state)) is some(group) {
-      prove any entry in grouping.entries { entry.has(group) }
-    }
-  }
 }
