@@ -2,6 +2,7 @@
 import ./align { Alignment }
 import ./endings { Ending }
 import ./findings { Finding, Percent }
+import ./groups { lists }
 import ./ledger { Charge, Ledger }
 import ./meter { Meter }
 import ./model { Model }
@@ -112,6 +113,20 @@ pub fn analyze(estimates: Profile, log: PhoneLog, meter: Meter, settings: Settin
         }
       }
     }
+  }
+
+  // The rows are the model's entries, and so leave out no state that was sliced.
+  claim if succeeds {
+    fitted = result.solution.model
+    (any slices.cut(_, _, _) returned sliced {
+      fitted.lists_all(log.timeline.mixes, sliced.slices)
+    })
+      and result.findings.size == fitted.entries.size
+      and every at, entry in fitted.entries {
+        every state: Int {
+          result.findings[at].states.has(state) == lists(fitted.groups, entry, state)
+        }
+      }
   }
 
   // Each row's time is what the meter measured while the log had its states, and leaves out the
