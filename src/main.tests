@@ -695,3 +695,313 @@ test "a wake lock may start and stop just one sample from logged changes" with s
     expect run_command(arguments).stdout.starts_with("Wrong estimates\n  None found.\n")
   })
 }
+
+// A script that sends requests of four seconds each, with a meter that's sampled once a second. The
+// radio draws 450 mW more during a request than just after it.
+fn requests(starts: [Int], estimate: Int, screen_power: Int = 300) -> Bench {
+  var bench = Bench { length: 110_000, period: 1000, offset: 2000 }
+  bench.mark(3000, 7000)
+  bench.mark(99_000, 105_000)
+  bench.state("cpu", "idle", 30, 30)
+  bench.state("screen", "off", 0, 0)
+  bench.state("screen", "on", 300, screen_power)
+  bench.state("radio", "idle", 0, 0)
+  bench.state("radio", "active", estimate, 450)
+  for start in [11_000, 26_000] { bench.use("screen", "on", start, start + 6000) }
+  for start in starts { bench.use("radio", "active", start, start + 4000) }
+  bench
+}
+
+// Either a radio that draws 700 mW and lingers for 8 s, or one that draws 450 mW on top of a lock.
+fn three_requests(estimate: Int) -> Bench {
+  var bench = requests([40_000, 49_000, 58_000], estimate)
+  bench.draw(40_000, 70_000, 250)
+  bench
+}
+
+test "a burst of requests keeps its tail, and its right estimate" with scenarios {
+  expect_report(three_requests(700), """
+    Wrong estimates
+      radio active lingers for 8.0 s: the phone counts 4.500 J too little.
+
+    Costs
+      State          Time s  Estimate mW  Corrected mW  ± mW  Verdict
+      baseline      110.000         30.0          30.0   0.0  ok
+      marker on      10.000            -        2000.0   0.0  no estimate
+      screen on      12.000        300.0         300.0   0.0  ok
+      radio active   12.000        700.0         700.0   0.0  ok
+      The baseline is the phone at rest: cpu idle, screen off, radio idle.
+      Other rows take the phone's estimates for those resting states as right.
+
+    Lingering power
+      After         While       Times   Lasting s  Extra mW  ± mW
+      radio active  radio idle      3  0.0 to 8.0     250.0   0.0
+
+    Unexplained drain
+      None found.
+
+    Energy
+                                                 µJ
+      Attributed                         39,800,000
+        baseline                          3,300,000
+        marker on                        20,000,000
+        screen on                         3,600,000
+        radio active                      8,400,000
+        0.0 to 8.0 s after radio active   4,500,000
+      Remainder                            +120,000
+        before or after the log            +120,000
+        in unexplained periods                    0
+        scattered                                 0
+      Meter's total                      39,920,000
+
+    Alignment
+      Found 2 of 2 markers, to within 0.000 s.
+      The log runs from 2.000 to 112.000 s on the meter's clock.
+      The markers show no drift between the clocks.
+
+    Recording
+      The meter measured 114.000 s, and the costs rest on 78.000 s of that.
+
+    """)
+}
+
+test "a close estimate finds the tail of two requests, under another state" with scenarios {
+  var bench = requests([40_000, 49_000], 660, screen_power: 420)
+  bench.use("screen", "on", 57_000, 66_000)
+  bench.draw(40_000, 61_000, 250)
+  expect_report(bench, """
+    Wrong estimates
+      radio active lingers for 8.0 s: the phone counts 3.250 J too little.
+      screen on draws 420.0 mW, not 300.0: the phone counts 2.520 J too little.
+
+    Costs
+      State          Time s  Estimate mW  Corrected mW  ± mW  Verdict
+      baseline      110.000         30.0          30.0   0.0  ok
+      marker on      10.000            -        2000.0   0.0  no estimate
+      screen on      21.000        300.0         420.0   0.0  too low
+      radio active    8.000        660.0         700.0   0.0  ok
+      The baseline is the phone at rest: cpu idle, screen off, radio idle.
+      Other rows take the phone's estimates for those resting states as right.
+
+    Lingering power
+      After         While       Times   Lasting s  Extra mW  ± mW
+      radio active  radio idle      2  0.0 to 8.0     250.0   0.0
+
+    Unexplained drain
+      None found.
+
+    Energy
+                                                 µJ
+      Attributed                         40,970,000
+        baseline                          3,300,000
+        marker on                        20,000,000
+        screen on                         8,820,000
+        radio active                      5,600,000
+        0.0 to 8.0 s after radio active   3,250,000
+      Remainder                            +120,000
+        before or after the log            +120,000
+        in unexplained periods                    0
+        scattered                                 0
+      Meter's total                      41,090,000
+
+    Alignment
+      Found 2 of 2 markers, to within 0.000 s.
+      The log runs from 2.000 to 112.000 s on the meter's clock.
+      The markers show no drift between the clocks.
+
+    Recording
+      The meter measured 114.000 s, and the costs rest on 78.000 s of that.
+
+    """)
+}
+
+test "a gap in a burst's pause counts for nothing" with scenarios {
+  with_bench(three_requests(700), () => {
+    recorded = scenarios.read_file("meter.csv") else panic("it was written")
+    write_file("meter.csv", recorded.replace("\n48000000e-6,280000e-3", "\n48,"))
+    expect run_command(arguments).stdout == """
+      Wrong estimates
+        radio active lingers for 8.0 s: the phone counts 4.250 J too little.
+
+      Costs
+        State          Time s  Estimate mW  Corrected mW  ± mW  Verdict
+        baseline      109.000         30.0          30.0   0.0  ok
+        marker on      10.000            -        2000.0   0.0  no estimate
+        screen on      12.000        300.0         300.0   0.0  ok
+        radio active   12.000        700.0         700.0   0.0  ok
+        The baseline is the phone at rest: cpu idle, screen off, radio idle.
+        Other rows take the phone's estimates for those resting states as right.
+
+      Lingering power
+        After         While       Times   Lasting s  Extra mW  ± mW
+        radio active  radio idle      3  0.0 to 8.0     250.0   0.0
+
+      Unexplained drain
+        None found.
+
+      Energy
+                                                   µJ
+        Attributed                         39,520,000
+          baseline                          3,270,000
+          marker on                        20,000,000
+          screen on                         3,600,000
+          radio active                      8,400,000
+          0.0 to 8.0 s after radio active   4,250,000
+        Remainder                            +120,000
+          before or after the log            +120,000
+          in unexplained periods                    0
+          scattered                                 0
+        Meter's total                      39,640,000
+
+      Alignment
+        Found 2 of 2 markers, to within 0.000 s.
+        The log runs from 2.000 to 112.000 s on the meter's clock.
+        The markers show no drift between the clocks.
+
+      Recording
+        The meter measured 113.000 s, and the costs rest on 77.000 s of that.
+        Gap from 48.000 to 49.000 s on the meter's clock, excluded.
+
+      """
+  })
+}
+
+test "a lock that's taken with the first request is a drain if the estimate says so"
+    with scenarios {
+  expect_report(three_requests(450), """
+    Wrong estimates
+      None found.
+
+    Costs
+      State          Time s  Estimate mW  Corrected mW  ± mW  Verdict
+      baseline      110.000         30.0          30.0   0.0  ok
+      marker on      10.000            -        2000.0   0.0  no estimate
+      screen on      12.000        300.0         300.0   0.0  ok
+      radio active   12.000        450.0         450.0   0.0  ok
+      The baseline is the phone at rest: cpu idle, screen off, radio idle.
+      Other rows take the phone's estimates for those resting states as right.
+
+    Lingering power
+      None found.
+
+    Unexplained drain
+       Phone's clock s   Meter's clock s  Measured s     mW          µJ
+      41.000 to 70.000  43.000 to 72.000      29.000  250.0  +7,250,000
+
+    Energy
+                                         µJ
+      Attributed                 32,300,000
+        baseline                  3,300,000
+        marker on                20,000,000
+        screen on                 3,600,000
+        radio active              5,400,000
+      Remainder                  +7,620,000
+        before or after the log    +120,000
+        in unexplained periods   +7,250,000
+        scattered                  +250,000
+      Meter's total              39,920,000
+
+    Alignment
+      Found 2 of 2 markers, to within 0.000 s.
+      The log runs from 2.000 to 112.000 s on the meter's clock.
+      The markers show no drift between the clocks.
+
+    Recording
+      The meter measured 114.000 s, and the costs rest on 60.000 s of that.
+
+    """)
+}
+
+test "power that stays through a pause longer than it lingers is a drain" with scenarios {
+  var bench = requests([40_000, 60_000], 900)
+  bench.draw(40_000, 70_000, 250)
+  expect_report(bench, """
+    Wrong estimates
+      radio active draws 450.0 mW, not 900.0: the phone counts 3.600 J too much.
+
+    Costs
+      State          Time s  Estimate mW  Corrected mW  ± mW  Verdict
+      baseline      110.000         30.0          30.0   0.0  ok
+      marker on      10.000            -        2000.0   0.0  no estimate
+      screen on      12.000        300.0         300.0   0.0  ok
+      radio active    8.000        900.0         450.0   0.0  too high
+      The baseline is the phone at rest: cpu idle, screen off, radio idle.
+      Other rows take the phone's estimates for those resting states as right.
+
+    Lingering power
+      None found.
+
+    Unexplained drain
+       Phone's clock s   Meter's clock s  Measured s     mW          µJ
+      41.000 to 70.000  43.000 to 72.000      29.000  250.0  +7,250,000
+
+    Energy
+                                         µJ
+      Attributed                 30,500,000
+        baseline                  3,300,000
+        marker on                20,000,000
+        screen on                 3,600,000
+        radio active              3,600,000
+      Remainder                  +7,620,000
+        before or after the log    +120,000
+        in unexplained periods   +7,250,000
+        scattered                  +250,000
+      Meter's total              38,120,000
+
+    Alignment
+      Found 2 of 2 markers, to within 0.000 s.
+      The log runs from 2.000 to 112.000 s on the meter's clock.
+      The markers show no drift between the clocks.
+
+    Recording
+      The meter measured 114.000 s, and the costs rest on 60.000 s of that.
+
+    """)
+}
+
+test "power that comes before the first request is a drain" with scenarios {
+  var bench = requests([40_000, 49_000, 58_000], 700)
+  bench.draw(36_000, 70_000, 250)
+  expect_report(bench, """
+    Wrong estimates
+      radio active draws 450.0 mW, not 700.0: the phone counts 3.000 J too much.
+
+    Costs
+      State          Time s  Estimate mW  Corrected mW  ± mW  Verdict
+      baseline      110.000         30.0          30.0   0.0  ok
+      marker on      10.000            -        2000.0   0.0  no estimate
+      screen on      12.000        300.0         300.0   0.0  ok
+      radio active   12.000        700.0         450.0   0.0  too high
+      The baseline is the phone at rest: cpu idle, screen off, radio idle.
+      Other rows take the phone's estimates for those resting states as right.
+
+    Lingering power
+      None found.
+
+    Unexplained drain
+       Phone's clock s   Meter's clock s  Measured s     mW          µJ
+      36.000 to 70.000  38.000 to 72.000      34.000  250.0  +8,500,000
+
+    Energy
+                                         µJ
+      Attributed                 32,300,000
+        baseline                  3,300,000
+        marker on                20,000,000
+        screen on                 3,600,000
+        radio active              5,400,000
+      Remainder                  +8,620,000
+        before or after the log    +120,000
+        in unexplained periods   +8,500,000
+        scattered                         0
+      Meter's total              40,920,000
+
+    Alignment
+      Found 2 of 2 markers, to within 0.000 s.
+      The log runs from 2.000 to 112.000 s on the meter's clock.
+      The markers show no drift between the clocks.
+
+    Recording
+      The meter measured 114.000 s, and the costs rest on 56.000 s of that.
+
+    """)
+}
