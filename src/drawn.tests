@@ -106,13 +106,63 @@ fn Bench.lock(self, placing: Placing) -> Lock {
   }
 }
 
-// A phone, the drain that was added to it if there is one, and the analysis.
-data Run { bench: Bench, lock: Lock?, results: Analysis }
+// A modem's uses, and what it draws after each one until `length` is up or it's used again.
+data Burst { uses: List<(Int, Int)>, length: Int, power: Int }
 
-fn Run.new(take bench: Bench, lock: Lock?) -> Run {
+// How long a burst's pauses may be: two samples, as long as the tail, or half as long again.
+type Pace = back_to_back | within_the_tail | uneven
+
+// Adds two to ten uses of a modem whose estimate is right. They may start with the log, or go on
+// until it ends. A GPS may be used with it.
+fn Bench.burst(edit self, pace: Pace) -> Burst {
+  var rng = random.new(@seed + (2 << 40))
+  (beat, least) = (@beat(), max(40, (5.0 * @noise).to_int_clamped()))
+  (length, power) = (rng.between(2 * beat, 6 * beat), rng.between(least, 400))
+  longest_pause = match pace {
+    :back_to_back => 2 * @period
+    :within_the_tail => length
+    :uneven => length * 3 / 2
+  }
+
+  var uses = List<(Int, Int)>(), end = 0
+  for at in 0..rng.between(2, 10) {
+    start = if at == 0 { 0 } else { end + rng.between(1, longest_pause) }
+    end = start + rng.between(beat, 2 * beat)
+    uses.push((start, end))
+  }
+
+  shift = [0, @length - end - rng.between(2 * beat, length)][..].get(rng.below(6))
+    else rng.between(3 * beat, 114 * beat - end - length)
+  uses = uses.map(((from, to)) => (from + shift, to + shift))
+  cost = power + rng.below(4) * 150
+  for (name, adds) in [("modem", cost), ("gps", 60)][..rng.between(1, 2)] {
+    @state(name, "rest", 10, 10)
+    @state(name, "on", 10 + adds, 10 + adds)
+    for (from, to) in uses { @use(name, "on", from, to) }
+  }
+
+  Burst { uses, length, power }
+}
+
+// When the tail is drawn.
+fn Burst.tails(self) -> List<(Int, Int)> {
+  List.filled_by(@uses.size, at => {
+    end = @uses[at].1
+    (end, min(end + @length, @uses.get(at + 1)?.0 else end + @length))
+  })
+}
+
+// A phone, the drain and the tail that were added to it if there are any, and the analysis.
+data Run { bench: Bench, lock: Lock?, burst: Burst?, results: Analysis }
+
+fn Run.new(take bench: Bench, lock: Lock?, take burst: Burst? = none) -> Run {
   if lock is some(drain) { bench.draw(drain.start, drain.end, drain.power) }
+  if burst is some(tailed) {
+    for (start, end) in tailed.tails() { bench.draw(start, end, tailed.power) }
+  }
+
   results = analysis.analyze(bench.profile(), bench.log(), bench.meter(), Settings {})
-  Run { bench, lock, results }
+  Run { bench, lock, burst, results }
 }
 
 fn Run.true_cost(self, finding: Finding) -> Int {
@@ -201,6 +251,16 @@ fn Run.lists_the_drain(self) -> Bool {
   is_timed and F64(missed) <= F64(4 * slice * lock.power) + @bench.noise * F64(time + slack)
 }
 
+// The tail is one stage, with its own power and time.
+fn Run.lists_the_tail(self) -> Bool {
+  burst = @burst else return @results.lingering.is_empty()
+  [stage] = @results.lingering else return false
+  time = burst.tails().sum(((start, end)) => @bench.measured(start, min(end, @bench.length)))
+  slack = 2 * max(@bench.period, 100) * burst.uses.size
+  F64((stage.power - 1000 * burst.power).abs()) <= 20.0 + 2000.0 * @bench.noise
+    and (stage.time / 1000 - time).abs() <= slack
+}
+
 fn Run.faults(self) -> List<Text> {
   var faults = List<Text>()
   for finding in @results.findings {
@@ -208,7 +268,7 @@ fn Run.faults(self) -> List<Text> {
     faults += @faults_in(finding).map(fault => "{finding}: {fault}")
   }
 
-  if not @results.lingering.is_empty() { faults.push("nothing lingers") }
+  if not @lists_the_tail() { faults.push("{@results.lingering} isn't what lingers") }
   if not @lists_the_drain() { faults.push("{@results.unexplained} isn't the drain") }
   faults
 }
@@ -235,4 +295,19 @@ test "a steady drain changes no cost or verdict on a phone of any shape" {
 test "a steady drain with an edge at a logged change gets no right estimate called wrong" {
   set_time_limit(120s)
   expect faults_with_lock(phone(each(0..seeds), [100]), :at_a_change) == []
+}
+
+test "a tail changes no cost or verdict, however closely the uses follow each other" {
+  set_time_limit(120s)
+  var bench = phone(each(0..seeds), [100])
+  burst = bench.burst(each(Pace.all))
+  expect Run(bench, none, burst).faults() == []
+}
+
+test "nor does a lock that's taken with a burst's first use, and passes for its tail" {
+  set_time_limit(120s)
+  var bench = phone(each(0..seeds), [100])
+  burst = bench.burst(:within_the_tail)
+  end = min(burst.uses[burst.uses.size - 1].1 + burst.length, bench.length)
+  expect Run(bench, Lock { start: burst.uses[0].0, end, power: burst.power }).faults() == []
 }
