@@ -10,6 +10,7 @@ import ./phone_log { PhoneLog, Stretch, Timeline }
 import ./profile { Profile }
 import ./slices
 import ./solution { Solution }
+import ./ties { Reach }
 import ./units { Span }
 
 part proofs/analysis
@@ -155,7 +156,8 @@ pub fn analyze(estimates: Profile, log: PhoneLog, meter: Meter, settings: Settin
   sliced = slices.cut(meter, timeline, guard)
   if sliced.slices.is_empty() { fail NothingSteady {} }
 
-  solved = solution.solve(estimates, timeline, meter, sliced, F64(settings.min_power))
+  reach = Reach { tolerance: settings.tolerance, min_power: settings.min_power }
+  solved = solution.solve(estimates, timeline, meter, sliced, reach)
   times = mix_times(meter, timeline)
   found = findings.compare(estimates, solved, times, settings.tolerance)
   prove every entry in solved.model.entries {

@@ -626,3 +626,75 @@ test "a stuck wake lock in a noisy ten-minute run gets no right estimate called 
   [(from, to, power)] = unexplained_in(bench) else panic("there should be one")
   expect (from - start).abs() <= 300 and (to - end).abs() <= 300 and (power - 80).abs() <= 2
 }
+
+// Three uses of a radio that adds 690 mW, and then draws `power` until `length` is up or it's used
+// again.
+fn burst(pause: Int, stages: [(Int, Int)], period: Int = 100, first: Int = 40_000) -> Bench {
+  var bench = Bench { length: 110_000, period }
+  bench.mark(3000, 7000)
+  bench.mark(99_000, 105_000)
+  bench.state("radio", "idle", 10, 10)
+  bench.state("radio", "active", 700, 700)
+  for use in 0..3 {
+    end = first + 4000 + use * (4000 + pause)
+    bench.use("radio", "active", end - 4000, end)
+    for (length, power) in stages {
+      bench.draw(end, end + if use == 2 { length } else { min(length, pause) }, power)
+    }
+  }
+
+  bench
+}
+
+fn expect_tail(bench: Bench, stages: [Text]) {
+  expect verdicts(bench)[..3] == ["10 10 right", "- 2000 no_estimate", "700 700 right"]
+  expect lingering_after(bench) == stages
+}
+
+test "a slow meter finds a burst's tail, whatever the length of its pauses" {
+  bench = burst(1000 * each(1..14), [(8000, 250)], period: 1000)
+  expect_tail(bench, ["radio active 8000 250"])
+  expect unexplained_in(bench).is_empty()
+}
+
+test "a burst's tail may draw as much as the state itself, or more" {
+  power = each(690, 900)
+  expect_tail(burst(5000, [(8000, power)]), ["radio active 8000 {power}"])
+}
+
+test "a burst's tail may end at another logged change" {
+  expect_tail(burst(5000, [(37_000, 250)], period: each(100, 1000)), ["radio active 37000 250"])
+}
+
+test "a tail that the log's end cuts short gets the longest length seen" {
+  (first, length) = each((88_000, 5000), (86_000, 5000), (81_000, 7000))
+  expect_tail(burst(5000, [(8000, 250)], first: first), ["radio active {length} 250"])
+}
+
+test "a tail that fills nearly all of the log isn't the baseline" {
+  expect_tail(burst(40_000, [(60_000, 250)], first: 8000), ["radio active 40000 250"])
+}
+
+test "a burst's tail that fades is shown in stages" {
+  expect_tail(burst(5000, [(3000, 100), (8000, 150)]), [
+    "radio active 3000 250",
+    "radio active 8000 150",
+  ])
+}
+
+test "a burst's tail is told apart from a steady drain that overlaps it" {
+  var bench = burst(5000, [(8000, 250)])
+  (start, end) =
+    each((20_000, 90_000), (20_000, 56_000), (42_000, 90_000), (46_000, 66_000), (51_000, 120_000))
+  bench.draw(start, end, each(80, 400))
+  expect_tail(bench, ["radio active 8000 250"])
+  expect unexplained_in(bench).size == 1
+}
+
+test "a lock that's taken during or after a burst's first use, or released early, isn't a tail" {
+  var bench = burst(5000, [], period: each(100, 1000))
+  (start, end) = each((42_000, 70_000), (44_000, 70_000), (40_000, 66_000), (40_000, 56_000))
+  for use in [40_000, 49_000, 58_000] { bench.draw(use, use + 4000, -250) }
+  bench.draw(start, end, 250)
+  expect verdicts(bench)[2] == "700 450 too_high" and lingering_after(bench).is_empty()
+}

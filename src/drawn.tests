@@ -217,7 +217,13 @@ fn Run.faults_in(self, finding: Finding) -> List<Text> {
 
   if not @owes_verdict(finding) { return faults }
   margin = finding.margin else return faults + ["it needs a margin"]
-  if margin > 12 * error { faults.push("its margin is too wide") }
+
+  // A burst isn't laid out in beats, so it may overlap a state more closely than others do. And its
+  // tail's end is only timed to a slice or so, which leaves some scatter in the states around it.
+  if margin > error * (if @burst is none { 12 } else { 24 }) {
+    faults.push("its margin is too wide")
+  }
+
   expected = verdict_on(estimate, truth - 2 * margin - 7 * error)
   if expected == verdict_on(estimate, truth + 2 * margin + 7 * error)
       and finding.verdict != expected {

@@ -1,4 +1,5 @@
 // Finds the costs and the tails that best explain a recording.
+import ./bursts { Burst, Extra, Leftover }
 import ./endings { Ending }
 import ./fit { Design }
 import ./meter { Meter }
@@ -7,11 +8,14 @@ import ./phone_log { Mix, Timeline }
 import ./profile { Profile }
 import ./robust
 import ./slices { Sliced }
-import ./steady { Drain }
+import ./steady { Drain, Plateau, Search }
 import ./steps
 import ./tails { Curve }
+import ./ties { Choice, Reach }
 import ./unexplained { Misfit }
 import ./units { Cost, Span }
+
+part settling
 
 // The power that lingers after one kind of ending. Each stage is a range of lags.
 pub data Tail { ending: Ending, stages: List<Span> }
@@ -38,19 +42,27 @@ pub fn Solution.margin(self, term: Int) -> Int? {
   (3.0 * error).round().to_int(0, units.max_power)
 }
 
-data Problem { model: Model, meter: read Meter, sliced: read Sliced, min_power: F64 }
+data Problem {
+  model: Model,
+  bursts: read List<Burst>,
+  estimates: read Profile,
+  meter: read Meter,
+  sliced: read Sliced,
+  min_power: F64,
+  reach: Reach,
+}
 
 pub fn solve(
   estimates: Profile,
   timeline: Timeline,
   meter: Meter,
   sliced: Sliced,
-  min_power: F64,
+  reach: Reach,
 ) -> Solution {
   claim result.model.is_grouped_for(timeline.mixes, sliced.slices)
 
   rests = model.usual_rests(estimates, timeline, sliced.slices)
-  var best = solve_with_rests(estimates, timeline, meter, sliced, min_power, rests)
+  var best = solve_with_rests(estimates, timeline, meter, sliced, reach, rests)
 
   // The phone may even be wrong about which state is the cheapest. A state that's below its rest is
   // held at zero, so try it as the rest, and see whether the old one then costs more. A rest
@@ -61,8 +73,8 @@ pub fn solve(
     if estimates.states[rest].estimate == 0 or not best.is_held_at_zero(state) { continue }
     var swapped = copy best.model.rests
     swapped[component] = state
-    trial = solve_with_rests(estimates, timeline, meter, sliced, min_power, swapped)
-    if trial.surely_costs(rest, min_power) { best = trial }
+    trial = solve_with_rests(estimates, timeline, meter, sliced, reach, swapped)
+    if trial.surely_costs(rest, F64(reach.min_power)) { best = trial }
   }
 
   best
@@ -89,19 +101,18 @@ fn solve_with_rests(
   timeline: Timeline,
   meter: Meter,
   sliced: Sliced,
-  min_power: F64,
+  reach: Reach,
   rests: Mix,
 ) -> Solution {
   claim result.model.is_grouped_for(timeline.mixes, sliced.slices)
 
-  problem = Problem {
-    model: Model(estimates, timeline, sliced.slices, rests),
-    meter,
-    sliced,
-    min_power,
-  }
-
-  problem.solve(endings.find(estimates, timeline, rests))
+  fitted = Model(estimates, timeline, sliced.slices, rests)
+  all_endings = endings.find(estimates, timeline, rests)
+  all_bursts = bursts.find(fitted, timeline, all_endings)
+  min_power = F64(reach.min_power)
+  Problem { model: fitted, bursts: all_bursts, estimates, meter, sliced, min_power, reach }.solve(
+    all_endings
+  )
 }
 
 // A fit that knows of no steady drain blames it on the states that it covers. That's a good enough
@@ -114,23 +125,29 @@ fn Problem.solve(self, all_endings: [Ending]) -> Solution {
   claim identical(result.model, @model)
 
   without_tails = @fit([])
-  drains = @steady_drains(without_tails)
-  var accounts: List<Solution> = [@around_drains(@add_tails(without_tails, all_endings))]
+  Leftovers { drains, extras } = @leftovers(without_tails)
+  var accounts: List<Solution> = [@account_from(@add_tails(without_tails, all_endings))]
   likely = steady.unlike_tails(drains)
   if not likely.is_empty() {
     lowered = @sliced.lowered(likely.map(drain => (drain.span, drain.power)))
     cleared = Problem { ..self, sliced: lowered }
-    accounts.push(@around_drains(cleared.add_tails(cleared.fit([]), all_endings)))
+    accounts.push(@account_from(cleared.add_tails(cleared.fit([]), all_endings)))
     repeated = all_endings.filter_map(ending => @tail_among(drains, ending))
-    if not repeated.is_empty() { accounts.push(@around_drains(@fit(repeated))) }
+    if not repeated.is_empty() { accounts.push(@account_from(@fit(repeated))) }
   }
 
+  if not extras.is_empty() { accounts.push(@account_from(without_tails)) }
   accounts.min_by(account => account.part_count()) else panic("there's the first")
 }
 
 // The tail that would explain why a drain ends at the same lag in most of an ending's lulls.
 fn Problem.tail_among(self, drains: [Drain], ending: Ending) -> Tail? {
-  ends = Set.of(drains.map(drain => drain.span.end)).keys().sorted()
+  // A slice that holds the end of a drain may be a drain of its own, but that's no second end.
+  var ends = List<Int>()
+  for end in drains.map(drain => drain.span.end).sorted() {
+    if not (ends.last() is some(last) and end - last <= @sliced.length) { ends.push(end) }
+  }
+
   var lags = List<Int>()
   for lull in ending.lulls {
     later = ends[ends.partition_point(end => end <= lull.start)..]
@@ -148,21 +165,30 @@ fn Problem.tail_among(self, drains: [Drain], ending: Ending) -> Tail? {
 }
 
 // Most steady drains are misfits too, but several may make up one.
-fn Solution.part_count(self) -> Int { @tails.size + max(@drains.size, @misfits.size) }
+fn Solution.unexplained_count(self) -> Int { max(@drains.size, @misfits.size) }
 
-fn Problem.around_drains(self, solved: Solution) -> Solution {
-  claim identical(result.model, @model)
+fn Solution.part_count(self) -> Int { @tails.size + @unexplained_count() }
 
-  @with_strong_tails(@fit(solved.tails, @steady_drains(solved)))
+// What a fit's costs and tails leave over: the steady drains, and the power that comes with bursts.
+data Leftovers { drains: List<Drain>, extras: List<Extra> }
+
+// A fit around the steady drains, and the extras that some of those may really be.
+fn Problem.around_drains(self, solved: Solution) -> (Solution, List<Extra>) {
+  claim identical(result.0.model, @model)
+
+  Leftovers { drains, extras } = @leftovers(solved)
+  (@with_strong_tails(@fit(solved.tails, drains)), extras)
 }
 
-fn Problem.steady_drains(self, solved: Solution) -> List<Drain> {
+fn Problem.leftovers(self, solved: Solution) -> Leftovers {
   sliced = @settled_slices(solved.tails)
   design = @design(sliced, solved.tails)
   fitted = solved.costs.map(cost => F64(cost))
   costs = steps.mend(design, sliced, fitted, @model.estimates, @min_power)
   rest_mix = @model.rest_mix
-  steady.Search { meter: @meter, sliced, design, costs, rest_mix, min_power: @min_power }.drains()
+  search = Search { meter: @meter, sliced, design, costs, rest_mix, min_power: @min_power }
+  plateaus = search.plateaus()
+  Leftovers { drains: search.drains(plateaus), extras: @extras_in(search, plateaus) }
 }
 
 // Adds tails one at a time, the most useful first. One component's tail also shows after any other

@@ -24,11 +24,12 @@ pub fn unlike_tails(drains: [Drain]) -> List<Drain> {
 }
 
 // The slices from `first` until `end`, which are all `power` above the costs.
-data Plateau {
+pub data Plateau {
   first: Int,
   end: Int,
   power: F64,
-  time: Int,  // that was measured from its start until the next plateau
+  deviation: F64,  // of that power
+  time: Int,       // that was measured from its start until the next plateau
   has_rest: Bool,
 }
 
@@ -42,19 +43,21 @@ pub data Search {
 }
 
 // A drain comes before those that are within it.
-pub fn Search.drains(self) -> List<Drain> {
-  plateaus = @plateaus()
-  floor = @lowest_level(plateaus, least_true_share, needs_rest: true)
-    else @lowest_level(plateaus, 1.0 / 3.0)
-  @drains_above(plateaus, floor else return [])
+pub fn Search.drains(self, plateaus: [Plateau]) -> List<Drain> {
+  @drains_above(plateaus, @floor(plateaus) else return [])
 }
 
 // The phone's true level is the lowest that fills a tenth of the log and is seen at rest. This is a
 // little less, since a level's edges may be mistimed. If there's none, it's the lower third.
 const least_true_share = 1.0 / 12.0
 
+pub fn Search.floor(self, plateaus: [Plateau]) -> F64? {
+  @lowest_level(plateaus, least_true_share, needs_rest: true)
+    else @lowest_level(plateaus, 1.0 / 3.0)
+}
+
 // A level that doesn't last neither makes a drain nor ends one.
-fn Search.plateaus(self) -> List<Plateau> {
+pub fn Search.plateaus(self) -> List<Plateau> {
   all = @sliced.slices
   lasting = levels.find(@sliced, @design.row_of, @design.residuals(all, @costs), @min_power)
     .filter(level => level.lasts(@sliced))
@@ -70,6 +73,7 @@ fn Search.plateaus(self) -> List<Plateau> {
       first: level.first,
       end: level.end,
       power: level.power,
+      deviation: (1.0 / level.weight).sqrt(),
       time: @meter.measure(Span { start: all[level.first].span.start, end }).time,
       has_rest: all[level.first..level.end].any(slice => slice.mix == @rest_mix),
     }

@@ -23,7 +23,7 @@ fn found_in(bench: Bench) -> List<(Int, Int, Int)> {
   rest_mix = timeline.mixes.find(bench.profile().cheapest_states(_ => true))
   costs = List.filled(term_count, 0.0)
   search = Search { meter, sliced, design, costs, rest_mix, min_power: 20_000.0 }
-  search.drains().map(drain => {
+  search.drains(search.plateaus()).map(drain => {
     (drain.span.start / 1000, drain.span.end / 1000, units.nearest(drain.power / 1000.0))
   })
 }

@@ -1,0 +1,124 @@
+// Gives each burst its tail, where that's a better account of its extra power than drain is.
+part of solution
+
+// A tail may have several stages, and one burst's may hide another's. Few runs need a second round.
+const max_rounds = 50
+
+fn Problem.account_from(self, start: Solution) -> Solution {
+  claim identical(result.model, @model)
+
+  var (solved, extras) = @around_drains(start)
+  for _ in 0..max_rounds {
+    disputes = extras.filter_map(extra => @dispute(solved, extra))
+    won = disputes.first_where(dispute => dispute.choice == :tail)
+      else return @leave_as_drain(solved, disputes)
+    (solved, extras) = (won.with_tail, won.extras_left)
+  }
+
+  solved
+}
+
+fn Problem.extras_in(self, search: Search, plateaus: [Plateau]) -> List<Extra> {
+  if @bursts.is_empty() or plateaus.size < 2 { return [] }
+  leftover = Leftover(search, plateaus)
+  extras = @bursts.filter_map(burst => leftover.extra_with(burst))
+  if not extras.is_empty() { return extras }
+
+  // The steps may have charged part of an extra to a rarely used state that changes as it comes or
+  // goes. The phone's estimates would then leave all of it over.
+  costs = List.filled_by(search.costs.size, term => {
+    (@model.estimates.get(term) else none).map(estimate => F64(estimate)) else search.costs[term]
+  })
+
+  by_estimates = Search { ..search, costs }
+  expected = Leftover(by_estimates, by_estimates.plateaus())
+  @bursts
+    .filter_map(burst => expected.extra_with(burst))
+    .filter(extra => leftover.changes_during(extra))
+    .map(extra => Extra { ..extra, rival: :other_costs })
+}
+
+// The account in which an extra is a tail, and whether to report that. As drain, the extra would
+// take `power` off its state's cost.
+data Dispute {
+  extra: Extra,
+  with_tail: Solution,
+  extras_left: List<Extra>,
+  power: Int,
+  choice: Choice,
+}
+
+// Is none if the tail doesn't hold up when it's fitted.
+fn Problem.dispute(self, solved: Solution, extra: Extra) -> Dispute? {
+  claim if result is some(dispute) { identical(dispute.with_tail.model, @model) }
+
+  Burst { term, endings: after, .. } = extra.burst
+  (with_tail, extras_left) = @around_drains(@fit(lengthened(solved.tails, after, extra.ends)))
+  power = try after.filter_map(ending => with_tail.last_power(ending)).min()
+  explains_more = with_tail.unexplained_count() < solved.unexplained_count()
+  holds_up = match extra.rival {
+    :nothing => true
+    :one_drain(_) => explains_more or 2 * (with_tail.costs[term] - solved.costs[term]) > power
+    :several_drains => explains_more
+    :other_costs => with_tail.unexplained_count() == 0
+  }
+
+  if not holds_up or with_tail.stage_count() <= solved.stage_count() { return none }
+  basis = model.basis_of(@estimates, @model.groups[term], @model.rests)
+  cost = basis.assumed + with_tail.costs[term]
+  choice: Choice = if extra.rival == :nothing {
+    :tail
+  } else {
+    ties.choose(try basis.estimate, shown(cost), shown(cost - power), @reach)
+  }
+
+  Dispute { extra, with_tail, extras_left, power, choice }
+}
+
+// The power of the last stage of an ending's tail.
+fn Solution.last_power(self, ending: Ending) -> Int? {
+  tail = try @tails.find_where(each => each.ending == ending)
+  @costs[@first_term(tail + 1) - 1]
+}
+
+// Costs are compared as they're printed, so that a fit's rounding can't tip the choice.
+fn shown(power: Int) -> Int { (power + 50) / 100 * 100 }
+
+fn Solution.stage_count(self) -> Int { @tails.sum(tail => tail.stages.size) }
+
+// Gives the tail after each of these endings more stages, as far as its lulls reach.
+fn lengthened(take tails: List<Tail>, after: [Ending], ends: [Int]) -> List<Tail> {
+  for ending in after {
+    longest = ending.lulls.map(lull => lull.length()).max() else panic("it has a lull")
+    if not tails.any(tail => tail.ending == ending) { tails.push(Tail { ending, stages: [] }) }
+    edit tail = tails.first_where(each => each.ending == ending) else panic("it's there now")
+    for end in ends {
+      stage = Span { start: tail.stages.last()?.end else 0, end: min(end, longest) }
+      if stage.length() > 0 { tail.stages.push(stage) }
+    }
+  }
+
+  tails
+}
+
+// The search for steady drains has usually found a tie's. It may not have if the drain ends at a
+// logged change or fills nearly all of the log, or if the pauses are too short to be sliced.
+fn Problem.leave_as_drain(self, solved: Solution, disputes: [Dispute]) -> Solution {
+  claim identical(result.model, @model) or identical(result, solved)
+
+  for Dispute { extra, with_tail, power, .. } in disputes {
+    :one_drain(span) = extra.rival else continue
+    is_found = List.filled_by(@model.groups.size, term => term).all(term => {
+      expected = with_tail.costs[term] - if term == extra.burst.term { power } else { 0 }
+      2 * (solved.costs[term] - max(expected, 0)).abs() < power
+    })
+
+    if not is_found and with_tail.drains.is_empty() {
+      return @with_strong_tails(@fit(solved.tails, [
+        Drain { span, power: F64(power), follows: [] },
+      ]))
+    }
+  }
+
+  solved
+}
