@@ -22,6 +22,7 @@ pub data Finding {
   added: Int,    // the part of `corrected` that the meter showed
   margin: Int?,  // how far off `corrected` may be, if that's known
   verdict: Verdict,
+  with_tail: Int?,  // what it may draw instead, if it lingers and there's no drain under it
 }
 
 pub type Percent = Int where 0 <= it <= 1000
@@ -45,8 +46,10 @@ spec fn verdict_for(estimate: Int, corrected: Int, margin: Int, tolerance: Int) 
   }
 }
 
-// Whether its verdict follows from the figures that are shown beside it.
+// Whether its verdict follows from the figures that are shown beside it. A row with a second
+// possible cost has no margin.
 pub spec fn Finding.is_judged(self, tolerance: Int) -> Bool {
+  if @with_tail is not none and @margin is not none { return false }
   estimate = @estimate else return @verdict == :no_estimate
   margin = @margin else return @verdict == :unsure
   @verdict == verdict_for(estimate, @corrected, margin, tolerance)
@@ -143,6 +146,7 @@ fn finding_for(
     added: mean_power(added, time),
     margin,
     verdict,
+    with_tail: solved.costs_with_tails.get(entry[0]).map(cost => mean_power(assumed, time) + cost),
   }
 }
 

@@ -1005,3 +1005,117 @@ test "power that comes before the first request is a drain" with scenarios {
 
     """)
 }
+
+test "a tie that the estimate can't settle is unsure, and names the other cost" with scenarios {
+  expect_report(three_requests(900), """
+    Wrong estimates
+      None found.
+
+    Costs
+      State          Time s  Estimate mW  Corrected mW  ± mW  Verdict
+      baseline      110.000         30.0          30.0   0.0  ok
+      marker on      10.000            -        2000.0   0.0  no estimate
+      screen on      12.000        300.0         300.0   0.0  ok
+      radio active   12.000        900.0         450.0     ?  unsure
+      The baseline is the phone at rest: cpu idle, screen off, radio idle.
+      Other rows take the phone's estimates for those resting states as right.
+      radio active may instead draw 700.0 mW and linger. Use it again after a longer pause.
+
+    Lingering power
+      None found.
+
+    Unexplained drain
+       Phone's clock s   Meter's clock s  Measured s     mW          µJ
+      41.000 to 70.000  43.000 to 72.000      29.000  250.0  +7,250,000
+
+    Energy
+                                         µJ
+      Attributed                 32,300,000
+        baseline                  3,300,000
+        marker on                20,000,000
+        screen on                 3,600,000
+        radio active              5,400,000
+      Remainder                  +7,620,000
+        before or after the log    +120,000
+        in unexplained periods   +7,250,000
+        scattered                  +250,000
+      Meter's total              39,920,000
+
+    Alignment
+      Found 2 of 2 markers, to within 0.000 s.
+      The log runs from 2.000 to 112.000 s on the meter's clock.
+      The markers show no drift between the clocks.
+
+    Recording
+      The meter measured 114.000 s, and the costs rest on 60.000 s of that.
+
+    """)
+}
+
+// The radio's row, with single spaces between its cells, and the last line of the Costs section.
+fn radio_cost(bench: Bench, options: Str = "") -> (Text, Text) {
+  var costs = List<Text>()
+  with_bench(bench, () => {
+    costs = section_in(run_command("{arguments} {options}").stdout, "Costs")
+  })
+
+  (costs[4].words().list().join(" "), costs[costs.size - 1].trim())
+}
+
+test "either option lets an estimate settle a tie, and the tail wins if both are as near"
+    with scenarios {
+  (estimate, options, row) = each(
+    (575, "", "450.0 ? unsure"),
+    (575, "--tolerance 22", "700.0 0.0 ok"),
+    (574, "--tolerance 22", "450.0 0.0 ok"),
+    (575, "--min-drain 125", "700.0 0.0 too low"),
+    (575, "--min-drain 124", "450.0 ? unsure"),
+    (720, "--tolerance 0", "700.0 0.0 too high"),
+    (721, "--tolerance 0", "450.0 ? unsure"),
+  )
+
+  expect radio_cost(three_requests(estimate), options).0 == "radio active 12.000 {estimate}.0 {row}"
+}
+
+test "it's only a tie if the power lasts as long as the longest pause, or to the log's end"
+    with scenarios {
+  (starts, end, verdict) = each(
+    ([40_000, 52_000][..], 64_000, "? unsure"),
+    ([40_000, 53_000][..], 65_000, "0.0 too high"),
+    ([40_000, 86_000][..], 120_000, "? unsure"),
+    ([40_000, 86_000][..], 108_000, "0.0 too high"),
+  )
+
+  var bench = requests(starts, 900)
+  bench.draw(40_000, end, 250)
+  expect radio_cost(bench).0 == "radio active 8.000 900.0 450.0 {verdict}"
+}
+
+test "a group's other cost counts its resting estimates, and ends the section" with scenarios {
+  var bench = three_requests(900)
+  bench.state("gps", "off", 5, 5)
+  bench.state("gps", "on", 60, 60)
+  bench.state("gps", "starting", 90, 90)
+  for start in [40_000, 49_000, 58_000] { bench.use("gps", "on", start, start + 4000) }
+  expect radio_cost(bench)
+    == (
+      "radio active + gps on 12.000 960.0 510.0 ? unsure",
+      "radio active + gps on may instead draw 760.0 mW and linger. Use it again after a longer pause.",
+    )
+}
+
+test "a lock that passes for a tail is a drain even if it's hard to find as one" with scenarios {
+  (starts, end) = each(
+    ([40_000, 45_000, 50_000][..], 70_000),
+    ([40_000, 49_000, 58_000][..], 99_000),
+    ([8000, 49_000, 90_000][..], 120_000),
+  )
+
+  (estimate, verdict) = each((450, "0.0 ok"), (900, "? unsure"))
+  var bench = requests(starts, estimate)
+  bench.draw(starts[0], end, 250)
+  expect radio_cost(bench).0 == "radio active 12.000 {estimate}.0 450.0 {verdict}"
+  with_bench(bench, () => {
+    expect section_in(run_command(arguments).stdout, "Wrong estimates") == ["  None found."]
+  })
+}

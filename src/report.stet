@@ -157,6 +157,11 @@ fn Report.costs(self) -> List<Text> {
     lines.push("Not measured, being unused, unrecorded or too brief: {@list(unmeasured)}.")
   }
 
+  for finding in @analysis.findings {
+    other = "may instead draw {milliwatts(finding.with_tail else continue)} mW and linger"
+    lines.push("{@title(finding)} {other}. Use it again after a longer pause.")
+  }
+
   lines
 }
 

@@ -11,7 +11,7 @@ fn Problem.account_from(self, start: Solution) -> Solution {
   for _ in 0..max_rounds {
     disputes = extras.filter_map(extra => @dispute(solved, extra))
     won = disputes.first_where(dispute => dispute.choice == :tail)
-      else return @leave_as_drain(solved, disputes)
+      else return @leave_as_drain(solved, disputes).unsure_of(disputes)
     (solved, extras) = (won.with_tail, won.extras_left)
   }
 
@@ -73,6 +73,20 @@ fn Problem.dispute(self, solved: Solution, extra: Extra) -> Dispute? {
   }
 
   Dispute { extra, with_tail, extras_left, power, choice }
+}
+
+// A tie that the estimate can't settle leaves its state's cost with no margin.
+fn Solution.unsure_of(take self, disputes: [Dispute]) -> Solution {
+  claim identical(result.model, old @model)
+
+  var marked = self
+  for Dispute { extra, with_tail, choice, .. } in disputes {
+    if choice == :neither and extra.rival is :one_drain(_) {
+      marked.costs_with_tails[extra.burst.term] = with_tail.costs[extra.burst.term]
+    }
+  }
+
+  marked
 }
 
 // The power of the last stage of an ending's tail.

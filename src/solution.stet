@@ -29,6 +29,9 @@ pub data Solution {
   standard_errors: List<F64?>,  // for each term, that of its whole entry
   misfits: List<Misfit>,
   fitted_time: Int,  // in the slices that were fitted, outside the unexplained periods
+
+  // For each term in a tie that its estimate doesn't settle, what it would add if it had a tail.
+  costs_with_tails: Map<Int, Cost> = Map(),
 }
 
 // The term of a tail's first stage.
@@ -38,6 +41,9 @@ pub fn Solution.first_term(self, tail: Int) -> Int {
 
 // Three standard errors of a term's cost, or none if that isn't known or is beyond any power.
 pub fn Solution.margin(self, term: Int) -> Int? {
+  claim if @costs_with_tails.has(term) { result is none }
+
+  if @costs_with_tails.has(term) { return none }
   error = try @standard_errors[term]
   (3.0 * error).round().to_int(0, units.max_power)
 }
