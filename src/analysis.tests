@@ -698,3 +698,39 @@ test "a lock that's taken during or after a burst's first use, or released early
   bench.draw(start, end, 250)
   expect verdicts(bench)[2] == "700 450 too_high" and lingering_after(bench).is_empty()
 }
+
+// A radio with two states that add 690 and 390 mW. From its first use until 70 s, 250 mW of that
+// never stops. Each use is a state, its start and its end in seconds.
+fn two_state_burst(uses: [(Str, Int, Int)], estimates: (Int, Int)) -> Bench {
+  var bench = Bench { ..Bench(110_000), period: 100 }
+  bench.state("radio", "idle", 10, 10)
+  bench.state("radio", "sending", estimates.0, 450)
+  bench.state("radio", "receiving", estimates.1, 150)
+  for (state, start, end) in uses { bench.use("radio", state, 1000 * start, 1000 * end) }
+  bench.draw(40_000, 70_000, 250)
+  bench
+}
+
+test "states that take turns or step into each other share a tie, and any estimate may settle it" {
+  uses = each(
+    [("sending", 40, 42), ("receiving", 42, 45), ("sending", 52, 55), ("receiving", 55, 62)][..],
+    [("sending", 40, 44), ("receiving", 49, 53), ("sending", 58, 62)][..],
+  )
+
+  (estimates, expected) = each(
+    ((700, 400), "700 700 right, 400 400 right"),
+    ((900, 400), "900 700 too_high, 400 400 right"),
+    ((450, 150), "450 450 right, 150 150 right"),
+    ((450, 280), "450 450 right, 280 150 too_high"),
+    ((700, 150), "700 450 unsure, 150 150 unsure"),
+  )
+
+  expect verdicts(two_state_burst(uses, estimates))[2..].join(", ") == expected
+}
+
+test "a burst may begin with a state that's used only once, but then it's no tie" {
+  uses = [("receiving", 40, 44), ("sending", 49, 53), ("sending", 58, 62)]
+  (sending, expected) =
+    each((700, "700 700 right"), (450, "450 450 right"), (900, "900 450 too_high"))
+  expect verdicts(two_state_burst(uses, (sending, 400)))[2..] == [expected, "400 400 right"]
+}

@@ -8,22 +8,78 @@ import ./slices { Sliced }
 import ./steady { Plateau, Search }
 import ./units { Span }
 
-// Two or more uses of a state, and the endings that follow each of them.
-pub data Burst { term: Int, uses: List<Span>, endings: List<Ending> }
+// Two or more uses of some states of one component, and the endings that follow each of them.
+pub data Burst {
+  terms: List<Int>,  // the groups whose costs depend on whether it has a tail
+  uses: List<Span>,
+  repeats: Set<Int>,  // the starts of the later uses that begin in the same state as the first
+  endings: List<Ending>,
+}
 
-// Leaves out the states that have no row with an estimate of its own.
+// One component's states may take turns, or step into each other, and then share a tail. So a state
+// is tried together with those that follow it before it's tried alone.
 pub fn find(fitted: Model, timeline: Timeline, all_endings: [Ending]) -> List<Burst> {
-  Set.of(all_endings.map(ending => ending.from)).keys().filter_map(state => {
-    term = try fitted.groups.find_where(group => group.has(state))
-    is_judged = fitted.estimates[term] is not none
-      and fitted.entries.has([term])
+  var bursts = List<Burst>()
+  for component, rest in fitted.rests {
+    var uses = Map<Int, List<Span>>()
+    for stay in endings.stays_of(timeline, component) {
+      if stay.state != rest { uses.get_or_insert(stay.state, []).push(stay.span) }
+    }
+
+    in_order = uses.map((state, spans) => Used { state, spans })
+    for at in 0..in_order.size {
+      for count in Set.of([run_length(in_order[at..]), 1]) {
+        bursts.push(burst_of(in_order[at..at + count], fitted, timeline, all_endings) else continue)
+      }
+    }
+  }
+
+  bursts
+}
+
+data Used { state: Int, spans: List<Span> }
+
+// These states are in order of first use. This counts them up to one that's used twice, and then
+// each that's first used before those are finished with.
+fn run_length(states: [Used]) -> Int {
+  var end = Int.min_value(), is_repeated = false
+  for count, each in states {
+    if is_repeated and each.spans[0].start > end { return count }
+    end = max(end, each.spans[each.spans.size - 1].end)
+    is_repeated = is_repeated or each.spans.size > 1
+  }
+
+  if is_repeated { states.size } else { 1 }
+}
+
+// Is none unless their rows have estimates of their own, which a marker, a mean or the baseline
+// doesn't.
+fn burst_of(used: [Used], fitted: Model, timeline: Timeline, all_endings: [Ending]) -> Burst? {
+  var uses = List<Span>()
+  for span in used.flat_map(each => each.spans).sorted_by(span => span.start) {
+    units.append_span(edit uses, span)
+  }
+
+  states = used.map(each => each.state)
+  after = all_endings.filter(ending => states.has(ending.from) and not states.has(ending.to))
+  finished = uses.count(use => use.end < timeline.span().end)
+  if uses.size < 2 or after.sum(ending => ending.lulls.size) != finished { return none }
+
+  // If the first state begins no other use, a drain could as well start after it, at no cost to it.
+  repeats = Set.of(uses[1..].map(use => use.start))
+    .intersection(Set.of(used[0].spans.map(span => span.start)))
+  at_stake = if repeats.is_empty() { states[1..] } else { states[..] }
+  terms = List
+    .filled_by(fitted.groups.size, term => term)
+    .filter(term => fitted.groups[term].any(state => at_stake.has(state)))
+  are_judged = terms.all(term => {
+    fitted.estimates[term] is not none
+      and fitted.entries.any(entry => entry == [term])
       and not fitted.groups[term].has(model.baseline)
-    uses = timeline.spans_where(mix => mix.has(state))
-    if not is_judged or uses.size < 2 { return none }
-    burst = Burst { term, uses, endings: all_endings.filter(ending => ending.from == state) }
-    finished = uses.count(use => use.end < timeline.span().end)
-    if burst.lulls().size == finished { burst } else { none }
   })
+
+  if terms.is_empty() or not are_judged { return none }
+  Burst { terms, uses, repeats, endings: after }
 }
 
 fn Burst.lulls(self) -> List<Span> {
@@ -37,7 +93,7 @@ fn Burst.pauses(self) -> List<Span> {
 // What else a burst's extra power could be, if it isn't a tail.
 pub type Rival =
   | one_drain(Span)  // it stays through every pause, so this is a tie
-  | several_drains   // it's seen to end just once, and not as one drain would
+  | several_drains   // it's seen to end just once at most, but it isn't a tie
   | other_costs      // it's only left over if the phone's estimates are taken for the costs
   | nothing          // it's seen to end twice or more, as a tail does
 
@@ -158,7 +214,7 @@ fn Leftover.least_extra(self, spans: [Span], level: F64) -> F64? {
     .min_by(extra => extra)
 }
 
-// How far the first use ends above the next lull that's seen, and how far the later ones usually
+// How far the first use ends above the next lull that's seen, and how far its repeats usually
 // start above theirs.
 fn Leftover.excesses(self, burst: Burst, lulls: [Span]) -> (F64?, F64?) {
   var first: F64? = none, later = List<F64>(), in_lull: F64? = none, unvisited = lulls.size
@@ -172,7 +228,7 @@ fn Leftover.excesses(self, burst: Burst, lulls: [Span]) -> (F64?, F64?) {
     if parts.is_empty() { continue }
     if at == 0 {
       first = parts[parts.size - 1].power - level
-    } else {
+    } else if burst.repeats.has(use.start) {
       later.push(parts[0].power - level)
     }
   }
@@ -222,7 +278,7 @@ fn Leftover.stage_ends(self, span: Span) -> List<Int> {
 // as any of them, or last until the log ends.
 fn Leftover.drain_for(self, burst: Burst, load: Load) -> Span? {
   pauses = burst.pauses().map(pause => @course_in(pause, load))
-  if pauses.any(pause => pause.surely_ends()) { return none }
+  if burst.repeats.is_empty() or pauses.any(pause => pause.surely_ends()) { return none }
   final_end = burst.uses[burst.uses.size - 1].end
   log_end = @sliced.slices[@sliced.slices.size - 1].span.end
   after = @course_in(Span { start: final_end, end: log_end }, load)

@@ -22,9 +22,9 @@ pub fn find(estimates: Profile, timeline: Timeline, rests: Mix) -> List<Ending> 
   lulls.map(((from, to), spans) => Ending { from, to, lulls: spans })
 }
 
-data Stay { state: Int, span: Span }
+pub data Stay { state: Int, span: Span }
 
-fn stays_of(timeline: Timeline, component: Int) -> List<Stay> {
+pub fn stays_of(timeline: Timeline, component: Int) -> List<Stay> {
   var stays = List<Stay>()
   for stretch in timeline.stretches {
     state = timeline.mixes[stretch.mix][component]

@@ -39,7 +39,7 @@ fn Problem.extras_in(self, search: Search, plateaus: [Plateau]) -> List<Extra> {
 }
 
 // The account in which an extra is a tail, and whether to report that. As drain, the extra would
-// take `power` off its state's cost.
+// take `power` off its states' costs.
 data Dispute {
   extra: Extra,
   with_tail: Solution,
@@ -52,37 +52,38 @@ data Dispute {
 fn Problem.dispute(self, solved: Solution, extra: Extra) -> Dispute? {
   claim if result is some(dispute) { identical(dispute.with_tail.model, @model) }
 
-  Burst { term, endings: after, .. } = extra.burst
+  Burst { terms, endings: after, .. } = extra.burst
   (with_tail, extras_left) = @around_drains(@fit(lengthened(solved.tails, after, extra.ends)))
   power = try after.filter_map(ending => with_tail.last_power(ending)).min()
   explains_more = with_tail.unexplained_count() < solved.unexplained_count()
   holds_up = match extra.rival {
     :nothing => true
-    :one_drain(_) => explains_more or 2 * (with_tail.costs[term] - solved.costs[term]) > power
+    :one_drain(_) =>
+      explains_more or terms.any(term => 2 * (with_tail.costs[term] - solved.costs[term]) > power)
     :several_drains => explains_more
     :other_costs => with_tail.unexplained_count() == 0
   }
 
   if not holds_up or with_tail.stage_count() <= solved.stage_count() { return none }
-  basis = model.basis_of(@estimates, @model.groups[term], @model.rests)
-  cost = basis.assumed + with_tail.costs[term]
-  choice: Choice = if extra.rival == :nothing {
-    :tail
-  } else {
-    ties.choose(try basis.estimate, shown(cost), shown(cost - power), @reach)
-  }
+  votes = terms.map(term => {
+    basis = model.basis_of(@estimates, @model.groups[term], @model.rests)
+    cost = basis.assumed + with_tail.costs[term]
+    estimate = basis.estimate else panic("a burst's states have estimates")
+    ties.choose(estimate, shown(cost), shown(cost - power), @reach)
+  })
 
+  choice: Choice = if extra.rival == :nothing { :tail } else { ties.agreed(votes) }
   Dispute { extra, with_tail, extras_left, power, choice }
 }
 
-// A tie that the estimate can't settle leaves its state's cost with no margin.
+// A tie that the estimate can't settle leaves its states' costs with no margins.
 fn Solution.unsure_of(take self, disputes: [Dispute]) -> Solution {
   claim identical(result.model, old @model)
 
   var marked = self
   for Dispute { extra, with_tail, choice, .. } in disputes {
     if choice == :neither and extra.rival is :one_drain(_) {
-      marked.costs_with_tails[extra.burst.term] = with_tail.costs[extra.burst.term]
+      for term in extra.burst.terms { marked.costs_with_tails[term] = with_tail.costs[term] }
     }
   }
 
@@ -123,7 +124,7 @@ fn Problem.leave_as_drain(self, solved: Solution, disputes: [Dispute]) -> Soluti
   for Dispute { extra, with_tail, power, .. } in disputes {
     :one_drain(span) = extra.rival else continue
     is_found = List.filled_by(@model.groups.size, term => term).all(term => {
-      expected = with_tail.costs[term] - if term == extra.burst.term { power } else { 0 }
+      expected = with_tail.costs[term] - if extra.burst.terms.has(term) { power } else { 0 }
       2 * (solved.costs[term] - max(expected, 0)).abs() < power
     })
 

@@ -37,6 +37,19 @@ pub fn choose(estimate: Int, with_tail: Int, on_drain: Int, reach: Reach) -> Cho
   }
 }
 
+// States that share a tie settle it only if none of their estimates points the other way.
+pub fn agreed(choices: [Choice]) -> Choice {
+  claim if choices.has(:tail) { result != :drain }
+  claim if choices.has(:drain) { result != :tail }
+  claim if choices is [only] { result == only }
+
+  match (choices.has(:tail), choices.has(:drain)) {
+    (true, false) => :tail
+    (false, true) => :drain
+    else => :neither
+  }
+}
+
 const usual = Reach { tolerance: 10, min_power: 20 }
 
 test choose {
