@@ -4,6 +4,7 @@ part of solution
 // A tail may have several stages, and one burst's may hide another's. Few runs need a second round.
 const max_rounds = 50
 
+// Fits around the steady drains, and then gives the bursts their tails one at a time.
 fn Problem.account_from(self, start: Solution) -> Solution {
   claim identical(result.model, @model)
 
@@ -55,6 +56,9 @@ fn Problem.dispute(self, solved: Solution, extra: Extra) -> Dispute? {
   Burst { terms, endings: after, .. } = extra.burst
   (with_tail, extras_left) = @around_drains(@fit(lengthened(solved.tails, after, extra.ends)))
   power = try after.filter_map(ending => with_tail.last_power(ending)).min()
+
+  // A tail may just stand in for the cost of the state that it fills, so it has to make a
+  // difference.
   explains_more = with_tail.unexplained_count() < solved.unexplained_count()
   holds_up = match extra.rival {
     :nothing => true
@@ -88,6 +92,11 @@ fn Solution.unsure_of(take self, disputes: [Dispute]) -> Solution {
   }
 
   marked
+}
+
+// Whether the extra is plainly a tail, and one that this account has.
+fn Solution.has_found(self, extra: Extra) -> Bool {
+  extra.rival == :nothing and @tails.any(tail => extra.burst.endings.has(tail.ending))
 }
 
 // The power of the last stage of an ending's tail.
@@ -129,9 +138,8 @@ fn Problem.leave_as_drain(self, solved: Solution, disputes: [Dispute]) -> Soluti
     })
 
     if not is_found and with_tail.drains.is_empty() {
-      return @with_strong_tails(@fit(solved.tails, [
-        Drain { span, power: F64(power), follows: [] },
-      ]))
+      drain = Drain { span, power: F64(power), follows: [] }
+      return @with_strong_tails(@fit(solved.tails, [drain]))
     }
   }
 

@@ -116,9 +116,17 @@ fn solve_with_rests(
   all_endings = endings.find(estimates, timeline, rests)
   all_bursts = bursts.find(fitted, timeline, all_endings)
   min_power = F64(reach.min_power)
-  Problem { model: fitted, bursts: all_bursts, estimates, meter, sliced, min_power, reach }.solve(
-    all_endings
-  )
+  problem = Problem {
+    model: fitted,
+    bursts: all_bursts,
+    estimates,
+    meter,
+    sliced,
+    min_power,
+    reach,
+  }
+
+  problem.solve(all_endings)
 }
 
 // A fit that knows of no steady drain blames it on the states that it covers. That's a good enough
@@ -142,7 +150,12 @@ fn Problem.solve(self, all_endings: [Ending]) -> Solution {
     if not repeated.is_empty() { accounts.push(@account_from(@fit(repeated))) }
   }
 
-  if not extras.is_empty() { accounts.push(@account_from(without_tails)) }
+  // Tails that were fitted in ignorance of a burst's may hide it.
+  if extras.any(extra => not accounts[0].has_found(extra)) {
+    fresh = @account_from(without_tails)
+    if not fresh.tails.is_empty() { accounts.push(fresh) }
+  }
+
   accounts.min_by(account => account.part_count()) else panic("there's the first")
 }
 
