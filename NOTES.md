@@ -1,9 +1,8 @@
 # Notes
 
 ## Open questions
-- **May the phone's estimate settle a tie?** If a drain starts or stops with a rarely used state, the meter alone can't tell it from a drain just before or after that use. When up to two of a state's steps disagree with its estimate, and at least as many agree to within `--min-drain`, those that agree are believed. The same goes for states that are switched up to ten times and step into each other. So a right estimate isn't called wrong, but one that's wrong by just the drain's power can pass.
-- **Should such a tie give `unsure` when no estimate settles it?** Rule 7 can't hold there, since two phones with different costs give the same files. Today one of the two costs is reported, with its usual margin and verdict. README.md lists this as a limit.
-- **Is a lock that's taken at one logged change and released at another steady?** As the ticket defines it, no. So it can still be blamed on the states that it covers.
+- **Does a burst's tie include a lock that's released at a logged change?** Such a lock isn't steady, but it also fits the definition of a tie, and a tail may end at a logged change by chance. So it's taken as a tie.
+- **Do several states of one component share a tie?** The rule only names a state or a group. A radio that alternates between sending and receiving would then lose its tail, so they do, as README.md says.
 
 ## Rules that must always hold
 1. The attributed energy and the signed remainder add up exactly to the meter's total, in whole microjoules.
@@ -13,6 +12,7 @@
 5. The clocks are never aligned by a guess. If the markers don't fit the recording, or fit it in two ways, there's no report.
 6. Drain that no logged activity explains is reported as that, and isn't blamed on the states that happened to be active.
 7. Within the limits in README.md, adding a steady drain to a recording moves no corrected cost by more than the noise does, and never gets a right estimate called wrong.
+8. Within the same limits, a tail never gets a right estimate called wrong, however closely the uses follow each other.
 
 ## Other rules
 - The meter's total is the whole recording. Energy from before or after the log is part of the remainder, and has its own line there.
@@ -27,7 +27,10 @@
 - A component's resting state is its cheapest by the profile, of those that the meter saw. Another replaces it if the meter shows that one to be cheaper by `--min-drain`, unless the rest's estimate is zero.
 - States that are tied together in over 32 combinations, and in more than there are states, get one mean cost.
 - An estimate that's off by 1 mW or less is never called wrong.
-- A tail must be at least `--min-drain` and last about 0.2 s or two samples, whichever is longer. Power that lingers only once is unexplained drain. If two activities always end together, the tail names both.
+- A tail must be at least `--min-drain` and last about 0.2 s or two samples, whichever is longer. Power that lingers only once is unexplained drain, and so may be a fainter stage that only follows a burst's final use. If two activities always end together, the tail names both.
+- The estimate settles a tie between a rarely used state and a drain that starts or stops with it. When up to two of a state's steps disagree with its estimate, and at least as many agree to within `--min-drain`, those that agree are believed. The same goes for states that are switched up to ten times and step into each other.
+- A burst's two costs are compared with its estimate as they're printed, to 0.1 mW, and the estimate is the row's whole one. A pause only counts as far as the meter measured it.
+- If a burst's extra power is seen to end in a pause, there's no tie. It's a tail if it ends at the same lag twice, or if the estimate says so by the rule for ties. Otherwise it's drain, and the row is judged as usual. So it is for a burst whose first state begins no later use.
 - A drain must hold at least a second's worth of `--min-drain`, and stand clear of the noise. Its start and end may be off by about 0.1 s or a sample, and by more where it's close to the noise, or the noise is close to `--min-drain`. It's split at a gap of a second or more. Its energy is its mean excess times its measured time.
 - A steady drain must last half a second, and its edges must stand clear of the noise, including noise that wanders over seconds. An end of the log isn't a logged change. An edge within about 0.1 s or a sample of a logged change counts as part of it, unless the drain spans ten more such changes.
 - A drain whose power keeps changing isn't steady, unless one level fills a quarter of its time.
