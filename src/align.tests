@@ -40,6 +40,13 @@ test "a marker in a gap is done without" {
   expect_within_a_sample(bench)
 }
 
+test "a lost reading beside each marker's edge hides no marker" {
+  gaps: List<(Int, Int)> = [(990, 991), (1710, 1711), (7690, 7691), (9010, 9011)]
+  bench = Bench { ..Bench(10_000), period: 1, gaps }
+  expect aligned(bench).found.size == 2
+  expect_within_a_sample(bench)
+}
+
 test "evenly spaced markers are ambiguous only if the meter missed one at an end" {
   var bench = Bench { length: 40_000 }
   for start in 1000..40_000 by 10_000 { bench.mark(start, start + 1000) }
