@@ -1,5 +1,6 @@
 import random
 import ./bench { Bench }
+import ./meter { Recording, Sample }
 
 fn aligned(bench: Bench) -> Alignment { align(bench.meter(), bench.log().markers, Limits {}) }
 
@@ -45,6 +46,33 @@ test "a lost reading beside each marker's edge hides no marker" {
   bench = Bench { ..Bench(10_000), period: 1, gaps }
   expect aligned(bench).found.size == 2
   expect_within_a_sample(bench)
+}
+
+type Spacing = Int where 3 <= it <= 300
+
+// A marker's edge can only be lost in a gap that it falls in, and that's too long to time it by.
+test "a meter that keeps losing readings still shows every marker on time" (
+  spacing: Spacing,
+  seed: u8,
+) {
+  period = each(1, 10, 100)
+  bench = Bench { ..Bench(10_000), period, noise: 30.0, seed }
+  markers = bench.log().markers
+  edge_times = markers.flat_map(marker => [marker.start, marker.end])
+  var recording = Recording(), rng = random.new(seed), next_loss = 0
+  for at, sample in bench.meter().samples {
+    time = sample.time - bench.meter_time(0)
+    is_edge = edge_times.has(time) or edge_times.has(time + period * 1000)
+    is_lost = at == next_loss and not (is_edge and period == 100)
+    if at == next_loss { next_loss += rng.between(3, spacing) }
+    recording.add(Sample { ..sample, power: if is_lost { none } else { sample.power } })
+  }
+
+  found = align(recording.finish() else panic("the meter ran"), markers, Limits {})
+  expect found.found == markers
+  for time in edge_times {
+    expect (found.clocks.meter_time(time) - bench.meter_time(time / 1000)).abs() <= period * 1000
+  }
 }
 
 test "evenly spaced markers are ambiguous only if the meter missed one at an end" {
