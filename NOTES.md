@@ -20,6 +20,7 @@
 - The sample before a missing row, and the last sample, cover no time.
 - A time may be up to 10^10 s either side of zero, and a power up to 10^9 mW. A meter's reading may be negative.
 - At least two markers must be found, and more than the meter should have seen and didn't. Of more than 64 markers, 64 are used, spread evenly.
+- A gap of up to 25 ms hides no marker. A longer one hides a marker whose edge falls in it.
 - The marker is taken to be one load. So a match whose pulses differ in height by over three times gives way to a match of as many markers whose pulses don't.
 - The clocks differ by an offset and one steady drift. A drift that the markers can't tell from zero is taken as zero.
 - The fit leaves out the time within `--settle` of a state change, or within the alignment's error if that's more. So states that are logged that close together count as occurring together.

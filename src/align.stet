@@ -24,6 +24,9 @@ const max_markers = 64
 // How much the delay between logging a marker and its pulse may vary.
 const logging_jitter = 25_000
 
+// An edge in a gap this short is timed as well as the log times it.
+const max_harmless_gap = logging_jitter
+
 // A pulse on the meter's clock, and how far the power jumps at each end.
 data Pulse { start: Int, end: Int, rise: Int, fall: Int }
 
@@ -43,7 +46,9 @@ fn Matching.has_like_pulses(self) -> Bool {
 data Search {
   markers: List<Span>,
   candidates: List<List<Pulse>>,  // for each marker, the pulses that are as wide
-  lead_in: Int,                   // how much must be recorded around an edge for it to be seen
+  recorded: Span,
+  long_gaps: List<Span>,  // those that could hide an edge
+  lead_in: Int,           // how much must be recorded around an edge for it to be seen
   tolerance: Int,
   max_drift: F64,
 }
@@ -51,7 +56,7 @@ data Search {
 pub fn align(meter: Meter, all_markers: [Span], limits: Limits) -> Alignment {
   if all_markers.size < 2 { fail NotAligned.too_few_markers }
   search = Search(meter, spread_out(all_markers), limits)
-  var matchings = search.fullest_matchings(meter)
+  var matchings = search.fullest_matchings()
   if matchings.any(each => each.has_like_pulses()) {
     matchings.retain(each => each.has_like_pulses())
   }
@@ -92,11 +97,13 @@ fn Search.new(meter: Meter, markers: [Span], limits: Limits) -> Search {
   }
 
   reach = max(window / meter.period, 1)
-  found = edges.find(meter, reach, limits.min_jump)
+  found = edges.find(meter, reach, limits.min_jump, max_harmless_gap)
   tolerance = meter.period + meter.period / 2 + logging_jitter
   var search = Search {
     markers,
     candidates: [],
+    recorded: meter.span(),
+    long_gaps: meter.gaps().filter(gap => gap.length() > max_harmless_gap),
     lead_in: (reach + 1) * meter.period,
     tolerance,
     max_drift: limits.max_drift,
@@ -135,14 +142,14 @@ fn closest<T: Copy>(items: [T], target: Int, slack: Int, time: fn(T) -> Int) -> 
 
 // The believable matchings that account for the most markers. Each is fixed by its first and last
 // pairings. Those that are furthest apart are tried first, since they can hold the most between.
-fn Search.fullest_matchings(self, meter: Meter) -> List<Matching> {
+fn Search.fullest_matchings(self) -> List<Matching> {
   var fullest = List<Matching>(), most = 2
   for distance in reverse 1..@markers.size {
     if distance + 1 < most { break }
     for first in 0..@markers.size - distance {
       @each_line(first, first + distance, line => {
         pairings = @pairings_on(line, first, first + distance)
-        if pairings.size < most or not @is_believable(meter, line, pairings) { return }
+        if pairings.size < most or not @is_believable(line, pairings) { return }
         if pairings.size > most { fullest.clear() }
         most = pairings.size
         fullest.push(Matching { line, pairings })
@@ -181,16 +188,20 @@ fn Search.pairings_on(self, line: Clocks, first: Int, last: Int) -> List<Pairing
 }
 
 // Other activity can hide a marker, but most of those that the meter could have seen must be there.
-fn Search.is_believable(self, meter: Meter, line: Clocks, pairings: [Pairing]) -> Bool {
+fn Search.is_believable(self, line: Clocks, pairings: [Pairing]) -> Bool {
   limited = Clocks { ..line, drift: line.drift.clamp(-@max_drift, @max_drift) }
   missed = @markers.count(marker => {
     if pairings.any(pairing => pairing.marker == marker) { return false }
     expected = limited.meter_span(marker)
-    needed = Span { start: expected.start - @lead_in, end: expected.end + @lead_in }
-    meter.measure(needed).time == needed.length()
+    @could_see(Span { start: expected.start - @lead_in, end: expected.end + @lead_in })
   })
 
   pairings.size > missed
+}
+
+fn Search.could_see(self, span: Span) -> Bool {
+  next_gap = @long_gaps.get(@long_gaps.partition_point(gap => gap.end <= span.start))
+  @recorded.start <= span.start and span.end <= (next_gap?.start else @recorded.end)
 }
 
 // Whether two matchings put some marker in clearly different places.

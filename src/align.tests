@@ -124,6 +124,13 @@ test "two matches aren't believed if as many markers are missing" {
   expect aligned(bench) fails :no_match
 }
 
+test "a lost reading doesn't excuse a missing marker" {
+  var bench = Bench { ..Bench(60_000), period: 10, gaps: [(10_500, 10_510), (20_500, 20_510)] }
+  bench.use("marker", "on", 10_000, 11_000)
+  bench.use("marker", "on", 20_000, 21_000)
+  expect aligned(bench) fails :no_match
+}
+
 test "one marker isn't enough" {
   var bench = Bench { length: 10_000 }
   bench.mark(1000, 2000)
