@@ -252,6 +252,27 @@ test "a log that can't be aligned gives a reason and no report" with scenarios {
   })
 }
 
+// The meter was started after the first two markers, and stopped before the last two. Two of the
+// radio's uses happen to be shaped like the first two.
+test "a recording without the markers isn't aligned on other activity" with scenarios {
+  var bench = Bench { ..Bench(120_000), gaps: [(-2000, 8000), (110_000, 123_000)] }
+  bench.mark(4000, 5100)
+  bench.mark(113_000, 113_900)
+  bench.state("radio", "idle", 20, 20)
+  bench.state("radio", "active", 900, 900)
+  for at in 0..20 {
+    start = 10_000 + 4100 * at + at * at % 7 * 200
+    bench.use("radio", "active", start, start + 600 + at % 6 * 100)
+  }
+
+  bench.use("radio", "active", 95_000, 95_700)
+  bench.use("radio", "active", 98_000, 99_100)
+  with_bench(bench, () => {
+    run = run_command(arguments)
+    expect run.stdout == "" and run.exit_code == 1
+  })
+}
+
 test "each option has its effect" with scenarios {
   (option, exit_code, words) = each(
     ("--tolerance 50", 0, "420.0   0.0  ok"),
