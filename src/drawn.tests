@@ -1,5 +1,6 @@
 // Phones of many shapes, each drawn from a seed, and what the analysis has to find in them.
 import random
+import ./align
 import ./analysis { Analysis, Settings }
 import ./bench { Bench }
 import ./findings { Finding, Verdict }
@@ -316,4 +317,55 @@ test "nor does a lock that's taken with a burst's first use, and passes for its 
   burst = bench.burst(:within_the_tail)
   end = min(burst.uses[burst.uses.size - 1].1 + burst.length, bench.length)
   expect Run(bench, Lock { start: burst.uses[0].0, end, power: burst.power }).faults() == []
+}
+
+// How the recording differs from one that shows every marker.
+type Mishap = nothing | weak_markers | only_the_middle | another_run
+
+// Five minutes in which a processor and a radio keep making pulses about as wide as the markers.
+fn busy_phone(seed: Int, marker_power: Int) -> Bench {
+  var rng = random.new(seed)
+  var bench = Bench { length: 300_000, period: [50, 100][rng.below(2)], seed, noise: 5.0 }
+  for start in [1000, 4000, 293_000, 297_000] {
+    from = start + rng.below(900)
+    to = from + rng.between(700, 1500)
+    bench.use("marker", "on", from, to)
+    bench.draw(from, to, marker_power)
+  }
+
+  for (name, power, longest_pause) in [("cpu", 600, 4000), ("radio", 800, 30_000)] {
+    bench.state(name, "rest", 10, 10)
+    bench.state(name, "on", power * [50, 100, 300][rng.below(3)] / 100, power)
+    var start = 8000
+    while start < 288_000 {
+      end = start + rng.between(300, 2000)
+      bench.use(name, "on", start, end)
+      start = end + rng.between(500, longest_pause)
+    }
+  }
+
+  bench
+}
+
+test "a busy phone gets a report just if its markers are in the recording" {
+  set_time_limit(120s)
+  (seed, mishap) = (each(0..60), each(Mishap.all))
+  bench = busy_phone(seed, 1500)
+  recorded = match mishap {
+    :nothing => bench.meter()
+    :weak_markers => busy_phone(seed, 300).meter()
+    :only_the_middle => Bench { ..bench, gaps: [(-2000, 8000), (290_000, 303_000)] }.meter()
+    :another_run => busy_phone(seed + 1000, 0).meter()
+  }
+
+  start: Int? = analysis.analyze(bench.profile(), bench.log(), recorded, Settings {}).timeline
+      .span().start catch align.NotAligned(_) {
+    none
+  }
+
+  if mishap == :nothing {
+    expect start is some(time) and (time - bench.meter_time(0)).abs() <= 1000 * bench.period
+  } else {
+    expect start is none
+  }
 }
