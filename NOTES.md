@@ -9,7 +9,7 @@
 2. A gap in the recording is never read as zero power. It adds no time and no energy to any figure, and moves no cost.
 3. No corrected cost is negative.
 4. States that always occur together are reported as a group, and never given separate costs.
-5. The clocks are never aligned by a guess. If the markers don't fit the recording, or fit it in two ways, there's no report.
+5. The clocks are never aligned by a guess. If the markers don't fit the recording, fit it in two ways, or only fit what may be other activity, there's no report.
 6. Drain that no logged activity explains is reported as that, and isn't blamed on the states that happened to be active.
 7. Within the limits in README.md, adding a steady drain to a recording moves no corrected cost by more than the noise does, and never gets a right estimate called wrong.
 8. Within the same limits, a tail never gets a right estimate called wrong, however closely the uses follow each other.
@@ -22,6 +22,7 @@
 - At least two markers must be found, and more than the meter should have seen and didn't. Of more than 64 markers, 64 are used, spread evenly.
 - A gap of up to 25 ms hides no marker. A longer one hides a marker whose edge falls in it.
 - The marker is taken to be one load. So a match whose pulses differ in height by over three times gives way to a match of as many markers whose pulses don't.
+- A match is refused if the odds that it's other activity are over 1 in 20. They start from how common such pulses are. Each logged change of at least a fifth of `--marker-rise` lowers them if the power follows it, and raises them if it doesn't.
 - The clocks differ by an offset and one steady drift. A drift that the markers can't tell from zero is taken as zero.
 - The fit leaves out the time within `--settle` of a state change, or within the alignment's error if that's more. So states that are logged that close together count as occurring together.
 - A state that's never active for longer than that isn't measured, and its energy stays in the remainder.

@@ -1,6 +1,6 @@
 // Aligns the clocks, by matching the log's markers to pulses in the recording.
 import ./clocks { Clocks, Sighting }
-import ./edges { Edges }
+import ./edges { Edges, Jump }
 import ./meter { Meter }
 import ./units { Span }
 
@@ -14,9 +14,10 @@ pub data Alignment {
   found: List<Span>,  // the markers that were matched, on the phone's clock
   tried: Int,
   worst_error: Int,  // of the matched edges
+  chance: F64,  // how many matches as good as this one the other activity would give, on average
 }
 
-pub type NotAligned = too_few_markers | no_match | ambiguous
+pub type NotAligned = too_few_markers | no_match | ambiguous | unconfirmed
 
 // The search tries pairs of markers, and more than this many wouldn't improve the fit.
 const max_markers = 64
@@ -36,16 +37,21 @@ data Pairing { marker: Span, pulse: Pulse }
 // One way to match the markers.
 data Matching { line: Clocks, pairings: List<Pairing> }
 
-// Whether the pulses could all be one load. Other activity can change the height of an edge, so
-// this only asks that no pulse is over three times another at both of its ends.
+// Whether they could be one load. Other activity can change the height of an edge, so this only
+// asks that neither is over three times the other at both of its ends.
+fn Pulse.is_like(self, other: Pulse) -> Bool {
+  min(@rise, @fall) <= 3 * max(other.rise, other.fall)
+    and min(other.rise, other.fall) <= 3 * max(@rise, @fall)
+}
+
 fn Matching.has_like_pulses(self) -> Bool {
-  pulses = @pairings.map(pairing => pairing.pulse)
-  pulses.all(one => pulses.all(other => min(one.rise, one.fall) <= 3 * max(other.rise, other.fall)))
+  @pairings.all(one => @pairings.all(other => one.pulse.is_like(other.pulse)))
 }
 
 data Search {
   markers: List<Span>,
   candidates: List<List<Pulse>>,  // for each marker, the pulses that are as wide
+  rises: List<Jump>,
   recorded: Span,
   long_gaps: List<Span>,  // those that could hide an edge
   lead_in: Int,           // how much must be recorded around an edge for it to be seen
@@ -77,6 +83,7 @@ pub fn align(meter: Meter, all_markers: [Span], limits: Limits) -> Alignment {
     found: best.pairings.map(pairing => pairing.marker),
     tried: search.markers.size,
     worst_error: errors.max() else panic("a matching has two markers"),
+    chance: search.chance_of(best.pairings, meter.measure(meter.span()).time),
   }
 }
 
@@ -102,6 +109,7 @@ fn Search.new(meter: Meter, markers: [Span], limits: Limits) -> Search {
   var search = Search {
     markers,
     candidates: [],
+    rises: found.rises,
     recorded: meter.span(),
     long_gaps: meter.gaps().filter(gap => gap.length() > max_harmless_gap),
     lead_in: (reach + 1) * meter.period,
@@ -210,4 +218,41 @@ fn Search.disagree(self, one: Matching, other: Matching) -> Bool {
     seen = Sighting { phone: pairing.marker.start, meter: pairing.pulse.start }
     one.line.distance_from(seen) > F64(2 * @tolerance)
   })
+}
+
+// How many matchings like this one there would be, if the other pulses were scattered at random
+// over the measured time.
+fn Search.chance_of(self, pairings: [Pairing], measured: Int) -> F64 {
+  rates = pairings.map(pairing => @lookalikes(pairing, pairings) / F64(measured))
+  starts = pairings.map(pairing => pairing.marker.start)
+  intervals = List.filled_by(starts.size - 1, at => starts[at + 1] - starts[at])
+  windows = intervals.map(interval => F64(2 * @slack(interval)))
+
+  // The first pulse may be anywhere that leaves room for the rest, and each of those has to be
+  // within a window. Any other choice of as many markers would have done too.
+  var all_false = rates[0] * F64(max(@recorded.length() - intervals.sum(), @tolerance))
+  for at, window in windows { all_false *= window * rates[at + 1] }
+  for at in 0..pairings.size { all_false *= F64(@markers.size - at) / F64(at + 1) }
+
+  // Where the drift rests on one long interval, the markers on just one side of it may be false.
+  longest = intervals.find_max_by(interval => interval) else panic("a matching has two markers")
+  if 2 * intervals[longest] <= intervals.sum() { return all_false }
+  var early_false = rates[longest], late_false = rates[longest + 1]
+  for at, window in windows {
+    if at < longest { early_false *= window * rates[at] }
+    if at > longest { late_false *= window * rates[at + 1] }
+  }
+
+  all_false + (early_false + late_false) * 2.0 * F64(intervals[longest]) * @max_drift
+}
+
+// How many pulses of other activity are like a marker's. The matched pulse may be one itself, and
+// counts as much as the share of such rises that are left unmatched.
+fn Search.lookalikes(self, pairing: Pairing, all: [Pairing]) -> F64 {
+  marker = @markers.find(pairing.marker) else panic("only these markers are paired")
+  matched = Set.of(all.map(each => each.pulse.start))
+  pulses =
+    @candidates[marker].count(each => each.is_like(pairing.pulse) and not matched.has(each.start))
+  rises = @rises.count(each => 3 * each.size >= pairing.pulse.rise and not matched.has(each.time))
+  F64(pulses) + F64(rises) / F64(rises + all.size)
 }

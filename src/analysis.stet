@@ -1,5 +1,6 @@
 // Compares a phone's log and estimates with a meter's recording, from alignment to findings.
 import ./align { Alignment }
+import ./confirmation { Evidence }
 import ./endings { Ending }
 import ./findings { Finding, Percent }
 import ./groups { lists }
@@ -152,7 +153,11 @@ pub fn analyze(estimates: Profile, log: PhoneLog, meter: Meter, settings: Settin
 
   alignment = align.align(meter, log.markers, settings.markers)
   timeline = alignment.clocks.meter_timeline(log.timeline)
-  guard = max(settings.settle, alignment.worst_error + meter.period / 2)
+  (min_jump, settle) = (settings.markers.min_jump, settings.settle)
+  evidence = Evidence { estimates, timeline, meter, min_jump, settle }
+  if not evidence.confirms(alignment.chance) { fail align.NotAligned.unconfirmed }
+
+  guard = max(settle, alignment.worst_error + meter.period / 2)
   sliced = slices.cut(meter, timeline, guard)
   if sliced.slices.is_empty() { fail NothingSteady {} }
 

@@ -46,6 +46,7 @@ table explain(reason: align.NotAligned) -> Str {
   :too_few_markers => "it needs at least two markers"
   :no_match        => "its markers aren't in the recording (see --marker-rise and --max-drift)"
   :ambiguous       => "its markers fit in more than one way (raise --marker-rise, or space them unevenly)"
+  :unconfirmed     => "its markers only fit pulses that may be other activity (see --marker-rise)"
 }
 
 data Failure { exit_code: u8, message: Text }

@@ -270,6 +270,7 @@ test "a recording without the markers isn't aligned on other activity" with scen
   with_bench(bench, () => {
     run = run_command(arguments)
     expect run.stdout == "" and run.exit_code == 1
+    expect run.stderr.contains("its markers only fit pulses that may be other activity")
   })
 }
 

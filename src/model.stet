@@ -173,17 +173,11 @@ pub fn basis_of(estimates: Profile, group: [Int], rests: [Int]) -> Basis {
   replaced = states.map(state => rests[estimates.states[state].component])
   if group.has(baseline) {
     still_resting = rests.filter(state => not replaced.has(state))
-    return Basis { estimate: total_estimate(estimates, states + still_resting), assumed: 0 }
+    return Basis { estimate: estimates.total_estimate(states + still_resting), assumed: 0 }
   }
 
   Basis {
-    estimate: total_estimate(estimates, states),
-    assumed: total_estimate(estimates, replaced) else panic("a marker's pulse is never a rest"),
+    estimate: estimates.total_estimate(states),
+    assumed: estimates.total_estimate(replaced) else panic("a marker's pulse is never a rest"),
   }
-}
-
-fn total_estimate(estimates: Profile, states: [Int]) -> Int? {
-  var total = 0
-  for state in states { total += try estimates.states[state].estimate }
-  total
 }

@@ -53,6 +53,13 @@ pub fn Profile.label(self, state: Int) -> Text {
   "{@components[@states[state].component]} {@states[state].name}"
 }
 
+// Is none if one of them is a marker's pulse.
+pub fn Profile.total_estimate(self, states: [Int]) -> Int? {
+  var total = 0
+  for state in states { total += try @states[state].estimate }
+  total
+}
+
 // Orders a component's states from the least active to the most, by the phone's estimates.
 pub fn Profile.is_cheaper(self, state: Int, other: Int) -> Bool {
   estimate = @states[state].estimate else return false
