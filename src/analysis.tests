@@ -190,6 +190,14 @@ test "a dip is reported, and doesn't turn the rest of its state into a drain" {
   expect verdicts(bench)[2] == "300 420 too_low"
 }
 
+test "a dip inside a drain isn't counted in the drain too" {
+  var bench = phone()
+  bench.draw(7000, 12_000, 400)
+  bench.draw(9000, 9300, -700)
+  periods = analyzed(bench).unexplained
+  expect periods.map(each => each.power / 1000) == [400, -300, 400]
+}
+
 test "a state that's noisier than the others isn't full of drains, and has a wider margin" {
   var bench = Bench { ..phone(), noise: 2.0 }, rng = random.new(1)
   bench.state("camera", "off", 0, 0)
