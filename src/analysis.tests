@@ -198,6 +198,18 @@ test "a dip inside a drain isn't counted in the drain too" {
   expect periods.map(each => each.power / 1000) == [400, -300, 400]
 }
 
+test "no time is in two unexplained periods, however the power swings" (seed: u16) {
+  var bench = phone(), rng = random.new(seed), start = rng.between(5000, 45_000)
+  for _ in 0..rng.between(2, 12) {
+    end = start + rng.between(100, 900)
+    bench.draw(start, end, rng.between(-400, 400))
+    start = end
+  }
+
+  periods = analyzed(bench).unexplained
+  for at in 1..periods.size { expect periods[at - 1].span.end <= periods[at].span.start }
+}
+
 test "a state that's noisier than the others isn't full of drains, and has a wider margin" {
   var bench = Bench { ..phone(), noise: 2.0 }, rng = random.new(1)
   bench.state("camera", "off", 0, 0)
