@@ -36,7 +36,7 @@
 - A drain must hold at least a second's worth of `--min-drain`, and stand clear of the noise. Its start and end may be off by about 0.1 s or a sample, and by more where it's close to the noise, or the noise is close to `--min-drain`. It's split at a gap of a second or more. Its energy is its mean excess times its measured time.
 - A steady drain must last half a second, and its edges must stand clear of the noise, including noise that wanders over seconds. An end of the log isn't a logged change. An edge within about 0.1 s or a sample of a logged change counts as part of it, unless the drain spans ten more such changes.
 - A drain whose power keeps changing isn't steady, unless one level fills a quarter of its time.
-- Other drain on top of a steady one is reported in the same period, at their mean power. A dip below the fitted costs splits the period.
+- Other drain on top of a steady one is reported in the same period, at their mean power. A dip below the fitted costs splits a drain, and a drain splits a dip, so no time is in two periods.
 - The lower of two levels is in fact taken as true from a twelfth of the log's measured time, since its edges may be mistimed. If no level qualifies, the true one is the lowest that fills a third.
 - A drain that isn't steady and fills most of a state's time may be taken for that state's cost, and the rest of the time is then listed as drawing less.
 - A state gets no verdict but `unsure` if over half of its time is unexplained. Time in a steady drain doesn't count against the baseline, or against a state that's switched during that drain.

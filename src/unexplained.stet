@@ -10,10 +10,31 @@ pub data Period { first: Int, last: Int, sign: F64 }
 // A period whose power is above the fitted costs, or below them if `power` is negative.
 pub data Misfit { span: Span, power: Int }
 
-// In order of their starts. `min_power` is the least disagreement that counts.
+// They're in order, and don't overlap. `min_power` is the least disagreement that counts.
 pub fn find(sliced: Sliced, residuals: [F64], min_power: F64) -> List<Period> {
-  periods =
-    with_sign(sliced, residuals, min_power, 1.0) + with_sign(sliced, residuals, min_power, -1.0)
+  wholes = [1.0, -1.0][..].map(sign => Period { first: 0, last: residuals.size - 1, sign })
+  both = wholes
+    .flat_map(whole => whole.search(sliced, residuals, min_power))
+    .sorted_by(period => period.first)
+
+  // A drain may have been carried across a dip, or a dip across a drain. The one that starts later
+  // keeps its slices, and what's left of the other is searched again.
+  var periods = List<Period>()
+  for at, period in both {
+    var rest = copy period
+    for inner in both[at + 1..] {
+      if inner.first > period.last { break }
+      periods += Period { ..rest, last: inner.first - 1 }.search(sliced, residuals, min_power)
+      rest.first = inner.last + 1
+    }
+
+    if rest == period {
+      periods.push(period)
+    } else if rest.first <= rest.last {
+      periods += rest.search(sliced, residuals, min_power)
+    }
+  }
+
   periods.sorted_by(period => period.first)
 }
 
@@ -25,14 +46,15 @@ pub fn find_with_drains(
   drains: [(Int, Int)],
   min_power: F64,
 ) -> List<Period> {
-  dips = with_sign(sliced, residuals, min_power, -1.0)
+  found = find(sliced, residuals, min_power)
+  dips = found.filter(period => period.sign < 0.0)
   var is_in_dip = List.filled(residuals.size, false)
   for dip in dips { is_in_dip[dip.first..=dip.last].fill(true) }
   parts = drains
     .flat_map(((first, end)) => unbroken_parts(sliced, is_in_dip, first, end))
     .filter(part => part.holds_enough(sliced, residuals, min_power))
 
-  overlapping = with_sign(sliced, residuals, min_power, 1.0) + parts
+  overlapping = found.filter(period => period.sign > 0.0) + parts
   var joined = List<Period>()
   for period in overlapping.sorted_by(each => each.first) {
     if edit joined.last() is some(before) and period.first <= before.last {
@@ -72,20 +94,23 @@ fn Period.holds_enough(self, sliced: Sliced, residuals: [F64], min_power: F64) -
   energy >= min_power * max(time, F64(units.second))
 }
 
-fn with_sign(sliced: Sliced, residuals: [F64], min_power: F64, sign: F64) -> List<Period> {
-  excess = List.filled_by(residuals.size, at => {
-    slice = sliced.slices[at]
-    (sign * residuals[at] - max(min_power, sliced.deviation(slice.mix) / 2.0)) * slice.length()
+// The clear periods of its sign within this one.
+fn Period.search(self, sliced: Sliced, residuals: [F64], min_power: F64) -> List<Period> {
+  excess = List.filled_by(@last + 1 - @first, i => {
+    slice = sliced.slices[@first + i]
+    least = max(min_power, sliced.deviation(slice.mix) / 2.0)
+    (@sign * residuals[@first + i] - least) * slice.length()
   })
 
-  var periods = List<Period>(), first = 0
-  while first < excess.size {
-    if excess[first] <= 0.0 {
+  var periods = List<Period>(), first = @first
+  while first <= @last {
+    later = excess[first - @first..]
+    if later[0] <= 0.0 {
       first += 1
       continue
     }
 
-    period = Period { first, last: end_of_excess(sliced, excess, first), sign }
+    period = Period { first, last: end_of_excess(sliced, later, first), sign: @sign }
     if period.is_clear(sliced, residuals, min_power) { periods.push(period) }
     first = period.last + 1
   }
@@ -94,13 +119,14 @@ fn with_sign(sliced: Sliced, residuals: [F64], min_power: F64, sign: F64) -> Lis
 }
 
 // Follows the running total of the excess to its peak. That carries a period across noise, a state
-// change or the pauses in a bursty drain, but not across a long lull or a long gap.
+// change or the pauses in a bursty drain, but not across a long lull or a long gap. `excess` starts
+// at slice `first`.
 fn end_of_excess(sliced: Sliced, excess: [F64], first: Int) -> Int {
-  var total = excess[first], peak = total, last = first
+  var total = excess[0], peak = total, last = first
   var time_since_peak = 0, variance_since_peak = 0.0
-  for at in first + 1..excess.size {
+  for at in first + 1..first + excess.size {
     slice = sliced.slices[at]
-    total += excess[at]
+    total += excess[at - first]
     if total <= 0.0 or sliced.has_long_gap_before(at) { break }
     if total > peak {
       (peak, last, time_since_peak, variance_since_peak) = (total, at, 0, 0.0)
