@@ -210,6 +210,17 @@ test "no time is in two unexplained periods, however the power swings" (seed: u1
   for at in 1..periods.size { expect periods[at - 1].span.end <= periods[at].span.start }
 }
 
+test "two short drains aren't joined across a time that's too busy to fit" {
+  var bench = Bench(120_000)
+  bench.state("cpu", "idle", 20, 20)
+  bench.state("cpu", "busy", 600, 600)
+  bench.use("cpu", "busy", 10_000, 15_000)
+  for start in 40_000..100_000 by 80 { bench.use("cpu", "busy", start, start + 40) }
+  bench.draw(38_000, 40_000, 200)
+  bench.draw(100_000, 102_000, 200)
+  expect unexplained_in(bench) == [(38_000, 39_950, 200), (100_000, 102_000, 200)]
+}
+
 test "a state that's noisier than the others isn't full of drains, and has a wider margin" {
   var bench = Bench { ..phone(), noise: 2.0 }, rng = random.new(1)
   bench.state("camera", "off", 0, 0)
