@@ -70,8 +70,11 @@ test "a meter that keeps losing readings still shows every marker on time" (
 
   found = align(recording.finish() else panic("the meter ran"), markers, Limits {})
   expect found.found == markers
+
+  // An edge is seen on time or a sample late, and the line through those may overshoot a little.
   for time in edge_times {
-    expect (found.clocks.meter_time(time) - bench.meter_time(time / 1000)).abs() <= period * 1000
+    late = found.clocks.meter_time(time) - bench.meter_time(time / 1000)
+    expect -period * 250 <= late <= period * 1250
   }
 }
 
