@@ -221,6 +221,55 @@ test "two short drains aren't joined across a time that's too busy to fit" {
   expect unexplained_in(bench) == [(38_000, 39_950, 200), (100_000, 102_000, 200)]
 }
 
+test "a short dip beside a time that's too busy to fit isn't the true level" {
+  var bench = Bench { ..Bench(120_000), period: 20 }
+  bench.state("cpu", "idle", 100, 100)
+  bench.state("cpu", "busy", 300, 300)
+  bench.use("cpu", "busy", 10_000, 15_000)
+  for start in 40_000..70_000 by 40 { bench.use("cpu", "busy", start, start + 20) }
+  for start in [38_000, 70_000][..each(1, 2)] { bench.draw(start, start + 2000, -60) }
+  expect verdicts(bench)[0] == "100 100 right"
+}
+
+// For 40 s, the processor changes state faster than the meter samples. The radio's tail falls in
+// that time, and the processor's cost may never be measured.
+test "the unexplained energy is what was drawn, whether or not it goes on in a busy time" (
+  seed: u16,
+) {
+  var bench = Bench { ..Bench(200_000), noise: 5.0, seed }, rng = random.new(seed)
+  bench.state("cpu", "idle", 20, 20)
+  bench.state("cpu", "busy", 300, 300)
+  if rng.below(2) == 0 { bench.use("cpu", "busy", 5000, 10_000) }
+  var start = 80_000
+  while start < 120_000 {
+    end = start + rng.between(10, 60)
+    bench.use("cpu", "busy", start, end)
+    start = end + rng.between(10, 60)
+  }
+
+  bench.state("radio", "idle", 0, 0)
+  bench.state("radio", "active", 500, 500)
+  for end in [15_000, 85_000, 135_000] {
+    bench.use("radio", "active", end - 3000, end)
+    bench.draw(end, end + 30_000, 400)
+  }
+
+  power = rng.between(150, 400)
+  spans: List<(Int, Int)> = if rng.below(2) == 0 {
+    [(76_000, 124_000)]
+  } else {
+    [(76_000, 80_000), (120_000, 124_000)]
+  }
+
+  for (from, to) in spans { bench.draw(from, to, power) }
+  periods = analyzed(bench).unexplained
+  expect periods.size == spans.size
+  for at, (from, to) in spans {
+    listed = periods[at].power * periods[at].time / 1_000_000
+    expect (listed - power * (to - from)).abs() <= 400 * power
+  }
+}
+
 test "a state that's noisier than the others isn't full of drains, and has a wider margin" {
   var bench = Bench { ..phone(), noise: 2.0 }, rng = random.new(1)
   bench.state("camera", "off", 0, 0)
