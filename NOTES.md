@@ -34,6 +34,7 @@
 - A burst's two costs are compared with its estimate as they're printed, to 0.1 mW, and the estimate is the row's whole one. A pause only counts as far as the meter measured it.
 - If a burst's extra power is seen to end in a pause, there's no tie. It's a tail if it ends at the same lag twice, or if the estimate says so by the rule for ties. Otherwise it's drain, and the row is judged as usual. So it is for a burst whose first state begins no later use.
 - A drain must hold at least a second's worth of `--min-drain`, and stand clear of the noise. Its start and end may be off by about 0.1 s or a sample, and by more where it's close to the noise, or the noise is close to `--min-drain`. It's split at a gap of a second or more. Its energy is its mean excess times its measured time.
+- Where states change too fast to be fitted for a second or ten samples, whichever is longer, a period is split if the meter clearly measured under half of its power there. Nor does that time count toward a level that the meter clearly didn't measure there. A state that wasn't measured is taken at its estimate for this.
 - A steady drain must last half a second, and its edges must stand clear of the noise, including noise that wanders over seconds. An end of the log isn't a logged change. An edge within about 0.1 s or a sample of a logged change counts as part of it, unless the drain spans ten more such changes.
 - A drain whose power keeps changing isn't steady, unless one level fills a quarter of its time.
 - Other drain on top of a steady one is reported in the same period, at their mean power. A dip below the fitted costs splits a drain, and a drain splits a dip, so no time is in two periods.

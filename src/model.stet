@@ -163,6 +163,16 @@ pub fn Model.times_of(self, entry: [Int], mix_times: [Int]) -> (Int, List<Int>) 
   (time, group_times)
 }
 
+// For each mix, what its states that weren't measured add, by the phone's word.
+pub fn Model.unmeasured_powers(self, estimates: Profile, timeline: Timeline) -> List<F64> {
+  List.filled_by(timeline.mixes.size, mix => {
+    unmeasured = active_states(timeline.mixes[mix], @rests)
+      .filter(state => not @groups_by_mix[mix].any(group => @groups[group].has(state)))
+    basis = basis_of(estimates, unmeasured, @rests)
+    basis.estimate.map(estimate => F64(estimate - basis.assumed)) else 0.0
+  })
+}
+
 // What the phone expects a group to draw, and how much of that the meter can't check.
 pub data Basis { estimate: Int?, assumed: Int }
 

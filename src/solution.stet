@@ -14,6 +14,7 @@ import ./tails { Curve }
 import ./ties { Choice, Reach }
 import ./unexplained { Misfit }
 import ./units { Cost, Span }
+import ./unsliced { Unsliced }
 
 part settling
 
@@ -52,6 +53,7 @@ data Problem {
   model: Model,
   bursts: read List<Burst>,
   estimates: read Profile,
+  timeline: read Timeline,
   meter: read Meter,
   sliced: read Sliced,
   min_power: F64,
@@ -120,13 +122,43 @@ fn solve_with_rests(
     model: fitted,
     bursts: all_bursts,
     estimates,
+    timeline,
     meter,
     sliced,
     min_power,
     reach,
   }
 
-  problem.solve(all_endings)
+  problem.with_misfits_checked(problem.solve(all_endings))
+}
+
+fn Problem.with_misfits_checked(self, take solved: Solution) -> Solution {
+  claim identical(result.model, old solved.model)
+
+  (sliced, unsliced) = (@settled_slices(solved.tails), @unsliced(solved))
+  costs = solved.costs.map(cost => F64(cost))
+  residuals = @design(sliced, solved.tails).residuals(sliced.slices, costs)
+  misfits =
+    solved.misfits.flat_map(each => each.parts(unsliced, costs, sliced, residuals, @min_power))
+  Solution { ..solved, misfits }
+}
+
+fn Problem.unsliced(self, solved: Solution) -> Unsliced {
+  var stages = List<(Int, List<Span>)>()
+  for at, tail in solved.tails {
+    for stage, lags in tail.stages {
+      stages.push((solved.first_term(at) + stage, tail.ending.spans_at(lags)))
+    }
+  }
+
+  Unsliced {
+    meter: @meter,
+    length: @sliced.length,
+    stretches: @timeline.stretches,
+    terms_by_mix: @model.groups_by_mix,
+    unmeasured: @model.unmeasured_powers(@estimates, @timeline),
+    stages,
+  }
 }
 
 // A fit that knows of no steady drain blames it on the states that it covers. That's a good enough
@@ -204,8 +236,17 @@ fn Problem.leftovers(self, solved: Solution) -> Leftovers {
   design = @design(sliced, solved.tails)
   fitted = solved.costs.map(cost => F64(cost))
   costs = steps.mend(design, sliced, fitted, @model.estimates, @min_power)
-  rest_mix = @model.rest_mix
-  search = Search { meter: @meter, sliced, design, costs, rest_mix, min_power: @min_power }
+  (unsliced, rest_mix) = (@unsliced(solved), @model.rest_mix)
+  search = Search {
+    meter: @meter,
+    sliced,
+    unsliced,
+    design,
+    costs,
+    rest_mix,
+    min_power: @min_power,
+  }
+
   plateaus = search.plateaus()
   Leftovers { drains: search.drains(plateaus), extras: @extras_in(search, plateaus) }
 }

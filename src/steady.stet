@@ -1,10 +1,11 @@
 // Finds the steady drains, such as a stuck wake lock. One starts or stops with no logged change,
 // and keeps its power across the logged changes in its time.
 import ./fit { Design }
-import ./levels
+import ./levels { Level }
 import ./meter { Meter }
 import ./slices { Sliced }
 import ./units { Span }
+import ./unsliced { Unsliced }
 
 // `power` is roughly what it adds to the costs, and to any drain that it's within.
 pub data Drain {
@@ -29,13 +30,14 @@ pub data Plateau {
   end: Int,
   power: F64,
   deviation: F64,  // of that power
-  time: Int,       // that was measured from its start until the next plateau
+  time: Int,       // that it was measured for, until the next plateau
   has_rest: Bool,
 }
 
 pub data Search {
   meter: read Meter,
   sliced: read Sliced,
+  unsliced: read Unsliced,
   design: read Design,
   costs: List<F64>,  // as the steps show them, so the baseline's may be anything
   rest_mix: Int?,
@@ -74,10 +76,27 @@ pub fn Search.plateaus(self) -> List<Plateau> {
       end: level.end,
       power: level.power,
       deviation: (1.0 / level.weight).sqrt(),
-      time: @meter.measure(Span { start: all[level.first].span.start, end }).time,
+      time: @time_at(level, end),
       has_rest: all[level.first..level.end].any(slice => slice.mix == @rest_mix),
     }
   })
+}
+
+// The time that was measured from a level's start until `end`. That includes the time with no
+// slices, unless the power was clearly different then.
+fn Search.time_at(self, level: Level, end: Int) -> Int {
+  all = @sliced.slices
+  var time = @meter.measure(Span { start: all[level.first].span.start, end }).time
+  for at in level.first + 1..all.size {
+    between = Span { start: all[at - 1].span.end, end: all[at].span.start }
+    if between.start >= end { break }
+    excess = @unsliced.excess(between, @costs) else continue
+    if (excess.power - level.power).abs() > max(@min_power, excess.margin) {
+      time -= @meter.measure(between).time
+    }
+  }
+
+  time
 }
 
 // The lowest power that fills this share of the plateaus' time.

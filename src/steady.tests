@@ -22,7 +22,15 @@ fn found_in(bench: Bench) -> List<(Int, Int, Int)> {
 
   rest_mix = timeline.mixes.find(bench.profile().cheapest_states(_ => true))
   costs = List.filled(term_count, 0.0)
-  search = Search { meter, sliced, design, costs, rest_mix, min_power: 20_000.0 }
+  unsliced = Unsliced {
+    meter,
+    length: sliced.length,
+    stretches: timeline.stretches,
+    terms_by_mix: timeline.mixes,
+    unmeasured: timeline.mixes.map(_ => 0.0),
+  }
+
+  search = Search { meter, sliced, unsliced, design, costs, rest_mix, min_power: 20_000.0 }
   search.drains(search.plateaus()).map(drain => {
     (drain.span.start / 1000, drain.span.end / 1000, units.nearest(drain.power / 1000.0))
   })

@@ -2,6 +2,7 @@
 import ./meter { Meter }
 import ./slices { Sliced, TimeSlice }
 import ./units { Span }
+import ./unsliced { Unsliced }
 
 // The slices from `first` to `last`. `sign` is 1 for a drain, and -1 for a dip, when the phone drew
 // less than its logged activity accounts for.
@@ -83,7 +84,7 @@ fn unbroken_parts(sliced: Sliced, is_in_dip: [Bool], first: Int, end: Int) -> Li
   parts
 }
 
-// Whether it holds `min_power` for its whole time, and for at least a second.
+// Whether it's off by `min_power` for its whole time, and for at least a second.
 fn Period.holds_enough(self, sliced: Sliced, residuals: [F64], min_power: F64) -> Bool {
   var energy = 0.0, time = 0.0
   for at in @first..=@last {
@@ -91,7 +92,7 @@ fn Period.holds_enough(self, sliced: Sliced, residuals: [F64], min_power: F64) -
     time += sliced.slices[at].length()
   }
 
-  energy >= min_power * max(time, F64(units.second))
+  @sign * energy >= min_power * max(time, F64(units.second))
 }
 
 // The clear periods of its sign within this one.
@@ -182,6 +183,36 @@ pub fn Period.measure(
     span: Span { start: pieces[0].span.start, end: pieces[pieces.size - 1].span.end },
     power: units.nearest(energy / F64(time)),
   }
+}
+
+// Splits it wherever there are no slices, and the meter clearly measured under half of it.
+pub fn Misfit.parts(
+  self,
+  unsliced: Unsliced,
+  costs: [F64],
+  sliced: Sliced,
+  residuals: [F64],
+  min_power: F64,
+) -> List<Misfit> {
+  (all, sign, power) = (sliced.slices, F64(@power.sign()), F64(@power.abs()))
+  first = all.partition_point(slice => slice.span.end <= @span.start)
+  end = all.partition_point(slice => slice.span.start < @span.end)
+  var starts: List<Int> = [first]
+  for at in first + 1..end {
+    between = Span { start: all[at - 1].span.end, end: all[at].span.start }
+    excess = unsliced.excess(between, costs) else continue
+    if sign * excess.power < min(power / 2.0, power - excess.margin) { starts.push(at) }
+  }
+
+  if starts.size == 1 { return [self] }
+  List
+    .filled_by(starts.size, i => Period {
+      first: starts[i],
+      last: (starts.get(i + 1) else end) - 1,
+      sign,
+    })
+    .filter(part => part.holds_enough(sliced, residuals, min_power))
+    .map(part => part.measure(unsliced.meter, sliced, residuals, min_power))
 }
 
 fn readings_in(meter: Meter, slice: TimeSlice, residual: F64) -> List<Piece> {
