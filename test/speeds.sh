@@ -50,3 +50,4 @@ check() {
 }
 
 check 3 15 100 3600
+check 5 12 100 1800
