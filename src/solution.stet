@@ -257,7 +257,7 @@ fn Problem.add_tails(self, take without_tails: Solution, take untried: List<Endi
   var best = without_tails
   loop {
     residuals = @residuals(best.tails, best.costs)
-    proposals = untried.filter_map(ending => @propose(ending, best.tails, residuals))
+    proposals = @proposals(untried, best.tails, residuals)
     chosen = proposals.min_by(tail => @squared_error(copy best.tails + [tail])) else break
     untried.retain(ending => ending != chosen.ending)
     best = @fit(take best.tails + [chosen])
@@ -287,13 +287,28 @@ fn tail_of(ending: Ending, curve: Curve) -> Tail? {
   if stages.is_empty() { none } else { Tail { ending, stages } }
 }
 
-fn Problem.propose(self, ending: Ending, known: [Tail], residuals: [F64]) -> Tail? {
-  curve = Curve(ending, @sliced, residuals, @min_power)
-  if tail_of(ending, curve) is some(tail) { return tail }
+// A trial takes a whole fit, and a phone with many speeds has hundreds of endings that show some
+// step by chance. A tail that hides its own shape is a large one, so only the largest are tried.
+const max_trials = 4
+
+fn Problem.proposals(self, untried: [Ending], known: [Tail], residuals: [F64]) -> List<Tail> {
+  var proposals = List<Tail>(), trials = List<(F64, Tail)>()
+  for ending in untried {
+    curve = Curve(ending, @sliced, residuals, @min_power)
+    if tail_of(ending, curve) is some(tail) {
+      proposals.push(tail)
+    } else if curve.trial() is some(trial) {
+      trials.push((trial.gain, Tail { ending, stages: trial.stages }))
+    }
+  }
 
   // A long tail can distort the costs enough to hide its own shape, until it's roughly fitted.
-  trial = Tail { ending, stages: curve.trial_stages() }
-  if trial.stages.is_empty() { none } else { @measure_again(@fit(known + [trial]), known.size) }
+  trials.sort_by(each => -each.0)
+  for (_, trial) in trials.first_items(max_trials) {
+    proposals.push(@measure_again(@fit(known + [trial]), known.size) else continue)
+  }
+
+  proposals
 }
 
 // Looks for a fitted tail in what all the other terms leave.

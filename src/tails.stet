@@ -40,11 +40,14 @@ pub fn Curve.stages(self) -> List<Span> {
   })
 }
 
-// Ever longer stages that could follow a tail of any shape. There are none unless the curve has a
-// clear step down, which needn't look like the end of a tail.
-pub fn Curve.trial_stages(self) -> List<Span> {
-  step = best_step(@bins) else return []
-  if not @is_clear(0, step, @bins.size) { return [] }
+// Ever longer stages that could follow a tail of any shape. `gain` is how much of the curve's
+// squared error its step accounts for.
+pub data Trial { stages: List<Span>, gain: F64 }
+
+// Is none unless the curve has a clear step down, which needn't look like the end of a tail.
+pub fn Curve.trial(self) -> Trial? {
+  step = try best_step(@bins)
+  if not @is_clear(0, step, @bins.size) { return none }
   var stages = List<Span>(), start = 0
   while start < @bins[@bins.size - 1].lag {
     end = start + max(start / 2, 4 * @width)
@@ -52,7 +55,9 @@ pub fn Curve.trial_stages(self) -> List<Span> {
     start = end
   }
 
-  stages
+  (early, late) = (@bins[..step], @bins[step..])
+  weight = 1.0 / (1.0 / early.sum(bin => bin.count) + 1.0 / late.sum(bin => bin.count))
+  Trial { stages, gain: weight * (level(early) - level(late)).powi(2) }
 }
 
 fn points_in(lull: Span, sliced: Sliced, residuals: [F64]) -> List<Point> {
