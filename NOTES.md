@@ -1,6 +1,10 @@
 # Notes
 
 ## Open questions
+- **Should a tail have to stand clear of how much states vary from use to use?** It only has to stand clear of the noise. With 45 speeds that each vary by 10%, 240 five-minute runs listed 49 tails that weren't there. A stricter rule cut that to 11, but lost 4 more of the 240 real ones, so it isn't applied.
+- **Is a drain that starts at one logged change and stops at another steady?** It's taken not to be. So a lock that's held from "screen off" to "screen on" is added to the cost of a radio that's used once in that time, whose right estimate is called too low, though the radio's own steps show its cost.
+- **Should a state get a verdict when the baseline's estimate is wrong?** It does, by taking its component's resting estimate as right. If that's the wrong one, a right estimate can be blamed. The alternative is `unsure` wherever the baseline's error could change the verdict.
+- **Should a row be marked when its estimate settled where a drain starts?** It isn't, except in a burst that the estimate can't settle. So an estimate that's wrong by just the drain's power passes as `ok`.
 - **Does a burst's tie include a lock that's released at a logged change?** Such a lock isn't steady, but it also fits the definition of a tie, and a tail may end at a logged change by chance. So it's taken as a tie.
 - **Do several states of one component share a tie?** The rule only names a state or a group. A radio that alternates between sending and receiving would then lose its tail, so they do, as README.md says.
 
