@@ -31,11 +31,19 @@ pub fn Recording.add(edit self, sample: Sample) {
   @samples.push(sample)
 }
 
+spec fn marks_a_loss(cell: Str) -> Bool {
+  cell == ""
+    or cell.equals_no_case_ascii("NaN")
+    or cell.equals_no_case_ascii("-NaN")
+    or cell.equals_no_case_ascii("+NaN")
+}
+
 pub fn parse_sample(cells: [Str]) -> Sample {
   // A lost reading is never taken for a power, such as zero, and no other reading is dropped.
-  claim if succeeds {
-    (result.power is none) == (cells[1] == "" or cells[1].equals_no_case_ascii("NaN"))
-  }
+  claim if succeeds { (result.power is none) == marks_a_loss(cells[1]) }
+
+  // Nor does one get the recording refused.
+  claim if marks_a_loss(cells[1]) and units.parse_seconds(cells[0]) is not none { succeeds }
 
   is_lost = cells[1].is_empty() or cells[1].equals_no_case_ascii("nan")
   Sample {

@@ -52,3 +52,9 @@ test "a span measures the same as its microseconds, one by one" (
 
   expect meter_of(samples, 4).measure(Span { start, end }) == expected
 }
+
+test "NaN is a lost reading with any sign and in any case, and infinity is refused" {
+  sign = each("", "-", "+")
+  expect parse_sample(["1", sign + each("nan", "NaN", "NAN")]).power is none
+  expect parse_sample(["1", sign + each("inf", "Infinity", "--nan", "nan1")]) fails BadRow { .. }
+}
