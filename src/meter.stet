@@ -31,6 +31,8 @@ pub fn Recording.add(edit self, sample: Sample) {
   @samples.push(sample)
 }
 
+const lost_words: [Str] = ["nan", "-nan", "+nan"]
+
 spec fn marks_a_loss(cell: Str) -> Bool {
   cell == ""
     or cell.equals_no_case_ascii("NaN")
@@ -45,7 +47,7 @@ pub fn parse_sample(cells: [Str]) -> Sample {
   // Nor does one get the recording refused.
   claim if marks_a_loss(cells[1]) and units.parse_seconds(cells[0]) is not none { succeeds }
 
-  is_lost = cells[1].is_empty() or cells[1].equals_no_case_ascii("nan")
+  is_lost = cells[1].is_empty() or lost_words.any(word => cells[1].equals_no_case_ascii(word))
   Sample {
     time: sheet.time_cell(cells[0]),
     power: if is_lost { none } else { sheet.power_cell(cells[1]) },
