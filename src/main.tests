@@ -1194,3 +1194,166 @@ test "a NaN with a sign starts a gap too" with scenarios {
       """
   })
 }
+
+// The phone expects 30 mW of its processor at rest, 200 when it's slow and 900 when it's fast, and
+// 100 of its screen. These are what they really draw.
+fn two_speeds(idle: Int, slow: Int, fast: Int, screen: Int) -> Bench {
+  var bench = Bench { length: 110_000, period: 1000, offset: 2000 }
+  bench.mark(3000, 7000)
+  bench.mark(99_000, 105_000)
+  bench.state("cpu", "idle", 30, idle)
+  bench.state("cpu", "slow", 200, slow)
+  bench.state("cpu", "fast", 900, fast)
+  bench.state("screen", "off", 0, 0)
+  bench.state("screen", "on", 100, screen)
+  for start in [11_000, 53_000] {
+    bench.use("screen", "on", start, start + 7000)
+    bench.use("cpu", "slow", start + 13_000, start + 20_000)
+    bench.use("cpu", "fast", start + 27_000, start + 34_000)
+  }
+
+  bench
+}
+
+test "a resting estimate that's too low gets no other state blamed" with scenarios {
+  expect_report(two_speeds(idle: 60, slow: 200, fast: 900, screen: 75), """
+    Wrong estimates
+      baseline draws 60.0 mW, not 30.0: the phone counts 3.300 J too little.
+      screen on draws 75.0 mW, not 100.0: the phone counts 0.350 J too much.
+
+    Costs
+      State       Time s  Estimate mW  Corrected mW  ± mW  Verdict
+      baseline   110.000         30.0          60.0   0.0  too low
+      marker on   10.000            -        2000.0   0.0  no estimate
+      cpu slow    14.000        200.0         170.0   0.0  unsure
+      cpu fast    14.000        900.0         870.0   0.0  ok
+      screen on   14.000        100.0          75.0   0.0  too high
+      The baseline is the phone at rest: cpu idle, screen off.
+      Other rows take the phone's estimates for those resting states as right.
+      cpu slow may be right, if the baseline's error is in its resting state.
+
+    Lingering power
+      None found.
+
+    Unexplained drain
+      None found.
+
+    Energy
+                                         µJ
+      Attributed                 41,370,000
+        baseline                  6,600,000
+        marker on                20,000,000
+        cpu slow                  1,960,000
+        cpu fast                 11,760,000
+        screen on                 1,050,000
+      Remainder                    +240,000
+        before or after the log    +240,000
+        in unexplained periods            0
+        scattered                         0
+      Meter's total              41,610,000
+
+    Alignment
+      Found 2 of 2 markers, to within 0.000 s.
+      The log runs from 2.000 to 112.000 s on the meter's clock.
+      The markers show no drift between the clocks.
+
+    Recording
+      The meter measured 114.000 s, and the costs rest on 76.000 s of that.
+
+    """)
+}
+
+test "nor does one that's too high" with scenarios {
+  expect_report(two_speeds(idle: 5, slow: 200, fast: 1200, screen: 100), """
+    Wrong estimates
+      cpu fast draws 1225.0 mW, not 900.0: the phone counts 4.550 J too little.
+      baseline draws 5.0 mW, not 30.0: the phone counts 2.750 J too much.
+
+    Costs
+      State       Time s  Estimate mW  Corrected mW  ± mW  Verdict
+      baseline   110.000         30.0           5.0   0.0  too high
+      marker on   10.000            -        2000.0   0.0  no estimate
+      cpu slow    14.000        200.0         225.0   0.0  unsure
+      cpu fast    14.000        900.0        1225.0   0.0  too low
+      screen on   14.000        100.0         100.0   0.0  ok
+      The baseline is the phone at rest: cpu idle, screen off.
+      Other rows take the phone's estimates for those resting states as right.
+      cpu slow may be right, if the baseline's error is in its resting state.
+
+    Lingering power
+      None found.
+
+    Unexplained drain
+      None found.
+
+    Energy
+                                         µJ
+      Attributed                 41,410,000
+        baseline                    550,000
+        marker on                20,000,000
+        cpu slow                  2,730,000
+        cpu fast                 16,730,000
+        screen on                 1,400,000
+      Remainder                     +20,000
+        before or after the log     +20,000
+        in unexplained periods            0
+        scattered                         0
+      Meter's total              41,430,000
+
+    Alignment
+      Found 2 of 2 markers, to within 0.000 s.
+      The log runs from 2.000 to 112.000 s on the meter's clock.
+      The markers show no drift between the clocks.
+
+    Recording
+      The meter measured 114.000 s, and the costs rest on 76.000 s of that.
+
+    """)
+}
+
+test "a state is still wrong if all of the baseline's error wouldn't make it right" with scenarios {
+  expect_report(two_speeds(idle: 60, slow: 170, fast: 900, screen: 100), """
+    Wrong estimates
+      baseline draws 60.0 mW, not 30.0: the phone counts 3.300 J too little.
+      cpu slow draws 140.0 mW, not 200.0: the phone counts 0.840 J too much.
+
+    Costs
+      State       Time s  Estimate mW  Corrected mW  ± mW  Verdict
+      baseline   110.000         30.0          60.0   0.0  too low
+      marker on   10.000            -        2000.0   0.0  no estimate
+      cpu slow    14.000        200.0         140.0   0.0  too high
+      cpu fast    14.000        900.0         870.0   0.0  ok
+      screen on   14.000        100.0         100.0   0.0  ok
+      The baseline is the phone at rest: cpu idle, screen off.
+      Other rows take the phone's estimates for those resting states as right.
+
+    Lingering power
+      None found.
+
+    Unexplained drain
+      None found.
+
+    Energy
+                                         µJ
+      Attributed                 41,300,000
+        baseline                  6,600,000
+        marker on                20,000,000
+        cpu slow                  1,540,000
+        cpu fast                 11,760,000
+        screen on                 1,400,000
+      Remainder                    +240,000
+        before or after the log    +240,000
+        in unexplained periods            0
+        scattered                         0
+      Meter's total              41,540,000
+
+    Alignment
+      Found 2 of 2 markers, to within 0.000 s.
+      The log runs from 2.000 to 112.000 s on the meter's clock.
+      The markers show no drift between the clocks.
+
+    Recording
+      The meter measured 114.000 s, and the costs rest on 76.000 s of that.
+
+    """)
+}
