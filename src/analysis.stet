@@ -103,6 +103,8 @@ pub fn analyze(estimates: Profile, log: PhoneLog, meter: Meter, settings: Settin
     every finding in result.findings { finding.is_judged(settings.tolerance) }
   }
 
+  claim if succeeds { findings.blames_fairly(result.findings, settings.tolerance) }
+
   // States that the log only ever has together are in the same rows, unless one is a resting state.
   claim if succeeds {
     every a: Int {

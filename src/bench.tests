@@ -5,7 +5,7 @@ import ./meter { Meter, Recording, Sample }
 import ./phone_log { LogReader, PhoneLog }
 import ./profile { Profile }
 
-data Listed { component: Text, state: Text, estimate: Int, actual: Int }
+pub data Listed { component: Text, state: Text, estimate: Int, actual: Int }
 data Use { component: Text, state: Text, start: Int, end: Int }
 data Extra { start: Int, end: Int, power: Int }
 

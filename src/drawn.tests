@@ -293,6 +293,21 @@ test "a phone of any shape gets its true costs and verdicts" {
   expect Run(phone(each(0..seeds)), none).faults() == []
 }
 
+// A resting estimate of zero is believed, so those stay right. The others are all off the same way,
+// since errors that cancel don't show in the baseline.
+test "wrong resting estimates get no right estimate called wrong, if the baseline shows them" {
+  set_time_limit(120s)
+  var bench = Bench { ..phone(each(0..seeds), [100]), noise: 0.0 }
+  percentage = each(0, 40, 180)
+  for edit listed in bench.listed {
+    if listed.state == "rest" { listed.actual = listed.actual * percentage / 100 }
+  }
+
+  rows = Run(bench, none).results.findings
+  expect rows[0].states == [baseline]
+  expect rows[1..].all(row => row.verdict is not :too_low | :too_high)
+}
+
 test "a steady drain changes no cost or verdict on a phone of any shape" {
   set_time_limit(120s)
   expect faults_with_lock(phone(each(0..seeds)), each(:anywhere, :near_a_change)) == []

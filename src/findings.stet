@@ -55,6 +55,38 @@ pub spec fn Finding.is_judged(self, tolerance: Int) -> Bool {
   @verdict == verdict_for(estimate, @corrected, margin, tolerance)
 }
 
+// Whether this much of the error in `base` may belong to the resting states whose estimates a row
+// takes as right. Those make up the part of its cost that the meter didn't show.
+spec fn Finding.may_be_off_by(self, shift: Int, base: Finding) -> Bool {
+  estimate = base.estimate else return false
+  (error, resting) = (base.corrected - estimate, @corrected - @added)
+  base.states.has(baseline)
+    and base.verdict is :too_low | :too_high
+    and (0 <= shift <= error or error <= shift <= 0)
+    and resting > 0
+    and resting + shift >= 0
+}
+
+// The verdict that its figures would give if its cost were higher by this much.
+spec fn Finding.verdict_at(self, shift: Int, tolerance: Int) -> Verdict {
+  estimate = @estimate else return :no_estimate
+  margin = @margin else return :unsure
+  verdict_for(estimate, @corrected + shift, margin, tolerance)
+}
+
+// Whether no row is called wrong where the baseline's error could explain it.
+pub spec fn blames_fairly(rows: [Finding], tolerance: Int) -> Bool {
+  every row in rows {
+    every base in rows {
+      every shift: Int {
+        if row.verdict is :too_low | :too_high and row.may_be_off_by(shift, base) {
+          row.verdict_at(shift, tolerance) == row.verdict
+        }
+      }
+    }
+  }
+}
+
 // An estimate is only called right or wrong if it would be wherever the cost lies in its margin.
 pub fn judge(estimate: Int, corrected: Int, margin: Size, tolerance: Percent) -> Verdict {
   // No estimate is blamed for what the margin or the tolerance could explain.
@@ -85,6 +117,7 @@ pub fn compare(
 ) -> List<Finding> {
   claim result.size == solved.model.entries.size
   claim every finding in result { finding.is_judged(tolerance) }
+  claim blames_fairly(result, tolerance)
   claim every at, entry in solved.model.entries {
     result[at].time == solved.model.time_of(entry, mix_times)
   }
