@@ -3,7 +3,7 @@
 ## Open questions
 - **Should a tail have to stand clear of how much states vary from use to use?** It only has to stand clear of the noise. With 45 speeds that each vary by 10%, 240 five-minute runs listed 49 tails that weren't there. A stricter rule cut that to 11, but lost 4 more of the 240 real ones, so it isn't applied.
 - **Is a drain that starts at one logged change and stops at another steady?** It's taken not to be. So a lock that's held from "screen off" to "screen on" is added to the cost of a radio that's used once in that time, whose right estimate is called too low, though the radio's own steps show its cost.
-- **Should a state get a verdict when the baseline's estimate is wrong?** It does, by taking its component's resting estimate as right. If that's the wrong one, a right estimate can be blamed. The alternative is `unsure` wherever the baseline's error could change the verdict.
+- **What's the baseline's error when it shares its rows with other states?** Each such row that's called wrong is taken to give one, though the error may be the other state's. That errs toward `unsure`.
 - **Should a row be marked when its estimate settled where a drain starts?** It isn't, except in a burst that the estimate can't settle. So an estimate that's wrong by just the drain's power passes as `ok`.
 - **Does a burst's tie include a lock that's released at a logged change?** Such a lock isn't steady, but it also fits the definition of a tie, and a tail may end at a logged change by chance. So it's taken as a tie.
 - **Do several states of one component share a tie?** The rule only names a state or a group. A radio that alternates between sending and receiving would then lose its tail, so they do, as README.md says.
@@ -17,6 +17,7 @@
 6. Drain that no logged activity explains is reported as that, and isn't blamed on the states that happened to be active.
 7. Within the limits in README.md, adding a steady drain to a recording moves no corrected cost by more than the noise does, and never gets a right estimate called wrong.
 8. Within the same limits, a tail never gets a right estimate called wrong, however closely the uses follow each other.
+9. No state is called wrong where the baseline's error could explain it, as README.md describes.
 
 ## Other rules
 - The meter's total is the whole recording. Energy from before or after the log is part of the remainder, and has its own line there.
@@ -32,6 +33,7 @@
 - A state that's never active for longer than that isn't measured, and its energy stays in the remainder.
 - A component's resting state is its cheapest by the profile, of those that the meter saw. Another replaces it if the meter shows that one to be cheaper by `--min-drain`, unless the rest's estimate is zero.
 - States that are tied together in over 32 combinations, and in more than there are states, get one mean cost.
+- A group or a mean may take the whole of the baseline's error, or if that's negative, as much as the resting estimates in its cost. A row that's `ok` or `unsure` anyway gets no line about that error.
 - An estimate that's off by 1 mW or less is never called wrong.
 - A tail must be at least `--min-drain` and last about 0.2 s or two samples, whichever is longer. Power that lingers only once is unexplained drain, and so may be a fainter stage that only follows a burst's final use. If two activities always end together, the tail names both.
 - The estimate settles a tie between a rarely used state and a drain that starts or stops with it. When up to two of a state's steps disagree with its estimate, and at least as many agree to within `--min-drain`, those that agree are believed. The same goes for states that are switched up to ten times and step into each other.

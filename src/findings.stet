@@ -23,6 +23,7 @@ pub data Finding {
   margin: Int?,  // how far off `corrected` may be, if that's known
   verdict: Verdict,
   with_tail: Int?,  // what it may draw instead, if it lingers and there's no drain under it
+  is_excused: Bool = false,  // it would be called wrong, but the baseline's error could explain it
 }
 
 pub type Percent = Int where 0 <= it <= 1000
@@ -46,13 +47,13 @@ spec fn verdict_for(estimate: Int, corrected: Int, margin: Int, tolerance: Int) 
   }
 }
 
-// Whether its verdict follows from the figures that are shown beside it. A row with a second
-// possible cost has no margin.
+// Whether its verdict follows from the figures that are shown beside it, unless those would blame
+// it and it's excused. A row with a second possible cost has no margin.
 pub spec fn Finding.is_judged(self, tolerance: Int) -> Bool {
   if @with_tail is not none and @margin is not none { return false }
-  estimate = @estimate else return @verdict == :no_estimate
-  margin = @margin else return @verdict == :unsure
-  @verdict == verdict_for(estimate, @corrected, margin, tolerance)
+  by_figures = @verdict_at(0, tolerance)
+  if not @is_excused { return @verdict == by_figures }
+  @verdict == :unsure and by_figures is :too_low | :too_high
 }
 
 // Whether this much of the error in `base` may belong to the resting states whose estimates a row
@@ -74,16 +75,20 @@ spec fn Finding.verdict_at(self, shift: Int, tolerance: Int) -> Verdict {
   verdict_for(estimate, @corrected + shift, margin, tolerance)
 }
 
-// Whether no row is called wrong where the baseline's error could explain it.
+// Whether some of the error in `base` could change the verdict that its figures give.
+spec fn Finding.is_explained_by(self, base: Finding, tolerance: Int) -> Bool {
+  any shift: Int {
+    @may_be_off_by(shift, base) and @verdict_at(shift, tolerance) != @verdict_at(0, tolerance)
+  }
+}
+
+// Whether no row is called wrong where the baseline's error could explain it, and no other is
+// excused.
 pub spec fn blames_fairly(rows: [Finding], tolerance: Int) -> Bool {
   every row in rows {
-    every base in rows {
-      every shift: Int {
-        if row.verdict is :too_low | :too_high and row.may_be_off_by(shift, base) {
-          row.verdict_at(shift, tolerance) == row.verdict
-        }
-      }
-    }
+    is_explained = any base in rows { row.is_explained_by(base, tolerance) }
+    (if row.verdict is :too_low | :too_high { not is_explained })
+      and if row.is_excused { is_explained }
   }
 }
 
@@ -128,7 +133,32 @@ pub fn compare(
     }
   }
 
-  solved.model.entries.map(entry => finding_for(entry, estimates, solved, mix_times, tolerance))
+  rows =
+    solved.model.entries.map(entry => finding_for(entry, estimates, solved, mix_times, tolerance))
+  rows.map(row => if rows.any(base => row.is_excused_by(base, tolerance)) {
+    Finding { ..row, verdict: :unsure, is_excused: true }
+  } else {
+    row
+  })
+}
+
+// The baseline's error may be in the resting estimates that a row's cost includes, and the cost is
+// then off by as much. Only the largest such shift has to be tried.
+fn Finding.is_excused_by(self, base: Finding, tolerance: Percent) -> Bool {
+  claim if @is_judged(tolerance) {
+    result == (@verdict is :too_low | :too_high and @is_explained_by(base, tolerance))
+  }
+
+  if @verdict is not :too_low | :too_high or base.verdict is not :too_low | :too_high {
+    return false
+  }
+
+  resting = @corrected - @added
+  if resting <= 0 or not base.states.has(baseline) { return false }
+  (some(estimate), some(margin), some(expected)) = (@estimate, @margin, base.estimate)
+    else panic("a row that's wrong has an estimate and a margin")
+  shift = max(base.corrected - expected, -resting)
+  judge(estimate, @corrected + shift, margin, tolerance) != @verdict
 }
 
 fn finding_for(
@@ -138,7 +168,8 @@ fn finding_for(
   mix_times: [Int],
   tolerance: Percent,
 ) -> Finding {
-  claim result.is_judged(tolerance)
+  claim result.is_judged(tolerance) and not result.is_excused
+  claim if result.states.has(baseline) { result.corrected == result.added }
   claim result.time == solved.model.time_of(entry, mix_times)
   claim every state: Int {
     result.states.has(state) == lists(solved.model.groups, entry, state)

@@ -1357,3 +1357,45 @@ test "a state is still wrong if all of the baseline's error wouldn't make it rig
 
     """)
 }
+
+// The last cell of each row of Costs after the marker's, and the lines on rows that may be right.
+fn excuses_in(bench: Bench) -> (List<Text>, List<Text>) {
+  var costs = List<Text>()
+  with_bench(bench, () => { costs = section_in(run_command(arguments).stdout, "Costs") })
+  rows = costs.filter(line => not line.ends_with("."))
+  first = 1 + (rows.find_where(row => row.contains("marker on")) else panic("it has a row"))
+  (
+    rows[first..].map(row => copy (row.split_text("  ").last() else panic("it has cells"))),
+    costs.last_items(costs.count(line => line.contains("may be right")))
+      .map(line => copy line.trim().cut_text(" may be right").0),
+  )
+}
+
+test "a part of the baseline's error may explain a state, and each gets its line" with scenarios {
+  expect excuses_in(two_speeds(idle: 180, slow: 300, fast: 900, screen: 100))
+    == (["unsure", "unsure", "ok"], ["cpu slow", "cpu fast"])
+}
+
+test "a resting state holds no more of the error than leaves its cost at zero" with scenarios {
+  (slow, verdict) = each((220, "unsure"), (221, "too low"))
+  var bench = two_speeds(idle: 0, slow: slow, fast: 900, screen: 100)
+  bench.state("radio", "idle", 70, 0)
+  expect excuses_in(bench).0 == [verdict, "ok", "ok"]
+}
+
+test "a baseline that's close enough excuses nothing" with scenarios {
+  var bench = two_speeds(idle: 60, slow: 200, fast: 900, screen: 100)
+  bench.state("radio", "idle", 400, 400)
+  expect excuses_in(bench) == (["too high", "ok", "ok"], [])
+}
+
+test "the baseline's error counts when it's in a group too" with scenarios {
+  var bench = two_speeds(idle: 60, slow: 200, fast: 900, screen: 100)
+  bench.state("doze", "off", 0, 0)
+  bench.state("doze", "on", 5, 5)
+  for (start, end) in [(0, 11_000), (18_000, 53_000), (60_000, 110_000)] {
+    bench.use("doze", "on", start, end)
+  }
+
+  expect excuses_in(bench) == (["unsure", "ok"], ["cpu slow"])
+}

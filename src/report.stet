@@ -162,6 +162,11 @@ fn Report.costs(self) -> List<Text> {
     lines.push("{@title(finding)} {other}. Use it again after a longer pause.")
   }
 
+  for finding in @analysis.findings {
+    if not finding.is_excused { continue }
+    lines.push("{@title(finding)} may be right, if the baseline's error is in its resting state.")
+  }
+
   lines
 }
 
