@@ -1399,3 +1399,116 @@ test "the baseline's error counts when it's in a group too" with scenarios {
 
   expect excuses_in(bench) == (["unsure", "ok"], ["cpu slow"])
 }
+
+// A compass that's logged this long after the GPS. The phone expects 75 mW of the two, and is
+// right.
+fn late_compass(delay: Int, compass_power: Int) -> Bench {
+  var bench = Bench { length: 36_000, period: 100, offset: 2000 }
+  bench.mark(1000, 2000)
+  bench.mark(32_000, 34_000)
+  bench.state("cpu", "idle", 30, 30)
+  bench.state("gps", "off", 0, 0)
+  bench.state("gps", "on", 60, 75 - compass_power)
+  bench.state("compass", "off", 0, 0)
+  bench.state("compass", "on", 15, compass_power)
+  for (start, end) in [(5000, 10_000), (13_000, 19_000), (24_000, 28_000)] {
+    bench.use("gps", "on", start, end)
+    bench.use("compass", "on", start + delay, end + delay)
+  }
+
+  bench
+}
+
+test "states that run together are one group, though one is logged late" with scenarios {
+  expect_report(late_compass(400, compass_power: 0), """
+    Wrong estimates
+      None found.
+
+    Costs
+      State                Time s  Estimate mW  Corrected mW  ± mW  Verdict
+      baseline             36.000         30.0          30.0   0.0  ok
+      marker on             3.000            -        2000.0   0.0  no estimate
+      gps on + compass on  13.800         75.0          75.0   0.0  ok
+      The baseline is the phone at rest: cpu idle, gps off, compass off.
+      Other rows take the phone's estimates for those resting states as right.
+      States joined by + can't be told apart in this run, so they share one cost.
+
+    Lingering power
+      None found.
+
+    Unexplained drain
+      None found.
+
+    Energy
+                                        µJ
+      Attributed                 8,115,000
+        baseline                 1,080,000
+        marker on                6,000,000
+        gps on + compass on      1,035,000
+      Remainder                   +210,000
+        before or after the log   +120,000
+        in unexplained periods           0
+        scattered                  +90,000
+      Meter's total              8,325,000
+
+    Alignment
+      Found 2 of 2 markers, to within 0.000 s.
+      The log runs from 2.000 to 38.000 s on the meter's clock.
+      The markers show no drift between the clocks.
+
+    Recording
+      The meter measured 40.000 s, and the costs rest on 31.400 s of that.
+
+    """)
+}
+
+test "states that are logged over half a second apart have their own costs" with scenarios {
+  expect_report(late_compass(600, compass_power: 15), """
+    Wrong estimates
+      None found.
+
+    Costs
+      State       Time s  Estimate mW  Corrected mW  ± mW  Verdict
+      baseline    36.000         30.0          30.0   0.0  ok
+      marker on    3.000            -        2000.0   0.0  no estimate
+      gps on      15.000         60.0          60.0   0.0  ok
+      compass on  15.000         15.0          15.0   0.0  ok
+      The baseline is the phone at rest: cpu idle, gps off, compass off.
+      Other rows take the phone's estimates for those resting states as right.
+
+    Lingering power
+      None found.
+
+    Unexplained drain
+      None found.
+
+    Energy
+                                        µJ
+      Attributed                 8,205,000
+        baseline                 1,080,000
+        marker on                6,000,000
+        gps on                     900,000
+        compass on                 225,000
+      Remainder                   +120,000
+        before or after the log   +120,000
+        in unexplained periods           0
+        scattered                        0
+      Meter's total              8,325,000
+
+    Alignment
+      Found 2 of 2 markers, to within 0.000 s.
+      The log runs from 2.000 to 38.000 s on the meter's clock.
+      The markers show no drift between the clocks.
+
+    Recording
+      The meter measured 40.000 s, and the costs rest on 32.600 s of that.
+
+    """)
+}
+
+test "a fast meter doesn't split states that are logged 50 ms apart" with scenarios {
+  with_bench(Bench { ..late_compass(50, compass_power: 0), period: 5 }, () => {
+    expect section_in(run_command(arguments).stdout, "Costs")[3]
+      == "  gps on + compass on  14.850         75.0          75.0   0.0  ok"
+  })
+}
