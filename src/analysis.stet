@@ -7,6 +7,7 @@ import ./groups { lists }
 import ./ledger { Charge, Ledger }
 import ./meter { Meter }
 import ./model { Model }
+import ./pairing
 import ./phone_log { PhoneLog, Stretch, Timeline }
 import ./profile { Profile }
 import ./slices
@@ -112,6 +113,21 @@ pub fn analyze(estimates: Profile, log: PhoneLog, meter: Meter, settings: Settin
         every finding in result.findings {
           rests = result.solution.model.rests
           if always_together(log.timeline, a, b) and not rests.has(a) and not rests.has(b) {
+            finding.states.has(a) == finding.states.has(b)
+          }
+        }
+      }
+    }
+  }
+
+  // So are states whose uses pair off, though they're logged a little apart.
+  claim if succeeds {
+    every a in 0..estimates.states.size {
+      every b in 0..a {
+        every finding in result.findings {
+          rests = result.solution.model.rests
+          are_paired = pairing.pair_off(log.timeline.uses_of(a), log.timeline.uses_of(b))
+          if are_paired and not rests.has(a) and not rests.has(b) {
             finding.states.has(a) == finding.states.has(b)
           }
         }

@@ -334,6 +334,48 @@ test "nor does a lock that's taken with a burst's first use, and passes for its 
   expect Run(bench, Lock { start: burst.uses[0].0, end, power: burst.power }).faults() == []
 }
 
+// Adds two or three sensors that run together, and returns when they really do. The log has each
+// within half a second of the one before it, so the first and the third may be further apart.
+fn Bench.sensors(edit self) -> List<(Int, Int)> {
+  var rng = random.new(@seed + (3 << 40)), uses = List<(Int, Int)>()
+  var start = rng.between(5, 50) * @beat() + 7 * @beat() / 2
+  for _ in 0..rng.between(2, 4) {
+    end = start + rng.between(3, 5) * @beat()
+    uses.push((start, end))
+    start = end + rng.between(8, 10) * @beat()
+  }
+
+  var logged = copy uses
+  reach = [50, 500][rng.below(2)]
+  for at in 0..rng.between(2, 3) {
+    // All of their power comes and goes with the first.
+    @state("sensor{at}", "rest", 0, 0)
+    @state("sensor{at}", "on", if at == 0 { 300 } else { 0 }, if at == 0 { 300 } else { 0 })
+    for (from, to) in logged { @use("sensor{at}", "on", from, to) }
+    logged = logged.map(((from, to)) => {
+      (from + rng.between(-reach, reach), to + rng.between(-reach, reach))
+    })
+  }
+
+  uses
+}
+
+test "states that run together share one true cost and any tail, however they're logged" {
+  set_time_limit(120s)
+  var bench = phone(each(0..seeds), [100])
+  uses = bench.sensors()
+  tail: Burst? = each(none, Burst { uses, length: 4 * bench.beat(), power: 200 })
+  run = Run(bench, none, tail)
+  states = List.filled_by(3, at => bench.profile().find("sensor{at}", "on")).filter_map(at => at)
+  rows = run.results.findings.filter(row => row.states.any(state => states.has(state)))
+  expect rows.size == 1 and states.all(state => rows[0].states.has(state))
+  together = bench.log().timeline.spans_where(mix => states.all(state => mix.has(state)))
+  time = together.sum(span => bench.measured(span.start / 1000, span.end / 1000))
+  expect (rows[0].time / 1000 - time).abs() <= 2 * bench.period * uses.size
+  expect run.results.lingering.all(stage => stage.after.map(step => step.0) == states)
+  expect run.faults() == []
+}
+
 // How the recording differs from one that shows every marker.
 type Mishap = nothing | weak_markers | only_the_middle | another_run
 

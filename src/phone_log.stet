@@ -84,3 +84,5 @@ pub fn Timeline.spans_where(self, test: fn(Mix) -> Bool) -> List<Span> {
 
   spans
 }
+
+pub fn Timeline.uses_of(self, state: Int) -> List<Span> { @spans_where(mix => mix.has(state)) }
