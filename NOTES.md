@@ -12,7 +12,7 @@
 1. The attributed energy and the signed remainder add up exactly to the meter's total, in whole microjoules.
 2. A gap in the recording is never read as zero power. It adds no time and no energy to any figure, and moves no cost.
 3. No corrected cost is negative.
-4. States that always occur together are reported as a group, and never given separate costs.
+4. States that occur together, as README.md defines it, are reported as a group, and never given separate costs.
 5. The clocks are never aligned by a guess. If the markers don't fit the recording, fit it in two ways, or only fit what may be other activity, there's no report.
 6. Drain that no logged activity explains is reported as that, and isn't blamed on the states that happened to be active.
 7. Within the limits in README.md, adding a steady drain to a recording moves no corrected cost by more than the noise does, and never gets a right estimate called wrong.
@@ -29,7 +29,9 @@
 - The marker is taken to be one load. So a match whose pulses differ in height by over three times gives way to a match of as many markers whose pulses don't.
 - A match is refused if the odds that it's other activity are over 1 in 20. They start from how common such pulses are. Each logged change of at least a fifth of `--marker-rise` lowers them if the power follows it, and raises them if it doesn't.
 - The clocks differ by an offset and one steady drift. A drift that the markers can't tell from zero is taken as zero.
-- The fit leaves out the time within `--settle` of a state change, or within the alignment's error if that's more. So states that are logged that close together count as occurring together.
+- The fit leaves out the time within `--settle` of a state change, or within the alignment's error if that's more. So states that are logged that close together share a row, even if their uses don't pair off.
+- A marker's pulse can occur together with a state. While only some of a group's states are logged, the baseline and other rows still count that time, but a mean that has those states doesn't.
+- A group's tail is timed from the end of whichever of its states fits best, and names them all.
 - A state that's never active for longer than that isn't measured, and its energy stays in the remainder.
 - A component's resting state is its cheapest by the profile, of those that the meter saw. Another replaces it if the meter shows that one to be cheaper by `--min-drain`, unless the rest's estimate is zero.
 - States that are tied together in over 32 combinations, and in more than there are states, get one mean cost.

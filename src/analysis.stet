@@ -135,7 +135,14 @@ pub fn analyze(estimates: Profile, log: PhoneLog, meter: Meter, settings: Settin
     }
   }
 
-  // The rows are the model's entries, and so leave out no state that was sliced.
+  // No other states are taken for a pair.
+  claim if succeeds {
+    every pair in result.solution.model.pairs {
+      pairing.pair_off(log.timeline.uses_of(pair.one), log.timeline.uses_of(pair.other))
+    }
+  }
+
+  // The rows are the model's entries, and so leave out no state that was sliced with its pairs.
   claim if succeeds {
     fitted = result.solution.model
     (any slices.cut(_, _, _) returned sliced {
@@ -180,7 +187,9 @@ pub fn analyze(estimates: Profile, log: PhoneLog, meter: Meter, settings: Settin
   if sliced.slices.is_empty() { fail NothingSteady {} }
 
   reach = Reach { tolerance: settings.tolerance, min_power: settings.min_power }
-  solved = solution.solve(estimates, timeline, meter, sliced, reach)
+  pairs = pairing.find(log.timeline, estimates.states.size)
+  solved = solution.solve(estimates, timeline, meter, sliced, pairs, reach)
+    else fail NothingSteady {}
   times = mix_times(meter, timeline)
   found = findings.compare(estimates, solved, times, settings.tolerance)
   prove every entry in solved.model.entries {
@@ -189,8 +198,8 @@ pub fn analyze(estimates: Profile, log: PhoneLog, meter: Meter, settings: Settin
     by_mix_or_stretch(meter, timeline, solved.model, entry, times)
   }
 
-  lingering =
-    lingering_in(solved, meter, endings.find(estimates, timeline, solved.model.rests), guard)
+  all_endings = endings.find(estimates, timeline, solved.model.rests)
+  lingering = lingering_in(solved, meter, timeline, all_endings, guard)
   charges = found.map(finding => Charge { cost: finding.added, time: finding.time })
     + lingering.map(stage => Charge { cost: stage.power, time: stage.time })
   unexplained = solved.misfits.map(each => {
@@ -229,6 +238,7 @@ fn mix_times(meter: Meter, timeline: Timeline) -> List<Int> {
 fn lingering_in(
   solved: Solution,
   meter: Meter,
+  timeline: Timeline,
   all_endings: [Ending],
   guard: Int,
 ) -> List<Lingering> {
@@ -236,10 +246,21 @@ fn lingering_in(
 
   var lingering = List<Lingering>()
   for at, tail in solved.tails {
-    together = all_endings.filter(other => other.coincides_with(tail.ending, 2 * guard))
+    invariant every done in lingering { done.leaves_out_gaps(meter) }
+
+    linked = pairing.linked_to(solved.model.pairs, tail.ending.from)
+    together = all_endings.filter(other => {
+      delay = if linked.has(other.from) { (linked.size - 1) * pairing.max_delay } else { 0 }
+      other.coincides_with(tail.ending, 2 * guard + delay)
+    })
+
+    // The time when only some of the linked states are logged stays in the remainder.
+    idle = timeline.spans_where(mix => not linked.any(state => mix.has(state)))
     for stage, lags in tail.stages {
+      invariant every done in lingering { done.leaves_out_gaps(meter) }
+
       term = solved.first_term(at) + stage
-      spans = tail.ending.spans_at(lags)
+      spans = tail.ending.spans_at(lags).filter_map(span => span.first_part_in(idle))
       times = spans.map(span => meter.measure(span).time)
       lingering.push(Lingering {
         after: together.map(ending => (ending.from, ending.to)),

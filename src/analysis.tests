@@ -823,3 +823,101 @@ test "a burst may begin with a state that's used only once, but then it's no tie
     each((700, "700 700 right"), (450, "450 450 right"), (900, "900 450 too_high"))
   expect verdicts(two_state_burst(uses, (sending, 400)))[2..] == [expected, "400 400 right"]
 }
+
+// Each row's states and its time in milliseconds, after the baseline and the marker. The compass's
+// uses are in milliseconds, and the GPS's are from 10 to 15 s and from 20 to 20.8 s.
+fn rows_with_compass(uses: [(Int, Int)], drift: F64 = 0.0) -> List<Text> {
+  var bench = Bench { ..Bench(60_000), period: 20, drift }
+  for name in ["gps", "compass"] {
+    bench.state(name, "off", 0, 0)
+    bench.state(name, "on", 60, 60)
+  }
+
+  for (start, end) in [(10_000, 15_000), (20_000, 20_800)] { bench.use("gps", "on", start, end) }
+  for (start, end) in uses { bench.use("compass", "on", start, end) }
+  analyzed(bench).findings[2..].map(row => {
+    "{row.states.map(state => bench.profile().label(state)).join(" + ")} {row.time / 10_000 * 10}"
+  })
+}
+
+test "uses pair off if they're half a second apart in the log, whatever the meter's clock says" {
+  expect rows_with_compass([(10_500, 14_500), (20_399, 21_199)], each(0.0, 0.0009))
+    == ["gps on + compass on 4400"]
+}
+
+test "they don't if any is further apart, only half shared, or left over" {
+  uses = each(
+    [(10_501, 15_000), (20_000, 20_800)][..],
+    [(10_000, 15_501), (20_000, 20_800)][..],
+    [(10_000, 15_000), (20_400, 20_800)][..],
+    [(10_000, 15_000), (19_600, 21_200)][..],
+    [(10_000, 15_000), (20_000, 20_800), (30_000, 30_300)][..],
+  )
+
+  expect rows_with_compass(uses).size == 2
+}
+
+test "a resting state pairs off with nothing" {
+  var bench = phone()
+  bench.state("doze", "off", 0, 0)
+  bench.state("doze", "on", 50, 50)
+  for (start, end) in [(0, 5400), (20_400, 40_400), (45_400, 60_000)] {
+    bench.use("doze", "on", start, end)
+  }
+
+  expect added_powers(bench) == true_costs + ["doze on 50"]
+}
+
+test "power that's drawn while only some of a group is logged is neither a drain nor a tail" {
+  var bench = phone()
+  for name in ["gps", "compass"] {
+    bench.state(name, "off", 0, 0)
+    bench.state(name, "on", 60, 60)
+  }
+
+  for start in [26_000, 30_000, 34_000] {
+    bench.use("gps", "on", start, start + 2000)
+    bench.use("compass", "on", start + 500, start + 2500)
+    for from in [start, start + 2000] { bench.draw(from, from + 500, 900) }
+  }
+
+  expect added_powers(bench) == true_costs + ["gps on + compass on 120"]
+  expect unexplained_in(bench).is_empty() and lingering_after(bench).is_empty()
+}
+
+test "a mean leaves out the time when only some of its paired states are logged" {
+  var bench = Bench(60_000)
+  for cpu in ["little", "big"] {
+    bench.state(cpu, "asleep", 5, 5)
+    for speed in 1..=6 { bench.state(cpu, "speed{speed}", 100 * speed, 100 * speed) }
+  }
+
+  for second in 0..36 {
+    start = 10_000 + 1000 * second
+    bench.use("little", "speed{1 + second / 6}", start, start + 1000)
+    bench.use("big", "speed{1 + second % 6}", start, start + 1000)
+  }
+
+  bench.state("bus", "off", 0, 0)
+  bench.state("bus", "on", 0, 0)
+  bench.use("bus", "on", 10_300, 16_000)
+  [_, _, mean] = analyzed(bench).findings else panic("the bus is in the mean")
+  expect mean.is_pool and mean.time == 35_700_000 and mean.verdict == :right
+}
+
+test "a run that can only be measured while a pair is split is refused" {
+  var bench = Bench(10_000)
+  for name in ["cpu", "gps", "compass"] {
+    bench.state(name, "off", 0, 0)
+    bench.state(name, "on", 30, 30)
+  }
+
+  bench.use("gps", "on", 4000, 6000)
+  bench.use("compass", "on", 4400, 6400)
+  for start in 0..10_000 by 80 {
+    is_split = 4000 <= start < 4400 or 6000 <= start < 6400
+    if not is_split { bench.use("cpu", "on", start, start + 40) }
+  }
+
+  expect analyzed(bench) fails NothingSteady {}
+}

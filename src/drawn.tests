@@ -258,11 +258,17 @@ fn Run.lists_the_drain(self) -> Bool {
   is_timed and F64(missed) <= F64(4 * slice * lock.power) + @bench.noise * F64(time + slack)
 }
 
-// The tail is one stage, with its own power and time.
+// The tail is one stage, with its own power and time. That leaves out any in which a sensor is
+// logged.
 fn Run.lists_the_tail(self) -> Bool {
   burst = @burst else return @results.lingering.is_empty()
   [stage] = @results.lingering else return false
-  time = burst.tails().sum(((start, end)) => @bench.measured(start, min(end, @bench.length)))
+  sensors = @bench.sensor_states()
+  idle = @bench.log().timeline.spans_where(mix => not mix.any(state => sensors.has(state)))
+  time = burst.tails().sum(((start, end)) => {
+    idle.sum(span => @bench.measured(max(start, span.start / 1000), min(end, span.end / 1000)))
+  })
+
   slack = 2 * max(@bench.period, 100) * burst.uses.size
   F64((stage.power - 1000 * burst.power).abs()) <= 20.0 + 2000.0 * @bench.noise
     and (stage.time / 1000 - time).abs() <= slack
@@ -360,13 +366,17 @@ fn Bench.sensors(edit self) -> List<(Int, Int)> {
   uses
 }
 
+fn Bench.sensor_states(self) -> List<Int> {
+  List.filled_by(3, at => @profile().find("sensor{at}", "on")).filter_map(state => state)
+}
+
 test "states that run together share one true cost and any tail, however they're logged" {
   set_time_limit(120s)
   var bench = phone(each(0..seeds), [100])
   uses = bench.sensors()
   tail: Burst? = each(none, Burst { uses, length: 4 * bench.beat(), power: 200 })
   run = Run(bench, none, tail)
-  states = List.filled_by(3, at => bench.profile().find("sensor{at}", "on")).filter_map(at => at)
+  states = bench.sensor_states()
   rows = run.results.findings.filter(row => row.states.any(state => states.has(state)))
   expect rows.size == 1 and states.all(state => rows[0].states.has(state))
   together = bench.log().timeline.spans_where(mix => states.all(state => mix.has(state)))

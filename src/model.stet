@@ -4,6 +4,7 @@
 // is whose. Each component therefore has a resting state, which has no cost of its own. The
 // baseline stands for all of those together, and every other state's cost is what it adds.
 import ./groups { Combination, Grouping, lists }
+import ./pairing { Pair }
 import ./phone_log { Mix, Timeline }
 import ./profile { Profile, marker_off }
 import ./slices { TimeSlice }
@@ -13,7 +14,8 @@ pub const baseline = -1
 
 pub data Model {
   rests: Mix,
-  rest_mix: Int?,  // the position of the mix in which the whole phone rests, if it ever does
+  rest_mix: Int?,     // the position of the mix in which the whole phone rests, if it ever does
+  pairs: List<Pair>,  // of states that occur together, and so aren't resting
   groups: List<Combination>,
   entries: List<List<Int>>,        // the positions of the groups that are reported together
   estimates: List<Int?>,           // of what each group adds, by the phone's word
@@ -25,8 +27,22 @@ pub spec fn is_in(mixes: [Mix], mix: Int, state: Int) -> Bool {
   0 <= mix < mixes.size and (state == baseline or mixes[mix].has(state))
 }
 
+// Whether the mix at this position has only some of the states that occur together.
+spec fn splits(pairs: [Pair], mixes: [Mix], mix: Int) -> Bool {
+  0 <= mix < mixes.size
+    and any pair in pairs { mixes[mix].has(pair.one) != mixes[mix].has(pair.other) }
+}
+
+// Whether its pairs are just those of these that have no resting state.
+pub spec fn Model.has_pairs_from(self, all: [Pair]) -> Bool {
+  every pair: Pair {
+    @pairs.has(pair) == (all.has(pair) and not @rests.has(pair.one) and not @rests.has(pair.other))
+  }
+}
+
 // Whether states that are together in all the slices are in the same entries, and every state in
-// the slices is in some entry. A resting state has no cost of its own, and so no entry.
+// the slices is in some entry. A resting state has no cost of its own, and so no entry. Slices that
+// split a pair don't count.
 pub spec fn Model.is_grouped_for(self, mixes: [Mix], slices: [TimeSlice]) -> Bool {
   opaque
   @groups_by_mix.size == mixes.size
@@ -62,7 +78,8 @@ pub spec fn Model.keeps_pairs(self, mixes: [Mix], slices: [TimeSlice]) -> Bool {
     every b: Int {
       every entry in @entries {
         are_together = every slice in slices {
-          is_in(mixes, slice.mix, a) == is_in(mixes, slice.mix, b)
+          splits(@pairs, mixes, slice.mix)
+            or is_in(mixes, slice.mix, a) == is_in(mixes, slice.mix, b)
         }
 
         if are_together and not @rests.has(a) and not @rests.has(b) and lists(@groups, entry, a) {
@@ -76,20 +93,25 @@ pub spec fn Model.keeps_pairs(self, mixes: [Mix], slices: [TimeSlice]) -> Bool {
 pub spec fn Model.lists_all(self, mixes: [Mix], slices: [TimeSlice]) -> Bool {
   every slice in slices {
     every state: Int {
-      if is_in(mixes, slice.mix, state) and not @rests.has(state) {
+      is_fitted = is_in(mixes, slice.mix, state) and not splits(@pairs, mixes, slice.mix)
+      if is_fitted and not @rests.has(state) {
         any entry in @entries { lists(@groups, entry, state) }
       }
     }
   }
 }
 
-fn observed_mixes(timeline: Timeline, slices: [TimeSlice]) -> List<Mix> {
+// Leaves out those that split one of these pairs.
+fn observed_mixes(timeline: Timeline, slices: [TimeSlice], pairs: [Pair] = []) -> List<Mix> {
   claim every mix in result {
-    any slice in slices { timeline.mixes.get(slice.mix) == mix }
+    any slice in slices {
+      timeline.mixes.get(slice.mix) == mix and not splits(pairs, timeline.mixes, slice.mix)
+    }
   }
 
   claim every slice in slices {
-    any mix in result { timeline.mixes.get(slice.mix) == mix }
+    splits(pairs, timeline.mixes, slice.mix)
+      or any mix in result { timeline.mixes.get(slice.mix) == mix }
   }
 
   var seen = Set<Int>()
@@ -101,7 +123,7 @@ fn observed_mixes(timeline: Timeline, slices: [TimeSlice]) -> List<Mix> {
     seen.add(slice.mix)
   }
 
-  seen.keys().map(mix => timeline.mixes[mix])
+  seen.keys().map(mix => timeline.mixes[mix]).filter(mix => not pairing.is_split(pairs, mix))
 }
 
 // Of the states that the meter saw, those that the phone thinks are the cheapest.
@@ -130,14 +152,16 @@ pub fn Model.new(
   estimates: Profile,
   timeline: Timeline,
   slices: [TimeSlice],
+  all_pairs: [Pair],
   take rests: Mix,
 ) -> Model {
-  claim result.is_grouped_for(timeline.mixes, slices)
+  claim result.is_grouped_for(timeline.mixes, slices) and result.has_pairs_from(all_pairs)
 
-  observed = observed_mixes(timeline, slices).map(mix => active_states(mix, rests))
+  pairs = all_pairs.filter(pair => not rests.has(pair.one) and not rests.has(pair.other))
+  observed = observed_mixes(timeline, slices, pairs).map(mix => active_states(mix, rests))
   grouping = Grouping(observed)
   Model {
-    groups_by_mix: timeline.mixes.map(mix => grouping.groups_in(active_states(mix, rests))),
+    groups_by_mix: timeline.mixes.map(mix => active_groups(grouping, mix, rests, pairs)),
     entries: grouping.entries,
     estimates: grouping.groups.map(group => {
       basis = basis_of(estimates, group, rests)
@@ -146,7 +170,27 @@ pub fn Model.new(
     groups: grouping.groups,
     rest_mix: timeline.mixes.find(rests),
     rests,
+    pairs,
   }
+}
+
+// No group of an entry is active while one of its pairs is split, even in a pool.
+fn active_groups(grouping: Grouping, mix: Mix, rests: Mix, pairs: [Pair]) -> List<Int> {
+  claim every at in result {
+    0 <= at < grouping.groups.size
+      and every state in grouping.groups[at] { state == baseline or mix.has(state) }
+  }
+
+  var active = grouping.groups_in(active_states(mix, rests))
+  for pair in pairs.filter(pair => pair.is_split_in(mix)) {
+    for entry in grouping.entries {
+      if entry.any(group => grouping.groups[group].has(pair.one)) {
+        active.retain(group => not entry.has(group))
+      }
+    }
+  }
+
+  active
 }
 
 // For how long any of these groups was active, and for how long each was.

@@ -4,6 +4,7 @@ import ./endings { Ending }
 import ./fit { Design }
 import ./meter { Meter }
 import ./model { Model }
+import ./pairing { Pair }
 import ./phone_log { Mix, Timeline }
 import ./profile { Profile }
 import ./robust
@@ -60,17 +61,22 @@ data Problem {
   reach: Reach,
 }
 
+// Is none if every slice splits a pair.
 pub fn solve(
   estimates: Profile,
   timeline: Timeline,
   meter: Meter,
   sliced: Sliced,
+  pairs: [Pair],
   reach: Reach,
-) -> Solution {
-  claim result.model.is_grouped_for(timeline.mixes, sliced.slices)
+) -> Solution? {
+  claim if result is some(solved) {
+    solved.model.is_grouped_for(timeline.mixes, sliced.slices)
+      and solved.model.has_pairs_from(pairs)
+  }
 
   rests = model.usual_rests(estimates, timeline, sliced.slices)
-  var best = solve_with_rests(estimates, timeline, meter, sliced, reach, rests)
+  var best = try solve_with_rests(estimates, timeline, meter, sliced, pairs, reach, rests)
 
   // The phone may even be wrong about which state is the cheapest. A state that's below its rest is
   // held at zero, so try it as the rest, and see whether the old one then costs more. A rest
@@ -81,7 +87,8 @@ pub fn solve(
     if estimates.states[rest].estimate == 0 or not best.is_held_at_zero(state) { continue }
     var swapped = copy best.model.rests
     swapped[component] = state
-    trial = solve_with_rests(estimates, timeline, meter, sliced, reach, swapped)
+    trial =
+      solve_with_rests(estimates, timeline, meter, sliced, pairs, reach, swapped) else continue
     if trial.surely_costs(rest, F64(reach.min_power)) { best = trial }
   }
 
@@ -108,13 +115,20 @@ fn solve_with_rests(
   estimates: Profile,
   timeline: Timeline,
   meter: Meter,
-  sliced: Sliced,
+  whole: Sliced,
+  pairs: [Pair],
   reach: Reach,
   rests: Mix,
-) -> Solution {
-  claim result.model.is_grouped_for(timeline.mixes, sliced.slices)
+) -> Solution? {
+  claim if result is some(solved) {
+    solved.model.is_grouped_for(timeline.mixes, whole.slices) and solved.model.has_pairs_from(pairs)
+  }
 
-  fitted = Model(estimates, timeline, sliced.slices, rests)
+  // While only some of the states that occur together are logged, any of them may really be active.
+  fitted = Model(estimates, timeline, whole.slices, pairs, rests)
+  sliced = whole.without(timeline.spans_where(mix => pairing.is_split(fitted.pairs, mix)))
+  if sliced.slices.is_empty() { return none }
+
   all_endings = endings.find(estimates, timeline, rests)
   all_bursts = bursts.find(fitted, timeline, all_endings)
   min_power = F64(reach.min_power)

@@ -19,6 +19,13 @@ pub data Span { start: Int, end: Int }
 
 pub fn Span.length(self) -> Int { max(@end - @start, 0) }
 
+// What it shares with the first of these spans that it overlaps. They're in order.
+pub fn Span.first_part_in(self, spans: [Span]) -> Span? {
+  other = try spans.get(spans.partition_point(each => each.end <= @start))
+  part = Span { start: max(@start, other.start), end: min(@end, other.end) }
+  if part.length() > 0 { part } else { none }
+}
+
 // Adds a span after the others, and joins it to the last one if they touch.
 pub fn append_span(edit spans: List<Span>, span: Span) {
   if edit spans.last() is some(last) and last.end == span.start {
