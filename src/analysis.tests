@@ -788,6 +788,20 @@ test "a lock that's taken during or after a burst's first use, or released early
   expect verdicts(bench)[2] == "700 450 too_high" and lingering_after(bench).is_empty()
 }
 
+// The meter can't say how much of the slow state's power would be the fast one's tail.
+test "a right estimate settles a tie, though another state is only used in the burst's pause" {
+  var bench = Bench { ..Bench(120_000), period: 100 }
+  for (state, power) in [("idle", 10), ("slow", 140), ("fast", 400)] {
+    bench.state("cpu", state, power, power)
+  }
+
+  (start, end) = each((53_000, 57_000), (71_000, 100_000))
+  uses = [("fast", 50_000, 53_000), ("fast", 57_000, 71_000), ("slow", start, end)]
+  for (state, from, to) in uses[..].sorted_by(use => use.1) { bench.use("cpu", state, from, to) }
+  bench.draw(50_000, 100_000, each(80, 320, 900))
+  expect verdicts(bench)[2..] == ["140 140 right", "400 400 right"]
+}
+
 // A radio with two states that add 690 and 390 mW. From its first use until 70 s, 250 mW of that
 // never stops. Each use is a state, its start and its end in seconds.
 fn two_state_burst(uses: [(Str, Int, Int)], estimates: (Int, Int)) -> Bench {
