@@ -55,7 +55,11 @@ fn Problem.dispute(self, solved: Solution, extra: Extra) -> Dispute? {
 
   Burst { terms, endings: after, .. } = extra.burst
   (with_tail, extras_left) = @around_drains(@fit(lengthened(solved.tails, after, extra.ends)))
-  power = try after.filter_map(ending => with_tail.last_power(ending)).min()
+
+  // A tail into rest shows the extra best. In a state that the run has nowhere else, any part of it
+  // may be fitted as that state's cost.
+  to_rest = after.filter(ending => @model.rests.has(ending.to))
+  power = try (with_tail.least_power(to_rest) else with_tail.least_power(after))
 
   // A tail may just stand in for the cost of the state that it fills, so it has to make a
   // difference.
@@ -99,10 +103,12 @@ fn Solution.has_found(self, extra: Extra) -> Bool {
   extra.rival == :nothing and @tails.any(tail => extra.burst.endings.has(tail.ending))
 }
 
-// The power of the last stage of an ending's tail.
-fn Solution.last_power(self, ending: Ending) -> Int? {
-  tail = try @tails.find_where(each => each.ending == ending)
-  @costs[@first_term(tail + 1) - 1]
+// The least power in which the tail of one of these endings ends.
+fn Solution.least_power(self, after: [Ending]) -> Int? {
+  after
+    .filter_map(ending => @tails.find_where(each => each.ending == ending))
+    .map(tail => Int(@costs[@first_term(tail + 1) - 1]))
+    .min()
 }
 
 // Costs are compared as they're printed, so that a fit's rounding can't tip the choice.
