@@ -1512,3 +1512,108 @@ test "a fast meter doesn't split states that are logged 50 ms apart" with scenar
       == "  gps on + compass on  14.850         75.0          75.0   0.0  ok"
   })
 }
+
+// A standby test. The screen is off from 32 to 85 s, and a lock is held for just that time.
+fn standby(screen_power: Int, lock_power: Int) -> Bench {
+  var bench = Bench { length: 110_000, period: 1000, offset: 2000 }
+  bench.mark(3000, 7000)
+  bench.mark(99_000, 105_000)
+  bench.state("cpu", "idle", 30, 30)
+  bench.state("screen", "off", 0, 0)
+  bench.state("screen", "on", 300, screen_power)
+  for start in [11_000, 26_000, 85_000] { bench.use("screen", "on", start, start + 6000) }
+  bench.draw(32_000, 85_000, lock_power)
+  bench
+}
+
+test "a lock that's held from screen off to screen on is a drain" with scenarios {
+  expect_report(standby(screen_power: 300, lock_power: 150), """
+    Wrong estimates
+      None found.
+
+    Costs
+      State       Time s  Estimate mW  Corrected mW  ± mW  Verdict
+      baseline   110.000         30.0          30.0   0.0  ok
+      marker on   10.000            -        2000.0   0.0  no estimate
+      screen on   18.000        300.0         300.0   0.0  ok
+      The baseline is the phone at rest: cpu idle, screen off.
+      Other rows take the phone's estimates for those resting states as right.
+
+    Lingering power
+      None found.
+
+    Unexplained drain
+       Phone's clock s   Meter's clock s  Measured s     mW          µJ
+      33.000 to 84.000  35.000 to 86.000      51.000  150.0  +7,650,000
+
+    Energy
+                                         µJ
+      Attributed                 28,700,000
+        baseline                  3,300,000
+        marker on                20,000,000
+        screen on                 5,400,000
+      Remainder                  +8,070,000
+        before or after the log    +120,000
+        in unexplained periods   +7,650,000
+        scattered                  +300,000
+      Meter's total              36,770,000
+
+    Alignment
+      Found 2 of 2 markers, to within 0.000 s.
+      The log runs from 2.000 to 112.000 s on the meter's clock.
+      The markers show no drift between the clocks.
+
+    Recording
+      The meter measured 114.000 s, and the costs rest on 37.000 s of that.
+
+    """)
+}
+
+test "it's still one if the screen's estimate is wrong, and a radio is used in it" with scenarios {
+  var bench = standby(screen_power: 420, lock_power: 80)
+  bench.state("radio", "idle", 0, 0)
+  bench.state("radio", "active", 700, 700)
+  bench.use("radio", "active", 55_000, 60_000)
+  expect_report(bench, """
+    Wrong estimates
+      screen on draws 420.0 mW, not 300.0: the phone counts 2.160 J too little.
+
+    Costs
+      State          Time s  Estimate mW  Corrected mW  ± mW  Verdict
+      baseline      110.000         30.0          30.0   0.0  ok
+      marker on      10.000            -        2000.0   0.0  no estimate
+      screen on      18.000        300.0         420.0   0.0  too low
+      radio active    5.000        700.0         700.0   0.0  ok
+      The baseline is the phone at rest: cpu idle, screen off, radio idle.
+      Other rows take the phone's estimates for those resting states as right.
+
+    Lingering power
+      None found.
+
+    Unexplained drain
+       Phone's clock s   Meter's clock s  Measured s    mW          µJ
+      33.000 to 84.000  35.000 to 86.000      51.000  80.0  +4,080,000
+
+    Energy
+                                         µJ
+      Attributed                 34,360,000
+        baseline                  3,300,000
+        marker on                20,000,000
+        screen on                 7,560,000
+        radio active              3,500,000
+      Remainder                  +4,360,000
+        before or after the log    +120,000
+        in unexplained periods   +4,080,000
+        scattered                  +160,000
+      Meter's total              38,720,000
+
+    Alignment
+      Found 2 of 2 markers, to within 0.000 s.
+      The log runs from 2.000 to 112.000 s on the meter's clock.
+      The markers show no drift between the clocks.
+
+    Recording
+      The meter measured 114.000 s, and the costs rest on 37.000 s of that.
+
+    """)
+}
