@@ -107,6 +107,27 @@ fn Bench.lock(self, placing: Placing) -> Lock {
   }
 }
 
+// In milliseconds, how long the meter measured the phone at rest between two times.
+fn Bench.rested(self, start: Int, end: Int) -> Int {
+  rests = @profile().cheapest_states(_ => true)
+  @log().timeline
+    .spans_where(mix => mix == rests)
+    .sum(span => @measured(max(start, span.start / 1000), min(end, span.end / 1000)))
+}
+
+// A drain from one logged change to another, with some rest in it and outside it.
+fn Bench.logged_lock(self) -> Lock {
+  var rng = random.new(@seed + (4 << 40))
+  (beat, changes) = (@beat(), @changes())
+  loop {
+    (start, end) = (changes[rng.below(changes.size)], changes[rng.below(changes.size)])
+    if not 0 < end - start <= 100 * beat { continue }
+    if min(@rested(start, end), @rested(0, start) + @rested(end, @length)) < beat { continue }
+    least = max(30, (5.0 * @noise).to_int_clamped())
+    return Lock { start, end, power: rng.between(least, [least + 30, 400][rng.below(2)]) }
+  }
+}
+
 // A modem's uses, and what it draws after each one until `length` is up or it's used again.
 data Burst { uses: List<(Int, Int)>, length: Int, power: Int }
 
@@ -323,6 +344,58 @@ test "a steady drain changes no cost or verdict on a phone of any shape" {
 test "a steady drain with an edge at a logged change gets no right estimate called wrong" {
   set_time_limit(120s)
   expect faults_with_lock(phone(each(0..seeds), [100]), :at_a_change) == []
+}
+
+test "nor does one from any logged change to any other, if it's seen at rest" {
+  set_time_limit(120s)
+  bench = phone(each(0..seeds), [100])
+  expect Run(bench, bench.logged_lock()).faults() == []
+}
+
+// A screen that's used three to ten times, and a lock in some or all of its pauses. Each edge is
+// within 60 ms of the screen's change. The screen's estimate may be wrong if one use has no lock
+// beside it, since the meter can then tell.
+fn standby_phone(seed: Int) -> (Bench, List<Lock>) {
+  var rng = random.new(seed), locks = List<Lock>(), start = 30_000
+  var bench = Bench { length: 0, period: [50, 100, 1000][rng.below(3)], seed }
+  (power, chance, jitter) = (rng.between(50, 250), rng.between(1, 4), 60 * rng.below(2))
+  var was_locked = false, has_free_use = false
+  for left in reverse 0..rng.between(3, 10) {
+    end = start + rng.between(6000, 12_000)
+    bench.use("screen", "on", start, end)
+    start = end + rng.between(10_000, 40_000)
+    is_locked = left > 0 and rng.below(4) < chance
+    if is_locked {
+      (from, to) = (end + rng.between(-jitter, jitter), start + rng.between(-jitter, jitter))
+      locks.push(Lock { start: from, end: to, power })
+      bench.draw(from, to, power)
+    }
+
+    has_free_use = has_free_use or not (was_locked or is_locked)
+    was_locked = is_locked
+  }
+
+  bench.length = start + 10_000
+  bench.mark(3000, 7000)
+  bench.mark(start, start + 6000)
+  bench.state("cpu", "rest", 30, 30)
+  bench.state("screen", "rest", 0, 0)
+  bench.state("screen", "on", if has_free_use { [300, 200, 420][rng.below(3)] } else { 300 }, 300)
+  (bench, locks)
+}
+
+test "each lock in a standby test is a drain of its own, and none moves a cost" {
+  set_time_limit(120s)
+  (bench, locks) = standby_phone(each(0..seeds))
+  results = Run(bench, none).results
+  expect results.findings.map(row => (row.corrected + 500) / 1000) == [30, 2000, 300]
+  expect results.lingering.is_empty() and results.unexplained.size == locks.size
+  slack = 3 * max(bench.period, 100)
+  for at, period in results.unexplained {
+    expect (period.power - 1000 * locks[at].power).abs() <= 1000
+    expect (period.span.start - bench.meter_time(locks[at].start)).abs() <= 1000 * slack
+    expect (period.span.end - bench.meter_time(locks[at].end)).abs() <= 1000 * slack
+  }
 }
 
 test "a tail changes no cost or verdict, however closely the uses follow each other" {
