@@ -1,12 +1,9 @@
 # Notes
 
 ## Open questions
-- **Should a tail have to stand clear of how much states vary from use to use?** It only has to stand clear of the noise. With 45 speeds that each vary by 10%, 240 five-minute runs listed 49 tails that weren't there. A stricter rule cut that to 11, but lost 4 more of the 240 real ones, so it isn't applied.
-- **Is a drain that starts at one logged change and stops at another steady?** It's taken not to be. So a lock that's held from "screen off" to "screen on" is added to the cost of a radio that's used once in that time, whose right estimate is called too low, though the radio's own steps show its cost.
+- **Which is true, a lock in each of a state's pauses, or one lock from its first use to its last?** The meter can't say. A use with no lock beside it settles it, and then the estimate, and then the fewer locks, as README.md says. So a screen with a wrong estimate and a lock in every pause gets a cost that's too low by the lock's power, and its row isn't marked.
+- **Does a group's tail count the time when only some of its states are logged?** It's taken not to, since that time's energy stays in the remainder. A drain that goes on across such time does count it, and is in the remainder too.
 - **What's the baseline's error when it shares its rows with other states?** Each such row that's called wrong is taken to give one, though the error may be the other state's. That errs toward `unsure`.
-- **Should a row be marked when its estimate settled where a drain starts?** It isn't, except in a burst that the estimate can't settle. So an estimate that's wrong by just the drain's power passes as `ok`.
-- **Does a burst's tie include a lock that's released at a logged change?** Such a lock isn't steady, but it also fits the definition of a tie, and a tail may end at a logged change by chance. So it's taken as a tie.
-- **Do several states of one component share a tie?** The rule only names a state or a group. A radio that alternates between sending and receiving would then lose its tail, so they do, as README.md says.
 
 ## Rules that must always hold
 1. The attributed energy and the signed remainder add up exactly to the meter's total, in whole microjoules.
@@ -15,7 +12,7 @@
 4. States that occur together, as README.md defines it, are reported as a group, and never given separate costs.
 5. The clocks are never aligned by a guess. If the markers don't fit the recording, fit it in two ways, or only fit what may be other activity, there's no report.
 6. Drain that no logged activity explains is reported as that, and isn't blamed on the states that happened to be active.
-7. Within the limits in README.md, adding a steady drain to a recording moves no corrected cost by more than the noise does, and never gets a right estimate called wrong.
+7. Within the limits in README.md, a steady drain is reported as drain, even a lock from one logged change to another. Adding one to a recording moves no corrected cost by more than the noise does, and never gets a right estimate called wrong.
 8. Within the same limits, a tail never gets a right estimate called wrong, however closely the uses follow each other.
 9. No state is called wrong where the baseline's error could explain it, as README.md describes.
 
@@ -38,12 +35,15 @@
 - A group or a mean may take the whole of the baseline's error, or if that's negative, as much as the resting estimates in its cost. A row that's `ok` or `unsure` anyway gets no line about that error.
 - An estimate that's off by 1 mW or less is never called wrong.
 - A tail must be at least `--min-drain` and last about 0.2 s or two samples, whichever is longer. Power that lingers only once is unexplained drain, and so may be a fainter stage that only follows a burst's final use. If two activities always end together, the tail names both.
+- A tail need only stand clear of the noise, and not of how much states vary from use to use.
+- A lock that's released at a logged change can be a burst's tie.
 - The estimate settles a tie between a rarely used state and a drain that starts or stops with it. When up to two of a state's steps disagree with its estimate, and at least as many agree to within `--min-drain`, those that agree are believed. The same goes for states that are switched up to ten times and step into each other.
 - A burst's two costs are compared with its estimate as they're printed, to 0.1 mW, and the estimate is the row's whole one. A pause only counts as far as the meter measured it.
 - If a burst's extra power is seen to end in a pause, there's no tie. It's a tail if it ends at the same lag twice, or if the estimate says so by the rule for ties. Otherwise it's drain, and the row is judged as usual. So it is for a burst whose first state begins no later use.
 - A drain must hold at least a second's worth of `--min-drain`, and stand clear of the noise. Its start and end may be off by about 0.1 s or a sample, and by more where it's close to the noise, or the noise is close to `--min-drain`. It's split at a gap of a second or more. Its energy is its mean excess times its measured time.
 - Where states change too fast to be fitted for a second or ten samples, whichever is longer, a period is split if the meter clearly measured under half of its power there. Nor does that time count toward a level that the meter clearly didn't measure there. A state that wasn't measured is taken at its estimate for this.
 - A steady drain must last half a second, and its edges must stand clear of the noise, including noise that wanders over seconds. An end of the log isn't a logged change. An edge within about 0.1 s or a sample of a logged change counts as part of it, unless the drain spans ten more such changes.
+- One use of a state that draws less than its others doesn't end a steady drain. But if the drain begins or ends with a lock from one logged change to another, a use that's within half of `--min-drain` of its bare cost does.
 - A drain whose power keeps changing isn't steady, unless one level fills a quarter of its time.
 - Other drain on top of a steady one is reported in the same period, at their mean power. A dip below the fitted costs splits a drain, and a drain splits a dip, so no time is in two periods.
 - The lower of two levels is in fact taken as true from a twelfth of the log's measured time, since its edges may be mistimed. If no level qualifies, the true one is the lowest that fills a third.

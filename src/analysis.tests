@@ -935,3 +935,76 @@ test "a run that can only be measured while a pair is split is refused" {
 
   expect analyzed(bench) fails NothingSteady {}
 }
+
+// Two minutes with a screen that draws 300 mW for five seconds from each of these times.
+fn screen_at(starts: [Int], estimate: Int) -> Bench {
+  var bench = Bench { ..Bench(120_000), period: 100 }
+  bench.state("cpu", "idle", 30, 30)
+  bench.state("screen", "off", 0, 0)
+  bench.state("screen", "on", estimate, 300)
+  for start in starts { bench.use("screen", "on", start, start + 5000) }
+  bench
+}
+
+test "a lock between a state's only two uses is harmless, whatever its estimate and length" {
+  second = each(30_000, 100_000)
+  expect_harmless(screen_at([10_000, second], each(300, 500)), 15_000, second, 80)
+}
+
+test "so is one between the markers, or around any two of a state's three uses" {
+  (start, end) = each((15_000, 100_000), (50_000, 105_000), (10_000, 55_000))
+  expect_harmless(screen_at([10_000, 50_000, 100_000], 500), start, end, 80)
+
+  var bench = Bench { length: 120_000, period: 100 }
+  bench.state("cpu", "idle", 30, 30)
+  for (from, to) in [(10_000, 12_000), (100_000, 103_000)] { bench.mark(from, to) }
+  expect_harmless(bench, 12_000, 100_000, 80)
+}
+
+test "the estimate says whether locks fill a state's pauses, or one lock covers all its uses" {
+  (estimate, cost, count) = each((300, 300, 3), (220, 220, 1), (500, 220, 1))
+  var bench = screen_at([10_000, 30_000, 55_000, 90_000], estimate)
+  for (start, end) in [(15_000, 30_000), (35_000, 55_000), (60_000, 90_000)] {
+    bench.draw(start, end, 80)
+  }
+
+  results = analyzed(bench)
+  expect (results.findings[2].corrected - 1000 * cost).abs() <= 10
+  expect results.unexplained.size == count
+}
+
+// No slice lies within 0.1 s of the screen's change, so the tail is only seen until then.
+test "a tail that ends at a logged change each time is still a tail" {
+  var bench = with_radio(screen_at([24_000, 54_000, 84_000], 300), [20_000, 50_000, 80_000], 4000)
+  expect lingering_after(bench) == ["radio active 3900 350"] and unexplained_in(bench).is_empty()
+}
+
+test "a tail that ends just after another state's change isn't cut short" {
+  var bench = Bench { length: 77_000, period: 1000 }
+  for (start, end) in [(3000, 7000), (66_000, 72_000)] { bench.mark(start, end) }
+  for (name, power) in [("screen", 300), ("radio", 700)] {
+    bench.state(name, "off", 0, 0)
+    bench.state(name, "on", power, power)
+  }
+
+  for start in [21_000, 53_000] { bench.use("radio", "on", start, start + 5000) }
+  for (start, end) in [(11_000, 16_000), (35_000, 43_000)] {
+    bench.use("screen", "on", start, end)
+    bench.draw(end, end + 6000, 80)
+  }
+
+  expect lingering_after(bench) == ["screen on 6000 80"] and unexplained_in(bench).is_empty()
+}
+
+test "a lock isn't taken for a tail and a drain because a gap splits it" {
+  var bench = Bench { ..Bench(120_000), period: 100, gaps: [(70_000, 72_000)] }
+  for (state, power) in [("idle", 30), ("slow", 130), ("fast", 280)] {
+    bench.state("cpu", state, power, power)
+  }
+
+  bench.use("cpu", "fast", 26_000, 30_000)
+  for start in [30_000, 40_000] { bench.use("cpu", "slow", start, start + 6000) }
+  bench.draw(36_000, 117_700, 170)
+  expect lingering_after(bench).is_empty()
+  expect unexplained_in(bench) == [(36_100, 69_900, 170), (72_000, 117_600, 170)]
+}

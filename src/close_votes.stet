@@ -75,6 +75,14 @@ fn CloseVotes.allow_for_near_edges(self, take costs: List<F64>) -> List<F64> {
   if after.size < before.size and before.has_all(after) { trial } else { costs }
 }
 
+// A lock may spoil two of a state's steps alike, and the fit that the costs started from agrees
+// with those if it was misled too. So the steps are tried with no extra vote for agreeing. That has
+// to account for two more changes, since one may be a stray.
+fn CloseVotes.count_evenly(self, take costs: List<F64>) -> List<F64> {
+  trial = usual_costs(@steps.settled + @steps.immediate + @held, costs, @close, agreeing_vote: 1.0)
+  if @unexplained(trial).size + 2 <= @unexplained(costs).size { trial } else { costs }
+}
+
 // The meter can't say which of a state's changes a drain's edge fell on. So a cost is moved to the
 // phone's estimate if that fits some step better, leaves no more changes unexplained and makes more
 // estimates right. The states that it steps to or from, or is switched with, may move too.

@@ -196,8 +196,10 @@ fn Problem.solve(self, all_endings: [Ending]) -> Solution {
     if not repeated.is_empty() { accounts.push(@account_from(@fit(repeated))) }
   }
 
-  // Tails that were fitted in ignorance of a burst's may hide it.
-  if extras.any(extra => not accounts[0].has_found(extra)) {
+  // Tails that were fitted in ignorance of a burst's may hide it. Or they may have only part of it,
+  // if something is left that isn't a likely drain.
+  has_remains = likely.is_empty() and accounts[0].unexplained_count() > 0
+  if extras.any(extra => has_remains or not accounts[0].has_found(extra)) {
     fresh = @account_from(without_tails)
     if not fresh.tails.is_empty() { accounts.push(fresh) }
   }
@@ -229,8 +231,22 @@ fn Problem.tail_among(self, drains: [Drain], ending: Ending) -> Tail? {
   Tail { ending, stages: [Span { start: 0, end: lags[best + counts[best] / 2] }] }
 }
 
-// Most steady drains are misfits too, but several may make up one.
-fn Solution.unexplained_count(self) -> Int { max(@drains.size, @misfits.size) }
+// Most steady drains are misfits too, but several may make up one. One that a gap splits is still
+// just one.
+fn Solution.unexplained_count(self) -> Int {
+  var count = @misfits.size
+  for at in 1..@misfits.size {
+    (before, after) = (@misfits[at - 1], @misfits[at])
+    goes_on = before.power > 0
+      and after.power > 0
+      and @drains.any(
+        drain => drain.span.start < before.span.end and after.span.start < drain.span.end
+      )
+    if goes_on { count -= 1 }
+  }
+
+  max(@drains.size, count)
+}
 
 fn Solution.part_count(self) -> Int { @tails.size + @unexplained_count() }
 

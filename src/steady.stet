@@ -1,5 +1,6 @@
-// Finds the steady drains, such as a stuck wake lock. One starts or stops with no logged change,
-// and keeps its power across the logged changes in its time.
+// Finds the steady drains, such as a stuck wake lock. One keeps its power across the logged changes
+// in its time. It starts or stops with no logged change, or else the phone is seen at rest both
+// with it and without it.
 import ./fit { Design }
 import ./levels { Level }
 import ./meter { Meter }
@@ -46,7 +47,8 @@ pub data Search {
 
 // A drain comes before those that are within it.
 pub fn Search.drains(self, plateaus: [Plateau]) -> List<Drain> {
-  @drains_above(plateaus, @floor(plateaus) else return [])
+  lowest_rest = plateaus.filter(each => each.has_rest).min_by(each => each.power)?.power
+  @drains_above(plateaus, @floor(plateaus) else return [], lowest_rest)
 }
 
 // The phone's true level is the lowest that fills a tenth of the log and is seen at rest. This is a
@@ -114,34 +116,86 @@ fn Search.lowest_level(self, plateaus: [Plateau], share: F64, needs_rest: Bool =
   none
 }
 
-// One use of a state may draw less than its others, and that doesn't end a drain.
-fn Search.drains_above(self, plateaus: [Plateau], floor: F64) -> List<Drain> {
+// One use of a state may draw less than its others, and that doesn't end a drain. `lowest_rest` is
+// the least power at which the phone is seen at rest.
+fn Search.drains_above(self, plateaus: [Plateau], floor: F64, lowest_rest: F64?) -> List<Drain> {
   is_high = floor + @min_power
   plateaus
-    .filter(
-      each => each.power >= is_high or each.has_rest or not @follows_log(each.first, each.end)
-    )
-    .split_where(each => each.power < is_high)
-    .filter(raised => not raised.is_empty())
-    .flat_map(raised => @drains_in(raised, floor, raised[0].first))
+    .split_where(each => {
+      each.power < is_high and (each.has_rest or not @follows_log(each.first, each.end))
+    })
+    .flat_map(run => @raised_parts(run, floor))
+    .flat_map(raised => @drains_in(raised, floor, lowest_rest, raised[0].first))
+}
+
+// A lock that follows the log may be released for a use, and taken again after it. So if a run
+// starts or ends with such a lock, a use that's right back at the floor does end a drain.
+fn Search.raised_parts(self, run: [Plateau], floor: F64) -> List<List<Plateau>> {
+  is_high = floor + @min_power
+  raised = run.filter(each => each.power >= is_high)
+  has_lock = [raised.first_items(1), raised.last_items(1)].any(end => {
+    end is [each] and @rests_above(each, floor) and @lies_between_changes(each)
+  })
+
+  run
+    .split_where(each => has_lock and (each.power - floor).abs() < @min_power / 2.0)
+    .map(part => part.filter(each => each.power >= is_high))
+    .filter(part => not part.is_empty())
+}
+
+// Whether each of its edges is within a slice of a change that could account for it.
+fn Search.lies_between_changes(self, plateau: Plateau) -> Bool {
+  [plateau.first, plateau.end].all(edge => {
+    [edge - 1, edge, edge + 1].any(at => {
+      @switches_within(at, plateau.first, plateau.end) is some(count) and count < frequent
+    })
+  })
 }
 
 // These plateaus are all above the floor, which the power left at slice `rise`. If no level fills a
 // quarter of their time, they're one drain that isn't steady.
-fn Search.drains_in(self, raised: [Plateau], floor: F64, rise: Int) -> List<Drain> {
+fn Search.drains_in(
+  self,
+  raised: [Plateau],
+  floor: F64,
+  lowest_rest: F64?,
+  rise: Int,
+) -> List<Drain> {
   level = @lowest_level(raised, 1.0 / 4.0) else return []
   from = raised.find_where(each => each.power > level - @min_power) else panic("one is that high")
   to = raised.find_last_where(each => each.power > level - @min_power)
     else panic("one is that high")
   (first, end) = (raised[from].first, raised[to].end)
-  var drains = @drains_in(raised[..from], floor, rise)
-  if not @follows_log(first, end) {
+  var drains = @drains_in(raised[..from], floor, lowest_rest, rise)
+
+  // No state can account for power that the phone has in one rest and not in another.
+  shows_at_rest = lowest_rest is some(lowest)
+    and lowest <= level - @min_power
+    and raised[from..=to].any(each => each.power < level + @min_power and @rests_above(each, floor))
+  if shows_at_rest or not @follows_log(first, end) {
     is_over_soon = @switches_within(rise, rise, end) is some(0 | 1)
     follows = if is_over_soon { @design.switches(rise - 1, rise).map(each => each.0) } else { [] }
     drains.push(Drain { span: @sliced.span_of(first, end), power: level - floor, follows })
   }
 
-  drains + @drains_above(raised[from..=to], level) + @drains_in(raised[to + 1..], floor, rise)
+  drains
+    + @drains_above(raised[from..=to], level, lowest_rest)
+    + @drains_in(raised[to + 1..], floor, lowest_rest, rise)
+}
+
+// Whether the phone rests in some of its slices, and is a drain's worth above the floor in those.
+// Its own power doesn't say, since it may have been carried across a short rest.
+fn Search.rests_above(self, plateau: Plateau, floor: F64) -> Bool {
+  var time = 0.0, energy = 0.0
+  for at in plateau.first..plateau.end {
+    slice = @sliced.slices[at]
+    if slice.mix != @rest_mix { continue }
+    fitted = @design.rows[@design.row_of[at]].sum(term => @costs[term])
+    time += slice.length()
+    energy += (slice.power - fitted - floor) * slice.length()
+  }
+
+  time > 0.0 and energy >= @min_power * time
 }
 
 // Whether these slices both start and stop with a logged change.

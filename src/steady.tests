@@ -47,8 +47,29 @@ test "a drain is steady if it starts or stops with no logged change" {
   expect found_with([drain]) == [drain]
 }
 
-test "a drain that starts and stops with logged changes isn't steady" {
-  expect found_with([(10_000, each(20_000, 30_000, 40_000), 80)]).is_empty()
+test "a drain that starts and stops with logged changes is steady only if it's seen at rest" {
+  expect found_with([(10_000, 20_000, 80)]).is_empty()
+  drain = each((10_000, 30_000, 80), (10_000, 40_000, 80), (20_000, 30_000, 80))
+  expect found_with([drain]) == [drain]
+}
+
+test "nor is it steady if the phone is never seen at rest without it" {
+  var bench = phone()
+  bench.state("screen", "off", 0, 0)
+  bench.state("screen", "on", 0, 0)
+  for (start, end) in [(0, 50_000), (60_000, 100_000)] { bench.use("screen", "on", start, end) }
+  bench.draw(50_000, 60_000, 80)
+  expect found_in(bench).is_empty()
+}
+
+test "two uses that draw more aren't a drain because the rest between them is brief" {
+  var bench = Bench { ..phone(), noise: 10.0, seed: each(0..10) }
+  for start in [50_000, 55_100] {
+    bench.use("gps", "on", start, start + 5000)
+    bench.draw(start, start + 5000, 30)
+  }
+
+  expect found_in(bench).is_empty()
 }
 
 test "a drain's edges aren't put down to a state that changes all the time" {

@@ -47,16 +47,19 @@ pub fn mend(
   }
 
   close_votes = CloseVotes(measure(design, points, costs), costs, min_power)
-  recounted = close_votes.settle_ties(close_votes.allow_for_near_edges(costs), estimates)
+  by_steps = close_votes.count_evenly(close_votes.allow_for_near_edges(costs))
+  recounted = close_votes.settle_ties(by_steps, estimates)
   if recounted != costs {
     costs = recounted
     points = points_around(design, sliced, costs, min_step)
   }
 
+  settled_uses = uses_by_term(design, points.filter(point => point.lasts))
   for term, uses in uses_by_term(design, points) {
-    cost = costs[term]
+    (cost, estimate) = (costs[term], estimates.get(term) else none)
     costs[term] = late_cost(uses, cost, fitted[term], min_power)
-      else expected_cost(uses, cost, estimates.get(term) else none, min_power)
+      else expected_cost(uses, cost, estimate, min_power)
+      else cost_between_locks(settled_uses[term], cost, estimate, min_power)
       else cost
   }
 
@@ -82,6 +85,31 @@ fn expected_cost(uses: [Use], cost: F64, estimate: Int?, min_power: F64) -> F64?
   if (mean - cost).abs() >= min_power { mean } else { none }
 }
 
+// Locks that fill a state's pauses can spoil most of its steps, which then show a lower cost on top
+// of one long drain. That leaves all of its uses above the lowest level that's seen beside them.
+fn cost_between_locks(uses: [Use], cost: F64, estimate: Int?, min_power: F64) -> F64? {
+  lowest = try uses.flat_map(each => [each.before, each.after]).min_by(level => level)
+  during = uses.flat_map(each => [each.first, each.last]).sorted_by(level => level)
+  lock = during[(during.size - 1) / 2] - lowest
+  (higher, halfway) = (cost + lock, lowest + lock / 2.0)
+  if lock < min_power or during[0] < halfway { return none }
+
+  // Power that starts and stops with a use is the state's own.
+  if uses.any(each => max(each.before, each.after) < halfway) { return higher }
+  if max(uses[0].before, uses[uses.size - 1].after) >= halfway { return none }
+
+  // The meter can't tell the two apart. If the estimate can't either, the steps vote, and the locks
+  // win a tie.
+  if estimate is some(expected) {
+    (to_lower, to_higher) = ((F64(expected) - cost).abs(), (F64(expected) - higher).abs())
+    if min(to_lower, to_higher) < min_power {
+      return if to_higher < to_lower { higher } else { none }
+    }
+  }
+
+  if uses.all(each => min(each.before, each.after) < halfway) { higher } else { none }
+}
+
 // A slice, and the level that the costs leave over around it.
 data Point { at: Int, level: F64, variance: F64, lasts: Bool }
 
@@ -105,7 +133,7 @@ data Use { before: F64, first: F64, last: F64, after: F64 }
 fn uses_by_term(design: Design, points: [Point]) -> List<List<Use>> {
   var uses = List.filled(design.term_count, List<Use>()), starts = Map<Int, Int>()
   for at in 1..points.size {
-    for (term, sign) in design.switches(at - 1, at) {
+    for (term, sign) in design.switches(points[at - 1].at, points[at].at) {
       if sign > 0.0 {
         starts[term] = at
       } else if starts.get(term) is some(start) {
@@ -152,9 +180,10 @@ fn Step.fits(self, costs: [F64], min_power: F64) -> Bool { @miss(costs) <= @leew
 
 // Least absolute error, so that a drain which starts at one of the changes is outvoted. Steps that
 // agree with the given costs count double, or a stray vote could tip a tie between starts and ends.
-fn usual_costs(steps: [Step], given: [F64], min_power: F64) -> List<F64> {
+fn usual_costs(steps: [Step], given: [F64], min_power: F64, agreeing_vote: F64 = 2.0) -> List<F64> {
   close = min_power / 20.0
-  votes = steps.map(step => step.weight * if step.miss(given) < min_power { 2.0 } else { 1.0 })
+  votes =
+    steps.map(step => step.weight * if step.miss(given) < min_power { agreeing_vote } else { 1.0 })
   var costs = given.list()
   for _ in 0..max_rounds {
     weights = List.filled_by(steps.size, at => {
