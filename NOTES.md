@@ -4,6 +4,8 @@
 - **Which is true, a lock in each of a state's pauses, or one lock from its first use to its last?** The meter can't say. A use with no lock beside it settles it, and then the estimate, and then the fewer locks, as README.md says. So a screen with a wrong estimate and a lock in every pause gets a cost that's too low by the lock's power, and its row isn't marked.
 - **Does a group's tail count the time when only some of its states are logged?** It's taken not to, since that time's energy stays in the remainder. A drain that goes on across such time does count it, and is in the remainder too.
 - **What's the baseline's error when it shares its rows with other states?** Each such row that's called wrong is taken to give one, though the error may be the other state's. That errs toward `unsure`.
+- **What's the power of a drain that runs through varying time?** It's taken to be its mean excess over the fitted costs, which includes what the varying states did then. If that's under `--min-drain`, it's the mean excess where the drain is seen.
+- **What's a mean row's allowance at one moment?** The report gives its percentage of the row's mean. While its states are fitted to add more than that mean, the percentage is taken of what they add.
 
 ## Rules that must always hold
 1. The attributed energy and the signed remainder add up exactly to the meter's total, in whole microjoules.
@@ -15,6 +17,8 @@
 7. Within the limits in README.md, a steady drain is reported as drain, even a lock from one logged change to another. Adding one to a recording moves no corrected cost by more than the noise does, and never gets a right estimate called wrong.
 8. Within the same limits, a tail never gets a right estimate called wrong, however closely the uses follow each other.
 9. No state is called wrong where the baseline's error could explain it, as README.md describes.
+10. Power that stays within the allowance of `--varies` is never, by itself, listed as a drain, a dip or a tail.
+11. Without `--varies`, nothing varies, and none of the rules on varying power changes the report.
 
 ## Other rules
 - The meter's total is the whole recording. Energy from before or after the log is part of the remainder, and has its own line there.
@@ -50,3 +54,10 @@
 - A drain that isn't steady and fills most of a state's time may be taken for that state's cost, and the rest of the time is then listed as drawing less.
 - A state gets no verdict but `unsure` if over half of its time is unexplained. Time in a steady drain doesn't count against the baseline, or against a state that's switched during that drain.
 - The time that "the costs rest on" leaves out every unexplained period, steady or not.
+
+With `--varies`:
+- A drain's second's worth of `--min-drain`, and what has to stand clear of the noise, only count what's outside the allowance. Variation within the allowance isn't noise.
+- A use's length is the logged one, on the phone's clock. A gap doesn't end a use or a stretch of varying time. A use or a part with no fitted time is no measurement.
+- A steady row's cost and margin come from its time without variation alone, if that's enough to tell it from the other rows. A tail that's only measured while something varies gets its margin as such a row does, with a measurement for each time that it's drawn.
+- The allowance could hide a steady drain that's under the allowance plus `--min-drain`. It could hide one of up to twice the allowance plus `--min-drain` if the power beside the drain's edge fits both with it and without it.
+- A stretch that's left out of the fit isn't in the time that "the costs rest on", and doesn't count as unexplained time.
