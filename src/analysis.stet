@@ -14,6 +14,7 @@ import ./slices
 import ./solution { Solution }
 import ./ties { Reach }
 import ./units { Span }
+import ./varies { Varies }
 
 part proofs/analysis
 
@@ -22,6 +23,7 @@ pub data Settings {
   settle: Int = 10_000,  // how long the power may take to follow the log
   tolerance: Percent = 10,
   min_power: Int = 20_000,  // the least drain that's reported
+  varies: Varies = Map(),
 }
 
 // A period that the logged activity doesn't explain, on the meter's clock.

@@ -10,6 +10,7 @@ import ./phone_log { LogReader, PhoneLog }
 import ./profile { Profile }
 import ./report { Report }
 import ./sheet { BadRow }
+import ./varies { Varies }
 
 // Checks a phone's battery estimates against a power meter's recording.
 data Options {
@@ -22,6 +23,7 @@ data Options {
   settle: Delay = 10ms,  // how long the power may take to follow a logged change
   tolerance: Percent = 10,  // how far off an estimate may be before it's wrong, in percent
   min_drain: Milliwatts = 20,  // the least unexplained power to report, in mW
+  varies: List<Text>,  // how far components' power may stray, in percent, as in screen=30,cpu=25
 }
 
 type Milliwatts = Int where 1 <= it <= 1_000_000_000
@@ -30,15 +32,19 @@ type Delay = Duration where 0s <= it <= 24h, "must be from 0s to 24h"
 type Step = Duration where 0s < it <= 24h, "must be above 0s and at most 24h"
 
 Options is cli.Cli {
-  profile as "--profile FILE", log as "--log FILE", meter as "--meter FILE"
+  profile as "--profile FILE",
+  log as "--log FILE",
+  meter as "--meter FILE",
+  varies as "--varies LIST"
 }
 
-fn Options.settings(self) -> Settings {
+fn Options.settings(self, take varying: Varies) -> Settings {
   Settings {
     markers: align.Limits { min_jump: @marker_rise * 1000, max_drift: F64(@max_drift) / 1e6 },
     settle: @settle.micros(),
     tolerance: @tolerance,
     min_power: @min_drain * 1000,
+    varies: varying,
   }
 }
 
@@ -70,6 +76,13 @@ fn read_profile(file: cli.File) -> Profile {
   estimates
 }
 
+fn read_varies(options: Options, estimates: Profile) -> Varies {
+  if options.varies.is_empty() { return Map() }
+  varies.parse(options.varies.join(","), estimates) catch e {
+    fail Failure { exit_code: 2, message: "--varies: '{e.item}' {e.reason}" }
+  }
+}
+
 fn read_log(file: cli.File, estimates: Profile) -> PhoneLog {
   var reader = LogReader(estimates)
   read_rows(file, phone_log.columns, cells => reader.add_row(estimates, cells))
@@ -96,9 +109,10 @@ fn run(options: Options) {
   }
 
   estimates = read_profile(options.profile)
+  settings = options.settings(read_varies(options, estimates))
   log = read_log(options.log, estimates)
   recorded = read_meter(options)
-  results = analysis.analyze(estimates, log, recorded, options.settings()) catch e {
+  results = analysis.analyze(estimates, log, recorded, settings) catch e {
     message: Text = match e {
       align.NotAligned(reason) => "the log can't be aligned: {explain(reason)}"
       analysis.NothingSteady(_) => "no state lasts long enough for this meter to measure it"

@@ -1617,3 +1617,22 @@ test "it's still one if the screen's estimate is wrong, and a radio is used in i
 
     """)
 }
+
+test "a bad item of --varies is refused by name" with scenarios {
+  (list, item, reason) = each(
+    ("screen", "screen", "isn't a component and a percentage, as in screen=30"),
+    ("screen=30,", "", "isn't a component and a percentage, as in screen=30"),
+    ("gps=5,screen=0", "screen=0", "needs a whole percentage from 1 to 100"),
+    ("screen=101", "screen=101", "needs a whole percentage from 1 to 100"),
+    ("screen=30,torch=10", "torch=10", "names no component of the profile"),
+    ("=10", "=10", "names no component of the profile"),
+    ("marker=10", "marker=10", "names the marker, which can't vary"),
+    ("gps=5 --varies gps=6", "gps=6", "repeats a component"),
+    ("screen=30,gps=5,screen=20", "screen=20", "repeats a component"),
+  )
+
+  with_files(() => {
+    expect run_command("{arguments} --varies {list}")
+      == CommandResult { exit_code: 2, stderr: "meterfit: --varies: '{item}' {reason}\n" }
+  })
+}
