@@ -190,7 +190,7 @@ pub fn analyze(estimates: Profile, log: PhoneLog, meter: Meter, settings: Settin
 
   reach = Reach { tolerance: settings.tolerance, min_power: settings.min_power }
   pairs = pairing.find(log.timeline, estimates.states.size)
-  solved = solution.solve(estimates, timeline, meter, sliced, pairs, reach)
+  solved = solution.solve(estimates, timeline, meter, sliced, pairs, reach, settings.varies)
     else fail NothingSteady {}
   times = mix_times(meter, timeline)
   found = findings.compare(estimates, solved, times, settings.tolerance)

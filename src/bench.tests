@@ -46,6 +46,11 @@ pub fn Bench.draw(edit self, start: Int, end: Int, power: Int) {
   @extras.push(Extra { start, end, power })
 }
 
+// Draws each of these powers for a second, one after the other.
+pub fn Bench.vary(edit self, start: Int, powers: [Int]) {
+  for at, power in powers { @draw(start + 1000 * at, start + 1000 * (at + 1), power) }
+}
+
 pub fn Bench.mark(edit self, start: Int, end: Int) {
   @use("marker", "on", start, end)
   @draw(start, end, 2000)

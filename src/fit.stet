@@ -12,6 +12,18 @@ pub data Design {
   row_of: List<Int>,
   drains: List<(Int, Int)> = [],    // the first slice of each, and the one after its last
   drain_of: Map<Int, Int> = Map(),  // by row
+  varying_mixes: Set<Int> = Set(),
+}
+
+// Time in which something varies counts for next to nothing beside steady time. So it only decides
+// the costs that steady time can't, and gives each of those its mean over time.
+pub const weight_of_varying = 1e-6
+
+pub fn Design.varies_in(self, slice: TimeSlice) -> Bool { @varying_mixes.has(slice.mix) }
+
+// A slice's weight is its length times its trust, which is from 0 to 1.
+pub fn Design.weight(self, slice: TimeSlice, trust: F64) -> F64 {
+  slice.length() * trust * if @varies_in(slice) { weight_of_varying } else { 1.0 }
 }
 
 // Adds a term that's active in these ranges of slices, which don't overlap.
@@ -75,11 +87,10 @@ const share_of_mean_kept = 1e-9
 // The weighted sums of a drain's slices.
 data Pooled { weight: F64 = 0.0, total: F64 = 0.0, by_term: Map<Int, F64> = Map() }
 
-// A slice's weight is its length times its trust, which is from 0 to 1.
 fn Design.equations(self, slices: [TimeSlice], trust: [F64]) -> Equations {
   var weights = List.filled(@rows.size, 0.0), totals = List.filled(@rows.size, 0.0)
   for at, slice in slices {
-    weight = slice.length() * trust[at]
+    weight = @weight(slice, trust[at])
     weights[@row_of[at]] += weight
     totals[@row_of[at]] += weight * slice.power
   }
@@ -123,8 +134,9 @@ fn Design.without_drains(
   var weights = List.filled(@drains.size, 0.0), totals = List.filled(@drains.size, 0.0)
   for at, slice in slices {
     drain = drains[@row_of[at]] else continue
-    weights[drain] += slice.length() * trust[at]
-    totals[drain] += slice.length() * trust[at] * residuals[at]
+    weight = @weight(slice, trust[at])
+    weights[drain] += weight
+    totals[drain] += weight * residuals[at]
   }
 
   for at, row in @row_of {
@@ -155,7 +167,7 @@ fn variance_of(scatters: [Scatter], cost_count: Int) -> F64? {
   scatters.sum(each => each.squares) / F64(blocks - cost_count)
 }
 
-// How well a row's slices fit, one by one and in unbroken runs. Only trusted slices count.
+// How well a row's steady slices fit, one by one and in unbroken runs. Only trusted slices count.
 data Evidence {
   slices: Scatter = Scatter {},
   runs: Scatter = Scatter {},
@@ -168,6 +180,7 @@ fn Evidence.time(self) -> F64 { @trusted_time + @doubted_time }
 fn Design.evidence(self, slices: [TimeSlice], trust: [F64], fit: Fit) -> List<Evidence> {
   var by_row = List.filled(@rows.size, Evidence {}), run_time = 0.0, run_energy = 0.0
   for at, slice in slices {
+    if @varies_in(slice) { continue }
     edit row = by_row[@row_of[at]]
     if trust[at] < 1.0 {
       row.doubted_time += slice.length()
@@ -199,6 +212,21 @@ fn worst_variance(rows: [Evidence], cost_count: Int) -> F64? {
   max(within, variance_of(rows.map(row => row.runs), cost_count) else within)
 }
 
+// Terms that are only active while something varies take nothing from the steady slices' scatter.
+fn Design.overall_variance(self, by_row: [Evidence], slices: [TimeSlice]) -> F64? {
+  var steady_rows = Set<Int>(), varying_rows = Set<Int>()
+  for at, slice in slices {
+    if @varies_in(slice) { varying_rows.add(@row_of[at]) } else { steady_rows.add(@row_of[at]) }
+  }
+
+  only_varying = @terms_in(varying_rows).difference(@terms_in(steady_rows))
+  worst_variance(by_row, @term_count - only_varying.size + @drains.size)
+}
+
+fn Design.terms_in(self, rows: Set<Int>) -> Set<Int> {
+  Set.of(rows.keys().flat_map(row => @rows[row]))
+}
+
 // For each term, the drains during which it's switched on or off.
 fn Design.drains_switched_in(self, by_row: [Evidence]) -> List<Set<Int>> {
   var row_counts = Map<Int, Int>(), active_counts = Map<(Int, Int), Int>()
@@ -219,7 +247,7 @@ fn Design.drains_switched_in(self, by_row: [Evidence]) -> List<Set<Int>> {
 // For each entry, which is a set of terms, the standard error of what they add on average while
 // any is active. It's none if there's too little data to say, or if most of that time isn't
 // trusted, since the rest may then not be typical. Time in a drain is only trusted for an entry
-// that's switched during it, or that's always active.
+// that's switched during it, or that's always active. All of this only counts steady time.
 pub fn Design.standard_errors(
   self,
   slices: [TimeSlice],
@@ -243,7 +271,7 @@ pub fn Design.standard_errors(
   })
 
   energy_variances = @equations(slices, trust).variances(trusted_times)
-  overall = worst_variance(by_row, @term_count + @drains.size)
+  overall = @overall_variance(by_row, slices)
   switched_in = @drains_switched_in(by_row)
   rows_in_use = by_row.count(row => row.time() > 0.0)
   List.filled_by(entries.size, at => {

@@ -1,9 +1,11 @@
 // Divides the recording into levels, in each of which the power that a fit leaves over is constant.
+import ./fit
 import ./slices { Sliced }
 import ./units
 
-// The slices from `first` until `end`. Its weight is one over the variance of its power.
-pub data Level { first: Int, end: Int, power: F64, weight: F64 }
+// The slices from `first` until `end`. Its weight is one over the variance of its power. States
+// that vary may have moved that power by its allowance, however long it lasts.
+pub data Level { first: Int, end: Int, power: F64, weight: F64, allowance: F64 }
 
 // Anything briefer is a burst, a pause or the power catching up with the log.
 pub fn Level.lasts(self, sliced: Sliced) -> Bool {
@@ -13,8 +15,9 @@ pub fn Level.lasts(self, sliced: Sliced) -> Bool {
 // How many standard errors apart two levels have to be.
 const least_deviations = 6.0
 
-// The levels are in order and cover every slice. Each differs from the next by at least `min_step`,
-// and by far more than noise could. `row_of` changes wherever the logged activity does.
+// The levels are in order and cover every slice. Each differs from the next by at least `min_step`
+// beyond their allowances, and by far more than noise could. `row_of` changes wherever the logged
+// activity does.
 pub fn find(sliced: Sliced, row_of: [Int], residuals: [F64], min_step: F64) -> List<Level> {
   // Slices of the same activity are joined first. So a level that starts with a logged change
   // starts exactly there, and isn't moved a little way off by noise.
@@ -27,10 +30,11 @@ pub fn find(sliced: Sliced, row_of: [Int], residuals: [F64], min_step: F64) -> L
 // rough estimate, so it needs twenty blocks, and only counts beyond three times the quick noise.
 fn slow_noise(sliced: Sliced, residuals: [F64]) -> F64 {
   size = (3 * units.second).ceil_div(sliced.length)
-  blocks = List.filled_by(residuals.size / size, block => {
-    (first, end) = (block * size, (block + 1) * size)
-    median = residuals[first..end].sorted_by(residual => residual)[size / 2]
-    (median, sliced.slices[first..end].sum(slice => slice.length()))
+  steady = List.filled_by(residuals.size, at => at).filter(at => sliced.allowance(at) == 0.0)
+  blocks = List.filled_by(steady.size / size, block => {
+    own = steady[block * size..(block + 1) * size]
+    median = own.map(at => residuals[at]).sorted_by(residual => residual)[size / 2]
+    (median, own.sum(at => sliced.slices[at].length()))
   })
 
   if blocks.size < 20 { return 0.0 }
@@ -38,7 +42,7 @@ fn slow_noise(sliced: Sliced, residuals: [F64]) -> F64 {
     (blocks[at + 1].0 - blocks[at].0).powi(2) / (1.0 / blocks[at + 1].1 + 1.0 / blocks[at].1)
   })
 
-  quick = sliced.slices.sum(slice => sliced.noises[slice.mix]) / F64(residuals.size)
+  quick = steady.sum(at => sliced.noises[sliced.slices[at].mix]) / F64(steady.size)
   max(slices.variance_of(squares) - 3.0 * quick, 0.0)
 }
 
@@ -55,7 +59,8 @@ pub fn between_changes(
   singles = List.filled_by(residuals.size, at => {
     slice = sliced.slices[at]
     variance = (sliced.noises[slice.mix] + extra_noise) / slice.length() + least_variance
-    Level { first: at, end: at + 1, power: residuals[at], weight: 1.0 / variance }
+    allowance = sliced.allowance(at)
+    Level { first: at, end: at + 1, power: residuals[at], weight: 1.0 / variance, allowance }
   })
 
   singles.chunks_by(single => row_of[single.first]).flat_map(run => merged(run, min_step, 0.7))
@@ -96,26 +101,50 @@ fn merged(parts: [Level], min_step: F64, goal: F64) -> List<Level> {
 fn with_best_edge(before: Level, after: Level, parts: [Level]) -> (Level, Level) {
   first = parts.partition_point(part => part.first < before.first)
   both = parts[first..parts.partition_point(part => part.first < after.end)]
-  (halfway, rise) = ((before.power + after.power) / 2.0, after.power - before.power)
   var total = 0.0, lowest = F64.infinity(), edge = 1
   for at in 1..both.size {
-    total += (both[at - 1].power - halfway) * rise * both[at - 1].weight
+    total += leaning(both[at - 1], before, after)
     if total < lowest { (lowest, edge) = (total, at) }
   }
 
   (joined_all(both[..edge]), joined_all(both[edge..]))
 }
 
+// How much more a part is like the level after an edge than the one before it. A part that varies
+// goes with the lower level unless it's seen to be above that, and never outvotes a steady part.
+fn leaning(part: Level, before: Level, after: Level) -> F64 {
+  (halfway, rise) = ((before.power + after.power) / 2.0, after.power - before.power)
+  if part.allowance == 0.0 { return (part.power - halfway) * rise * part.weight }
+  lower = if rise > 0.0 { before } else { after }
+  limit = max(halfway, lower.power + part.allowance)
+  (part.power - limit) * rise * part.weight * fit.weight_of_varying
+}
+
 // Is 1 for a step that's just high enough, and just far enough beyond the noise.
 fn clarity(before: Level, after: Level, min_step: F64) -> F64 {
   deviation = (1.0 / before.weight + 1.0 / after.weight).sqrt()
-  (after.power - before.power).abs() / max(min_step, least_deviations * deviation)
+  height = (after.power - before.power).abs() - before.allowance - after.allowance
+  height / max(min_step, least_deviations * deviation)
 }
 
 fn joined(before: Level, after: Level) -> Level {
+  if before.allowance != after.allowance { return joined_unevenly(before, after) }
   weight = before.weight + after.weight
   power = before.power + (after.power - before.power) * after.weight / weight
-  Level { first: before.first, end: after.end, power, weight }
+  Level { first: before.first, end: after.end, power, weight, allowance: before.allowance }
+}
+
+// The one with the narrower allowance says more, and a steady one says it all.
+fn joined_unevenly(before: Level, after: Level) -> Level {
+  (early, late) = (before.weight * after.allowance.powi(2), after.weight * before.allowance.powi(2))
+  (kept, added) = (early / (early + late), late / (early + late))
+  Level {
+    first: before.first,
+    end: after.end,
+    power: kept * before.power + added * after.power,
+    weight: 1.0 / (kept.powi(2) / before.weight + added.powi(2) / after.weight),
+    allowance: kept * before.allowance + added * after.allowance,
+  }
 }
 
 fn joined_all(parts: [Level]) -> Level {

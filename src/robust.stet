@@ -1,5 +1,6 @@
 // Fits the costs without the unexplained periods, so that hidden drain isn't blamed on whichever
 // states happened to be active.
+import ./allowance { Variation }
 import ./fit { Design, Fit }
 import ./least_squares
 import ./slices { Sliced, TimeSlice }
@@ -11,18 +12,25 @@ pub data RobustFit {
   trust: List<F64>,
 }
 
-// This isn't zero, so that a state that only occurs in such periods still gets a cost.
-const trust_in_unexplained = 1e-6
+// This isn't zero, so that a state that only occurs in such periods still gets a cost. It has to
+// count for less than varying time too.
+fn trust_in_unexplained(design: Design) -> F64 {
+  1e-6 * if design.varying_mixes.is_empty() { 1.0 } else { fit.weight_of_varying }
+}
 
 // Each of the two searches below usually settles in a few rounds, but neither is sure to.
 const max_rounds = 50
 
-pub fn solve(design: Design, sliced: Sliced, min_power: F64) -> RobustFit {
+pub fn solve(design: Design, given: Sliced, variation: Variation, min_power: F64) -> RobustFit {
   claim least_squares.none_negative(result.fit.costs)
 
-  var found = review(design, sliced, usual_levels(design, sliced, min_power), min_power)
+  first = usual_levels(design, given, variation, min_power)
+  var sliced = given.allowing(variation.allowances(first.costs))
+  var found = review(design, sliced, first, min_power)
   for _ in 0..max_rounds {
-    next = review(design, sliced, design.fit(sliced.slices, found.trust), min_power)
+    fitted = design.fit(sliced.slices, found.trust)
+    sliced.allowances = variation.allowances(fitted.costs)
+    next = review(design, sliced, fitted, min_power)
     before = replace(edit found, next)
     if found.trust == before.trust { break }
   }
@@ -33,15 +41,16 @@ pub fn solve(design: Design, sliced: Sliced, min_power: F64) -> RobustFit {
 // Finds what a fit leaves unexplained, and so how far to trust each slice. Those in a steady drain
 // are trusted, unless something else is unexplained there too.
 fn review(design: Design, sliced: Sliced, take fit: Fit, min_power: F64) -> RobustFit {
+  doubt = trust_in_unexplained(design)
   beyond_drains = unexplained.find(sliced, fit.residuals, min_power)
-  trust_in_drains = trust_without(beyond_drains, sliced.slices)
+  trust_in_drains = trust_without(beyond_drains, sliced.slices, doubt)
   if design.drains.is_empty() {
     return RobustFit { fit, periods: beyond_drains, trust: trust_in_drains }
   }
 
   beyond_costs = design.residuals(sliced.slices, fit.costs)
   periods = unexplained.find_with_drains(sliced, beyond_costs, design.drains, min_power)
-  var trust = trust_without(periods, sliced.slices)
+  var trust = trust_without(periods, sliced.slices, doubt)
   for (first, end) in design.drains { trust[first..end].copy_from(trust_in_drains[first..end]) }
 
   // A drain may fill only part of a slice at its edge, so that's left out if another can stand in.
@@ -52,9 +61,7 @@ fn review(design: Design, sliced: Sliced, take fit: Fit, min_power: F64) -> Robu
       (end - 1, end - 2),
       (end, end + 1),
     ] {
-      if design.row_of.get(next) is some(row) and design.row_of.get(at) == row {
-        trust[at] = trust_in_unexplained
-      }
+      if design.row_of.get(next) is some(row) and design.row_of.get(at) == row { trust[at] = doubt }
     }
   }
 
@@ -64,7 +71,7 @@ fn review(design: Design, sliced: Sliced, take fit: Fit, min_power: F64) -> Robu
 // The time in the slices that are clear of every unexplained period, steady or not.
 pub fn RobustFit.explained_time(self, slices: [TimeSlice]) -> Int {
   var time = 0
-  for at, trust in trust_without(@periods, slices) {
+  for at, trust in trust_without(@periods, slices, 0.0) {
     if trust == 1.0 { time += slices[at].span.length() }
   }
 
@@ -72,15 +79,13 @@ pub fn RobustFit.explained_time(self, slices: [TimeSlice]) -> Int {
 }
 
 // A period may start or end partway through the slice beside it, so that isn't trusted either.
-fn trust_without(periods: [Period], slices: [TimeSlice]) -> List<F64> {
+fn trust_without(periods: [Period], slices: [TimeSlice], doubt: F64) -> List<F64> {
   var trust = List.filled(slices.size, 1.0)
   for period in periods {
     start = slices[period.first].span.start
     end = slices[period.last].span.end
     for at in max(period.first - 1, 0)..min(period.last + 2, slices.size) {
-      if slices[at].span.end >= start and slices[at].span.start <= end {
-        trust[at] = trust_in_unexplained
-      }
+      if slices[at].span.end >= start and slices[at].span.start <= end { trust[at] = doubt }
     }
   }
 
@@ -90,11 +95,17 @@ fn trust_without(periods: [Period], slices: [TimeSlice]) -> List<F64> {
 // A first fit that goes by the power that each state usually draws, and not by its mean, which a
 // drain would pull. It's close to a regression on the lower third, since hidden drain is far more
 // common than its opposite. So a drain may fill up to two thirds of a state's time.
-fn usual_levels(design: Design, sliced: Sliced, min_power: F64) -> Fit {
+//
+// Power near the allowance counts in full, so a state that stays there starts from its mean.
+fn usual_levels(design: Design, sliced: Sliced, variation: Variation, min_power: F64) -> Fit {
   var fitted = design.fit(sliced.slices, List.filled(sliced.slices.size, 1.0))
   for _ in 0..max_rounds {
-    trust = fitted.residuals.map(residual => {
-      min_power / max(residual.abs(), min_power) * if residual > 0.0 { 0.5 } else { 1.0 }
+    allowances = variation.allowances(fitted.costs)
+    trust = List.filled_by(sliced.slices.size, at => {
+      (residual, allowed) = (fitted.residuals[at], allowances[sliced.slices[at].mix])
+      reach = allowed + min_power
+      is_high = residual > if allowed > 0.0 { 2.0 * reach } else { 0.0 }
+      reach / max(residual.abs(), reach) * if is_high { 0.5 } else { 1.0 }
     })
 
     before = replace(edit fitted, design.fit(sliced.slices, trust))

@@ -17,6 +17,26 @@ pub data Sliced {
   length: Int,  // of a full slice
   long_gaps: List<Span>,  // those of a second or more
   noises: List<F64>,  // for each mix, the variance of a slice's power times the slice's length
+  allowances: List<F64>,  // for each mix, how far its power may stray from the costs
+}
+
+pub fn Sliced.allowance(self, at: Int) -> F64 { @allowances[@slices[at].mix] }
+
+// Among the slices in these spans. It's zero if there are none.
+pub fn Sliced.least_allowance(self, spans: [Span]) -> F64 {
+  mixes = spans.flat_map(span => {
+    (first, end) = @positions_in(span)
+    @slices[first..end].map(slice => slice.mix)
+  })
+
+  mixes.map(mix => @allowances[mix]).min_by(allowance => allowance) else 0.0
+}
+
+pub fn Sliced.allowing(self, take allowances: List<F64>) -> Sliced { Sliced { ..self, allowances } }
+
+// The same, with the noise measured again, so that it leaves out what the allowances explain.
+pub fn Sliced.with_noise_beyond(self, take allowances: List<F64>) -> Sliced {
+  Sliced { ..self, noises: noises_of(@slices, allowances), allowances }
 }
 
 // The standard deviation of a full slice's power. A busy phone is far noisier than a resting one.
@@ -51,7 +71,13 @@ pub fn Sliced.without(self, spans: [Span]) -> Sliced {
     if is_kept[at] { kept.push(slice) }
   }
 
-  Sliced { slices: kept, length: @length, long_gaps: @long_gaps, noises: @noises }
+  Sliced {
+    slices: kept,
+    length: @length,
+    long_gaps: @long_gaps,
+    noises: @noises,
+    allowances: @allowances,
+  }
 }
 
 // Takes each power off the slices in its span.
@@ -125,25 +151,35 @@ pub fn cut(meter: Meter, timeline: Timeline, guard: Int) -> Sliced {
   }
 
   long_gaps = meter.gaps().filter(gap => gap.length() >= units.second)
-  Sliced { noises: noises_of(slices, timeline.mixes.size), slices, length, long_gaps }
+  allowances = List.filled(timeline.mixes.size, 0.0)
+  Sliced { noises: noises_of(slices, allowances), slices, length, long_gaps, allowances }
 }
 
 // Compares each slice with the last one of the same mix. That needs no costs, and taking the median
 // ignores the few places where the power really changed.
-fn noises_of(slices: [TimeSlice], mix_count: Size) -> List<F64> {
-  var latest = Map<Int, TimeSlice>(), squares = List.filled(mix_count, List<F64>())
+fn noises_of(slices: [TimeSlice], allowances: [F64]) -> List<F64> {
+  var latest = Map<Int, TimeSlice>(), squares = List.filled(allowances.size, List<F64>())
   for slice in slices {
     if latest.get(slice.mix) is some(before) {
-      square = (slice.power - before.power).powi(2) / (1.0 / slice.length() + 1.0 / before.length())
-      squares[slice.mix].push(square)
+      square =
+        max((slice.power - before.power).powi(2) - (2.0 * allowances[slice.mix]).powi(2), 0.0)
+      squares[slice.mix].push(square / (1.0 / slice.length() + 1.0 / before.length()))
     }
 
     latest[slice.mix] = slice
   }
 
-  // A mix with few slices can look quiet by chance.
-  overall = variance_of(squares.flat_map(each => each))
-  squares.map(own => if own.size < 50 { max(variance_of(own), overall) } else { variance_of(own) })
+  // A mix with few slices can look quiet by chance, and an allowance can hide the meter's noise.
+  var steady = List<F64>()
+  for mix, own in squares {
+    if allowances[mix] == 0.0 { steady.extend(own) }
+  }
+
+  overall = variance_of(steady)
+  List.filled_by(squares.size, mix => {
+    own = variance_of(squares[mix])
+    if squares[mix].size < 50 or allowances[mix] > 0.0 { max(own, overall) } else { own }
+  })
 }
 
 // With nothing to compare, there's no sign of noise.

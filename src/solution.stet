@@ -1,4 +1,5 @@
 // Finds the costs and the tails that best explain a recording.
+import ./allowance { Variation }
 import ./bursts { Burst, Extra, Leftover }
 import ./endings { Ending }
 import ./fit { Design }
@@ -16,6 +17,7 @@ import ./ties { Choice, Reach }
 import ./unexplained { Misfit }
 import ./units { Cost, Span }
 import ./unsliced { Unsliced }
+import ./varies { Varies }
 
 part settling
 
@@ -57,6 +59,7 @@ data Problem {
   timeline: read Timeline,
   meter: read Meter,
   sliced: read Sliced,
+  variation: read Variation,
   min_power: F64,
   reach: Reach,
 }
@@ -69,6 +72,7 @@ pub fn solve(
   sliced: Sliced,
   pairs: [Pair],
   reach: Reach,
+  varies: Varies,
 ) -> Solution? {
   claim if result is some(solved) {
     solved.model.is_grouped_for(timeline.mixes, sliced.slices)
@@ -76,7 +80,7 @@ pub fn solve(
   }
 
   rests = model.usual_rests(estimates, timeline, sliced.slices)
-  var best = try solve_with_rests(estimates, timeline, meter, sliced, pairs, reach, rests)
+  var best = try solve_with_rests(estimates, timeline, meter, sliced, pairs, reach, varies, rests)
 
   // The phone may even be wrong about which state is the cheapest. A state that's below its rest is
   // held at zero, so try it as the rest, and see whether the old one then costs more. A rest
@@ -87,8 +91,8 @@ pub fn solve(
     if estimates.states[rest].estimate == 0 or not best.is_held_at_zero(state) { continue }
     var swapped = copy best.model.rests
     swapped[component] = state
-    trial =
-      solve_with_rests(estimates, timeline, meter, sliced, pairs, reach, swapped) else continue
+    trial = solve_with_rests(estimates, timeline, meter, sliced, pairs, reach, varies, swapped)
+      else continue
     if trial.surely_costs(rest, F64(reach.min_power)) { best = trial }
   }
 
@@ -118,6 +122,7 @@ fn solve_with_rests(
   whole: Sliced,
   pairs: [Pair],
   reach: Reach,
+  varies: Varies,
   rests: Mix,
 ) -> Solution? {
   claim if result is some(solved) {
@@ -126,9 +131,11 @@ fn solve_with_rests(
 
   // While only some of the states that occur together are logged, any of them may really be active.
   fitted = Model(estimates, timeline, whole.slices, pairs, rests)
-  sliced = whole.without(timeline.spans_where(mix => pairing.is_split(fitted.pairs, mix)))
-  if sliced.slices.is_empty() { return none }
+  unsplit = whole.without(timeline.spans_where(mix => pairing.is_split(fitted.pairs, mix)))
+  if unsplit.slices.is_empty() { return none }
 
+  variation = Variation(fitted, estimates, varies, unsplit.slices)
+  sliced = if variation.is_empty() { unsplit } else { with_true_noise(unsplit, fitted, variation) }
   all_endings = endings.find(estimates, timeline, rests)
   all_bursts = bursts.find(fitted, timeline, all_endings)
   min_power = F64(reach.min_power)
@@ -139,6 +146,7 @@ fn solve_with_rests(
     timeline,
     meter,
     sliced,
+    variation,
     min_power,
     reach,
   }
@@ -146,11 +154,19 @@ fn solve_with_rests(
   problem.with_misfits_checked(problem.solve(all_endings))
 }
 
+// What states do within their allowances isn't noise. A plain fit sizes those well enough.
+fn with_true_noise(sliced: Sliced, fitted: Model, variation: Variation) -> Sliced {
+  trust = List.filled(sliced.slices.size, 1.0)
+  costs = design_of(fitted, variation, sliced).fit(sliced.slices, trust).costs
+  sliced.with_noise_beyond(variation.allowances(costs))
+}
+
 fn Problem.with_misfits_checked(self, take solved: Solution) -> Solution {
   claim identical(result.model, old solved.model)
 
-  (sliced, unsliced) = (@settled_slices(solved.tails), @unsliced(solved))
   costs = solved.costs.map(cost => F64(cost))
+  sliced = @settled_slices(solved.tails).allowing(@variation.allowances(costs))
+  unsliced = @unsliced(solved)
   residuals = @design(sliced, solved.tails).residuals(sliced.slices, costs)
   misfits =
     solved.misfits.flat_map(each => each.parts(unsliced, costs, sliced, residuals, @min_power))
@@ -262,10 +278,12 @@ fn Problem.around_drains(self, solved: Solution) -> (Solution, List<Extra>) {
 }
 
 fn Problem.leftovers(self, solved: Solution) -> Leftovers {
-  sliced = @settled_slices(solved.tails)
-  design = @design(sliced, solved.tails)
   fitted = solved.costs.map(cost => F64(cost))
+  var sliced = @settled_slices(solved.tails)
+  design = @design(sliced, solved.tails)
+  sliced.allowances = @variation.allowances(fitted)
   costs = steps.mend(design, sliced, fitted, @model.estimates, @min_power)
+  sliced.allowances = @variation.allowances(costs)
   (unsliced, rest_mix) = (@unsliced(solved), @model.rest_mix)
   search = Search {
     meter: @meter,
@@ -286,8 +304,7 @@ fn Problem.leftovers(self, solved: Solution) -> Leftovers {
 fn Problem.add_tails(self, take without_tails: Solution, take untried: List<Ending>) -> Solution {
   var best = without_tails
   loop {
-    residuals = @residuals(best.tails, best.costs)
-    proposals = @proposals(untried, best.tails, residuals)
+    proposals = @proposals(untried, best)
     chosen = proposals.min_by(tail => @squared_error(copy best.tails + [tail])) else break
     untried.retain(ending => ending != chosen.ending)
     best = @fit(take best.tails + [chosen])
@@ -321,10 +338,12 @@ fn tail_of(ending: Ending, curve: Curve) -> Tail? {
 // step by chance. A tail that hides its own shape is a large one, so only the largest are tried.
 const max_trials = 4
 
-fn Problem.proposals(self, untried: [Ending], known: [Tail], residuals: [F64]) -> List<Tail> {
+fn Problem.proposals(self, untried: [Ending], solved: Solution) -> List<Tail> {
+  (known, sliced) = (solved.tails, @sliced_for(solved))
+  residuals = @residuals(known, solved.costs)
   var proposals = List<Tail>(), trials = List<(F64, Tail)>()
   for ending in untried {
-    curve = Curve(ending, @sliced, residuals, @min_power)
+    curve = Curve(ending, sliced, residuals, @min_power)
     if tail_of(ending, curve) is some(tail) {
       proposals.push(tail)
     } else if curve.trial() is some(trial) {
@@ -335,7 +354,7 @@ fn Problem.proposals(self, untried: [Ending], known: [Tail], residuals: [F64]) -
   // A long tail can distort the costs enough to hide its own shape, until it's roughly fitted.
   trials.sort_by(each => -each.0)
   for (_, trial) in trials.first_items(max_trials) {
-    proposals.push(@measure_again(@fit(known + [trial]), known.size) else continue)
+    proposals.push(@measure_again(@fit(copy known + [trial]), known.size) else continue)
   }
 
   proposals
@@ -346,28 +365,43 @@ fn Problem.measure_again(self, solved: Solution, tail: Int) -> Tail? {
   var costs = copy solved.costs
   for term in solved.first_term(tail)..solved.first_term(tail + 1) { costs[term] = 0 }
   ending = solved.tails[tail].ending
-  tail_of(ending, Curve(ending, @sliced, @residuals(solved.tails, costs), @min_power))
+  tail_of(ending, Curve(ending, @sliced_for(solved), @residuals(solved.tails, costs), @min_power))
 }
 
-// Ends each tail at its first stage that's below the least power to report.
+// The slices, with the allowances that these costs give.
+fn Problem.sliced_for(self, solved: Solution) -> Sliced {
+  @sliced.allowing(@variation.allowances(solved.costs.map(cost => F64(cost))))
+}
+
+// Ends each tail at its first stage that's never outside the allowance by the least power to
+// report.
 fn Problem.without_weak_stages(self, solved: Solution) -> List<Tail> {
+  sliced = @sliced_for(solved)
   var strong = List<Tail>()
   for at, tail in solved.tails {
     costs = solved.costs[solved.first_term(at)..solved.first_term(at + 1)]
-    kept = costs.find_where(cost => F64(cost) < @min_power) else costs.size
+    outside = List.filled_by(costs.size, stage => {
+      F64(costs[stage]) - sliced.least_allowance(tail.ending.spans_at(tail.stages[stage]))
+    })
+
+    kept = outside.find_where(power => power < @min_power) else costs.size
     if kept > 0 { strong.push(Tail { ..tail, stages: tail.stages[..kept] }) }
   }
 
   strong
 }
 
-fn Problem.design(self, sliced: Sliced, with_tails: [Tail]) -> Design {
-  var design = Design {
-    term_count: @model.groups.size,
-    rows: @model.groups_by_mix,
+fn design_of(fitted: Model, variation: Variation, sliced: Sliced) -> Design {
+  Design {
+    term_count: fitted.groups.size,
+    rows: fitted.groups_by_mix,
     row_of: sliced.slices.map(slice => slice.mix),
+    varying_mixes: variation.mixes(),
   }
+}
 
+fn Problem.design(self, sliced: Sliced, with_tails: [Tail]) -> Design {
+  var design = design_of(@model, @variation, sliced)
   for tail in with_tails {
     for stage in tail.stages {
       design.add_term(tail.ending.spans_at(stage).map(span => sliced.positions_in(span)))
@@ -384,9 +418,10 @@ fn Problem.residuals(self, with_tails: [Tail], costs: [Cost]) -> List<F64> {
 // Counts every slice, since a tail that isn't fitted yet looks like unexplained drain.
 fn Problem.squared_error(self, with_tails: [Tail]) -> F64 {
   trust = List.filled(@sliced.slices.size, 1.0)
+  design = @design(@sliced, with_tails)
   var total = 0.0
-  for at, residual in @design(@sliced, with_tails).fit(@sliced.slices, trust).residuals {
-    total += residual * residual * @sliced.slices[at].length()
+  for at, residual in design.fit(@sliced.slices, trust).residuals {
+    total += residual * residual * design.weight(@sliced.slices[at], 1.0)
   }
 
   total
@@ -410,14 +445,15 @@ fn Problem.settled_slices(self, with_tails: [Tail]) -> Sliced {
 fn Problem.fit(self, take with_tails: List<Tail>, drains: [Drain] = []) -> Solution {
   claim identical(result.model, @model)
 
-  sliced = @settled_slices(with_tails)
+  var sliced = @settled_slices(with_tails)
   var design = @design(sliced, with_tails)
   for drain in drains {
     (first, end) = sliced.positions_in(drain.span)
     design.add_drain(first, end)
   }
 
-  found = robust.solve(design, sliced, @min_power)
+  found = robust.solve(design, sliced, @variation, @min_power)
+  sliced.allowances = @variation.allowances(found.fit.costs)
   residuals = design.residuals(sliced.slices, found.fit.costs)
   stages: List<List<Int>> =
     List.filled_by(design.term_count - @model.groups.size, at => [@model.groups.size + at])

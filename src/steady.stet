@@ -92,8 +92,8 @@ fn Search.time_at(self, level: Level, end: Int) -> Int {
   for at in level.first + 1..all.size {
     between = Span { start: all[at - 1].span.end, end: all[at].span.start }
     if between.start >= end { break }
-    excess = @unsliced.excess(between, @costs) else continue
-    if (excess.power - level.power).abs() > max(@min_power, excess.margin) {
+    excess = @unsliced.excess(between, @costs, @sliced.allowances) else continue
+    if (excess.power - level.power).abs() > excess.allowance + max(@min_power, excess.margin) {
       time -= @meter.measure(between).time
     }
   }

@@ -63,7 +63,26 @@ pub fn mend(
       else cost
   }
 
+  // A state that varies shows its mean better in the fit than in its steps.
+  for term, allowance in least_allowances(design, sliced) {
+    is_close = (costs[term] - fitted[term]).abs() < allowance + min_power
+    if allowance > 0.0 and is_close { costs[term] = fitted[term] }
+  }
+
   costs
+}
+
+// For each term that's switched, how far variation could move the surest of its steps.
+fn least_allowances(design: Design, sliced: Sliced) -> Map<Int, F64> {
+  var least = Map<Int, F64>()
+  for at in 1..sliced.slices.size {
+    allowance = sliced.allowance(at - 1) + sliced.allowance(at)
+    for (term, _) in design.switches(at - 1, at) {
+      least[term] = min(least.get(term) else allowance, allowance)
+    }
+  }
+
+  least
 }
 
 // A state whose power follows the log very late shows no step at all, but rises in most uses.
@@ -122,7 +141,9 @@ fn points_of(all: [Level], sliced: Sliced) -> List<Point> {
   all.flat_map(level => {
     (variance, lasts) = (1.0 / level.weight, level.lasts(sliced))
     List.filled_by(level.end - level.first, i => {
-      Point { at: level.first + i, level: level.power, variance, lasts }
+      // An allowance counts as three standard deviations.
+      strays = (sliced.allowance(level.first + i) / 3.0).powi(2)
+      Point { at: level.first + i, level: level.power, variance: variance + strays, lasts }
     })
   })
 }

@@ -3,15 +3,18 @@
 // The lulls are laid over each other, and the median residual is taken at each lag, so that a drain
 // in one of them changes nothing. Only steps in that curve count, and not its level, since a fit
 // that lacks the tail has spread some of its power over the resting states.
+//
+// Power that's seen while nothing varies says more than any other, wherever there's enough of it.
 import ./endings { Ending }
+import ./fit
 import ./slices { Sliced }
 import ./units { Span }
 
 // A slice's residual, at its lag from the start of a lull.
-data Point { lag: Int, power: F64, noise: F64 }
+data Point { lag: Int, power: F64, noise: F64, allowance: F64 }
 
-// The points of several lulls at about the same lag.
-data Bin { lag: Int, power: F64, count: F64, noise: F64 }
+// The points of several lulls at about the same lag. Varying points count for next to nothing.
+data Bin { lag: Int, power: F64, count: F64, noise: F64, allowance: F64 }
 
 // The usual residual at each lag after one kind of ending.
 pub type Curve {
@@ -65,7 +68,8 @@ fn points_in(lull: Span, sliced: Sliced, residuals: [F64]) -> List<Point> {
   List.filled_by(end - first, i => {
     slice = sliced.slices[first + i]
     noise = sliced.noises[slice.mix] / slice.length()
-    Point { lag: slice.middle() - lull.start, power: residuals[first + i], noise }
+    allowance = sliced.allowance(first + i)
+    Point { lag: slice.middle() - lull.start, power: residuals[first + i], noise, allowance }
   })
 }
 
@@ -80,17 +84,33 @@ fn bins_of(lulls: [List<Point>], width: Int) -> List<Bin> {
   }
 
   var bins = List<Bin>()
-  for _, points in by_lag {
-    if points.size < 2 { continue }
+  for _, all in by_lag {
+    if all.size < 2 { continue }
+    points = clearest(all, at_least: 2)
+    allowance = usual_allowance(points)
+    weight = if allowance > 0.0 { fit.weight_of_varying } else { 1.0 }
     bins.push(Bin {
       lag: points.sum(point => point.lag) / points.size,
       power: median_power(points) else panic("there are two points"),
-      count: F64(points.size),
-      noise: points.sum(point => point.noise),
+      count: weight * F64(points.size),
+      noise: weight * weight * points.sum(point => point.noise),
+      allowance,
     })
   }
 
   bins.sorted_by(bin => bin.lag)
+}
+
+// The steady points, or all of them if there are too few of those.
+fn clearest(points: [Point], at_least: Int) -> List<Point> {
+  steady = points.filter(point => point.allowance == 0.0)
+  if steady.size >= at_least { steady } else { points.list() }
+}
+
+// Variation can move a median no further than the allowance that over half of the points are
+// within.
+fn usual_allowance(points: [Point]) -> F64 {
+  points.map(point => point.allowance).sorted_by(allowance => allowance)[points.size / 2]
 }
 
 // Of two middle values, the higher only counts as far as noise explains it, since it may be a
@@ -104,6 +124,21 @@ fn median_power(points: [Point]) -> F64? {
 
 fn level(bins: [Bin]) -> F64 {
   bins.sum(bin => bin.power * bin.count) / bins.sum(bin => bin.count)
+}
+
+fn allowance_of(bins: [Bin]) -> F64 {
+  bins.sum(bin => bin.allowance * bin.count) / bins.sum(bin => bin.count)
+}
+
+// The least that the power surely falls by, from some bins to others. A level that's within its
+// allowance is just the fitted costs.
+fn sure_height(early: [Bin], late: [Bin]) -> F64 {
+  [high, low] = [(early, -1.0), (late, 1.0)][..].map(((bins, sign)) => {
+    (power, allowance) = (level(bins), allowance_of(bins))
+    if power.abs() <= allowance { 0.0 } else { power + sign * allowance }
+  }) else never
+
+  high - low
 }
 
 // A median varies about 1.6 times as much as a mean.
@@ -140,27 +175,33 @@ fn Curve.is_clear(self, from: Int, step: Int, to: Int) -> Bool {
   if step - from < (if from == 0 { 2 } else { 3 }) or to - step < 3 { return false }
 
   (early, late) = (@bins[from..step], @bins[step..to])
-  height = level(early) - level(late)
   deviation = (variance_of_level(early) + variance_of_level(late)).sqrt()
-  height >= max(@min_power, 5.0 * deviation)
+  sure_height(early, late) >= max(@min_power, 5.0 * deviation)
 }
 
-// Whether most of the lulls that cover a step show it by themselves.
+// Whether most of the lulls that cover a step show it by themselves. A lull whose allowance
+// could hide the step has no say.
 fn Curve.is_repeated(self, from: Int, step: Int, to: Int) -> Bool {
   reach = min(step - from, to - step)
   (early, late) = (@bins[step - reach..step], @bins[step..step + reach])
   height = level(@bins[from..step]) - level(@bins[step..to])
-  drops = @lulls.filter_map(
-    points => (try @power_during(points, early)) - (try @power_during(points, late))
-  )
+  drops = @lulls.filter_map(points => {
+    (high, low) = (try @usual_during(points, early), try @usual_during(points, late))
+    allowance = max(high.allowance, low.allowance)
+    if allowance > 0.0 and height < allowance + @min_power { none } else { high.power - low.power }
+  })
+
   showing = drops.count(drop => drop >= height / 2.0)
   showing >= 2 and 2 * showing > drops.size
 }
 
+data Usual { power: F64, allowance: F64 }
+
 // One lull's usual power at these bins' lags, if it has any there.
-fn Curve.power_during(self, points: [Point], bins: [Bin]) -> F64? {
+fn Curve.usual_during(self, points: [Point], bins: [Bin]) -> Usual? {
   (first, last) = (bins[0].lag / @width, bins[bins.size - 1].lag / @width)
-  median_power(points.filter(point => first <= point.lag / @width <= last))
+  seen = clearest(points.filter(point => first <= point.lag / @width <= last), at_least: 1)
+  Usual { power: try median_power(seen), allowance: usual_allowance(seen) }
 }
 
 // Power that only rises some time after the activity has ended isn't lingering.
@@ -171,11 +212,15 @@ fn Curve.starts_at_once(self, step: Int, next_step: Int) -> Bool {
 
 // A step may fall inside either bin beside it, whose power then says where.
 fn Curve.lag_of(self, step: Int) -> Int {
-  (high, low) = (@bins[step - 2].power, @bins[step + 1].power)
-  bins_filled = if high <= low {
+  (high, low) = (@bins[step - 2], @bins[step + 1])
+  bins_filled = if high.power <= low.power {
     1.0
   } else {
-    @bins[step - 1..step + 1].sum(bin => ((bin.power - low) / (high - low)).clamp(0.0, 1.0))
+    [(@bins[step - 1], high), (@bins[step], low)][..].sum(((bin, side)) => {
+      is_alike = (bin.power - side.power).abs() <= bin.allowance + side.allowance
+      power = if is_alike { side.power } else { bin.power }
+      ((power - low.power) / (high.power - low.power)).clamp(0.0, 1.0)
+    })
   }
 
   @bins[step - 1].lag + units.nearest((bins_filled - 0.5) * F64(@width))

@@ -1,4 +1,5 @@
 // Finds the periods in which the meter and the fitted costs clearly disagree.
+import ./allowance { beyond }
 import ./meter { Meter }
 import ./slices { Sliced, TimeSlice }
 import ./units { Span }
@@ -11,7 +12,8 @@ pub data Period { first: Int, last: Int, sign: F64 }
 // A period whose power is above the fitted costs, or below them if `power` is negative.
 pub data Misfit { span: Span, power: Int }
 
-// They're in order, and don't overlap. `min_power` is the least disagreement that counts.
+// They're in order, and don't overlap. `min_power` is the least disagreement that counts, beyond
+// the allowance.
 pub fn find(sliced: Sliced, residuals: [F64], min_power: F64) -> List<Period> {
   wholes = [1.0, -1.0][..].map(sign => Period { first: 0, last: residuals.size - 1, sign })
   both = wholes
@@ -100,7 +102,7 @@ fn Period.search(self, sliced: Sliced, residuals: [F64], min_power: F64) -> List
   excess = List.filled_by(@last + 1 - @first, i => {
     slice = sliced.slices[@first + i]
     least = max(min_power, sliced.deviation(slice.mix) / 2.0)
-    (@sign * residuals[@first + i] - least) * slice.length()
+    (@sign * beyond(residuals[@first + i], sliced.allowance(@first + i)) - least) * slice.length()
   })
 
   var periods = List<Period>(), first = @first
@@ -147,7 +149,7 @@ fn Period.is_clear(self, sliced: Sliced, residuals: [F64], min_power: F64) -> Bo
   var energy = 0.0, variance = 0.0
   for at in @first..=@last {
     slice = sliced.slices[at]
-    energy += residuals[at] * slice.length()
+    energy += beyond(residuals[at], sliced.allowance(at)) * slice.length()
     variance += sliced.noises[slice.mix] * slice.length()
   }
 
@@ -167,7 +169,7 @@ pub fn Period.measure(
   min_power: F64,
 ) -> Misfit {
   var pieces = readings_in(meter, sliced.slices[@first], residuals[@first])
-  pieces.remove_range(0, @quiet_count(pieces, min_power))
+  pieces.remove_range(0, @quiet_count(pieces, sliced.allowance(@first) + min_power))
   for at in @first + 1..@last {
     pieces.push(Piece { span: sliced.slices[at].span, residual: residuals[at] })
   }
@@ -175,7 +177,7 @@ pub fn Period.measure(
   last_slice = sliced.slices[@last]
   if @last > @first { pieces += readings_in(meter, last_slice, residuals[@last]) }
   from_end = pieces.filter(piece => piece.span.start >= last_slice.span.start).reversed()
-  pieces.truncate(pieces.size - @quiet_count(from_end, min_power))
+  pieces.truncate(pieces.size - @quiet_count(from_end, sliced.allowance(@last) + min_power))
 
   time = pieces.sum(piece => piece.span.length())
   energy = pieces.sum(piece => piece.residual * F64(piece.span.length()))
@@ -200,8 +202,9 @@ pub fn Misfit.parts(
   var starts: List<Int> = [first]
   for at in first + 1..end {
     between = Span { start: all[at - 1].span.end, end: all[at].span.start }
-    excess = unsliced.excess(between, costs) else continue
-    if sign * excess.power < min(power / 2.0, power - excess.margin) { starts.push(at) }
+    excess = unsliced.excess(between, costs, sliced.allowances) else continue
+    most = sign * excess.power + excess.allowance
+    if most < min(power / 2.0, power - excess.margin) { starts.push(at) }
   }
 
   if starts.size == 1 { return [self] }

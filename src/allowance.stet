@@ -1,0 +1,83 @@
+// How far the power may stray from the fitted costs, because states vary with their work.
+import ./model { Model, baseline }
+import ./profile { Profile }
+import ./slices { TimeSlice }
+import ./varies { Percentage, Varies }
+
+// A row's percentage, or none if it doesn't vary. A resting state is in no row.
+pub fn percentage_of(states: [Int], estimates: Profile, varies: Varies) -> Percentage? {
+  claim if states.has(baseline) { result is none }
+  claim if not states.has(baseline) {
+    every state in states {
+      if varies.get(estimates.states[state].component) is some(own) {
+        result is some(largest) and largest >= own
+      }
+    }
+  }
+
+  claim if result is some(largest) {
+    any state in states { varies.get(estimates.states[state].component) == largest }
+  }
+
+  if states.has(baseline) { return none }
+  states.filter_map(state => varies.get(estimates.states[state].component)).max()
+}
+
+// How far a residual is outside an allowance, with its sign.
+pub fn beyond(residual: F64, allowance: F64) -> F64 {
+  if residual > allowance { return residual - allowance }
+  if residual < -allowance { residual + allowance } else { 0.0 }
+}
+
+// One of the model's entries, and the part of its fitted time that each of its groups fills.
+data VaryingRow { entry: Int, percentage: Percentage, fills: List<(Int, F64)> }
+
+pub type Variation {
+  rows: List<VaryingRow>,
+  active: List<List<(Int, List<Int>)>>,  // for each mix, positions in `rows` and their groups there
+}
+
+pub fn Variation.new(
+  fitted: Model,
+  estimates: Profile,
+  varies: Varies,
+  slices: [TimeSlice],
+) -> Variation {
+  var mix_times = List.filled(fitted.groups_by_mix.size, 0), rows = List<VaryingRow>()
+  for slice in slices { mix_times[slice.mix] += slice.span.length() }
+  var row_of = Map<Int, Int>()
+  for entry, groups in fitted.entries {
+    states = groups.flat_map(group => fitted.groups[group])
+    percentage = percentage_of(states, estimates, varies) else continue
+    (time, times) = fitted.times_of(groups, mix_times)
+    for group in groups { row_of[group] = rows.size }
+    fills = List.filled_by(groups.size, at => (groups[at], F64(times[at]) / F64(time)))
+    rows.push(VaryingRow { entry, percentage, fills })
+  }
+
+  active = fitted.groups_by_mix.map(groups => {
+    groups
+      .filter(group => row_of.has(group))
+      .group_by(group => row_of[group])
+      .map((row, own) => { (row, own) })
+  })
+
+  Variation { rows, active }
+}
+
+pub fn Variation.is_empty(self) -> Bool { @rows.is_empty() }
+
+// The mixes in which some row varies.
+pub fn Variation.mixes(self) -> Set<Int> {
+  Set.of(List.filled_by(@active.size, mix => mix).filter(mix => not @active[mix].is_empty()))
+}
+
+// The allowance in each mix. A pool's is wider while it's fitted to add more than its mean.
+pub fn Variation.allowances(self, costs: [F64]) -> List<F64> {
+  means = @rows.map(row => row.fills.sum(((group, fill)) => costs[group] * fill))
+  @active.map(rows => rows.sum(((row, groups)) => {
+    F64(@rows[row].percentage) / 100.0 * max(means[row], groups.sum(group => costs[group]))
+  }))
+}
+
+expect [90.0, -90.0, 110.0, -110.0][..].map(each => beyond(each, 90.0)) == [0.0, 0.0, 20.0, -20.0]

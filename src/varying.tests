@@ -1,0 +1,143 @@
+// Phones whose states vary with their work. Times are in seconds, and powers are in milliwatts.
+import ./analysis { Analysis, Settings }
+import ./bench { Bench }
+import ./varies
+
+// The screen is allowed 90 mW either way, and a busy processor 150. The others are steady.
+fn phone() -> Bench {
+  var bench = Bench { length: 300_000, period: each(100, 1000), offset: 2000 }
+  bench.mark(3000, 7000)
+  bench.mark(289_000, 295_000)
+  for (name, rest, power) in [
+    ("cpu", 30, 630),
+    ("screen", 0, 300),
+    ("radio", 0, 700),
+    ("gps", 0, 60),
+  ] {
+    bench.state(name, "off", rest, rest)
+    bench.state(name, "on", power, power)
+  }
+
+  bench
+}
+
+fn Bench.on(edit self, name: Str, start: Int, end: Int, excess: Int = 0) {
+  @use(name, "on", 1000 * start, 1000 * end)
+  @add(start, end, excess)
+}
+
+fn Bench.add(edit self, start: Int, end: Int, power: Int) { @draw(1000 * start, 1000 * end, power) }
+
+// Uses the screen for 20 s in every 40, from 20 s on.
+fn Bench.screen(edit self, excesses: [Int]) {
+  for at, excess in excesses { @on("screen", 20 + 40 * at, 40 + 40 * at, excess) }
+}
+
+data Run { bench: Bench, results: Analysis }
+
+fn Run.new(take bench: Bench, list: Str = "screen=30,cpu=25") -> Run {
+  settings = Settings { varies: varies.parse(list, bench.profile()) }
+  Run { results: analysis.analyze(bench.profile(), bench.log(), bench.meter(), settings), bench }
+}
+
+fn whole(millionths: Int) -> Int { (millionths + 500_000).floor_div(1_000_000) }
+
+// Of the rows, leaving out the marker's.
+fn Run.costs(self) -> List<Int> {
+  rows = @results.findings.filter(row => row.estimate is not none)
+  rows.map(row => whole(1000 * row.corrected))
+}
+
+// Each one's start, end and power. A slow meter misses a second beside a logged change.
+fn Run.periods(self) -> List<(Int, Int, Int)> {
+  @results.unexplained.map(each => {
+    (whole(each.span.start) - 2, whole(each.span.end) - 2, whole(1000 * each.power))
+  })
+}
+
+fn Run.lists_nothing(self) -> Bool { @periods() == [] and @results.lingering.is_empty() }
+
+test "a varying state costs its mean, though its uses are at the ends of the allowance" {
+  var bench = phone()
+  bench.screen(each([90, -90, 90, -90], [-30, -30, -30, 90], [30, 30, 30, -90]))
+  run = Run(bench)
+  expect run.costs() == [30, 300] and run.lists_nothing()
+}
+
+test "power is listed where it's a drain's worth outside the allowance, and else counts as cost" {
+  var bench = phone()
+  bench.screen([0, 0, 0, 0])
+  bench.add(25, 28, 105)
+  bench.add(30, 33, -105)
+  bench.add(65, 68, 120)
+  bench.add(105, 108, -120)
+  run = Run(bench)
+  expect run.costs() == [30, 300] and run.periods() == [(65, 68, 120), (105, 108, -120)]
+}
+
+test "the allowances of rows that are active together add up" {
+  var bench = phone()
+  bench.screen([0, 0, 0, 0])
+  for start in [24, 64, 200] { bench.on("cpu", start, start + 14) }
+  bench.add(26, 29, 235)
+  bench.add(31, 34, -235)
+  bench.add(68, 71, 300)
+  run = Run(bench)
+  expect run.costs() == [30, 630, 300] and run.periods() == [(68, 71, 300)]
+}
+
+test "a resting state has no allowance" {
+  var bench = phone()
+  bench.screen([0, 0, 0, 0])
+  bench.add(200, 205, 25)
+  expect Run(bench, "cpu=100,screen=100").periods() == [(200, 205, 25)]
+}
+
+test "a steady state's cost owes nothing to its time beside a varying one" {
+  var bench = phone()
+  bench.screen([80, -80, 0, 0])
+  bench.on("gps", 18, 44)
+  run = Run(bench)
+  expect run.costs() == [30, 300, 60] and run.lists_nothing()
+  expect run.results.findings[3].margin is some(margin) and margin < 50  // printed as 0.0
+}
+
+// Each stage's length and power.
+fn Run.tails(self) -> List<(Int, Int)> {
+  @results.lingering.map(stage => (whole(stage.lags.end), whole(1000 * stage.power)))
+}
+
+// Uses the radio for 4 s, and adds a tail of 6 s.
+fn Bench.radio(edit self, starts: [Int], tail: Int) {
+  for start in starts {
+    @on("radio", start, start + 4)
+    @add(start + 4, start + 10, tail)
+  }
+}
+
+test "a tail under a varying state is listed if it's outside the allowance" {
+  var bench = phone()
+  bench.screen([0, 0, 0, 0, 0, 0])
+  power = each(180, 400)
+  bench.radio([22, 62, 102, 142], power)
+  for start in [26, 33, 66, 73, 106, 113] { bench.vary(1000 * start, [0, 25, -25, 0]) }
+  run = Run(bench)
+  expect run.tails() == [(6, power)] and run.periods() == []
+}
+
+test "variation that follows each ending isn't a tail, though it steps by twice the allowance" {
+  var bench = phone()
+  bench.screen([0, 0, 0, 0])
+  bench.radio([22, 62, 102, 142], 85)
+  for start in [32, 72, 112, 152] { bench.add(start, start + 6, -85) }
+  expect Run(bench).lists_nothing()
+}
+
+test "a tail that's seen while nothing varies also counts where the allowance hides it" {
+  var bench = phone()
+  bench.screen([20, -20, 20, -20])
+  bench.radio([22, 62, 102, 142, 200, 240], 50)
+  run = Run(bench)
+  expect run.tails() == [(6, 50)] and run.periods() == [] and run.costs()[..2] == [30, 300]
+  expect run.results.lingering[0].count == 6
+}
