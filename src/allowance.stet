@@ -32,6 +32,10 @@ pub fn beyond(residual: F64, allowance: F64) -> F64 {
 // One of the model's entries, and the part of its fitted time that each of its groups fills.
 data VaryingRow { entry: Int, percentage: Percentage, fills: List<(Int, F64)> }
 
+fn VaryingRow.mean(self, costs: [F64]) -> F64 { @fills.sum(((group, fill)) => costs[group] * fill) }
+
+fn VaryingRow.allowance_at(self, power: F64) -> F64 { F64(@percentage) * power / 100.0 }
+
 pub type Variation {
   rows: List<VaryingRow>,
   active: List<List<(Int, List<Int>)>>,  // for each mix, positions in `rows` and their groups there
@@ -67,6 +71,12 @@ pub fn Variation.new(
 
 pub fn Variation.is_empty(self) -> Bool { @rows.is_empty() }
 
+// An entry's own allowance, or none if it doesn't vary.
+pub fn Variation.allowance_of(self, entry: Int, costs: [F64]) -> F64? {
+  row = try @rows.first_where(each => each.entry == entry)
+  row.allowance_at(row.mean(costs))
+}
+
 // The mixes in which some row varies.
 pub fn Variation.mixes(self) -> Set<Int> {
   Set.of(List.filled_by(@active.size, mix => mix).filter(mix => not @active[mix].is_empty()))
@@ -74,9 +84,9 @@ pub fn Variation.mixes(self) -> Set<Int> {
 
 // The allowance in each mix. A pool's is wider while it's fitted to add more than its mean.
 pub fn Variation.allowances(self, costs: [F64]) -> List<F64> {
-  means = @rows.map(row => row.fills.sum(((group, fill)) => costs[group] * fill))
+  means = @rows.map(row => row.mean(costs))
   @active.map(rows => rows.sum(((row, groups)) => {
-    F64(@rows[row].percentage) / 100.0 * max(means[row], groups.sum(group => costs[group]))
+    @rows[row].allowance_at(max(means[row], groups.sum(group => costs[group])))
   }))
 }
 

@@ -11,7 +11,7 @@ import ./pairing
 import ./phone_log { PhoneLog, Stretch, Timeline }
 import ./profile { Profile }
 import ./slices
-import ./solution { Solution }
+import ./solution { Solution, Work }
 import ./ties { Reach }
 import ./units { Span }
 import ./varies { Varies }
@@ -108,6 +108,15 @@ pub fn analyze(estimates: Profile, log: PhoneLog, meter: Meter, settings: Settin
 
   claim if succeeds { findings.blames_fairly(result.findings, settings.tolerance) }
 
+  // No estimate is called right or wrong on fewer than four measurements.
+  claim if succeeds {
+    every finding in result.findings {
+      if finding.excesses is some(each) and each.size < 4 {
+        finding.margin is none and finding.verdict is :unsure | :no_estimate
+      }
+    }
+  }
+
   // States that the log only ever has together are in the same rows, unless one is a resting state.
   claim if succeeds {
     every a: Int {
@@ -190,7 +199,8 @@ pub fn analyze(estimates: Profile, log: PhoneLog, meter: Meter, settings: Settin
 
   reach = Reach { tolerance: settings.tolerance, min_power: settings.min_power }
   pairs = pairing.find(log.timeline, estimates.states.size)
-  solved = solution.solve(estimates, timeline, meter, sliced, pairs, reach, settings.varies)
+  work = Work { varies: settings.varies, logged: log.timeline }
+  solved = solution.solve(estimates, timeline, meter, sliced, pairs, reach, work)
     else fail NothingSteady {}
   times = mix_times(meter, timeline)
   found = findings.compare(estimates, solved, times, settings.tolerance)

@@ -24,6 +24,9 @@ pub data Finding {
   verdict: Verdict,
   with_tail: Int?,  // what it may draw instead, if it lingers and there's no drain under it
   is_excused: Bool = false,  // it would be called wrong, but the baseline's error could explain it
+
+  // The mean excess in each of its measurements, or none if its cost doesn't rest on varying time.
+  excesses: List<Int>? = none,
 }
 
 pub type Percent = Int where 0 <= it <= 1000
@@ -54,6 +57,10 @@ pub spec fn Finding.is_judged(self, tolerance: Int) -> Bool {
   by_figures = @verdict_at(0, tolerance)
   if not @is_excused { return @verdict == by_figures }
   @verdict == :unsure and by_figures is :too_low | :too_high
+}
+
+pub spec fn Finding.has_margin_only_if_measured(self) -> Bool {
+  if @excesses is some(each) and each.size < 4 { @margin is none }
 }
 
 // Whether this much of the error in `base` may belong to the resting states whose estimates a row
@@ -122,6 +129,7 @@ pub fn compare(
 ) -> List<Finding> {
   claim result.size == solved.model.entries.size
   claim every finding in result { finding.is_judged(tolerance) }
+  claim every finding in result { finding.has_margin_only_if_measured() }
   claim blames_fairly(result, tolerance)
   claim every at, entry in solved.model.entries {
     result[at].time == solved.model.time_of(entry, mix_times)
@@ -169,6 +177,7 @@ fn finding_for(
   tolerance: Percent,
 ) -> Finding {
   claim result.is_judged(tolerance) and not result.is_excused
+  claim result.has_margin_only_if_measured()
   claim if result.states.has(baseline) { result.corrected == result.added }
   claim result.time == solved.model.time_of(entry, mix_times)
   claim every state: Int {
@@ -211,6 +220,7 @@ fn finding_for(
     margin,
     verdict,
     with_tail: solved.costs_with_tails.get(entry[0]).map(cost => mean_power(assumed, time) + cost),
+    excesses: solved.excesses.get(entry[0]),
   }
 }
 

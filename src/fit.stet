@@ -292,3 +292,66 @@ pub fn Design.standard_errors(
       / time
   })
 }
+
+// That of a steady slice's power, at a weight of one. It's none if there are too few to say.
+pub fn Design.steady_variance(self, slices: [TimeSlice], trust: [F64], fit: Fit) -> F64? {
+  @overall_variance(@evidence(slices, trust, fit), slices)
+}
+
+// For each entry and each row, how far the entry's mean cost moves with the power of one of the
+// row's slices, at a weight of one.
+pub fn Design.influences(
+  self,
+  slices: [TimeSlice],
+  trust: [F64],
+  entries: [List<Int>],
+) -> List<List<F64>> {
+  var times = List.filled(@rows.size, 0.0), weights = List.filled(@rows.size, 0.0)
+  for at, slice in slices {
+    times[@row_of[at]] += slice.length()
+    weights[@row_of[at]] += @weight(slice, trust[at])
+  }
+
+  means = entries.map(entry => {
+    var term_times = List.filled(@term_count, 0.0), time = 0.0
+    for row, terms in @rows {
+      own = terms.filter(term => entry.has(term))
+      if not own.is_empty() { time += times[row] }
+      for term in own { term_times[term] += times[row] }
+    }
+
+    term_times.map(each => if time > 0.0 { each / time } else { 0.0 })
+  })
+
+  @equations(slices, trust).sensitivities(means).map(by_term => {
+    var by_row = @rows.map(terms => terms.sum(term => by_term[term]))
+
+    // Only how a row differs from the rest of its drain counts.
+    var drains = List.filled(@drains.size, Pooled {})
+    for row, drain in @drain_of {
+      drains[drain].weight += weights[row]
+      drains[drain].total += weights[row] * by_row[row]
+    }
+
+    for row, drain in @drain_of {
+      if weights[row] > 0.0 { by_row[row] -= drains[drain].total / drains[drain].weight }
+    }
+
+    by_row
+  })
+}
+
+// For each set of slices, how far the fit would follow if their power alone moved, from 0 to 1.
+pub fn Design.leverages(self, slices: [TimeSlice], trust: [F64], sets: [List<Int>]) -> List<F64> {
+  sums = sets.map(positions => {
+    var by_term = List.filled(@term_count, 0.0)
+    scale = positions.sum(at => @weight(slices[at], trust[at])).sqrt()
+    for at in positions {
+      for term in @rows[@row_of[at]] { by_term[term] += @weight(slices[at], trust[at]) / scale }
+    }
+
+    by_term
+  })
+
+  @equations(slices, trust).variances(sums)
+}

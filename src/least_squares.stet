@@ -146,3 +146,9 @@ pub fn Equations.variances(self, sums: [List<F64>]) -> List<F64> {
   factor = @factor(List.filled_by(@totals.size, i => i))
   sums.map(weights => factor.forward(weights).sum(x => x * x))
 }
+
+// For each weighted sum of the unknowns, how much it moves with the total of each unknown.
+pub fn Equations.sensitivities(self, sums: [List<F64>]) -> List<List<F64>> {
+  factor = @factor(List.filled_by(@totals.size, i => i))
+  sums.map(weights => factor.solve(weights))
+}

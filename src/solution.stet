@@ -3,6 +3,7 @@ import ./allowance { Variation }
 import ./bursts { Burst, Extra, Leftover }
 import ./endings { Ending }
 import ./fit { Design }
+import ./measurements { Subject, Survey }
 import ./meter { Meter }
 import ./model { Model }
 import ./pairing { Pair }
@@ -36,7 +37,12 @@ pub data Solution {
 
   // For each term in a tie that its estimate doesn't settle, what it would add if it had a tail.
   costs_with_tails: Map<Int, Cost> = Map(),
+
+  // For each term whose cost rests on varying time, the mean excess in each of its measurements.
+  excesses: Map<Int, List<Int>> = Map(),
 }
+
+fn Solution.powers(self) -> List<F64> { @costs.map(cost => F64(cost)) }
 
 // The term of a tail's first stage.
 pub fn Solution.first_term(self, tail: Int) -> Int {
@@ -46,8 +52,10 @@ pub fn Solution.first_term(self, tail: Int) -> Int {
 // Three standard errors of a term's cost, or none if that isn't known or is beyond any power.
 pub fn Solution.margin(self, term: Int) -> Int? {
   claim if @costs_with_tails.has(term) { result is none }
+  claim if @excesses.get(term) is some(each) and each.size < 4 { result is none }
 
   if @costs_with_tails.has(term) { return none }
+  if @excesses.get(term) is some(each) and each.size < measurements.least_count { return none }
   error = try @standard_errors[term]
   (3.0 * error).round().to_int(0, units.max_power)
 }
@@ -64,6 +72,9 @@ data Problem {
   reach: Reach,
 }
 
+// What the user says varies. The length of a use goes by the log, on the phone's clock.
+pub data Work { varies: read Varies, logged: read Timeline }
+
 // Is none if every slice splits a pair.
 pub fn solve(
   estimates: Profile,
@@ -72,7 +83,7 @@ pub fn solve(
   sliced: Sliced,
   pairs: [Pair],
   reach: Reach,
-  varies: Varies,
+  work: Work,
 ) -> Solution? {
   claim if result is some(solved) {
     solved.model.is_grouped_for(timeline.mixes, sliced.slices)
@@ -80,7 +91,7 @@ pub fn solve(
   }
 
   rests = model.usual_rests(estimates, timeline, sliced.slices)
-  var best = try solve_with_rests(estimates, timeline, meter, sliced, pairs, reach, varies, rests)
+  var best = try solve_with_rests(estimates, timeline, meter, sliced, pairs, reach, work, rests)
 
   // The phone may even be wrong about which state is the cheapest. A state that's below its rest is
   // held at zero, so try it as the rest, and see whether the old one then costs more. A rest
@@ -91,7 +102,7 @@ pub fn solve(
     if estimates.states[rest].estimate == 0 or not best.is_held_at_zero(state) { continue }
     var swapped = copy best.model.rests
     swapped[component] = state
-    trial = solve_with_rests(estimates, timeline, meter, sliced, pairs, reach, varies, swapped)
+    trial = solve_with_rests(estimates, timeline, meter, sliced, pairs, reach, work, swapped)
       else continue
     if trial.surely_costs(rest, F64(reach.min_power)) { best = trial }
   }
@@ -122,7 +133,7 @@ fn solve_with_rests(
   whole: Sliced,
   pairs: [Pair],
   reach: Reach,
-  varies: Varies,
+  work: Work,
   rests: Mix,
 ) -> Solution? {
   claim if result is some(solved) {
@@ -134,7 +145,7 @@ fn solve_with_rests(
   unsplit = whole.without(timeline.spans_where(mix => pairing.is_split(fitted.pairs, mix)))
   if unsplit.slices.is_empty() { return none }
 
-  variation = Variation(fitted, estimates, varies, unsplit.slices)
+  variation = Variation(fitted, estimates, work.varies, unsplit.slices)
   sliced = if variation.is_empty() { unsplit } else { with_true_noise(unsplit, fitted, variation) }
   all_endings = endings.find(estimates, timeline, rests)
   all_bursts = bursts.find(fitted, timeline, all_endings)
@@ -151,7 +162,7 @@ fn solve_with_rests(
     reach,
   }
 
-  problem.with_misfits_checked(problem.solve(all_endings))
+  problem.with_measurements(problem.with_misfits_checked(problem.solve(all_endings)), work.logged)
 }
 
 // What states do within their allowances isn't noise. A plain fit sizes those well enough.
@@ -164,13 +175,46 @@ fn with_true_noise(sliced: Sliced, fitted: Model, variation: Variation) -> Slice
 fn Problem.with_misfits_checked(self, take solved: Solution) -> Solution {
   claim identical(result.model, old solved.model)
 
-  costs = solved.costs.map(cost => F64(cost))
+  costs = solved.powers()
   sliced = @settled_slices(solved.tails).allowing(@variation.allowances(costs))
   unsliced = @unsliced(solved)
   residuals = @design(sliced, solved.tails).residuals(sliced.slices, costs)
   misfits =
     solved.misfits.flat_map(each => each.parts(unsliced, costs, sliced, residuals, @min_power))
   Solution { ..solved, misfits }
+}
+
+// Gives the costs that rest on varying time their margins.
+fn Problem.with_measurements(self, take solved: Solution, logged: Timeline) -> Solution {
+  claim identical(result.model, old solved.model)
+
+  if @variation.is_empty() { return solved }
+  var subjects = List.filled_by(@model.entries.size, at => {
+    terms = @model.entries[at]
+    parts = measurements.parts_where(@timeline, logged, mix => {
+      @model.groups_by_mix[mix].any(group => terms.has(group))
+    })
+
+    Subject { terms, parts, allowance: @variation.allowance_of(at, solved.powers()) }
+  })
+
+  for (term, spans) in @unsliced(solved).stages {
+    parts = spans.flat_map(span => measurements.parts_of(span, span.length()))
+    subjects.push(Subject { terms: [term], parts, allowance: none })
+  }
+
+  sliced = @settled_slices(solved.tails)
+  design = @design(sliced, solved.tails, solved.drains)
+  found = robust.solve(design, sliced, @variation, @min_power)
+  for at, each in Survey { design, sliced, found }.measure(subjects) {
+    measured = each else continue
+    for term in subjects[at].terms {
+      solved.standard_errors[term] = measured.error
+      solved.excesses[term] = measured.excesses.map(excess => units.nearest(excess))
+    }
+  }
+
+  solved
 }
 
 fn Problem.unsliced(self, solved: Solution) -> Unsliced {
@@ -278,7 +322,7 @@ fn Problem.around_drains(self, solved: Solution) -> (Solution, List<Extra>) {
 }
 
 fn Problem.leftovers(self, solved: Solution) -> Leftovers {
-  fitted = solved.costs.map(cost => F64(cost))
+  fitted = solved.powers()
   var sliced = @settled_slices(solved.tails)
   design = @design(sliced, solved.tails)
   sliced.allowances = @variation.allowances(fitted)
@@ -370,7 +414,7 @@ fn Problem.measure_again(self, solved: Solution, tail: Int) -> Tail? {
 
 // The slices, with the allowances that these costs give.
 fn Problem.sliced_for(self, solved: Solution) -> Sliced {
-  @sliced.allowing(@variation.allowances(solved.costs.map(cost => F64(cost))))
+  @sliced.allowing(@variation.allowances(solved.powers()))
 }
 
 // Ends each tail at its first stage that's never outside the allowance by the least power to
@@ -400,12 +444,17 @@ fn design_of(fitted: Model, variation: Variation, sliced: Sliced) -> Design {
   }
 }
 
-fn Problem.design(self, sliced: Sliced, with_tails: [Tail]) -> Design {
+fn Problem.design(self, sliced: Sliced, with_tails: [Tail], drains: [Drain] = []) -> Design {
   var design = design_of(@model, @variation, sliced)
   for tail in with_tails {
     for stage in tail.stages {
       design.add_term(tail.ending.spans_at(stage).map(span => sliced.positions_in(span)))
     }
+  }
+
+  for drain in drains {
+    (first, end) = sliced.positions_in(drain.span)
+    design.add_drain(first, end)
   }
 
   design
@@ -446,12 +495,7 @@ fn Problem.fit(self, take with_tails: List<Tail>, drains: [Drain] = []) -> Solut
   claim identical(result.model, @model)
 
   var sliced = @settled_slices(with_tails)
-  var design = @design(sliced, with_tails)
-  for drain in drains {
-    (first, end) = sliced.positions_in(drain.span)
-    design.add_drain(first, end)
-  }
-
+  design = @design(sliced, with_tails, drains)
   found = robust.solve(design, sliced, @variation, @min_power)
   sliced.allowances = @variation.allowances(found.fit.costs)
   residuals = design.residuals(sliced.slices, found.fit.costs)

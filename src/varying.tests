@@ -141,3 +141,72 @@ test "a tail that's seen while nothing varies also counts where the allowance hi
   expect run.tails() == [(6, 50)] and run.periods() == [] and run.costs()[..2] == [30, 300]
   expect run.results.lingering[0].count == 6
 }
+
+// Of the row at this position, in tenths of a milliwatt.
+fn Run.margin(self, row: Int) -> Int? {
+  @results.findings[row].margin.map(each => whole(10_000 * each))
+}
+
+fn Run.excesses(self, row: Int) -> List<Int>? {
+  @results.findings[row].excesses.map(all => all.map(each => whole(1000 * each)))
+}
+
+type Excess = Int where -45 <= it <= 45
+type Excesses = List<Excess> where 1 <= it.size <= 6
+
+test "equal uses get three standard errors as their margin, if there are four" (given: Excesses) {
+  var bench = phone()
+  bench.screen(given.map(each => Int(each)))
+  run = Run(bench, "screen=50")
+  count = F64(given.size)
+  mean = given.sum(each => F64(each)) / count
+  deviation = (given.sum(each => (F64(each) - mean).powi(2)) / (count - 1.0)).sqrt()
+  row = run.results.findings[2]
+  expect F64(row.corrected).is_near(1000.0 * (300.0 + mean), 1.0) and run.lists_nothing()
+  if given.size < 4 {
+    expect row.margin is none and row.verdict == :unsure
+  } else {
+    expect row.margin is some(margin)
+      and F64(margin).is_near(3000.0 * deviation / count.sqrt(), 1.0)
+  }
+}
+
+test "a cost is the mean over time, and a long use is several measurements on either clock" {
+  var bench = Bench { ..phone(), period: 100, drift: each(0.0, -0.0009) }
+  bench.on("screen", 20, 80, excess: 20)
+  bench.add(50, 80, 10)
+  bench.on("screen", 100, 159, excess: -30)
+  bench.on("screen", 200, 210, excess: 27)
+  run = Run(bench)
+  expect run.costs() == [30, 300] and run.excesses(2) == [20, 30, -30, 27]
+}
+
+test "a steady state that's only used beside a varying one is judged by its measurements" {
+  var bench = phone()
+  bench.screen([0, 0, 0, 0])
+  for at, excess in [-15, 5, 15, -5] { bench.on("gps", 25 + 40 * at, 35 + 40 * at, excess) }
+  run = Run(bench)
+  expect run.costs() == [30, 300, 60] and run.margin(3) == 194 and run.excesses(0) is none
+}
+
+test "measurements that all fall in one use of a varying state get no right estimate blamed" {
+  var bench = phone()
+  bench.on("screen", 20, 70, excess: 60)
+  for at, excess in [-30, 30, -20, 20, 0][..each(1, 5)] {
+    bench.on("screen", 100 + 30 * at, 120 + 30 * at, excess)
+  }
+
+  for start in 21..69 by 12 { bench.on("gps", start, start + 11) }
+  gps = Run(bench).results.findings[3]
+  expect gps.excesses is some([_, _, _, _]) and gps.verdict == :unsure
+}
+
+test "a state that's mostly in unexplained periods has no margin, however many uses it has" {
+  var bench = phone()
+  bench.screen([0, 0, 0, 0])
+  for start in [22, 62, 102, 142] {
+    bench.vary(1000 * start, [900, 1400, 700, 500, -250, -250, -250, -250, -250, -250, 600, 1500])
+  }
+
+  expect Run(bench).margin(2) is none
+}
