@@ -50,6 +50,7 @@ pub data Analysis {
   fitted_time: Int,
   solution: Solution,
   findings: List<Finding>,
+  varies: Varies,
   lingering: List<Lingering>,
   unexplained: List<Unexplained>,
   ledger: Ledger,  // with a share for each finding, and then each stage that lingers
@@ -223,6 +224,7 @@ pub fn analyze(estimates: Profile, log: PhoneLog, meter: Meter, settings: Settin
     alignment,
     fitted_time: solved.fitted_time,
     findings: found,
+    varies: settings.varies,
     ledger: Ledger(
       meter,
       charges,

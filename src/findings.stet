@@ -27,6 +27,7 @@ pub data Finding {
 
   // The mean excess in each of its measurements, or none if its cost doesn't rest on varying time.
   excesses: List<Int>? = none,
+  allowance: Int? = none,  // how far it may stray from its mean, if it varies
 }
 
 pub type Percent = Int where 0 <= it <= 1000
@@ -221,6 +222,7 @@ fn finding_for(
     verdict,
     with_tail: solved.costs_with_tails.get(entry[0]).map(cost => mean_power(assumed, time) + cost),
     excesses: solved.excesses.get(entry[0]),
+    allowance: solved.allowances.get(entry[0]),
   }
 }
 

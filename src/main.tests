@@ -363,9 +363,9 @@ fn scripted_phone() -> Bench {
   bench
 }
 
-fn expect_report(bench: Bench, report: Str) {
+fn expect_report(bench: Bench, report: Str, options: Str = "") {
   with_bench(bench, () => {
-    expect run_command(arguments) == CommandResult { exit_code: 0, stdout: report }
+    expect run_command("{arguments}{options}") == CommandResult { exit_code: 0, stdout: report }
   })
 }
 
@@ -1634,5 +1634,374 @@ test "a bad item of --varies is refused by name" with scenarios {
   with_files(() => {
     expect run_command("{arguments} --varies {list}")
       == CommandResult { exit_code: 2, stderr: "meterfit: --varies: '{item}' {reason}\n" }
+  })
+}
+
+fn expect_varying_report(bench: Bench, list: Str, report: Str) {
+  expect_report(bench, report, " --varies {list}")
+}
+
+// Its meter takes a sample a second.
+fn working_phone(length: Int = 110_000) -> Bench {
+  var bench = Bench { length, period: 1000, offset: 2000 }
+  bench.mark(3000, 7000)
+  bench.mark(length - 11_000, length - 5000)
+  bench.state("cpu", "idle", 30, 30)
+  bench
+}
+
+fn Bench.switched(edit self, component: Str, power: Int, off: Str = "off", on: Str = "on") {
+  @state(component, off, 0, 0)
+  @state(component, on, power, power)
+}
+
+// A use that starts at this second, and draws `excess` and each of `swings` for a second.
+fn Bench.work(edit self, component: Str, state: Str, second: Int, excess: Int, swings: [Int]) {
+  @use(component, state, 1000 * second, 1000 * (second + swings.size))
+  @vary(1000 * second, swings.map(swing => excess + swing))
+}
+
+const six_swings: List<Int> = [0, 50, -50, -50, 50, 0]
+const eight_swings: List<Int> = [0, 0, 60, -60, -60, 60, 0, 0]
+const sixteen_swings: List<Int> = [0, 0, 1, -1, -1, 1, 0, 0, 0, 1, -1, -1, 1, 0, 0, 0]
+
+test "a screen that varies gets its mean cost, and no drain" with scenarios {
+  var bench = working_phone()
+  bench.switched("screen", 300)
+  bench.switched("gps", 60)
+  for (second, excess) in [(11, -15), (26, 5), (41, 15), (56, -5)] {
+    bench.work("screen", "on", second, excess, eight_swings)
+  }
+
+  for start in [70_000, 84_000] { bench.use("gps", "on", start, start + 6000) }
+  expect_varying_report(
+    bench,
+    "screen=30",
+    """
+      Wrong estimates
+        None found.
+
+      Costs
+        State       Time s  Estimate mW  Corrected mW  ± mW  Verdict
+        baseline   110.000         30.0          30.0   0.0  ok
+        marker on   10.000            -        2000.0   0.0  no estimate
+        screen on   32.000        300.0         300.0  19.4  ok
+        gps on      12.000         60.0          60.0   0.0  ok
+        The baseline is the phone at rest: cpu idle, screen off, gps off.
+        Other rows take the phone's estimates for those resting states as right.
+
+      Varying power
+        State      Measurements  Lowest mW  Highest mW  Allowed ± mW
+        screen on             4      285.0       315.0          90.0
+
+      Lingering power
+        None found.
+
+      Unexplained drain
+        None found.
+
+      Energy
+                                           µJ
+        Attributed                 33,620,000
+          baseline                  3,300,000
+          marker on                20,000,000
+          screen on                 9,600,000
+          gps on                      720,000
+        Remainder                    +120,000
+          before or after the log    +120,000
+          in unexplained periods            0
+          scattered                         0
+        Meter's total              33,740,000
+
+      Alignment
+        Found 2 of 2 markers, to within 0.000 s.
+        The log runs from 2.000 to 112.000 s on the meter's clock.
+        The markers show no drift between the clocks.
+
+      Recording
+        The meter measured 114.000 s, and the costs rest on 76.000 s of that.
+
+      """,
+  )
+}
+
+test "a varying state's estimate is wrong if it's further off than its margin" with scenarios {
+  var bench = working_phone()
+  bench.state("cpu", "busy", 900, 630)
+  bench.switched("screen", 300)
+  for (second, excess) in [(11, 35), (32, 15), (54, 5), (76, 25)] {
+    bench.work("screen", "on", second, excess, six_swings)
+  }
+
+  for (second, excess) in [(21, -90), (43, 30), (65, 90), (87, -30)] {
+    bench.work("cpu", "busy", second, excess, six_swings)
+  }
+
+  expect_varying_report(
+    bench,
+    "screen=30,cpu=25",
+    """
+      Wrong estimates
+        cpu busy draws 630.0 mW, not 900.0: the phone counts 6.480 J too much.
+
+      Costs
+        State       Time s  Estimate mW  Corrected mW   ± mW  Verdict
+        baseline   110.000         30.0          30.0    0.0  ok
+        marker on   10.000            -        2000.0    0.0  no estimate
+        cpu busy    24.000        900.0         630.0  116.2  too high
+        screen on   24.000        300.0         320.0   19.4  unsure
+        The baseline is the phone at rest: cpu idle, screen off.
+        Other rows take the phone's estimates for those resting states as right.
+
+      Varying power
+        State      Measurements  Lowest mW  Highest mW  Allowed ± mW
+        cpu busy              4      540.0       720.0         150.0
+        screen on             4      305.0       335.0          96.0
+
+      Lingering power
+        None found.
+
+      Unexplained drain
+        None found.
+
+      Energy
+                                           µJ
+        Attributed                 45,380,000
+          baseline                  3,300,000
+          marker on                20,000,000
+          cpu busy                 14,400,000
+          screen on                 7,680,000
+        Remainder                    +120,000
+          before or after the log    +120,000
+          in unexplained periods            0
+          scattered                         0
+        Meter's total              45,500,000
+
+      Alignment
+        Found 2 of 2 markers, to within 0.000 s.
+        The log runs from 2.000 to 112.000 s on the meter's clock.
+        The markers show no drift between the clocks.
+
+      Recording
+        The meter measured 114.000 s, and the costs rest on 68.000 s of that.
+
+      """,
+  )
+}
+
+test "a drain outside the allowance is measured from the fitted costs" with scenarios {
+  var bench = working_phone()
+  bench.switched("screen", 300)
+  bench.work("screen", "on", 10, 0, sixteen_swings.map(sign => 80 * sign))
+  bench.use("screen", "on", 31_000, 47_000)
+  bench.draw(34_000, 37_000, 100)
+  bench.draw(41_000, 44_000, -100)
+  bench.use("screen", "on", 52_000, 68_000)
+  bench.vary(53_000, [70, -70, 0, 0, 200, 200, 200, 200, 200, 0, 0, 0, -70, 70])
+  bench.work("screen", "on", 73, 0, [0, 0, 0, 0, 80, -80, -80, 80, 0, 0, 80, -80, -80, 80, 0, 0])
+  expect_varying_report(
+    bench,
+    "screen=30",
+    """
+      Wrong estimates
+        None found.
+
+      Costs
+        State       Time s  Estimate mW  Corrected mW  ± mW  Verdict
+        baseline   110.000         30.0          30.0   0.0  ok
+        marker on   10.000            -        2000.0   0.0  no estimate
+        screen on   64.000        300.0         300.0   0.0  ok
+        The baseline is the phone at rest: cpu idle, screen off.
+        Other rows take the phone's estimates for those resting states as right.
+
+      Varying power
+        State      Measurements  Lowest mW  Highest mW  Allowed ± mW
+        screen on             4      300.0       300.0          90.0
+
+      Lingering power
+        None found.
+
+      Unexplained drain
+         Phone's clock s   Meter's clock s  Measured s     mW          µJ
+        57.000 to 62.000  59.000 to 64.000       5.000  200.0  +1,000,000
+
+      Energy
+                                           µJ
+        Attributed                 42,500,000
+          baseline                  3,300,000
+          marker on                20,000,000
+          screen on                19,200,000
+        Remainder                  +1,120,000
+          before or after the log    +120,000
+          in unexplained periods   +1,000,000
+          scattered                         0
+        Meter's total              43,620,000
+
+      Alignment
+        Found 2 of 2 markers, to within 0.000 s.
+        The log runs from 2.000 to 112.000 s on the meter's clock.
+        The markers show no drift between the clocks.
+
+      Recording
+        The meter measured 114.000 s, and the costs rest on 77.000 s of that.
+
+      """,
+  )
+}
+
+test "the report says which rows need more measurements, and which can't vary" with scenarios {
+  var bench = working_phone(200_000)
+  bench.switched("radio", 700, "idle", "active")
+  bench.switched("gps", 60)
+  bench.switched("compass", 15)
+  for (second, excess) in [(12, -40), (24, 60), (37, -20)] {
+    bench.work("radio", "active", second, excess, six_swings)
+  }
+
+  for name in ["gps", "compass"] { bench.use(name, "on", 50_000, 170_000) }
+  for second in [55, 62, 70, 85, 94, 101, 116, 123, 131, 145, 153, 161] {
+    bench.vary(1000 * second, [28, -28, -28, 28])
+  }
+
+  expect_varying_report(
+    bench,
+    "compass=10,gps=40,radio=20,cpu=50",
+    """
+      Wrong estimates
+        None found.
+
+      Costs
+        State                 Time s  Estimate mW  Corrected mW  ± mW  Verdict
+        baseline             200.000         30.0          30.0   0.0  ok
+        marker on             10.000            -        2000.0   0.0  no estimate
+        radio active          18.000        700.0         700.0     ?  unsure
+        gps on + compass on  120.000         75.0          75.0   0.0  ok
+        The baseline is the phone at rest: cpu idle, radio idle, gps off, compass off.
+        Other rows take the phone's estimates for those resting states as right.
+        States joined by + can't be told apart in this run, so they share one cost.
+
+      Varying power
+        State                Measurements  Lowest mW  Highest mW  Allowed ± mW
+        radio active                    3      660.0       760.0         140.0
+        gps on + compass on             4       75.0        75.0          30.0
+        radio active needs at least 4 measurements.
+        cpu has no measured state that can vary.
+
+      Lingering power
+        None found.
+
+      Unexplained drain
+        None found.
+
+      Energy
+                                           µJ
+        Attributed                 47,600,000
+          baseline                  6,000,000
+          marker on                20,000,000
+          radio active             12,600,000
+          gps on + compass on       9,000,000
+        Remainder                    +120,000
+          before or after the log    +120,000
+          in unexplained periods            0
+          scattered                         0
+        Meter's total              47,720,000
+
+      Alignment
+        Found 2 of 2 markers, to within 0.000 s.
+        The log runs from 2.000 to 202.000 s on the meter's clock.
+        The markers show no drift between the clocks.
+
+      Recording
+        The meter measured 204.000 s, and the costs rest on 174.000 s of that.
+
+      """,
+  )
+}
+
+test "a steady state that's only used beside a varying one needs measurements too" with scenarios {
+  var bench = working_phone(160_000)
+  bench.switched("screen", 300)
+  bench.switched("radio", 700, "idle", "active")
+  bench.switched("gps", 60)
+  bench.work("screen", "on", 10, 0, sixteen_swings.map(sign => 70 * sign))
+  bench.work("screen", "on", 31, 0, [0, 50, -50, 0, 0, 0, 70, -70, -70, 70, 0, 0, 0, -50, 50, 0])
+  bench.work("screen", "on", 52, 0, [0, -60, 60, 0, 0, 0, 40, -40, -40, 40, 0, 0, 0, 60, -60, 0])
+  bench.work("screen", "on", 73, 0, [0, 0, 0, 0, 70, -70, -70, 70, 0, 0, 70, -70, -70, 70, 0, 0])
+  for start in [36_000, 57_000] { bench.use("gps", "on", start, start + 6000) }
+  for (start, end) in [(96_000, 100_000), (113_000, 118_000), (132_000, 136_000)] {
+    bench.use("radio", "active", start, end)
+    bench.draw(end, end + 8000, 250)
+  }
+
+  expect_varying_report(
+    bench,
+    "screen=30",
+    """
+      Wrong estimates
+        radio active lingers for 8.0 s: the phone counts 6.000 J too little.
+
+      Costs
+        State          Time s  Estimate mW  Corrected mW  ± mW  Verdict
+        baseline      160.000         30.0          30.0   0.0  ok
+        marker on      10.000            -        2000.0   0.0  no estimate
+        screen on      64.000        300.0         300.0   0.0  ok
+        radio active   13.000        700.0         700.0   0.0  ok
+        gps on         12.000         60.0          60.0     ?  unsure
+        The baseline is the phone at rest: cpu idle, screen off, radio idle, gps off.
+        Other rows take the phone's estimates for those resting states as right.
+
+      Varying power
+        State      Measurements  Lowest mW  Highest mW  Allowed ± mW
+        screen on             4      300.0       300.0          90.0
+        gps on needs at least 4 measurements.
+
+      Lingering power
+        After         While       Times   Lasting s  Extra mW  ± mW
+        radio active  radio idle      3  0.0 to 8.0     250.0   0.0
+
+      Unexplained drain
+        None found.
+
+      Energy
+                                                   µJ
+        Attributed                         59,820,000
+          baseline                          4,800,000
+          marker on                        20,000,000
+          screen on                        19,200,000
+          radio active                      9,100,000
+          gps on                              720,000
+          0.0 to 8.0 s after radio active   6,000,000
+        Remainder                            +120,000
+          before or after the log            +120,000
+          in unexplained periods                    0
+          scattered                                 0
+        Meter's total                      59,940,000
+
+      Alignment
+        Found 2 of 2 markers, to within 0.000 s.
+        The log runs from 2.000 to 162.000 s on the meter's clock.
+        The markers show no drift between the clocks.
+
+      Recording
+        The meter measured 164.000 s, and the costs rest on 108.000 s of that.
+
+      """,
+  )
+}
+
+test "there's no table of varying power if no row varies" with scenarios {
+  var bench = working_phone()
+  bench.switched("screen", 300)
+  bench.switched("doze", 5)
+  bench.use("doze", "on", 0, 20_000)
+  bench.use("screen", "on", 20_000, 60_000)
+  bench.use("doze", "on", 60_000, 110_000)
+  with_bench(bench, () => {
+    report = run_command("{arguments} --varies screen=30,cpu=1").stdout
+    expect section_in(report, "Costs")[1].starts_with("  baseline + screen on ")
+    expect section_in(report, "Varying power") == [
+      "  cpu has no measured state that can vary.",
+      "  screen has no measured state that can vary.",
+    ]
   })
 }

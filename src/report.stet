@@ -4,6 +4,7 @@ import unicode
 import ./analysis { Analysis, Lingering }
 import ./findings { Finding }
 import ./ledger { Ledger }
+import ./measurements { least_count }
 import ./meter { Meter }
 import ./model { baseline }
 import ./profile { Profile, marker_off }
@@ -26,10 +27,11 @@ fn Report.sections(self, meter: Meter) -> List<Text> {
   var sections: List<Text> = [
     section("Wrong estimates", @wrong_estimates()),
     section("Costs", @costs()),
-    section("Lingering power", @lingering()),
-    section("Unexplained drain", @unexplained(power => power > 0)),
   ]
 
+  if not @analysis.varies.is_empty() { sections.push(section("Varying power", @varying())) }
+  sections.push(section("Lingering power", @lingering()))
+  sections.push(section("Unexplained drain", @unexplained(power => power > 0)))
   dips = @unexplained(power => power <= 0)
   if not dips.is_empty() {
     sections.push(section("Less power than the log accounts for", dips))
@@ -165,6 +167,39 @@ fn Report.costs(self) -> List<Text> {
   for finding in @analysis.findings {
     if not finding.is_excused { continue }
     lines.push("{@title(finding)} may be right, if the baseline's error is in its resting state.")
+  }
+
+  lines
+}
+
+fn Report.varying(self) -> List<Text> {
+  var rows: List<List<Text>> = [
+    ["State", "Measurements", "Lowest mW", "Highest mW", "Allowed ± mW"],
+  ]
+  var varying = Set<Int>()
+  for finding in @analysis.findings {
+    (some(allowance), some(excesses)) = (finding.allowance, finding.excesses) else continue
+    varying.extend(finding.states.map(state => @estimates.states[state].component))
+    rows.push([
+      @title(finding),
+      "{excesses.size}",
+      excesses.min().map(excess => milliwatts(finding.corrected + excess)) else "-",
+      excesses.max().map(excess => milliwatts(finding.corrected + excess)) else "-",
+      milliwatts(allowance),
+    ])
+  }
+
+  var lines: List<Text> = if rows.size == 1 { [] } else { table_lines("lrrrr", rows) }
+  for finding in @analysis.findings {
+    if finding.excesses is some(excesses) and excesses.size < least_count {
+      lines.push("{@title(finding)} needs at least {least_count} measurements.")
+    }
+  }
+
+  for component, name in @estimates.components {
+    if @analysis.varies.has(component) and not varying.has(component) {
+      lines.push("{name} has no measured state that can vary.")
+    }
   }
 
   lines

@@ -40,6 +40,7 @@ pub data Solution {
 
   // For each term whose cost rests on varying time, the mean excess in each of its measurements.
   excesses: Map<Int, List<Int>> = Map(),
+  allowances: Map<Int, Int> = Map(),  // for each term that varies, that of its whole entry
 }
 
 fn Solution.powers(self) -> List<F64> { @costs.map(cost => F64(cost)) }
@@ -211,6 +212,7 @@ fn Problem.with_measurements(self, take solved: Solution, logged: Timeline) -> S
     for term in subjects[at].terms {
       solved.standard_errors[term] = measured.error
       solved.excesses[term] = measured.excesses.map(excess => units.nearest(excess))
+      solved.allowances[term] = units.nearest(subjects[at].allowance else continue)
     }
   }
 
