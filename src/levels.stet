@@ -8,8 +8,10 @@ import ./units
 pub data Level { first: Int, end: Int, power: F64, weight: F64, allowance: F64 }
 
 // Anything briefer is a burst, a pause or the power catching up with the log.
+pub const least_length = units.second / 2
+
 pub fn Level.lasts(self, sliced: Sliced) -> Bool {
-  sliced.span_of(@first, @end).length() >= units.second / 2
+  sliced.span_of(@first, @end).length() >= least_length
 }
 
 // How many standard errors apart two levels have to be.

@@ -2005,3 +2005,135 @@ test "there's no table of varying power if no row varies" with scenarios {
     ]
   })
 }
+
+test "a drain that's seen on both sides of a varying use runs through it" with scenarios {
+  var bench = working_phone()
+  bench.switched("screen", 300)
+  for (second, excess) in [(11, -5), (33, 15), (48, -15), (78, 5)] {
+    bench.work("screen", "on", second, excess, eight_swings)
+  }
+
+  bench.draw(26_000, 64_000, 40)
+  expect_varying_report(
+    bench,
+    "screen=30",
+    """
+      Wrong estimates
+        None found.
+
+      Costs
+        State       Time s  Estimate mW  Corrected mW  ± mW  Verdict
+        baseline   110.000         30.0          30.0   0.0  ok
+        marker on   10.000            -        2000.0   0.0  no estimate
+        screen on   32.000        300.0         300.0  19.4  ok
+        The baseline is the phone at rest: cpu idle, screen off.
+        Other rows take the phone's estimates for those resting states as right.
+
+      Varying power
+        State      Measurements  Lowest mW  Highest mW  Allowed ± mW
+        screen on             4      285.0       315.0          90.0
+
+      Lingering power
+        None found.
+
+      Unexplained drain
+         Phone's clock s   Meter's clock s  Measured s    mW          µJ
+        26.000 to 64.000  28.000 to 66.000      38.000  40.0  +1,520,000
+
+      Energy
+                                           µJ
+        Attributed                 32,900,000
+          baseline                  3,300,000
+          marker on                20,000,000
+          screen on                 9,600,000
+        Remainder                  +1,640,000
+          before or after the log    +120,000
+          in unexplained periods   +1,520,000
+          scattered                         0
+        Meter's total              34,540,000
+
+      Alignment
+        Found 2 of 2 markers, to within 0.000 s.
+        The log runs from 2.000 to 112.000 s on the meter's clock.
+        The markers show no drift between the clocks.
+
+      Recording
+        The meter measured 114.000 s, and the costs rest on 52.000 s of that.
+
+      """,
+  )
+}
+
+test "one that's seen on one side has that use left out of the fit" with scenarios {
+  var bench = working_phone()
+  bench.switched("screen", 300)
+  for (second, excess) in [(11, -15), (24, 5), (37, 15)] {
+    bench.work("screen", "on", second, excess, eight_swings)
+  }
+
+  bench.work("screen", "on", 52, 0, [0, 0, 20, -20, -20, 20, 0, 0])
+  bench.work("screen", "on", 84, -5, eight_swings)
+  bench.draw(56_000, 74_000, 40)
+  expect_varying_report(
+    bench,
+    "screen=30",
+    """
+      Wrong estimates
+        None found.
+
+      Costs
+        State       Time s  Estimate mW  Corrected mW  ± mW  Verdict
+        baseline   110.000         30.0          30.0   0.0  ok
+        marker on   10.000            -        2000.0   0.0  no estimate
+        screen on   40.000        300.0         300.0  19.4  ok
+        The baseline is the phone at rest: cpu idle, screen off.
+        Other rows take the phone's estimates for those resting states as right.
+
+      Varying power
+        State      Measurements  Lowest mW  Highest mW  Allowed ± mW
+        screen on             4      285.0       315.0          90.0
+
+      Lingering power
+        None found.
+
+      Unexplained drain
+         Phone's clock s   Meter's clock s  Measured s    mW        µJ
+        61.000 to 74.000  63.000 to 76.000      13.000  40.0  +520,000
+
+      Energy
+                                           µJ
+        Attributed                 35,300,000
+          baseline                  3,300,000
+          marker on                20,000,000
+          screen on                12,000,000
+        Remainder                    +840,000
+          before or after the log    +120,000
+          in unexplained periods     +520,000
+          scattered                  +200,000
+        Meter's total              36,140,000
+
+      Alignment
+        Found 2 of 2 markers, to within 0.000 s.
+        The log runs from 2.000 to 112.000 s on the meter's clock.
+        The markers show no drift between the clocks.
+
+      Recording
+        The meter measured 114.000 s, and the costs rest on 60.000 s of that.
+
+      """,
+  )
+}
+
+test "a row whose every use is left out has no lowest or highest measurement" with scenarios {
+  var bench = working_phone()
+  bench.switched("screen", 300)
+  bench.work("screen", "on", 20, 0, eight_swings)
+  bench.draw(28_000, 50_000, 40)
+  with_bench(bench, () => {
+    expect section_in(run_command("{arguments} --varies screen=30").stdout, "Varying power")[1..]
+      == [
+        "  screen on             0          -           -          90.0",
+        "  screen on needs at least 4 measurements.",
+      ]
+  })
+}

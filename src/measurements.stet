@@ -112,7 +112,7 @@ fn Survey.measurements_of(self, subject: Subject) -> List<Measurement> {
 
 // Otherwise the measurements may not be typical.
 fn Survey.is_mostly_explained(self, subject: Subject, own: [Measurement]) -> Bool {
-  all = subject.parts.flat_map(part => @positions_in(part))
+  all = subject.parts.flat_map(part => @positions_in(part)).filter(at => not @found.is_left_out[at])
   2.0 * own.sum(each => each.time) >= all.sum(at => @sliced.slices[at].length())
 }
 

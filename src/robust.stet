@@ -2,6 +2,7 @@
 // states happened to be active.
 import ./allowance { Variation }
 import ./fit { Design, Fit }
+import ./hiding { Hiding }
 import ./least_squares
 import ./slices { Sliced, TimeSlice }
 import ./unexplained { Period }
@@ -10,6 +11,7 @@ pub data RobustFit {
   fit: Fit,
   periods: List<Period>,  // which include the design's steady drains
   trust: List<F64>,
+  is_left_out: List<Bool>,  // for each slice, whether a steady drain may start or stop unseen there
 }
 
 // This isn't zero, so that a state that only occurs in such periods still gets a cost. It has to
@@ -45,11 +47,13 @@ fn review(design: Design, sliced: Sliced, take fit: Fit, min_power: F64) -> Robu
   beyond_drains = unexplained.find(sliced, fit.residuals, min_power)
   trust_in_drains = trust_without(beyond_drains, sliced.slices, doubt)
   if design.drains.is_empty() {
-    return RobustFit { fit, periods: beyond_drains, trust: trust_in_drains }
+    is_left_out = List.filled(sliced.slices.size, false)
+    return RobustFit { fit, periods: beyond_drains, trust: trust_in_drains, is_left_out }
   }
 
   beyond_costs = design.residuals(sliced.slices, fit.costs)
-  periods = unexplained.find_with_drains(sliced, beyond_costs, design.drains, min_power)
+  levels = List.filled_by(beyond_costs.size, at => beyond_costs[at] - fit.residuals[at])
+  periods = unexplained.find_with_drains(sliced, beyond_costs, design.drains, levels, min_power)
   var trust = trust_without(periods, sliced.slices, doubt)
   for (first, end) in design.drains { trust[first..end].copy_from(trust_in_drains[first..end]) }
 
@@ -65,14 +69,20 @@ fn review(design: Design, sliced: Sliced, take fit: Fit, min_power: F64) -> Robu
     }
   }
 
-  RobustFit { fit, periods, trust }
+  is_left_out =
+    Hiding { sliced, residuals: beyond_costs, levels, min_power }.unsure_slices(design.drains)
+  for at, is_out in is_left_out {
+    if is_out { trust[at] = doubt }
+  }
+
+  RobustFit { fit, periods, trust, is_left_out }
 }
 
-// The time in the slices that are clear of every unexplained period, steady or not.
+// The time in the fitted slices that are clear of every unexplained period, steady or not.
 pub fn RobustFit.explained_time(self, slices: [TimeSlice]) -> Int {
   var time = 0
   for at, trust in trust_without(@periods, slices, 0.0) {
-    if trust == 1.0 { time += slices[at].span.length() }
+    if trust == 1.0 and not @is_left_out[at] { time += slices[at].span.length() }
   }
 
   time

@@ -172,7 +172,9 @@ fn Search.drains_in(
   shows_at_rest = lowest_rest is some(lowest)
     and lowest <= level - @min_power
     and raised[from..=to].any(each => each.power < level + @min_power and @rests_above(each, floor))
-  if shows_at_rest or not @follows_log(first, end) {
+  may_be_unlogged =
+    [first, end].any(edge => @could_hide(edge, level - floor)) or not @follows_log(first, end)
+  if (shows_at_rest or may_be_unlogged) and @is_seen(first, end, floor) {
     is_over_soon = @switches_within(rise, rise, end) is some(0 | 1)
     follows = if is_over_soon { @design.switches(rise - 1, rise).map(each => each.0) } else { [] }
     drains.push(Drain { span: @sliced.span_of(first, end), power: level - floor, follows })
@@ -183,6 +185,36 @@ fn Search.drains_in(
     + @drains_in(raised[to + 1..], floor, lowest_rest, rise)
 }
 
+// Whether the allowance beside an edge could hide this power, which may then start or stop anywhere
+// in the varying time.
+fn Search.could_hide(self, edge: Int, power: F64) -> Bool {
+  [edge - 1, edge].any(at => {
+    0 <= at < @sliced.slices.size
+      and @sliced.allowance(at) > 0.0
+      and power < @sliced.allowance(at) + @min_power
+  })
+}
+
+// A level is carried across varying time on little evidence, so it has to last without the time
+// when it's within the allowance of the floor.
+fn Search.is_seen(self, first: Int, end: Int, floor: F64) -> Bool {
+  var seen = 0, is_ever_hidden = false
+  for at in first..end {
+    allowance = @sliced.allowance(at)
+    if allowance > 0.0 and @residual(at) - floor < allowance + @min_power {
+      is_ever_hidden = true
+    } else {
+      seen += @sliced.slices[at].span.length()
+    }
+  }
+
+  not is_ever_hidden or seen >= levels.least_length
+}
+
+fn Search.residual(self, at: Int) -> F64 {
+  @sliced.slices[at].power - @design.rows[@design.row_of[at]].sum(term => @costs[term])
+}
+
 // Whether the phone rests in some of its slices, and is a drain's worth above the floor in those.
 // Its own power doesn't say, since it may have been carried across a short rest.
 fn Search.rests_above(self, plateau: Plateau, floor: F64) -> Bool {
@@ -190,9 +222,8 @@ fn Search.rests_above(self, plateau: Plateau, floor: F64) -> Bool {
   for at in plateau.first..plateau.end {
     slice = @sliced.slices[at]
     if slice.mix != @rest_mix { continue }
-    fitted = @design.rows[@design.row_of[at]].sum(term => @costs[term])
     time += slice.length()
-    energy += (slice.power - fitted - floor) * slice.length()
+    energy += (@residual(at) - floor) * slice.length()
   }
 
   time > 0.0 and energy >= @min_power * time
@@ -214,13 +245,16 @@ fn Search.steps_twice(self, edge: Int) -> Bool {
   (before, after) = (@sliced.slices[edge - 1], @sliced.slices[edge])
   logged = fit.total(@design.switches(edge - 1, edge), @costs)
   noise = max(@sliced.noises[before.mix], @sliced.noises[after.mix])
+  allowed = 2.0 * max(@sliced.allowance(edge - 1), @sliced.allowance(edge))
   var is_seen = false
   @meter.each_reading(Span { start: before.span.end, end: after.span.start }, reading => {
     (risen, to_rise) = (F64(reading.power) - before.power, after.power - F64(reading.power))
     from_sides = min(risen.abs(), to_rise.abs())
     from_between = min((risen - logged).abs(), (to_rise - logged).abs())
     deviation = (noise / F64(reading.span.length())).sqrt()
-    if from_sides > max(@min_power / 2.0, 4.0 * max(deviation, from_between)) { is_seen = true }
+    if from_sides - allowed > max(@min_power / 2.0, 4.0 * max(deviation, from_between)) {
+      is_seen = true
+    }
   })
 
   is_seen

@@ -41,21 +41,29 @@ pub fn find(sliced: Sliced, residuals: [F64], min_power: F64) -> List<Period> {
   periods.sorted_by(period => period.first)
 }
 
-// The same, but a steady drain is one period even where noise would hide it. It's only split at a
-// long gap or a dip. Each drain is its first slice and the one after its last.
+// The same, but a steady drain is one period even where noise or the allowance would hide it. It's
+// only split at a long gap or a dip. Each drain is its first slice and the one after its last, and
+// `levels` has the drains' power in each slice.
 pub fn find_with_drains(
   sliced: Sliced,
   residuals: [F64],
   drains: [(Int, Int)],
+  levels: [F64],
   min_power: F64,
 ) -> List<Period> {
   found = find(sliced, residuals, min_power)
   dips = found.filter(period => period.sign < 0.0)
   var is_in_dip = List.filled(residuals.size, false)
   for dip in dips { is_in_dip[dip.first..=dip.last].fill(true) }
-  parts = drains
+
+  // What varies during a drain doesn't make it any weaker.
+  steadied = List.filled_by(residuals.size, at => {
+    if sliced.allowance(at) > 0.0 { levels[at] } else { residuals[at] }
+  })
+
+  parts = as_far_as_seen(sliced, residuals, drains, min_power)
     .flat_map(((first, end)) => unbroken_parts(sliced, is_in_dip, first, end))
-    .filter(part => part.holds_enough(sliced, residuals, min_power))
+    .filter(part => part.holds_enough(sliced, steadied, min_power))
 
   overlapping = found.filter(period => period.sign > 0.0) + parts
   var joined = List<Period>()
@@ -68,6 +76,39 @@ pub fn find_with_drains(
   }
 
   (joined + dips).sorted_by(period => period.first)
+}
+
+// Joins the drains that meet in varying time, and takes any such time off their ends unless they're
+// seen there.
+fn as_far_as_seen(
+  sliced: Sliced,
+  residuals: [F64],
+  drains: [(Int, Int)],
+  min_power: F64,
+) -> List<(Int, Int)> {
+  var joined = List<(Int, Int)>()
+  for (first, end) in drains {
+    if first == end { continue }
+    before = joined.find_last_where(each => each.1 == first)
+    if before is some(at) and sliced.allowance(first - 1) + sliced.allowance(first) > 0.0 {
+      joined[at].1 = end
+    } else {
+      joined.push((first, end))
+    }
+  }
+
+  for edit drain in joined {
+    while drain.0 < drain.1 and is_hidden(sliced, residuals, drain.0, min_power) { drain.0 += 1 }
+    while drain.0 < drain.1 and is_hidden(sliced, residuals, drain.1 - 1, min_power) {
+      drain.1 -= 1
+    }
+  }
+
+  joined
+}
+
+fn is_hidden(sliced: Sliced, residuals: [F64], at: Int, min_power: F64) -> Bool {
+  sliced.allowance(at) > 0.0 and residuals[at] < sliced.allowance(at) + min_power
 }
 
 fn unbroken_parts(sliced: Sliced, is_in_dip: [Bool], first: Int, end: Int) -> List<Period> {
@@ -179,12 +220,31 @@ pub fn Period.measure(
   from_end = pieces.filter(piece => piece.span.start >= last_slice.span.start).reversed()
   pieces.truncate(pieces.size - @quiet_count(from_end, sliced.allowance(@last) + min_power))
 
-  time = pieces.sum(piece => piece.span.length())
-  energy = pieces.sum(piece => piece.residual * F64(piece.span.length()))
+  // A state that runs low may cancel a drain that runs through its time.
+  mean = mean_of(pieces)
+  power = if @sign * mean < min_power {
+    @seen_power(sliced, residuals, min_power) else mean
+  } else {
+    mean
+  }
+
   Misfit {
     span: Span { start: pieces[0].span.start, end: pieces[pieces.size - 1].span.end },
-    power: units.nearest(energy / F64(time)),
+    power: units.nearest(power),
   }
+}
+
+fn mean_of(pieces: [Piece]) -> F64 {
+  time = pieces.sum(piece => piece.span.length())
+  pieces.sum(piece => piece.residual * F64(piece.span.length())) / F64(time)
+}
+
+// A drain's mean power where no allowance hides it. It's none if that's all of its time, or none.
+fn Period.seen_power(self, sliced: Sliced, residuals: [F64], min_power: F64) -> F64? {
+  all = List.filled_by(@last + 1 - @first, i => @first + i)
+  seen = all.filter(at => not is_hidden(sliced, residuals, at, min_power))
+  if @sign < 0.0 or seen.is_empty() or seen.size == all.size { return none }
+  mean_of(seen.map(at => Piece { span: sliced.slices[at].span, residual: residuals[at] }))
 }
 
 // Splits it wherever there are no slices, and the meter clearly measured under half of it.

@@ -210,3 +210,59 @@ test "a state that's mostly in unexplained periods has no margin, however many u
 
   expect Run(bench).margin(2) is none
 }
+
+test "a drain through varying uses moves no cost, and stays a drain if they run low" {
+  var bench = phone()
+  bench.screen([60, -60, -60, 60])
+  bench.add(50, 125, 25)
+  run = Run(bench)
+  expect run.costs() == [30, 300] and run.periods() == [(50, 125, 25)]
+  expect run.excesses(2) == [60, -60, -60, 60]
+}
+
+test "a drain that's stronger on one side of a use is one period, and leaves that use out" {
+  var bench = phone()
+  bench.screen([10, 0, -10, 0, 0])
+  (start, end) = each((45, 90), (57, 97), (42, 83))
+  bench.add(start, end, 40)
+  bench.add(70, end, 40)
+  run = Run(bench)
+  expect run.costs() == [30, 300] and run.excesses(2) == [10, -10, 0, 0]
+  expect run.periods() is [(from, to, _)] and (from, to) == (start, end)
+}
+
+test "a drain that's last seen before the varying time that ends the log is listed only so far" {
+  var bench = Bench { ..phone(), period: 100 }
+  bench.screen([10, -10, 10, -10])
+  bench.on("screen", 250, 300)
+  bench.add(200, each(250, 270, 300), 40)
+  run = Run(bench)
+  expect run.costs() == [30, 300] and run.periods() == [(200, 250, 40)]
+  expect run.excesses(2) == [10, -10, 10, -10]
+}
+
+test "a long stretch that's left out takes no margin from the other rows" {
+  var bench = phone()
+  bench.on("screen", 40, 270)
+  bench.add(30, 100, 40)
+  run = Run(bench)
+  expect run.margin(0) == 0 and run.excesses(2) == []
+}
+
+test "a drain that's only in varying time, and within the allowance, counts in the cost" {
+  var bench = Bench { ..phone(), period: 100 }
+  bench.screen([0, 0, 0, 0])
+  bench.add(25, 35, 40)
+  run = Run(bench)
+  expect run.costs() == [30, 305] and run.lists_nothing()
+}
+
+test "a drain that's too strong to hide is followed into a use, which is still measured" {
+  var bench = phone()
+  bench.screen([0, 0, 0, 0])
+  bench.on("gps", 70, 76)
+  bench.add(65, 90, 400)
+  run = Run(bench)
+  expect run.costs() == [30, 300, 60] and run.periods() == [(65, 90, 400)]
+  expect run.excesses(2) == [0, 0, 0, 0]
+}
