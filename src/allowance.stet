@@ -1,4 +1,5 @@
 // How far the power may stray from the fitted costs, because states vary with their work.
+import ./fit { weight_of_varying }
 import ./model { Model, baseline }
 import ./profile { Profile }
 import ./slices { TimeSlice }
@@ -39,6 +40,7 @@ fn VaryingRow.allowance_at(self, power: F64) -> F64 { F64(@percentage) * power /
 pub type Variation {
   rows: List<VaryingRow>,
   active: List<List<(Int, List<Int>)>>,  // for each mix, positions in `rows` and their groups there
+  pub readonly weights: Map<Int, F64>,   // in the fit, of each mix in which some row varies
 }
 
 pub fn Variation.new(
@@ -66,7 +68,29 @@ pub fn Variation.new(
       .map((row, own) => { (row, own) })
   })
 
-  Variation { rows, active }
+  var weights = Map<Int, F64>()
+  for mix, own in active {
+    if not own.is_empty() { weights[mix] = weight_of_varying }
+  }
+
+  Variation { rows, active, weights }
+}
+
+// A narrow allowance could be overrun by a cost that a far wider one had pulled off its mean. So
+// each mix is given less weight the more its widest row varies. That row's time all counts alike.
+pub fn Variation.weighted_for(take self, costs: [F64], min_power: F64) -> Variation {
+  widths = @rows.map(row => row.allowance_at(row.mean(costs)) + min_power / 4.0)
+  narrowest = widths.min_by(width => width) else return self
+  var weighted = self
+  for mix, edit weight in weighted.weights {
+    widest = weighted.active[mix].map(((row, _)) => widths[row]).max_by(width => width)
+      else panic("some row varies there")
+
+    // Any less would be lost in the fit's rounding.
+    weight = weight_of_varying * max((narrowest / widest).powi(2), 1e-3)
+  }
+
+  weighted
 }
 
 pub fn Variation.is_empty(self) -> Bool { @rows.is_empty() }
@@ -75,11 +99,6 @@ pub fn Variation.is_empty(self) -> Bool { @rows.is_empty() }
 pub fn Variation.allowance_of(self, entry: Int, costs: [F64]) -> F64? {
   row = try @rows.first_where(each => each.entry == entry)
   row.allowance_at(row.mean(costs))
-}
-
-// The mixes in which some row varies.
-pub fn Variation.mixes(self) -> Set<Int> {
-  Set.of(List.filled_by(@active.size, mix => mix).filter(mix => not @active[mix].is_empty()))
 }
 
 // The allowance in each mix. A pool's is wider while it's fitted to add more than its mean.

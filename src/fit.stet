@@ -10,20 +10,21 @@ pub data Design {
   term_count: Int,
   rows: List<List<Int>>,
   row_of: List<Int>,
-  drains: List<(Int, Int)> = [],    // the first slice of each, and the one after its last
-  drain_of: Map<Int, Int> = Map(),  // by row
-  varying_mixes: Set<Int> = Set(),
+  drains: List<(Int, Int)> = [],         // the first slice of each, and the one after its last
+  drain_of: Map<Int, Int> = Map(),       // by row
+  varying_mixes: Map<Int, F64> = Map(),  // the weight of each
 }
 
 // Time in which something varies counts for next to nothing beside steady time. So it only decides
-// the costs that steady time can't, and gives each of those its mean over time.
+// the costs that steady time can't, and gives each of those its mean over time. This is the most
+// weight that it has.
 pub const weight_of_varying = 1e-6
 
 pub fn Design.varies_in(self, slice: TimeSlice) -> Bool { @varying_mixes.has(slice.mix) }
 
 // A slice's weight is its length times its trust, which is from 0 to 1.
 pub fn Design.weight(self, slice: TimeSlice, trust: F64) -> F64 {
-  slice.length() * trust * if @varies_in(slice) { weight_of_varying } else { 1.0 }
+  slice.length() * trust * (@varying_mixes.get(slice.mix) else 1.0)
 }
 
 // Adds a term that's active in these ranges of slices, which don't overlap.

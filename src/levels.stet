@@ -1,4 +1,5 @@
 // Divides the recording into levels, in each of which the power that a fit leaves over is constant.
+import ./allowance { beyond }
 import ./fit
 import ./slices { Sliced }
 import ./units
@@ -112,14 +113,15 @@ fn with_best_edge(before: Level, after: Level, parts: [Level]) -> (Level, Level)
   (joined_all(both[..edge]), joined_all(both[edge..]))
 }
 
-// How much more a part is like the level after an edge than the one before it. A part that varies
-// goes with the lower level unless it's seen to be above that, and never outvotes a steady part.
+// How much more a part is like the level after an edge than the one before it. A part whose
+// allowance covers both goes with the lower, but only if no other part has a say.
 fn leaning(part: Level, before: Level, after: Level) -> F64 {
   (halfway, rise) = ((before.power + after.power) / 2.0, after.power - before.power)
   if part.allowance == 0.0 { return (part.power - halfway) * rise * part.weight }
-  lower = if rise > 0.0 { before } else { after }
-  limit = max(halfway, lower.power + part.allowance)
-  (part.power - limit) * rise * part.weight * fit.weight_of_varying
+  from_before = beyond(part.power - before.power, part.allowance)
+  from_after = beyond(part.power - after.power, part.allowance)
+  toward_lower = rise * rise.abs() * fit.weight_of_varying
+  ((from_before.powi(2) - from_after.powi(2)) / 2.0 - toward_lower) * part.weight
 }
 
 // Is 1 for a step that's just high enough, and just far enough beyond the noise.

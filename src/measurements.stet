@@ -122,17 +122,19 @@ fn Survey.is_mostly_explained(self, subject: Subject, own: [Measurement]) -> Boo
 fn Survey.source(self, allowance: F64, take measurements: List<Measurement>) -> Source {
   leverages =
     @design.leverages(@sliced.slices, @found.trust, measurements.map(each => each.positions))
-  var squares = 0.0, time = 0.0
+  var squares = 0.0, total = 0.0
   for at, each in measurements {
     if leverages[at] > 0.999 { continue }
-    squares += each.time * (each.excess / (1.0 - leverages[at])).powi(2)
-    time += each.time
+    weight = each.positions.sum(i => @weight(i))
+    excess = each.positions.sum(i => @weight(i) * @found.fit.residuals[i]) / weight
+    squares += weight * (excess / (1.0 - leverages[at])).powi(2)
+    total += weight
   }
 
   // With nothing to go by, its power may be anywhere in the allowance.
   count = F64(measurements.size)
-  variance = if time > 0.0 {
-    squares / time * (count - 1.0) / count
+  variance = if total > 0.0 {
+    squares / total * (count - 1.0) / count
   } else {
     allowance.powi(2) / 3.0
   }

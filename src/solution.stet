@@ -146,11 +146,11 @@ fn solve_with_rests(
   unsplit = whole.without(timeline.spans_where(mix => pairing.is_split(fitted.pairs, mix)))
   if unsplit.slices.is_empty() { return none }
 
-  variation = Variation(fitted, estimates, work.varies, unsplit.slices)
-  sliced = if variation.is_empty() { unsplit } else { with_true_noise(unsplit, fitted, variation) }
+  min_power = F64(reach.min_power)
+  given = Variation(fitted, estimates, work.varies, unsplit.slices)
+  (variation, sliced) = sized_up(fitted, given, unsplit, min_power)
   all_endings = endings.find(estimates, timeline, rests)
   all_bursts = bursts.find(fitted, timeline, all_endings)
-  min_power = F64(reach.min_power)
   problem = Problem {
     model: fitted,
     bursts: all_bursts,
@@ -166,11 +166,18 @@ fn solve_with_rests(
   problem.with_measurements(problem.with_misfits_checked(problem.solve(all_endings)), work.logged)
 }
 
-// What states do within their allowances isn't noise. A plain fit sizes those well enough.
-fn with_true_noise(sliced: Sliced, fitted: Model, variation: Variation) -> Sliced {
+// What states do within their allowances isn't noise. A plain fit sizes those well enough for that,
+// and for the weights.
+fn sized_up(
+  fitted: Model,
+  take variation: Variation,
+  take sliced: Sliced,
+  min_power: F64,
+) -> (Variation, Sliced) {
+  if variation.is_empty() { return (variation, sliced) }
   trust = List.filled(sliced.slices.size, 1.0)
   costs = design_of(fitted, variation, sliced).fit(sliced.slices, trust).costs
-  sliced.with_noise_beyond(variation.allowances(costs))
+  (variation.weighted_for(costs, min_power), sliced.with_noise_beyond(variation.allowances(costs)))
 }
 
 fn Problem.with_misfits_checked(self, take solved: Solution) -> Solution {
@@ -442,7 +449,7 @@ fn design_of(fitted: Model, variation: Variation, sliced: Sliced) -> Design {
     term_count: fitted.groups.size,
     rows: fitted.groups_by_mix,
     row_of: sliced.slices.map(slice => slice.mix),
-    varying_mixes: variation.mixes(),
+    varying_mixes: variation.weights,
   }
 }
 

@@ -266,3 +266,20 @@ test "a drain that's too strong to hide is followed into a use, which is still m
   expect run.costs() == [30, 300, 60] and run.periods() == [(65, 90, 400)]
   expect run.excesses(2) == [0, 0, 0, 0]
 }
+
+test "a drain is followed through time that varies too little to hide it" {
+  var bench = Bench { ..phone(), period: 100 }
+  bench.screen([10, -10, 0, 10, -10])
+  bench.on("gps", 15, 250)
+  bench.add(50, 110, 40)
+  run = Run(bench, "screen=30,gps=10")
+  expect run.costs() == [30, 300, 60] and run.periods() is [(50, 100, _)]
+}
+
+test "a state with a wide allowance doesn't push one with a narrow allowance out of it" {
+  var bench = phone()
+  bench.screen([80, 80, 80, -80, -80, -80])
+  bench.on("gps", 15, 125)
+  run = Run(bench, "screen=30,gps=10")
+  expect run.lists_nothing() and run.costs() is [30, 296..=304, 56..=64]
+}
