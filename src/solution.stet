@@ -335,7 +335,7 @@ fn Problem.leftovers(self, solved: Solution) -> Leftovers {
   var sliced = @settled_slices(solved.tails)
   design = @design(sliced, solved.tails)
   sliced.allowances = @variation.allowances(fitted)
-  costs = steps.mend(design, sliced, fitted, @model.estimates, @min_power)
+  costs = @mended(solved.tails, design, sliced, fitted)
   sliced.allowances = @variation.allowances(costs)
   (unsliced, rest_mix) = (@unsliced(solved), @model.rest_mix)
   search = Search {
@@ -350,6 +350,28 @@ fn Problem.leftovers(self, solved: Solution) -> Leftovers {
 
   plateaus = search.plateaus()
   Leftovers { drains: search.drains(plateaus), extras: @extras_in(search, plateaus) }
+}
+
+// The costs as the steps show them. A step from one steady time to the next is surer than any
+// other, even if there's varying time between them.
+fn Problem.mended(
+  self,
+  with_tails: [Tail],
+  design: Design,
+  sliced: Sliced,
+  fitted: [F64],
+) -> List<F64> {
+  var costs = steps.mend(design, sliced, fitted, @model.estimates, @min_power)
+  if @variation.is_empty() { return costs }
+  steady =
+    sliced.without(sliced.slices.filter(slice => design.varies_in(slice)).map(slice => slice.span))
+  steady_design = @design(steady, with_tails)
+  surer = steps.mend(steady_design, steady, fitted, @model.estimates, @min_power)
+  for at in 1..steady.slices.size {
+    for (term, _) in steady_design.switches(at - 1, at) { costs[term] = surer[term] }
+  }
+
+  costs
 }
 
 // Adds tails one at a time, the most useful first. One component's tail also shows after any other

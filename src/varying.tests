@@ -283,3 +283,12 @@ test "a state with a wide allowance doesn't push one with a narrow allowance out
   run = Run(bench, "screen=30,gps=10")
   expect run.lists_nothing() and run.costs() is [30, 296..=304, 56..=64]
 }
+
+test "a drain isn't blamed on a steady state that's only switched while another varies" {
+  var bench = phone()
+  bench.screen([0, 0, 0, 0, 0, 0])
+  for (start, end) in [(30, 44), (110, 150), (190, 230)] { bench.on("gps", start, end) }
+  bench.add(85, 250, 40)
+  run = Run(bench)
+  expect run.costs() == [30, 300, 60] and run.periods() == [(85, 250, 40)]
+}
