@@ -181,20 +181,33 @@ pub fn Leftover.extra_with(self, burst: Burst) -> Extra? {
   (at_first_end, at_later_starts) = @excesses(burst, lulls)
   full = rise - (at_later_starts else at_first_end else 0.0)
   bare: F64? = if at_first_end is some(excess) and excess.abs() < @min_power { rise } else { none }
-  if max(full, rise) < @min_power { return none }
+  hidden = @hidden_rise(burst, before)
+  if max(full, rise) < @min_power and hidden is none { return none }
 
   // Of a tail that fades, less than that lasts through the pauses, and still less to its very end.
   faded = [burst.pauses(), lulls][..].map(spans => @least_extra(spans, before))
-  is_fading = faded[1] is some(least) and least < full - @min_power
+  highest = max(full, hidden else full)
+  is_fading = faded[1] is some(least) and least < highest - @min_power
   tried: List<F64?> = if is_fading { [faded[0], full, bare, faded[1]] } else { [full, bare] }
-  for power in tried.filter_map(power => power).filter(power => power >= @min_power) {
+  for power in (tried + [hidden]).filter_map(power => power).filter(power => power >= @min_power) {
     floor = min(before, @floor else before)
     (run, rival) = @longest_run(burst, lulls, Load { power, floor }) else continue
-    ends = if power < full - @min_power { @stage_ends(run) } else { [run.length()] }
+    ends = if power < highest - @min_power { @stage_ends(run) } else { [run.length()] }
     return Extra { burst, ends, rival }
   }
 
   none
+}
+
+// The allowance may hide power that comes with the first use. It's then first seen after that use,
+// when the varying time is over.
+fn Leftover.hidden_rise(self, burst: Burst, before: F64) -> F64? {
+  (first, end) = @sliced.positions_in(burst.uses[0])
+  if first == end or @sliced.allowance(end - 1) == 0.0 { return none }
+  next = try @plateaus.get(@plateaus.partition_point(each => each.first <= first))
+  if @sliced.least_allowance([@sliced.span_of(first, next.first)]) == 0.0 { return none }
+  rise = next.power - before
+  if rise >= @min_power { rise } else { none }
 }
 
 // Whether the power changes at all, from an extra's start until its end.

@@ -292,3 +292,28 @@ test "a drain isn't blamed on a steady state that's only switched while another 
   run = Run(bench)
   expect run.costs() == [30, 300, 60] and run.periods() == [(85, 250, 40)]
 }
+
+// Uses the radio five times for 6 s, with pauses of 5 s. Extra power lasts until 8 s after that.
+fn burst(cost: Int, estimate: Int, extra: Int) -> Bench {
+  var bench = Bench { ..phone(), period: 100 }
+  bench.state("modem", "off", 0, 0)
+  bench.state("modem", "on", estimate, cost - extra)
+  for at, excess in [10, -10, 0, 10, -10] { bench.on("modem", 50 + 11 * at, 56 + 11 * at, excess) }
+  bench.add(50, 108, extra)
+  bench
+}
+
+test "the estimate settles a varying state's tie, whether or not the allowance hides the power" {
+  extra = each(100, 400)
+  tailed = Run(burst(700, 700, extra), "modem=20")
+  expect tailed.tails() == [(8, extra)] and tailed.periods() == [] and tailed.costs() == [30, 700]
+
+  locked = Run(burst(700, 700 - extra, extra), "modem=20")
+  expect locked.tails() == [] and locked.periods() is [(50 | 56, 108, _)]
+  expect locked.results.findings[2].verdict == :right
+
+  unsettled = Run(burst(700, 2000, extra), "modem=20").results.findings[2]
+  expect unsettled.with_tail is some(cost)
+    and whole(1000 * cost) == 700
+    and unsettled.margin is none
+}
