@@ -104,7 +104,7 @@ pub data Extra { burst: Burst, ends: List<Int>, rival: Rival }
 data Load { power: F64, floor: F64 }
 
 // Some slices of one plateau. `next` is when the next plateau is first seen.
-data Part { first: Int, end: Int, power: F64, deviation: F64, next: Int }
+data Part { first: Int, end: Int, power: F64, deviation: F64, allowance: F64, next: Int }
 
 // A lull's extra power was still there at lag `seen`, and was over by lag `gone`. If the power fell
 // no lower than the extra would leave it, it may have been some other drain that ended.
@@ -148,11 +148,18 @@ fn Leftover.parts_in(self, span: Span) -> List<Part> {
   (first, end) = @sliced.positions_in(span)
   var parts = List<Part>()
   for at in @plateaus.partition_point(each => each.end <= first)..@plateaus.size {
-    Plateau { power, deviation, .. } = @plateaus[at]
+    Plateau { power, deviation, allowance, .. } = @plateaus[at]
     (from, to) = (max(@plateaus[at].first, first), min(@plateaus[at].end, end))
     if from >= to { break }
     next = @plateaus.get(at + 1).map(each => @sliced.slices[each.first].span.start) else span.end
-    parts.push(Part { first: from, end: to, power, deviation, next: min(next, span.end) })
+    parts.push(Part {
+      first: from,
+      end: to,
+      power,
+      deviation,
+      allowance,
+      next: min(next, span.end),
+    })
   }
 
   parts
@@ -199,14 +206,14 @@ pub fn Leftover.extra_with(self, burst: Burst) -> Extra? {
   none
 }
 
-// The allowance may hide power that comes with the first use. It's then first seen after that use,
-// when the varying time is over.
+// The allowance may hide power that comes with the first use. It's then first seen when nothing
+// varies, or failing that in the next lull.
 fn Leftover.hidden_rise(self, burst: Burst, before: F64) -> F64? {
   (first, end) = @sliced.positions_in(burst.uses[0])
-  if first == end or @sliced.allowance(end - 1) == 0.0 { return none }
-  next = try @plateaus.get(@plateaus.partition_point(each => each.first <= first))
-  if @sliced.least_allowance([@sliced.span_of(first, next.first)]) == 0.0 { return none }
-  rise = next.power - before
+  if first == end or @sliced.allowance(first) == 0.0 { return none }
+  (_, last) = @sliced.positions_in(burst.uses[burst.uses.size - 1])
+  steady = @sliced.slices[first..last].first_where(slice => @sliced.allowances[slice.mix] == 0.0)
+  rise = (try @level_from(steady?.span.start else burst.uses[0].end)) - before
   if rise >= @min_power { rise } else { none }
 }
 
@@ -312,8 +319,8 @@ fn Leftover.slack(self, burst: Burst, load: Load) -> Int {
 
 fn Leftover.course_in(self, lull: Span, load: Load) -> Course {
   var course = Course { seen: 0, falls: [] }, last: F64? = none
-  for part in @parts_in(lull) {
-    leeway = min(@min_power + 3.0 * part.deviation, load.power / 2.0)
+  for part in @parts_in(lull).filter_map(part => @where_it_would_show(part, load)) {
+    leeway = min(@min_power + 3.0 * part.deviation, load.power / 2.0) + part.allowance
     is_sure = part.power < load.floor + load.power - leeway
     if is_sure or (last is some(level) and (level - part.power - load.power).abs() < leeway) {
       gone = @sliced.slices[part.first].span.start - lull.start
@@ -326,6 +333,17 @@ fn Leftover.course_in(self, lull: Span, load: Load) -> Course {
   }
 
   course
+}
+
+// A part that lacks the load doesn't say so while the allowance could hide it.
+fn Leftover.where_it_would_show(self, part: Part, load: Load) -> Part? {
+  if part.power >= load.floor + load.power - @min_power { return part }
+  shown = try @sliced.slices[part.first..part.end].find_where(slice => {
+    allowance = @sliced.allowances[slice.mix]
+    allowance == 0.0 or load.power >= 2.0 * allowance + @min_power
+  })
+
+  Part { ..part, first: part.first + shown }
 }
 
 // Slices keep clear of the logged changes, so this goes on through the readings that follow them.

@@ -62,7 +62,10 @@ fn Hiding.hiding_place(self, edge: Edge) -> Int? {
 
   if not @could_hide(at, edge) { return none }
   allowance = @sliced.allowance(at)
-  may_have_it =
-    edge.power < allowance + @min_power or @residuals[at] - edge.lower >= edge.power - allowance
+
+  // The costs may have taken up some of the drain, so the power only has to be halfway to fitting
+  // it.
+  may_have_it = edge.power < allowance + @min_power
+    or @residuals[at] - edge.lower >= (edge.power - allowance) / 2.0
   if may_have_it { at } else { none }
 }

@@ -31,6 +31,7 @@ pub data Plateau {
   end: Int,
   power: F64,
   deviation: F64,  // of that power
+  allowance: F64,  // how far variation may have moved it
   time: Int,       // that it was measured for, until the next plateau
   has_rest: Bool,
 }
@@ -78,6 +79,7 @@ pub fn Search.plateaus(self) -> List<Plateau> {
       end: level.end,
       power: level.power,
       deviation: (1.0 / level.weight).sqrt(),
+      allowance: level.allowance,
       time: @time_at(level, end),
       has_rest: all[level.first..level.end].any(slice => slice.mix == @rest_mix),
     }
