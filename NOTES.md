@@ -4,6 +4,7 @@
 - **Which is true, a lock in each of a state's pauses, or one lock from its first use to its last?** The meter can't say. A use with no lock beside it settles it, and then the estimate, and then the fewer locks, as README.md says. So a screen with a wrong estimate and a lock in every pause gets a cost that's too low by the lock's power, and its row isn't marked.
 - **Does a group's tail count the time when only some of its states are logged?** It's taken not to, since that time's energy stays in the remainder. A drain that goes on across such time does count it, and is in the remainder too.
 - **What's the baseline's error when it shares its rows with other states?** Each such row that's called wrong is taken to give one, though the error may be the other state's. That errs toward `unsure`.
+- **Are weak locks in each of a varying state's pauses one drain?** A drain that's seen on both sides of a use runs through it, which lowers the cost by the locks' power. That clashes with rule 7 if a right estimate is then called too high. So where the verdict would be `too high`, the drain lasts from one use to another, and the estimate fits the cost with locks in the pauses alone, those locks are reported. The uses beside them are then left out of the fit.
 - **What's the power of a drain that runs through varying time?** It's taken to be its mean excess over the fitted costs, which includes what the varying states did then. If that's under `--min-drain`, it's the mean excess where the drain is seen.
 - **What's a mean row's allowance at one moment?** The report gives its percentage of the row's mean. While its states are fitted to add more than that mean, the percentage is taken of what they add.
 

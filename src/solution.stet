@@ -2,6 +2,7 @@
 import ./allowance { Variation }
 import ./bursts { Burst, Extra, Leftover }
 import ./endings { Ending }
+import ./findings
 import ./fit { Design }
 import ./measurements { Subject, Survey }
 import ./meter { Meter }
@@ -20,7 +21,7 @@ import ./units { Cost, Span }
 import ./unsliced { Unsliced }
 import ./varies { Varies }
 
-part settling
+part settling, varying_costs
 
 // The power that lingers after one kind of ending. Each stage is a range of lags.
 pub data Tail { ending: Ending, stages: List<Span> }
@@ -163,7 +164,8 @@ fn solve_with_rests(
     reach,
   }
 
-  problem.with_measurements(problem.with_misfits_checked(problem.solve(all_endings)), work.logged)
+  solved = problem.with_misfits_checked(problem.solve(all_endings))
+  problem.with_locks_in_pauses(problem.with_measurements(solved, work.logged), work.logged)
 }
 
 // What states do within their allowances isn't noise. A plain fit sizes those well enough for that,
@@ -190,40 +192,6 @@ fn Problem.with_misfits_checked(self, take solved: Solution) -> Solution {
   misfits =
     solved.misfits.flat_map(each => each.parts(unsliced, costs, sliced, residuals, @min_power))
   Solution { ..solved, misfits }
-}
-
-// Gives the costs that rest on varying time their margins.
-fn Problem.with_measurements(self, take solved: Solution, logged: Timeline) -> Solution {
-  claim identical(result.model, old solved.model)
-
-  if @variation.is_empty() { return solved }
-  var subjects = List.filled_by(@model.entries.size, at => {
-    terms = @model.entries[at]
-    parts = measurements.parts_where(@timeline, logged, mix => {
-      @model.groups_by_mix[mix].any(group => terms.has(group))
-    })
-
-    Subject { terms, parts, allowance: @variation.allowance_of(at, solved.powers()) }
-  })
-
-  for (term, spans) in @unsliced(solved).stages {
-    parts = spans.flat_map(span => measurements.parts_of(span, span.length()))
-    subjects.push(Subject { terms: [term], parts, allowance: none })
-  }
-
-  sliced = @settled_slices(solved.tails)
-  design = @design(sliced, solved.tails, solved.drains)
-  found = robust.solve(design, sliced, @variation, @min_power)
-  for at, each in Survey { design, sliced, found }.measure(subjects) {
-    measured = each else continue
-    for term in subjects[at].terms {
-      solved.standard_errors[term] = measured.error
-      solved.excesses[term] = measured.excesses.map(excess => units.nearest(excess))
-      solved.allowances[term] = units.nearest(subjects[at].allowance else continue)
-    }
-  }
-
-  solved
 }
 
 fn Problem.unsliced(self, solved: Solution) -> Unsliced {

@@ -317,3 +317,32 @@ test "the estimate settles a varying state's tie, whether or not the allowance h
     and whole(1000 * cost) == 700
     and unsettled.margin is none
 }
+
+// The same recording could be one lock that runs through the uses, at a cost of 260.
+test "locks that fill a varying state's pauses get no right estimate called wrong" {
+  var bench = phone()
+  bench.screen([5, -5, 5, -5, 5, -5])
+  for start in 40..220 by 40 { bench.add(start, start + 20, 40) }
+  run = Run(bench)
+  expect run.costs() == [30, 300] and run.results.findings[2].verdict == :unsure
+  expect run.periods().map(each => each.2) == [40, 40, 40, 40, 40]
+}
+
+test "they're one lock if the estimate fits that, or fits neither" {
+  var bench = phone()
+  cost = each(300, 200)
+  bench.screen([5, -5, 5, -5, 5, -5][..].map(excess => cost - 300 + excess))
+  bench.add(30, 230, 40)
+  run = Run(bench)
+  expect run.costs() == [30, cost] and run.periods() is [(_, _, 40)]
+}
+
+test "a burst's tail is found though the allowance hides its first pause, or its end" {
+  var bench = burst(700, 700, 100)
+  bench.screen([0])
+  (start, end) = each((45, 63), (104, 120))
+  bench.on("screen", start, end)
+  run = Run(bench, "modem=20,screen=50")
+  expect run.tails() is [(_, 100)] and run.periods() == []
+  expect run.results.findings[3].verdict is not :too_low | :too_high
+}
