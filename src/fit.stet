@@ -82,8 +82,10 @@ pub data Fit {
 pub const precision = 0.001
 
 // A trace of each drain's mean stays in the fit, so that a term which only occurs in drains, and is
-// never switched during one, still gets a cost.
-const share_of_mean_kept = 1e-9
+// never switched during one, still gets a cost. It has to count for less than varying time.
+fn Design.share_of_mean_kept(self) -> F64 {
+  if @varying_mixes.is_empty() { 1e-9 } else { 1e-12 }
+}
 
 // The weighted sums of a drain's slices.
 data Pooled { weight: F64 = 0.0, total: F64 = 0.0, by_term: Map<Int, F64> = Map() }
@@ -96,7 +98,8 @@ fn Design.equations(self, slices: [TimeSlice], trust: [F64]) -> Equations {
     totals[@row_of[at]] += weight * slice.power
   }
 
-  var equations = Equations(@term_count), drains = Map<Int, Pooled>()
+  refinements = if @varying_mixes.is_empty() { 0 } else { 8 }
+  var equations = Equations(@term_count, refinements), drains = Map<Int, Pooled>()
   for row, terms in @rows {
     if weights[row] == 0.0 { continue }
     equations.observe(terms, totals[row] / weights[row], weights[row])
@@ -109,7 +112,7 @@ fn Design.equations(self, slices: [TimeSlice], trust: [F64]) -> Equations {
   // Taking back what a drain's mean says leaves just how its rows differ from that mean.
   for _, drain in drains {
     shares = drain.by_term.map((term, weight) => (term, weight / drain.weight))
-    taken_back = drain.weight * (1.0 - share_of_mean_kept)
+    taken_back = drain.weight * (1.0 - @share_of_mean_kept())
     equations.observe_scaled(shares, drain.total / drain.weight, -taken_back)
   }
 

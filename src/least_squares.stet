@@ -1,12 +1,15 @@
 // Weighted least squares with no negative unknowns, where each observation is a sum of unknowns.
 
 // The normal equations. `gram[a][b]` is the weight of the observations that have both a and b.
-pub type Equations { gram: List<List<F64>>, totals: List<F64> }
+pub type Equations { gram: List<List<F64>>, totals: List<F64>, refinements: Size }
 
-pub fn Equations.new(unknowns: Size) -> Equations {
+// Observations whose weights differ by millions need `refinements`, or the ridge outweighs the
+// lightest. Each one takes back what the ridge did to the solution before it.
+pub fn Equations.new(unknowns: Size, refinements: Size = 0) -> Equations {
   Equations {
     gram: List.filled(unknowns, List.filled(unknowns, 0.0)),
     totals: List.filled(unknowns, 0.0),
+    refinements,
   }
 }
 
@@ -74,8 +77,10 @@ fn Equations.solve_for(self, free: [Int]) -> List<F64> {
   claim every unknown, value in result { free.has(unknown) or value == 0.0 }
 
   var values = List.filled(@totals.size, 0.0)
-  for at, value in @factor(free).solve(free.map(unknown => @totals[unknown])) {
-    values[free[at]] = value
+  factor = @factor(free)
+  for _ in 0..=@refinements {
+    totals = free.map(unknown => @totals[unknown] + @ridge(unknown) * values[unknown])
+    for at, value in factor.solve(totals) { values[free[at]] = value }
   }
 
   values

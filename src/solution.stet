@@ -317,7 +317,17 @@ fn Problem.leftovers(self, solved: Solution) -> Leftovers {
   }
 
   plateaus = search.plateaus()
-  Leftovers { drains: search.drains(plateaus), extras: @extras_in(search, plateaus) }
+  drains = search.drains(plateaus).filter(drain => solved.may_have(drain, design, sliced))
+  all_is_allowed = not @variation.is_empty() and solved.misfits.is_empty()
+  Leftovers { drains, extras: if all_is_allowed { [] } else { @extras_in(search, plateaus) } }
+}
+
+// Variation can mislead the steps, and the wrong costs then leave a level over. A real drain in
+// varying time shows in the fit too, as a misfit there, or as a dip if the costs have taken it up.
+fn Solution.may_have(self, drain: Drain, design: Design, sliced: Sliced) -> Bool {
+  (first, end) = sliced.positions_in(drain.span)
+  not sliced.slices[first..end].any(slice => design.varies_in(slice))
+    or @misfits.any(each => each.power < 0 or each.span.first_part_in([drain.span]) is not none)
 }
 
 // The costs as the steps show them. A step from one steady time to the next is surer than any

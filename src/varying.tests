@@ -1,4 +1,6 @@
 // Phones whose states vary with their work. Times are in seconds, and powers are in milliwatts.
+import random
+import ./align
 import ./analysis { Analysis, Settings }
 import ./bench { Bench }
 import ./varies
@@ -36,7 +38,11 @@ fn Bench.screen(edit self, excesses: [Int]) {
 data Run { bench: Bench, results: Analysis }
 
 fn Run.new(take bench: Bench, list: Str = "screen=30,cpu=25") -> Run {
-  settings = Settings { varies: varies.parse(list, bench.profile()) }
+  settings = Settings {
+    markers: align.Limits { min_jump: 1_200_000 },
+    varies: varies.parse(list, bench.profile()),
+  }
+
   Run { results: analysis.analyze(bench.profile(), bench.log(), bench.meter(), settings), bench }
 }
 
@@ -345,4 +351,79 @@ test "a burst's tail is found though the allowance hides its first pause, or its
   run = Run(bench, "modem=20,screen=50")
   expect run.tails() is [(_, 100)] and run.periods() == []
   expect run.results.findings[3].verdict is not :too_low | :too_high
+}
+
+// Anything may vary by up to its allowance, from second to second or for many seconds at a time.
+// Each mix of states is kept at its mean, so the true costs are known exactly.
+fn working_phone(seed: Int) -> (Bench, Text) {
+  var rng = random.new(seed), bench = Bench { length: 200_000, period: 1000, offset: 2000 }
+  for (start, end) in [(3000, 7000), (189_000, 195_000)] {
+    bench.mark(start, end)
+    bench.draw(start, end, 18_000)
+  }
+
+  var items = List<Text>(), allowed = Map<Int, Int>()
+  for name in ["cpu", "screen", "radio"][..rng.between(1, 3)] {
+    (percentage, count) = ([1, 10, 30, 100][rng.below(4)], rng.between(1, 2))
+    items.push("{name}={percentage}")
+    bench.state(name, "off", 10, 10)
+    for level in 0..count {
+      adds = [60, 300, 900][rng.below(3)] + 20 * level
+      bench.state(name, "on{level}", 10 + adds, 10 + adds)
+      allowed[bench.listed.size + 1] = adds * percentage / 100
+    }
+
+    (longest_use, longest_pause) = ([8, 20, 80][rng.below(3)], [4, 10, 40][rng.below(3)])
+    var start = rng.between(8, 40)
+    while start < 180 {
+      end = min(start + rng.between(3, longest_use), 185)
+      bench.use(name, "on{rng.below(count)}", 1000 * start, 1000 * end)
+      start = end + rng.between(0, longest_pause)
+    }
+  }
+
+  timeline = bench.log().timeline
+  for mix, states in timeline.mixes {
+    // The meter's first and last second in each stretch aren't fitted.
+    seconds = timeline.stretches.filter(each => each.mix == mix).flat_map(each => {
+      List.filled_by(max(each.span.length() / 1_000_000 - 2, 0), at => {
+        each.span.start / 1_000_000 + 1 + at
+      })
+    })
+
+    allowance = states.sum(state => allowed.get(state) else 0)
+    var left = seconds[..]
+    while left.size >= 2 {
+      half = rng.between(1, [1, left.size / 2][rng.below(2)])
+      excess = [allowance, -allowance, rng.between(-allowance, allowance)][rng.below(3)]
+      for at, second in left[..2 * half] {
+        bench.add(second, second + 1, if at < half { excess } else { -excess })
+      }
+
+      left = left[2 * half..]
+    }
+  }
+
+  (bench, items.join(","))
+}
+
+test "power that stays within the allowance is never listed, and the costs are its means" {
+  set_time_limit(120s)
+  (bench, list) = working_phone(each(0..1000))
+  run = Run(bench, list)
+  expect run.lists_nothing()
+  for row in run.results.findings {
+    expect (row.corrected - (row.estimate else continue)).abs() <= 10
+  }
+}
+
+test "a baseline that's only measured beside varying states is exact, and has measurements" {
+  var bench = phone()
+  bench.on("screen", 0, 3)
+  bench.on("screen", 7, 150)
+  bench.on("cpu", 100, 289)
+  bench.on("cpu", 295, 300)
+  run = Run(bench, "screen=1,cpu=100")
+  expect run.results.findings.map(row => row.corrected) == [30_000, 2_000_000, 630_000, 300_000]
+  expect run.excesses(0) == List.filled(10, 0) and run.margin(0) == 0
 }

@@ -51,7 +51,7 @@ fn Problem.with_locks_in_pauses(self, take solved: Solution, logged: Timeline) -
 
     locks = solved.drains.flat_map(drain => @in_pauses(drain, term))
     if locks.size == solved.drains.size { continue }
-    trial = Solution { ..@fit(solved.tails, locks), costs_with_tails: solved.costs_with_tails }
+    trial = Solution { ..@fit(copy solved.tails, locks), costs_with_tails: solved.costs_with_tails }
     if ties.choose(estimate, basis.assumed + trial.costs[term], cost, @reach) == :tail {
       solved = @with_measurements(@with_misfits_checked(trial), logged)
     }
