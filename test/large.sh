@@ -66,3 +66,21 @@ expect_line 'baseline .* 30\.0 +30\.0 .* ok'
 expect_line 'screen on .* 300\.0 +420\.0 .* too low'
 expect_line 'radio active +radio idle .* 0\.0 to 6\.0 +250\.0'
 expect_line ' 1500\.1[0-9]* to 3600\.[0-9]* .* 80\.0 '
+
+# The same again, with a screen and a processor that stray by up to 100 mW from second to second.
+awk -F, '
+  FNR == 1 { if (NR > 1) print; next }
+  NR == FNR { times[++count] = $1 - 1800000000; names[count] = $2; states[count] = $3; next }
+  {
+    time = $1 / 1.00008
+    while (done < count && times[done + 1] <= time + 0.0005) { done++; now[names[done]] = states[done] }
+    swing = (int(time) % 5 - 2) * 50
+    printf "%s,%.2f\n", $1, $2 + swing * ((now["screen"] == "on") - (now["cpu"] == "busy"))
+  }' log.csv locked.csv > varying.csv
+"$PROGRAM" --profile profile.csv --log log.csv --meter varying.csv --varies screen=30,cpu=25 > report
+
+expect_line 'baseline .* 30\.0 +30\.0 .* ok'
+expect_line 'screen on .* 300\.0 +4(19|20)\.[0-9] .* too low'
+expect_line 'cpu busy .* 900\.0 +6(29|30)\.[0-9] .* too high'
+expect_line 'radio active +radio idle .* 0\.0 to 6\.0 +250\.0'
+expect_line ' 1500\.[0-9]* to 3600\.[0-9]* .* (79|80)\.[0-9] '

@@ -43,11 +43,22 @@ check() {
       }
     }'
 
-  timeout 60 "$PROGRAM" --profile profile.csv --log log.csv --meter meter.csv > report ||
-    { echo "no report within a minute for: $*"; exit 1; }
+  shape="$*"
+  find_tail
+}
+
+# Takes any further options.
+find_tail() {
+  timeout 60 "$PROGRAM" --profile profile.csv --log log.csv --meter meter.csv "$@" > report ||
+    { echo "no report within a minute for: $shape $*"; exit 1; }
   grep -qE 'radio active +radio idle .* 0\.0 to 5\.0 +2[45][0-9]\.' report ||
-    { echo "the radio's tail is missing for: $*"; cat report; exit 1; }
+    { echo "the radio's tail is missing for: $shape $*"; cat report; exit 1; }
 }
 
 check 3 15 100 3600
+
+# Once the user says that the processors vary, none of that is listed as drain.
+find_tail --varies cpu0=25,cpu1=25,cpu2=25
+[ "$(grep -A1 '^Unexplained drain' report | tail -1)" = '  None found.' ] || { cat report; exit 1; }
+
 check 5 12 100 1800
