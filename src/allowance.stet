@@ -26,8 +26,7 @@ pub fn percentage_of(states: [Int], estimates: Profile, varies: Varies) -> Perce
 
 // How far a residual is outside an allowance, with its sign.
 pub fn beyond(residual: F64, allowance: F64) -> F64 {
-  if residual > allowance { return residual - allowance }
-  if residual < -allowance { residual + allowance } else { 0.0 }
+  residual - max(min(residual, allowance), -allowance)
 }
 
 // One of the model's entries, and the part of its fitted time that each of its groups fills.

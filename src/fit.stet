@@ -20,11 +20,14 @@ pub data Design {
 // weight that it has.
 pub const weight_of_varying = 1e-6
 
-pub fn Design.varies_in(self, slice: TimeSlice) -> Bool { @varying_mixes.has(slice.mix) }
+pub fn Design.varies_in(self, slice: TimeSlice) -> Bool {
+  not @varying_mixes.is_empty() and @varying_mixes.has(slice.mix)
+}
 
 // A slice's weight is its length times its trust, which is from 0 to 1.
 pub fn Design.weight(self, slice: TimeSlice, trust: F64) -> F64 {
-  slice.length() * trust * (@varying_mixes.get(slice.mix) else 1.0)
+  weight = slice.length() * trust
+  if @varies_in(slice) { weight * @varying_mixes[slice.mix] } else { weight }
 }
 
 // Adds a term that's active in these ranges of slices, which don't overlap.
@@ -218,6 +221,7 @@ fn worst_variance(rows: [Evidence], cost_count: Int) -> F64? {
 
 // Terms that are only active while something varies take nothing from the steady slices' scatter.
 fn Design.overall_variance(self, by_row: [Evidence], slices: [TimeSlice]) -> F64? {
+  if @varying_mixes.is_empty() { return worst_variance(by_row, @term_count + @drains.size) }
   var steady_rows = Set<Int>(), varying_rows = Set<Int>()
   for at, slice in slices {
     if @varies_in(slice) { varying_rows.add(@row_of[at]) } else { steady_rows.add(@row_of[at]) }

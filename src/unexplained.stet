@@ -15,6 +15,15 @@ pub data Misfit { span: Span, power: Int }
 // They're in order, and don't overlap. `min_power` is the least disagreement that counts, beyond
 // the allowance.
 pub fn find(sliced: Sliced, residuals: [F64], min_power: F64) -> List<Period> {
+  if sliced.allowances.all(allowance => allowance == 0.0) {
+    return find_in(sliced, residuals, min_power)
+  }
+
+  outside = List.filled_by(residuals.size, at => beyond(residuals[at], sliced.allowance(at)))
+  find_in(sliced, outside, min_power)
+}
+
+fn find_in(sliced: Sliced, residuals: [F64], min_power: F64) -> List<Period> {
   wholes = [1.0, -1.0][..].map(sign => Period { first: 0, last: residuals.size - 1, sign })
   both = wholes
     .flat_map(whole => whole.search(sliced, residuals, min_power))
@@ -143,7 +152,7 @@ fn Period.search(self, sliced: Sliced, residuals: [F64], min_power: F64) -> List
   excess = List.filled_by(@last + 1 - @first, i => {
     slice = sliced.slices[@first + i]
     least = max(min_power, sliced.deviation(slice.mix) / 2.0)
-    (@sign * beyond(residuals[@first + i], sliced.allowance(@first + i)) - least) * slice.length()
+    (@sign * residuals[@first + i] - least) * slice.length()
   })
 
   var periods = List<Period>(), first = @first
@@ -190,7 +199,7 @@ fn Period.is_clear(self, sliced: Sliced, residuals: [F64], min_power: F64) -> Bo
   var energy = 0.0, variance = 0.0
   for at in @first..=@last {
     slice = sliced.slices[at]
-    energy += beyond(residuals[at], sliced.allowance(at)) * slice.length()
+    energy += residuals[at] * slice.length()
     variance += sliced.noises[slice.mix] * slice.length()
   }
 
