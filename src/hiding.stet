@@ -62,10 +62,21 @@ fn Hiding.hiding_place(self, edge: Edge) -> Int? {
 
   if not @could_hide(at, edge) { return none }
   allowance = @sliced.allowance(at)
+  least = edge.power - allowance
+  if least < @min_power or @residuals[at] - edge.lower >= least { return at }
 
-  // The costs may have taken up some of the drain, so the power only has to be halfway to fitting
-  // it.
-  may_have_it = edge.power < allowance + @min_power
-    or @residuals[at] - edge.lower >= (edge.power - allowance) / 2.0
-  if may_have_it { at } else { none }
+  // If the drain goes on for long, the costs may have taken up some of it.
+  if @mean_from(at, edge.outward) - edge.lower >= least / 2.0 { at } else { none }
+}
+
+// The mean residual from a slice until the logged states change, going either way.
+fn Hiding.mean_from(self, from: Int, step: Int) -> F64 {
+  var total = 0.0, time = 0.0, at = from
+  while @sliced.slices.get(at) is some(slice) and slice.mix == @sliced.slices[from].mix {
+    total += @residuals[at] * slice.length()
+    time += slice.length()
+    at += step
+  }
+
+  total / time
 }

@@ -88,7 +88,7 @@ fn bins_of(lulls: [List<Point>], width: Int) -> List<Bin> {
     if all.size < 2 { continue }
     points = clearest(all, at_least: 2)
     allowance = usual_allowance(points)
-    weight = if allowance > 0.0 { fit.weight_of_varying } else { 1.0 }
+    weight = weight_at(allowance)
     bins.push(Bin {
       lag: points.sum(point => point.lag) / points.size,
       power: median_power(points) else panic("there are two points"),
@@ -99,6 +99,10 @@ fn bins_of(lulls: [List<Point>], width: Int) -> List<Bin> {
   }
 
   bins.sorted_by(bin => bin.lag)
+}
+
+fn weight_at(allowance: F64) -> F64 {
+  if allowance > 0.0 { fit.weight_of_varying } else { 1.0 }
 }
 
 // The steady points, or all of them if there are too few of those.
@@ -149,9 +153,25 @@ fn variance_of_level(bins: [Bin]) -> F64 {
 // The positions of the bins in `from..to` at which the curve clearly steps down.
 fn Curve.steps(self, from: Int, to: Int, depth: Int) -> List<Int> {
   if depth == 0 { return [] }
-  step = from + (best_step(@bins[from..to]) else return [])
-  if not @is_clear(from, step, to) or not @is_repeated(from, step, to) { return [] }
+  step = best_steps(@bins[from..to])
+      .map(at => from + at)
+      .first_where(at => @is_clear(from, at, to) and @is_repeated(from, at, to))
+    else return []
   @steps(from, step, depth - 1) + [step] + @steps(step, to, depth - 1)
+}
+
+// The best step, and then the best if varying bins count in full. The steady bins' noise would
+// otherwise outweigh a step that only those show.
+fn best_steps(bins: [Bin]) -> List<Int> {
+  var steps: List<Int?> = [best_step(bins)]
+  if bins.any(bin => bin.allowance > 0.0) {
+    steps.push(best_step(bins.map(bin => Bin {
+      ..bin,
+      count: bin.count / weight_at(bin.allowance),
+    })))
+  }
+
+  steps.filter_map(step => step)
 }
 
 // Where a step down would fit the bins best, by least squares.
@@ -207,7 +227,8 @@ fn Curve.usual_during(self, points: [Point], bins: [Bin]) -> Usual? {
 // Power that only rises some time after the activity has ended isn't lingering.
 fn Curve.starts_at_once(self, step: Int, next_step: Int) -> Bool {
   halfway = (level(@bins[..step]) + level(@bins[step..next_step])) / 2.0
-  level(@bins[..step.ceil_div(4)]) > halfway
+  first = @bins[..step.ceil_div(4)]
+  level(first) + allowance_of(first) > halfway
 }
 
 // A step may fall inside either bin beside it, whose power then says where.

@@ -427,3 +427,41 @@ test "a baseline that's only measured beside varying states is exact, and has me
   expect run.results.findings.map(row => row.corrected) == [30_000, 2_000_000, 630_000, 300_000]
   expect run.excesses(0) == List.filled(10, 0) and run.margin(0) == 0
 }
+
+test "a tail that's outside the allowance is found in noise, though the lulls go on at rest" {
+  var bench = Bench { ..phone(), period: 100, noise: 5.0, seed: each(0..5) }
+  bench.screen([0, 0, 0, 0, 0, 0])
+  bench.radio([22, 62, 102], 160)
+  run = Run(bench)
+  expect run.tails() is [(6, 158..=162)] and run.periods() == []
+}
+
+test "a tail is found though a varying state runs low as it starts" {
+  var bench = phone()
+  bench.screen([0, 0, 0, 0])
+  bench.radio([33, 73, 113], 50)
+  for start in [24, 64, 104] {
+    bench.add(start, start + 3, 80)
+    bench.add(start + 13, start + 16, -80)
+  }
+
+  for end in [43, 83, 123] { bench.add(end, end + 4, 50) }
+  run = Run(bench)
+  expect run.tails() == [(10, 50)] and run.periods() == []
+}
+
+test "a lock that the uses beside it plainly don't have leaves neither out" {
+  var bench = phone()
+  bench.screen([0, 0, 0, 0])
+  for start in [76, 100] {
+    bench.vary(1000 * start, [-50, -50, 50, 50][..].map(each => if start == 76 {
+      each
+    } else {
+      -each
+    }))
+  }
+
+  bench.add(80, 100, 150)
+  run = Run(bench)
+  expect run.periods() is [(_, _, 150)] and run.excesses(2) is some([_, _, _, _])
+}
