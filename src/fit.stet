@@ -24,6 +24,12 @@ pub fn Design.varies_in(self, slice: TimeSlice) -> Bool {
   not @varying_mixes.is_empty() and @varying_mixes.has(slice.mix)
 }
 
+pub fn Design.with_varying_in_full(self) -> Design {
+  var design = copy self
+  for _, edit weight in design.varying_mixes { weight = 1.0 }
+  design
+}
+
 // A slice's weight is its length times its trust, which is from 0 to 1.
 pub fn Design.weight(self, slice: TimeSlice, trust: F64) -> F64 {
   weight = slice.length() * trust

@@ -26,7 +26,36 @@ const max_rounds = 50
 pub fn solve(design: Design, given: Sliced, variation: Variation, min_power: F64) -> RobustFit {
   claim least_squares.none_negative(result.fit.costs)
 
-  first = usual_levels(design, given, variation, min_power)
+  found =
+    settled(design, given, variation, usual_levels(design, given, variation, min_power), min_power)
+  has_varying_dip =
+    found.periods.any(each => each.sign < 0.0 and design.varies_in(given.slices[each.first]))
+  if not has_varying_dip { return found }
+
+  // A drain in a state's little steady time can pass for its cost, which makes dips of all its
+  // other time. So this starts again with that time counted in full, and keeps whichever explains
+  // more.
+  start = usual_levels(design.with_varying_in_full(), given, variation, min_power)
+  other = settled(design, given, variation, start, min_power)
+  if other.explained_time(given.slices) > found.explained_time(given.slices) {
+    other
+  } else {
+    found
+  }
+}
+
+// Fits again without the unexplained periods, until those stay the same.
+fn settled(
+  design: Design,
+  given: Sliced,
+  variation: Variation,
+  take first: Fit,
+  min_power: F64,
+) -> RobustFit {
+  claim if least_squares.none_negative(old first.costs) {
+    least_squares.none_negative(result.fit.costs)
+  }
+
   var sliced = given.allowing(variation.allowances(first.costs))
   var found = review(design, sliced, first, min_power)
   for _ in 0..max_rounds {

@@ -465,3 +465,12 @@ test "a lock that the uses beside it plainly don't have leaves neither out" {
   run = Run(bench)
   expect run.periods() is [(_, _, 150)] and run.excesses(2) is some([_, _, _, _])
 }
+
+test "a drain over a steady state's only time without variation isn't taken for its cost" {
+  var bench = phone()
+  bench.screen([0, 0, 0, 0])
+  for (start, end) in [(25, 35), (65, 75), (105, 115), (170, 176)] { bench.on("gps", start, end) }
+  bench.add(170, 176, 400)
+  run = Run(bench)
+  expect run.costs() == [30, 300, 60] and run.periods() is [(170 | 171, 175 | 176, 400)]
+}
