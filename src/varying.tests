@@ -474,3 +474,106 @@ test "a drain over a steady state's only time without variation isn't taken for 
   run = Run(bench)
   expect run.costs() == [30, 300, 60] and run.periods() is [(170 | 171, 175 | 176, 400)]
 }
+
+test "a gap splits a drain that runs through varying time, and moves no cost" {
+  var bench = Bench { ..phone(), gaps: [(68_000, 72_000)] }
+  bench.screen([10, 0, -20, 10])
+  bench.add(50, 90, 40)
+  run = Run(bench)
+  expect run.periods() is [(50, 67 | 68, 40), (72, 90, 40)]
+    and run.excesses(2) is some([_, _, _, _])
+  expect run.costs() == [30, 300]
+}
+
+test "a stretch of varying time goes on from one row to the next" {
+  var bench = phone()
+  bench.screen([0, 0, 0, 0, 0])
+  for start in [80, 225, 240, 255, 270] { bench.on("cpu", start, start + 10) }
+  (end, seen_until, count) = each((95, 95, 5), (65, 60, 4), (85, 60, 4))
+  bench.add(50, end, 40)
+  run = Run(bench)
+  expect run.periods() is [(50, to, 40)] and (to == seen_until or to == seen_until - 1)
+  expect run.costs() == [30, 630, 300] and [2, 3].all(row => run.excesses(row)?.size == count)
+}
+
+test "a varying state's own tail is listed, though it's less than that state's allowance" {
+  var bench = phone()
+  bench.radio([20, 50, 80, 110], 30)
+  for start in [21, 51, 81, 111] { bench.vary(1000 * start, [100, -100]) }
+  run = Run(bench, "radio=20")
+  expect run.tails() == [(6, 30)] and run.periods() == [] and run.costs() == [30, 700]
+}
+
+test "a mean row takes its states' largest percentage of what it adds" {
+  var bench = Bench { ..phone(), period: 100 }
+  for name in ["big", "little"] {
+    for speed in 0..=6 { bench.state(name, "speed{speed}", 50 * speed, 50 * speed) }
+  }
+
+  for at in 0..36 {
+    start = 20_000 + 7000 * at
+    bench.use("big", "speed{1 + at / 6}", start, start + 5000)
+    bench.use("little", "speed{1 + at % 6}", start, start + 5000)
+    bench.vary(start + 1000, [70, -70])
+  }
+
+  run = Run(bench, "big=5,little=20")
+  row = run.results.findings[2]
+  expect row.is_pool and row.allowance == 70_000 and run.excesses(2) == List.filled(36, 0)
+  expect run.lists_nothing() and row.verdict == :right
+}
+
+// Ten minutes in which a screen, a processor and a radio each stray by up to 25% from second to
+// second. The screen's estimate is 200 mW too low, and the processor's 270 too high.
+fn ten_minutes(seed: Int) -> Bench {
+  var rng = random.new(seed)
+  var bench = Bench { length: 600_000, period: 250, noise: 3.0, seed, offset: 2000 }
+  for (start, end) in [(3000, 7000), (589_000, 595_000)] {
+    bench.mark(start, end)
+    bench.draw(start, end, 4000)
+  }
+
+  for (name, estimate, actual, longest) in [
+    ("screen", 220, 420, 80),
+    ("cpu", 900, 630, 15),
+    ("radio", 700, 700, 10),
+  ] {
+    bench.state(name, "off", 10, 10)
+    bench.state(name, "on", estimate, actual)
+    var start = rng.between(10, 40)
+    while start < 570 {
+      end = min(start + rng.between(4, longest), 580)
+      bench.on(name, start, end)
+      reach = (actual - 10) / 4
+      bench.vary(1000 * start, List.filled_by(end - start, _ => rng.between(-reach, reach)))
+      start = end + rng.between(15, 50)
+    }
+  }
+
+  bench
+}
+
+const with_room = "screen=35,cpu=35,radio=35"
+
+test "a working phone's wrong estimates are reported, with no false periods" {
+  set_time_limit(120s)
+  run = Run(ten_minutes(each(0..60)), with_room)
+  expect run.results.findings[2..].map(row => row.verdict)
+    is [:too_low, :too_high, :right | :unsure]
+  expect run.lists_nothing()
+}
+
+test "a lock on that phone is one period, and gets no right estimate called wrong" {
+  set_time_limit(120s)
+  var bench = ten_minutes(each(0..60))
+  rests = bench.profile().cheapest_states(_ => true)
+  resting =
+    bench.log().timeline.spans_where(mix => mix == rests).filter(span => span.length() >= 4_000_000)
+  (start, end) =
+    (whole(resting[resting.size / 3].start) + 2, whole(resting[2 * resting.size / 3].end) - 2)
+  bench.add(start, end, each(40, 150, 600))
+  run = Run(bench, with_room)
+  expect run.results.findings[2..].map(row => row.verdict)
+    is [:too_low, :too_high, :right | :unsure]
+  expect run.periods() is [(from, to, _)] and (from, to) == (start, end) and run.tails() == []
+}
