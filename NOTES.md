@@ -60,5 +60,9 @@ With `--varies`:
 - A drain's second's worth of `--min-drain`, and what has to stand clear of the noise, only count what's outside the allowance. Variation within the allowance isn't noise.
 - A use's length is the logged one, on the phone's clock. A gap doesn't end a use or a stretch of varying time. A use or a part with no fitted time is no measurement.
 - A steady row's cost and margin come from its time without variation alone, if that's enough to tell it from the other rows. A tail that's only measured while something varies gets its margin as such a row does, with a measurement for each time that it's drawn.
-- The allowance could hide a steady drain that's under the allowance plus `--min-drain`. It could hide one of up to twice the allowance plus `--min-drain` if the power beside the drain's edge fits both with it and without it.
+- The allowance could hide a steady drain that's under the allowance plus `--min-drain`. It could hide one of up to twice the allowance plus `--min-drain` if the power beside the drain's edge fits both with it and without it, or the mean power there is halfway to that. Only the time whose allowance is that wide is left out.
+- For a row that's measured without variation, the rule on half of its time being unexplained only counts that steady time.
+- A drain that's carried through varying time has to be seen for half a second. An edge that the allowance could hide isn't taken to be at a logged change.
+- Power that the allowance could hide in a burst's first use is taken to come with that use, so it can be a tie.
+- `--varies` may be given more than once, and its lists are joined.
 - A stretch that's left out of the fit isn't in the time that "the costs rest on", and doesn't count as unexplained time.
