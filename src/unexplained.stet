@@ -98,8 +98,8 @@ fn as_far_as_seen(
   var joined = List<(Int, Int)>()
   for (first, end) in drains {
     if first == end { continue }
-    before = joined.find_last_where(each => each.1 == first)
-    if before is some(at) and sliced.allowance(first - 1) + sliced.allowance(first) > 0.0 {
+    varies = first > 0 and sliced.allowance(first - 1) + sliced.allowance(first) > 0.0
+    if varies and joined.find_last_where(each => each.1 == first) is some(at) {
       joined[at].1 = end
     } else {
       joined.push((first, end))
