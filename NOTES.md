@@ -1,12 +1,9 @@
 # Notes
 
 ## Open questions
-- **Which is true, a lock in each of a state's pauses, or one lock from its first use to its last?** The meter can't say. A use with no lock beside it settles it, and then the estimate, and then the fewer locks, as README.md says. So a screen with a wrong estimate and a lock in every pause gets a cost that's too low by the lock's power, and its row isn't marked.
-- **Does a group's tail count the time when only some of its states are logged?** It's taken not to, since that time's energy stays in the remainder. A drain that goes on across such time does count it, and is in the remainder too.
-- **What's the baseline's error when it shares its rows with other states?** Each such row that's called wrong is taken to give one, though the error may be the other state's. That errs toward `unsure`.
-- **Are weak locks in each of a varying state's pauses one drain?** A drain that's seen on both sides of a use runs through it, which lowers the cost by the locks' power. That clashes with rule 7 if a right estimate is then called too high. So where the verdict would be `too high`, the drain lasts from one use to another, and the estimate fits the cost with locks in the pauses alone, those locks are reported. The uses beside them are then left out of the fit.
-- **What's the power of a drain that runs through varying time?** It's taken to be its mean excess over the fitted costs, which includes what the varying states did then. If that's under `--min-drain`, it's the mean excess where the drain is seen.
-- **What's a mean row's allowance at one moment?** The report gives its percentage of the row's mean. While its states are fitted to add more than that mean, the percentage is taken of what they add.
+- **What does `--print-profile` do with a wrong group or mean?** Its states have no costs of their own (rule 4), so they keep their estimates, and its line is `not corrected`.
+- **What if a corrected cost is over the 10^9 mW that a profile may hold?** That profile couldn't be given back (rule 12), so the state keeps its estimate, and its line is `not corrected`.
+- **Is an "exact estimate" the file's figure, or the whole microwatts that the analysis rounds it to?** It's taken to be the file's, so 12.34567 is printed as that.
 
 ## Rules that must always hold
 1. The attributed energy and the signed remainder add up exactly to the meter's total, in whole microjoules.
@@ -20,6 +17,9 @@
 9. No state is called wrong where the baseline's error could explain it, as README.md describes.
 10. Power that stays within the allowance of `--varies` is never, by itself, listed as a drain, a dip or a tail.
 11. Without `--varies`, nothing varies, and none of the rules on varying power changes the report.
+12. A printed profile can be given back as `--profile`, with the same states. An estimate that wasn't called wrong comes back exactly as it was.
+13. With `--print-profile`, nothing under Wrong estimates is passed over in silence.
+14. Without `--print-profile`, none of the rules on the printed profile changes the report.
 
 ## Other rules
 - The meter's total is the whole recording. Energy from before or after the log is part of the remainder, and has its own line there.
@@ -34,14 +34,17 @@
 - The fit leaves out the time within `--settle` of a state change, or within the alignment's error if that's more. So states that are logged that close together share a row, even if their uses don't pair off.
 - A marker's pulse can occur together with a state. While only some of a group's states are logged, the baseline and other rows still count that time, but a mean that has those states doesn't.
 - A group's tail is timed from the end of whichever of its states fits best, and names them all.
+- A drain that goes on across the time when only some of a group's states are logged counts that time, though the group's tail doesn't.
 - A state that's never active for longer than that isn't measured, and its energy stays in the remainder.
 - A component's resting state is its cheapest by the profile, of those that the meter saw. Another replaces it if the meter shows that one to be cheaper by `--min-drain`, unless the rest's estimate is zero.
 - States that are tied together in over 32 combinations, and in more than there are states, get one mean cost.
 - A group or a mean may take the whole of the baseline's error, or if that's negative, as much as the resting estimates in its cost. A row that's `ok` or `unsure` anyway gets no line about that error.
+- When the baseline shares its rows with other states, each such row that's called wrong gives an error of the baseline, though the error may be the other state's.
 - An estimate that's off by 1 mW or less is never called wrong.
 - A tail must be at least `--min-drain` and last about 0.2 s or two samples, whichever is longer. Power that lingers only once is unexplained drain, and so may be a fainter stage that only follows a burst's final use. If two activities always end together, the tail names both.
 - A tail need only stand clear of the noise, and not of how much states vary from use to use.
 - A lock that's released at a logged change can be a burst's tie.
+- A state with a wrong estimate and a lock in every pause may get a cost that's too low by the lock's power, and its row isn't marked.
 - The estimate settles a tie between a rarely used state and a drain that starts or stops with it. When up to two of a state's steps disagree with its estimate, and at least as many agree to within `--min-drain`, those that agree are believed. The same goes for states that are switched up to ten times and step into each other.
 - A burst's two costs are compared with its estimate as they're printed, to 0.1 mW, and the estimate is the row's whole one. A pause only counts as far as the meter measured it.
 - If a burst's extra power is seen to end in a pause, there's no tie. It's a tail if it ends at the same lag twice, or if the estimate says so by the rule for ties. Otherwise it's drain, and the row is judged as usual. So it is for a burst whose first state begins no later use.
@@ -63,6 +66,15 @@ With `--varies`:
 - The allowance could hide a steady drain that's under the allowance plus `--min-drain`. It could hide one of up to twice the allowance plus `--min-drain` if the power beside the drain's edge fits both with it and without it, or the mean power there is halfway to that. Only the time whose allowance is that wide is left out.
 - For a row that's measured without variation, the rule on half of its time being unexplained only counts that steady time.
 - A drain that's carried through varying time has to be seen for half a second. An edge that the allowance could hide isn't taken to be at a logged change.
+- A drain that's seen on both sides of a varying use runs through it, with one exception. If the verdict would then be `too high`, the drain lasts from one use to another, and the estimate fits the cost with locks in the pauses alone, those locks are reported. The uses beside them are then left out of the fit.
+- The power of a drain that runs through varying time is its mean excess over the fitted costs, which includes what the varying states did then. If that's under `--min-drain`, it's the mean excess where the drain is seen.
+- The report gives a mean row's allowance as its percentage of the row's mean. While its states are fitted to add more than that mean, the percentage is taken of what they add.
 - Power that the allowance could hide in a burst's first use is taken to come with that use, so it can be a tie.
 - `--varies` may be given more than once, and its lists are joined.
 - A stretch that's left out of the fit isn't in the time that "the costs rest on", and doesn't count as unexplained time.
+
+With `--print-profile`:
+- The `not corrected` lines come after the profile, and only if it was written. If they can't be written, the exit code is 3 (rule 13).
+- A closed pipe counts as a profile that can't be written.
+- Names are printed as they were read, without the spaces around them. Control characters are kept in the profile, and replaced in a `not corrected` line as they are in the report.
+- An estimate under about 10^-323 mW, which is too small to tell from zero, is printed as 0.
