@@ -1,9 +1,15 @@
 // The phone's own estimates: its components, their states and what it thinks each one draws.
+import csv
 import ./sheet { BadRow }
 import ./units { Cost }
 
 // States and components are known by their positions in the profile's lists.
-pub data State { component: Int, name: Text, estimate: Cost? }
+pub data State {
+  component: Int,
+  name: Text,
+  estimate: Cost?,
+  written: Text? = none,  // the estimate as a file gave it, which may be finer than a microwatt
+}
 
 // The marker is a component of every profile. The phone has no estimate for its pulses.
 pub const marker_component = 0
@@ -26,10 +32,16 @@ pub fn Profile.new() -> Profile {
 
 pub fn Profile.add_row(edit self, cells: [Str]) {
   estimate = Cost.of(sheet.power_cell(cells[2])) else fail BadRow { reason: "power_mw is negative" }
-  @add(cells[0], cells[1], estimate)
+  @add(cells[0], cells[1], estimate, cells[2])
 }
 
-pub fn Profile.add(edit self, component_name: Str, name: Str, estimate: Cost) {
+pub fn Profile.add(
+  edit self,
+  component_name: Str,
+  name: Str,
+  estimate: Cost,
+  written: Str? = none,
+) {
   if component_name.is_empty() or name.is_empty() { fail BadRow { reason: "a name is blank" } }
   component = @components.find_where(each => each == component_name) else @components.size
   if component == marker_component {
@@ -41,7 +53,32 @@ pub fn Profile.add(edit self, component_name: Str, name: Str, estimate: Cost) {
   }
 
   if component == @components.size { @components.push(component_name) }
-  @states.push(State { component, name, estimate })
+  @states.push(State { component, name, estimate, written })
+}
+
+// The profile as a file that can be read back.
+pub fn Profile.text(self) -> Text {
+  var file = csv.Writer.for_programs(',', line_ending: :lf)
+  for row in @rows() { file.write_row(row) }
+
+  // Reading drops one CR from the end of each line, even inside a quoted name.
+  file.take_text().replace("\r\n", "\r\r\n")
+}
+
+// The header, and then each state but the marker's.
+fn Profile.rows(self) -> List<List<Text>> {
+  var rows: List<List<Text>> = [columns.map(column => copy column)]
+  for state in @states[marker_on + 1..] {
+    rows.push([@components[state.component], state.name, state.power_text()])
+  }
+
+  rows
+}
+
+fn State.power_text(self) -> Text {
+  estimate = @estimate else panic("only a marker's pulse has no estimate")
+  units.plain_decimal(@written else units.exact_milliwatts(estimate))
+    else panic("an estimate is a number")
 }
 
 pub fn Profile.find(self, component_name: Str, name: Str) -> Int? {

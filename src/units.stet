@@ -1,5 +1,6 @@
 // Times are whole microseconds and powers are whole microwatts, so energy is exact in picojoules.
 // The files and the report use seconds and milliwatts.
+import decimal
 
 // A clock's reading, up to 300 years either side of its zero. Unix times fit.
 pub type Time = Int where -10_000_000_000_000_000 <= it <= 10_000_000_000_000_000
@@ -72,6 +73,23 @@ pub fn milliwatts(power: Int) -> Text {
   "{ShownMilliwatts.units(power.mul_div(1, 100, :half_even) else never)}"
 }
 
+// Shows a power to the microwatt.
+pub fn exact_milliwatts(power: Int) -> Text { "{Milliwatts.units(power)}" }
+
+// Spells a number with no exponent and no needless zeros, and keeps all of its digits.
+pub fn plain_decimal(text: Str) -> Text? {
+  // This covers 1e-9999999999 too, whose zeros wouldn't fit in memory.
+  if (try text.to_float()) == 0.0 { return "0" }
+
+  number = try decimal.split(text)
+  (digits, exponent) = number.significant()
+  sign = if number.is_negative { "-" } else { "" }
+  if exponent >= 0 { return "{sign}{digits}{"0".repeat(exponent)}" }
+  padded = digits.pad_start(1 - exponent, '0')
+  point = padded.size + exponent
+  "{sign}{padded[..point]}.{padded[point..]}"
+}
+
 test parse_seconds {
   "1.5"               => 1_500_000
   "-2e-3"             => -2000
@@ -93,4 +111,19 @@ test seconds {
   1_234_567 => "1.235"
   -400      => "0.000"
   -20_000   => "-0.020"
+}
+
+test plain_decimal {
+  "900.0"                   => "900"
+  "+012.3450"               => "12.345"
+  "1e2"                     => "100"
+  "1.25E1"                  => "12.5"
+  ".5"                      => "0.5"
+  "4e-7"                    => "0.0000004"
+  "-4e-7"                   => "-0.0000004"
+  "0.123456789012345678901" => "0.123456789012345678901"
+  "-0.000"                  => "0"
+  "0e9999999999"            => "0"
+  "1e-9999999999"           => "0"
+  "5 mW"                    => none
 }
