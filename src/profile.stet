@@ -56,6 +56,11 @@ pub fn Profile.add(
   @states.push(State { component, name, estimate, written })
 }
 
+pub fn Profile.set_estimate(edit self, state: Int, estimate: Cost) {
+  @states[state].estimate = estimate
+  @states[state].written = none
+}
+
 // The profile as a file that can be read back.
 pub fn Profile.text(self) -> Text {
   var file = csv.Writer.for_programs(',', line_ending: :lf)

@@ -68,10 +68,13 @@ pub fn seconds(time: Int) -> Text {
   "{ShownSeconds.units(time.mul_div(1, 1000, :half_even) else never)}"
 }
 
+fn tenths_of_milliwatts(power: Int) -> Int { power.mul_div(1, 100, :half_even) else never }
+
 // Shows a power to a tenth of a milliwatt.
-pub fn milliwatts(power: Int) -> Text {
-  "{ShownMilliwatts.units(power.mul_div(1, 100, :half_even) else never)}"
-}
+pub fn milliwatts(power: Int) -> Text { "{ShownMilliwatts.units(tenths_of_milliwatts(power))}" }
+
+// The power that `milliwatts` shows.
+pub fn shown_power(power: Int) -> Int { 100 * tenths_of_milliwatts(power) }
 
 // Shows a power to the microwatt.
 pub fn exact_milliwatts(power: Int) -> Text { "{Milliwatts.units(power)}" }
