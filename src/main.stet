@@ -1,9 +1,10 @@
-// The command: reads the files, and prints the report.
+// The command: reads the files, and prints the report or the corrected profile.
 import cli
 import io
 import system
 import ./align
 import ./analysis { Settings }
+import ./corrections
 import ./findings { Percent }
 import ./meter { Meter, Recording }
 import ./phone_log { LogReader, PhoneLog }
@@ -24,6 +25,7 @@ data Options {
   tolerance: Percent = 10,  // how far off an estimate may be before it's wrong, in percent
   min_drain: Milliwatts = 20,  // the least unexplained power to report, in mW
   varies: List<Text>,  // how far components' power may stray, in percent, as in screen=30,cpu=25
+  print_profile: Bool,  // print the corrected profile in place of the report
 }
 
 type Milliwatts = Int where 1 <= it <= 1_000_000_000
@@ -96,6 +98,20 @@ fn read_meter(options: Options) -> Meter {
     else fail bad_input(options.meter, "there are fewer than two samples")
 }
 
+fn print_profile(report: Report) {
+  corrected = corrections.apply(report.estimates, report.analysis.findings)
+  io.write_stdout(corrected.text()) catch e {
+    fail Failure { exit_code: 3, message: "the profile is incomplete: {e}" }
+  }
+
+  // If these lines are lost, only the exit code is left to say that something wasn't corrected.
+  for line in report.not_corrected(corrected) {
+    if Stderr.write(line) is not :done {
+      fail Failure { exit_code: 3, message: "the list of what wasn't corrected is incomplete" }
+    }
+  }
+}
+
 fn run(options: Options) {
   // What's printed is the report, of the analysis of the recording that was read.
   claim before Report.text(shown, shown_meter) {
@@ -104,7 +120,7 @@ fn run(options: Options) {
       and any analysis.analyze(_, _, _, _) returned results { identical(results, shown.analysis) }
   }
 
-  claim if succeeds {
+  claim if succeeds and not options.print_profile {
     any Report.text(_, _) returned text { io.printed() == text.bytes }
   }
 
@@ -121,7 +137,10 @@ fn run(options: Options) {
     fail Failure { exit_code: 1, message }
   }
 
-  text = Report { estimates, analysis: results }.text(recorded)
+  report = Report { estimates, analysis: results }
+  if options.print_profile { return print_profile(report) }
+
+  text = report.text(recorded)
   io.with_stdout(add => add(text)) catch e {
     fail Failure { exit_code: 3, message: "the report is incomplete: {e}" }
   }

@@ -2137,3 +2137,116 @@ test "a row whose every use is left out has no lowest or highest measurement" wi
       ]
   })
 }
+
+const printing = "{arguments} --print-profile"
+
+// A run that prints these rows under the header, and leaves these lines of Wrong estimates.
+fn printed_profile(rows: [Str], left: [Str] = []) -> CommandResult {
+  CommandResult {
+    exit_code: 0,
+    stdout: "component,state,power_mw\n" + rows.map(row => "{row}\n").join(""),
+    stderr: left.map(line => "not corrected: {line}\n").join(""),
+  }
+}
+
+fn expect_profile(bench: Bench, rows: [Str], left: [Str] = [], options: Str = "") {
+  with_bench(bench, () => {
+    expect run_command("{printing}{options}") == printed_profile(rows, left)
+  })
+}
+
+test "the printed profile corrects a wrong estimate, and keeps one that's close" with scenarios {
+  var bench = scripted_phone()
+  for start in [11_000, 26_000, 36_000] { bench.draw(start, start + 6000, 120) }
+  for start in [52_000, 66_000] { bench.draw(start, start + 6000, 4) }
+  bench.draw(45_000, 80_000, 80)
+  expect_profile(bench, ["cpu,idle,30", "screen,off,0", "screen,on,420", "gps,off,0", "gps,on,60"])
+}
+
+test "it keeps the given order and exact estimates, and drops other columns" with scenarios {
+  bench = two_speeds(idle: 30, slow: 260, fast: 630, screen: 100)
+  with_bench(bench, () => {
+    write_file("meter.csv", bench.files()[2].1.replace(",260000e-3", ",260.260"))
+    write_file(
+      "profile.csv",
+      """
+        power_mw,state,component,note
+        900.0,fast,cpu,from the data sheet
+        0.000,off,screen,
+         30 , idle , cpu ,
+        0,off,"wifi, 5 GHz",
+        12.345,"scan ""fast"\"","wifi, 5 GHz",never used
+        1e2,on,screen,
+        200.00,slow,cpu,
+
+        """,
+    )
+    expect run_command(printing) == printed_profile([
+      "cpu,fast,630",
+      "screen,off,0",
+      "cpu,idle,30",
+      `"wifi, 5 GHz",off,0`,
+      `"wifi, 5 GHz","scan ""fast""",12.345`,
+      "screen,on,100",
+      "cpu,slow,260.3",
+    ])
+  })
+}
+
+test "a tail has no place in it, and is named as not corrected" with scenarios {
+  var bench = requests([40_000, 49_000, 58_000], 700, screen_power: 420)
+  bench.draw(40_000, 70_000, 250)
+  expect_profile(
+    bench,
+    ["cpu,idle,30", "screen,off,0", "screen,on,420", "radio,idle,0", "radio,active,700"],
+    ["radio active lingers for 8.0 s: the phone counts 4.500 J too little."],
+  )
+}
+
+test "so is a wrong baseline, and a state that it may explain keeps its estimate" with scenarios {
+  expect_profile(
+    two_speeds(idle: 80, slow: 200, fast: 630, screen: 150),
+    ["cpu,idle,30", "cpu,slow,200", "cpu,fast,580", "screen,off,0", "screen,on,150"],
+    ["baseline draws 80.0 mW, not 30.0: the phone counts 5.500 J too little."],
+  )
+}
+
+test "a state in a tie that isn't settled keeps its estimate" with scenarios {
+  var bench = requests([40_000, 49_000, 58_000], 300, screen_power: 200)
+  bench.draw(40_000, 70_000, 250)
+  expect_profile(bench, [
+    "cpu,idle,30", "screen,off,0", "screen,on,200", "radio,idle,0", "radio,active,300",
+  ])
+}
+
+test "so does a varying state with too few measurements" with scenarios {
+  var bench = working_phone()
+  bench.state("cpu", "busy", 900, 630)
+  bench.switched("screen", 300)
+  for (second, excess) in [(11, 105), (21, 135), (31, 115), (41, 125)] {
+    bench.work("screen", "on", second, excess, [0; 6])
+  }
+
+  for (second, excess) in [(55, 20), (66, -20), (78, 0)] {
+    bench.work("cpu", "busy", second, excess, [0; 6])
+  }
+
+  rows = ["cpu,idle,30", "cpu,busy,900", "screen,off,0", "screen,on,420"]
+  expect_profile(bench, rows, options: " --varies screen=30,cpu=25")
+}
+
+test "a run that gets no report fails in the same way, and prints no profile" with scenarios {
+  (option, exit_code, words) = each(
+    ("", 1, "markers"),
+    ("--varies torch=10", 2, "torch"),
+    ("--max-step 0s", 2, "must be above 0s"),
+  )
+  bench = scripted_phone()
+  unmarked = bench.files()[1].1.lines().filter(line => not line.contains("marker"))
+  with_bench(bench, () => {
+    write_file("log.csv", (unmarked + ["110,cpu,idle"]).join("\n"))
+    run = run_command("{printing} {option}")
+    expect run == run_command("{arguments} {option}")
+    expect run.exit_code == exit_code and run.stdout == "" and run.stderr.contains(words)
+  })
+}

@@ -2,6 +2,7 @@
 import printf
 import unicode
 import ./analysis { Analysis, Lingering }
+import ./corrections
 import ./findings { Finding }
 import ./ledger { Ledger }
 import ./measurements { least_count }
@@ -84,15 +85,32 @@ fn missed_joules(finding: Finding, estimate: Int) -> F64 {
   F64(finding.corrected - estimate) * F64(finding.time) / 1e12
 }
 
+// A line of Wrong estimates. `row` is its finding's position, or none for a tail.
+data Mistake { joules: F64, line: Text, row: Int? }
+
+fn Report.wrong_estimates(self) -> List<Text> { @mistakes().map(mistake => mistake.line) }
+
+// A line for each wrong estimate that this profile doesn't put right.
+pub fn Report.not_corrected(self, corrected: Profile) -> List<Text> {
+  @mistakes()
+    .filter(mistake => not @is_put_right(mistake, corrected))
+    .map(mistake => "not corrected: {printf.replace_control_chars(mistake.line)}\n")
+}
+
+fn Report.is_put_right(self, mistake: Mistake, corrected: Profile) -> Bool {
+  mistake.row is some(at) and corrections.puts_right(corrected, @analysis.findings[at])
+}
+
 // The ones that matter most to the battery come first.
-fn Report.wrong_estimates(self) -> List<Text> {
-  var wrong = List<(F64, Text)>()
-  for finding in @analysis.findings {
+fn Report.mistakes(self) -> List<Mistake> {
+  var wrong = List<Mistake>()
+  for at, finding in @analysis.findings {
     if finding.verdict is :too_low | :too_high and finding.estimate is some(estimate) {
       missed = missed_joules(finding, estimate)
       powers = "draws {milliwatts(finding.corrected)} mW, not {milliwatts(estimate)}"
       effect = "{missed.abs().to_fixed(3)} J too {if missed > 0.0 { "little" } else { "much" }}"
-      wrong.push((missed.abs(), "{@title(finding)} {powers}: the phone counts {effect}."))
+      line = "{@title(finding)} {powers}: the phone counts {effect}."
+      wrong.push(Mistake { joules: missed.abs(), line, row: at })
     }
   }
 
@@ -100,10 +118,11 @@ fn Report.wrong_estimates(self) -> List<Text> {
     missed = stages.sum(stage => F64(stage.power) * F64(stage.time)) / 1e12
     length = tenths(stages[stages.size - 1].lags.end)
     effect = "the phone counts {missed.to_fixed(3)} J too little"
-    wrong.push((missed, "{@ended_states(stages[0])} lingers for {length} s: {effect}."))
+    line = "{@ended_states(stages[0])} lingers for {length} s: {effect}."
+    wrong.push(Mistake { joules: missed, line, row: none })
   }
 
-  wrong.sorted_by(each => -each.0).map(each => each.1)
+  wrong.sorted_by(mistake => -mistake.joules)
 }
 
 fn Report.cost_rows(self) -> List<List<Text>> {

@@ -26,3 +26,32 @@ if [ -w /dev/full ]; then
   [ "$status" = 3 ] || { echo "expected exit code 3, not $status"; exit 1; }
   grep -qF 'the report is incomplete' errors
 fi
+
+# Nor is a profile, or its list of what wasn't corrected.
+print_profile() {
+  "$PROGRAM" --profile profile.csv --log log.csv --meter meter.csv --print-profile && echo 0 > status ||
+    echo $? > status
+}
+
+expect_status() {
+  [ "$(cat status)" = "$1" ] || { echo "expected exit code $1, not $(cat status)"; exit 1; }
+}
+
+print_profile > printed 2> errors
+expect_status 0
+diff profile.csv printed
+grep -q '^not corrected: baseline draws 80.0 mW, not 50.0' errors
+
+if [ -w /dev/full ]; then
+  print_profile > /dev/full 2> errors
+  expect_status 3
+  grep -qF 'the profile is incomplete' errors
+  print_profile > printed 2> /dev/full
+  expect_status 3
+fi
+
+# This pipe's only reader is closed before the program starts.
+mkfifo pipe
+exec 3<> pipe 4> pipe 3<&-
+print_profile >&4 2> errors
+expect_status 3
