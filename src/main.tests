@@ -2250,3 +2250,83 @@ test "a run that gets no report fails in the same way, and prints no profile" wi
     expect run.exit_code == exit_code and run.stdout == "" and run.stderr.contains(words)
   })
 }
+
+test "a wrong group keeps its estimates, and the lines are in the report's order" with scenarios {
+  var bench = phone()
+  for (start, end) in [(12_000, 17_000), (24_000, 26_000)] { bench.draw(start, end, 100) }
+  rows: List<Str> = [
+    "screen,off,0", "screen,on,420", "screen,dim,100", "radio,idle,20", "radio,active,600",
+    "gps,off,0", "gps,on,50",
+  ]
+  expect_profile(bench, rows, [
+    "radio active + gps on lingers for 2.0 s: the phone counts 1.000 J too little.",
+    "radio active + gps on draws 760.0 mW, not 650.0: the phone counts 0.770 J too little.",
+  ])
+}
+
+test "a state that's wrong and lingers is corrected, and its tail is still named" with scenarios {
+  var bench = working_phone()
+  bench.switched("\u{1b}radio", 300)
+  for start in [20_000, 40_000, 60_000] {
+    bench.use("\u{1b}radio", "on", start, start + 6000)
+    bench.draw(start, start + 6000, 400)
+    bench.draw(start + 6000, start + 10_000, 100)
+  }
+
+  // A control character stays in the name, but not in the message.
+  expect_profile(
+    bench,
+    ["cpu,idle,30", "\u{1b}radio,off,0", "\u{1b}radio,on,700"],
+    ["\u{fffd}radio on lingers for 4.0 s: the phone counts 1.200 J too little."],
+  )
+}
+
+test "a cost that's too large to give back isn't corrected" with scenarios {
+  var bench = working_phone()
+  bench.state("heater", "off", 900_000_000, 820_000_000)
+  bench.state("heater", "on", 900_000_001, 990_000_000)
+  for start in [20_000, 40_000] { bench.use("heater", "on", start, start + 6000) }
+  expect_profile(
+    bench,
+    ["cpu,idle,30", "heater,off,900000000", "heater,on,900000001"],
+    [
+      "heater on draws 1070000000.0 mW, not 900000001.0: the phone counts 2039999.988 J too little.",
+    ],
+  )
+}
+
+type Draw = Int where 0 <= it <= 1500
+
+// This works from the report's text alone.
+test "the profile and its lines are what the report calls for, and it can be given back" (
+  draws: [Draw; 3],
+  seed: u8,
+) with scenarios {
+  (idle, options) = each((30, ""), (80, ""), (30, " --tolerance 40"), (30, " --varies cpu=20"))
+  bench = Bench { ..two_speeds(idle, draws[0], draws[1], draws[2]), noise: 2.0, seed }
+  with_bench(bench, () => {
+    report = run_command("{arguments}{options}")
+    run = run_command("{printing}{options}")
+    if report.exit_code != 0 {
+      expect run == report
+      return
+    }
+
+    var left = section_in(report.stdout, "Wrong estimates").map(line => copy line.trim())
+    left.retain(line => line != "None found.")
+    var rows = List<Text>()
+    for listed in bench.listed {
+      var power = "{listed.estimate}"
+      wording = "{listed.component} {listed.state} draws "
+      if left.find_where(line => line.starts_with(wording)) is some(at) {
+        power = left.remove(at).trim_prefix(wording).cut(' ').0.trim_suffix(".0")
+      }
+
+      rows.push("{listed.component},{listed.state},{power}")
+    }
+
+    expect run == printed_profile(rows.map(row => row[..]), left.map(line => line[..]))
+    write_file("profile.csv", run.stdout)
+    expect run_command("{arguments}{options}").exit_code == 0
+  })
+}

@@ -58,6 +58,13 @@ expect_line '^ +1800000(599\.9|600\.0).* to 1800000(899\.9|900\.0).* 150\.0 '
 expect_line 'runs 80\.0 ppm fast'
 expect_line 'Gap from 1200\.095 to 1500\.120'
 
+# Its corrected profile, given back, leaves only the tail wrong.
+"$PROGRAM" --profile profile.csv --log log.csv --meter meter.csv --print-profile > corrected.csv 2> errors
+sed 's/,300$/,420/; s/,900$/,630/' profile.csv | diff - corrected.csv
+"$PROGRAM" --profile corrected.csv --log log.csv --meter meter.csv > report
+sed -n '2,/^$/s/^  /not corrected: /p' report | diff - errors
+expect_line 'radio active lingers for 6\.0 s'
+
 # The same run, with a wake lock that sticks after 400 s and is never released.
 awk -F, 'NR > 1 && $1 >= 400 { printf "%s,%.2f\n", $1, $2 + 80; next } 1' meter.csv > locked.csv
 "$PROGRAM" --profile profile.csv --log log.csv --meter locked.csv > report
