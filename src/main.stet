@@ -99,6 +99,17 @@ fn read_meter(options: Options) -> Meter {
 }
 
 fn print_profile(report: Report) {
+  // What's printed is the report's own profile, with its corrections.
+  claim if succeeds {
+    any corrections.apply(given, rows) returned corrected {
+      identical(given, report.estimates)
+        and identical(rows, report.analysis.findings)
+        and any Profile.text(shown) returned text {
+          identical(shown, corrected) and io.printed() == text.bytes
+        }
+    }
+  }
+
   corrected = corrections.apply(report.estimates, report.analysis.findings)
   io.write_stdout(corrected.text()) catch e {
     fail Failure { exit_code: 3, message: "the profile is incomplete: {e}" }
@@ -122,6 +133,10 @@ fn run(options: Options) {
 
   claim if succeeds and not options.print_profile {
     any Report.text(_, _) returned text { io.printed() == text.bytes }
+  }
+
+  claim if succeeds and options.print_profile {
+    any Profile.text(_) returned text { io.printed() == text.bytes }
   }
 
   estimates = read_profile(options.profile)

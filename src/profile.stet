@@ -72,6 +72,15 @@ pub fn Profile.text(self) -> Text {
 
 // The header, and then each state but the marker's.
 fn Profile.rows(self) -> List<List<Text>> {
+  claim result.size == 1 + @states.size - 2
+  claim every at in 2..@states.size {
+    (row, state) = (result[at - 1], @states[at])
+    row.size == 3
+      and row[0] == @components[state.component]
+      and row[1] == state.name
+      and row[2] == state.power_text()
+  }
+
   var rows: List<List<Text>> = [columns.map(column => copy column)]
   for state in @states[marker_on + 1..] {
     rows.push([@components[state.component], state.name, state.power_text()])

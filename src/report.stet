@@ -92,9 +92,20 @@ fn Report.wrong_estimates(self) -> List<Text> { @mistakes().map(mistake => mista
 
 // A line for each wrong estimate that this profile doesn't put right.
 pub fn Report.not_corrected(self, corrected: Profile) -> List<Text> {
+  // No line of Wrong estimates is passed over in silence.
+  claim if @mistakes() returns mistakes {
+    every mistake in mistakes {
+      @is_put_right(mistake, corrected) or result.has(not_corrected_line(mistake))
+    }
+  }
+
   @mistakes()
     .filter(mistake => not @is_put_right(mistake, corrected))
-    .map(mistake => "not corrected: {printf.replace_control_chars(mistake.line)}\n")
+    .map(mistake => not_corrected_line(mistake))
+}
+
+fn not_corrected_line(mistake: Mistake) -> Text {
+  "not corrected: {printf.replace_control_chars(mistake.line)}\n"
 }
 
 fn Report.is_put_right(self, mistake: Mistake, corrected: Profile) -> Bool {
