@@ -95,7 +95,8 @@ pub fn Report.not_corrected(self, corrected: Profile) -> List<Text> {
   // No line of Wrong estimates is passed over in silence.
   claim if @mistakes() returns mistakes {
     every mistake in mistakes {
-      @is_put_right(mistake, corrected) or result.has(not_corrected_line(mistake))
+      result.has(not_corrected_line(mistake))
+        or (mistake.row is some(at) and corrections.puts_right(corrected, @analysis.findings[at]))
     }
   }
 
