@@ -76,3 +76,78 @@ These follow README.md or NOTES.md, but each could hurt a user. Each was tried, 
 - **Should a cost that includes a doubted resting estimate be printed?** With the radio's estimates swapped (idle 700 and active 10), the profile gets idle 700 and active 1390, where the truth is 10 and 700. Only the baseline's line is `not corrected`.
 - **Should a cost that may include a drain have a narrow margin?** A state is used once, and draws 1200 mW against an estimate of 900. A 300 mW lock starts with it. Its corrected cost is 1499.2 ± 1.1.
 - **Should a long lock be the baseline?** One of 200 mW that's held for the last 290 s of 300 gives `baseline draws 230.0 mW, not 30.0`.
+
+## 2027-01-09, a second look, at dc0a865
+Four more bugs were seen. The code is as it was for the review above, so its three still stand.
+
+Tried, with no fault found:
+- 3,000 drawn phones with several states to a component, wrong estimates, tails, locks, gaps, drift or `--varies`, each compared with its true costs. Six costs were well outside their margins, all in varying rows, and two of those got a right estimate called wrong. In nine runs, a tail's length was off by over a second. Such rare misses weren't counted as bugs.
+- Tails that start late, rise, pulse or differ in length, and tails after a marker, a group or a use too brief to measure. Inrush, mains hum, a meter that saturates, and jittered sample times.
+- Ten minutes at 5,000 samples a second, 400 components, eight fast processors, and eight hours with 2,900 drains or with `--varies`. None took over 4 s.
+
+### Bugs
+Each uses this script, as `python3 runs.py NAME X`, and then the three files that it writes, with no other options. Each wrong answer exits with 0.
+
+```python
+import random, sys
+name, x, R = sys.argv[1], int(sys.argv[2]), random.Random(1)
+P = {"marker": {"off": 0, "on": 2000}, "radio": {"idle": 10, "connected": 300, "active": 700}, "gps": {"off": 0, "on": 60}}
+def pulses(*spans): return [("marker", "on", a, b) for a, b in spans]
+def times(end): return [t + R.randrange(20) for t in range(15, end - 40, 60)]
+T, runs, gaps, extra = 300, 1, [], lambda t: 0
+uses = pulses((2, 3), (5, 7), (290, 293))
+if name == "beat":  # a marker each minute, and x of them lost in gaps
+    T, gaps = 7200, [(1084, 1088), (1204, 1208)][:x]
+    uses = pulses(*[(t, t + 2) for t in range(5, T, 60)])
+if name == "twice":  # the log is the second run's, and the first drew 200 mW more for the radio
+    runs, gaps = 2, [(589, 591)][:x]
+    extra = lambda t: 200 * (t < T and now["radio"] == "active")
+if name == "offset":  # every reading is x mW low
+    T, uses, extra = 3600, pulses((2, 3), (5, 7), (3590, 3593)), lambda t: -x
+if name == "step": T, uses = 600, pulses((2, 3), (5, 7), (590, 593))
+starts = times(T)
+uses += [("radio", "active", t, t + 4) for t in starts] + [("gps", "on", t, t + 15) for t in times(T)]
+if name == "step":  # x is the estimate for radio active
+    uses += [("radio", "connected", t + 4, t + R.randint(12, 14)) for t in starts]
+    extra = lambda t: 250 * any(a + 4 <= t < a + 11 for a in starts)
+log, meter, was = ["time_s,component,state"], ["time_s,power_mw"], {}
+for k in range(10 * T * runs):
+    t = k / 10
+    now = {c: next(iter(P[c])) for c in P} | {c: s for c, s, a, b in uses if a <= t % T < b}
+    if t < T: log += [f"{t},{c},{s}" for c, s in now.items() if was.get(c) != s or k == 10 * T - 1]
+    was, mw = now, sum(P[c][s] for c, s in now.items()) + extra(t) + R.gauss(0, 2)
+    if not any(a <= t < b for a, b in gaps): meter.append(f"{t},{mw:.1f}")
+if name == "step": P["radio"]["active"] = x
+profile = ["component,state,power_mw"] + [f"{c},{s},{P[c][s]}" for c in ("radio", "gps") for s in P[c]]
+for file, rows in ("profile", profile), ("log", log), ("meter", meter): open(file + ".csv", "w").write("\n".join(rows) + "\n")
+```
+
+**4. With over 64 markers, two short gaps get the log aligned a minute off.**
+- Input: `python3 runs.py beat 2`. That's two hours with a marker each minute, two gaps of 4 s, and every estimate right.
+- Right answer: the log starts at 0 s and nothing is wrong, or else a refusal (rules 2 and 5). README.md advises uneven markers, but with no gap the report is right, and with one it's refused. Of the 120 markers, 118 fit at 0 s, and 117 fit a minute off.
+- What it did: "Found 63 of 64 markers, to within 0.000 s", with no warning, and the log starts at -60 s. `radio active` is 10.0 ± 0.1 mW against a true 700, `gps on` is 0.0 against 60, and about 150 drains are listed. `--print-profile` writes both costs, with nothing on standard error.
+- With 20 gaps of 10 s at random, 6 of 30 such runs were misaligned with no warning. With 60 markers, none of 90 was.
+
+**5. A gap over one marker gets another run in the same recording measured.**
+- Input: `python3 runs.py twice 1`. The meter was left on for two runs of one script, and the log is the second's. A gap of 2 s hides the second run's last marker. The radio drew 200 mW more in the first run.
+- Right answer: a refusal, since the markers fit in two ways (rule 5). Each run has every marker that the meter could have seen. Without the gap, it's refused. With the first run cut out of the file, it's aligned on two markers, and nothing is wrong.
+- What it did: it measured the first run, with "Found 3 of 3 markers" and no warning. `radio active` is `too low`, at 899.9 ± 0.6 mW, and `--print-profile` writes that.
+
+**6. One state's wrong estimate hides its tail, and gets the next state's right estimate called wrong.**
+- Input: `python3 runs.py step 300`. The radio goes from active (700 mW) to connected (300 mW) for 8 to 10 s, and then to idle. A tail of 250 mW follows each step down from active, for 7 s. The profile wrongly has 300 for active too.
+- Right answer: `radio active` is too low and lingers for 7.0 s, and `radio connected` is `ok` (rule 8). With an estimate of 301, that is the report. README.md has a limit for a tail in a state that the run has nowhere else, but it's for bursts. These uses are about a minute apart, and each shows 300 mW after the tail.
+- What it did: no tail, and `radio connected` is `too low`, at 550.1 ± 0.3 mW. Its time at the true cost is listed as drawing less. `--print-profile` writes 550.1, with nothing on standard error.
+- The tail was missed and `radio connected` blamed in 100 of 100 drawn runs, and in none with 301. An estimate of 200 does the same. In a five-minute run, the tail is listed as drains, and the row is `unsure`.
+
+**7. A meter that reads a little below zero at rest gets a right estimate called wrong.**
+- Input: `python3 runs.py offset 25`. Every reading is 25 mW low, as from a badly zeroed meter, so the resting phone reads -15 mW. NOTES.md allows negative readings.
+- Right answer: `gps on` isn't called wrong. README.md says that a state's cost is what it was measured to add, and the power steps by 60 mW at each of its 60 uses. With `offset 10`, only the baseline is wrong. A refusal or `unsure` would do too.
+- What it did: `gps on` is `too high`, at 46.0 ± 5.8 mW, and `--print-profile` writes 46. The baseline is called 0.0 mW, and nothing says that the readings were below that.
+
+### For the owner to decide
+These follow README.md or NOTES.md, but each could hurt a user. Each was tried, and exits with 0.
+
+- **Should a use that the meter never saw break up a group?** A GPS (60 mW) and a compass (100 mW) run together, and the compass is logged 0.4 s late. They share a row, which is `ok`. Add one use of the compass alone, wholly inside a gap, and both are called wrong, at 159.8 ± 0.7 and 0.2 ± 0.7 mW.
+- **Should the time before a component's first row be fitted?** Wi-Fi is idle throughout, at its right estimate of 80 mW, but its first row comes 0.5 s into the log. It's taken to be off until then. That half second gets it called too high, at 0.0 ± 3.8 mW, and the baseline too low.
+- **Should Unexplained drain say "None found" for time that it couldn't search?** A processor changes state about every 50 ms, on a meter with 10 samples a second. A 300 mW lock of 100 s isn't listed. The only signs are the states that weren't measured, and that the costs rest on 35.5 s of 300.
+- **Should a dip be the baseline?** With a dip of 25 mW for 10 to 100 s of ten minutes, a right baseline was called wrong in 220 of 500 drawn runs.
