@@ -2330,3 +2330,24 @@ test "the profile and its lines are what the report calls for, and it can be giv
     expect run_command("{arguments}{options}").exit_code == 0
   })
 }
+
+test "a state whose first row comes a second into the log keeps its right estimate" with scenarios {
+  var bench = Bench { length: 36_000, period: 100, offset: 2000 }
+  bench.mark(2000, 3000)
+  bench.mark(32_000, 34_000)
+  bench.state("cpu", "idle", 30, 30)
+  bench.state("wifi", "idle", 80, 80)
+  bench.state("wifi", "off", 0, 0)
+  bench.state("gps", "off", 0, 0)
+  bench.state("gps", "on", 60, 60)
+  for (start, end) in [(5000, 10_000), (13_000, 19_000), (24_000, 28_000)] {
+    bench.use("gps", "on", start, end)
+  }
+
+  with_bench(bench, () => {
+    on_time = run_command(arguments)
+    expect section_in(on_time.stdout, "Wrong estimates") == ["  None found."]
+    write_file("log.csv", bench.files()[1].1.replace("0e-3,wifi,idle\n0e-3,gps,off", "1,wifi,idle"))
+    expect run_command(arguments) == on_time
+  })
+}
