@@ -23,7 +23,7 @@
 
 ## Other rules
 - The meter's total is the whole recording. Energy from before or after the log is part of the remainder, and has its own line there.
-- Until its first row in the log, a component is in its cheapest state in the profile. A state that isn't in the profile is an error.
+- The log starts at its first row, even if that's the marker's. A state that isn't in the profile is an error.
 - The sample before a missing row, and the last sample, cover no time.
 - A time may be up to 10^10 s either side of zero, and a power up to 10^9 mW. A meter's reading may be negative.
 - At least two markers must be found, and more than the meter should have seen and didn't. Of more than 64 markers, 64 are used, spread evenly.

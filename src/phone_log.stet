@@ -24,11 +24,16 @@ pub type LogReader {
   now: Time? = none,
   stretches: List<Stretch> = [],
   mix_positions: Map<Mix, Int> = Map(),
+  logged: Set<Int> = Set(),  // the components that have had a row
 }
 
 pub const columns: [Str] = ["time_s", "component", "state"]
 
-// Until its first row, a component is in its cheapest state.
+// A phone takes a moment to log the states that it starts in. A component's first row counts from
+// the log's start if it's no later than this.
+const max_opening_delay = units.second
+
+// Until any later first row, a component is in its cheapest state.
 pub fn LogReader.new(profile: Profile) -> LogReader {
   LogReader { current: profile.cheapest_states(_ => true) }
 }
@@ -47,7 +52,23 @@ pub fn LogReader.add(edit self, profile: Profile, time: Time, state: Int) {
 
   if time > start { @hold(Span { start, end: time }) }
   @now = time
-  @current[profile.states[state].component] = state
+  component = profile.states[state].component
+  @current[component] = state
+  is_opening = time - (@stretches.first()?.span.start else time) <= max_opening_delay
+  if is_opening and component != marker_component and not @logged.has(component) {
+    @backdate(component, state)
+  }
+
+  @logged.add(component)
+}
+
+// The component has been in one state so far, so the mixes stay distinct and keep their positions.
+fn LogReader.backdate(edit self, component: Int, state: Int) {
+  @mix_positions = Map.of_pairs(@mix_positions.map((mix, position) => {
+    var backdated = copy mix
+    backdated[component] = state
+    (backdated, position)
+  }))
 }
 
 fn LogReader.hold(edit self, span: Span) {

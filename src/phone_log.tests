@@ -17,7 +17,7 @@ fn log_of(rows: [(Int, Str, Str)]) -> PhoneLog {
 
 test "repeated states and states that last no time leave no trace" {
   log = log_of([
-    (0, "marker", "off"),
+    (0, "screen", "off"),
     (5, "screen", "on"),
     (5, "screen", "off"),
     (7, "screen", "on"),
