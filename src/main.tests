@@ -2351,3 +2351,27 @@ test "a state whose first row comes a second into the log keeps its right estima
     expect run_command(arguments) == on_time
   })
 }
+
+// There are 80 markers, one every 20 s, and gaps hide these two.
+fn metronome(hidden: [Int]) -> Bench {
+  var bench = Bench { length: 1_600_000, period: 1000, offset: 2000 }
+  for at in 0..80 { bench.mark(4000 + 20_000 * at, 8000 + 20_000 * at) }
+  bench.gaps = hidden.map(at => (3000 + 20_000 * at, 9000 + 20_000 * at))
+  bench.state("cpu", "idle", 30, 30)
+  bench.state("radio", "idle", 0, 0)
+  bench.state("radio", "active", 700, 700)
+  for start in 32_000..1_500_000 by 120_000 { bench.use("radio", "active", start, start + 7000) }
+  bench
+}
+
+test "two gaps among many even markers don't move the log" with scenarios {
+  expect_profile(metronome([5, 10]), ["cpu,idle,30", "radio,idle,0", "radio,active,700"])
+}
+
+test "they leave two ways to align it if one hides the last marker" with scenarios {
+  with_bench(metronome([5, 79]), () => {
+    run = run_command(printing)
+    expect run.exit_code == 1 and run.stdout == ""
+    expect run.stderr.contains("its markers fit in more than one way")
+  })
+}
