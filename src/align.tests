@@ -158,3 +158,38 @@ test "two markers are found among constant bursts of activity, which also run th
 
   expect_within_a_sample(bench)
 }
+
+// The markers are alike, and fill nearly all of a row of even slots. So every whole number of slots
+// is a fit, and those with the most markers are the ones that put a marker on every pulse.
+test "the fit with the most markers is taken, or none if two have as many" {
+  set_time_limit(120s)
+  seed = each(0..100)
+  var rng = random.new(seed), slots = List<Int>(), seen = List<Int>()
+  count = rng.between(10, 260)
+  var bench = Bench { length: 10_000 * count, period: 1000, lead_in: 5000, noise: 20.0, seed }
+  bench.drift = F64(rng.between(-500, 500)) / 1e6
+  (lost_in_100, skipped_in_100) = ([2, 10, 30][rng.below(3)], rng.below(2))
+
+  // Gaps may also come at even steps, and hide all of any evenly spread sample.
+  stride = [2, 3, count, count][rng.below(4)]
+  for slot in 0..count {
+    if rng.below(100) < skipped_in_100 { continue }
+    slots.push(slot)
+    bench.mark(10_000 * slot + 2000, 10_000 * slot + 6000)
+    if rng.below(100) < lost_in_100 or slot % stride == 1 {
+      bench.gaps.push((10_000 * slot + 1000, 10_000 * slot + 7000))
+    } else {
+      seen.push(slot)
+    }
+  }
+
+  marked = Set.of(slots)
+  shifts = slots.map(slot => seen[0] - slot)
+  if shifts.count(shift => seen.all(slot => marked.has(slot - shift))) > 1 {
+    expect aligned(bench) fails :ambiguous
+  } else {
+    found = aligned(bench)
+    expect found.found.map(marker => marker.start / 10_000_000) == seen
+    expect (found.clocks.meter_time(0) - bench.meter_time(0)).abs() <= 1000 * bench.period
+  }
+}
