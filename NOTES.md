@@ -26,7 +26,8 @@
 - The log starts at its first row, even if that's the marker's. A state that isn't in the profile is an error.
 - The sample before a missing row, and the last sample, cover no time.
 - A time may be up to 10^10 s either side of zero, and a power up to 10^9 mW. A meter's reading may be negative.
-- At least two markers must be found, and more than the meter should have seen and didn't. Of more than 64 markers, 64 are used, spread evenly.
+- At least two markers must be found, and more than the meter should have seen and didn't. So must more than one for every 64 in the log, or part of 64.
+- Of more than 128 markers, a fit may be missed, and the run refused, if gaps hide nearly all of two evenly spread sets of up to 64.
 - A gap of up to 25 ms hides no marker. A longer one hides a marker whose edge falls in it.
 - The marker is taken to be one load. So a match whose pulses differ in height by over three times gives way to a match of as many markers whose pulses don't.
 - A match is refused if the odds that it's other activity are over 1 in 20. They start from how common such pulses are. Each logged change of at least a fifth of `--marker-rise` lowers them if the power follows it, and raises them if it doesn't.

@@ -140,10 +140,10 @@ test "one marker isn't enough" {
   expect aligned(bench) fails :too_few_markers
 }
 
-test "a long train of uneven markers is thinned out" {
+test "a long train of uneven markers is counted in full" {
   var bench = Bench { length: 150_000 }
   for i in 0..100 { bench.mark(i * 1500 + i * i % 7 * 100, i * 1500 + 1000) }
-  expect aligned(bench).tried == 64
+  expect aligned(bench).tried == 100 and aligned(bench).found.size == 100
   expect_within_a_sample(bench)
 }
 
