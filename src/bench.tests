@@ -19,6 +19,7 @@ pub data Bench {
   lead_in: Int = 2000,  // how long the meter runs before and after the log
   gaps: List<(Int, Int)> = [],
   listed: List<Listed> = [],
+  is_profile_reversed: Bool = false,
   uses: List<Use> = [],
   extras: List<Extra> = [],
 }
@@ -56,9 +57,13 @@ pub fn Bench.mark(edit self, start: Int, end: Int) {
   @draw(start, end, 2000)
 }
 
+fn Bench.profile_rows(self) -> List<Listed> {
+  if @is_profile_reversed { @listed.reversed() } else { @listed }
+}
+
 pub fn Bench.profile(self) -> Profile {
   var estimates = Profile()
-  for each in @listed {
+  for each in @profile_rows() {
     estimates.add(each.component, each.state, each.estimate * 1000)
   }
 
@@ -125,7 +130,7 @@ pub fn Bench.meter(self) -> Meter {
 
 // The three files, by name.
 pub fn Bench.files(self) -> List<(Text, Text)> {
-  listed = @listed.map(each => "{each.component},{each.state},{each.estimate}\n")
+  listed = @profile_rows().map(each => "{each.component},{each.state},{each.estimate}\n")
   rows = @log_rows().map(((time, component, state)) => "{time}e-3,{component},{state}\n")
   samples =
     @meter().samples.map(each => "{each.time}e-6,{each.power else panic("none is lost")}e-3\n")

@@ -2,7 +2,7 @@
 import random
 import ./align
 import ./analysis { Analysis, Settings }
-import ./bench { Bench }
+import ./bench { Bench, Listed }
 import ./findings { Finding, Verdict }
 import ./model { baseline }
 import ./profile
@@ -333,6 +333,28 @@ test "wrong resting estimates get no right estimate called wrong, if the baselin
   rows = Run(bench, none).results.findings
   expect rows[0].states == [baseline]
   expect rows[1..].all(row => row.verdict is not :too_low | :too_high)
+}
+
+// Some active states get an estimate that's no higher than their rest's, and come before it in the
+// profile if they're as low.
+fn misordered(bench: Bench) -> Bench {
+  var rng = random.new(bench.seed + (5 << 40)), listed = List<Listed>()
+  for each in bench.listed {
+    is_low = each.state != "rest" and rng.below(2) == 0
+    estimate = bench.actual(each.component, "rest") * rng.below(2) / 2
+    listed.push(if is_low { Listed { ..each, estimate } } else { each })
+  }
+
+  Bench { ..bench, listed, is_profile_reversed: true }
+}
+
+test "the state that draws the least is the resting one, whatever the others' estimates" {
+  set_time_limit(120s)
+  bench = misordered(phone(each(0..seeds), [100]))
+  run = Run(bench, each(none, bench.lock(:anywhere)))
+  estimates = bench.profile()
+  expect run.results.solution.model.rests[1..].all(rest => estimates.states[rest].name == "rest")
+  expect run.faults() == []
 }
 
 test "a steady drain changes no cost or verdict on a phone of any shape" {
