@@ -37,7 +37,8 @@
 - A group's tail is timed from the end of whichever of its states fits best, and names them all.
 - A drain that goes on across the time when only some of a group's states are logged counts that time, though the group's tail doesn't.
 - A state that's never active for longer than that isn't measured, and its energy stays in the remainder.
-- A component's resting state is its cheapest by the profile, of those that the meter saw. Another replaces it if the meter shows that one to be cheaper by `--min-drain`, unless the rest's estimate is zero.
+- Only a state that the meter saw can be a resting one, and the marker's is always `off`. Of states that draw about the same, the profile's cheapest is taken.
+- If the meter can be read as showing either of two states to be the cheaper, as when locks fill the pauses, the profile's rest only gives way to an account with fewer tails and unexplained periods.
 - States that are tied together in over 32 combinations, and in more than there are states, get one mean cost.
 - A group or a mean may take the whole of the baseline's error, or if that's negative, as much as the resting estimates in its cost. A row that's `ok` or `unsure` anyway gets no line about that error.
 - When the baseline shares its rows with other states, each such row that's called wrong gives an error of the baseline, though the error may be the other state's.

@@ -362,6 +362,15 @@ test "a state that draws the same as its rest doesn't replace it" {
   expect verdicts(bench)[4] == "150 100 too_high"
 }
 
+test "a rest that's estimated at zero gives way to a state that draws just --min-drain less" {
+  (actual, rest) = each((29, "link on"), (30, "link off"))
+  var bench = phone()
+  bench.state("link", "off", 10, 10)
+  bench.state("link", "on", 0, actual)
+  for start in [10_000, 30_000] { bench.use("link", "on", start, start + 6000) }
+  expect bench.profile().label(analyzed(bench).solution.model.rests[3]) == rest
+}
+
 test "a pool that has the baseline is the whole phone's mean power" {
   var bench = Bench(72_000)
   bench.state("doze", "off", 0, 0)

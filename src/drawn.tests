@@ -352,6 +352,17 @@ test "the state that draws the least is the resting one, whatever the others' es
   set_time_limit(120s)
   bench = misordered(phone(each(0..seeds), [100]))
   run = Run(bench, each(none, bench.lock(:anywhere)))
+
+  // If a state only occurs with another component's, the meter can't say which of them is dearer.
+  if Run(phone(bench.seed, [100]), none).results.findings.any(row => row.states.size > 1) {
+    right = run.results.findings.filter(row => {
+      not row.states.has(baseline) and row.estimate == run.true_cost(row)
+    })
+
+    expect right.all(row => row.verdict is not :too_low | :too_high)
+    return
+  }
+
   estimates = bench.profile()
   expect run.results.solution.model.rests[1..].all(rest => estimates.states[rest].name == "rest")
   expect run.faults() == []

@@ -193,6 +193,13 @@ fn active_groups(grouping: Grouping, mix: Mix, rests: Mix, pairs: [Pair]) -> Lis
   active
 }
 
+// The positions of the groups that have a state, apart from any that have the baseline too.
+pub fn Model.terms_with(self, state: Int) -> List<Int> {
+  List
+    .filled_by(@groups.size, term => term)
+    .filter(term => @groups[term].has(state) and not @groups[term].has(baseline))
+}
+
 // For how long any of these groups was active, and for how long each was.
 pub fn Model.times_of(self, entry: [Int], mix_times: [Int]) -> (Int, List<Int>) {
   claim result.0 == @time_of(entry, mix_times)

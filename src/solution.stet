@@ -21,7 +21,7 @@ import ./units { Cost, Span }
 import ./unsliced { Unsliced }
 import ./varies { Varies }
 
-part settling, varying_costs
+part rests, settling, varying_costs
 
 // The power that lingers after one kind of ending. Each stage is a range of lags.
 pub data Tail { ending: Ending, stages: List<Span> }
@@ -95,37 +95,27 @@ pub fn solve(
   rests = model.usual_rests(estimates, timeline, sliced.slices)
   var best = try solve_with_rests(estimates, timeline, meter, sliced, pairs, reach, work, rests)
 
-  // The phone may even be wrong about which state is the cheapest. A state that's below its rest is
-  // held at zero, so try it as the rest, and see whether the old one then costs more. A rest
-  // that's estimated at zero is taken to be off, and nothing is cheaper than that.
-  for state in 0..estimates.states.size {
-    component = estimates.states[state].component
-    rest = best.model.rests[component]
-    if estimates.states[rest].estimate == 0 or not best.is_held_at_zero(state) { continue }
-    var swapped = copy best.model.rests
-    swapped[component] = state
-    trial = solve_with_rests(estimates, timeline, meter, sliced, pairs, reach, work, swapped)
-      else continue
-    if trial.surely_costs(rest, F64(reach.min_power)) { best = trial }
+  // The likely rests are tried together, since one wrong rest can spoil the fit for another.
+  var settled = Set.of(rests)
+  loop {
+    likely = best.likely_rests(estimates, timeline, sliced, settled, reach.min_power)
+    changed = likely.filter(state => not settled.has(state))
+    if changed.is_empty() { return best }
+    trial = solve_with_rests(estimates, timeline, meter, sliced, pairs, reach, work, likely)
+      else return best
+    refuted = changed.filter(state => {
+      rest = best.model.rests[estimates.states[state].component]
+      not trial.bears_out(state, rest, best, reach.min_power)
+    })
+
+    settled.extend(if refuted.is_empty() { changed } else { refuted })
+    if refuted.is_empty() { best = trial }
   }
-
-  best
 }
 
-// Is none for a state that's a rest, is grouped with others or wasn't measured.
-fn Solution.own_term(self, state: Int) -> Int? {
-  term = try @model.groups.find_where(group => group == [state])
-  if @model.entries.any(entry => entry == [term]) { term } else { none }
-}
-
-fn Solution.is_held_at_zero(self, state: Int) -> Bool {
-  @own_term(state) is some(term) and @costs[term] == 0
-}
-
-fn Solution.surely_costs(self, state: Int, power: F64) -> Bool {
-  @own_term(state) is some(term)
-    and @margin(term) is some(margin)
-    and F64(@costs[term] - margin) >= power
+// While only some of the states that occur together are logged, any of them may really be active.
+fn without_splits(fitted: Model, timeline: Timeline, sliced: Sliced) -> Sliced {
+  sliced.without(timeline.spans_where(mix => pairing.is_split(fitted.pairs, mix)))
 }
 
 fn solve_with_rests(
@@ -142,9 +132,8 @@ fn solve_with_rests(
     solved.model.is_grouped_for(timeline.mixes, whole.slices) and solved.model.has_pairs_from(pairs)
   }
 
-  // While only some of the states that occur together are logged, any of them may really be active.
   fitted = Model(estimates, timeline, whole.slices, pairs, rests)
-  unsplit = whole.without(timeline.spans_where(mix => pairing.is_split(fitted.pairs, mix)))
+  unsplit = without_splits(fitted, timeline, whole)
   if unsplit.slices.is_empty() { return none }
 
   min_power = F64(reach.min_power)

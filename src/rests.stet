@@ -1,0 +1,88 @@
+// The phone may even be wrong about which of a component's states is the cheapest. A fit holds a
+// state that's below its rest at zero, so this looks for such states with costs of either sign.
+part of solution
+
+// Whether a state was fitted to add at least this much to its rest, beyond any margin that it has.
+fn Solution.adds(self, state: Int, power: Int) -> Bool {
+  terms = @model.terms_with(state)
+  not terms.is_empty() and terms.all(term => {
+    shown((@costs_with_tails.get(term) else @costs[term]) - (@margin(term) else 0)) >= power
+  })
+}
+
+// Whether its cost has a margin, or only lacks one because of a tie or too few measurements.
+fn Solution.has_measured(self, state: Int) -> Bool {
+  @model.terms_with(state).all(term => {
+    @margin(term) is not none or @costs_with_tails.has(term) or @excesses.has(term)
+  })
+}
+
+// Whether this solution, in which `state` has replaced `rest`, shows it to be cheaper by this much.
+// A tail or a lock that fills most of the rest's time makes it look so too. So if the solution
+// before it showed the opposite, this one has to be plainly simpler.
+fn Solution.bears_out(self, state: Int, rest: Int, before: Solution, power: Int) -> Bool {
+  if not @has_measured(rest) or not @adds(rest, power) { return false }
+  if not before.adds(state, power) { return @part_count() <= before.part_count() }
+  @part_count() < before.part_count() and @dip_count() <= before.dip_count()
+}
+
+fn Solution.dip_count(self) -> Int { @misfits.count(each => each.power < 0) }
+
+// For each component, the state that seems to draw the least, of its rest and those that aren't
+// settled. Among those that are close to that, it goes by the profile. This is only a guess.
+fn Solution.likely_rests(
+  self,
+  estimates: Profile,
+  timeline: Timeline,
+  sliced: Sliced,
+  settled: Set<Int>,
+  min_power: Int,
+) -> Mix {
+  (by_fit, by_steps) =
+    signed_costs(@model, without_splits(@model, timeline, sliced), F64(min_power))
+  var added = Map.of(@model.rests, rest => (rest, 0.0))
+  for state in profile.marker_on + 1..estimates.states.size {
+    if settled.has(state) { continue }
+
+    // Drains mislead the fit more often than tails mislead the steps. A strong tail can mislead
+    // both, but then something is left unexplained.
+    is_sure = @adds(state, min_power)
+    costs = @model.terms_with(state).map(term => {
+      if is_sure { return by_steps[term] }
+      cost = min(by_fit[term], by_steps[term])
+      if @costs[term] == 0 and not @misfits.is_empty() { min(cost, -F64(min_power)) } else { cost }
+    })
+
+    added[state] = costs.min_by(cost => cost) else continue
+  }
+
+  var least = List.filled(estimates.components.size, 0.0)
+  for state, cost in added {
+    edit own = least[estimates.states[state].component]
+    own = min(own, cost)
+  }
+
+  estimates.cheapest_states(state => {
+    added.get(state) is some(cost)
+      and cost < least[estimates.states[state].component] + F64(min_power) / 2.0
+  })
+}
+
+// What each term adds by a plain fit, and by the steps. Neither gives a negative cost, so each term
+// is made to draw more than the power ever moves by, and that's taken off again.
+fn signed_costs(fitted: Model, take sliced: Sliced, min_power: F64) -> (List<F64>, List<F64>) {
+  lift = 2.0 * (sliced.slices.map(slice => slice.power.abs()).max_by(power => power) else 0.0)
+  for edit slice in sliced.slices {
+    slice.power += lift * F64(fitted.groups_by_mix[slice.mix].size)
+  }
+
+  design = Design {
+    term_count: fitted.groups.size,
+    rows: fitted.groups_by_mix,
+    row_of: sliced.slices.map(slice => slice.mix),
+  }
+
+  by_fit = design.fit(sliced.slices, List.filled(sliced.slices.size, 1.0)).costs
+  by_steps = steps.mend(design, sliced, by_fit, [], min_power)
+  (by_fit.map(cost => cost - lift), by_steps.map(cost => cost - lift))
+}
