@@ -2439,3 +2439,36 @@ test "an active state whose estimate is 0 is corrected, and gets no tail" with s
       """
   })
 }
+
+test "a step down has its tail, though the profile has one estimate for both states"
+    with scenarios {
+  var bench = Bench { length: 440_000, period: 1000, offset: 2000 }
+  for (start, end) in [(3, 7), (421, 424), (429, 435)] { bench.mark(1000 * start, 1000 * end) }
+  bench.state("cpu", "idle", 30, 30)
+  bench.state("radio", "idle", 0, 0)
+  bench.state("radio", "connected", 300, 300)
+  bench.state("radio", "active", 300, 700)
+  for (start, end) in [
+    (13, 33),
+    (52, 73),
+    (94, 114),
+    (133, 155),
+    (176, 197),
+    (214, 234),
+    (257, 279),
+    (296, 317),
+    (338, 358),
+    (380, 401),
+  ] {
+    step = 1000 * start + 5000
+    bench.use("radio", "active", 1000 * start, step)
+    bench.use("radio", "connected", step, 1000 * end)
+    bench.draw(step, step + 11_000, 250)
+  }
+
+  expect_profile(
+    bench,
+    ["cpu,idle,30", "radio,idle,0", "radio,connected,300", "radio,active,700"],
+    ["radio active lingers for 11.0 s: the phone counts 27.500 J too little."],
+  )
+}
