@@ -446,6 +446,37 @@ test "nor does a lock that's taken with a burst's first use, and passes for its 
   expect Run(bench, Lock { start: burst.uses[0].0, end, power: burst.power }).faults() == []
 }
 
+// Adds a modem that steps down from high to low three to five times, and then rests. The tail that
+// follows each step may take it above high. Either estimate may put the two in the wrong order.
+fn Bench.step_down(edit self) -> Burst {
+  var rng = random.new(@seed + (6 << 40)), uses = List<(Int, Int)>()
+  (beat, least) = (@beat(), max(40, (5.0 * @noise).to_int_clamped()))
+  (low, length) = (rng.between(100, 300), rng.between(2 * beat, 8 * beat))
+  high = low + rng.between(least, 400)
+  estimates = [(low, low), (low, 20), (low, high), (high, high), (2 * high, high)][rng.below(5)]
+  @state("modem", "rest", 10, 10)
+  @state("modem", "low", estimates.0, low)
+  @state("modem", "high", estimates.1, high)
+  var start = rng.between(3 * beat, 20 * beat)
+  for _ in 0..rng.between(3, 5) {
+    step = start + rng.between(beat, 3 * beat)
+    end = step + length + rng.between(beat, 3 * beat)
+    @use("modem", "high", start, step)
+    @use("modem", "low", step, end)
+    uses.push((start, step))
+    start = end + rng.between(beat, 5 * beat)
+  }
+
+  Burst { uses, length, power: rng.between(least, 400) }
+}
+
+test "a step to a state that draws less has its tail, whatever their estimates" {
+  set_time_limit(120s)
+  var bench = phone(each(0..seeds), [100])
+  tail = bench.step_down()
+  expect Run(bench, none, tail).faults() == []
+}
+
 // Adds two or three sensors that run together, and returns when they really do. The log has each
 // within half a second of the one before it, so the first and the third may be further apart.
 fn Bench.sensors(edit self) -> List<(Int, Int)> {
