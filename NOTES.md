@@ -13,7 +13,7 @@
 5. The clocks are never aligned by a guess. If the markers don't fit the recording, fit it in two ways, or only fit what may be other activity, there's no report.
 6. Drain that no logged activity explains is reported as that, and isn't blamed on the states that happened to be active.
 7. Within the limits in README.md, a steady drain is reported as drain, even a lock from one logged change to another. Adding one to a recording moves no corrected cost by more than the noise does, and never gets a right estimate called wrong.
-8. Within the same limits, a tail never gets a right estimate called wrong, however closely the uses follow each other.
+8. Within the same limits, neither a tail nor another state's wrong estimate gets a right estimate called wrong, however closely the uses follow each other.
 9. No state is called wrong where the baseline's error could explain it, as README.md describes.
 10. Power that stays within the allowance of `--varies` is never, by itself, listed as a drain, a dip or a tail.
 11. Without `--varies`, nothing varies, and none of the rules on varying power changes the report.
@@ -44,6 +44,7 @@
 - When the baseline shares its rows with other states, each such row that's called wrong gives an error of the baseline, though the error may be the other state's.
 - An estimate that's off by 1 mW or less is never called wrong.
 - A tail must be at least `--min-drain` and last about 0.2 s or two samples, whichever is longer. Power that lingers only once is unexplained drain, and so may be a fainter stage that only follows a burst's final use. If two activities always end together, the tail names both.
+- A step is measured to go down if the power is lower after it by any amount, once any tail has ended. A step out of the resting state has no tail.
 - A tail need only stand clear of the noise, and not of how much states vary from use to use.
 - A lock that's released at a logged change can be a burst's tie.
 - A state with a wrong estimate and a lock in every pause may get a cost that's too low by the lock's power, and its row isn't marked.

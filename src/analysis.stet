@@ -211,7 +211,11 @@ pub fn analyze(estimates: Profile, log: PhoneLog, meter: Meter, settings: Settin
     by_mix_or_stretch(meter, timeline, solved.model, entry, times)
   }
 
-  all_endings = endings.find(estimates, timeline, solved.model.rests)
+  all_endings = endings.find(timeline, solved.model.rests, step => {
+    solution.steps_down(step, estimates, solved.model, solved.powers())
+      or solved.tails.any(tail => tail.ending == step)
+  })
+
   lingering = lingering_in(solved, meter, timeline, all_endings, guard)
   charges = found.map(finding => Charge { cost: finding.added, time: finding.time })
     + lingering.map(stage => Charge { cost: stage.power, time: stage.time })

@@ -1,25 +1,25 @@
 // The moments when activity ends, after which power may linger.
 import ./phone_log { Mix, Timeline }
-import ./profile { Profile }
 import ./units { Span }
 
 // Every time that a component steps down from one state to another. Each lull runs from such a
 // step until the component's next change.
 pub data Ending { from: Int, to: Int, lulls: List<Span> }
 
-pub fn find(estimates: Profile, timeline: Timeline, rests: Mix) -> List<Ending> {
+// A step into rest goes down, and one out of it doesn't. `is_down` decides for the others.
+pub fn find(timeline: Timeline, rests: Mix, is_down: fn(Ending) -> Bool) -> List<Ending> {
   var lulls = Map<(Int, Int), List<Span>>()
   for component, rest in rests {
     stays = stays_of(timeline, component)
     for at in 1..stays.size {
       (from, to) = (stays[at - 1].state, stays[at].state)
-      if to == rest or (from != rest and estimates.is_cheaper(to, from)) {
-        lulls.get_or_insert((from, to), []).push(stays[at].span)
-      }
+      if from != rest { lulls.get_or_insert((from, to), []).push(stays[at].span) }
     }
   }
 
-  lulls.map(((from, to), spans) => Ending { from, to, lulls: spans })
+  lulls
+    .map(((from, to), spans) => Ending { from, to, lulls: spans })
+    .filter(step => rests.has(step.to) or is_down(step))
 }
 
 pub data Stay { state: Int, span: Span }

@@ -10,7 +10,8 @@ test "only a step down is an ending, and its lull lasts until the component chan
   bench.use("radio", "idle", 30, 50)
   bench.use("marker", "on", 40, 60)
   estimates = bench.profile()
-  found = find(estimates, bench.log().timeline, estimates.cheapest_states(_ => true))
+  rests = estimates.cheapest_states(_ => true)
+  found = find(bench.log().timeline, rests, step => estimates.is_cheaper(step.to, step.from))
   expect found.map(each => (estimates.label(each.from), each.lulls)) == [
     ("marker on", [Span { start: 60_000, end: 100_000 }]),
     ("radio active", [Span { start: 30_000, end: 50_000 }]),

@@ -200,6 +200,11 @@ pub fn Model.terms_with(self, state: Int) -> List<Int> {
     .filter(term => @groups[term].has(state) and not @groups[term].has(baseline))
 }
 
+// Among those groups. It's none if there are none.
+pub fn Model.least_cost(self, state: Int, costs: [F64]) -> F64? {
+  @terms_with(state).map(term => costs[term]).min_by(cost => cost)
+}
+
 // For how long any of these groups was active, and for how long each was.
 pub fn Model.times_of(self, entry: [Int], mix_times: [Int]) -> (Int, List<Int>) {
   claim result.0 == @time_of(entry, mix_times)

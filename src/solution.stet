@@ -44,7 +44,7 @@ pub data Solution {
   allowances: Map<Int, Int> = Map(),  // for each term that varies, that of its whole entry
 }
 
-fn Solution.powers(self) -> List<F64> { @costs.map(cost => F64(cost)) }
+pub fn Solution.powers(self) -> List<F64> { @costs.map(cost => F64(cost)) }
 
 // The term of a tail's first stage.
 pub fn Solution.first_term(self, tail: Int) -> Int {
@@ -139,11 +139,10 @@ fn solve_with_rests(
   min_power = F64(reach.min_power)
   given = Variation(fitted, estimates, work.varies, unsplit.slices)
   (variation, sliced) = sized_up(fitted, given, unsplit, min_power)
-  all_endings = endings.find(estimates, timeline, rests)
-  all_bursts = bursts.find(fitted, timeline, all_endings)
-  problem = Problem {
+  no_bursts = List<Burst>()
+  plain = Problem {
     model: fitted,
-    bursts: all_bursts,
+    bursts: no_bursts,
     estimates,
     timeline,
     meter,
@@ -153,8 +152,45 @@ fn solve_with_rests(
     reach,
   }
 
-  solved = problem.with_misfits_checked(problem.solve(all_endings))
+  without_tails = plain.fit([])
+  all_endings = plain.endings(without_tails)
+  all_bursts = bursts.find(fitted, timeline, all_endings)
+  problem = Problem { ..plain, bursts: all_bursts }
+  solved = problem.with_misfits_checked(problem.solve(without_tails, all_endings))
   problem.with_locks_in_pauses(problem.with_measurements(solved, work.logged), work.logged)
+}
+
+// Whether a step goes down, by the estimates or by these costs. `change` is what those leave over.
+pub fn steps_down(
+  step: Ending,
+  estimates: Profile,
+  fitted: Model,
+  costs: [F64],
+  change: F64 = 0.0,
+) -> Bool {
+  estimates.is_cheaper(step.to, step.from)
+    or (fitted.least_cost(step.from, costs) is some(before)
+      and fitted.least_cost(step.to, costs) is some(after)
+      and shown(units.nearest(before - after - change)) > 0)
+}
+
+// A fit without a tail may have taken it for the cost of the state that it runs in. So a step also
+// counts if the power falls low enough later on, once the other states' steps are taken out.
+fn Problem.endings(self, without_tails: Solution) -> List<Ending> {
+  fitted = without_tails.powers()
+  by_fit =
+    endings.find(@timeline, @model.rests, step => steps_down(step, @estimates, @model, fitted))
+  if by_fit.size == endings.find(@timeline, @model.rests, _ => true).size { return by_fit }
+
+  sliced = @sliced_for(without_tails)
+  design = @design(sliced, [])
+  costs = @mended([], design, sliced, fitted)
+  residuals = design.residuals(sliced.slices, costs)
+  endings.find(@timeline, @model.rests, step => {
+    by_fit.has(step)
+      or (tails.net_change(step, sliced, residuals, @min_power) is some(change)
+        and steps_down(step, @estimates, @model, costs, change))
+  })
 }
 
 // What states do within their allowances isn't noise. A plain fit sizes those well enough for that,
@@ -207,10 +243,9 @@ fn Problem.unsliced(self, solved: Solution) -> Unsliced {
 // A drain can also hide a tail or pass for one, and a tail can pass for several drains. So tails
 // are also looked for with the likely drains taken out, and where several drains end alike. The
 // simplest account wins.
-fn Problem.solve(self, all_endings: [Ending]) -> Solution {
+fn Problem.solve(self, without_tails: Solution, all_endings: [Ending]) -> Solution {
   claim identical(result.model, @model)
 
-  without_tails = @fit([])
   Leftovers { drains, extras } = @leftovers(without_tails)
   var accounts: List<Solution> = [@account_from(@add_tails(without_tails, all_endings))]
   likely = steady.unlike_tails(drains)

@@ -43,6 +43,21 @@ pub fn Curve.stages(self) -> List<Span> {
   })
 }
 
+// How far the residual usually ends up above what it was just before the ending. Each lull is
+// compared by itself, so that a steady drain changes nothing. It's none without a clear step down.
+pub fn net_change(ending: Ending, sliced: Sliced, residuals: [F64], min_power: F64) -> F64? {
+  curve = Curve(ending, sliced, residuals, min_power)
+  late = curve.bins[(try curve.steps(0, curve.bins.size, step_depth).last())..]
+  var changes = List<F64>()
+  for at, lull in ending.lulls {
+    before = residuals[..sliced.positions_in(lull).0].last_items(3)
+    after = curve.usual_during(curve.lulls[at], late) else continue
+    if not before.is_empty() { changes.push(after.power - before.sum() / F64(before.size)) }
+  }
+
+  changes.sorted_by(change => change).get((changes.size - 1) / 2)
+}
+
 // Ever longer stages that could follow a tail of any shape. `gain` is how much of the curve's
 // squared error its step accounts for.
 pub data Trial { stages: List<Span>, gain: F64 }

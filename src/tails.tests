@@ -15,7 +15,7 @@ fn radio() -> Bench {
 fn stage_ends(bench: Bench) -> List<Int> {
   (estimates, timeline) = (bench.profile(), bench.log().timeline)
   sliced = slices.cut(bench.meter(), timeline, 10_000)
-  ending = endings.find(estimates, timeline, estimates.cheapest_states(_ => true))[0]
+  ending = endings.find(timeline, estimates.cheapest_states(_ => true), _ => false)[0]
   stages = Curve(ending, sliced, sliced.slices.map(slice => slice.power), 20_000.0).stages()
   stages.map(stage => stage.end / 1000)
 }
