@@ -2472,3 +2472,89 @@ test "a step down has its tail, though the profile has one estimate for both sta
     ["radio active lingers for 11.0 s: the phone counts 27.500 J too little."],
   )
 }
+
+// The radio lingers for 16 s after each use, and the processor is busy for 8 s of that.
+fn work_in_a_tail(estimate: Int, delay: Int = 0) -> Bench {
+  var bench = Bench { length: 230_000, period: 1000, offset: 2000 }
+  for (start, end) in [(3, 7), (211, 214), (219, 225)] { bench.mark(1000 * start, 1000 * end) }
+  bench.state("radio", "idle", 0, 0)
+  bench.state("radio", "active", 700, 700)
+  bench.state("cpu", "idle", 30, 30)
+  bench.state("cpu", "busy", estimate, 900)
+  for end in [20_000, 67_000, 117_000, 165_000] {
+    bench.use("radio", "active", end - 7000, end)
+    bench.use("cpu", "busy", end + delay, end + delay + 8000)
+    bench.draw(end, end + 16_000, 250)
+  }
+
+  bench
+}
+
+test "work during a tail keeps its right estimate, and the tail stays the radio's" with scenarios {
+  expect_report(work_in_a_tail(900), """
+    Wrong estimates
+      radio active lingers for 16.0 s: the phone counts 16.000 J too little.
+
+    Costs
+      State          Time s  Estimate mW  Corrected mW  ± mW  Verdict
+      baseline      230.000         30.0          30.0   0.0  ok
+      marker on      13.000            -        2000.0   0.0  no estimate
+      radio active   28.000        700.0         700.0   0.0  ok
+      cpu busy       32.000        900.0         900.0   0.0  ok
+      The baseline is the phone at rest: radio idle, cpu idle.
+      Other rows take the phone's estimates for those resting states as right.
+
+    Lingering power
+      After         While       Times    Lasting s  Extra mW  ± mW
+      radio active  radio idle      4  0.0 to 16.0     250.0   0.0
+
+    Unexplained drain
+      None found.
+
+    Energy
+                                                  µJ
+      Attributed                          96,340,000
+        baseline                           6,900,000
+        marker on                         26,000,000
+        radio active                      19,600,000
+        cpu busy                          27,840,000
+        0.0 to 16.0 s after radio active  16,000,000
+      Remainder                             +120,000
+        before or after the log             +120,000
+        in unexplained periods                     0
+        scattered                                  0
+      Meter's total                       96,460,000
+
+    Alignment
+      Found 3 of 3 markers, to within 0.000 s.
+      The log runs from 2.000 to 232.000 s on the meter's clock.
+      The markers show no drift between the clocks.
+
+    Recording
+      The meter measured 234.000 s, and the costs rest on 184.000 s of that.
+
+    """)
+}
+
+test "the work's estimate may say that it has the tail itself" with scenarios {
+  expect_profile(
+    work_in_a_tail(1150),
+    ["radio,idle,0", "radio,active,700", "cpu,idle,30", "cpu,busy,1150"],
+    ["cpu busy lingers for 8.0 s: the phone counts 8.000 J too little."],
+  )
+}
+
+test "if it's near neither cost, the radio has the tail and the work is unsure" with scenarios {
+  bench = work_in_a_tail(500, delay: each(0, 3000))
+  expect_profile(
+    bench,
+    ["radio,idle,0", "radio,active,700", "cpu,idle,30", "cpu,busy,500"],
+    ["radio active lingers for 16.0 s: the phone counts 16.000 J too little."],
+  )
+  with_bench(bench, () => {
+    costs = section_in(run_command(arguments).stdout, "Costs")
+    expect costs[4] == "  cpu busy       32.000        500.0         900.0     ?  unsure"
+    expect costs.last()
+      == "  cpu busy may instead draw 1150.0 mW and linger. Use it again after a longer pause."
+  })
+}
