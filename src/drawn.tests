@@ -477,6 +477,50 @@ test "a step to a state that draws less has its tail, whatever their estimates" 
   expect Run(bench, none, tail).faults() == []
 }
 
+// How a worker's uses go with a modem's, and which of the two has the tail.
+type Script = in_the_tail | later_in_the_tail | with_its_own_tail
+
+// Adds three to five uses of a modem, each followed by the same work. If the work's estimate may be
+// wrong, there's one more use of it, well after those.
+fn Bench.work(edit self, script: Script, is_estimate_right: Bool) -> Burst {
+  var rng = random.new(@seed + (7 << 40)), uses = List<(Int, Int)>(), work = List<(Int, Int)>()
+  (beat, least) = (@beat(), max(40, (5.0 * @noise).to_int_clamped()))
+  (cost, power) = (rng.between(100, 900), rng.between(least, 400))
+  delay = if script == :later_in_the_tail { rng.between(beat, 3 * beat) } else { 0 }
+  (busy, left) = (rng.between(beat, 4 * beat), rng.between(beat, 4 * beat))
+  estimate = if is_estimate_right { cost } else { [cost / 2, cost + power][rng.below(2)] }
+  has_own_tail = script == :with_its_own_tail
+  @state("modem", "rest", 10, 10)
+  @state("modem", "on", 500, 500)
+  @state("worker", "rest", 10, 10)
+  @state(
+    "worker",
+    "on",
+    estimate,
+    if has_own_tail and not is_estimate_right { cost + power } else { cost },
+  )
+  var start = rng.between(3 * beat, 10 * beat)
+  for _ in 0..rng.between(3, 5) {
+    end = start + rng.between(beat, 3 * beat)
+    uses.push((start, end))
+    work.push((end + delay, end + delay + busy))
+    start = end + delay + busy + left + rng.between(2 * beat, 5 * beat)
+  }
+
+  if not is_estimate_right { work.push((105 * beat, 105 * beat + busy)) }
+  for (from, to) in uses { @use("modem", "on", from, to) }
+  for (from, to) in work { @use("worker", "on", from, to) }
+  if has_own_tail { return Burst { uses: work, length: left, power } }
+  Burst { uses, length: delay + busy + left, power }
+}
+
+test "a tail goes to the right state, if the work's estimate or another use of it says which" {
+  set_time_limit(120s)
+  var bench = phone(each(0..seeds / 2), [100])
+  tail = bench.work(each(Script.all), is_estimate_right: each(true, false))
+  expect Run(bench, none, tail).faults() == []
+}
+
 // Adds two or three sensors that run together, and returns when they really do. The log has each
 // within half a second of the one before it, so the first and the third may be further apart.
 fn Bench.sensors(edit self) -> List<(Int, Int)> {
