@@ -46,6 +46,9 @@
 - A tail must be at least `--min-drain` and last about 0.2 s or two samples, whichever is longer. Power that lingers only once is unexplained drain, and so may be a fainter stage that only follows a burst's final use. If two activities always end together, the tail names both.
 - A step is measured to go down if the power is lower after it by any amount, once any tail has ended. A step out of the resting state has no tail.
 - A tail need only stand clear of the noise, and not of how much states vary from use to use.
+- A cost that the run can't tell from a tail's has no margin, even if there's no noise.
+- States that start with the work in a tail, or follow each other through it, share its tie as a burst's states do. The line for one that would draw less if the work had the tail doesn't say "and linger".
+- If the power after the work falls in stages, the work may have the first of them as its own tail, on top of the earlier state's. The estimate chooses among all of those costs, and the line for an unsettled tie gives the highest.
 - A lock that's released at a logged change can be a burst's tie.
 - A state with a wrong estimate and a lock in every pause may get a cost that's too low by the lock's power, and its row isn't marked.
 - The estimate settles a tie between a rarely used state and a drain that starts or stops with it. When up to two of a state's steps disagree with its estimate, and at least as many agree to within `--min-drain`, those that agree are believed. The same goes for states that are switched up to ten times and step into each other.

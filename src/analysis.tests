@@ -338,6 +338,56 @@ test "two tails that overlap, a gap and a drain are all told apart" {
   expect unexplained_in(bench) == [(35_050, 39_050, 500)]
 }
 
+// Each work's state, with its lags in seconds. Every estimate is right.
+fn with_work(works: [(Str, Int, Int)], period: Int = 100) -> Bench {
+  ends = [20_000, 67_000, 117_000, 165_000]
+  var bench = with_radio(Bench { ..Bench(230_000), period }, ends, 16_000)
+  for name in Set.of(works.map(work => work.0)) {
+    bench.state(name, "idle", 0, 0)
+    bench.state(name, "busy", 900, 900)
+  }
+
+  for end in ends {
+    for (name, from, to) in works { bench.use(name, "busy", end + 1000 * from, end + 1000 * to) }
+  }
+
+  bench
+}
+
+fn blames_nothing(bench: Bench) -> Bool {
+  analyzed(bench).findings.all(row => row.verdict is not :too_low | :too_high)
+}
+
+fn finds_all_right(bench: Bench) -> Bool {
+  analyzed(bench).findings.all(row => row.verdict is :right | :no_estimate)
+}
+
+test "work keeps its right estimate wherever it is in a tail" {
+  set_time_limit(120s)
+  (start, length) = (each(0..16), each(4, 8, 18))
+  bench = with_work([("cpu", start, start + length)])
+  expect finds_all_right(bench) and unexplained_in(bench).is_empty()
+  expect lingering_after(bench).size == 1
+}
+
+// The sample after a logged change isn't fitted, so the tail has to outlast the work by two.
+test "on a slow meter, it isn't blamed if the tail ends too soon after it to be measured" {
+  bench = with_work([("cpu", each(0..8), each(12..=14))], period: 1000)
+  expect blames_nothing(bench)
+}
+
+test "the work in a tail may be several uses, or several states" {
+  bench = with_work(each([("cpu", 0, 4), ("cpu", 7, 11)], [("cpu", 0, 5), ("gpu", 5, 11)]))
+  expect finds_all_right(bench) and lingering_after(bench) == ["radio active 16000 350"]
+}
+
+test "the work in a tail may have a tail of its own too" {
+  var bench = with_work([("cpu", 0, 8)])
+  for end in [28_000, 75_000, 125_000, 173_000] { bench.draw(end, end + 3000, 120) }
+  expect finds_all_right(bench)
+  expect lingering_after(bench).sorted() == ["cpu busy 3000 120", "radio active 16000 350"]
+}
+
 test "power that lingers only once is unexplained" {
   bench = with_radio(phone(), [30_000], 3050)
   expect lingering_after(bench).is_empty()

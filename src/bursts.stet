@@ -72,14 +72,14 @@ fn burst_of(used: [Used], fitted: Model, timeline: Timeline, all_endings: [Endin
   terms = List
     .filled_by(fitted.groups.size, term => term)
     .filter(term => fitted.groups[term].any(state => at_stake.has(state)))
-  are_judged = terms.all(term => {
-    fitted.estimates[term] is not none
-      and fitted.entries.any(entry => entry == [term])
-      and not fitted.groups[term].has(model.baseline)
-  })
-
-  if terms.is_empty() or not are_judged { return none }
+  if terms.is_empty() or not terms.all(term => is_judged(fitted, term)) { return none }
   Burst { terms, uses, repeats, endings: after }
+}
+
+pub fn is_judged(fitted: Model, term: Int) -> Bool {
+  fitted.estimates[term] is not none
+    and fitted.entries.any(entry => entry == [term])
+    and not fitted.groups[term].has(model.baseline)
 }
 
 fn Burst.lulls(self) -> List<Span> {

@@ -258,6 +258,9 @@ fn Design.drains_switched_in(self, by_row: [Evidence]) -> List<Set<Int>> {
   drains
 }
 
+// Only the solver's ridge bounds a variance that's this many times a plain mean's.
+const least_untold_variance = 1e9
+
 // For each entry, which is a set of terms, the standard error of what they add on average while
 // any is active. It's none if there's too little data to say, or if most of that time isn't
 // trusted, since the rest may then not be typical. Time in a drain is only trusted for an entry
@@ -301,7 +304,9 @@ pub fn Design.standard_errors(
       return none
     }
 
+    // A cost that can be traded against another's could be anything, even if there's no noise.
     time = own.sum(row => row.trusted_time)
+    if energy_variances[at] > least_untold_variance * time { return F64.infinity() }
     (energy_variances[at] * max(try overall, try worst_variance(own, entries[at].size))).sqrt()
       / time
   })

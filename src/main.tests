@@ -2558,3 +2558,34 @@ test "if it's near neither cost, the radio has the tail and the work is unsure" 
       == "  cpu busy may instead draw 1150.0 mW and linger. Use it again after a longer pause."
   })
 }
+
+test "a use outside the tail says which, whatever the estimate" with scenarios {
+  var bench = work_in_a_tail(1150, delay: each(0, 3000, 8000))
+  bench.use("cpu", "busy", 195_000, 203_000)
+  expect_profile(
+    bench,
+    ["radio,idle,0", "radio,active,700", "cpu,idle,30", "cpu,busy,900"],
+    ["radio active lingers for 16.0 s: the phone counts 16.000 J too little."],
+  )
+}
+
+test "a state that starts with the work may draw less, if the work has the tail" with scenarios {
+  var bench = Bench { ..Bench(150_000), period: 100 }
+  for (name, estimate, actual) in [("radio", 2000, 700), ("cpu", 300, 900)] {
+    bench.state(name, "off", 0, 0)
+    bench.state(name, "on", estimate, actual)
+  }
+
+  for start in [20_000, 60_000, 105_000] {
+    bench.use("radio", "on", start, start + 5000)
+    bench.use("cpu", "on", start, start + 13_000)
+    bench.draw(start + 5000, start + 21_000, 250)
+  }
+
+  with_bench(bench, () => {
+    expect section_in(run_command(arguments).stdout, "Costs").last_items(2) == [
+      "  radio on may instead draw 450.0 mW. Use it again after a longer pause.",
+      "  cpu on may instead draw 1150.0 mW and linger. Use it again after a longer pause.",
+    ]
+  })
+}

@@ -191,7 +191,10 @@ fn Report.costs(self) -> List<Text> {
   }
 
   for finding in @analysis.findings {
-    other = "may instead draw {milliwatts(finding.with_tail else continue)} mW and linger"
+    cost = finding.with_tail else continue
+
+    // A state that starts with the work in its tail may draw less, if the work has that tail.
+    other = "may instead draw {milliwatts(cost)} mW{if cost > finding.corrected { " and linger" } else { "" }}"
     lines.push("{@title(finding)} {other}. Use it again after a longer pause.")
   }
 

@@ -6,7 +6,9 @@ part of solution
 fn Solution.adds(self, state: Int, power: Int) -> Bool {
   terms = @model.terms_with(state)
   not terms.is_empty() and terms.all(term => {
-    shown((@costs_with_tails.get(term) else @costs[term]) - (@margin(term) else 0)) >= power
+    cost = F64(@costs_with_tails.get(term) else @costs[term])
+    least = max(cost - 3.0 * (@standard_errors[term] else 0.0), 0.0)
+    shown(units.nearest(least)) >= power
   })
 }
 

@@ -73,15 +73,16 @@ fn Problem.dispute(self, solved: Solution, extra: Extra) -> Dispute? {
   }
 
   if not holds_up or with_tail.stage_count() <= solved.stage_count() { return none }
-  votes = terms.map(term => {
-    basis = model.basis_of(@estimates, @model.groups[term], @model.rests)
-    cost = basis.assumed + with_tail.costs[term]
-    estimate = basis.estimate else panic("a burst's states have estimates")
-    ties.choose(estimate, shown(cost), shown(cost - power), @reach)
-  })
-
+  votes = terms.map(term => @vote(term, with_tail.costs[term], with_tail.costs[term] - power))
   choice: Choice = if extra.rival == :nothing { :tail } else { ties.agreed(votes) }
   Dispute { extra, with_tail, extras_left, power, choice }
+}
+
+// Which of two things that a term may add its estimate points to.
+fn Problem.vote(self, term: Int, with_tail: Int, other: Int) -> Choice {
+  basis = model.basis_of(@estimates, @model.groups[term], @model.rests)
+  estimate = basis.estimate else panic("only states with estimates have ties")
+  ties.choose(estimate, shown(basis.assumed + with_tail), shown(basis.assumed + other), @reach)
 }
 
 // A tie that the estimate can't settle leaves its states' costs with no margins.

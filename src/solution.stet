@@ -21,7 +21,7 @@ import ./units { Cost, Span }
 import ./unsliced { Unsliced }
 import ./varies { Varies }
 
-part rests, settling, varying_costs
+part followers, rests, settling, varying_costs
 
 // The power that lingers after one kind of ending. Each stage is a range of lags.
 pub data Tail { ending: Ending, stages: List<Span> }
@@ -156,7 +156,8 @@ fn solve_with_rests(
   all_endings = plain.endings(without_tails)
   all_bursts = bursts.find(fitted, timeline, all_endings)
   problem = Problem { ..plain, bursts: all_bursts }
-  solved = problem.with_misfits_checked(problem.solve(without_tails, all_endings))
+  simplest = problem.solve(without_tails, all_endings)
+  solved = problem.with_misfits_checked(problem.with_followers_settled(simplest, all_endings))
   problem.with_locks_in_pauses(problem.with_measurements(solved, work.logged), work.logged)
 }
 
