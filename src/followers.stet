@@ -17,7 +17,7 @@ data Ruling { account: Solution, doubts: Map<Int, Cost> = Map() }
 const max_passes = 4
 
 fn Problem.with_followers_settled(self, take solved: Solution, all_endings: [Ending]) -> Solution {
-  claim identical(result.model, @model) or identical(result, old solved)
+  claim identical(result.model, @model) or identical(result.model, old solved.model)
 
   var doubts = Map<Int, Cost>()
   for _ in 0..max_passes {
