@@ -1,16 +1,16 @@
 # Notes
 
 ## Open questions
-- **What does `--print-profile` do with a wrong group or mean?** Its states have no costs of their own (rule 4), so they keep their estimates, and its line is `not corrected`.
-- **What if a corrected cost is over the 10^9 mW that a profile may hold?** That profile couldn't be given back (rule 12), so the state keeps its estimate, and its line is `not corrected`.
-- **Is an "exact estimate" the file's figure, or the whole microwatts that the analysis rounds it to?** It's taken to be the file's, so 12.34567 is printed as that.
+- **Is it a guess to take the fit with more markers, when a gap hides the other's?** Rule 5 could be read so, as in the reviews' bug 5. The owner settled that as built, so the fuller fit is taken, and README.md lists it as a bug that remains.
+- **Whose is the tail if the work's estimate is equally near its two costs?** In a burst's tie the tail wins, but here both accounts have one. It's taken to be the earlier state's, as when the estimate is near neither.
+- **Is it a tie if a tail is seen until the work starts, and never after it?** The work has no tail in either account. So its estimate may choose the lower cost, but if it's near neither, the work gets the higher cost and its usual verdict.
 
 ## Rules that must always hold
 1. The attributed energy and the signed remainder add up exactly to the meter's total, in whole microjoules.
 2. A gap in the recording is never read as zero power. It adds no time and no energy to any figure, and moves no cost.
 3. No corrected cost is negative.
 4. States that occur together, as README.md defines it, are reported as a group, and never given separate costs.
-5. The clocks are never aligned by a guess. If the markers don't fit the recording, fit it in two ways, or only fit what may be other activity, there's no report.
+5. The clocks are never aligned by a guess. If the markers don't fit the recording, fit it in two ways with as many markers, or only fit what may be other activity, there's no report.
 6. Drain that no logged activity explains is reported as that, and isn't blamed on the states that happened to be active.
 7. Within the limits in README.md, a steady drain is reported as drain, even a lock from one logged change to another. Adding one to a recording moves no corrected cost by more than the noise does, and never gets a right estimate called wrong.
 8. Within the same limits, neither a tail nor another state's wrong estimate gets a right estimate called wrong, however closely the uses follow each other.
@@ -80,6 +80,7 @@ With `--varies`:
 - A stretch that's left out of the fit isn't in the time that "the costs rest on", and doesn't count as unexplained time.
 
 With `--print-profile`:
+- An exact estimate is the file's figure, and not the whole microwatts that the analysis rounds it to.
 - The `not corrected` lines come after the profile, and only if it was written. If they can't be written, the exit code is 3 (rule 13).
 - A closed pipe counts as a profile that can't be written.
 - Names are printed as they were read, without the spaces around them. Control characters are kept in the profile, and replaced in a `not corrected` line as they are in the report.

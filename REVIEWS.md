@@ -1,4 +1,5 @@
 # Reviews
+Bugs 1, 2, 4 and 6 have been fixed, and a first row within a second now counts from the log's start. Bugs 3, 5 and 7 remain, and the owner has settled the other questions as built.
 
 ## 2027-01-09, at ba57363
 Three bugs were seen. They're below, and then the known gaps that are for the owner to decide.

@@ -22,7 +22,7 @@ pub data Finding {
   added: Int,    // the part of `corrected` that the meter showed
   margin: Int?,  // how far off `corrected` may be, if that's known
   verdict: Verdict,
-  with_tail: Int?,  // what it may draw instead, if it lingers and there's no drain under it
+  with_tail: Int?,           // what it may draw instead, with the tail that its tie left unreported
   is_excused: Bool = false,  // it would be called wrong, but the baseline's error could explain it
 
   // The mean excess in each of its measurements, or none if its cost doesn't rest on varying time.

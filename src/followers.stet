@@ -225,7 +225,6 @@ fn Problem.choose_account(self, take first: Solution, rivals: [Solution]) -> Rul
       else => ties.agreed(terms.map(term => @vote(term, best.costs[term], rival.costs[term])))
     }
 
-    // A burst's tie calls the first of two costs :tail, and the second :drain.
     if choice == :drain { best = rival }
     if choice != :neither { is_settled = true }
     for term in terms { doubts[term] = rival.costs[term] }

@@ -36,7 +36,8 @@ pub data Solution {
   misfits: List<Misfit>,
   fitted_time: Int,  // in the slices that were fitted, outside the unexplained periods
 
-  // For each term in a tie that its estimate doesn't settle, what it would add if it had a tail.
+  // For each term in a tie that its estimate doesn't settle, what it would add with the tail that
+  // isn't reported.
   costs_with_tails: Map<Int, Cost> = Map(),
 
   // For each term whose cost rests on varying time, the mean excess in each of its measurements.

@@ -1,5 +1,6 @@
 // A tail that fills a burst's pauses gives the same recording as a steady drain that starts with
 // the burst. The state then has two possible costs, and only the phone's estimate can say which.
+// Work in another state's tail has two as well. That tail is then :tail, and the work's own :drain.
 import ./findings { Percent }
 
 pub type Choice = tail | drain | neither
