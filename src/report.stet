@@ -194,7 +194,8 @@ fn Report.costs(self) -> List<Text> {
     cost = finding.with_tail else continue
 
     // A state that starts with the work in its tail may draw less, if the work has that tail.
-    other = "may instead draw {milliwatts(cost)} mW{if cost > finding.corrected { " and linger" } else { "" }}"
+    lingers = if cost > finding.corrected { " and linger" } else { "" }
+    other = "may instead draw {milliwatts(cost)} mW{lingers}"
     lines.push("{@title(finding)} {other}. Use it again after a longer pause.")
   }
 
