@@ -2589,3 +2589,214 @@ test "a state that starts with the work may draw less, if the work has the tail"
     ]
   })
 }
+
+test "work whose estimate is equally near its two costs leaves the tail to the earlier state"
+    with scenarios {
+  expect_profile(
+    work_in_a_tail(1025),
+    ["radio,idle,0", "radio,active,700", "cpu,idle,30", "cpu,busy,1025"],
+    ["radio active lingers for 16.0 s: the phone counts 16.000 J too little."],
+    options: " --tolerance 15",
+  )
+}
+
+test "a tail that's never seen after the work is no tie, and the work gets the higher cost"
+    with scenarios {
+  expect_profile(
+    work_in_a_tail(500, delay: 8000),
+    ["radio,idle,0", "radio,active,700", "cpu,idle,30", "cpu,busy,1150"],
+    ["radio active lingers for 7.0 s: the phone counts 7.000 J too little."],
+  )
+}
+
+test "work whose estimate is near neither cost is unsure, and its other cost is named"
+    with scenarios {
+  expect_report(work_in_a_tail(500), """
+    Wrong estimates
+      radio active lingers for 16.0 s: the phone counts 16.000 J too little.
+
+    Costs
+      State          Time s  Estimate mW  Corrected mW  ± mW  Verdict
+      baseline      230.000         30.0          30.0   0.0  ok
+      marker on      13.000            -        2000.0   0.0  no estimate
+      radio active   28.000        700.0         700.0   0.0  ok
+      cpu busy       32.000        500.0         900.0     ?  unsure
+      The baseline is the phone at rest: radio idle, cpu idle.
+      Other rows take the phone's estimates for those resting states as right.
+      cpu busy may instead draw 1150.0 mW and linger. Use it again after a longer pause.
+
+    Lingering power
+      After         While       Times    Lasting s  Extra mW  ± mW
+      radio active  radio idle      4  0.0 to 16.0     250.0   0.0
+
+    Unexplained drain
+      None found.
+
+    Energy
+                                                  µJ
+      Attributed                          96,340,000
+        baseline                           6,900,000
+        marker on                         26,000,000
+        radio active                      19,600,000
+        cpu busy                          27,840,000
+        0.0 to 16.0 s after radio active  16,000,000
+      Remainder                             +120,000
+        before or after the log             +120,000
+        in unexplained periods                     0
+        scattered                                  0
+      Meter's total                       96,460,000
+
+    Alignment
+      Found 3 of 3 markers, to within 0.000 s.
+      The log runs from 2.000 to 232.000 s on the meter's clock.
+      The markers show no drift between the clocks.
+
+    Recording
+      The meter measured 234.000 s, and the costs rest on 184.000 s of that.
+
+    """)
+}
+
+// A screen that draws 420 mW where the phone expects 300, and a marker at 3 s and at this time.
+fn bright_screen(second_marker: Int = 99_000) -> Bench {
+  var bench = Bench { length: 110_000, period: 1000, offset: 2000 }
+  bench.mark(3000, 7000)
+  bench.mark(second_marker, second_marker + 6000)
+  bench.state("cpu", "idle", 30, 30)
+  bench.state("screen", "off", 0, 0)
+  bench.state("screen", "on", 300, 420)
+  for (start, end) in [(22_000, 28_000), (40_000, 47_000), (61_000, 69_000)] {
+    bench.use("screen", "on", start, end)
+  }
+
+  bench
+}
+
+test "missing rows are a gap, which starts at the sample before them" with scenarios {
+  expect_report(Bench { ..bright_screen(), gaps: [(31_000, 35_000)] }, """
+    Wrong estimates
+      screen on draws 420.0 mW, not 300.0: the phone counts 2.520 J too little.
+
+    Costs
+      State       Time s  Estimate mW  Corrected mW  ± mW  Verdict
+      baseline   105.000         30.0          30.0   0.0  ok
+      marker on   10.000            -        2000.0   0.0  no estimate
+      screen on   21.000        300.0         420.0   0.0  too low
+      The baseline is the phone at rest: cpu idle, screen off.
+      Other rows take the phone's estimates for those resting states as right.
+
+    Lingering power
+      None found.
+
+    Unexplained drain
+      None found.
+
+    Energy
+                                         µJ
+      Attributed                 31,970,000
+        baseline                  3,150,000
+        marker on                20,000,000
+        screen on                 8,820,000
+      Remainder                    +120,000
+        before or after the log    +120,000
+        in unexplained periods            0
+        scattered                         0
+      Meter's total              32,090,000
+
+    Alignment
+      Found 2 of 2 markers, to within 0.000 s.
+      The log runs from 2.000 to 112.000 s on the meter's clock.
+      The markers show no drift between the clocks.
+
+    Recording
+      The meter measured 109.000 s, and the costs rest on 83.000 s of that.
+      Gap from 32.000 to 37.000 s on the meter's clock, excluded.
+
+    """)
+}
+
+test "markers that span under half of the log still get a report, with a warning" with scenarios {
+  expect_report(bright_screen(second_marker: 11_000), """
+    Wrong estimates
+      screen on draws 420.0 mW, not 300.0: the phone counts 2.520 J too little.
+
+    Costs
+      State       Time s  Estimate mW  Corrected mW  ± mW  Verdict
+      baseline   110.000         30.0          30.0   0.0  ok
+      marker on   10.000            -        2000.0   0.0  no estimate
+      screen on   21.000        300.0         420.0   0.0  too low
+      The baseline is the phone at rest: cpu idle, screen off.
+      Other rows take the phone's estimates for those resting states as right.
+
+    Lingering power
+      None found.
+
+    Unexplained drain
+      None found.
+
+    Energy
+                                         µJ
+      Attributed                 32,120,000
+        baseline                  3,300,000
+        marker on                20,000,000
+        screen on                 8,820,000
+      Remainder                    +120,000
+        before or after the log    +120,000
+        in unexplained periods            0
+        scattered                         0
+      Meter's total              32,240,000
+
+    Alignment
+      Found 2 of 2 markers, to within 0.000 s.
+      The log runs from 2.000 to 112.000 s on the meter's clock.
+      The markers show no drift between the clocks.
+      Warning: those markers span under half of the log, so the rest may be misaligned.
+
+    Recording
+      The meter measured 114.000 s, and the costs rest on 88.000 s of that.
+
+    """)
+}
+
+test "a meter whose clock gains 2% gives the true cost, if --max-drift allows that" with scenarios {
+  expect_profile(
+    Bench { ..bright_screen(), drift: 0.02 },
+    ["cpu,idle,30", "screen,off,0", "screen,on,420"],
+    options: " --max-drift 30000",
+  )
+}
+
+test "a wrong mean keeps its states' estimates, and is named as not corrected" with scenarios {
+  var bench = Bench { length: 190_000, period: 1000, offset: 2000 }
+  for (start, end) in [(3000, 7000), (179_000, 185_000)] {
+    bench.mark(start, end)
+    bench.draw(start, end, 4000)
+  }
+
+  var rows = List<Text>()
+  for cpu in ["little", "big"] {
+    for speed in 0..=6 {
+      bench.state(cpu, "speed{speed}", 100 * speed, 150 * speed)
+      rows.push("{cpu},speed{speed},{100 * speed}")
+    }
+  }
+
+  for at in 0..36 {
+    start = 20_000 + 4000 * at
+    bench.use("little", "speed{1 + at / 6}", start, start + 4000)
+    bench.use("big", "speed{1 + at % 6}", start, start + 4000)
+  }
+
+  expect_profile(bench, rows.map(row => row[..]), [
+    "little + big (mean) draws 1050.0 mW, not 700.0: the phone counts 50.400 J too little.",
+  ])
+}
+
+test "a log whose time goes back partway through is refused, with that line" with scenarios {
+  rows = "0,radio,idle\n0,screen,off\n3,marker,on\n7,marker,off\n22,screen,on\n21,screen,off"
+  expect_refusal(
+    "log.csv",
+    "time_s,component,state\n{rows}\n40,screen,on\n",
+    "line 7: time_s is earlier than in the row before",
+  )
+}
