@@ -12,7 +12,7 @@ pub data Limits {
 pub data Alignment {
   clocks: Clocks,
   found: List<Span>,  // the markers that were matched, on the phone's clock
-  tried: Int,
+  marker_count: Int,  // in the log
   worst_error: Int,  // of the matched edges
   chance: F64,  // how many matches as good as this one the other activity would give, on average
 }
@@ -86,7 +86,7 @@ pub fn align(meter: Meter, markers: [Span], limits: Limits) -> Alignment {
   Alignment {
     clocks: fitted,
     found: best.pairings.map(pairing => pairing.marker),
-    tried: markers.size,
+    marker_count: markers.size,
     worst_error: errors.max() else panic("a matching has two markers"),
     chance: search.chance_of(best.pairings, meter.measure(meter.span()).time),
   }
@@ -284,7 +284,7 @@ fn Search.disagree(self, line: Clocks, other: Matching) -> Bool {
 fn Search.chance_of(self, all: [Pairing], measured: Int) -> F64 {
   count = min(all.size, hand_size)
   pairings = List.filled_by(count, at => all[at * (all.size - 1) / (count - 1)])
-  tried = @markers.size * count / all.size
+  candidates = @markers.size * count / all.size
   rates = pairings.map(pairing => @lookalikes(pairing, all) / F64(measured))
   starts = pairings.map(pairing => pairing.marker.start)
   intervals = List.filled_by(starts.size - 1, at => starts[at + 1] - starts[at])
@@ -294,7 +294,7 @@ fn Search.chance_of(self, all: [Pairing], measured: Int) -> F64 {
   // within a window. Any other choice of as many markers would have done too.
   var all_false = rates[0] * F64(max(@recorded.length() - intervals.sum(), @tolerance))
   for at, window in windows { all_false *= window * rates[at + 1] }
-  for at in 0..pairings.size { all_false *= F64(tried - at) / F64(at + 1) }
+  for at in 0..pairings.size { all_false *= F64(candidates - at) / F64(at + 1) }
 
   // Where the drift rests on one long interval, the markers on just one side of it may be false.
   longest = intervals.find_max_by(interval => interval) else panic("a matching has two markers")

@@ -15,9 +15,9 @@ fn expect_within_a_sample(bench: Bench) {
 }
 
 type Ppm = Int where -900 <= it <= 900
-type Period = Int where 40 <= it <= 200
+type Milliseconds = Int where 40 <= it <= 200
 
-test "any offset and drift are recovered" (offset: i32, ppm: Ppm, period: Period, seed: u8) {
+test "any offset and drift are recovered" (offset: i32, ppm: Ppm, period: Milliseconds, seed: u8) {
   var bench = Bench { ..Bench(200_000), offset, drift: F64(ppm) / 1e6, period, noise: 30.0, seed }
   bench.mark(4100, 5000)
   bench.mark(193_000, 194_070)
@@ -143,7 +143,7 @@ test "one marker isn't enough" {
 test "a long train of uneven markers is counted in full" {
   var bench = Bench { length: 150_000 }
   for i in 0..100 { bench.mark(i * 1500 + i * i % 7 * 100, i * 1500 + 1000) }
-  expect aligned(bench).tried == 100 and aligned(bench).found.size == 100
+  expect aligned(bench).marker_count == 100 and aligned(bench).found.size == 100
   expect_within_a_sample(bench)
 }
 

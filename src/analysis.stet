@@ -2,7 +2,7 @@
 import ./align { Alignment }
 import ./confirmation { Evidence }
 import ./endings { Ending }
-import ./findings { Finding, Percent }
+import ./findings { Finding, Tolerance }
 import ./groups { lists }
 import ./ledger { Charge, Ledger }
 import ./meter { Meter }
@@ -21,7 +21,7 @@ part proofs/analysis
 pub data Settings {
   markers: align.Limits = align.Limits {},
   settle: Int = 10_000,  // how long the power may take to follow the log
-  tolerance: Percent = 10,
+  tolerance: Tolerance = 10,
   min_power: Int = 20_000,  // the least drain that's reported
   varies: Varies = Map(),
 }

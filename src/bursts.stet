@@ -77,7 +77,7 @@ fn burst_of(used: [Used], fitted: Model, timeline: Timeline, all_endings: [Endin
 }
 
 pub fn is_judged(fitted: Model, term: Int) -> Bool {
-  fitted.estimates[term] is not none
+  fitted.expected_costs[term] is not none
     and fitted.entries.any(entry => entry == [term])
     and not fitted.groups[term].has(model.baseline)
 }

@@ -86,10 +86,10 @@ fn CloseVotes.count_evenly(self, take costs: List<F64>) -> List<F64> {
 // The meter can't say which of a state's changes a drain's edge fell on. So a cost is moved to the
 // phone's estimate if that fits some step better, leaves no more changes unexplained and makes more
 // estimates right. The states that it steps to or from, or is switched with, may move too.
-fn CloseVotes.settle_ties(self, take costs: List<F64>, estimates: [Int?]) -> List<F64> {
+fn CloseVotes.settle_ties(self, take costs: List<F64>, expected_costs: [Int?]) -> List<F64> {
   all = @steps.settled + @steps.immediate + @held
   for term in @rare_terms {
-    expected = F64((estimates.get(term) else none) else continue)
+    expected = F64((expected_costs.get(term) else none) else continue)
     if (costs[term] - expected).abs() < @close { continue }
     var moved = copy costs
     moved[term] = expected
@@ -101,7 +101,9 @@ fn CloseVotes.settle_ties(self, take costs: List<F64>, estimates: [Int?]) -> Lis
     trial = usual_costs(all, moved, @close)
     is_tie = @unexplained(trial).size <= limit
       and @steps.settled.any(step => step.miss(costs) - step.miss(trial) > @close / 2.0)
-    if is_tie and @right_count(trial, estimates) > @right_count(costs, estimates) { costs = trial }
+    if is_tie and @right_count(trial, expected_costs) > @right_count(costs, expected_costs) {
+      costs = trial
+    }
   }
 
   costs
@@ -116,8 +118,9 @@ fn CloseVotes.lone_misses(self, term: Int, costs: [F64]) -> Int {
   })
 }
 
-fn CloseVotes.right_count(self, costs: [F64], estimates: [Int?]) -> Int {
+fn CloseVotes.right_count(self, costs: [F64], expected_costs: [Int?]) -> Int {
   @rare_terms.count(term => {
-    estimates.get(term) is some(some(estimate)) and (costs[term] - F64(estimate)).abs() < @close
+    expected_costs.get(term) is some(some(estimate))
+      and (costs[term] - F64(estimate)).abs() < @close
   })
 }

@@ -30,10 +30,11 @@ pub data Finding {
   allowance: Int? = none,  // how far it may stray from its mean, if it varies
 }
 
-pub type Percent = Int where 0 <= it <= 1000
+// How far off an estimate may be before it's wrong, in percent.
+pub type Tolerance = Int where 0 <= it <= 1000
 
 // A difference this small is never called wrong, even if the estimate is zero.
-const least_allowance = 1000
+const always_tolerated = 1000
 
 // The verdict on an estimate, if the true cost were known exactly.
 spec fn exact_verdict(estimate: Int, cost: Int, tolerance: Int) -> Verdict {
@@ -101,7 +102,7 @@ pub spec fn blames_fairly(rows: [Finding], tolerance: Int) -> Bool {
 }
 
 // An estimate is only called right or wrong if it would be wherever the cost lies in its margin.
-pub fn judge(estimate: Int, corrected: Int, margin: Size, tolerance: Percent) -> Verdict {
+pub fn judge(estimate: Int, corrected: Int, margin: Size, tolerance: Tolerance) -> Verdict {
   // No estimate is blamed for what the margin or the tolerance could explain.
   claim if result == :too_low { 100 * (corrected - margin) > (100 + tolerance) * estimate }
   claim if result == :too_high { 100 * (corrected + margin) < (100 - tolerance) * estimate }
@@ -114,11 +115,11 @@ pub fn judge(estimate: Int, corrected: Int, margin: Size, tolerance: Percent) ->
   // A verdict is given whenever both ends of the margin agree on it.
   claim result == verdict_for(estimate, corrected, margin, tolerance)
 
-  allowance = max(i128(estimate) * tolerance / 100, least_allowance)
+  tolerated = max(i128(estimate) * tolerance / 100, always_tolerated)
   error = i128(corrected) - estimate
-  if error - margin > allowance { return :too_low }
-  if error + margin < -allowance { return :too_high }
-  if error.abs() + margin <= allowance { :right } else { :unsure }
+  if error - margin > tolerated { return :too_low }
+  if error + margin < -tolerated { return :too_high }
+  if error.abs() + margin <= tolerated { :right } else { :unsure }
 }
 
 // One finding for each of the model's entries. `mix_times` has the measured time of each mix.
@@ -126,7 +127,7 @@ pub fn compare(
   estimates: Profile,
   solved: Solution,
   mix_times: [Int],
-  tolerance: Percent,
+  tolerance: Tolerance,
 ) -> List<Finding> {
   claim result.size == solved.model.entries.size
   claim every finding in result { finding.is_judged(tolerance) }
@@ -153,7 +154,7 @@ pub fn compare(
 
 // The baseline's error may be in the resting estimates that a row's cost includes, and the cost is
 // then off by as much. Only the largest such shift has to be tried.
-fn Finding.is_excused_by(self, base: Finding, tolerance: Percent) -> Bool {
+fn Finding.is_excused_by(self, base: Finding, tolerance: Tolerance) -> Bool {
   claim if @is_judged(tolerance) {
     result == (@verdict is :too_low | :too_high and @is_explained_by(base, tolerance))
   }
@@ -175,7 +176,7 @@ fn finding_for(
   estimates: Profile,
   solved: Solution,
   mix_times: [Int],
-  tolerance: Percent,
+  tolerance: Tolerance,
 ) -> Finding {
   claim result.is_judged(tolerance) and not result.is_excused
   claim result.has_margin_only_if_measured()

@@ -5,7 +5,7 @@ import system
 import ./align
 import ./analysis { Settings }
 import ./corrections
-import ./findings { Percent }
+import ./findings { Tolerance }
 import ./meter { Meter, Recording }
 import ./phone_log { LogReader, PhoneLog }
 import ./profile { Profile }
@@ -22,7 +22,7 @@ data Options {
   marker_rise: Milliwatts = 500,  // the least that a marker adds to the power, in mW
   max_drift: Ppm = 1000,  // the most that the clocks may drift apart, in parts per million
   settle: Delay = 10ms,  // how long the power may take to follow a logged change
-  tolerance: Percent = 10,  // how far off an estimate may be before it's wrong, in percent
+  tolerance: Tolerance = 10,  // how far off an estimate may be before it's wrong, in percent
   min_drain: Milliwatts = 20,  // the least unexplained power to report, in mW
   varies: List<Text>,  // how far components' power may stray, in percent, as in screen=30,cpu=25
   print_profile: Bool,  // print the corrected profile in place of the report

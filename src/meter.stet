@@ -54,12 +54,12 @@ pub fn parse_sample(cells: [Str]) -> Sample {
   }
 }
 
-pub type Period = Int where it >= 1
+pub type SamplePeriod = Int where it >= 1
 
 pub type Meter {
   pub readonly samples: List<Sample>,
-  pub readonly period: Period,  // the usual time from one sample to the next
-  pub readonly max_step: Int,   // any longer than this is a gap
+  pub readonly period: SamplePeriod,  // the usual time from one sample to the next
+  pub readonly max_step: Int,         // any longer than this is a gap
 }
   claim @samples.size >= 2 and is_in_order(@samples)
 

@@ -18,7 +18,7 @@ pub data Model {
   pairs: List<Pair>,  // of states that occur together, and so aren't resting
   groups: List<Combination>,
   entries: List<List<Int>>,        // the positions of the groups that are reported together
-  estimates: List<Int?>,           // of what each group adds, by the phone's word
+  expected_costs: List<Int?>,      // what each group adds, by the phone's word
   groups_by_mix: List<List<Int>>,  // the positions of the groups that are active in each mix
 }
 
@@ -46,7 +46,7 @@ pub spec fn Model.has_pairs_from(self, all: [Pair]) -> Bool {
 pub spec fn Model.is_grouped_for(self, mixes: [Mix], slices: [TimeSlice]) -> Bool {
   opaque
   @groups_by_mix.size == mixes.size
-    and @keeps_pairs(mixes, slices)
+    and @keeps_together(mixes, slices)
     and @lists_all(mixes, slices)
     and @follows_log(mixes)
 }
@@ -73,7 +73,7 @@ pub spec fn Model.time_for(self, entry: [Int], mix: Int, mix_times: [Int]) -> In
   if @is_active(entry, mix) { mix_times.get(mix) else 0 } else { 0 }
 }
 
-pub spec fn Model.keeps_pairs(self, mixes: [Mix], slices: [TimeSlice]) -> Bool {
+pub spec fn Model.keeps_together(self, mixes: [Mix], slices: [TimeSlice]) -> Bool {
   every a: Int {
     every b: Int {
       every entry in @entries {
@@ -163,7 +163,7 @@ pub fn Model.new(
   Model {
     groups_by_mix: timeline.mixes.map(mix => active_groups(grouping, mix, rests, pairs)),
     entries: grouping.entries,
-    estimates: grouping.groups.map(group => {
+    expected_costs: grouping.groups.map(group => {
       basis = basis_of(estimates, group, rests)
       basis.estimate.map(estimate => estimate - basis.assumed)
     }),

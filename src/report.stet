@@ -344,7 +344,7 @@ fn Report.alignment(self) -> List<Text> {
   start = @analysis.timeline.span().start
   drift = aligned.clocks.drift * 1e6
   var lines: List<Text> = [
-    "Found {aligned.found.size} of {aligned.tried} markers, to within {seconds(aligned.worst_error)} s.",
+    "Found {aligned.found.size} of {aligned.marker_count} markers, to within {seconds(aligned.worst_error)} s.",
     "The log runs from {seconds(start)} to {seconds(@analysis.timeline.span().end)} s on the meter's clock.",
   ]
 

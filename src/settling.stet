@@ -28,7 +28,8 @@ fn Problem.extras_in(self, search: Search, plateaus: [Plateau]) -> List<Extra> {
   // The steps may have charged part of an extra to a rarely used state that changes as it comes or
   // goes. The phone's estimates would then leave all of it over.
   costs = List.filled_by(search.costs.size, term => {
-    (@model.estimates.get(term) else none).map(estimate => F64(estimate)) else search.costs[term]
+    (@model.expected_costs.get(term) else none).map(estimate => F64(estimate))
+      else search.costs[term]
   })
 
   by_estimates = Search { ..search, costs }

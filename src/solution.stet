@@ -365,12 +365,12 @@ fn Problem.mended(
   sliced: Sliced,
   fitted: [F64],
 ) -> List<F64> {
-  var costs = steps.mend(design, sliced, fitted, @model.estimates, @min_power)
+  var costs = steps.mend(design, sliced, fitted, @model.expected_costs, @min_power)
   if @variation.is_empty() { return costs }
   steady =
     sliced.without(sliced.slices.filter(slice => design.varies_in(slice)).map(slice => slice.span))
   steady_design = @design(steady, with_tails)
-  surer = steps.mend(steady_design, steady, fitted, @model.estimates, @min_power)
+  surer = steps.mend(steady_design, steady, fitted, @model.expected_costs, @min_power)
   for at in 1..steady.slices.size {
     for (term, _) in steady_design.switches(at - 1, at) { costs[term] = surer[term] }
   }

@@ -25,13 +25,13 @@ data Steps { settled: List<Step>, immediate: List<Step> }
 const max_rounds = 50
 
 // Mends fitted costs by what most of the steps show. Where the steps can't decide, as for the
-// baseline or between a state's starts and its ends, a cost stays as it was. `estimates` are the
-// phone's, for the terms that come first.
+// baseline or between a state's starts and its ends, a cost stays as it was. `expected_costs` are
+// the phone's, for the terms that come first.
 pub fn mend(
   design: Design,
   sliced: Sliced,
   fitted: [F64],
-  estimates: [Int?],
+  expected_costs: [Int?],
   min_power: F64,
 ) -> List<F64> {
   // The first steps owe nothing to the fitted costs. Once the costs are close, levels reach across
@@ -48,7 +48,7 @@ pub fn mend(
 
   close_votes = CloseVotes(measure(design, points, costs), costs, min_power)
   by_steps = close_votes.count_evenly(close_votes.allow_for_near_edges(costs))
-  recounted = close_votes.settle_ties(by_steps, estimates)
+  recounted = close_votes.settle_ties(by_steps, expected_costs)
   if recounted != costs {
     costs = recounted
     points = points_around(design, sliced, costs, min_step)
@@ -56,7 +56,7 @@ pub fn mend(
 
   settled_uses = uses_by_term(design, points.filter(point => point.lasts))
   for term, uses in uses_by_term(design, points) {
-    (cost, estimate) = (costs[term], estimates.get(term) else none)
+    (cost, estimate) = (costs[term], expected_costs.get(term) else none)
     costs[term] = late_cost(uses, cost, fitted[term], min_power)
       else expected_cost(uses, cost, estimate, min_power)
       else cost_between_locks(settled_uses[term], cost, estimate, min_power)

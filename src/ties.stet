@@ -1,12 +1,12 @@
 // A tail that fills a burst's pauses gives the same recording as a steady drain that starts with
 // the burst. The state then has two possible costs, and only the phone's estimate can say which.
 // Work in another state's tail has two as well. That tail is then :tail, and the work's own :drain.
-import ./findings { Percent }
+import ./findings { Tolerance }
 
 pub type Choice = tail | drain | neither
 
 // How far an estimate may be from a cost and still point to it. Either limit will do.
-pub data Reach { tolerance: Percent, min_power: Size }
+pub data Reach { tolerance: Tolerance, min_power: Size }
 
 fn Reach.covers(self, estimate: Int, cost: Int) -> Bool {
   distance = (i128(cost) - estimate).abs()
