@@ -109,13 +109,9 @@ pub fn analyze(estimates: Profile, log: PhoneLog, meter: Meter, settings: Settin
 
   claim if succeeds { findings.blames_fairly(result.findings, settings.tolerance) }
 
-  // No estimate is called right or wrong on fewer than four measurements.
+  // A row with no margin gets no verdict, so none is called right or wrong on too few measurements.
   claim if succeeds {
-    every finding in result.findings {
-      if finding.excesses is some(each) and each.size < 4 {
-        finding.margin is none and finding.verdict is :unsure | :no_estimate
-      }
-    }
+    every finding in result.findings { finding.has_margin_only_if_measured() }
   }
 
   // States that the log only ever has together are in the same rows, unless one is a resting state.

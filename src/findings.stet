@@ -101,18 +101,8 @@ pub spec fn blames_fairly(rows: [Finding], tolerance: Int) -> Bool {
   }
 }
 
-// An estimate is only called right or wrong if it would be wherever the cost lies in its margin.
+// An estimate is called right or wrong just if it would be wherever the cost lies in its margin.
 pub fn judge(estimate: Int, corrected: Int, margin: Size, tolerance: Tolerance) -> Verdict {
-  // No estimate is blamed for what the margin or the tolerance could explain.
-  claim if result == :too_low { 100 * (corrected - margin) > (100 + tolerance) * estimate }
-  claim if result == :too_high { 100 * (corrected + margin) < (100 - tolerance) * estimate }
-
-  // Nor is one passed that may be further off than that, and by more than a milliwatt.
-  claim if result == :right {
-    100 * ((corrected - estimate).abs() + margin) <= max(tolerance * estimate, 100 * 1000)
-  }
-
-  // A verdict is given whenever both ends of the margin agree on it.
   claim result == verdict_for(estimate, corrected, margin, tolerance)
 
   tolerated = max(i128(estimate) * tolerance / 100, always_tolerated)

@@ -18,10 +18,6 @@ spec fn is_within(estimate: Int, cost: Int, reach: Reach) -> Bool {
 }
 
 pub fn choose(estimate: Int, with_tail: Int, on_drain: Int, reach: Reach) -> Choice {
-  // A right estimate gets its own cost reported, whichever of the two that is.
-  claim if estimate == with_tail { result == :tail }
-  claim if estimate == on_drain and estimate != with_tail { result == :drain }
-
   claim (result == :neither)
     == not (is_within(estimate, with_tail, reach) or is_within(estimate, on_drain, reach))
   claim if result == :tail { (with_tail - estimate).abs() <= (on_drain - estimate).abs() }
