@@ -4,7 +4,7 @@ import ./endings { Ending }
 import ./meter { Meter }
 import ./model { Model }
 import ./phone_log { Timeline }
-import ./slices { Sliced }
+import ./slices { SliceRange, Sliced }
 import ./steady { Plateau, Search }
 import ./units { Span }
 
@@ -104,7 +104,7 @@ pub data Extra { burst: Burst, ends: List<Int>, rival: Rival }
 data Load { power: F64, floor: F64 }
 
 // Some slices of one plateau. `next` is when the next plateau is first seen.
-data Part { first: Int, end: Int, power: F64, deviation: F64, allowance: F64, next: Int }
+data Part { range: SliceRange, power: F64, deviation: F64, allowance: F64, next: Int }
 
 // A lull's extra power was still there at lag `seen`, and was over by lag `gone`. If the power fell
 // no lower than the extra would leave it, it may have been some other drain that ended.
@@ -127,7 +127,7 @@ pub fn Leftover.new(search: Search, all: [Plateau]) -> Leftover {
   var plateaus = List<Plateau>()
   for at, plateau in all {
     // A slow meter's sample may catch a step partway.
-    is_partway = plateau.end - plateau.first == 1
+    is_partway = plateau.range.size() == 1
       and 0 < at < all.size - 1
       and (all[at - 1].power < plateau.power) == (plateau.power < all[at + 1].power)
     is_dip =
@@ -145,21 +145,14 @@ pub fn Leftover.new(search: Search, all: [Plateau]) -> Leftover {
 }
 
 fn Leftover.parts_in(self, span: Span) -> List<Part> {
-  (first, end) = @sliced.positions_in(span)
+  wanted = @sliced.range_in(span)
   var parts = List<Part>()
-  for at in @plateaus.partition_point(each => each.end <= first)..@plateaus.size {
-    Plateau { power, deviation, allowance, .. } = @plateaus[at]
-    (from, to) = (max(@plateaus[at].first, first), min(@plateaus[at].end, end))
-    if from >= to { break }
-    next = @plateaus.get(at + 1).map(each => @sliced.slices[each.first].span.start) else span.end
-    parts.push(Part {
-      first: from,
-      end: to,
-      power,
-      deviation,
-      allowance,
-      next: min(next, span.end),
-    })
+  for at in @plateaus.partition_point(each => each.range.end <= wanted.first)..@plateaus.size {
+    Plateau { range: whole, power, deviation, allowance, .. } = @plateaus[at]
+    range = SliceRange { first: max(whole.first, wanted.first), end: min(whole.end, wanted.end) }
+    if range.is_empty() { break }
+    next = @plateaus.get(at + 1).map(each => @sliced.span_of(each.range).start) else span.end
+    parts.push(Part { range, power, deviation, allowance, next: min(next, span.end) })
   }
 
   parts
@@ -167,14 +160,14 @@ fn Leftover.parts_in(self, span: Span) -> List<Part> {
 
 // The first level that's seen at or after a time.
 fn Leftover.level_from(self, time: Int) -> F64? {
-  (first, _) = @sliced.positions_in(Span { start: time, end: time })
-  @plateaus.get(@plateaus.partition_point(each => each.end <= first))?.power
+  first = @sliced.range_in(Span { start: time, end: time }).first
+  @plateaus.get(@plateaus.partition_point(each => each.range.end <= first))?.power
 }
 
 // The last level that's seen before a time, or else the phone's true one.
 fn Leftover.level_before(self, time: Int) -> F64? {
-  (end, _) = @sliced.positions_in(Span { start: time, end: time })
-  @plateaus.get(@plateaus.partition_point(each => each.first < end) - 1)?.power else @floor
+  end = @sliced.range_in(Span { start: time, end: time }).first
+  @plateaus.get(@plateaus.partition_point(each => each.range.first < end) - 1)?.power else @floor
 }
 
 // Is none unless the power rises with the first use, and one length of tail fits all the lulls.
@@ -209,10 +202,10 @@ pub fn Leftover.extra_with(self, burst: Burst) -> Extra? {
 // The allowance may hide power that comes with the first use. It's then first seen when nothing
 // varies, or failing that in the next lull.
 fn Leftover.hidden_rise(self, burst: Burst, before: F64) -> F64? {
-  (first, end) = @sliced.positions_in(burst.uses[0])
-  if first == end or @sliced.allowance(first) == 0.0 { return none }
-  (_, last) = @sliced.positions_in(burst.uses[burst.uses.size - 1])
-  steady = @sliced.slices[first..last].first_where(slice => @sliced.allowances[slice.mix] == 0.0)
+  first_use = @sliced.range_in(burst.uses[0])
+  if first_use.is_empty() or @sliced.allowance(first_use.first) == 0.0 { return none }
+  whole = SliceRange { ..first_use, end: @sliced.range_in(burst.uses[burst.uses.size - 1]).end }
+  steady = @sliced.slices_in(whole).first_where(slice => @sliced.allowances[slice.mix] == 0.0)
   rise = (try @level_from(steady?.span.start else burst.uses[0].end)) - before
   if rise >= @min_power { rise } else { none }
 }
@@ -311,7 +304,7 @@ fn Leftover.drain_for(self, burst: Burst, load: Load) -> Span? {
 // Lags that are closer than this can't be told apart: a sample, two slices of a fast meter, or as
 // long as the noise in the pauses could hide the load's end.
 fn Leftover.slack(self, burst: Burst, load: Load) -> Int {
-  (first, _) = @sliced.positions_in(burst.pauses()[0])
+  first = @sliced.range_in(burst.pauses()[0]).first
   noise = @sliced.noises[@sliced.slices[min(first, @sliced.slices.size - 1)].mix]
   hidden = min(noise * (6.0 / load.power).powi(2), F64(@meter.span().length()))
   max(max(@meter.period, units.second / 5), units.nearest(hidden))
@@ -323,7 +316,7 @@ fn Leftover.course_in(self, lull: Span, load: Load) -> Course {
     leeway = min(@min_power + 3.0 * part.deviation, load.power / 2.0) + part.allowance
     is_sure = part.power < load.floor + load.power - leeway
     if is_sure or (last is some(level) and (level - part.power - load.power).abs() < leeway) {
-      gone = @sliced.slices[part.first].span.start - lull.start
+      gone = @sliced.span_of(part.range).start - lull.start
       course.falls.push(Fall { seen: course.seen, gone, is_sure })
     }
 
@@ -338,17 +331,17 @@ fn Leftover.course_in(self, lull: Span, load: Load) -> Course {
 // A part that lacks the load doesn't say so while the allowance could hide it.
 fn Leftover.where_it_would_show(self, part: Part, load: Load) -> Part? {
   if part.power >= load.floor + load.power - @min_power { return part }
-  shown = try @sliced.slices[part.first..part.end].find_where(slice => {
+  shown = try @sliced.slices_in(part.range).find_where(slice => {
     allowance = @sliced.allowances[slice.mix]
     allowance == 0.0 or load.power >= 2.0 * allowance + @min_power
   })
 
-  Part { ..part, first: part.first + shown }
+  Part { ..part, range: SliceRange { ..part.range, first: part.range.first + shown } }
 }
 
 // Slices keep clear of the logged changes, so this goes on through the readings that follow them.
 fn Leftover.last_seen(self, part: Part) -> Int {
-  slice = @sliced.slices[part.end - 1]
+  slice = @sliced.slices[part.range.last()]
   leeway = @min_power + 3.0 * @sliced.deviation(slice.mix)
   var end = slice.span.end, has_changed = false
   @meter.each_reading(Span { start: slice.span.end, end: part.next }, reading => {

@@ -1,6 +1,6 @@
 // Fits a nonnegative cost to each term, so that the terms active in a slice add up to its power.
 import ./least_squares { Equations }
-import ./slices { TimeSlice }
+import ./slices { SliceRange, TimeSlice }
 
 // Which terms are active in each slice. Slices share rows, since there are far fewer of those.
 //
@@ -10,7 +10,7 @@ pub data Design {
   term_count: Int,
   rows: List<List<Int>>,
   row_of: List<Int>,
-  drains: List<(Int, Int)> = [],         // the first slice of each, and the one after its last
+  drains: List<SliceRange> = [],
   drain_of: Map<Int, Int> = Map(),       // by row
   varying_mixes: Map<Int, F64> = Map(),  // the weight of each
 }
@@ -37,7 +37,7 @@ pub fn Design.weight(self, slice: TimeSlice, trust: F64) -> F64 {
 }
 
 // Adds a term that's active in these ranges of slices, which don't overlap.
-pub fn Design.add_term(edit self, ranges: [(Int, Int)]) {
+pub fn Design.add_term(edit self, ranges: [SliceRange]) {
   require @drains.is_empty()
 
   for row in @split_rows(ranges)..@rows.size { @rows[row].push(@term_count) }
@@ -45,17 +45,17 @@ pub fn Design.add_term(edit self, ranges: [(Int, Int)]) {
 }
 
 // Puts these slices in a new drain, and takes them out of any earlier one.
-pub fn Design.add_drain(edit self, first: Int, end: Int) {
-  for row in @split_rows([(first, end)])..@rows.size { @drain_of[row] = @drains.size }
-  @drains.push((first, end))
+pub fn Design.add_drain(edit self, range: SliceRange) {
+  for row in @split_rows([range])..@rows.size { @drain_of[row] = @drains.size }
+  @drains.push(range)
 }
 
 // Gives these slices copies of their rows, and returns the position of the first copy.
-fn Design.split_rows(edit self, ranges: [(Int, Int)]) -> Int {
+fn Design.split_rows(edit self, ranges: [SliceRange]) -> Int {
   first_copy = @rows.size
   var copies = Map<Int, Int>()
-  for (first, end) in ranges {
-    for at in first..end {
+  for range in ranges {
+    for at in range.first..range.end {
       row = @row_of[at]
       if not copies.has(row) {
         copies[row] = @rows.size

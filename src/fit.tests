@@ -9,8 +9,8 @@ fn fitted(powers: [F64], used: (Int, Int), drains: [(Int, Int)]) -> (Fit, List<F
   })
 
   var design = Design { term_count: 1, rows: [[0]], row_of: List.filled(powers.size, 0) }
-  design.add_term([used])
-  for (first, end) in drains { design.add_drain(first, end) }
+  design.add_term([SliceRange { first: used.0, end: used.1 }])
+  for (first, end) in drains { design.add_drain(SliceRange { first, end }) }
   trust = List.filled(powers.size, 1.0)
   fit = design.fit(slices, trust)
   (fit, design.standard_errors(slices, trust, fit, [[0], [1]]))

@@ -1,6 +1,6 @@
 // A steady drain may start or stop unseen, in varying time whose allowance hides it. Nothing then
 // says how much of that time it fills, so none of it can be fitted.
-import ./slices { Sliced }
+import ./slices { SliceRange, Sliced }
 
 pub data Hiding {
   sliced: read Sliced,
@@ -12,16 +12,15 @@ pub data Hiding {
 // A drain's edge. Beside it, the power is `lower` above the costs, and within it `power` more.
 data Edge { inside: Int, outward: Int, lower: F64, power: F64 }
 
-// For each slice, whether it's in a stretch that may hold an edge of one of these drains. Each is
-// its first slice and the one after its last.
-pub fn Hiding.unsure_slices(self, drains: [(Int, Int)]) -> List<Bool> {
+// For each slice, whether it's in a stretch that may hold an edge of one of these drains.
+pub fn Hiding.unsure_slices(self, drains: [SliceRange]) -> List<Bool> {
   var is_unsure = List.filled(@levels.size, false)
-  for (first, end) in drains {
-    if first == end { continue }
-    (before, after) = (@levels.get(first - 1), @levels.get(end))
+  for drain in drains {
+    if drain.is_empty() { continue }
+    (before, after) = (@levels.get(drain.first - 1), @levels.get(drain.end))
     for (inside, outward, beside) in [
-      (first, -1, before else after),
-      (end - 1, 1, after else before),
+      (drain.first, -1, before else after),
+      (drain.last(), 1, after else before),
     ] {
       lower = beside else 0.0
       edge = Edge { inside, outward, lower, power: @levels[inside] - lower }

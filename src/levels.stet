@@ -1,19 +1,17 @@
 // Divides the recording into levels, in each of which the power that a fit leaves over is constant.
 import ./allowance { beyond }
 import ./fit
-import ./slices { Sliced }
+import ./slices { SliceRange, Sliced }
 import ./units
 
-// The slices from `first` until `end`. Its weight is one over the variance of its power. States
-// that vary may have moved that power by its allowance, however long it lasts.
-pub data Level { first: Int, end: Int, power: F64, weight: F64, allowance: F64 }
+// Its weight is one over the variance of its power. States that vary may have moved that power by
+// its allowance, however long it lasts.
+pub data Level { range: SliceRange, power: F64, weight: F64, allowance: F64 }
 
 // Anything briefer is a burst, a pause or the power catching up with the log.
 pub const least_length = units.second / 2
 
-pub fn Level.lasts(self, sliced: Sliced) -> Bool {
-  sliced.span_of(@first, @end).length() >= least_length
-}
+pub fn Level.lasts(self, sliced: Sliced) -> Bool { sliced.span_of(@range).length() >= least_length }
 
 // How many standard errors apart two levels have to be.
 const least_deviations = 6.0
@@ -62,11 +60,13 @@ pub fn between_changes(
   singles = List.filled_by(residuals.size, at => {
     slice = sliced.slices[at]
     variance = (sliced.noises[slice.mix] + extra_noise) / slice.length() + least_variance
-    allowance = sliced.allowance(at)
-    Level { first: at, end: at + 1, power: residuals[at], weight: 1.0 / variance, allowance }
+    (range, allowance) = (SliceRange { first: at, end: at + 1 }, sliced.allowance(at))
+    Level { range, power: residuals[at], weight: 1.0 / variance, allowance }
   })
 
-  singles.chunks_by(single => row_of[single.first]).flat_map(run => merged(run, min_step, 0.7))
+  singles
+    .chunks_by(single => row_of[single.range.first])
+    .flat_map(run => merged(run, min_step, 0.7))
 }
 
 // Joins neighbors until the clarity of every step is `goal`. The faintest steps go first, so that a
@@ -102,8 +102,8 @@ fn merged(parts: [Level], min_step: F64, goal: F64) -> List<Level> {
 
 // In heavy noise, merging only finds an edge roughly. This moves it to where it fits best.
 fn with_best_edge(before: Level, after: Level, parts: [Level]) -> (Level, Level) {
-  first = parts.partition_point(part => part.first < before.first)
-  both = parts[first..parts.partition_point(part => part.first < after.end)]
+  first = parts.partition_point(part => part.range.first < before.range.first)
+  both = parts[first..parts.partition_point(part => part.range.first < after.range.end)]
   var total = 0.0, lowest = F64.infinity(), edge = 1
   for at in 1..both.size {
     total += leaning(both[at - 1], before, after)
@@ -131,11 +131,15 @@ fn clarity(before: Level, after: Level, min_step: F64) -> F64 {
   height / max(min_step, least_deviations * deviation)
 }
 
+fn range_of(before: Level, after: Level) -> SliceRange {
+  SliceRange { first: before.range.first, end: after.range.end }
+}
+
 fn joined(before: Level, after: Level) -> Level {
   if before.allowance != after.allowance { return joined_unevenly(before, after) }
   weight = before.weight + after.weight
   power = before.power + (after.power - before.power) * after.weight / weight
-  Level { first: before.first, end: after.end, power, weight, allowance: before.allowance }
+  Level { range: range_of(before, after), power, weight, allowance: before.allowance }
 }
 
 // The one with the narrower allowance says more, and a steady one says it all.
@@ -143,8 +147,7 @@ fn joined_unevenly(before: Level, after: Level) -> Level {
   (early, late) = (before.weight * after.allowance.powi(2), after.weight * before.allowance.powi(2))
   (kept, added) = (early / (early + late), late / (early + late))
   Level {
-    first: before.first,
-    end: after.end,
+    range: range_of(before, after),
     power: kept * before.power + added * after.power,
     weight: 1.0 / (kept.powi(2) / before.weight + added.powi(2) / after.weight),
     allowance: kept * before.allowance + added * after.allowance,

@@ -6,7 +6,7 @@ fn levels_in(bench: Bench) -> List<(Int, Int)> {
   sliced = slices.cut(Bench { ..bench, offset: 0 }.meter(), bench.log().timeline, 0)
   rows = sliced.slices.map(slice => slice.mix)
   find(sliced, rows, sliced.slices.map(slice => slice.power), 20_000.0).map(level => {
-    (sliced.slices[level.first].span.start / 1000, units.nearest(level.power / 1000.0))
+    (sliced.slices[level.range.first].span.start / 1000, units.nearest(level.power / 1000.0))
   })
 }
 

@@ -80,10 +80,7 @@ fn Survey.weight(self, at: Int) -> F64 { @design.weight(@sliced.slices[at], @fou
 
 fn Survey.varies(self, at: Int) -> Bool { @design.varies_in(@sliced.slices[at]) }
 
-fn Survey.positions_in(self, span: Span) -> List<Int> {
-  (first, end) = @sliced.positions_in(span)
-  List.filled_by(end - first, i => first + i)
-}
+fn Survey.positions_in(self, span: Span) -> List<Int> { @sliced.range_in(span).positions() }
 
 // A steady drain's power is fitted too. So its time only measures a subject that's switched during
 // it, or that's always active.

@@ -4,7 +4,7 @@ import ./allowance { Variation }
 import ./fit { Design, Fit }
 import ./hiding { Hiding }
 import ./least_squares
-import ./slices { Sliced, TimeSlice }
+import ./slices { SliceRange, Sliced, TimeSlice }
 import ./unexplained { Period }
 
 pub data RobustFit {
@@ -29,7 +29,7 @@ pub fn solve(design: Design, given: Sliced, variation: Variation, min_power: F64
   found =
     settled(design, given, variation, usual_levels(design, given, variation, min_power), min_power)
   has_varying_dip =
-    found.periods.any(each => each.sign < 0.0 and design.varies_in(given.slices[each.first]))
+    found.periods.any(each => each.sign < 0.0 and design.varies_in(given.slices[each.range.first]))
   if not has_varying_dip { return found }
 
   // A drain in a state's little steady time can pass for its cost, which makes dips of all its
@@ -84,10 +84,12 @@ fn review(design: Design, sliced: Sliced, take fit: Fit, min_power: F64) -> Robu
   levels = List.filled_by(beyond_costs.size, at => beyond_costs[at] - fit.residuals[at])
   periods = unexplained.find_with_drains(sliced, beyond_costs, design.drains, levels, min_power)
   var trust = trust_without(periods, sliced.slices, doubt)
-  for (first, end) in design.drains { trust[first..end].copy_from(trust_in_drains[first..end]) }
+  for SliceRange { first, end } in design.drains {
+    trust[first..end].copy_from(trust_in_drains[first..end])
+  }
 
   // A drain may fill only part of a slice at its edge, so that's left out if another can stand in.
-  for (first, end) in design.drains {
+  for SliceRange { first, end } in design.drains {
     for (at, next) in [
       (first - 1, first - 2),
       (first, first + 1),
@@ -120,10 +122,10 @@ pub fn RobustFit.explained_time(self, slices: [TimeSlice]) -> Int {
 // A period may start or end partway through the slice beside it, so that isn't trusted either.
 fn trust_without(periods: [Period], slices: [TimeSlice], doubt: F64) -> List<F64> {
   var trust = List.filled(slices.size, 1.0)
-  for period in periods {
-    start = slices[period.first].span.start
-    end = slices[period.last].span.end
-    for at in max(period.first - 1, 0)..min(period.last + 2, slices.size) {
+  for Period { range, .. } in periods {
+    start = slices[range.first].span.start
+    end = slices[range.last()].span.end
+    for at in max(range.first - 1, 0)..min(range.end + 1, slices.size) {
       if slices[at].span.end >= start and slices[at].span.start <= end { trust[at] = doubt }
     }
   }

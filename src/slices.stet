@@ -12,6 +12,17 @@ pub fn TimeSlice.length(self) -> F64 { F64(@span.length()) }
 
 pub fn TimeSlice.middle(self) -> Int { @span.start + @span.length() / 2 }
 
+// The slices at positions from `first` until `end`, which is the one after the last.
+pub data SliceRange { first: Int, end: Int }
+
+pub fn SliceRange.size(self) -> Int { @end - @first }
+
+pub fn SliceRange.is_empty(self) -> Bool { @end <= @first }
+
+pub fn SliceRange.last(self) -> Int { @end - 1 }
+
+pub fn SliceRange.positions(self) -> List<Int> { List.filled_by(@size(), i => @first + i) }
+
 pub data Sliced {
   slices: List<TimeSlice>,  // in order
   length: Int,  // of a full slice
@@ -24,11 +35,7 @@ pub fn Sliced.allowance(self, at: Int) -> F64 { @allowances[@slices[at].mix] }
 
 // Among the slices in these spans. It's zero if there are none.
 pub fn Sliced.least_allowance(self, spans: [Span]) -> F64 {
-  mixes = spans.flat_map(span => {
-    (first, end) = @positions_in(span)
-    @slices[first..end].map(slice => slice.mix)
-  })
-
+  mixes = spans.flat_map(span => @slices_in(@range_in(span)).map(slice => slice.mix))
   mixes.map(mix => @allowances[mix]).min_by(allowance => allowance) else 0.0
 }
 
@@ -48,22 +55,24 @@ pub fn Sliced.has_long_gap_before(self, at: Int) -> Bool {
   next < @long_gaps.size and @long_gaps[next].start < @slices[at].span.start
 }
 
-// The first of the slices whose middles are in a span, and the one after the last.
-pub fn Sliced.positions_in(self, span: Span) -> (Int, Int) {
+// The slices whose middles are in a span.
+pub fn Sliced.range_in(self, span: Span) -> SliceRange {
   first = @slices.partition_point(slice => slice.middle() < span.start)
-  (first, first + @slices[first..].partition_point(slice => slice.middle() < span.end))
+  count = @slices[first..].partition_point(slice => slice.middle() < span.end)
+  SliceRange { first, end: first + count }
 }
 
-// From the start of slice `first` to the end of the one before `end`.
-pub fn Sliced.span_of(self, first: Int, end: Int) -> Span {
-  Span { start: @slices[first].span.start, end: @slices[end - 1].span.end }
+pub fn Sliced.slices_in(self, range: SliceRange) -> [TimeSlice] { @slices[range.first..range.end] }
+
+pub fn Sliced.span_of(self, range: SliceRange) -> Span {
+  Span { start: @slices[range.first].span.start, end: @slices[range.last()].span.end }
 }
 
 // Leaves out the slices whose middles are in these spans.
 pub fn Sliced.without(self, spans: [Span]) -> Sliced {
   var is_kept = List.filled(@slices.size, true), kept = List<TimeSlice>()
   for span in spans {
-    (first, end) = @positions_in(span)
+    SliceRange { first, end } = @range_in(span)
     for at in first..end { is_kept[at] = false }
   }
 
@@ -84,7 +93,7 @@ pub fn Sliced.without(self, spans: [Span]) -> Sliced {
 pub fn Sliced.lowered(self, loads: [(Span, F64)]) -> Sliced {
   var lowered = copy self
   for (span, power) in loads {
-    (first, end) = @positions_in(span)
+    SliceRange { first, end } = @range_in(span)
     for edit slice in lowered.slices[first..end] { slice.power -= power }
   }
 

@@ -351,8 +351,7 @@ fn Problem.leftovers(self, solved: Solution) -> Leftovers {
 // Variation can mislead the steps, and the wrong costs then leave a level over. A real drain in
 // varying time shows in the fit too, as a misfit there, or as a dip if the costs have taken it up.
 fn Solution.may_have(self, drain: Drain, design: Design, sliced: Sliced) -> Bool {
-  (first, end) = sliced.positions_in(drain.span)
-  not sliced.slices[first..end].any(slice => design.varies_in(slice))
+  not sliced.slices_in(sliced.range_in(drain.span)).any(slice => design.varies_in(slice))
     or @misfits.any(each => each.power < 0 or each.span.first_part_in([drain.span]) is not none)
 }
 
@@ -483,15 +482,11 @@ fn Problem.design(self, sliced: Sliced, with_tails: [Tail], drains: [Drain] = []
   var design = design_of(@model, @variation, sliced)
   for tail in with_tails {
     for stage in tail.stages {
-      design.add_term(tail.ending.spans_at(stage).map(span => sliced.positions_in(span)))
+      design.add_term(tail.ending.spans_at(stage).map(span => sliced.range_in(span)))
     }
   }
 
-  for drain in drains {
-    (first, end) = sliced.positions_in(drain.span)
-    design.add_drain(first, end)
-  }
-
+  for drain in drains { design.add_drain(sliced.range_in(drain.span)) }
   design
 }
 

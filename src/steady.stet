@@ -4,7 +4,7 @@
 import ./fit { Design }
 import ./levels { Level }
 import ./meter { Meter }
-import ./slices { Sliced }
+import ./slices { SliceRange, Sliced }
 import ./units { Span }
 import ./unsliced { Unsliced }
 
@@ -25,10 +25,9 @@ pub fn unlike_tails(drains: [Drain]) -> List<Drain> {
   drains.filter(drain => drain.follows.all(term => counts[term] == 1))
 }
 
-// The slices from `first` until `end`, which are all `power` above the costs.
+// Slices that are all `power` above the costs.
 pub data Plateau {
-  first: Int,
-  end: Int,
+  range: SliceRange,
   power: F64,
   deviation: F64,  // of that power
   allowance: F64,  // how far variation may have moved it
@@ -69,19 +68,18 @@ pub fn Search.plateaus(self) -> List<Plateau> {
   List.filled_by(lasting.size, at => {
     level = lasting[at]
     end = if lasting.get(at + 1) is some(next) {
-      all[next.first].span.start
+      all[next.range.first].span.start
     } else {
       all[all.size - 1].span.end
     }
 
     Plateau {
-      first: level.first,
-      end: level.end,
+      range: level.range,
       power: level.power,
       deviation: (1.0 / level.weight).sqrt(),
       allowance: level.allowance,
       time: @time_at(level, end),
-      has_rest: all[level.first..level.end].any(slice => slice.mix == @rest_mix),
+      has_rest: @sliced.slices_in(level.range).any(slice => slice.mix == @rest_mix),
     }
   })
 }
@@ -90,8 +88,8 @@ pub fn Search.plateaus(self) -> List<Plateau> {
 // slices, unless the power was clearly different then.
 fn Search.time_at(self, level: Level, end: Int) -> Int {
   all = @sliced.slices
-  var time = @meter.measure(Span { start: all[level.first].span.start, end }).time
-  for at in level.first + 1..all.size {
+  var time = @meter.measure(Span { start: all[level.range.first].span.start, end }).time
+  for at in level.range.first + 1..all.size {
     between = Span { start: all[at - 1].span.end, end: all[at].span.start }
     if between.start >= end { break }
     excess = @unsliced.excess(between, @costs, @sliced.allowances) else continue
@@ -124,10 +122,10 @@ fn Search.drains_above(self, plateaus: [Plateau], floor: F64, lowest_rest: F64?)
   is_high = floor + @min_power
   plateaus
     .split_where(each => {
-      each.power < is_high and (each.has_rest or not @follows_log(each.first, each.end))
+      each.power < is_high and (each.has_rest or not @follows_log(each.range))
     })
     .flat_map(run => @raised_parts(run, floor))
-    .flat_map(raised => @drains_in(raised, floor, lowest_rest, raised[0].first))
+    .flat_map(raised => @drains_in(raised, floor, lowest_rest, raised[0].range.first))
 }
 
 // A lock that follows the log may be released for a use, and taken again after it. So if a run
@@ -136,7 +134,7 @@ fn Search.raised_parts(self, run: [Plateau], floor: F64) -> List<List<Plateau>> 
   is_high = floor + @min_power
   raised = run.filter(each => each.power >= is_high)
   has_lock = [raised.first_items(1), raised.last_items(1)].any(end => {
-    end is [each] and @rests_above(each, floor) and @lies_between_changes(each)
+    end is [each] and @rests_above(each, floor) and @lies_between_changes(each.range)
   })
 
   run
@@ -146,10 +144,10 @@ fn Search.raised_parts(self, run: [Plateau], floor: F64) -> List<List<Plateau>> 
 }
 
 // Whether each of its edges is within a slice of a change that could account for it.
-fn Search.lies_between_changes(self, plateau: Plateau) -> Bool {
-  [plateau.first, plateau.end].all(edge => {
+fn Search.lies_between_changes(self, range: SliceRange) -> Bool {
+  [range.first, range.end].all(edge => {
     [edge - 1, edge, edge + 1].any(at => {
-      @switches_within(at, plateau.first, plateau.end) is some(count) and count < frequent
+      @switches_within(at, range) is some(count) and count < frequent
     })
   })
 }
@@ -167,19 +165,19 @@ fn Search.drains_in(
   from = raised.find_where(each => each.power > level - @min_power) else panic("one is that high")
   to = raised.find_last_where(each => each.power > level - @min_power)
     else panic("one is that high")
-  (first, end) = (raised[from].first, raised[to].end)
+  range = SliceRange { first: raised[from].range.first, end: raised[to].range.end }
   var drains = @drains_in(raised[..from], floor, lowest_rest, rise)
 
   // No state can account for power that the phone has in one rest and not in another.
   shows_at_rest = lowest_rest is some(lowest)
     and lowest <= level - @min_power
     and raised[from..=to].any(each => each.power < level + @min_power and @rests_above(each, floor))
-  may_be_unlogged =
-    [first, end].any(edge => @could_hide(edge, level - floor)) or not @follows_log(first, end)
-  if (shows_at_rest or may_be_unlogged) and @is_seen(first, end, floor) {
-    is_over_soon = @switches_within(rise, rise, end) is some(0 | 1)
+  may_be_unlogged = [range.first, range.end].any(edge => @could_hide(edge, level - floor))
+    or not @follows_log(range)
+  if (shows_at_rest or may_be_unlogged) and @is_seen(range, floor) {
+    is_over_soon = @switches_within(rise, SliceRange { ..range, first: rise }) is some(0 | 1)
     follows = if is_over_soon { @design.switches(rise - 1, rise).map(each => each.0) } else { [] }
-    drains.push(Drain { span: @sliced.span_of(first, end), power: level - floor, follows })
+    drains.push(Drain { span: @sliced.span_of(range), power: level - floor, follows })
   }
 
   drains
@@ -199,9 +197,9 @@ fn Search.could_hide(self, edge: Int, power: F64) -> Bool {
 
 // A level is carried across varying time on little evidence, so it has to last without the time
 // when it's within the allowance of the floor.
-fn Search.is_seen(self, first: Int, end: Int, floor: F64) -> Bool {
+fn Search.is_seen(self, range: SliceRange, floor: F64) -> Bool {
   var seen = 0, is_ever_hidden = false
-  for at in first..end {
+  for at in range.first..range.end {
     allowance = @sliced.allowance(at)
     if allowance > 0.0 and @residual(at) - floor < allowance + @min_power {
       is_ever_hidden = true
@@ -221,7 +219,7 @@ fn Search.residual(self, at: Int) -> F64 {
 // Its own power doesn't say, since it may have been carried across a short rest.
 fn Search.rests_above(self, plateau: Plateau, floor: F64) -> Bool {
   var time = 0.0, energy = 0.0
-  for at in plateau.first..plateau.end {
+  for at in plateau.range.first..plateau.range.end {
     slice = @sliced.slices[at]
     if slice.mix != @rest_mix { continue }
     time += slice.length()
@@ -232,11 +230,9 @@ fn Search.rests_above(self, plateau: Plateau, floor: F64) -> Bool {
 }
 
 // Whether these slices both start and stop with a logged change.
-fn Search.follows_log(self, first: Int, end: Int) -> Bool {
-  [first, end].all(edge => {
-    @switches_within(edge, first, end) is some(count)
-      and count < frequent
-      and not @steps_twice(edge)
+fn Search.follows_log(self, range: SliceRange) -> Bool {
+  [range.first, range.end].all(edge => {
+    @switches_within(edge, range) is some(count) and count < frequent and not @steps_twice(edge)
   })
 }
 
@@ -268,10 +264,10 @@ const frequent = 10
 
 // Of the terms that are switched just before slice `edge`, how often the least busy is switched
 // within these slices. It's none if nothing is switched there.
-fn Search.switches_within(self, edge: Int, first: Int, end: Int) -> Int? {
+fn Search.switches_within(self, edge: Int, range: SliceRange) -> Int? {
   if not 0 < edge < @sliced.slices.size { return none }
   var counts = Map.of(@design.switches(edge - 1, edge), ((term, _)) => (term, 0))
-  for at in first + 1..end {
+  for at in range.first + 1..range.end {
     for (term, _) in @design.switches(at - 1, at) {
       if counts.has(term) { counts.increment(term) }
     }

@@ -140,10 +140,12 @@ fn points_around(design: Design, sliced: Sliced, costs: [F64], min_step: F64) ->
 fn points_of(all: [Level], sliced: Sliced) -> List<Point> {
   all.flat_map(level => {
     (variance, lasts) = (1.0 / level.weight, level.lasts(sliced))
-    List.filled_by(level.end - level.first, i => {
+    List.filled_by(level.range.size(), i => {
+      at = level.range.first + i
+
       // An allowance counts as three standard deviations.
-      strays = (sliced.allowance(level.first + i) / 3.0).powi(2)
-      Point { at: level.first + i, level: level.power, variance: variance + strays, lasts }
+      strays = (sliced.allowance(at) / 3.0).powi(2)
+      Point { at, level: level.power, variance: variance + strays, lasts }
     })
   })
 }

@@ -50,7 +50,7 @@ pub fn net_change(ending: Ending, sliced: Sliced, residuals: [F64], min_power: F
   late = curve.bins[(try curve.steps(0, curve.bins.size, step_depth).last())..]
   var changes = List<F64>()
   for at, lull in ending.lulls {
-    before = residuals[..sliced.positions_in(lull).0].last_items(3)
+    before = residuals[..sliced.range_in(lull).first].last_items(3)
     after = curve.usual_during(curve.lulls[at], late) else continue
     if not before.is_empty() { changes.push(after.power - before.sum() / F64(before.size)) }
   }
@@ -79,12 +79,13 @@ pub fn Curve.trial(self) -> Trial? {
 }
 
 fn points_in(lull: Span, sliced: Sliced, residuals: [F64]) -> List<Point> {
-  (first, end) = sliced.positions_in(lull)
-  List.filled_by(end - first, i => {
-    slice = sliced.slices[first + i]
+  range = sliced.range_in(lull)
+  List.filled_by(range.size(), i => {
+    at = range.first + i
+    slice = sliced.slices[at]
     noise = sliced.noises[slice.mix] / slice.length()
-    allowance = sliced.allowance(first + i)
-    Point { lag: slice.middle() - lull.start, power: residuals[first + i], noise, allowance }
+    allowance = sliced.allowance(at)
+    Point { lag: slice.middle() - lull.start, power: residuals[at], noise, allowance }
   })
 }
 

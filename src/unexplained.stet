@@ -1,13 +1,13 @@
 // Finds the periods in which the meter and the fitted costs clearly disagree.
 import ./allowance { beyond }
 import ./meter { Meter }
-import ./slices { Sliced, TimeSlice }
+import ./slices { SliceRange, Sliced, TimeSlice }
 import ./units { Span }
 import ./unsliced { Unsliced }
 
-// The slices from `first` to `last`. `sign` is 1 for a drain, and -1 for a dip, when the phone drew
-// less than its logged activity accounts for.
-pub data Period { first: Int, last: Int, sign: F64 }
+// `sign` is 1 for a drain, and -1 for a dip, when the phone drew less than its logged activity
+// accounts for.
+pub data Period { range: SliceRange, sign: F64 }
 
 // A period whose power is above the fitted costs, or below them if `power` is negative.
 pub data Misfit { span: Span, power: Int }
@@ -24,46 +24,46 @@ pub fn find(sliced: Sliced, residuals: [F64], min_power: F64) -> List<Period> {
 }
 
 fn find_in(sliced: Sliced, residuals: [F64], min_power: F64) -> List<Period> {
-  wholes = [1.0, -1.0][..].map(sign => Period { first: 0, last: residuals.size - 1, sign })
-  both = wholes
-    .flat_map(whole => whole.search(sliced, residuals, min_power))
-    .sorted_by(period => period.first)
+  whole = SliceRange { first: 0, end: residuals.size }
+  both = [1.0, -1.0][..]
+    .flat_map(sign => Period { range: whole, sign }.search(sliced, residuals, min_power))
+    .sorted_by(period => period.range.first)
 
   // A drain may have been carried across a dip, or a dip across a drain. The one that starts later
   // keeps its slices, and what's left of the other is searched again.
   var periods = List<Period>()
   for at, period in both {
-    var rest = copy period
-    for inner in both[at + 1..] {
-      if inner.first > period.last { break }
-      periods += Period { ..rest, last: inner.first - 1 }.search(sliced, residuals, min_power)
-      rest.first = inner.last + 1
+    var rest = copy period.range
+    for Period { range: inner, .. } in both[at + 1..] {
+      if inner.first >= rest.end { break }
+      before = SliceRange { ..rest, end: inner.first }
+      periods += Period { ..period, range: before }.search(sliced, residuals, min_power)
+      rest.first = inner.end
     }
 
-    if rest == period {
+    if rest == period.range {
       periods.push(period)
-    } else if rest.first <= rest.last {
-      periods += rest.search(sliced, residuals, min_power)
+    } else if not rest.is_empty() {
+      periods += Period { ..period, range: rest }.search(sliced, residuals, min_power)
     }
   }
 
-  periods.sorted_by(period => period.first)
+  periods.sorted_by(period => period.range.first)
 }
 
 // The same, but a steady drain is one period even where noise or the allowance would hide it. It's
-// only split at a long gap or a dip. Each drain is its first slice and the one after its last, and
-// `levels` has the drains' power in each slice.
+// only split at a long gap or a dip. `levels` has the drains' power in each slice.
 pub fn find_with_drains(
   sliced: Sliced,
   residuals: [F64],
-  drains: [(Int, Int)],
+  drains: [SliceRange],
   levels: [F64],
   min_power: F64,
 ) -> List<Period> {
   found = find(sliced, residuals, min_power)
   dips = found.filter(period => period.sign < 0.0)
   var is_in_dip = List.filled(residuals.size, false)
-  for dip in dips { is_in_dip[dip.first..=dip.last].fill(true) }
+  for dip in dips { is_in_dip[dip.range.first..dip.range.end].fill(true) }
 
   // What varies during a drain doesn't make it any weaker.
   steadied = List.filled_by(residuals.size, at => {
@@ -71,20 +71,20 @@ pub fn find_with_drains(
   })
 
   parts = as_far_as_seen(sliced, residuals, drains, min_power)
-    .flat_map(((first, end)) => unbroken_parts(sliced, is_in_dip, first, end))
+    .flat_map(drain => unbroken_parts(sliced, is_in_dip, drain))
     .filter(part => part.holds_enough(sliced, steadied, min_power))
 
   overlapping = found.filter(period => period.sign > 0.0) + parts
   var joined = List<Period>()
-  for period in overlapping.sorted_by(each => each.first) {
-    if edit joined.last() is some(before) and period.first <= before.last {
-      before.last = max(before.last, period.last)
+  for period in overlapping.sorted_by(each => each.range.first) {
+    if edit joined.last() is some(before) and period.range.first < before.range.end {
+      before.range.end = max(before.range.end, period.range.end)
     } else {
       joined.push(period)
     }
   }
 
-  (joined + dips).sorted_by(period => period.first)
+  (joined + dips).sorted_by(period => period.range.first)
 }
 
 // Joins the drains that meet in varying time, and takes any such time off their ends unless they're
@@ -92,24 +92,28 @@ pub fn find_with_drains(
 fn as_far_as_seen(
   sliced: Sliced,
   residuals: [F64],
-  drains: [(Int, Int)],
+  drains: [SliceRange],
   min_power: F64,
-) -> List<(Int, Int)> {
-  var joined = List<(Int, Int)>()
-  for (first, end) in drains {
-    if first == end { continue }
+) -> List<SliceRange> {
+  var joined = List<SliceRange>()
+  for drain in drains {
+    if drain.is_empty() { continue }
+    first = drain.first
     varies = first > 0 and sliced.allowance(first - 1) + sliced.allowance(first) > 0.0
-    if varies and joined.find_last_where(each => each.1 == first) is some(at) {
-      joined[at].1 = end
+    if varies and joined.find_last_where(each => each.end == first) is some(at) {
+      joined[at].end = drain.end
     } else {
-      joined.push((first, end))
+      joined.push(drain)
     }
   }
 
   for edit drain in joined {
-    while drain.0 < drain.1 and is_hidden(sliced, residuals, drain.0, min_power) { drain.0 += 1 }
-    while drain.0 < drain.1 and is_hidden(sliced, residuals, drain.1 - 1, min_power) {
-      drain.1 -= 1
+    while not drain.is_empty() and is_hidden(sliced, residuals, drain.first, min_power) {
+      drain.first += 1
+    }
+
+    while not drain.is_empty() and is_hidden(sliced, residuals, drain.last(), min_power) {
+      drain.end -= 1
     }
   }
 
@@ -120,16 +124,16 @@ fn is_hidden(sliced: Sliced, residuals: [F64], at: Int, min_power: F64) -> Bool 
   sliced.allowance(at) > 0.0 and residuals[at] < sliced.allowance(at) + min_power
 }
 
-fn unbroken_parts(sliced: Sliced, is_in_dip: [Bool], first: Int, end: Int) -> List<Period> {
+fn unbroken_parts(sliced: Sliced, is_in_dip: [Bool], range: SliceRange) -> List<Period> {
   var parts = List<Period>()
-  for at in first..end {
+  for at in range.first..range.end {
     if is_in_dip[at] { continue }
     if edit parts.last() is some(part)
-        and part.last == at - 1
+        and part.range.end == at
         and not sliced.has_long_gap_before(at) {
-      part.last = at
+      part.range.end = at + 1
     } else {
-      parts.push(Period { first: at, last: at, sign: 1.0 })
+      parts.push(Period { range: SliceRange { first: at, end: at + 1 }, sign: 1.0 })
     }
   }
 
@@ -139,7 +143,7 @@ fn unbroken_parts(sliced: Sliced, is_in_dip: [Bool], first: Int, end: Int) -> Li
 // Whether it's off by `min_power` for its whole time, and for at least a second.
 fn Period.holds_enough(self, sliced: Sliced, residuals: [F64], min_power: F64) -> Bool {
   var energy = 0.0, time = 0.0
-  for at in @first..=@last {
+  for at in @range.first..@range.end {
     energy += residuals[at] * sliced.slices[at].length()
     time += sliced.slices[at].length()
   }
@@ -149,23 +153,23 @@ fn Period.holds_enough(self, sliced: Sliced, residuals: [F64], min_power: F64) -
 
 // The clear periods of its sign within this one.
 fn Period.search(self, sliced: Sliced, residuals: [F64], min_power: F64) -> List<Period> {
-  excess = List.filled_by(@last + 1 - @first, i => {
-    slice = sliced.slices[@first + i]
+  excess = List.filled_by(@range.size(), i => {
+    slice = sliced.slices[@range.first + i]
     least = max(min_power, sliced.deviation(slice.mix) / 2.0)
-    (@sign * residuals[@first + i] - least) * slice.length()
+    (@sign * residuals[@range.first + i] - least) * slice.length()
   })
 
-  var periods = List<Period>(), first = @first
-  while first <= @last {
-    later = excess[first - @first..]
+  var periods = List<Period>(), first = @range.first
+  while first < @range.end {
+    later = excess[first - @range.first..]
     if later[0] <= 0.0 {
       first += 1
       continue
     }
 
-    period = Period { first, last: end_of_excess(sliced, later, first), sign: @sign }
+    period = Period { range: up_to_peak(sliced, later, first), sign: @sign }
     if period.is_clear(sliced, residuals, min_power) { periods.push(period) }
-    first = period.last + 1
+    first = period.range.end
   }
 
   periods
@@ -174,15 +178,15 @@ fn Period.search(self, sliced: Sliced, residuals: [F64], min_power: F64) -> List
 // Follows the running total of the excess to its peak. That carries a period across noise, a state
 // change or the pauses in a bursty drain, but not across a long lull or a long gap. `excess` starts
 // at slice `first`.
-fn end_of_excess(sliced: Sliced, excess: [F64], first: Int) -> Int {
-  var total = excess[0], peak = total, last = first
+fn up_to_peak(sliced: Sliced, excess: [F64], first: Int) -> SliceRange {
+  var total = excess[0], peak = total, end = first + 1
   var time_since_peak = 0, variance_since_peak = 0.0
   for at in first + 1..first + excess.size {
     slice = sliced.slices[at]
     total += excess[at - first]
     if total <= 0.0 or sliced.has_long_gap_before(at) { break }
     if total > peak {
-      (peak, last, time_since_peak, variance_since_peak) = (total, at, 0, 0.0)
+      (peak, end, time_since_peak, variance_since_peak) = (total, at + 1, 0, 0.0)
       continue
     }
 
@@ -191,13 +195,13 @@ fn end_of_excess(sliced: Sliced, excess: [F64], first: Int) -> Int {
     if time_since_peak >= units.second and peak - total > 3.0 * variance_since_peak.sqrt() { break }
   }
 
-  last
+  SliceRange { first, end }
 }
 
 // A period has to hold a second's worth of `min_power`, and be far beyond what noise could do.
 fn Period.is_clear(self, sliced: Sliced, residuals: [F64], min_power: F64) -> Bool {
   var energy = 0.0, variance = 0.0
-  for at in @first..=@last {
+  for at in @range.first..@range.end {
     slice = sliced.slices[at]
     energy += residuals[at] * slice.length()
     variance += sliced.noises[slice.mix] * slice.length()
@@ -218,16 +222,17 @@ pub fn Period.measure(
   residuals: [F64],
   min_power: F64,
 ) -> Misfit {
-  var pieces = readings_in(meter, sliced.slices[@first], residuals[@first])
-  pieces.remove_range(0, @quiet_count(pieces, sliced.allowance(@first) + min_power))
-  for at in @first + 1..@last {
+  (first, last) = (@range.first, @range.last())
+  var pieces = readings_in(meter, sliced.slices[first], residuals[first])
+  pieces.remove_range(0, @quiet_count(pieces, sliced.allowance(first) + min_power))
+  for at in first + 1..last {
     pieces.push(Piece { span: sliced.slices[at].span, residual: residuals[at] })
   }
 
-  last_slice = sliced.slices[@last]
-  if @last > @first { pieces += readings_in(meter, last_slice, residuals[@last]) }
+  last_slice = sliced.slices[last]
+  if last > first { pieces += readings_in(meter, last_slice, residuals[last]) }
   from_end = pieces.filter(piece => piece.span.start >= last_slice.span.start).reversed()
-  pieces.truncate(pieces.size - @quiet_count(from_end, sliced.allowance(@last) + min_power))
+  pieces.truncate(pieces.size - @quiet_count(from_end, sliced.allowance(last) + min_power))
 
   // A state that runs low may cancel a drain that runs through its time.
   mean = mean_of(pieces)
@@ -250,7 +255,7 @@ fn mean_of(pieces: [Piece]) -> F64 {
 
 // A drain's mean power where no allowance hides it. It's none if that's all of its time, or none.
 fn Period.seen_power(self, sliced: Sliced, residuals: [F64], min_power: F64) -> F64? {
-  all = List.filled_by(@last + 1 - @first, i => @first + i)
+  all = @range.positions()
   seen = all.filter(at => not is_hidden(sliced, residuals, at, min_power))
   if @sign < 0.0 or seen.is_empty() or seen.size == all.size { return none }
   mean_of(seen.map(at => Piece { span: sliced.slices[at].span, residual: residuals[at] }))
@@ -279,8 +284,7 @@ pub fn Misfit.parts(
   if starts.size == 1 { return [self] }
   List
     .filled_by(starts.size, i => Period {
-      first: starts[i],
-      last: (starts.get(i + 1) else end) - 1,
+      range: SliceRange { first: starts[i], end: starts.get(i + 1) else end },
       sign,
     })
     .filter(part => part.holds_enough(sliced, residuals, min_power))

@@ -62,10 +62,10 @@ fn Problem.with_locks_in_pauses(self, take solved: Solution, logged: Timeline) -
 
 // Cuts a term's uses out of a drain, if that lasts from one of them to another.
 fn Problem.in_pauses(self, drain: Drain, term: Int) -> List<Drain> {
-  (first, end) = @sliced.positions_in(drain.span)
-  beside = [first - 1, end][..].filter_map(at => @sliced.slices.get(at)?.mix)
+  range = @sliced.range_in(drain.span)
+  beside = [range.first - 1, range.end][..].filter_map(at => @sliced.slices.get(at)?.mix)
   if beside.count(mix => @model.groups_by_mix[mix].has(term)) < 2 { return [drain] }
-  @sliced.slices[first..end]
+  @sliced.slices_in(range)
     .split_where(slice => @model.groups_by_mix[slice.mix].has(term))
     .filter(pause => not pause.is_empty())
     .map(pause => Drain {
