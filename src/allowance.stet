@@ -29,6 +29,18 @@ pub fn beyond(residual: F64, allowance: F64) -> F64 {
   residual - max(min(residual, allowance), -allowance)
 }
 
+// Whether this much power over the costs is too close to the allowance to be listed. Where nothing
+// varies, nothing is hidden, however weak it is.
+pub fn hides(allowance: F64, excess: F64, min_power: F64) -> Bool {
+  allowance > 0.0 and excess < allowance + min_power
+}
+
+// Whether a drain would be hidden if what varies were at its lowest. That takes an allowance off
+// the drain's power before it's seen, so the limit is one allowance higher.
+pub fn hides_at_worst(allowance: F64, drain: F64, min_power: F64) -> Bool {
+  allowance > 0.0 and drain < 2.0 * allowance + min_power
+}
+
 // One of the model's entries, and the part of its fitted time that each of its groups fills.
 data VaryingRow { entry: Int, percentage: Percentage, fills: List<(Int, F64)> }
 
@@ -109,3 +121,15 @@ pub fn Variation.allowances(self, costs: [F64]) -> List<F64> {
 }
 
 expect [90.0, -90.0, 110.0, -110.0][..].map(each => beyond(each, 90.0)) == [0.0, 0.0, 20.0, -20.0]
+
+test hides {
+  90.0, 109.0, 20.0 => true
+  90.0, 110.0, 20.0 => false
+  0.0, 5.0, 20.0    => false
+}
+
+test hides_at_worst {
+  90.0, 199.0, 20.0 => true
+  90.0, 200.0, 20.0 => false
+  0.0, 5.0, 20.0    => false
+}

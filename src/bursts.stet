@@ -1,5 +1,6 @@
 // A state that's used again before its tail has ended never shows where that tail starts. The meter
 // just sees extra power, which comes with the first use and stays. This finds such power.
+import ./allowance { hides_at_worst }
 import ./endings { Ending }
 import ./meter { Meter }
 import ./model { Model }
@@ -332,8 +333,7 @@ fn Leftover.course_in(self, lull: Span, load: Load) -> Course {
 fn Leftover.where_it_would_show(self, part: Part, load: Load) -> Part? {
   if part.power >= load.floor + load.power - @min_power { return part }
   shown = try @sliced.slices_in(part.range).find_where(slice => {
-    allowance = @sliced.allowances[slice.mix]
-    allowance == 0.0 or load.power >= 2.0 * allowance + @min_power
+    not hides_at_worst(@sliced.allowances[slice.mix], load.power, @min_power)
   })
 
   Part { ..part, range: SliceRange { ..part.range, first: part.range.first + shown } }

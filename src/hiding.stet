@@ -1,5 +1,6 @@
 // A steady drain may start or stop unseen, in varying time whose allowance hides it. Nothing then
 // says how much of that time it fills, so none of it can be fitted.
+import ./allowance { hides, hides_at_worst }
 import ./slices { SliceRange, Sliced }
 
 pub data Hiding {
@@ -27,7 +28,7 @@ pub fn Hiding.unsure_slices(self, drains: [SliceRange]) -> List<Bool> {
       at = @hiding_place(edge) else continue
       for step in [-1, 1] {
         var next = at
-        while @could_hide(next, edge) {
+        while @is_blind_at(next, edge) {
           is_unsure[next] = true
           next += step
         }
@@ -38,31 +39,32 @@ pub fn Hiding.unsure_slices(self, drains: [SliceRange]) -> List<Bool> {
   is_unsure
 }
 
-// Whether the drain would be out of sight in a slice, if what varies there were at its lowest.
-fn Hiding.could_hide(self, at: Int, edge: Edge) -> Bool {
-  if not 0 <= at < @levels.size { return false }
-  allowance = @sliced.allowance(at)
-  allowance > 0.0 and 0.0 < edge.power < 2.0 * allowance + @min_power
+// Whether a slice's allowance is too wide to be sure of seeing the drain there.
+fn Hiding.is_blind_at(self, at: Int, edge: Edge) -> Bool {
+  if not 0 <= at < @levels.size or edge.power <= 0.0 { return false }
+  hides_at_worst(@sliced.allowance(at), edge.power, @min_power)
 }
 
-fn Hiding.is_seen(self, at: Int, edge: Edge) -> Bool {
-  @residuals[at] - edge.lower >= @sliced.allowance(at) + @min_power
-}
+// How far a slice's power is above the level beside the edge.
+fn Hiding.excess(self, at: Int, edge: Edge) -> F64 { @residuals[at] - edge.lower }
 
 // The slice beside an edge in which the drain may or may not be, if there's one.
 fn Hiding.hiding_place(self, edge: Edge) -> Int? {
-  if @could_hide(edge.inside, edge) and not @is_seen(edge.inside, edge) { return edge.inside }
+  is_hidden = hides(@sliced.allowance(edge.inside), @excess(edge.inside, edge), @min_power)
+  if is_hidden and @is_blind_at(edge.inside, edge) { return edge.inside }
 
   // Other power may have kept the drain from being followed right up to the varying time.
   var at = edge.inside + edge.outward
-  while 0 <= at < @levels.size and @sliced.allowance(at) == 0.0 and @is_seen(at, edge) {
+  while 0 <= at < @levels.size
+      and @sliced.allowance(at) == 0.0
+      and @excess(at, edge) >= @min_power {
     at += edge.outward
   }
 
-  if not @could_hide(at, edge) { return none }
+  if not @is_blind_at(at, edge) { return none }
   allowance = @sliced.allowance(at)
   least = edge.power - allowance
-  if least < @min_power or @residuals[at] - edge.lower >= least { return at }
+  if least < @min_power or @excess(at, edge) >= least { return at }
 
   // If the drain goes on for long, the costs may have taken up some of it.
   if @mean_from(at, edge.outward) - edge.lower >= least / 2.0 { at } else { none }

@@ -1,6 +1,7 @@
 // Finds the steady drains, such as a stuck wake lock. One keeps its power across the logged changes
 // in its time. It starts or stops with no logged change, or else the phone is seen at rest both
 // with it and without it.
+import ./allowance { hides }
 import ./fit { Design }
 import ./levels { Level }
 import ./meter { Meter }
@@ -172,9 +173,9 @@ fn Search.drains_in(
   shows_at_rest = lowest_rest is some(lowest)
     and lowest <= level - @min_power
     and raised[from..=to].any(each => each.power < level + @min_power and @rests_above(each, floor))
-  may_be_unlogged = [range.first, range.end].any(edge => @could_hide(edge, level - floor))
+  may_be_unlogged = [range.first, range.end].any(edge => @is_hidden_beside(edge, level - floor))
     or not @follows_log(range)
-  if (shows_at_rest or may_be_unlogged) and @is_seen(range, floor) {
+  if (shows_at_rest or may_be_unlogged) and @lasts_in_sight(range, floor) {
     is_over_soon = @switches_within(rise, SliceRange { ..range, first: rise }) is some(0 | 1)
     follows = if is_over_soon { @design.switches(rise - 1, rise).map(each => each.0) } else { [] }
     drains.push(Drain { span: @sliced.span_of(range), power: level - floor, follows })
@@ -185,23 +186,20 @@ fn Search.drains_in(
     + @drains_in(raised[to + 1..], floor, lowest_rest, rise)
 }
 
-// Whether the allowance beside an edge could hide this power, which may then start or stop anywhere
+// Whether the allowance beside an edge hides this power, which may then start or stop anywhere
 // in the varying time.
-fn Search.could_hide(self, edge: Int, power: F64) -> Bool {
+fn Search.is_hidden_beside(self, edge: Int, power: F64) -> Bool {
   [edge - 1, edge].any(at => {
-    0 <= at < @sliced.slices.size
-      and @sliced.allowance(at) > 0.0
-      and power < @sliced.allowance(at) + @min_power
+    0 <= at < @sliced.slices.size and hides(@sliced.allowance(at), power, @min_power)
   })
 }
 
 // A level is carried across varying time on little evidence, so it has to last without the time
 // when it's within the allowance of the floor.
-fn Search.is_seen(self, range: SliceRange, floor: F64) -> Bool {
+fn Search.lasts_in_sight(self, range: SliceRange, floor: F64) -> Bool {
   var seen = 0, is_ever_hidden = false
   for at in range.first..range.end {
-    allowance = @sliced.allowance(at)
-    if allowance > 0.0 and @residual(at) - floor < allowance + @min_power {
+    if hides(@sliced.allowance(at), @residual(at) - floor, @min_power) {
       is_ever_hidden = true
     } else {
       seen += @sliced.slices[at].span.length()
@@ -244,18 +242,18 @@ fn Search.steps_twice(self, edge: Int) -> Bool {
   logged = fit.total(@design.switches(edge - 1, edge), @costs)
   noise = max(@sliced.noises[before.mix], @sliced.noises[after.mix])
   allowed = 2.0 * max(@sliced.allowance(edge - 1), @sliced.allowance(edge))
-  var is_seen = false
+  var has_middle_reading = false
   @meter.each_reading(Span { start: before.span.end, end: after.span.start }, reading => {
     (risen, to_rise) = (F64(reading.power) - before.power, after.power - F64(reading.power))
     from_sides = min(risen.abs(), to_rise.abs())
     from_between = min((risen - logged).abs(), (to_rise - logged).abs())
     deviation = (noise / F64(reading.span.length())).sqrt()
     if from_sides - allowed > max(@min_power / 2.0, 4.0 * max(deviation, from_between)) {
-      is_seen = true
+      has_middle_reading = true
     }
   })
 
-  is_seen
+  has_middle_reading
 }
 
 // A busy processor changes state so often that every edge is beside some change. So a change only

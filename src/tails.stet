@@ -5,6 +5,7 @@
 // that lacks the tail has spread some of its power over the resting states.
 //
 // Power that's seen while nothing varies says more than any other, wherever there's enough of it.
+import ./allowance { hides }
 import ./endings { Ending }
 import ./fit
 import ./slices { Sliced }
@@ -224,7 +225,7 @@ fn Curve.is_repeated(self, from: Int, step: Int, to: Int) -> Bool {
   drops = @lulls.filter_map(points => {
     (high, low) = (try @usual_during(points, early), try @usual_during(points, late))
     allowance = max(high.allowance, low.allowance)
-    if allowance > 0.0 and height < allowance + @min_power { none } else { high.power - low.power }
+    if hides(allowance, height, @min_power) { none } else { high.power - low.power }
   })
 
   showing = drops.count(drop => drop >= height / 2.0)

@@ -1,5 +1,5 @@
 // Finds the periods in which the meter and the fitted costs clearly disagree.
-import ./allowance { beyond }
+import ./allowance { beyond, hides }
 import ./meter { Meter }
 import ./slices { SliceRange, Sliced, TimeSlice }
 import ./units { Span }
@@ -121,7 +121,7 @@ fn as_far_as_seen(
 }
 
 fn is_hidden(sliced: Sliced, residuals: [F64], at: Int, min_power: F64) -> Bool {
-  sliced.allowance(at) > 0.0 and residuals[at] < sliced.allowance(at) + min_power
+  hides(sliced.allowance(at), residuals[at], min_power)
 }
 
 fn unbroken_parts(sliced: Sliced, is_in_dip: [Bool], range: SliceRange) -> List<Period> {
