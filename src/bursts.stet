@@ -95,7 +95,7 @@ fn Burst.pauses(self) -> List<Span> {
 pub type Rival =
   | one_drain(Span)  // it stays through every pause, so this is a tie
   | several_drains   // it's seen to end just once at most, but it isn't a tie
-  | other_costs      // it's only left over if the phone's estimates are taken for the costs
+  | fitted_costs     // it's only left over if the phone's estimates are taken for the costs
   | nothing          // it's seen to end twice or more, as a tail does
 
 // Power that comes with a burst. As a tail, it would have stages that end at the lags in `ends`.

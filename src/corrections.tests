@@ -23,7 +23,7 @@ fn row_for(take states: List<Int>, verdict: Verdict, corrected: Size) -> Finding
     added: corrected,
     margin: 0,
     verdict,
-    with_tail: none,
+    other_cost: none,
   }
 }
 

@@ -2,7 +2,7 @@
 import ./groups { lists }
 import ./model { Model, baseline }
 import ./profile { Profile }
-import ./solution { Solution }
+import ./solution { OtherCost, Solution }
 
 pub table Verdict | words: Str {
   right           | "ok"
@@ -22,7 +22,7 @@ pub data Finding {
   added: Int,    // the part of `corrected` that the meter showed
   margin: Int?,  // how far off `corrected` may be, if that's known
   verdict: Verdict,
-  with_tail: Int?,           // what it may draw instead, with the tail that its tie left unreported
+  other_cost: OtherCost?,    // what it may draw instead, if it's in a tie that isn't settled
   is_excused: Bool = false,  // it would be called wrong, but the baseline's error could explain it
 
   // The mean excess in each of its measurements, or none if its cost doesn't rest on varying time.
@@ -55,7 +55,7 @@ spec fn verdict_for(estimate: Int, corrected: Int, margin: Int, tolerance: Int) 
 // Whether its verdict follows from the figures that are shown beside it, unless those would blame
 // it and it's excused. A row with a second possible cost has no margin.
 pub spec fn Finding.is_judged(self, tolerance: Int) -> Bool {
-  if @with_tail is not none and @margin is not none { return false }
+  if @other_cost is not none and @margin is not none { return false }
   by_figures = @verdict_at(0, tolerance)
   if not @is_excused { return @verdict == by_figures }
   @verdict == :unsure and by_figures is :too_low | :too_high
@@ -211,7 +211,9 @@ fn finding_for(
     added: mean_power(added, time),
     margin,
     verdict,
-    with_tail: solved.costs_with_tails.get(entry[0]).map(cost => mean_power(assumed, time) + cost),
+    other_cost: solved.other_cost(entry[0]).map(other => {
+      OtherCost { ..other, power: mean_power(assumed, time) + other.power }
+    }),
     excesses: solved.excesses.get(entry[0]),
     allowance: solved.allowances.get(entry[0]),
   }

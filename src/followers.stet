@@ -32,7 +32,7 @@ fn Problem.with_followers_settled(self, take solved: Solution, all_endings: [End
     if solved.tails == before { break }
   }
 
-  for term, cost in doubts { solved.costs_with_tails[term] = cost }
+  for term, cost in doubts { solved.other_costs[term] = cost }
   solved
 }
 
@@ -221,11 +221,13 @@ fn Problem.choose_account(self, take first: Solution, rivals: [Solution]) -> Rul
     terms = @moved_terms(best, rival)
     choice: Choice = match (rival.unexplained_count() - best.unexplained_count()).sign() {
       1 => continue
-      -1 => :drain
-      else => ties.agreed(terms.map(term => @vote(term, best.costs[term], rival.costs[term])))
+      -1 => :rival
+      else => ties.agreed(terms.map(term => {
+        @vote(term, favored: best.costs[term], rival: rival.costs[term])
+      }))
     }
 
-    if choice == :drain { best = rival }
+    if choice == :rival { best = rival }
     if choice != :neither { is_settled = true }
     for term in terms { doubts[term] = rival.costs[term] }
   }

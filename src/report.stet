@@ -191,11 +191,9 @@ fn Report.costs(self) -> List<Text> {
   }
 
   for finding in @analysis.findings {
-    cost = finding.with_tail else continue
-
-    // A state that starts with the work in its tail may draw less, if the work has that tail.
-    lingers = if cost > finding.corrected { " and linger" } else { "" }
-    other = "may instead draw {milliwatts(cost)} mW{lingers}"
+    cost = finding.other_cost else continue
+    lingers = if cost.lingers { " and linger" } else { "" }
+    other = "may instead draw {milliwatts(cost.power)} mW{lingers}"
     lines.push("{@title(finding)} {other}. Use it again after a longer pause.")
   }
 

@@ -6,16 +6,16 @@ part of solution
 fn Solution.adds(self, state: Int, power: Int) -> Bool {
   terms = @model.terms_with(state)
   not terms.is_empty() and terms.all(term => {
-    cost = F64(@costs_with_tails.get(term) else @costs[term])
+    cost = F64(@other_costs.get(term) else @costs[term])
     least = max(cost - 3.0 * (@standard_errors[term] else 0.0), 0.0)
-    shown(units.nearest(least)) >= power
+    compared_power(units.nearest(least)) >= power
   })
 }
 
 // Whether its cost has a margin, or only lacks one because of a tie or too few measurements.
 fn Solution.has_measured(self, state: Int) -> Bool {
   @model.terms_with(state).all(term => {
-    @margin(term) is not none or @costs_with_tails.has(term) or @excesses.has(term)
+    @margin(term) is not none or @other_costs.has(term) or @excesses.has(term)
   })
 }
 

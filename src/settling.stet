@@ -11,7 +11,7 @@ fn Problem.account_from(self, start: Solution) -> Solution {
   var (solved, extras) = @around_drains(start)
   for _ in 0..max_rounds {
     disputes = extras.filter_map(extra => @dispute(solved, extra))
-    won = disputes.first_where(dispute => dispute.choice == :tail)
+    won = disputes.first_where(dispute => dispute.choice == :favored)
       else return @leave_as_drain(solved, disputes).unsure_of(disputes)
     (solved, extras) = (won.with_tail, won.extras_left)
   }
@@ -37,11 +37,11 @@ fn Problem.extras_in(self, search: Search, plateaus: [Plateau]) -> List<Extra> {
   @bursts
     .filter_map(burst => expected.extra_with(burst))
     .filter(extra => leftover.changes_during(extra))
-    .map(extra => Extra { ..extra, rival: :other_costs })
+    .map(extra => Extra { ..extra, rival: :fitted_costs })
 }
 
-// The account in which an extra is a tail, and whether to report that. As drain, the extra would
-// take `power` off its states' costs.
+// The account in which an extra is a tail, which is the favored one in a tie. As drain, the extra
+// would take `power` off its states' costs.
 data Dispute {
   extra: Extra,
   with_tail: Solution,
@@ -70,20 +70,24 @@ fn Problem.dispute(self, solved: Solution, extra: Extra) -> Dispute? {
     :one_drain(_) =>
       explains_more or terms.any(term => 2 * (with_tail.costs[term] - solved.costs[term]) > power)
     :several_drains => explains_more
-    :other_costs => with_tail.unexplained_count() == 0
+    :fitted_costs => with_tail.unexplained_count() == 0
   }
 
   if not holds_up or with_tail.stage_count() <= solved.stage_count() { return none }
-  votes = terms.map(term => @vote(term, with_tail.costs[term], with_tail.costs[term] - power))
-  choice: Choice = if extra.rival == :nothing { :tail } else { ties.agreed(votes) }
+  votes = terms.map(term => {
+    @vote(term, favored: with_tail.costs[term], rival: with_tail.costs[term] - power)
+  })
+
+  choice: Choice = if extra.rival == :nothing { :favored } else { ties.agreed(votes) }
   Dispute { extra, with_tail, extras_left, power, choice }
 }
 
 // Which of two things that a term may add its estimate points to.
-fn Problem.vote(self, term: Int, with_tail: Int, other: Int) -> Choice {
+fn Problem.vote(self, term: Int, favored: Int, rival: Int) -> Choice {
   basis = model.basis_of(@estimates, @model.groups[term], @model.rests)
   estimate = basis.estimate else panic("only states with estimates have ties")
-  ties.choose(estimate, shown(basis.assumed + with_tail), shown(basis.assumed + other), @reach)
+  (one, other) = (compared_power(basis.assumed + favored), compared_power(basis.assumed + rival))
+  ties.choose(estimate, favored: one, rival: other, reach: @reach)
 }
 
 // A tie that the estimate can't settle leaves its states' costs with no margins.
@@ -93,7 +97,7 @@ fn Solution.unsure_of(take self, disputes: [Dispute]) -> Solution {
   var marked = self
   for Dispute { extra, with_tail, choice, .. } in disputes {
     if choice == :neither and extra.rival is :one_drain(_) {
-      for term in extra.burst.terms { marked.costs_with_tails[term] = with_tail.costs[term] }
+      for term in extra.burst.terms { marked.other_costs[term] = with_tail.costs[term] }
     }
   }
 
@@ -112,9 +116,6 @@ fn Solution.least_power(self, after: [Ending]) -> Int? {
     .map(tail => Int(@costs[@first_term(tail + 1) - 1]))
     .min()
 }
-
-// Costs are compared as they're printed, so that a fit's rounding can't tip the choice.
-fn shown(power: Int) -> Int { (power + 50) / 100 * 100 }
 
 fn Solution.stage_count(self) -> Int { @tails.sum(tail => tail.stages.size) }
 

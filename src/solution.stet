@@ -17,7 +17,7 @@ import ./steps
 import ./tails { Curve }
 import ./ties { Choice, Reach }
 import ./unexplained { Misfit }
-import ./units { Cost, Span }
+import ./units { Cost, Span, compared_power }
 import ./unsliced { Unsliced }
 import ./varies { Varies }
 
@@ -36,9 +36,9 @@ pub data Solution {
   misfits: List<Misfit>,
   fitted_time: Int,  // in the slices that were fitted, outside the unexplained periods
 
-  // For each term in a tie that its estimate doesn't settle, what it would add with the tail that
-  // isn't reported.
-  costs_with_tails: Map<Int, Cost> = Map(),
+  // For each term in a tie that its estimate doesn't settle, what it would add in the account
+  // that isn't reported.
+  other_costs: Map<Int, Cost> = Map(),
 
   // For each term whose cost rests on varying time, the mean excess in each of its measurements.
   excesses: Map<Int, List<Int>> = Map(),
@@ -52,12 +52,25 @@ pub fn Solution.first_term(self, tail: Int) -> Int {
   @model.groups.size + @tails[..tail].sum(each => each.stages.size)
 }
 
+// What a term would cost in the account that an unsettled tie leaves unreported, and whether it
+// would linger there.
+pub data OtherCost { power: Int, lingers: Bool }
+
+// A state that takes over a tail takes over the same power in its own time, and so costs more. One
+// that would cost less gives up its tail, as a state that starts with the work in it does.
+pub fn Solution.other_cost(self, term: Int) -> OtherCost? {
+  claim (result is none) == not @other_costs.has(term)
+
+  power = try @other_costs.get(term)
+  OtherCost { power, lingers: power > @costs[term] }
+}
+
 // Three standard errors of a term's cost, or none if that isn't known or is beyond any power.
 pub fn Solution.margin(self, term: Int) -> Int? {
-  claim if @costs_with_tails.has(term) { result is none }
+  claim if @other_costs.has(term) { result is none }
   claim if @excesses.get(term) is some(each) and each.size < 4 { result is none }
 
-  if @costs_with_tails.has(term) { return none }
+  if @other_costs.has(term) { return none }
   if @excesses.get(term) is some(each) and each.size < measurements.least_count { return none }
   error = try @standard_errors[term]
   (3.0 * error).round().to_int(0, units.max_power)
@@ -173,7 +186,7 @@ pub fn steps_down(
   estimates.is_cheaper(step.to, step.from)
     or (fitted.least_cost(step.from, costs) is some(before)
       and fitted.least_cost(step.to, costs) is some(after)
-      and shown(units.nearest(before - after - change)) > 0)
+      and compared_power(units.nearest(before - after - change)) > 0)
 }
 
 // A fit without a tail may have taken it for the cost of the state that it runs in. So a step also

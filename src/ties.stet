@@ -1,9 +1,9 @@
-// A tail that fills a burst's pauses gives the same recording as a steady drain that starts with
-// the burst. The state then has two possible costs, and only the phone's estimate can say which.
-// Work in another state's tail has two as well. That tail is then :tail, and the work's own :drain.
+// In a tie, the recording fits two accounts, which give a state different costs. Only the phone's
+// estimate can then say which is true.
 import ./findings { Tolerance }
 
-pub type Choice = tail | drain | neither
+// The favored account is the one that wins if the estimate is as near to both costs.
+pub type Choice = favored | rival | neither
 
 // How far an estimate may be from a cost and still point to it. Either limit will do.
 pub data Reach { tolerance: Tolerance, min_power: Size }
@@ -17,32 +17,26 @@ spec fn is_within(estimate: Int, cost: Int, reach: Reach) -> Bool {
   100 * (cost - estimate).abs() <= max(reach.tolerance * estimate, 100 * reach.min_power)
 }
 
-pub fn choose(estimate: Int, with_tail: Int, on_drain: Int, reach: Reach) -> Choice {
+pub fn choose(estimate: Int, favored: Int, rival: Int, reach: Reach) -> Choice {
   claim (result == :neither)
-    == not (is_within(estimate, with_tail, reach) or is_within(estimate, on_drain, reach))
-  claim if result == :tail { (with_tail - estimate).abs() <= (on_drain - estimate).abs() }
-  claim if result == :drain { (on_drain - estimate).abs() < (with_tail - estimate).abs() }
+    == not (is_within(estimate, favored, reach) or is_within(estimate, rival, reach))
+  claim if result == :favored { (favored - estimate).abs() <= (rival - estimate).abs() }
+  claim if result == :rival { (rival - estimate).abs() < (favored - estimate).abs() }
 
-  if not reach.covers(estimate, with_tail) and not reach.covers(estimate, on_drain) {
-    return :neither
-  }
+  if not reach.covers(estimate, favored) and not reach.covers(estimate, rival) { return :neither }
 
-  if (i128(with_tail) - estimate).abs() <= (i128(on_drain) - estimate).abs() {
-    :tail
-  } else {
-    :drain
-  }
+  if (i128(favored) - estimate).abs() <= (i128(rival) - estimate).abs() { :favored } else { :rival }
 }
 
 // States that share a tie settle it only if none of their estimates points the other way.
 pub fn agreed(choices: [Choice]) -> Choice {
-  claim if choices.has(:tail) { result != :drain }
-  claim if choices.has(:drain) { result != :tail }
+  claim if choices.has(:favored) { result != :rival }
+  claim if choices.has(:rival) { result != :favored }
   claim if choices is [only] { result == only }
 
-  match (choices.has(:tail), choices.has(:drain)) {
-    (true, false) => :tail
-    (false, true) => :drain
+  match (choices.has(:favored), choices.has(:rival)) {
+    (true, false) => :favored
+    (false, true) => :rival
     else => :neither
   }
 }
@@ -50,14 +44,14 @@ pub fn agreed(choices: [Choice]) -> Choice {
 const usual = Reach { tolerance: 10, min_power: 20 }
 
 test choose {
-  700, 700, 450, usual                            => :tail
-  450, 700, 450, usual                            => :drain
-  637, 700, 450, usual                            => :tail
+  700, 700, 450, usual                            => :favored
+  450, 700, 450, usual                            => :rival
+  637, 700, 450, usual                            => :favored
   636, 700, 450, usual                            => :neither
-  500, 700, 450, usual                            => :drain
+  500, 700, 450, usual                            => :rival
   501, 700, 450, usual                            => :neither
-  120, 100, 30, usual                             => :tail
+  120, 100, 30, usual                             => :favored
   121, 100, 30, usual                             => :neither
-  575, 700, 450, Reach { ..usual, tolerance: 25 } => :tail
-  574, 700, 450, Reach { ..usual, tolerance: 25 } => :drain
+  575, 700, 450, Reach { ..usual, tolerance: 25 } => :favored
+  574, 700, 450, Reach { ..usual, tolerance: 25 } => :rival
 }

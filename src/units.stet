@@ -76,6 +76,11 @@ pub fn milliwatts(power: Int) -> Text { "{ShownMilliwatts.units(tenths_of_milliw
 // The power that `milliwatts` shows.
 pub fn shown_power(power: Int) -> Int { 100 * tenths_of_milliwatts(power) }
 
+// Rounds a cost to 0.1 mW, so that a fit's last digits can't tip a comparison. Unlike `shown_power`
+// it takes halves up, which keeps the distance between two costs that are whole tenths apart.
+// Merging the two would change which account wins at an exact half.
+pub fn compared_power(power: Int) -> Int { (power + 50) / 100 * 100 }
+
 // Shows a power to the microwatt.
 pub fn exact_milliwatts(power: Int) -> Text { "{Milliwatts.units(power)}" }
 
@@ -114,6 +119,12 @@ test seconds {
   1_234_567 => "1.235"
   -400      => "0.000"
   -20_000   => "-0.020"
+}
+
+test "a half goes to the even tenth when it's shown, and up when it's compared" {
+  powers = [249, 250, 350]
+  expect powers.map(power => shown_power(power)) == [200, 200, 400]
+  expect powers.map(power => compared_power(power)) == [200, 300, 400]
 }
 
 test plain_decimal {

@@ -319,8 +319,8 @@ test "the estimate settles a varying state's tie, whether or not the allowance h
   expect locked.results.findings[2].verdict == :right
 
   unsettled = Run(burst(700, 2000, extra), "modem=20").results.findings[2]
-  expect unsettled.with_tail is some(cost)
-    and whole(1000 * cost) == 700
+  expect unsettled.other_cost is some(other)
+    and whole(1000 * other.power) == 700
     and unsettled.margin is none
 }
 

@@ -51,8 +51,9 @@ fn Problem.with_locks_in_pauses(self, take solved: Solution, logged: Timeline) -
 
     locks = solved.drains.flat_map(drain => @in_pauses(drain, term))
     if locks.size == solved.drains.size { continue }
-    trial = Solution { ..@fit(copy solved.tails, locks), costs_with_tails: solved.costs_with_tails }
-    if ties.choose(estimate, basis.assumed + trial.costs[term], cost, @reach) == :tail {
+    trial = Solution { ..@fit(copy solved.tails, locks), other_costs: solved.other_costs }
+    with_locks = basis.assumed + trial.costs[term]
+    if ties.choose(estimate, favored: with_locks, rival: cost, reach: @reach) == :favored {
       solved = @with_measurements(@with_misfits_checked(trial), logged)
     }
   }
