@@ -11,7 +11,7 @@ import ./pairing
 import ./phone_log { PhoneLog, Stretch, Timeline }
 import ./profile { Profile }
 import ./slices
-import ./solution { Solution, Work }
+import ./solution { Inputs, Solution }
 import ./ties { Reach }
 import ./units { Span }
 import ./varies { Varies }
@@ -196,9 +196,16 @@ pub fn analyze(estimates: Profile, log: PhoneLog, meter: Meter, settings: Settin
 
   reach = Reach { tolerance: settings.tolerance, min_power: settings.min_power }
   pairs = pairing.find(log.timeline, estimates.states.size)
-  work = Work { varies: settings.varies, logged: log.timeline }
-  solved = solution.solve(estimates, timeline, meter, sliced, pairs, reach, work)
-    else fail NothingSteady {}
+  inputs = Inputs {
+    estimates,
+    timeline,
+    logged: log.timeline,
+    meter,
+    varies: settings.varies,
+    reach,
+  }
+
+  solved = solution.solve(inputs, sliced, pairs) else fail NothingSteady {}
   times = mix_times(meter, timeline)
   found = findings.compare(estimates, solved, times, settings.tolerance)
   prove every entry in solved.model.entries {

@@ -135,6 +135,13 @@ pub fn Design.fit(self, slices: [TimeSlice], trust: [F64]) -> Fit {
   Fit { residuals: @without_drains(slices, trust, @residuals(slices, costs)), costs }
 }
 
+// One that trusts every slice.
+pub fn Design.plain_fit(self, slices: [TimeSlice]) -> Fit {
+  claim least_squares.none_negative(result.costs)
+
+  @fit(slices, List.filled(slices.size, 1.0))
+}
+
 // A drain's power is the mean of what the costs leave in it.
 fn Design.without_drains(
   self,

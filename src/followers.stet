@@ -16,7 +16,12 @@ data Ruling { account: Solution, doubts: Map<Int, Cost> = Map() }
 // A tail may be passed along a chain of states, in either direction. Few runs need a third round.
 const max_passes = 4
 
-fn Problem.with_followers_settled(self, take solved: Solution, all_endings: [Ending]) -> Solution {
+fn Problem.with_followers_settled(
+  self,
+  all_bursts: [Burst],
+  take solved: Solution,
+  all_endings: [Ending],
+) -> Solution {
   claim identical(result.model, @model) or identical(result.model, old solved.model)
 
   var doubts = Map<Int, Cost>()
@@ -24,7 +29,7 @@ fn Problem.with_followers_settled(self, take solved: Solution, all_endings: [End
     before = copy solved.tails
     doubts.clear()
     for follower in @followers(solved, all_endings) {
-      ruling = @rule_on(solved, follower) else continue
+      ruling = @rule_on(all_bursts, solved, follower) else continue
       for term, cost in ruling.doubts { doubts[term] = cost }
       solved = ruling.account
     }
@@ -91,7 +96,7 @@ fn Problem.follower(self, solved: Solution, earlier: Ending, later: Ending) -> F
   if within.size < 2 { return none }
   (reach, later_reach) =
     (solved.ends_after(earlier).last() else 0, solved.ends_after(later).last() else 0)
-  uses = @timeline.uses_of(later.from)
+  uses = @inputs.timeline.uses_of(later.from)
   var starts = List<Int>(), ends = List<Int>(), covered = Set<Int>()
   for (lull, pauses) in within {
     last = pauses.find_where(
@@ -138,18 +143,18 @@ fn Problem.ends_through(self, solved: Solution, follower: Follower) -> List<Int>
 }
 
 // Is none if the account should stay as it is.
-fn Problem.rule_on(self, solved: Solution, follower: Follower) -> Ruling? {
+fn Problem.rule_on(self, all_bursts: [Burst], solved: Solution, follower: Follower) -> Ruling? {
   claim if result is some(ruling) {
     identical(ruling.account.model, @model) or identical(ruling.account, solved)
   }
 
   (own, ends) = (solved.ends_after(follower.earlier), try @ends_through(solved, follower))
-  through = if ends == own { solved } else { @remeasured(solved, follower, ends) }
+  through = if ends == own { solved } else { @remeasured(all_bursts, solved, follower, ends) }
   if through.ends_after(follower.earlier).is_empty() { return none }
   if through.unexplained_count() > solved.unexplained_count() { return none }
 
   // The account that was found is a rival, unless it had the tail run through the work already.
-  var rivals = @handed_over(through, follower)
+  var rivals = @handed_over(all_bursts, through, follower)
   is_rival =
     not solved.ends_after(follower.ending).is_empty() or ends[ends.size - 1] > (own.last() else 0)
   if is_rival and through.unexplained_count() == solved.unexplained_count() {
@@ -168,19 +173,30 @@ fn Problem.rule_on(self, solved: Solution, follower: Follower) -> Ruling? {
 }
 
 // The account in which the earlier ending has the whole tail, in about these stages.
-fn Problem.remeasured(self, solved: Solution, follower: Follower, ends: [Int]) -> Solution {
+fn Problem.remeasured(
+  self,
+  all_bursts: [Burst],
+  solved: Solution,
+  follower: Follower,
+  ends: [Int],
+) -> Solution {
   claim identical(result.model, @model)
 
-  rough = @account_from(@fit(follower.with_ends(solved.tails, ends, [])))
+  rough = @account_from(all_bursts, @fit(follower.with_ends(solved.tails, ends, [])))
   at = rough.tails.find_where(tail => tail.ending == follower.earlier) else return rough
   var tails = copy rough.tails
   tails[at] = @measure_again(rough, at) else return rough
-  exact = @account_from(@fit(tails))
+  exact = @account_from(all_bursts, @fit(tails))
   if exact.unexplained_count() <= rough.unexplained_count() { exact } else { rough }
 }
 
 // The accounts in which the work has the first stages that follow it, and at last all of them.
-fn Problem.handed_over(self, through: Solution, follower: Follower) -> List<Solution> {
+fn Problem.handed_over(
+  self,
+  all_bursts: [Burst],
+  through: Solution,
+  follower: Follower,
+) -> List<Solution> {
   claim every account in result { identical(account.model, @model) }
 
   Span { start, end } = follower.lags
@@ -194,7 +210,10 @@ fn Problem.handed_over(self, through: Solution, follower: Follower) -> List<Solu
       if start > @slack() { kept.push(start) }
     }
 
-    @account_from(@fit(follower.with_ends(copy through.tails, kept, handed.map(lag => lag - end))))
+    @account_from(
+      all_bursts,
+      @fit(follower.with_ends(copy through.tails, kept, handed.map(lag => lag - end))),
+    )
   })
 }
 
@@ -239,6 +258,6 @@ fn Problem.choose_account(self, take first: Solution, rivals: [Solution]) -> Rul
 fn Problem.moved_terms(self, one: Solution, other: Solution) -> List<Int> {
   terms = List.filled_by(@model.groups.size, term => term)
   moves = terms.map(term => (one.costs[term] - other.costs[term]).abs())
-  most = max(moves.max() else 0, @reach.min_power)
+  most = max(moves.max() else 0, @inputs.reach.min_power)
   terms.filter(term => 2 * moves[term] > most and bursts.is_judged(@model, term))
 }

@@ -3,11 +3,12 @@
 // Every component is always in some state, so a meter can't say how much of a resting phone's power
 // is whose. Each component therefore has a resting state, which has no cost of its own. The
 // baseline stands for all of those together, and every other state's cost is what it adds.
+import ./fit { Design }
 import ./groups { Combination, Grouping, lists }
 import ./pairing { Pair }
 import ./phone_log { Mix, Timeline }
 import ./profile { Profile, marker_off }
-import ./slices { TimeSlice }
+import ./slices { Sliced, TimeSlice }
 
 // Is treated as one more state, which is always active.
 pub const baseline = -1
@@ -191,6 +192,21 @@ fn active_groups(grouping: Grouping, mix: Mix, rests: Mix, pairs: [Pair]) -> Lis
   }
 
   active
+}
+
+// While only some of the states that occur together are logged, any of them may really be active.
+pub fn Model.without_splits(self, timeline: Timeline, sliced: Sliced) -> Sliced {
+  sliced.without(timeline.spans_where(mix => pairing.is_split(@pairs, mix)))
+}
+
+// It has a term for each group, and as yet no tails or drains.
+pub fn Model.design(self, sliced: Sliced, take varying_mixes: Map<Int, F64> = Map()) -> Design {
+  Design {
+    term_count: @groups.size,
+    rows: @groups_by_mix,
+    row_of: sliced.slices.map(slice => slice.mix),
+    varying_mixes,
+  }
 }
 
 // The positions of the groups that have a state, apart from any that have the baseline too.

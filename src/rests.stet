@@ -31,20 +31,14 @@ fn Solution.bears_out(self, state: Int, rest: Int, before: Solution, power: Int)
 fn Solution.dip_count(self) -> Int { @misfits.count(each => each.power < 0) }
 
 // For each component, the state that seems to draw the least, of its rest and those that aren't
-// settled. Among those that are close to that, it goes by the profile. This is only a guess.
-fn Solution.likely_rests(
-  self,
-  estimates: Profile,
-  timeline: Timeline,
-  sliced: Sliced,
-  settled: Set<Int>,
-  min_power: Int,
-) -> Mix {
+// decided. Among those that are close to that, it goes by the profile. This is only a guess.
+fn Solution.likely_rests(self, inputs: Inputs, sliced: Sliced, decided: Set<Int>) -> Mix {
+  (estimates, min_power) = (inputs.estimates, inputs.reach.min_power)
   (by_fit, by_steps) =
-    signed_costs(@model, without_splits(@model, timeline, sliced), F64(min_power))
+    signed_costs(@model, @model.without_splits(inputs.timeline, sliced), F64(min_power))
   var added = Map.of(@model.rests, rest => (rest, 0.0))
   for state in profile.marker_on + 1..estimates.states.size {
-    if settled.has(state) { continue }
+    if decided.has(state) { continue }
 
     // Drains mislead the fit more often than tails mislead the steps. A strong tail can mislead
     // both, but then something is left unexplained.
@@ -78,13 +72,8 @@ fn signed_costs(fitted: Model, take sliced: Sliced, min_power: F64) -> (List<F64
     slice.power += lift * F64(fitted.groups_by_mix[slice.mix].size)
   }
 
-  design = Design {
-    term_count: fitted.groups.size,
-    rows: fitted.groups_by_mix,
-    row_of: sliced.slices.map(slice => slice.mix),
-  }
-
-  by_fit = design.fit(sliced.slices, List.filled(sliced.slices.size, 1.0)).costs
+  design = fitted.design(sliced)
+  by_fit = design.plain_fit(sliced.slices).costs
   by_steps = steps.mend(design, sliced, by_fit, [], min_power)
   (by_fit.map(cost => cost - lift), by_steps.map(cost => cost - lift))
 }

@@ -139,7 +139,7 @@ fn trust_without(periods: [Period], slices: [TimeSlice], doubt: F64) -> List<F64
 //
 // Power near the allowance counts in full, so a state that stays there starts from its mean.
 fn usual_levels(design: Design, sliced: Sliced, variation: Variation, min_power: F64) -> Fit {
-  var fitted = design.fit(sliced.slices, List.filled(sliced.slices.size, 1.0))
+  var fitted = design.plain_fit(sliced.slices)
   for _ in 0..max_rounds {
     allowances = variation.allowances(fitted.costs)
     trust = List.filled_by(sliced.slices.size, at => {

@@ -5,12 +5,12 @@ part of solution
 const max_rounds = 50
 
 // Fits around the steady drains, and then gives the bursts their tails one at a time.
-fn Problem.account_from(self, start: Solution) -> Solution {
+fn Problem.account_from(self, all_bursts: [Burst], start: Solution) -> Solution {
   claim identical(result.model, @model)
 
-  var (solved, extras) = @around_drains(start)
+  var (solved, extras) = @around_drains(all_bursts, start)
   for _ in 0..max_rounds {
-    disputes = extras.filter_map(extra => @dispute(solved, extra))
+    disputes = extras.filter_map(extra => @dispute(all_bursts, solved, extra))
     won = disputes.first_where(dispute => dispute.choice == :favored)
       else return @leave_as_drain(solved, disputes).unsure_of(disputes)
     (solved, extras) = (won.with_tail, won.extras_left)
@@ -19,10 +19,15 @@ fn Problem.account_from(self, start: Solution) -> Solution {
   solved
 }
 
-fn Problem.extras_in(self, search: Search, plateaus: [Plateau]) -> List<Extra> {
-  if @bursts.is_empty() or plateaus.size < 2 { return [] }
+fn Problem.extras_in(
+  self,
+  all_bursts: [Burst],
+  search: Search,
+  plateaus: [Plateau],
+) -> List<Extra> {
+  if all_bursts.is_empty() or plateaus.size < 2 { return [] }
   leftover = Leftover(search, plateaus)
-  extras = @bursts.filter_map(burst => leftover.extra_with(burst))
+  extras = all_bursts.filter_map(burst => leftover.extra_with(burst))
   if not extras.is_empty() { return extras }
 
   // The steps may have charged part of an extra to a rarely used state that changes as it comes or
@@ -34,7 +39,7 @@ fn Problem.extras_in(self, search: Search, plateaus: [Plateau]) -> List<Extra> {
 
   by_estimates = Search { ..search, costs }
   expected = Leftover(by_estimates, by_estimates.plateaus())
-  @bursts
+  all_bursts
     .filter_map(burst => expected.extra_with(burst))
     .filter(extra => leftover.changes_during(extra))
     .map(extra => Extra { ..extra, rival: :fitted_costs })
@@ -51,11 +56,12 @@ data Dispute {
 }
 
 // Is none if the tail doesn't hold up when it's fitted.
-fn Problem.dispute(self, solved: Solution, extra: Extra) -> Dispute? {
+fn Problem.dispute(self, all_bursts: [Burst], solved: Solution, extra: Extra) -> Dispute? {
   claim if result is some(dispute) { identical(dispute.with_tail.model, @model) }
 
   Burst { terms, endings: after, .. } = extra.burst
-  (with_tail, extras_left) = @around_drains(@fit(lengthened(solved.tails, after, extra.ends)))
+  (with_tail, extras_left) =
+    @around_drains(all_bursts, @fit(lengthened(solved.tails, after, extra.ends)))
 
   // A tail into rest shows the extra best. In a state that the run has nowhere else, any part of it
   // may be fitted as that state's cost.
@@ -84,10 +90,10 @@ fn Problem.dispute(self, solved: Solution, extra: Extra) -> Dispute? {
 
 // Which of two things that a term may add its estimate points to.
 fn Problem.vote(self, term: Int, favored: Int, rival: Int) -> Choice {
-  basis = model.basis_of(@estimates, @model.groups[term], @model.rests)
+  basis = model.basis_of(@inputs.estimates, @model.groups[term], @model.rests)
   estimate = basis.estimate else panic("only states with estimates have ties")
   (one, other) = (compared_power(basis.assumed + favored), compared_power(basis.assumed + rival))
-  ties.choose(estimate, favored: one, rival: other, reach: @reach)
+  ties.choose(estimate, favored: one, rival: other, reach: @inputs.reach)
 }
 
 // A tie that the estimate can't settle leaves its states' costs with no margins.

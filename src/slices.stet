@@ -42,8 +42,9 @@ pub fn Sliced.least_allowance(self, spans: [Span]) -> F64 {
 pub fn Sliced.allowing(self, take allowances: List<F64>) -> Sliced { Sliced { ..self, allowances } }
 
 // The same, with the noise measured again, so that it leaves out what the allowances explain.
-pub fn Sliced.with_noise_beyond(self, take allowances: List<F64>) -> Sliced {
-  Sliced { ..self, noises: noises_of(@slices, allowances), allowances }
+pub fn Sliced.with_noise_beyond(take self, take allowances: List<F64>) -> Sliced {
+  noises = noises_of(@slices, allowances)
+  Sliced { ..self, noises, allowances }
 }
 
 // The standard deviation of a full slice's power. A busy phone is far noisier than a resting one.

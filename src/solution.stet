@@ -76,103 +76,90 @@ pub fn Solution.margin(self, term: Int) -> Int? {
   (3.0 * error).round().to_int(0, units.max_power)
 }
 
-data Problem {
-  model: Model,
-  bursts: read List<Burst>,
+// What's known of a run before anything is fitted.
+pub data Inputs {
   estimates: read Profile,
-  timeline: read Timeline,
+  timeline: read Timeline,  // the log's, on the meter's clock
+  logged: read Timeline,    // the same on the phone's clock, by which a use's length goes
   meter: read Meter,
-  sliced: read Sliced,
-  variation: read Variation,
-  min_power: F64,
+  varies: read Varies,
   reach: Reach,
 }
 
-// What the user says varies. The length of a use goes by the log, on the phone's clock.
-pub data Work { varies: read Varies, logged: read Timeline }
+// The fit that's to be made, for one choice of resting states.
+data Problem { inputs: Inputs, model: Model, sliced: Sliced, variation: Variation }
 
 // Is none if every slice splits a pair.
-pub fn solve(
-  estimates: Profile,
-  timeline: Timeline,
-  meter: Meter,
-  sliced: Sliced,
-  pairs: [Pair],
-  reach: Reach,
-  work: Work,
-) -> Solution? {
+fn Problem.new(inputs: Inputs, take fitted: Model, whole: Sliced) -> Problem? {
+  claim if result is some(made) { identical(made.model, old fitted) }
+
+  var sliced = fitted.without_splits(inputs.timeline, whole)
+  if sliced.slices.is_empty() { return none }
+
+  // What states do within their allowances isn't noise. A plain fit sizes those well enough for
+  // that, and for the weights.
+  var variation = Variation(fitted, inputs.estimates, inputs.varies, sliced.slices)
+  if not variation.is_empty() {
+    costs = fitted.design(sliced, variation.weights).plain_fit(sliced.slices).costs
+    sliced = sliced.with_noise_beyond(variation.allowances(costs))
+    variation = variation.weighted_for(costs, F64(inputs.reach.min_power))
+  }
+
+  Problem { inputs, model: fitted, sliced, variation }
+}
+
+// The least power that's reported.
+fn Problem.min_power(self) -> F64 { F64(@inputs.reach.min_power) }
+
+// Is none if every slice splits a pair.
+pub fn solve(inputs: Inputs, sliced: Sliced, pairs: [Pair]) -> Solution? {
   claim if result is some(solved) {
-    solved.model.is_grouped_for(timeline.mixes, sliced.slices)
+    solved.model.is_grouped_for(inputs.timeline.mixes, sliced.slices)
       and solved.model.has_pairs_from(pairs)
   }
 
-  rests = model.usual_rests(estimates, timeline, sliced.slices)
-  var best = try solve_with_rests(estimates, timeline, meter, sliced, pairs, reach, work, rests)
+  usual = model.usual_rests(inputs.estimates, inputs.timeline, sliced.slices)
+  var best = try solve_with_rests(inputs, sliced, pairs, usual)
 
   // The likely rests are tried together, since one wrong rest can spoil the fit for another.
-  var settled = Set.of(rests)
+  var decided = Set.of(usual)
   loop {
-    likely = best.likely_rests(estimates, timeline, sliced, settled, reach.min_power)
-    changed = likely.filter(state => not settled.has(state))
+    likely = best.likely_rests(inputs, sliced, decided)
+    changed = likely.filter(state => not decided.has(state))
     if changed.is_empty() { return best }
-    trial = solve_with_rests(estimates, timeline, meter, sliced, pairs, reach, work, likely)
-      else return best
+    trial = solve_with_rests(inputs, sliced, pairs, likely) else return best
     refuted = changed.filter(state => {
-      rest = best.model.rests[estimates.states[state].component]
-      not trial.bears_out(state, rest, best, reach.min_power)
+      rest = best.model.rests[inputs.estimates.states[state].component]
+      not trial.bears_out(state, rest, best, inputs.reach.min_power)
     })
 
-    settled.extend(if refuted.is_empty() { changed } else { refuted })
+    decided.extend(if refuted.is_empty() { changed } else { refuted })
     if refuted.is_empty() { best = trial }
   }
 }
 
-// While only some of the states that occur together are logged, any of them may really be active.
-fn without_splits(fitted: Model, timeline: Timeline, sliced: Sliced) -> Sliced {
-  sliced.without(timeline.spans_where(mix => pairing.is_split(fitted.pairs, mix)))
-}
-
-fn solve_with_rests(
-  estimates: Profile,
-  timeline: Timeline,
-  meter: Meter,
-  whole: Sliced,
-  pairs: [Pair],
-  reach: Reach,
-  work: Work,
-  rests: Mix,
-) -> Solution? {
+fn solve_with_rests(inputs: Inputs, sliced: Sliced, pairs: [Pair], resting: Mix) -> Solution? {
   claim if result is some(solved) {
-    solved.model.is_grouped_for(timeline.mixes, whole.slices) and solved.model.has_pairs_from(pairs)
+    solved.model.is_grouped_for(inputs.timeline.mixes, sliced.slices)
+      and solved.model.has_pairs_from(pairs)
   }
 
-  fitted = Model(estimates, timeline, whole.slices, pairs, rests)
-  unsplit = without_splits(fitted, timeline, whole)
-  if unsplit.slices.is_empty() { return none }
+  fitted = Model(inputs.estimates, inputs.timeline, sliced.slices, pairs, resting)
+  problem = try Problem(inputs, fitted, sliced)
+  without_tails = problem.fit([])
+  all_endings = problem.endings(without_tails)
+  all_bursts = bursts.find(problem.model, inputs.timeline, all_endings)
+  simplest = problem.solve(all_bursts, without_tails, all_endings)
 
-  min_power = F64(reach.min_power)
-  given = Variation(fitted, estimates, work.varies, unsplit.slices)
-  (variation, sliced) = sized_up(fitted, given, unsplit, min_power)
-  no_bursts = List<Burst>()
-  plain = Problem {
-    model: fitted,
-    bursts: no_bursts,
-    estimates,
-    timeline,
-    meter,
-    sliced,
-    variation,
-    min_power,
-    reach,
-  }
+  // This is the last pass that moves a tail. It fits again, which would undo the next two.
+  with_owners = problem.with_followers_settled(all_bursts, simplest, all_endings)
 
-  without_tails = plain.fit([])
-  all_endings = plain.endings(without_tails)
-  all_bursts = bursts.find(fitted, timeline, all_endings)
-  problem = Problem { ..plain, bursts: all_bursts }
-  simplest = problem.solve(without_tails, all_endings)
-  solved = problem.with_misfits_checked(problem.with_followers_settled(simplest, all_endings))
-  problem.with_locks_in_pauses(problem.with_measurements(solved, work.logged), work.logged)
+  // These two fit nothing new, and only finish the account that has won.
+  checked = problem.with_misfits_checked(with_owners)
+  measured = problem.with_measurements(checked)
+
+  // This goes by the verdicts, so it needs the margins. If it fits again, it repeats those two.
+  problem.with_locks_in_pauses(measured)
 }
 
 // Whether a step goes down, by the estimates or by these costs. `change` is what those leave over.
@@ -193,33 +180,22 @@ pub fn steps_down(
 // counts if the power falls low enough later on, once the other states' steps are taken out.
 fn Problem.endings(self, without_tails: Solution) -> List<Ending> {
   fitted = without_tails.powers()
-  by_fit =
-    endings.find(@timeline, @model.rests, step => steps_down(step, @estimates, @model, fitted))
-  if by_fit.size == endings.find(@timeline, @model.rests, _ => true).size { return by_fit }
+  by_fit = endings.find(
+    @inputs.timeline,
+    @model.rests,
+    step => steps_down(step, @inputs.estimates, @model, fitted),
+  )
+  if by_fit.size == endings.find(@inputs.timeline, @model.rests, _ => true).size { return by_fit }
 
   sliced = @sliced_for(without_tails)
   design = @design(sliced, [])
   costs = @mended([], design, sliced, fitted)
   residuals = design.residuals(sliced.slices, costs)
-  endings.find(@timeline, @model.rests, step => {
+  endings.find(@inputs.timeline, @model.rests, step => {
     by_fit.has(step)
-      or (tails.net_change(step, sliced, residuals, @min_power) is some(change)
-        and steps_down(step, @estimates, @model, costs, change))
+      or (tails.net_change(step, sliced, residuals, @min_power()) is some(change)
+        and steps_down(step, @inputs.estimates, @model, costs, change))
   })
-}
-
-// What states do within their allowances isn't noise. A plain fit sizes those well enough for that,
-// and for the weights.
-fn sized_up(
-  fitted: Model,
-  take variation: Variation,
-  take sliced: Sliced,
-  min_power: F64,
-) -> (Variation, Sliced) {
-  if variation.is_empty() { return (variation, sliced) }
-  trust = List.filled(sliced.slices.size, 1.0)
-  costs = design_of(fitted, variation, sliced).fit(sliced.slices, trust).costs
-  (variation.weighted_for(costs, min_power), sliced.with_noise_beyond(variation.allowances(costs)))
 }
 
 fn Problem.with_misfits_checked(self, take solved: Solution) -> Solution {
@@ -230,7 +206,7 @@ fn Problem.with_misfits_checked(self, take solved: Solution) -> Solution {
   unsliced = @unsliced(solved)
   residuals = @design(sliced, solved.tails).residuals(sliced.slices, costs)
   misfits =
-    solved.misfits.flat_map(each => each.parts(unsliced, costs, sliced, residuals, @min_power))
+    solved.misfits.flat_map(each => each.parts(unsliced, costs, sliced, residuals, @min_power()))
   Solution { ..solved, misfits }
 }
 
@@ -243,11 +219,11 @@ fn Problem.unsliced(self, solved: Solution) -> Unsliced {
   }
 
   Unsliced {
-    meter: @meter,
+    meter: @inputs.meter,
     length: @sliced.length,
-    stretches: @timeline.stretches,
+    stretches: @inputs.timeline.stretches,
     terms_by_mix: @model.groups_by_mix,
-    unmeasured: @model.unmeasured_powers(@estimates, @timeline),
+    unmeasured: @model.unmeasured_powers(@inputs.estimates, @inputs.timeline),
     stages,
   }
 }
@@ -258,25 +234,30 @@ fn Problem.unsliced(self, solved: Solution) -> Unsliced {
 // A drain can also hide a tail or pass for one, and a tail can pass for several drains. So tails
 // are also looked for with the likely drains taken out, and where several drains end alike. The
 // simplest account wins.
-fn Problem.solve(self, without_tails: Solution, all_endings: [Ending]) -> Solution {
+fn Problem.solve(
+  self,
+  all_bursts: [Burst],
+  without_tails: Solution,
+  all_endings: [Ending],
+) -> Solution {
   claim identical(result.model, @model)
 
-  Leftovers { drains, extras } = @leftovers(without_tails)
-  var accounts: List<Solution> = [@account_from(@add_tails(without_tails, all_endings))]
+  Leftovers { drains, extras } = @leftovers(all_bursts, without_tails)
+  var accounts: List<Solution> = [@account_from(all_bursts, @add_tails(without_tails, all_endings))]
   likely = steady.unlike_tails(drains)
   if not likely.is_empty() {
     lowered = @sliced.lowered(likely.map(drain => (drain.span, drain.power)))
     cleared = Problem { ..self, sliced: lowered }
-    accounts.push(@account_from(cleared.add_tails(cleared.fit([]), all_endings)))
+    accounts.push(@account_from(all_bursts, cleared.add_tails(cleared.fit([]), all_endings)))
     repeated = all_endings.filter_map(ending => @tail_among(drains, ending))
-    if not repeated.is_empty() { accounts.push(@account_from(@fit(repeated))) }
+    if not repeated.is_empty() { accounts.push(@account_from(all_bursts, @fit(repeated))) }
   }
 
   // Tails that were fitted in ignorance of a burst's may hide it. Or they may have only part of it,
   // if something is left that isn't a likely drain.
   has_remains = likely.is_empty() and accounts[0].unexplained_count() > 0
   if extras.any(extra => has_remains or not accounts[0].has_found(extra)) {
-    fresh = @account_from(without_tails)
+    fresh = @account_from(all_bursts, without_tails)
     if not fresh.tails.is_empty() { accounts.push(fresh) }
   }
 
@@ -330,14 +311,14 @@ fn Solution.part_count(self) -> Int { @tails.size + @unexplained_count() }
 data Leftovers { drains: List<Drain>, extras: List<Extra> }
 
 // A fit around the steady drains, and the extras that some of those may really be.
-fn Problem.around_drains(self, solved: Solution) -> (Solution, List<Extra>) {
+fn Problem.around_drains(self, all_bursts: [Burst], solved: Solution) -> (Solution, List<Extra>) {
   claim identical(result.0.model, @model)
 
-  Leftovers { drains, extras } = @leftovers(solved)
+  Leftovers { drains, extras } = @leftovers(all_bursts, solved)
   (@with_strong_tails(@fit(solved.tails, drains)), extras)
 }
 
-fn Problem.leftovers(self, solved: Solution) -> Leftovers {
+fn Problem.leftovers(self, all_bursts: [Burst], solved: Solution) -> Leftovers {
   fitted = solved.powers()
   var sliced = @settled_slices(solved.tails)
   design = @design(sliced, solved.tails)
@@ -346,19 +327,22 @@ fn Problem.leftovers(self, solved: Solution) -> Leftovers {
   sliced.allowances = @variation.allowances(costs)
   (unsliced, rest_mix) = (@unsliced(solved), @model.rest_mix)
   search = Search {
-    meter: @meter,
+    meter: @inputs.meter,
     sliced,
     unsliced,
     design,
     costs,
     rest_mix,
-    min_power: @min_power,
+    min_power: @min_power(),
   }
 
   plateaus = search.plateaus()
   drains = search.drains(plateaus).filter(drain => solved.may_have(drain, design, sliced))
   all_is_allowed = not @variation.is_empty() and solved.misfits.is_empty()
-  Leftovers { drains, extras: if all_is_allowed { [] } else { @extras_in(search, plateaus) } }
+  Leftovers {
+    drains,
+    extras: if all_is_allowed { [] } else { @extras_in(all_bursts, search, plateaus) },
+  }
 }
 
 // Variation can mislead the steps, and the wrong costs then leave a level over. A real drain in
@@ -377,12 +361,12 @@ fn Problem.mended(
   sliced: Sliced,
   fitted: [F64],
 ) -> List<F64> {
-  var costs = steps.mend(design, sliced, fitted, @model.expected_costs, @min_power)
+  var costs = steps.mend(design, sliced, fitted, @model.expected_costs, @min_power())
   if @variation.is_empty() { return costs }
   steady =
     sliced.without(sliced.slices.filter(slice => design.varies_in(slice)).map(slice => slice.span))
   steady_design = @design(steady, with_tails)
-  surer = steps.mend(steady_design, steady, fitted, @model.expected_costs, @min_power)
+  surer = steps.mend(steady_design, steady, fitted, @model.expected_costs, @min_power())
   for at in 1..steady.slices.size {
     for (term, _) in steady_design.switches(at - 1, at) { costs[term] = surer[term] }
   }
@@ -434,7 +418,7 @@ fn Problem.proposals(self, untried: [Ending], solved: Solution) -> List<Tail> {
   residuals = @residuals(known, solved.costs)
   var proposals = List<Tail>(), trials = List<(F64, Tail)>()
   for ending in untried {
-    curve = Curve(ending, sliced, residuals, @min_power)
+    curve = Curve(ending, sliced, residuals, @min_power())
     if tail_of(ending, curve) is some(tail) {
       proposals.push(tail)
     } else if curve.trial() is some(trial) {
@@ -456,7 +440,7 @@ fn Problem.measure_again(self, solved: Solution, tail: Int) -> Tail? {
   var costs = copy solved.costs
   for term in solved.first_term(tail)..solved.first_term(tail + 1) { costs[term] = 0 }
   ending = solved.tails[tail].ending
-  tail_of(ending, Curve(ending, @sliced_for(solved), @residuals(solved.tails, costs), @min_power))
+  tail_of(ending, Curve(ending, @sliced_for(solved), @residuals(solved.tails, costs), @min_power()))
 }
 
 // The slices, with the allowances that these costs give.
@@ -475,24 +459,15 @@ fn Problem.without_weak_stages(self, solved: Solution) -> List<Tail> {
       F64(costs[stage]) - sliced.least_allowance(tail.ending.spans_at(tail.stages[stage]))
     })
 
-    kept = outside.find_where(power => power < @min_power) else costs.size
+    kept = outside.find_where(power => power < @min_power()) else costs.size
     if kept > 0 { strong.push(Tail { ..tail, stages: tail.stages[..kept] }) }
   }
 
   strong
 }
 
-fn design_of(fitted: Model, variation: Variation, sliced: Sliced) -> Design {
-  Design {
-    term_count: fitted.groups.size,
-    rows: fitted.groups_by_mix,
-    row_of: sliced.slices.map(slice => slice.mix),
-    varying_mixes: variation.weights,
-  }
-}
-
 fn Problem.design(self, sliced: Sliced, with_tails: [Tail], drains: [Drain] = []) -> Design {
-  var design = design_of(@model, @variation, sliced)
+  var design = @model.design(sliced, @variation.weights)
   for tail in with_tails {
     for stage in tail.stages {
       design.add_term(tail.ending.spans_at(stage).map(span => sliced.range_in(span)))
@@ -509,10 +484,9 @@ fn Problem.residuals(self, with_tails: [Tail], costs: [Cost]) -> List<F64> {
 
 // Counts every slice, since a tail that isn't fitted yet looks like unexplained drain.
 fn Problem.squared_error(self, with_tails: [Tail]) -> F64 {
-  trust = List.filled(@sliced.slices.size, 1.0)
   design = @design(@sliced, with_tails)
   var total = 0.0
-  for at, residual in design.fit(@sliced.slices, trust).residuals {
+  for at, residual in design.plain_fit(@sliced.slices).residuals {
     total += residual * residual * design.weight(@sliced.slices[at], 1.0)
   }
 
@@ -539,7 +513,7 @@ fn Problem.fit(self, take with_tails: List<Tail>, drains: [Drain] = []) -> Solut
 
   var sliced = @settled_slices(with_tails)
   design = @design(sliced, with_tails, drains)
-  found = robust.solve(design, sliced, @variation, @min_power)
+  found = robust.solve(design, sliced, @variation, @min_power())
   sliced.allowances = @variation.allowances(found.fit.costs)
   residuals = design.residuals(sliced.slices, found.fit.costs)
   stages: List<List<Int>> =
@@ -557,7 +531,9 @@ fn Problem.fit(self, take with_tails: List<Tail>, drains: [Drain] = []) -> Solut
     drains,
     costs: found.fit.costs.map(cost => whole_cost(cost)),
     standard_errors,
-    misfits: found.periods.map(each => each.measure(@meter, sliced, residuals, @min_power)),
+    misfits: found.periods.map(
+      each => each.measure(@inputs.meter, sliced, residuals, @min_power())
+    ),
     fitted_time: found.explained_time(sliced.slices),
   }
 }
