@@ -12,6 +12,7 @@ import ./phone_log { PhoneLog, Stretch, Timeline }
 import ./profile { Profile }
 import ./slices
 import ./solution { Inputs, Solution }
+import ./tail_search
 import ./ties { Reach }
 import ./units { Span }
 import ./varies { Varies }
@@ -215,7 +216,7 @@ pub fn analyze(estimates: Profile, log: PhoneLog, meter: Meter, settings: Settin
   }
 
   all_endings = endings.find(timeline, solved.model.rests, step => {
-    solution.steps_down(step, estimates, solved.model, solved.powers())
+    tail_search.steps_down(step, estimates, solved.model, solved.powers())
       or solved.tails.any(tail => tail.ending == step)
   })
 

@@ -185,7 +185,7 @@ fn Problem.remeasured(
   rough = @account_from(all_bursts, @fit(follower.with_ends(solved.tails, ends, [])))
   at = rough.tails.find_where(tail => tail.ending == follower.earlier) else return rough
   var tails = copy rough.tails
-  tails[at] = @measure_again(rough, at) else return rough
+  tails[at] = tail_search.measure_again(self, rough, at) else return rough
   exact = @account_from(all_bursts, @fit(tails))
   if exact.unexplained_count() <= rough.unexplained_count() { exact } else { rough }
 }

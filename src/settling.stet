@@ -154,7 +154,7 @@ fn Problem.leave_as_drain(self, solved: Solution, disputes: [Dispute]) -> Soluti
 
     if not is_found and with_tail.drains.is_empty() {
       drain = Drain { span, power: F64(power), follows: [] }
-      return @with_strong_tails(@fit(solved.tails, [drain]))
+      return tail_search.with_strong_tails(self, @fit(solved.tails, [drain]))
     }
   }
 

@@ -14,7 +14,7 @@ import ./robust
 import ./slices { Sliced }
 import ./steady { Drain, Plateau, Search }
 import ./steps
-import ./tails { Curve }
+import ./tail_search
 import ./ties { Choice, Reach }
 import ./unexplained { Misfit }
 import ./units { Cost, Span, compared_power }
@@ -87,7 +87,7 @@ pub data Inputs {
 }
 
 // The fit that's to be made, for one choice of resting states.
-data Problem { inputs: Inputs, model: Model, sliced: Sliced, variation: Variation }
+pub data Problem { inputs: Inputs, model: Model, sliced: Sliced, variation: Variation }
 
 // Is none if every slice splits a pair.
 fn Problem.new(inputs: Inputs, take fitted: Model, whole: Sliced) -> Problem? {
@@ -109,7 +109,7 @@ fn Problem.new(inputs: Inputs, take fitted: Model, whole: Sliced) -> Problem? {
 }
 
 // The least power that's reported.
-fn Problem.min_power(self) -> F64 { F64(@inputs.reach.min_power) }
+pub fn Problem.min_power(self) -> F64 { F64(@inputs.reach.min_power) }
 
 // Is none if every slice splits a pair.
 pub fn solve(inputs: Inputs, sliced: Sliced, pairs: [Pair]) -> Solution? {
@@ -147,7 +147,7 @@ fn solve_with_rests(inputs: Inputs, sliced: Sliced, pairs: [Pair], resting: Mix)
   fitted = Model(inputs.estimates, inputs.timeline, sliced.slices, pairs, resting)
   problem = try Problem(inputs, fitted, sliced)
   without_tails = problem.fit([])
-  all_endings = problem.endings(without_tails)
+  all_endings = tail_search.find_endings(problem, without_tails)
   all_bursts = bursts.find(problem.model, inputs.timeline, all_endings)
   simplest = problem.solve(all_bursts, without_tails, all_endings)
 
@@ -160,42 +160,6 @@ fn solve_with_rests(inputs: Inputs, sliced: Sliced, pairs: [Pair], resting: Mix)
 
   // This goes by the verdicts, so it needs the margins. If it fits again, it repeats those two.
   problem.with_locks_in_pauses(measured)
-}
-
-// Whether a step goes down, by the estimates or by these costs. `change` is what those leave over.
-pub fn steps_down(
-  step: Ending,
-  estimates: Profile,
-  fitted: Model,
-  costs: [F64],
-  change: F64 = 0.0,
-) -> Bool {
-  estimates.is_cheaper(step.to, step.from)
-    or (fitted.least_cost(step.from, costs) is some(before)
-      and fitted.least_cost(step.to, costs) is some(after)
-      and compared_power(units.nearest(before - after - change)) > 0)
-}
-
-// A fit without a tail may have taken it for the cost of the state that it runs in. So a step also
-// counts if the power falls low enough later on, once the other states' steps are taken out.
-fn Problem.endings(self, without_tails: Solution) -> List<Ending> {
-  fitted = without_tails.powers()
-  by_fit = endings.find(
-    @inputs.timeline,
-    @model.rests,
-    step => steps_down(step, @inputs.estimates, @model, fitted),
-  )
-  if by_fit.size == endings.find(@inputs.timeline, @model.rests, _ => true).size { return by_fit }
-
-  sliced = @sliced_for(without_tails)
-  design = @design(sliced, [])
-  costs = @mended([], design, sliced, fitted)
-  residuals = design.residuals(sliced.slices, costs)
-  endings.find(@inputs.timeline, @model.rests, step => {
-    by_fit.has(step)
-      or (tails.net_change(step, sliced, residuals, @min_power()) is some(change)
-        and steps_down(step, @inputs.estimates, @model, costs, change))
-  })
 }
 
 fn Problem.with_misfits_checked(self, take solved: Solution) -> Solution {
@@ -243,13 +207,17 @@ fn Problem.solve(
   claim identical(result.model, @model)
 
   Leftovers { drains, extras } = @leftovers(all_bursts, without_tails)
-  var accounts: List<Solution> = [@account_from(all_bursts, @add_tails(without_tails, all_endings))]
+  var accounts: List<Solution> = [
+    @account_from(all_bursts, tail_search.add_tails(self, without_tails, all_endings)),
+  ]
   likely = steady.unlike_tails(drains)
   if not likely.is_empty() {
     lowered = @sliced.lowered(likely.map(drain => (drain.span, drain.power)))
     cleared = Problem { ..self, sliced: lowered }
-    accounts.push(@account_from(all_bursts, cleared.add_tails(cleared.fit([]), all_endings)))
-    repeated = all_endings.filter_map(ending => @tail_among(drains, ending))
+    accounts.push(
+      @account_from(all_bursts, tail_search.add_tails(cleared, cleared.fit([]), all_endings))
+    )
+    repeated = all_endings.filter_map(ending => tail_search.tail_among(self, drains, ending))
     if not repeated.is_empty() { accounts.push(@account_from(all_bursts, @fit(repeated))) }
   }
 
@@ -262,30 +230,6 @@ fn Problem.solve(
   }
 
   accounts.min_by(account => account.part_count()) else panic("there's the first")
-}
-
-// The tail that would explain why a drain ends at the same lag in most of an ending's lulls.
-fn Problem.tail_among(self, drains: [Drain], ending: Ending) -> Tail? {
-  // A slice that holds the end of a drain may be a drain of its own, but that's no second end.
-  var ends = List<Int>()
-  for end in drains.map(drain => drain.span.end).sorted() {
-    if not (ends.last() is some(last) and end - last <= @sliced.length) { ends.push(end) }
-  }
-
-  var lags = List<Int>()
-  for lull in ending.lulls {
-    later = ends[ends.partition_point(end => end <= lull.start)..]
-    lags += later[..later.partition_point(end => end < lull.end)].map(end => end - lull.start)
-  }
-
-  lags.sort()
-  counts = List.filled_by(lags.size, at => {
-    lags[at..].partition_point(other => other <= lags[at] + @sliced.length)
-  })
-
-  best = try counts.find_max_by(count => count)
-  if counts[best] < 2 or 2 * counts[best] <= ending.lulls.size { return none }
-  Tail { ending, stages: [Span { start: 0, end: lags[best + counts[best] / 2] }] }
 }
 
 // Most steady drains are misfits too, but several may make up one. One that a gap splits is still
@@ -315,7 +259,7 @@ fn Problem.around_drains(self, all_bursts: [Burst], solved: Solution) -> (Soluti
   claim identical(result.0.model, @model)
 
   Leftovers { drains, extras } = @leftovers(all_bursts, solved)
-  (@with_strong_tails(@fit(solved.tails, drains)), extras)
+  (tail_search.with_strong_tails(self, @fit(solved.tails, drains)), extras)
 }
 
 fn Problem.leftovers(self, all_bursts: [Burst], solved: Solution) -> Leftovers {
@@ -354,7 +298,7 @@ fn Solution.may_have(self, drain: Drain, design: Design, sliced: Sliced) -> Bool
 
 // The costs as the steps show them. A step from one steady time to the next is surer than any
 // other, even if there's varying time between them.
-fn Problem.mended(
+pub fn Problem.mended(
   self,
   with_tails: [Tail],
   design: Design,
@@ -374,99 +318,12 @@ fn Problem.mended(
   costs
 }
 
-// Adds tails one at a time, the most useful first. One component's tail also shows after any other
-// that often stops with it, but no longer once it's been fitted.
-fn Problem.add_tails(self, take without_tails: Solution, take untried: List<Ending>) -> Solution {
-  var best = without_tails
-  loop {
-    proposals = @proposals(untried, best)
-    chosen = proposals.min_by(tail => @squared_error(copy best.tails + [tail])) else break
-    untried.retain(ending => ending != chosen.ending)
-    best = @fit(take best.tails + [chosen])
-  }
-
-  // Each tail was measured against costs that it or the later ones still distorted.
-  if not best.tails.is_empty() {
-    best =
-      @fit(List.filled_by(best.tails.size, at => at).filter_map(at => @measure_again(best, at)))
-  }
-
-  @with_strong_tails(best)
-}
-
-fn Problem.with_strong_tails(self, take solved: Solution) -> Solution {
-  claim identical(result.model, @model) or identical(result, old solved)
-
-  loop {
-    strong = @without_weak_stages(solved)
-    if strong == solved.tails { return solved }
-    solved = @fit(strong, solved.drains)
-  }
-}
-
-fn tail_of(ending: Ending, curve: Curve) -> Tail? {
-  stages = curve.stages()
-  if stages.is_empty() { none } else { Tail { ending, stages } }
-}
-
-// A trial takes a whole fit, and a phone with many speeds has hundreds of endings that show some
-// step by chance. A tail that hides its own shape is a large one, so only the largest are tried.
-const max_trials = 4
-
-fn Problem.proposals(self, untried: [Ending], solved: Solution) -> List<Tail> {
-  (known, sliced) = (solved.tails, @sliced_for(solved))
-  residuals = @residuals(known, solved.costs)
-  var proposals = List<Tail>(), trials = List<(F64, Tail)>()
-  for ending in untried {
-    curve = Curve(ending, sliced, residuals, @min_power())
-    if tail_of(ending, curve) is some(tail) {
-      proposals.push(tail)
-    } else if curve.trial() is some(trial) {
-      trials.push((trial.gain, Tail { ending, stages: trial.stages }))
-    }
-  }
-
-  // A long tail can distort the costs enough to hide its own shape, until it's roughly fitted.
-  trials.sort_by(each => -each.0)
-  for (_, trial) in trials.first_items(max_trials) {
-    proposals.push(@measure_again(@fit(copy known + [trial]), known.size) else continue)
-  }
-
-  proposals
-}
-
-// Looks for a fitted tail in what all the other terms leave.
-fn Problem.measure_again(self, solved: Solution, tail: Int) -> Tail? {
-  var costs = copy solved.costs
-  for term in solved.first_term(tail)..solved.first_term(tail + 1) { costs[term] = 0 }
-  ending = solved.tails[tail].ending
-  tail_of(ending, Curve(ending, @sliced_for(solved), @residuals(solved.tails, costs), @min_power()))
-}
-
 // The slices, with the allowances that these costs give.
-fn Problem.sliced_for(self, solved: Solution) -> Sliced {
+pub fn Problem.sliced_for(self, solved: Solution) -> Sliced {
   @sliced.allowing(@variation.allowances(solved.powers()))
 }
 
-// Ends each tail at its first stage that's never outside the allowance by the least power to
-// report.
-fn Problem.without_weak_stages(self, solved: Solution) -> List<Tail> {
-  sliced = @sliced_for(solved)
-  var strong = List<Tail>()
-  for at, tail in solved.tails {
-    costs = solved.costs[solved.first_term(at)..solved.first_term(at + 1)]
-    outside = List.filled_by(costs.size, stage => {
-      F64(costs[stage]) - sliced.least_allowance(tail.ending.spans_at(tail.stages[stage]))
-    })
-
-    kept = outside.find_where(power => power < @min_power()) else costs.size
-    if kept > 0 { strong.push(Tail { ..tail, stages: tail.stages[..kept] }) }
-  }
-
-  strong
-}
-
-fn Problem.design(self, sliced: Sliced, with_tails: [Tail], drains: [Drain] = []) -> Design {
+pub fn Problem.design(self, sliced: Sliced, with_tails: [Tail], drains: [Drain] = []) -> Design {
   var design = @model.design(sliced, @variation.weights)
   for tail in with_tails {
     for stage in tail.stages {
@@ -478,12 +335,12 @@ fn Problem.design(self, sliced: Sliced, with_tails: [Tail], drains: [Drain] = []
   design
 }
 
-fn Problem.residuals(self, with_tails: [Tail], costs: [Cost]) -> List<F64> {
+pub fn Problem.residuals(self, with_tails: [Tail], costs: [Cost]) -> List<F64> {
   @design(@sliced, with_tails).residuals(@sliced.slices, costs.map(cost => F64(cost)))
 }
 
 // Counts every slice, since a tail that isn't fitted yet looks like unexplained drain.
-fn Problem.squared_error(self, with_tails: [Tail]) -> F64 {
+pub fn Problem.squared_error(self, with_tails: [Tail]) -> F64 {
   design = @design(@sliced, with_tails)
   var total = 0.0
   for at, residual in design.plain_fit(@sliced.slices).residuals {
@@ -508,7 +365,7 @@ fn Problem.settled_slices(self, with_tails: [Tail]) -> Sliced {
   @sliced.without(unsettled)
 }
 
-fn Problem.fit(self, take with_tails: List<Tail>, drains: [Drain] = []) -> Solution {
+pub fn Problem.fit(self, take with_tails: List<Tail>, drains: [Drain] = []) -> Solution {
   claim identical(result.model, @model)
 
   var sliced = @settled_slices(with_tails)
