@@ -8,7 +8,7 @@ const max_rounds = 50
 fn Problem.account_from(self, all_bursts: [Burst], start: Solution) -> Solution {
   claim identical(result.model, @model)
 
-  var (solved, extras) = @around_drains(all_bursts, start)
+  var (solved, extras) = leftovers.fit_around(self, all_bursts, start)
   for _ in 0..max_rounds {
     disputes = extras.filter_map(extra => @dispute(all_bursts, solved, extra))
     won = disputes.first_where(dispute => dispute.choice == :favored)
@@ -17,32 +17,6 @@ fn Problem.account_from(self, all_bursts: [Burst], start: Solution) -> Solution 
   }
 
   solved
-}
-
-fn Problem.extras_in(
-  self,
-  all_bursts: [Burst],
-  search: Search,
-  plateaus: [Plateau],
-) -> List<Extra> {
-  if all_bursts.is_empty() or plateaus.size < 2 { return [] }
-  leftover = Leftover(search, plateaus)
-  extras = all_bursts.filter_map(burst => leftover.extra_with(burst))
-  if not extras.is_empty() { return extras }
-
-  // The steps may have charged part of an extra to a rarely used state that changes as it comes or
-  // goes. The phone's estimates would then leave all of it over.
-  costs = List.filled_by(search.costs.size, term => {
-    (@model.expected_costs.get(term) else none).map(estimate => F64(estimate))
-      else search.costs[term]
-  })
-
-  by_estimates = Search { ..search, costs }
-  expected = Leftover(by_estimates, by_estimates.plateaus())
-  all_bursts
-    .filter_map(burst => expected.extra_with(burst))
-    .filter(extra => leftover.changes_during(extra))
-    .map(extra => Extra { ..extra, rival: :fitted_costs })
 }
 
 // The account in which an extra is a tail, which is the favored one in a tie. As drain, the extra
@@ -61,7 +35,7 @@ fn Problem.dispute(self, all_bursts: [Burst], solved: Solution, extra: Extra) ->
 
   Burst { terms, endings: after, .. } = extra.burst
   (with_tail, extras_left) =
-    @around_drains(all_bursts, @fit(lengthened(solved.tails, after, extra.ends)))
+    leftovers.fit_around(self, all_bursts, @fit(lengthened(solved.tails, after, extra.ends)))
 
   // A tail into rest shows the extra best. In a state that the run has nowhere else, any part of it
   // may be fitted as that state's cost.

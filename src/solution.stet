@@ -1,9 +1,10 @@
 // Finds the costs and the tails that best explain a recording.
 import ./allowance { Variation }
-import ./bursts { Burst, Extra, Leftover }
+import ./bursts { Burst, Extra }
 import ./endings { Ending }
 import ./findings
 import ./fit { Design }
+import ./leftovers { Leftovers }
 import ./measurements { Subject, Survey }
 import ./meter { Meter }
 import ./model { Model }
@@ -12,7 +13,7 @@ import ./phone_log { Mix, Timeline }
 import ./profile { Profile }
 import ./robust
 import ./slices { Sliced }
-import ./steady { Drain, Plateau, Search }
+import ./steady { Drain }
 import ./steps
 import ./tail_search
 import ./ties { Choice, Reach }
@@ -166,7 +167,7 @@ fn Problem.with_misfits_checked(self, take solved: Solution) -> Solution {
   claim identical(result.model, old solved.model)
 
   costs = solved.powers()
-  sliced = @settled_slices(solved.tails).allowing(@variation.allowances(costs))
+  sliced = @slices_clear_of(solved.tails).allowing(@variation.allowances(costs))
   unsliced = @unsliced(solved)
   residuals = @design(sliced, solved.tails).residuals(sliced.slices, costs)
   misfits =
@@ -174,7 +175,7 @@ fn Problem.with_misfits_checked(self, take solved: Solution) -> Solution {
   Solution { ..solved, misfits }
 }
 
-fn Problem.unsliced(self, solved: Solution) -> Unsliced {
+pub fn Problem.unsliced(self, solved: Solution) -> Unsliced {
   var stages = List<(Int, List<Span>)>()
   for at, tail in solved.tails {
     for stage, lags in tail.stages {
@@ -206,7 +207,7 @@ fn Problem.solve(
 ) -> Solution {
   claim identical(result.model, @model)
 
-  Leftovers { drains, extras } = @leftovers(all_bursts, without_tails)
+  Leftovers { drains, extras } = leftovers.find(self, all_bursts, without_tails)
   var accounts: List<Solution> = [
     @account_from(all_bursts, tail_search.add_tails(self, without_tails, all_endings)),
   ]
@@ -250,51 +251,6 @@ fn Solution.unexplained_count(self) -> Int {
 }
 
 fn Solution.part_count(self) -> Int { @tails.size + @unexplained_count() }
-
-// What a fit's costs and tails leave over: the steady drains, and the power that comes with bursts.
-data Leftovers { drains: List<Drain>, extras: List<Extra> }
-
-// A fit around the steady drains, and the extras that some of those may really be.
-fn Problem.around_drains(self, all_bursts: [Burst], solved: Solution) -> (Solution, List<Extra>) {
-  claim identical(result.0.model, @model)
-
-  Leftovers { drains, extras } = @leftovers(all_bursts, solved)
-  (tail_search.with_strong_tails(self, @fit(solved.tails, drains)), extras)
-}
-
-fn Problem.leftovers(self, all_bursts: [Burst], solved: Solution) -> Leftovers {
-  fitted = solved.powers()
-  var sliced = @settled_slices(solved.tails)
-  design = @design(sliced, solved.tails)
-  sliced.allowances = @variation.allowances(fitted)
-  costs = @mended(solved.tails, design, sliced, fitted)
-  sliced.allowances = @variation.allowances(costs)
-  (unsliced, rest_mix) = (@unsliced(solved), @model.rest_mix)
-  search = Search {
-    meter: @inputs.meter,
-    sliced,
-    unsliced,
-    design,
-    costs,
-    rest_mix,
-    min_power: @min_power(),
-  }
-
-  plateaus = search.plateaus()
-  drains = search.drains(plateaus).filter(drain => solved.may_have(drain, design, sliced))
-  all_is_allowed = not @variation.is_empty() and solved.misfits.is_empty()
-  Leftovers {
-    drains,
-    extras: if all_is_allowed { [] } else { @extras_in(all_bursts, search, plateaus) },
-  }
-}
-
-// Variation can mislead the steps, and the wrong costs then leave a level over. A real drain in
-// varying time shows in the fit too, as a misfit there, or as a dip if the costs have taken it up.
-fn Solution.may_have(self, drain: Drain, design: Design, sliced: Sliced) -> Bool {
-  not sliced.slices_in(sliced.range_in(drain.span)).any(slice => design.varies_in(slice))
-    or @misfits.any(each => each.power < 0 or each.span.first_part_in([drain.span]) is not none)
-}
 
 // The costs as the steps show them. A step from one steady time to the next is surer than any
 // other, even if there's varying time between them.
@@ -351,7 +307,7 @@ pub fn Problem.squared_error(self, with_tails: [Tail]) -> F64 {
 }
 
 // A tail's steps are as uncertain as any other change of state, so the slices there are left out.
-fn Problem.settled_slices(self, with_tails: [Tail]) -> Sliced {
+pub fn Problem.slices_clear_of(self, with_tails: [Tail]) -> Sliced {
   var unsettled = List<Span>()
   for tail in with_tails {
     for stage in tail.stages {
@@ -368,7 +324,7 @@ fn Problem.settled_slices(self, with_tails: [Tail]) -> Sliced {
 pub fn Problem.fit(self, take with_tails: List<Tail>, drains: [Drain] = []) -> Solution {
   claim identical(result.model, @model)
 
-  var sliced = @settled_slices(with_tails)
+  var sliced = @slices_clear_of(with_tails)
   design = @design(sliced, with_tails, drains)
   found = robust.solve(design, sliced, @variation, @min_power())
   sliced.allowances = @variation.allowances(found.fit.costs)

@@ -20,7 +20,7 @@ fn Problem.with_measurements(self, take solved: Solution) -> Solution {
     subjects.push(Subject { terms: [term], parts, allowance: none })
   }
 
-  sliced = @settled_slices(solved.tails)
+  sliced = @slices_clear_of(solved.tails)
   design = @design(sliced, solved.tails, solved.drains)
   found = robust.solve(design, sliced, @variation, @min_power())
   for at, each in Survey { design, sliced, found }.measure(subjects) {
