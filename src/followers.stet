@@ -44,12 +44,6 @@ fn Problem.with_followers_settled(
 // A step is only timed to a slice, and the slices beside a logged change are left out.
 fn Problem.slack(self) -> Int { 2 * @sliced.length }
 
-// The lags at which the stages of an ending's tail end.
-fn Solution.ends_after(self, ending: Ending) -> List<Int> {
-  tail = @tails.first_where(each => each.ending == ending) else return []
-  tail.stages.map(stage => stage.end)
-}
-
 // These times are in order.
 fn Problem.has_dip_until(self, solved: Solution, times: [Int]) -> Bool {
   solved.misfits.any(dip => {
@@ -182,11 +176,11 @@ fn Problem.remeasured(
 ) -> Solution {
   claim identical(result.model, @model)
 
-  rough = @account_from(all_bursts, @fit(follower.with_ends(solved.tails, ends, [])))
+  rough = burst_ties.resolve(self, all_bursts, @fit(follower.with_ends(solved.tails, ends, [])))
   at = rough.tails.find_where(tail => tail.ending == follower.earlier) else return rough
   var tails = copy rough.tails
   tails[at] = tail_search.measure_again(self, rough, at) else return rough
-  exact = @account_from(all_bursts, @fit(tails))
+  exact = burst_ties.resolve(self, all_bursts, @fit(tails))
   if exact.unexplained_count() <= rough.unexplained_count() { exact } else { rough }
 }
 
@@ -210,7 +204,8 @@ fn Problem.handed_over(
       if start > @slack() { kept.push(start) }
     }
 
-    @account_from(
+    burst_ties.resolve(
+      self,
       all_bursts,
       @fit(follower.with_ends(copy through.tails, kept, handed.map(lag => lag - end))),
     )

@@ -1,10 +1,11 @@
 // Finds the costs and the tails that best explain a recording.
+import ./accounts { AccountSearch }
 import ./allowance { Variation }
-import ./bursts { Burst, Extra }
+import ./burst_ties
+import ./bursts { Burst }
 import ./endings { Ending }
 import ./findings
 import ./fit { Design }
-import ./leftovers { Leftovers }
 import ./measurements { Subject, Survey }
 import ./meter { Meter }
 import ./model { Model }
@@ -22,7 +23,7 @@ import ./units { Cost, Span, compared_power }
 import ./unsliced { Unsliced }
 import ./varies { Varies }
 
-part followers, rests, settling, varying_costs
+part followers, rests, varying_costs
 
 // The power that lingers after one kind of ending. Each stage is a range of lags.
 pub data Tail { ending: Ending, stages: List<Span> }
@@ -148,12 +149,11 @@ fn solve_with_rests(inputs: Inputs, sliced: Sliced, pairs: [Pair], resting: Mix)
   fitted = Model(inputs.estimates, inputs.timeline, sliced.slices, pairs, resting)
   problem = try Problem(inputs, fitted, sliced)
   without_tails = problem.fit([])
-  all_endings = tail_search.find_endings(problem, without_tails)
-  all_bursts = bursts.find(problem.model, inputs.timeline, all_endings)
-  simplest = problem.solve(all_bursts, without_tails, all_endings)
+  search = AccountSearch(problem, without_tails)
+  simplest = search.simplest(without_tails)
 
   // This is the last pass that moves a tail. It fits again, which would undo the next two.
-  with_owners = problem.with_followers_settled(all_bursts, simplest, all_endings)
+  with_owners = problem.with_followers_settled(search.bursts, simplest, search.endings)
 
   // These two fit nothing new, and only finish the account that has won.
   checked = problem.with_misfits_checked(with_owners)
@@ -193,49 +193,9 @@ pub fn Problem.unsliced(self, solved: Solution) -> Unsliced {
   }
 }
 
-// A fit that knows of no steady drain blames it on the states that it covers. That's a good enough
-// start to find the drains from, and the costs are then fitted again around them.
-//
-// A drain can also hide a tail or pass for one, and a tail can pass for several drains. So tails
-// are also looked for with the likely drains taken out, and where several drains end alike. The
-// simplest account wins.
-fn Problem.solve(
-  self,
-  all_bursts: [Burst],
-  without_tails: Solution,
-  all_endings: [Ending],
-) -> Solution {
-  claim identical(result.model, @model)
-
-  Leftovers { drains, extras } = leftovers.find(self, all_bursts, without_tails)
-  var accounts: List<Solution> = [
-    @account_from(all_bursts, tail_search.add_tails(self, without_tails, all_endings)),
-  ]
-  likely = steady.unlike_tails(drains)
-  if not likely.is_empty() {
-    lowered = @sliced.lowered(likely.map(drain => (drain.span, drain.power)))
-    cleared = Problem { ..self, sliced: lowered }
-    accounts.push(
-      @account_from(all_bursts, tail_search.add_tails(cleared, cleared.fit([]), all_endings))
-    )
-    repeated = all_endings.filter_map(ending => tail_search.tail_among(self, drains, ending))
-    if not repeated.is_empty() { accounts.push(@account_from(all_bursts, @fit(repeated))) }
-  }
-
-  // Tails that were fitted in ignorance of a burst's may hide it. Or they may have only part of it,
-  // if something is left that isn't a likely drain.
-  has_remains = likely.is_empty() and accounts[0].unexplained_count() > 0
-  if extras.any(extra => has_remains or not accounts[0].has_found(extra)) {
-    fresh = @account_from(all_bursts, without_tails)
-    if not fresh.tails.is_empty() { accounts.push(fresh) }
-  }
-
-  accounts.min_by(account => account.part_count()) else panic("there's the first")
-}
-
 // Most steady drains are misfits too, but several may make up one. One that a gap splits is still
 // just one.
-fn Solution.unexplained_count(self) -> Int {
+pub fn Solution.unexplained_count(self) -> Int {
   var count = @misfits.size
   for at in 1..@misfits.size {
     (before, after) = (@misfits[at - 1], @misfits[at])
@@ -250,7 +210,7 @@ fn Solution.unexplained_count(self) -> Int {
   max(@drains.size, count)
 }
 
-fn Solution.part_count(self) -> Int { @tails.size + @unexplained_count() }
+pub fn Solution.part_count(self) -> Int { @tails.size + @unexplained_count() }
 
 // The costs as the steps show them. A step from one steady time to the next is surer than any
 // other, even if there's varying time between them.
@@ -354,4 +314,35 @@ pub fn Problem.fit(self, take with_tails: List<Tail>, drains: [Drain] = []) -> S
 // No fitted cost is above the highest reading, apart from rounding.
 fn whole_cost(cost: F64) -> Cost {
   Cost.of(min(units.nearest(cost), units.max_power)) else panic("the solver gives no negative cost")
+}
+
+pub fn Solution.stage_count(self) -> Int { @tails.sum(tail => tail.stages.size) }
+
+// Gives the tail after each of these endings more stages, as far as its lulls reach.
+pub fn lengthened(take tails: List<Tail>, after: [Ending], ends: [Int]) -> List<Tail> {
+  for ending in after {
+    longest = ending.lulls.map(lull => lull.length()).max() else panic("it has a lull")
+    if not tails.any(tail => tail.ending == ending) { tails.push(Tail { ending, stages: [] }) }
+    edit tail = tails.first_where(each => each.ending == ending) else panic("it's there now")
+    for end in ends {
+      stage = Span { start: tail.stages.last()?.end else 0, end: min(end, longest) }
+      if stage.length() > 0 { tail.stages.push(stage) }
+    }
+  }
+
+  tails
+}
+
+// Which of two things that a term may add its estimate points to.
+pub fn Problem.vote(self, term: Int, favored: Int, rival: Int) -> Choice {
+  basis = model.basis_of(@inputs.estimates, @model.groups[term], @model.rests)
+  estimate = basis.estimate else panic("only states with estimates have ties")
+  (one, other) = (compared_power(basis.assumed + favored), compared_power(basis.assumed + rival))
+  ties.choose(estimate, favored: one, rival: other, reach: @inputs.reach)
+}
+
+// The lags at which the stages of an ending's tail end.
+pub fn Solution.ends_after(self, ending: Ending) -> List<Int> {
+  tail = @tails.first_where(each => each.ending == ending) else return []
+  tail.stages.map(stage => stage.end)
 }
