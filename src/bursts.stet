@@ -73,14 +73,8 @@ fn burst_of(used: [Used], fitted: Model, timeline: Timeline, all_endings: [Endin
   terms = List
     .filled_by(fitted.groups.size, term => term)
     .filter(term => fitted.groups[term].any(state => at_stake.has(state)))
-  if terms.is_empty() or not terms.all(term => is_judged(fitted, term)) { return none }
+  if terms.is_empty() or not terms.all(term => fitted.has_own_verdict(term)) { return none }
   Burst { terms, uses, repeats, endings: after }
-}
-
-pub fn is_judged(fitted: Model, term: Int) -> Bool {
-  fitted.expected_costs[term] is not none
-    and fitted.entries.any(entry => entry == [term])
-    and not fitted.groups[term].has(model.baseline)
 }
 
 fn Burst.lulls(self) -> List<Span> {

@@ -209,6 +209,14 @@ pub fn Model.design(self, sliced: Sliced, take varying_mixes: Map<Int, F64> = Ma
   }
 }
 
+// Whether a group is judged by its own estimate, as a marker, a mean or the baseline isn't. Only
+// such a group can be in a tie.
+pub fn Model.has_own_verdict(self, term: Int) -> Bool {
+  @expected_costs[term] is not none
+    and @entries.any(entry => entry == [term])
+    and not @groups[term].has(baseline)
+}
+
 // The positions of the groups that have a state, apart from any that have the baseline too.
 pub fn Model.terms_with(self, state: Int) -> List<Int> {
   List

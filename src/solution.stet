@@ -1,8 +1,6 @@
 // Finds the costs and the tails that best explain a recording.
 import ./accounts { AccountSearch }
 import ./allowance { Variation }
-import ./burst_ties
-import ./bursts { Burst }
 import ./endings { Ending }
 import ./findings
 import ./fit { Design }
@@ -16,14 +14,14 @@ import ./robust
 import ./slices { Sliced }
 import ./steady { Drain }
 import ./steps
-import ./tail_search
 import ./ties { Choice, Reach }
 import ./unexplained { Misfit }
 import ./units { Cost, Span, compared_power }
 import ./unsliced { Unsliced }
 import ./varies { Varies }
+import ./work_ties
 
-part followers, rests, varying_costs
+part rests, varying_costs
 
 // The power that lingers after one kind of ending. Each stage is a range of lags.
 pub data Tail { ending: Ending, stages: List<Span> }
@@ -153,7 +151,7 @@ fn solve_with_rests(inputs: Inputs, sliced: Sliced, pairs: [Pair], resting: Mix)
   simplest = search.simplest(without_tails)
 
   // This is the last pass that moves a tail. It fits again, which would undo the next two.
-  with_owners = problem.with_followers_settled(search.bursts, simplest, search.endings)
+  with_owners = work_ties.resolve(search, simplest)
 
   // These two fit nothing new, and only finish the account that has won.
   checked = problem.with_misfits_checked(with_owners)
