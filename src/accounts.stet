@@ -4,7 +4,8 @@ import ./burst_ties
 import ./bursts { Burst, Extra }
 import ./endings { Ending }
 import ./leftovers { Leftovers }
-import ./solution { Problem, Solution }
+import ./problem { Problem }
+import ./solution { Solution }
 import ./steady
 import ./tail_search
 

@@ -9,9 +9,11 @@ import ./meter { Meter }
 import ./model { Model }
 import ./pairing
 import ./phone_log { PhoneLog, Stretch, Timeline }
+import ./problem { Inputs }
 import ./profile { Profile }
 import ./slices
-import ./solution { Inputs, Solution }
+import ./solution { Solution }
+import ./solver
 import ./tail_search
 import ./ties { Reach }
 import ./units { Span }
@@ -206,7 +208,7 @@ pub fn analyze(estimates: Profile, log: PhoneLog, meter: Meter, settings: Settin
     reach,
   }
 
-  solved = solution.solve(inputs, sliced, pairs) else fail NothingSteady {}
+  solved = solver.solve(inputs, sliced, pairs) else fail NothingSteady {}
   times = mix_times(meter, timeline)
   found = findings.compare(estimates, solved, times, settings.tolerance)
   prove every entry in solved.model.entries {

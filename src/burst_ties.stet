@@ -3,7 +3,8 @@
 import ./bursts { Burst, Extra }
 import ./endings { Ending }
 import ./leftovers
-import ./solution { Problem, Solution, lengthened }
+import ./problem { Problem }
+import ./solution { Solution, lengthened }
 import ./steady { Drain }
 import ./tail_search
 import ./ties { Choice }

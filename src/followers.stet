@@ -1,6 +1,7 @@
 // Finds the work that always follows an ending, and so may hide the start of that ending's tail.
 import ./endings { Ending }
-import ./solution { Problem, Solution, Tail, lengthened }
+import ./problem { Problem }
+import ./solution { Solution, Tail, lengthened }
 import ./units { Span }
 
 // Work that follows an ending in most of its lulls, usually at these lags.

@@ -1,8 +1,9 @@
 // What a fit's costs and tails leave over: the steady drains, and the power that comes with bursts.
 import ./bursts { Burst, Extra, Leftover }
 import ./fit { Design }
+import ./problem { Problem }
 import ./slices { Sliced }
-import ./solution { Problem, Solution }
+import ./solution { Solution }
 import ./steady { Drain, Plateau, Search }
 import ./tail_search
 

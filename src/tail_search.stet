@@ -2,7 +2,8 @@
 import ./endings { Ending }
 import ./model { Model }
 import ./profile { Profile }
-import ./solution { Problem, Solution, Tail }
+import ./problem { Problem }
+import ./solution { Solution, Tail }
 import ./steady { Drain }
 import ./tails { Curve }
 import ./units { Span, compared_power }

@@ -2,7 +2,8 @@
 // more and has the tail itself. This decides whose the tail is.
 import ./accounts { AccountSearch }
 import ./followers { Follower }
-import ./solution { Problem, Solution }
+import ./problem { Problem }
+import ./solution { Solution }
 import ./tail_search
 import ./ties { Choice }
 import ./units { Cost, Span }
