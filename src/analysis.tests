@@ -1,20 +1,6 @@
 import random
 import ./bench { Bench }
-
-fn analyzed(bench: Bench) -> Analysis {
-  analyze(bench.profile(), bench.log(), bench.meter(), Settings {})
-}
-
-// Each group's states, and the milliwatts that it adds.
-fn added_powers(bench: Bench) -> List<Text> {
-  estimates = bench.profile()
-  solved = analyzed(bench).solution
-  List.filled_by(solved.model.groups.size, at => {
-    names =
-      solved.model.groups[at].map(state => if state < 0 { "base" } else { estimates.label(state) })
-    "{names.join(" + ")} {F64(solved.costs[at]) / 1000.0}"
-  })
-}
+import ./tests/support/runs { Run }
 
 // A minute in which the screen and the processor are used, partly at the same time.
 fn phone() -> Bench {
@@ -34,7 +20,7 @@ const true_costs: List<Text> = ["base 20", "marker on 2000", "screen on 420", "c
 
 test "the true costs are found, whatever the meter's rate and clock" {
   bench = Bench { ..phone(), period: each(7, 50, 130), drift: each(0.0, -0.0008), offset: -31_337 }
-  expect added_powers(bench) == true_costs
+  expect Run(bench).added_powers() == true_costs
 }
 
 type GapStart = Int where 3000 <= it <= 54_000
@@ -43,7 +29,7 @@ type Gaps = List<(GapStart, GapLength)> where it.size <= 4
 
 test "gaps move no cost" (gaps: Gaps) {
   bench = Bench { ..phone(), gaps: gaps.map(((start, length)) => (start, start + length)) }
-  expect added_powers(bench) == true_costs
+  expect Run(bench).added_powers() == true_costs
 }
 
 test "states that are logged a few milliseconds apart still count as together" {
@@ -52,7 +38,7 @@ test "states that are logged a few milliseconds apart still count as together" {
   bench.state("gpu", "on", 100, 150)
   bench.use("gpu", "on", 5006, 20_004)
   bench.use("gpu", "on", 39_995, 45_000)
-  expect added_powers(bench)[2..] == ["screen on + gpu on 570", "cpu busy 580"]
+  expect Run(bench).added_powers()[2..] == ["screen on + gpu on 570", "cpu busy 580"]
 }
 
 test "a state that fills the screen's time off is grouped with the baseline" {
@@ -63,7 +49,7 @@ test "a state that fills the screen's time off is grouped with the baseline" {
     bench.use("doze", "on", start, end)
   }
 
-  expect added_powers(bench)[..2] == ["base + screen on 440", "base + doze on 28"]
+  expect Run(bench).added_powers()[..2] == ["base + screen on 440", "base + doze on 28"]
 }
 
 test "a state in which the power drops costs nothing, and not less" {
@@ -71,7 +57,7 @@ test "a state in which the power drops costs nothing, and not less" {
   bench.state("gps", "off", 0, 0)
   bench.state("gps", "on", 50, -5)
   bench.use("gps", "on", 30_000, 35_000)
-  expect added_powers(bench).has("gps on 0")
+  expect Run(bench).added_powers().has("gps on 0")
 }
 
 test "a log that changes faster than the meter samples is refused" {
@@ -79,7 +65,7 @@ test "a log that changes faster than the meter samples is refused" {
   bench.state("cpu", "idle", 20, 20)
   bench.state("cpu", "busy", 30, 30)
   for start in 0..10_000 by 80 { bench.use("cpu", "busy", start, start + 40) }
-  expect analyzed(bench) fails NothingSteady {}
+  expect Run(bench) fails NothingSteady {}
 }
 
 // The drift that's allowed over so long a run lets the last burst stand in for the lost marker.
@@ -88,19 +74,11 @@ test "a burst isn't taken for the only marker at one end" {
   bench.state("cpu", "idle", 20, 20)
   bench.state("cpu", "busy", 900, 900)
   for start in 15_500..=2_395_500 by 10_000 { bench.use("cpu", "busy", start, start + 1300) }
-  expect analyzed(bench) fails align.NotAligned.unconfirmed
-}
-
-// Each finding's estimate and corrected cost in milliwatts, and its verdict.
-fn verdicts(bench: Bench) -> List<Text> {
-  analyzed(bench).findings.map(finding => {
-    estimate = finding.estimate.map(power => "{power / 1000}") else "-"
-    "{estimate} {units.nearest(F64(finding.corrected) / 1000.0)} {finding.verdict.name}"
-  })
+  expect Run(bench) fails align.NotAligned.unconfirmed
 }
 
 test "a corrected cost includes its component's resting estimate" {
-  expect verdicts(phone())
+  expect Run(phone()).verdicts()
     == ["20 20 right", "- 2000 no_estimate", "300 420 too_low", "600 600 right"]
 }
 
@@ -110,7 +88,7 @@ test "a group is judged by the sum of its estimates" {
   bench.state("gpu", "on", 400, 150)
   bench.use("gpu", "on", 5000, 20_000)
   bench.use("gpu", "on", 40_000, 45_000)
-  expect verdicts(bench)[2] == "700 570 too_high"
+  expect Run(bench).verdicts()[2] == "700 570 too_high"
 }
 
 test "a group with the baseline counts each component once" {
@@ -121,7 +99,7 @@ test "a group with the baseline counts each component once" {
     bench.use("doze", "deep", start, end)
   }
 
-  expect verdicts(bench)[..2] == ["323 443 too_low", "25 25 right"]
+  expect Run(bench).verdicts()[..2] == ["323 443 too_low", "25 25 right"]
 }
 
 test "a brief state in a noisy recording gets no verdict, and a briefer one no cost" {
@@ -131,28 +109,15 @@ test "a brief state in a noisy recording gets no verdict, and a briefer one no c
   bench.state("gps", "starting", 90, 90)
   bench.use("gps", "starting", 29_000, 29_060)
   bench.use("gps", "on", 30_000, 30_300)
-  analysis = analyzed(bench)
-  expect analysis.findings[4].verdict == :unsure
-  unmeasured = findings.unmeasured_states(bench.profile(), analysis.solution.model)
+  run = Run(bench)
+  expect run.results.findings[4].verdict == :unsure
+  unmeasured = findings.unmeasured_states(bench.profile(), run.results.solution.model)
   expect unmeasured.map(state => bench.profile().label(state)) == ["gps starting"]
 }
 
 test "a state's time leaves out the gaps" {
   bench = Bench { ..phone(), gaps: [(6050, 8000)] }
-  expect analyzed(bench).findings[2].time == 18_000_000
-}
-
-// Each unexplained period's start and end in milliseconds on the phone's clock, and its milliwatts.
-fn unexplained_in(bench: Bench) -> List<(Int, Int, Int)> {
-  analysis = analyzed(bench)
-  clocks = analysis.alignment.clocks
-  analysis.unexplained.map(each => {
-    (
-      clocks.phone_time(each.span.start) / 1000,
-      clocks.phone_time(each.span.end) / 1000,
-      units.nearest(F64(each.power) / 1000.0),
-    )
-  })
+  expect Run(bench).results.findings[2].time == 18_000_000
 }
 
 type DrainStart = Int where 3 <= it <= 50
@@ -166,11 +131,12 @@ test "a hidden drain is reported, and moves no cost" (
 ) {
   var bench = phone()
   bench.draw(start * 1000, (start + length) * 1000, power)
-  for at, cost in analyzed(bench).solution.costs {
+  run = Run(bench)
+  for at, cost in run.results.solution.costs {
     expect (cost - [20_000, 2_000_000, 420_000, 580_000][at]).abs() <= 10
   }
 
-  found = unexplained_in(bench)
+  found = run.periods()
   expect found.size == 1
   (from, to, drawn) = found[0]
   expect (from - start * 1000).abs() <= 100 and (to - (start + length) * 1000).abs() <= 100
@@ -188,22 +154,24 @@ test "a drain through most of a state's time isn't its cost, but makes that unsu
   bench.state("gps", "on", 50, 50)
   bench.use("gps", "on", 27_000, 37_000)
   bench.draw(30_050, 36_050, 300)
-  expect verdicts(bench)[4] == "50 50 unsure"
-  expect unexplained_in(bench) == [(30_050, 36_050, 300)]
+  run = Run(bench)
+  expect run.verdicts()[4] == "50 50 unsure"
+  expect run.periods() == [(30_050, 36_050, 300)]
 }
 
 test "a dip is reported, and doesn't turn the rest of its state into a drain" {
   var bench = phone()
   bench.draw(7050, 10_050, -400)
-  expect unexplained_in(bench) == [(7050, 10_050, -400)]
-  expect verdicts(bench)[2] == "300 420 too_low"
+  run = Run(bench)
+  expect run.periods() == [(7050, 10_050, -400)]
+  expect run.verdicts()[2] == "300 420 too_low"
 }
 
 test "a dip inside a drain isn't counted in the drain too" {
   var bench = phone()
   bench.draw(7000, 12_000, 400)
   bench.draw(9000, 9300, -700)
-  periods = analyzed(bench).unexplained
+  periods = Run(bench).results.unexplained
   expect periods.map(each => each.power / 1000) == [400, -300, 400]
 }
 
@@ -215,7 +183,7 @@ test "no time is in two unexplained periods, however the power swings" (seed: u1
     start = end
   }
 
-  periods = analyzed(bench).unexplained
+  periods = Run(bench).results.unexplained
   for at in 1..periods.size { expect periods[at - 1].span.end <= periods[at].span.start }
 }
 
@@ -227,7 +195,7 @@ test "two short drains aren't joined across a time that's too busy to fit" {
   for start in 40_000..100_000 by 80 { bench.use("cpu", "busy", start, start + 40) }
   bench.draw(38_000, 40_000, 200)
   bench.draw(100_000, 102_000, 200)
-  expect unexplained_in(bench) == [(38_000, 39_950, 200), (100_000, 102_000, 200)]
+  expect Run(bench).periods() == [(38_000, 39_950, 200), (100_000, 102_000, 200)]
 }
 
 test "a short dip beside a time that's too busy to fit isn't the true level" {
@@ -237,7 +205,7 @@ test "a short dip beside a time that's too busy to fit isn't the true level" {
   bench.use("cpu", "busy", 10_000, 15_000)
   for start in 40_000..70_000 by 40 { bench.use("cpu", "busy", start, start + 20) }
   for start in [38_000, 70_000][..each(1, 2)] { bench.draw(start, start + 2000, -60) }
-  expect verdicts(bench)[0] == "100 100 right"
+  expect Run(bench).verdicts()[0] == "100 100 right"
 }
 
 // For 40 s, the processor changes state faster than the meter samples. The radio's tail falls in
@@ -271,7 +239,7 @@ test "the unexplained energy is what was drawn, whether or not it goes on in a b
   }
 
   for (from, to) in spans { bench.draw(from, to, power) }
-  periods = analyzed(bench).unexplained
+  periods = Run(bench).results.unexplained
   expect periods.size == spans.size
   for at, (from, to) in spans {
     listed = periods[at].power * periods[at].time / 1_000_000
@@ -285,20 +253,12 @@ test "a state that's noisier than the others isn't full of drains, and has a wid
   bench.state("camera", "on", 900, 900)
   bench.use("camera", "on", 27_000, 37_000)
   for start in 27_000..37_000 by 50 { bench.draw(start, start + 50, rng.between(-300, 300)) }
-  analysis = analyzed(bench)
-  expect analysis.unexplained.is_empty()
+  run = Run(bench)
+  expect run.results.unexplained.is_empty()
 
   // Three standard errors of its mean are 37 mW. The baseline that's subtracted from that is taken
   // to be as noisy, which adds about a quarter.
-  expect analysis.findings[4].margin is some(margin) and 40_000 < margin < 50_000
-}
-
-// Each stage that lingers, with its end in milliseconds and its milliwatts.
-fn lingering_after(bench: Bench) -> List<Text> {
-  analyzed(bench).lingering.map(stage => {
-    names = stage.after.map(step => bench.profile().label(step.0))
-    "{names.join(" + ")} {stage.lags.end / 1000} {F64(stage.power) / 1000.0}"
-  })
+  expect run.results.findings[4].margin is some(margin) and 40_000 < margin < 50_000
 }
 
 // The radio's uses end at these times, and its tail is cut short by the next use.
@@ -316,9 +276,10 @@ fn with_radio(take bench: Bench, ends: [Int], tail_length: Int) -> Bench {
 test "a tail is neither a cost nor unexplained, even if it fills most of the time" {
   length = each(1250, 4000, 11_000)
   bench = with_radio(phone(), [4000, 7000, 22_000, 37_000], length)
-  expect lingering_after(bench) == ["radio active {length} 350"]
-  expect added_powers(bench)[..5] == ["base 30"] + true_costs[1..] + ["radio active 690"]
-  expect unexplained_in(bench).is_empty()
+  run = Run(bench)
+  expect run.tails() == ["radio active {length} 350"]
+  expect run.added_powers()[..5] == ["base 30"] + true_costs[1..] + ["radio active 690"]
+  expect run.periods().is_empty()
 }
 
 test "a tail isn't blamed on a component that often stops at the same time" {
@@ -326,7 +287,7 @@ test "a tail isn't blamed on a component that often stops at the same time" {
   bench.state("gps", "off", 0, 0)
   bench.state("gps", "on", 50, 50)
   for end in [4000, 11_000, 22_000, 30_000, 47_000] { bench.use("gps", "on", end - 2000, end) }
-  expect lingering_after(bench) == ["radio active 3000 350"]
+  expect Run(bench).tails() == ["radio active 3000 350"]
 }
 
 test "two tails that overlap, a gap and a drain are all told apart" {
@@ -334,8 +295,9 @@ test "two tails that overlap, a gap and a drain are all told apart" {
     with_radio(Bench { ..phone(), gaps: [(23_000, 24_000)] }, [4000, 19_000, 32_000], 6000)
   for end in [20_000, 45_000] { bench.draw(end, end + 2000, 120) }
   bench.draw(35_050, 39_050, 500)
-  expect lingering_after(bench) == ["radio active 6000 350", "screen on 2000 120"]
-  expect unexplained_in(bench) == [(35_050, 39_050, 500)]
+  run = Run(bench)
+  expect run.tails() == ["radio active 6000 350", "screen on 2000 120"]
+  expect run.periods() == [(35_050, 39_050, 500)]
 }
 
 // Each work's state, with its lags in seconds. Every estimate is right.
@@ -354,44 +316,40 @@ fn with_work(works: [(Str, Int, Int)], period: Int = 100) -> Bench {
   bench
 }
 
-fn blames_nothing(bench: Bench) -> Bool {
-  analyzed(bench).findings.all(row => row.verdict is not :too_low | :too_high)
-}
-
-fn finds_all_right(bench: Bench) -> Bool {
-  analyzed(bench).findings.all(row => row.verdict is :right | :no_estimate)
-}
-
 test "work keeps its right estimate wherever it is in a tail" {
   set_time_limit(120s)
   (start, length) = (each(0..16), each(4, 8, 18))
   bench = with_work([("cpu", start, start + length)])
-  expect finds_all_right(bench) and unexplained_in(bench).is_empty()
-  expect lingering_after(bench).size == 1
+  run = Run(bench)
+  expect run.finds_all_right() and run.periods().is_empty()
+  expect run.tails().size == 1
 }
 
 // The sample after a logged change isn't fitted, so the tail has to outlast the work by two.
 test "on a slow meter, it isn't blamed if the tail ends too soon after it to be measured" {
   bench = with_work([("cpu", each(0..8), each(12..=14))], period: 1000)
-  expect blames_nothing(bench)
+  expect Run(bench).blames_nothing()
 }
 
 test "the work in a tail may be several uses, or several states" {
   bench = with_work(each([("cpu", 0, 4), ("cpu", 7, 11)], [("cpu", 0, 5), ("gpu", 5, 11)]))
-  expect finds_all_right(bench) and lingering_after(bench) == ["radio active 16000 350"]
+  run = Run(bench)
+  expect run.finds_all_right() and run.tails() == ["radio active 16000 350"]
 }
 
 test "the work in a tail may have a tail of its own too" {
   var bench = with_work([("cpu", 0, 8)])
   for end in [28_000, 75_000, 125_000, 173_000] { bench.draw(end, end + 3000, 120) }
-  expect finds_all_right(bench)
-  expect lingering_after(bench).sorted() == ["cpu busy 3000 120", "radio active 16000 350"]
+  run = Run(bench)
+  expect run.finds_all_right()
+  expect run.tails().sorted() == ["cpu busy 3000 120", "radio active 16000 350"]
 }
 
 test "power that lingers only once is unexplained" {
   bench = with_radio(phone(), [30_000], 3050)
-  expect lingering_after(bench).is_empty()
-  expect unexplained_in(bench) == [(30_050, 33_050, 350)]
+  run = Run(bench)
+  expect run.tails().is_empty()
+  expect run.periods() == [(30_050, 33_050, 350)]
 }
 
 test "a state that draws less than the supposed rest becomes the rest" {
@@ -399,9 +357,10 @@ test "a state that draws less than the supposed rest becomes the rest" {
   bench.state("link", "wifi", 100, 300)
   bench.state("link", "cell", 150, 150)
   bench.use("link", "cell", 10_000, 30_000)
-  expect added_powers(bench) == ["base 170"] + true_costs[1..] + ["link wifi 150"]
-  expect verdicts(bench)[4] == "100 300 too_low"
-  expect unexplained_in(bench).is_empty()
+  run = Run(bench)
+  expect run.added_powers() == ["base 170"] + true_costs[1..] + ["link wifi 150"]
+  expect run.verdicts()[4] == "100 300 too_low"
+  expect run.periods().is_empty()
 }
 
 test "a state that draws the same as its rest doesn't replace it" {
@@ -409,7 +368,7 @@ test "a state that draws the same as its rest doesn't replace it" {
   bench.state("link", "wifi", 100, 100)
   bench.state("link", "cell", 150, 100)
   bench.use("link", "cell", 10_000, 30_000)
-  expect verdicts(bench)[4] == "150 100 too_high"
+  expect Run(bench).verdicts()[4] == "150 100 too_high"
 }
 
 test "a rest that's estimated at zero gives way to a state that draws just --min-drain less" {
@@ -418,7 +377,7 @@ test "a rest that's estimated at zero gives way to a state that draws just --min
   bench.state("link", "off", 10, 10)
   bench.state("link", "on", 0, actual)
   for start in [10_000, 30_000] { bench.use("link", "on", start, start + 6000) }
-  expect bench.profile().label(analyzed(bench).solution.model.rests[3]) == rest
+  expect bench.profile().label(Run(bench).results.solution.model.rests[3]) == rest
 }
 
 test "a pool that has the baseline is the whole phone's mean power" {
@@ -438,7 +397,7 @@ test "a pool that has the baseline is the whole phone's mean power" {
     bench.use("big", "speed{1 + second % 6}", start, start + 1000)
   }
 
-  expect verdicts(bench) == ["356 531 too_low", "- 2000 no_estimate"]
+  expect Run(bench).verdicts() == ["356 531 too_low", "- 2000 no_estimate"]
 }
 
 test "a tail that fades is followed in stages, and leaves nothing unexplained" {
@@ -447,12 +406,12 @@ test "a tail that fades is followed in stages, and leaves nothing unexplained" {
     for step in 1..=60 { bench.draw(end, end + 100 * step, 4) }
   }
 
-  analysis = analyzed(bench)
-  powers = analysis.lingering.map(stage => stage.power)
-  expect powers.size > 3 and powers.reversed().is_sorted() and analysis.unexplained.is_empty()
+  run = Run(bench)
+  powers = run.results.lingering.map(stage => stage.power)
+  expect powers.size > 3 and powers.reversed().is_sorted() and run.results.unexplained.is_empty()
 
   // Each of the three holds 732 mJ. The faintest end of it is left in the baseline.
-  energy = analysis.lingering.sum(stage => stage.power * stage.time) / 1_000_000_000
+  energy = run.results.lingering.sum(stage => stage.power * stage.time) / 1_000_000_000
   expect 3 * 732 * 95 / 100 < energy <= 3 * 732
 }
 
@@ -475,24 +434,21 @@ fn random_phone(seed: Int, noise: F64) -> Bench {
   bench
 }
 
-fn tail_powers(bench: Bench) -> List<Int> {
-  analyzed(bench).lingering.map(stage => units.nearest(F64(stage.power) / 1000.0))
-}
-
 // Adding the drain moves no cost beyond the noise, and changes no tail and no verdict, except that
 // the finding at `unsure` turns to that. It's reported as one period, with its own times and power.
 fn expect_harmless(bench: Bench, start: Int, end: Int, power: Int, unsure: Int? = none) {
   var drained = copy bench
   drained.draw(start, end, power)
-  (before, after) = (analyzed(bench).findings, analyzed(drained).findings)
+  (healthy, run) = (Run(bench), Run(drained))
+  (before, after) = (healthy.results.findings, run.results.findings)
   expect after.map(finding => finding.states) == before.map(finding => finding.states)
   for at, finding in after {
     expect F64((finding.corrected - before[at].corrected).abs()) <= 10.0 + 2000.0 * bench.noise
     expect finding.verdict == if at == unsure { :unsure } else { before[at].verdict }
   }
 
-  expect tail_powers(drained) == tail_powers(bench)
-  found = unexplained_in(drained)
+  expect run.rough_tails().map(tail => tail.1) == healthy.rough_tails().map(tail => tail.1)
+  found = run.periods()
   expect found.size == 1
   (from, to, drawn) = found[0]
   expect (from - start).abs() <= 100 and (to - end).abs() <= 100
@@ -539,7 +495,7 @@ test "a steady drain is one period, even through a state whose noise hides it" {
   }
 
   bench.draw(25_550, 38_550, 40)
-  expect unexplained_in(bench).map(each => (each.0, each.1)) == [(25_550, 38_550)]
+  expect Run(bench).periods().map(each => (each.0, each.1)) == [(25_550, 38_550)]
 }
 
 test "a state that's only used during a drain that isn't steady is unsure" {
@@ -548,13 +504,14 @@ test "a state that's only used during a drain that isn't steady is unsure" {
   bench.state("gps", "on", 50, 50)
   bench.use("gps", "on", 29_000, 35_000)
   for start in 27_050..38_000 by 800 { bench.draw(start, start + 200, 400) }
-  expect analyzed(bench).findings[4].verdict == :unsure
+  expect Run(bench).results.findings[4].verdict == :unsure
 }
 
 test "a drain that starts and stops with a state is that state's cost" {
   var bench = phone()
   for (start, end) in [(15_000, 25_000), (48_000, 52_000)] { bench.draw(start, end, 80) }
-  expect verdicts(bench)[3] == "600 680 too_low" and unexplained_in(bench).is_empty()
+  run = Run(bench)
+  expect run.verdicts()[3] == "600 680 too_low" and run.periods().is_empty()
 }
 
 test "a state that's slow to start each time keeps its cost, and its tail" {
@@ -566,8 +523,9 @@ test "a state that's slow to start each time keeps its cost, and its tail" {
   }
 
   bench.gaps = [(35_500, 37_500)]
-  expect verdicts(bench)[4] == "700 700 right"
-  expect lingering_after(bench) == ["radio active 1000 350"]
+  run = Run(bench)
+  expect run.verdicts()[4] == "700 700 right"
+  expect run.tails() == ["radio active 1000 350"]
 }
 
 test "a steady drain isn't taken for the tail of a state that's used during it" {
@@ -622,9 +580,9 @@ test "a weak drain in a noisy run is found, though the states in it overlap brie
   }
 
   bench.draw(71_000, 104_800, 50)
-  analysis = analyzed(bench)
-  expect analysis.unexplained.size == 1
-  for finding in analysis.findings[2..] {
+  run = Run(bench)
+  expect run.results.unexplained.size == 1
+  for finding in run.results.findings[2..] {
     expect finding.estimate is some(estimate) and (finding.corrected - estimate).abs() < 10_000
   }
 }
@@ -709,7 +667,7 @@ test "an estimate isn't believed because the power passes through it on its way 
   bench.draw(35_000, 35_250, 100)
 
   // The slow start takes 4 mW off the mean.
-  expect verdicts(bench)[4] == "100 196 too_low"
+  expect Run(bench).verdicts()[4] == "100 196 too_low"
 }
 
 // The GPS's estimate is wrong, so it can't help to find the cost.
@@ -739,8 +697,9 @@ test "a steady drain that starts as a state ends doesn't give another state a ta
   }
 
   bench.draw(53_800, 101_800, 400)
-  expect verdicts(bench)[2..] == ["60 60 right", "690 690 right", "500 500 right", "200 200 right"]
-  expect lingering_after(bench).is_empty()
+  run = Run(bench)
+  expect run.verdicts()[2..] == ["60 60 right", "690 690 right", "500 500 right", "200 200 right"]
+  expect run.tails().is_empty()
 }
 
 test "noise that wanders slowly isn't taken for steady drains" {
@@ -751,7 +710,7 @@ test "noise that wanders slowly isn't taken for steady drains" {
     bench.draw(start, start + 200, units.nearest(level))
   }
 
-  expect analyzed(bench).solution.drains.is_empty()
+  expect Run(bench).results.solution.drains.is_empty()
 }
 
 test "a stuck wake lock in a noisy ten-minute run gets no right estimate called wrong" {
@@ -765,13 +724,13 @@ test "a stuck wake lock in a noisy ten-minute run gets no right estimate called 
 
   (start, end) = each((280_000, 450_000), (80_000, 600_000), (0, 520_000))
   bench.draw(start, end, 80)
-  analysis = analyzed(bench)
-  for finding in analysis.findings {
+  run = Run(bench)
+  for finding in run.results.findings {
     estimate = finding.estimate else continue
     expect finding.verdict == :right and (finding.corrected - estimate).abs() < 2000
   }
 
-  [(from, to, power)] = unexplained_in(bench) else panic("there should be one")
+  [(from, to, power)] = run.periods() else panic("there should be one")
   expect (from - start).abs() <= 300 and (to - end).abs() <= 300 and (power - 80).abs() <= 2
 }
 
@@ -795,14 +754,15 @@ fn burst(pause: Int, stages: [(Int, Int)], period: Int = 100, first: Int = 40_00
 }
 
 fn expect_tail(bench: Bench, stages: [Text]) {
-  expect verdicts(bench)[..3] == ["10 10 right", "- 2000 no_estimate", "700 700 right"]
-  expect lingering_after(bench) == stages
+  run = Run(bench)
+  expect run.verdicts()[..3] == ["10 10 right", "- 2000 no_estimate", "700 700 right"]
+  expect run.tails() == stages
 }
 
 test "a slow meter finds a burst's tail, whatever the length of its pauses" {
   bench = burst(1000 * each(1..14), [(8000, 250)], period: 1000)
   expect_tail(bench, ["radio active 8000 250"])
-  expect unexplained_in(bench).is_empty()
+  expect Run(bench).periods().is_empty()
 }
 
 test "a burst's tail may draw as much as the state itself, or more" {
@@ -836,7 +796,7 @@ test "a burst's tail is told apart from a steady drain that overlaps it" {
     each((20_000, 90_000), (20_000, 56_000), (42_000, 90_000), (46_000, 66_000), (51_000, 120_000))
   bench.draw(start, end, each(80, 400))
   expect_tail(bench, ["radio active 8000 250"])
-  expect unexplained_in(bench).size == 1
+  expect Run(bench).periods().size == 1
 }
 
 test "a lock that's taken during or after a burst's first use, or released early, isn't a tail" {
@@ -844,7 +804,8 @@ test "a lock that's taken during or after a burst's first use, or released early
   (start, end) = each((42_000, 70_000), (44_000, 70_000), (40_000, 66_000), (40_000, 56_000))
   for use in [40_000, 49_000, 58_000] { bench.draw(use, use + 4000, -250) }
   bench.draw(start, end, 250)
-  expect verdicts(bench)[2] == "700 450 too_high" and lingering_after(bench).is_empty()
+  run = Run(bench)
+  expect run.verdicts()[2] == "700 450 too_high" and run.tails().is_empty()
 }
 
 // The meter can't say how much of the slow state's power would be the fast one's tail.
@@ -858,7 +819,7 @@ test "a right estimate settles a tie, though another state is only used in the b
   uses = [("fast", 50_000, 53_000), ("fast", 57_000, 71_000), ("slow", start, end)]
   for (state, from, to) in uses[..].sorted_by(use => use.1) { bench.use("cpu", state, from, to) }
   bench.draw(50_000, 100_000, each(80, 320, 900))
-  expect verdicts(bench)[2..] == ["140 140 right", "400 400 right"]
+  expect Run(bench).verdicts()[2..] == ["140 140 right", "400 400 right"]
 }
 
 // A radio with two states that add 690 and 390 mW. From its first use until 70 s, 250 mW of that
@@ -887,14 +848,14 @@ test "states that take turns or step into each other share a tie, and any estima
     ((700, 150), "700 450 unsure, 150 150 unsure"),
   )
 
-  expect verdicts(two_state_burst(uses, estimates))[2..].join(", ") == expected
+  expect Run(two_state_burst(uses, estimates)).verdicts()[2..].join(", ") == expected
 }
 
 test "a burst may begin with a state that's used only once, but then it's no tie" {
   uses = [("receiving", 40, 44), ("sending", 49, 53), ("sending", 58, 62)]
   (sending, expected) =
     each((700, "700 700 right"), (450, "450 450 right"), (900, "900 450 too_high"))
-  expect verdicts(two_state_burst(uses, (sending, 400)))[2..] == [expected, "400 400 right"]
+  expect Run(two_state_burst(uses, (sending, 400))).verdicts()[2..] == [expected, "400 400 right"]
 }
 
 // Each row's states and its time in milliseconds, after the baseline and the marker. The compass's
@@ -908,9 +869,8 @@ fn rows_with_compass(uses: [(Int, Int)], drift: F64 = 0.0) -> List<Text> {
 
   for (start, end) in [(10_000, 15_000), (20_000, 20_800)] { bench.use("gps", "on", start, end) }
   for (start, end) in uses { bench.use("compass", "on", start, end) }
-  analyzed(bench).findings[2..].map(row => {
-    "{row.states.map(state => bench.profile().label(state)).join(" + ")} {row.time / 10_000 * 10}"
-  })
+  run = Run(bench)
+  run.results.findings[2..].map(row => "{run.name(row.states)} {row.time / 10_000 * 10}")
 }
 
 test "uses pair off if they're half a second apart in the log, whatever the meter's clock says" {
@@ -938,7 +898,7 @@ test "a resting state pairs off with nothing" {
     bench.use("doze", "on", start, end)
   }
 
-  expect added_powers(bench) == true_costs + ["doze on 50"]
+  expect Run(bench).added_powers() == true_costs + ["doze on 50"]
 }
 
 test "power that's drawn while only some of a group is logged is neither a drain nor a tail" {
@@ -954,8 +914,9 @@ test "power that's drawn while only some of a group is logged is neither a drain
     for from in [start, start + 2000] { bench.draw(from, from + 500, 900) }
   }
 
-  expect added_powers(bench) == true_costs + ["gps on + compass on 120"]
-  expect unexplained_in(bench).is_empty() and lingering_after(bench).is_empty()
+  run = Run(bench)
+  expect run.added_powers() == true_costs + ["gps on + compass on 120"]
+  expect run.periods().is_empty() and run.tails().is_empty()
 }
 
 test "a mean leaves out the time when only some of its paired states are logged" {
@@ -974,7 +935,7 @@ test "a mean leaves out the time when only some of its paired states are logged"
   bench.state("bus", "off", 0, 0)
   bench.state("bus", "on", 0, 0)
   bench.use("bus", "on", 10_300, 16_000)
-  [_, _, mean] = analyzed(bench).findings else panic("the bus is in the mean")
+  [_, _, mean] = Run(bench).results.findings else panic("the bus is in the mean")
   expect mean.is_pool and mean.time == 35_700_000 and mean.verdict == :right
 }
 
@@ -992,7 +953,7 @@ test "a run that can only be measured while a pair is split is refused" {
     if not is_split { bench.use("cpu", "on", start, start + 40) }
   }
 
-  expect analyzed(bench) fails NothingSteady {}
+  expect Run(bench) fails NothingSteady {}
 }
 
 // Two minutes with a screen that draws 300 mW for five seconds from each of these times.
@@ -1027,15 +988,16 @@ test "the estimate says whether locks fill a state's pauses, or one lock covers 
     bench.draw(start, end, 80)
   }
 
-  results = analyzed(bench)
-  expect (results.findings[2].corrected - 1000 * cost).abs() <= 10
-  expect results.unexplained.size == count
+  run = Run(bench)
+  expect (run.results.findings[2].corrected - 1000 * cost).abs() <= 10
+  expect run.results.unexplained.size == count
 }
 
 // No slice lies within 0.1 s of the screen's change, so the tail is only seen until then.
 test "a tail that ends at a logged change each time is still a tail" {
   var bench = with_radio(screen_at([24_000, 54_000, 84_000], 300), [20_000, 50_000, 80_000], 4000)
-  expect lingering_after(bench) == ["radio active 3900 350"] and unexplained_in(bench).is_empty()
+  run = Run(bench)
+  expect run.tails() == ["radio active 3900 350"] and run.periods().is_empty()
 }
 
 test "a tail that ends just after another state's change isn't cut short" {
@@ -1052,7 +1014,8 @@ test "a tail that ends just after another state's change isn't cut short" {
     bench.draw(end, end + 6000, 80)
   }
 
-  expect lingering_after(bench) == ["screen on 6000 80"] and unexplained_in(bench).is_empty()
+  run = Run(bench)
+  expect run.tails() == ["screen on 6000 80"] and run.periods().is_empty()
 }
 
 test "a lock isn't taken for a tail and a drain because a gap splits it" {
@@ -1064,6 +1027,7 @@ test "a lock isn't taken for a tail and a drain because a gap splits it" {
   bench.use("cpu", "fast", 26_000, 30_000)
   for start in [30_000, 40_000] { bench.use("cpu", "slow", start, start + 6000) }
   bench.draw(36_000, 117_700, 170)
-  expect lingering_after(bench).is_empty()
-  expect unexplained_in(bench) == [(36_100, 69_900, 170), (72_000, 117_600, 170)]
+  run = Run(bench)
+  expect run.tails().is_empty()
+  expect run.periods() == [(36_100, 69_900, 170), (72_000, 117_600, 170)]
 }

@@ -1,11 +1,12 @@
 // Phones of many shapes, each drawn from a seed, and what the analysis has to find in them.
 import random
 import ./align
-import ./analysis { Analysis, Settings }
+import ./analysis { Settings }
 import ./bench { Bench, Listed }
 import ./findings { Finding, Verdict }
 import ./model { baseline }
 import ./profile
+import ./tests/support/runs { Run, whole_milliwatts }
 
 // A phone is laid out in beats, so that even a slow meter has ten samples between logged changes.
 fn Bench.beat(self) -> Int { max(1000, 10 * @period) }
@@ -174,28 +175,27 @@ fn Burst.tails(self) -> List<(Int, Int)> {
   })
 }
 
-// A phone, the drain and the tail that were added to it if there are any, and the analysis.
-data Run { bench: Bench, lock: Lock?, burst: Burst?, results: Analysis }
+// A run, and the drain and the tail that were added to its phone, if there are any.
+data Trial { run: Run, lock: Lock?, burst: Burst? }
 
-fn Run.new(take bench: Bench, lock: Lock?, take burst: Burst? = none) -> Run {
+fn Trial.new(take bench: Bench, lock: Lock?, take burst: Burst? = none) -> Trial {
   if lock is some(drain) { bench.draw(drain.start, drain.end, drain.power) }
   if burst is some(tailed) {
     for (start, end) in tailed.tails() { bench.draw(start, end, tailed.power) }
   }
 
-  results = analysis.analyze(bench.profile(), bench.log(), bench.meter(), Settings {})
-  Run { bench, lock, burst, results }
+  Trial { run: Run(bench), lock, burst }
 }
 
-fn Run.true_cost(self, finding: Finding) -> Int {
-  estimates = @bench.profile()
+fn Trial.true_cost(self, finding: Finding) -> Int {
+  estimates = @run.bench.profile()
   states = finding.states.filter(state => state != baseline).map(state => estimates.states[state])
   var total = 0
   for at, name in estimates.components {
     if states.first_where(state => state.component == at) is some(state) {
-      total += @bench.actual(name, state.name)
+      total += @run.bench.actual(name, state.name)
     } else if finding.states.has(baseline) {
-      total += @bench.actual(name, "rest")
+      total += @run.bench.actual(name, "rest")
     }
   }
 
@@ -203,18 +203,19 @@ fn Run.true_cost(self, finding: Finding) -> Int {
 }
 
 // Only a state that's mostly within the drain, and isn't switched during it, may go unjudged.
-fn Run.owes_verdict(self, finding: Finding) -> Bool {
+fn Trial.owes_verdict(self, finding: Finding) -> Bool {
   lock = @lock else return true
   if finding.states == [baseline] { return true }
-  uses = @bench.log().timeline
+  uses = @run.bench.log().timeline
     .spans_where(mix => finding.states.all(state => mix.has(state)))
     .map(span => (span.start / 1000, span.end / 1000))
-  clear = 4 * max(@bench.period, 100)
+  clear = 4 * max(@run.bench.period, 100)
   is_switched = uses.flat_map(((start, end)) => [start, end]).any(time => {
-    min(@bench.measured(lock.start, time), @bench.measured(time, lock.end)) >= clear
+    min(@run.bench.measured(lock.start, time), @run.bench.measured(time, lock.end)) >= clear
   })
 
-  within = uses.sum(((start, end)) => @bench.measured(max(start, lock.start), min(end, lock.end)))
+  within =
+    uses.sum(((start, end)) => @run.bench.measured(max(start, lock.start), min(end, lock.end)))
   is_switched or 3000 * within < finding.time
 }
 
@@ -226,9 +227,9 @@ fn verdict_on(estimate: Int, cost: Int) -> Verdict {
 
 // What's wrong with a finding. A cost is a difference of means, over its own samples and those of
 // the states around it, so it may be off by several times the standard error of one such mean.
-fn Run.faults_in(self, finding: Finding) -> List<Text> {
-  samples = min(finding.time / 1000, 3 * @bench.beat()) / @bench.period
-  error = (1000.0 * @bench.noise / F64(samples).sqrt()).to_int_clamped() + 20
+fn Trial.faults_in(self, finding: Finding) -> List<Text> {
+  samples = min(finding.time / 1000, 3 * @run.bench.beat()) / @run.bench.period
+  error = (1000.0 * @run.bench.noise / F64(samples).sqrt()).to_int_clamped() + 20
   truth = @true_cost(finding)
   var faults = List<Text>()
   if (finding.corrected - truth).abs() > 7 * error { faults.push("its cost is {truth}") }
@@ -256,59 +257,59 @@ fn Run.faults_in(self, finding: Finding) -> List<Text> {
 }
 
 // The drain is one period, or one more for each long gap in it, with its own times and energy.
-fn Run.lists_the_drain(self) -> Bool {
-  periods = @results.unexplained
+fn Trial.lists_the_drain(self) -> Bool {
+  periods = @run.results.unexplained
   lock = @lock else return periods.is_empty()
-  long_gaps = @bench.gaps.count(((start, end)) => {
-    end - start + 2 * @bench.period >= 1000 and start < lock.end and end > lock.start
+  long_gaps = @run.bench.gaps.count(((start, end)) => {
+    end - start + 2 * @run.bench.period >= 1000 and start < lock.end and end > lock.start
   })
 
   if not 1 <= periods.size <= 1 + long_gaps { return false }
 
   // Noise that's near --min-drain can carry a period on for several slices.
-  slice = max(@bench.period, 100)
-  slack = slice * if @bench.noise < 10.0 { 4 } else { 16 }
+  slice = max(@run.bench.period, 100)
+  slack = slice * if @run.bench.noise < 10.0 { 4 } else { 16 }
   edges = [(lock.start, periods[0].span.start), (lock.end, periods[periods.size - 1].span.end)]
   is_timed = edges.all(((edge, seen)) => {
-    time = @results.alignment.clocks.phone_time(seen) / 1000
-    @bench.measured(min(edge, time), max(edge, time)) <= slack
+    time = @run.results.alignment.clocks.phone_time(seen) / 1000
+    @run.bench.measured(min(edge, time), max(edge, time)) <= slack
   })
 
-  time = @bench.measured(lock.start, lock.end)
+  time = @run.bench.measured(lock.start, lock.end)
   missed = (periods.sum(each => each.power * each.time) / 1_000_000 - lock.power * time).abs()
-  is_timed and F64(missed) <= F64(4 * slice * lock.power) + @bench.noise * F64(time + slack)
+  is_timed and F64(missed) <= F64(4 * slice * lock.power) + @run.bench.noise * F64(time + slack)
 }
 
 // The tail is one stage, with its own power and time. That leaves out any in which a sensor is
 // logged.
-fn Run.lists_the_tail(self) -> Bool {
-  burst = @burst else return @results.lingering.is_empty()
-  [stage] = @results.lingering else return false
-  sensors = @bench.sensor_states()
-  idle = @bench.log().timeline.spans_where(mix => not mix.any(state => sensors.has(state)))
+fn Trial.lists_the_tail(self) -> Bool {
+  burst = @burst else return @run.results.lingering.is_empty()
+  [stage] = @run.results.lingering else return false
+  sensors = @run.bench.sensor_states()
+  idle = @run.bench.log().timeline.spans_where(mix => not mix.any(state => sensors.has(state)))
   time = burst.tails().sum(((start, end)) => {
-    idle.sum(span => @bench.measured(max(start, span.start / 1000), min(end, span.end / 1000)))
+    idle.sum(span => @run.bench.measured(max(start, span.start / 1000), min(end, span.end / 1000)))
   })
 
-  slack = 2 * max(@bench.period, 100) * burst.uses.size
-  F64((stage.power - 1000 * burst.power).abs()) <= 20.0 + 2000.0 * @bench.noise
+  slack = 2 * max(@run.bench.period, 100) * burst.uses.size
+  F64((stage.power - 1000 * burst.power).abs()) <= 20.0 + 2000.0 * @run.bench.noise
     and (stage.time / 1000 - time).abs() <= slack
 }
 
-fn Run.faults(self) -> List<Text> {
+fn Trial.faults(self) -> List<Text> {
   var faults = List<Text>()
-  for finding in @results.findings {
+  for finding in @run.results.findings {
     if finding.states.has(profile.marker_on) { continue }
     faults += @faults_in(finding).map(fault => "{finding}: {fault}")
   }
 
-  if not @lists_the_tail() { faults.push("{@results.lingering} isn't what lingers") }
-  if not @lists_the_drain() { faults.push("{@results.unexplained} isn't the drain") }
+  if not @lists_the_tail() { faults.push("{@run.results.lingering} isn't what lingers") }
+  if not @lists_the_drain() { faults.push("{@run.results.unexplained} isn't the drain") }
   faults
 }
 
 fn faults_with_lock(bench: Bench, placing: Placing) -> List<Text> {
-  Run(bench, bench.lock(placing)).faults()
+  Trial(bench, bench.lock(placing)).faults()
 }
 
 // The seeds are fixed, since noise and the rare misses that README.md counts would fail a few in
@@ -317,7 +318,7 @@ const seeds = 200
 
 test "a phone of any shape gets its true costs and verdicts" {
   set_time_limit(120s)
-  expect Run(phone(each(0..seeds)), none).faults() == []
+  expect Trial(phone(each(0..seeds)), none).faults() == []
 }
 
 // A resting estimate of zero is believed, so those stay right. The others are all off the same way,
@@ -330,7 +331,7 @@ test "wrong resting estimates get no right estimate called wrong, if the baselin
     if listed.state == "rest" { listed.actual = listed.actual * percentage / 100 }
   }
 
-  rows = Run(bench, none).results.findings
+  rows = Run(bench).results.findings
   expect rows[0].states == [baseline]
   expect rows[1..].all(row => row.verdict is not :too_low | :too_high)
 }
@@ -351,12 +352,12 @@ fn misordered(bench: Bench) -> Bench {
 test "the state that draws the least is the resting one, whatever the others' estimates" {
   set_time_limit(120s)
   bench = misordered(phone(each(0..seeds), [100]))
-  run = Run(bench, each(none, bench.lock(:anywhere)))
+  trial = Trial(bench, each(none, bench.lock(:anywhere)))
 
   // If a state only occurs with another component's, the meter can't say which of them is dearer.
-  if Run(phone(bench.seed, [100]), none).results.findings.any(row => row.states.size > 1) {
-    right = run.results.findings.filter(row => {
-      not row.states.has(baseline) and row.estimate == run.true_cost(row)
+  if Run(phone(bench.seed, [100])).results.findings.any(row => row.states.size > 1) {
+    right = trial.run.results.findings.filter(row => {
+      not row.states.has(baseline) and row.estimate == trial.true_cost(row)
     })
 
     expect right.all(row => row.verdict is not :too_low | :too_high)
@@ -364,8 +365,10 @@ test "the state that draws the least is the resting one, whatever the others' es
   }
 
   estimates = bench.profile()
-  expect run.results.solution.model.rests[1..].all(rest => estimates.states[rest].name == "rest")
-  expect run.faults() == []
+  expect trial.run.results.solution.model.rests[1..].all(
+    rest => estimates.states[rest].name == "rest"
+  )
+  expect trial.faults() == []
 }
 
 test "a steady drain changes no cost or verdict on a phone of any shape" {
@@ -382,7 +385,7 @@ test "a steady drain with an edge at a logged change gets no right estimate call
 test "nor does one from any logged change to any other, if it's seen at rest" {
   set_time_limit(120s)
   bench = phone(each(0..seeds), [100])
-  expect Run(bench, bench.logged_lock()).faults() == []
+  expect Trial(bench, bench.logged_lock()).faults() == []
 }
 
 // A screen that's used three to ten times, and a lock in some or all of its pauses. Each edge is
@@ -420,8 +423,8 @@ fn standby_phone(seed: Int) -> (Bench, List<Lock>) {
 test "each lock in a standby test is a drain of its own, and none moves a cost" {
   set_time_limit(120s)
   (bench, locks) = standby_phone(each(0..seeds))
-  results = Run(bench, none).results
-  expect results.findings.map(row => (row.corrected + 500) / 1000) == [30, 2000, 300]
+  results = Run(bench).results
+  expect results.findings.map(row => whole_milliwatts(row.corrected)) == [30, 2000, 300]
   expect results.lingering.is_empty() and results.unexplained.size == locks.size
   slack = 3 * max(bench.period, 100)
   for at, period in results.unexplained {
@@ -435,7 +438,7 @@ test "a tail changes no cost or verdict, however closely the uses follow each ot
   set_time_limit(120s)
   var bench = phone(each(0..seeds), [100])
   burst = bench.burst(each(Pace.all))
-  expect Run(bench, none, burst).faults() == []
+  expect Trial(bench, none, burst).faults() == []
 }
 
 test "nor does a lock that's taken with a burst's first use, and passes for its tail" {
@@ -443,7 +446,7 @@ test "nor does a lock that's taken with a burst's first use, and passes for its 
   var bench = phone(each(0..seeds), [100])
   burst = bench.burst(:within_the_tail)
   end = min(burst.uses[burst.uses.size - 1].1 + burst.length, bench.length)
-  expect Run(bench, Lock { start: burst.uses[0].0, end, power: burst.power }).faults() == []
+  expect Trial(bench, Lock { start: burst.uses[0].0, end, power: burst.power }).faults() == []
 }
 
 // Adds a modem that steps down from high to low three to five times, and then rests. The tail that
@@ -474,7 +477,7 @@ test "a step to a state that draws less has its tail, whatever their estimates" 
   set_time_limit(120s)
   var bench = phone(each(0..seeds), [100])
   tail = bench.step_down()
-  expect Run(bench, none, tail).faults() == []
+  expect Trial(bench, none, tail).faults() == []
 }
 
 // How a worker's uses go with a modem's, and which of the two has the tail.
@@ -518,7 +521,7 @@ test "a tail goes to the right state, if the work's estimate or another use of i
   set_time_limit(120s)
   var bench = phone(each(0..seeds / 2), [100])
   tail = bench.work(each(Script.all), is_estimate_right: each(true, false))
-  expect Run(bench, none, tail).faults() == []
+  expect Trial(bench, none, tail).faults() == []
 }
 
 // Adds two or three sensors that run together, and returns when they really do. The log has each
@@ -556,15 +559,15 @@ test "states that run together share one true cost and any tail, however they're
   var bench = phone(each(0..seeds), [100])
   uses = bench.sensors()
   tail: Burst? = each(none, Burst { uses, length: 4 * bench.beat(), power: 200 })
-  run = Run(bench, none, tail)
+  trial = Trial(bench, none, tail)
   states = bench.sensor_states()
-  rows = run.results.findings.filter(row => row.states.any(state => states.has(state)))
+  rows = trial.run.results.findings.filter(row => row.states.any(state => states.has(state)))
   expect rows.size == 1 and states.all(state => rows[0].states.has(state))
   together = bench.log().timeline.spans_where(mix => states.all(state => mix.has(state)))
   time = together.sum(span => bench.measured(span.start / 1000, span.end / 1000))
   expect (rows[0].time / 1000 - time).abs() <= 2 * bench.period * uses.size
-  expect run.results.lingering.all(stage => stage.after.map(step => step.0) == states)
-  expect run.faults() == []
+  expect trial.run.results.lingering.all(stage => stage.after.map(step => step.0) == states)
+  expect trial.faults() == []
 }
 
 // How the recording differs from one that shows every marker.

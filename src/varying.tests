@@ -1,9 +1,7 @@
 // Phones whose states vary with their work. Times are in seconds, and powers are in milliwatts.
 import random
-import ./align
-import ./analysis { Analysis, Settings }
 import ./bench { Bench }
-import ./varies
+import ./tests/support/runs { Run, whole_milliwatts, whole_seconds }
 
 // The screen is allowed 90 mW either way, and a busy processor 150. The others are steady.
 fn phone() -> Bench {
@@ -35,38 +33,10 @@ fn Bench.screen(edit self, excesses: [Int]) {
   for at, excess in excesses { @on("screen", 20 + 40 * at, 40 + 40 * at, excess) }
 }
 
-data Run { bench: Bench, results: Analysis }
-
-fn Run.new(take bench: Bench, list: Str = "screen=30,cpu=25") -> Run {
-  settings = Settings {
-    markers: align.Limits { min_jump: 1_200_000 },
-    varies: varies.parse(list, bench.profile()),
-  }
-
-  Run { results: analysis.analyze(bench.profile(), bench.log(), bench.meter(), settings), bench }
-}
-
-fn whole(millionths: Int) -> Int { (millionths + 500_000).floor_div(1_000_000) }
-
-// Of the rows, leaving out the marker's.
-fn Run.costs(self) -> List<Int> {
-  rows = @results.findings.filter(row => row.estimate is not none)
-  rows.map(row => whole(1000 * row.corrected))
-}
-
-// Each one's start, end and power. A slow meter misses a second beside a logged change.
-fn Run.periods(self) -> List<(Int, Int, Int)> {
-  @results.unexplained.map(each => {
-    (whole(each.span.start) - 2, whole(each.span.end) - 2, whole(1000 * each.power))
-  })
-}
-
-fn Run.lists_nothing(self) -> Bool { @periods() == [] and @results.lingering.is_empty() }
-
 test "a varying state costs its mean, though its uses are at the ends of the allowance" {
   var bench = phone()
   bench.screen(each([90, -90, 90, -90], [-30, -30, -30, 90], [30, 30, 30, -90]))
-  run = Run(bench)
+  run = Run.varying(bench)
   expect run.costs() == [30, 300] and run.lists_nothing()
 }
 
@@ -77,8 +47,8 @@ test "power is listed where it's a drain's worth outside the allowance, and else
   bench.add(30, 33, -105)
   bench.add(65, 68, 120)
   bench.add(105, 108, -120)
-  run = Run(bench)
-  expect run.costs() == [30, 300] and run.periods() == [(65, 68, 120), (105, 108, -120)]
+  run = Run.varying(bench)
+  expect run.costs() == [30, 300] and run.rough_periods() == [(65, 68, 120), (105, 108, -120)]
 }
 
 test "the allowances of rows that are active together add up" {
@@ -88,29 +58,24 @@ test "the allowances of rows that are active together add up" {
   bench.add(26, 29, 235)
   bench.add(31, 34, -235)
   bench.add(68, 71, 300)
-  run = Run(bench)
-  expect run.costs() == [30, 630, 300] and run.periods() == [(68, 71, 300)]
+  run = Run.varying(bench)
+  expect run.costs() == [30, 630, 300] and run.rough_periods() == [(68, 71, 300)]
 }
 
 test "a resting state has no allowance" {
   var bench = phone()
   bench.screen([0, 0, 0, 0])
   bench.add(200, 205, 25)
-  expect Run(bench, "cpu=100,screen=100").periods() == [(200, 205, 25)]
+  expect Run.varying(bench, "cpu=100,screen=100").rough_periods() == [(200, 205, 25)]
 }
 
 test "a steady state's cost owes nothing to its time beside a varying one" {
   var bench = phone()
   bench.screen([80, -80, 0, 0])
   bench.on("gps", 18, 44)
-  run = Run(bench)
+  run = Run.varying(bench)
   expect run.costs() == [30, 300, 60] and run.lists_nothing()
   expect run.results.findings[3].margin is some(margin) and margin < 50  // printed as 0.0
-}
-
-// Each stage's length and power.
-fn Run.tails(self) -> List<(Int, Int)> {
-  @results.lingering.map(stage => (whole(stage.lags.end), whole(1000 * stage.power)))
 }
 
 // Uses the radio for 4 s, and adds a tail of 6 s.
@@ -127,8 +92,8 @@ test "a tail under a varying state is listed if it's outside the allowance" {
   power = each(180, 400)
   bench.radio([22, 62, 102, 142], power)
   for start in [26, 33, 66, 73, 106, 113] { bench.vary(1000 * start, [0, 25, -25, 0]) }
-  run = Run(bench)
-  expect run.tails() == [(6, power)] and run.periods() == []
+  run = Run.varying(bench)
+  expect run.rough_tails() == [(6, power)] and run.rough_periods() == []
 }
 
 test "variation that follows each ending isn't a tail, though it steps by twice the allowance" {
@@ -136,25 +101,18 @@ test "variation that follows each ending isn't a tail, though it steps by twice 
   bench.screen([0, 0, 0, 0])
   bench.radio([22, 62, 102, 142], 85)
   for start in [32, 72, 112, 152] { bench.add(start, start + 6, -85) }
-  expect Run(bench).lists_nothing()
+  expect Run.varying(bench).lists_nothing()
 }
 
 test "a tail that's seen while nothing varies also counts where the allowance hides it" {
   var bench = phone()
   bench.screen([20, -20, 20, -20])
   bench.radio([22, 62, 102, 142, 200, 240], 50)
-  run = Run(bench)
-  expect run.tails() == [(6, 50)] and run.periods() == [] and run.costs()[..2] == [30, 300]
+  run = Run.varying(bench)
+  expect run.rough_tails() == [(6, 50)]
+    and run.rough_periods() == []
+    and run.costs()[..2] == [30, 300]
   expect run.results.lingering[0].count == 6
-}
-
-// Of the row at this position, in tenths of a milliwatt.
-fn Run.margin(self, row: Int) -> Int? {
-  @results.findings[row].margin.map(each => whole(10_000 * each))
-}
-
-fn Run.excesses(self, row: Int) -> List<Int>? {
-  @results.findings[row].excesses.map(all => all.map(each => whole(1000 * each)))
 }
 
 type Excess = Int where -45 <= it <= 45
@@ -163,7 +121,7 @@ type Excesses = List<Excess> where 1 <= it.size <= 6
 test "equal uses get three standard errors as their margin, if there are four" (given: Excesses) {
   var bench = phone()
   bench.screen(given.map(each => Int(each)))
-  run = Run(bench, "screen=50")
+  run = Run.varying(bench, "screen=50")
   count = F64(given.size)
   mean = given.sum(each => F64(each)) / count
   deviation = (given.sum(each => (F64(each) - mean).powi(2)) / (count - 1.0)).sqrt()
@@ -183,7 +141,7 @@ test "a cost is the mean over time, and a long use is several measurements on ei
   bench.add(50, 80, 10)
   bench.on("screen", 100, 159, excess: -30)
   bench.on("screen", 200, 210, excess: 27)
-  run = Run(bench)
+  run = Run.varying(bench)
   expect run.costs() == [30, 300] and run.excesses(2) == [20, 30, -30, 27]
 }
 
@@ -191,7 +149,7 @@ test "a steady state that's only used beside a varying one is judged by its meas
   var bench = phone()
   bench.screen([0, 0, 0, 0])
   for at, excess in [-15, 5, 15, -5] { bench.on("gps", 25 + 40 * at, 35 + 40 * at, excess) }
-  run = Run(bench)
+  run = Run.varying(bench)
   expect run.costs() == [30, 300, 60] and run.margin(3) == 194 and run.excesses(0) is none
 }
 
@@ -203,7 +161,7 @@ test "measurements that all fall in one use of a varying state get no right esti
   }
 
   for start in 21..69 by 12 { bench.on("gps", start, start + 11) }
-  gps = Run(bench).results.findings[3]
+  gps = Run.varying(bench).results.findings[3]
   expect gps.excesses is some([_, _, _, _]) and gps.verdict == :unsure
 }
 
@@ -214,15 +172,15 @@ test "a state that's mostly in unexplained periods has no margin, however many u
     bench.vary(1000 * start, [900, 1400, 700, 500, -250, -250, -250, -250, -250, -250, 600, 1500])
   }
 
-  expect Run(bench).margin(2) is none
+  expect Run.varying(bench).margin(2) is none
 }
 
 test "a drain through varying uses moves no cost, and stays a drain if they run low" {
   var bench = phone()
   bench.screen([60, -60, -60, 60])
   bench.add(50, 125, 25)
-  run = Run(bench)
-  expect run.costs() == [30, 300] and run.periods() == [(50, 125, 25)]
+  run = Run.varying(bench)
+  expect run.costs() == [30, 300] and run.rough_periods() == [(50, 125, 25)]
   expect run.excesses(2) == [60, -60, -60, 60]
 }
 
@@ -232,9 +190,9 @@ test "a drain that's stronger on one side of a use is one period, and leaves tha
   (start, end) = each((45, 90), (57, 97), (42, 83))
   bench.add(start, end, 40)
   bench.add(70, end, 40)
-  run = Run(bench)
+  run = Run.varying(bench)
   expect run.costs() == [30, 300] and run.excesses(2) == [10, -10, 0, 0]
-  expect run.periods() is [(from, to, _)] and (from, to) == (start, end)
+  expect run.rough_periods() is [(from, to, _)] and (from, to) == (start, end)
 }
 
 test "a drain that's last seen before the varying time that ends the log is listed only so far" {
@@ -242,8 +200,8 @@ test "a drain that's last seen before the varying time that ends the log is list
   bench.screen([10, -10, 10, -10])
   bench.on("screen", 250, 300)
   bench.add(200, each(250, 270, 300), 40)
-  run = Run(bench)
-  expect run.costs() == [30, 300] and run.periods() == [(200, 250, 40)]
+  run = Run.varying(bench)
+  expect run.costs() == [30, 300] and run.rough_periods() == [(200, 250, 40)]
   expect run.excesses(2) == [10, -10, 10, -10]
 }
 
@@ -251,7 +209,7 @@ test "a long stretch that's left out takes no margin from the other rows" {
   var bench = phone()
   bench.on("screen", 40, 270)
   bench.add(30, 100, 40)
-  run = Run(bench)
+  run = Run.varying(bench)
   expect run.margin(0) == 0 and run.excesses(2) == []
 }
 
@@ -259,7 +217,7 @@ test "a drain that's only in varying time, and within the allowance, counts in t
   var bench = Bench { ..phone(), period: 100 }
   bench.screen([0, 0, 0, 0])
   bench.add(25, 35, 40)
-  run = Run(bench)
+  run = Run.varying(bench)
   expect run.costs() == [30, 305] and run.lists_nothing()
 }
 
@@ -268,8 +226,8 @@ test "a drain that's too strong to hide is followed into a use, which is still m
   bench.screen([0, 0, 0, 0])
   bench.on("gps", 70, 76)
   bench.add(65, 90, 400)
-  run = Run(bench)
-  expect run.costs() == [30, 300, 60] and run.periods() == [(65, 90, 400)]
+  run = Run.varying(bench)
+  expect run.costs() == [30, 300, 60] and run.rough_periods() == [(65, 90, 400)]
   expect run.excesses(2) == [0, 0, 0, 0]
 }
 
@@ -278,15 +236,15 @@ test "a drain is followed through time that varies too little to hide it" {
   bench.screen([10, -10, 0, 10, -10])
   bench.on("gps", 15, 250)
   bench.add(50, 110, 40)
-  run = Run(bench, "screen=30,gps=10")
-  expect run.costs() == [30, 300, 60] and run.periods() is [(50, 100, _)]
+  run = Run.varying(bench, "screen=30,gps=10")
+  expect run.costs() == [30, 300, 60] and run.rough_periods() is [(50, 100, _)]
 }
 
 test "a state with a wide allowance doesn't push one with a narrow allowance out of it" {
   var bench = phone()
   bench.screen([80, 80, 80, -80, -80, -80])
   bench.on("gps", 15, 125)
-  run = Run(bench, "screen=30,gps=10")
+  run = Run.varying(bench, "screen=30,gps=10")
   expect run.lists_nothing() and run.costs() is [30, 296..=304, 56..=64]
 }
 
@@ -295,8 +253,8 @@ test "a drain isn't blamed on a steady state that's only switched while another 
   bench.screen([0, 0, 0, 0, 0, 0])
   for (start, end) in [(30, 44), (110, 150), (190, 230)] { bench.on("gps", start, end) }
   bench.add(85, 250, 40)
-  run = Run(bench)
-  expect run.costs() == [30, 300, 60] and run.periods() == [(85, 250, 40)]
+  run = Run.varying(bench)
+  expect run.costs() == [30, 300, 60] and run.rough_periods() == [(85, 250, 40)]
 }
 
 // Uses the radio five times for 6 s, with pauses of 5 s. Extra power lasts until 8 s after that.
@@ -311,16 +269,18 @@ fn burst(cost: Int, estimate: Int, extra: Int) -> Bench {
 
 test "the estimate settles a varying state's tie, whether or not the allowance hides the power" {
   extra = each(100, 400)
-  tailed = Run(burst(700, 700, extra), "modem=20")
-  expect tailed.tails() == [(8, extra)] and tailed.periods() == [] and tailed.costs() == [30, 700]
+  tailed = Run.varying(burst(700, 700, extra), "modem=20")
+  expect tailed.rough_tails() == [(8, extra)]
+    and tailed.rough_periods() == []
+    and tailed.costs() == [30, 700]
 
-  locked = Run(burst(700, 700 - extra, extra), "modem=20")
-  expect locked.tails() == [] and locked.periods() is [(50 | 56, 108, _)]
+  locked = Run.varying(burst(700, 700 - extra, extra), "modem=20")
+  expect locked.rough_tails() == [] and locked.rough_periods() is [(50 | 56, 108, _)]
   expect locked.results.findings[2].verdict == :right
 
-  unsettled = Run(burst(700, 2000, extra), "modem=20").results.findings[2]
+  unsettled = Run.varying(burst(700, 2000, extra), "modem=20").results.findings[2]
   expect unsettled.other_cost is some(other)
-    and whole(1000 * other.power) == 700
+    and whole_milliwatts(other.power) == 700
     and unsettled.margin is none
 }
 
@@ -329,9 +289,9 @@ test "locks that fill a varying state's pauses get no right estimate called wron
   var bench = phone()
   bench.screen([5, -5, 5, -5, 5, -5])
   for start in 40..220 by 40 { bench.add(start, start + 20, 40) }
-  run = Run(bench)
+  run = Run.varying(bench)
   expect run.costs() == [30, 300] and run.results.findings[2].verdict == :unsure
-  expect run.periods().map(each => each.2) == [40, 40, 40, 40, 40]
+  expect run.rough_periods().map(each => each.2) == [40, 40, 40, 40, 40]
 }
 
 test "they're one lock if the estimate fits that, or fits neither" {
@@ -339,8 +299,8 @@ test "they're one lock if the estimate fits that, or fits neither" {
   cost = each(300, 200)
   bench.screen([5, -5, 5, -5, 5, -5][..].map(excess => cost - 300 + excess))
   bench.add(30, 230, 40)
-  run = Run(bench)
-  expect run.costs() == [30, cost] and run.periods() is [(_, _, 40)]
+  run = Run.varying(bench)
+  expect run.costs() == [30, cost] and run.rough_periods() is [(_, _, 40)]
 }
 
 test "a burst's tail is found though the allowance hides its first pause, or its end" {
@@ -348,8 +308,8 @@ test "a burst's tail is found though the allowance hides its first pause, or its
   bench.screen([0])
   (start, end) = each((45, 63), (104, 120))
   bench.on("screen", start, end)
-  run = Run(bench, "modem=20,screen=50")
-  expect run.tails() is [(_, 100)] and run.periods() == []
+  run = Run.varying(bench, "modem=20,screen=50")
+  expect run.rough_tails() is [(_, 100)] and run.rough_periods() == []
   expect run.results.findings[3].verdict is not :too_low | :too_high
 }
 
@@ -410,7 +370,7 @@ fn working_phone(seed: Int) -> (Bench, Text) {
 test "power that stays within the allowance is never listed, and the costs are its means" {
   set_time_limit(120s)
   (bench, list) = working_phone(each(0..1000))
-  run = Run(bench, list)
+  run = Run.varying(bench, list)
   expect run.lists_nothing()
   for row in run.results.findings {
     expect (row.corrected - (row.estimate else continue)).abs() <= 10
@@ -423,7 +383,7 @@ test "a baseline that's only measured beside varying states is exact, and has me
   bench.on("screen", 7, 150)
   bench.on("cpu", 100, 289)
   bench.on("cpu", 295, 300)
-  run = Run(bench, "screen=1,cpu=100")
+  run = Run.varying(bench, "screen=1,cpu=100")
   expect run.results.findings.map(row => row.corrected) == [30_000, 2_000_000, 630_000, 300_000]
   expect run.excesses(0) == List.filled(10, 0) and run.margin(0) == 0
 }
@@ -432,8 +392,8 @@ test "a tail that's outside the allowance is found in noise, though the lulls go
   var bench = Bench { ..phone(), period: 100, noise: 5.0, seed: each(0..5) }
   bench.screen([0, 0, 0, 0, 0, 0])
   bench.radio([22, 62, 102], 160)
-  run = Run(bench)
-  expect run.tails() is [(6, 158..=162)] and run.periods() == []
+  run = Run.varying(bench)
+  expect run.rough_tails() is [(6, 158..=162)] and run.rough_periods() == []
 }
 
 test "a tail is found though a varying state runs low as it starts" {
@@ -446,8 +406,8 @@ test "a tail is found though a varying state runs low as it starts" {
   }
 
   for end in [43, 83, 123] { bench.add(end, end + 4, 50) }
-  run = Run(bench)
-  expect run.tails() == [(10, 50)] and run.periods() == []
+  run = Run.varying(bench)
+  expect run.rough_tails() == [(10, 50)] and run.rough_periods() == []
 }
 
 test "a lock that the uses beside it plainly don't have leaves neither out" {
@@ -462,8 +422,8 @@ test "a lock that the uses beside it plainly don't have leaves neither out" {
   }
 
   bench.add(80, 100, 150)
-  run = Run(bench)
-  expect run.periods() is [(_, _, 150)] and run.excesses(2) is some([_, _, _, _])
+  run = Run.varying(bench)
+  expect run.rough_periods() is [(_, _, 150)] and run.excesses(2) is some([_, _, _, _])
 }
 
 test "a drain over a steady state's only time without variation isn't taken for its cost" {
@@ -471,16 +431,16 @@ test "a drain over a steady state's only time without variation isn't taken for 
   bench.screen([0, 0, 0, 0])
   for (start, end) in [(25, 35), (65, 75), (105, 115), (170, 176)] { bench.on("gps", start, end) }
   bench.add(170, 176, 400)
-  run = Run(bench)
-  expect run.costs() == [30, 300, 60] and run.periods() is [(170 | 171, 175 | 176, 400)]
+  run = Run.varying(bench)
+  expect run.costs() == [30, 300, 60] and run.rough_periods() is [(170 | 171, 175 | 176, 400)]
 }
 
 test "a gap splits a drain that runs through varying time, and moves no cost" {
   var bench = Bench { ..phone(), gaps: [(68_000, 72_000)] }
   bench.screen([10, 0, -20, 10])
   bench.add(50, 90, 40)
-  run = Run(bench)
-  expect run.periods() is [(50, 67 | 68, 40), (72, 90, 40)]
+  run = Run.varying(bench)
+  expect run.rough_periods() is [(50, 67 | 68, 40), (72, 90, 40)]
     and run.excesses(2) is some([_, _, _, _])
   expect run.costs() == [30, 300]
 }
@@ -491,8 +451,8 @@ test "a stretch of varying time goes on from one row to the next" {
   for start in [80, 225, 240, 255, 270] { bench.on("cpu", start, start + 10) }
   (end, seen_until, count) = each((95, 95, 5), (65, 60, 4), (85, 60, 4))
   bench.add(50, end, 40)
-  run = Run(bench)
-  expect run.periods() is [(50, to, 40)] and (to == seen_until or to == seen_until - 1)
+  run = Run.varying(bench)
+  expect run.rough_periods() is [(50, to, 40)] and (to == seen_until or to == seen_until - 1)
   expect run.costs() == [30, 630, 300] and [2, 3].all(row => run.excesses(row)?.size == count)
 }
 
@@ -500,8 +460,8 @@ test "a varying state's own tail is listed, though it's less than that state's a
   var bench = phone()
   bench.radio([20, 50, 80, 110], 30)
   for start in [21, 51, 81, 111] { bench.vary(1000 * start, [100, -100]) }
-  run = Run(bench, "radio=20")
-  expect run.tails() == [(6, 30)] and run.periods() == [] and run.costs() == [30, 700]
+  run = Run.varying(bench, "radio=20")
+  expect run.rough_tails() == [(6, 30)] and run.rough_periods() == [] and run.costs() == [30, 700]
 }
 
 test "a mean row takes its states' largest percentage of what it adds" {
@@ -517,7 +477,7 @@ test "a mean row takes its states' largest percentage of what it adds" {
     bench.vary(start + 1000, [70, -70])
   }
 
-  run = Run(bench, "big=5,little=20")
+  run = Run.varying(bench, "big=5,little=20")
   row = run.results.findings[2]
   expect row.is_pool and row.allowance == 70_000 and run.excesses(2) == List.filled(36, 0)
   expect run.lists_nothing() and row.verdict == :right
@@ -557,7 +517,7 @@ const with_room = "screen=35,cpu=35,radio=35"
 
 test "a working phone's wrong estimates are reported, with no false periods" {
   set_time_limit(120s)
-  run = Run(ten_minutes(each(0..60)), with_room)
+  run = Run.varying(ten_minutes(each(0..60)), with_room)
   expect run.results.findings[2..].map(row => row.verdict)
     is [:too_low, :too_high, :right | :unsure]
   expect run.lists_nothing()
@@ -569,11 +529,15 @@ test "a lock on that phone is one period, and gets no right estimate called wron
   rests = bench.profile().cheapest_states(_ => true)
   resting =
     bench.log().timeline.spans_where(mix => mix == rests).filter(span => span.length() >= 4_000_000)
-  (start, end) =
-    (whole(resting[resting.size / 3].start) + 2, whole(resting[2 * resting.size / 3].end) - 2)
+  (start, end) = (
+    whole_seconds(resting[resting.size / 3].start) + 2,
+    whole_seconds(resting[2 * resting.size / 3].end) - 2,
+  )
   bench.add(start, end, each(40, 150, 600))
-  run = Run(bench, with_room)
+  run = Run.varying(bench, with_room)
   expect run.results.findings[2..].map(row => row.verdict)
     is [:too_low, :too_high, :right | :unsure]
-  expect run.periods() is [(from, to, _)] and (from, to) == (start, end) and run.tails() == []
+  expect run.rough_periods() is [(from, to, _)]
+    and (from, to) == (start, end)
+    and run.rough_tails() == []
 }
