@@ -1,5 +1,6 @@
 import random
 import ./bench { Bench }
+import ./tests/support/phones { Processors }
 import ./tests/support/runs { Run }
 
 // A minute in which the screen and the processor are used, partly at the same time.
@@ -104,8 +105,7 @@ test "a group with the baseline counts each component once" {
 
 test "a brief state in a noisy recording gets no verdict, and a briefer one no cost" {
   var bench = Bench { ..phone(), noise: 20.0 }
-  bench.state("gps", "off", 0, 0)
-  bench.state("gps", "on", 50, 50)
+  bench.switched("gps", 50)
   bench.state("gps", "starting", 90, 90)
   bench.use("gps", "starting", 29_000, 29_060)
   bench.use("gps", "on", 30_000, 30_300)
@@ -150,8 +150,7 @@ test "a hidden drain is reported, and moves no cost" (
 
 test "a drain through most of a state's time isn't its cost, but makes that unsure" {
   var bench = phone()
-  bench.state("gps", "off", 0, 0)
-  bench.state("gps", "on", 50, 50)
+  bench.switched("gps", 50)
   bench.use("gps", "on", 27_000, 37_000)
   bench.draw(30_050, 36_050, 300)
   run = Run(bench)
@@ -224,8 +223,7 @@ test "the unexplained energy is what was drawn, whether or not it goes on in a b
     start = end + rng.between(10, 60)
   }
 
-  bench.state("radio", "idle", 0, 0)
-  bench.state("radio", "active", 500, 500)
+  bench.switched("radio", 500, "idle", "active")
   for end in [15_000, 85_000, 135_000] {
     bench.use("radio", "active", end - 3000, end)
     bench.draw(end, end + 30_000, 400)
@@ -249,8 +247,7 @@ test "the unexplained energy is what was drawn, whether or not it goes on in a b
 
 test "a state that's noisier than the others isn't full of drains, and has a wider margin" {
   var bench = Bench { ..phone(), noise: 2.0 }, rng = random.new(1)
-  bench.state("camera", "off", 0, 0)
-  bench.state("camera", "on", 900, 900)
+  bench.switched("camera", 900)
   bench.use("camera", "on", 27_000, 37_000)
   for start in 27_000..37_000 by 50 { bench.draw(start, start + 50, rng.between(-300, 300)) }
   run = Run(bench)
@@ -284,8 +281,7 @@ test "a tail is neither a cost nor unexplained, even if it fills most of the tim
 
 test "a tail isn't blamed on a component that often stops at the same time" {
   var bench = with_radio(phone(), [4000, 11_000, 22_000, 30_000, 37_000], 3000)
-  bench.state("gps", "off", 0, 0)
-  bench.state("gps", "on", 50, 50)
+  bench.switched("gps", 50)
   for end in [4000, 11_000, 22_000, 30_000, 47_000] { bench.use("gps", "on", end - 2000, end) }
   expect Run(bench).tails() == ["radio active 3000 350"]
 }
@@ -304,11 +300,7 @@ test "two tails that overlap, a gap and a drain are all told apart" {
 fn with_work(works: [(Str, Int, Int)], period: Int = 100) -> Bench {
   ends = [20_000, 67_000, 117_000, 165_000]
   var bench = with_radio(Bench { ..Bench(230_000), period }, ends, 16_000)
-  for name in Set.of(works.map(work => work.0)) {
-    bench.state(name, "idle", 0, 0)
-    bench.state(name, "busy", 900, 900)
-  }
-
+  for name in Set.of(works.map(work => work.0)) { bench.switched(name, 900, "idle", "busy") }
   for end in ends {
     for (name, from, to) in works { bench.use(name, "busy", end + 1000 * from, end + 1000 * to) }
   }
@@ -382,21 +374,10 @@ test "a rest that's estimated at zero gives way to a state that draws just --min
 
 test "a pool that has the baseline is the whole phone's mean power" {
   var bench = Bench(72_000)
-  bench.state("doze", "off", 0, 0)
-  bench.state("doze", "on", 2, 2)
+  bench.switched("doze", 2)
   bench.use("doze", "on", 0, 18_000)
   bench.use("doze", "on", 54_000, 72_000)
-  for cpu in ["little", "big"] {
-    bench.state(cpu, "asleep", 5, 5)
-    for speed in 1..=6 { bench.state(cpu, "speed{speed}", 100 * speed, 150 * speed) }
-  }
-
-  for second in 0..36 {
-    start = 18_000 + 1000 * second
-    bench.use("little", "speed{1 + second / 6}", start, start + 1000)
-    bench.use("big", "speed{1 + second % 6}", start, start + 1000)
-  }
-
+  Processors { start: 18_000 }.add_to(edit bench)
   expect Run(bench).verdicts() == ["356 531 too_low", "- 2000 no_estimate"]
 }
 
@@ -486,8 +467,7 @@ test "a steady drain is harmless if it leaves a tenth of the log, at either end"
 
 test "a steady drain is one period, even through a state whose noise hides it" {
   var bench = Bench { ..phone(), noise: 1.0 }, rng = random.new(1)
-  bench.state("camera", "off", 0, 0)
-  bench.state("camera", "on", 900, 900)
+  bench.switched("camera", 900)
   bench.use("camera", "on", 27_000, 37_000)
   for start in 27_000..37_000 by 100 {
     jitter = rng.between(-500, 500)
@@ -500,8 +480,7 @@ test "a steady drain is one period, even through a state whose noise hides it" {
 
 test "a state that's only used during a drain that isn't steady is unsure" {
   var bench = phone()
-  bench.state("gps", "off", 0, 0)
-  bench.state("gps", "on", 50, 50)
+  bench.switched("gps", 50)
   bench.use("gps", "on", 29_000, 35_000)
   for start in 27_050..38_000 by 800 { bench.draw(start, start + 200, 400) }
   expect Run(bench).results.findings[4].verdict == :unsure
@@ -530,11 +509,7 @@ test "a state that's slow to start each time keeps its cost, and its tail" {
 
 test "a steady drain isn't taken for the tail of a state that's used during it" {
   var bench = Bench { ..Bench(120_000), period: 100 }
-  for name in ["cpu", "camera"] {
-    bench.state(name, "off", 0, 0)
-    bench.state(name, "on", 500, 500)
-  }
-
+  for name in ["cpu", "camera"] { bench.switched(name, 500) }
   for start in [64_000, 79_000, 93_000] { bench.use("cpu", "on", start, start + 6000) }
   for start in [73_000, 88_000] { bench.use("camera", "on", start, start + 6000) }
   expect_harmless(bench, 56_000, 102_000, 80)
@@ -569,11 +544,7 @@ test "a steady drain that starts in one tail and stops in another doesn't hide t
 
 test "a weak drain in a noisy run is found, though the states in it overlap briefly" {
   var bench = Bench { ..Bench(120_000), noise: 20.0, seed: each(0..10) }
-  for (name, power) in [("gps", 60), ("radio", 690)] {
-    bench.state(name, "off", 0, 0)
-    bench.state(name, "on", power, power)
-  }
-
+  for (name, power) in [("gps", 60), ("radio", 690)] { bench.switched(name, power) }
   for (start, end) in [(79_900, 82_400), (84_700, 89_400)] { bench.use("gps", "on", start, end) }
   for (start, end) in [(82_600, 85_600), (93_800, 96_500), (101_500, 105_900)] {
     bench.use("radio", "on", start, end)
@@ -589,8 +560,7 @@ test "a weak drain in a noisy run is found, though the states in it overlap brie
 
 test "a steady drain may start or stop with a state, even one that's used only once" {
   var bench = Bench { ..phone(), period: 100 }
-  bench.state("gps", "off", 0, 0)
-  bench.state("gps", "on", 60, 60)
+  bench.switched("gps", 60)
   bench.use("gps", "on", 29_000, 35_000)
   (start, end) = each(
     (29_000, 38_000),
@@ -691,8 +661,7 @@ test "a steady drain that starts as a state ends doesn't give another state a ta
     ("camera", 200, [73_700, 88_800][..]),
   ]
   for (name, power, starts) in uses {
-    bench.state(name, "off", 0, 0)
-    bench.state(name, "on", power, power)
+    bench.switched(name, power)
     for start in starts { bench.use(name, "on", start, start + 6000) }
   }
 
@@ -717,8 +686,7 @@ test "a stuck wake lock in a noisy ten-minute run gets no right estimate called 
   var bench = Bench { ..Bench(600_000), period: 100, noise: 10.0, seed: each(0..3) }
   bench.state("cpu", "idle", 30, 30)
   for (name, power, first) in [("screen", 300, 40_000), ("gps", 60, 300_000)] {
-    bench.state(name, "off", 0, 0)
-    bench.state(name, "on", power, power)
+    bench.switched(name, power)
     for start in first..first + 150_000 by 50_000 { bench.use(name, "on", start, start + 25_000) }
   }
 
@@ -862,11 +830,7 @@ test "a burst may begin with a state that's used only once, but then it's no tie
 // uses are in milliseconds, and the GPS's are from 10 to 15 s and from 20 to 20.8 s.
 fn rows_with_compass(uses: [(Int, Int)], drift: F64 = 0.0) -> List<Text> {
   var bench = Bench { ..Bench(60_000), period: 20, drift }
-  for name in ["gps", "compass"] {
-    bench.state(name, "off", 0, 0)
-    bench.state(name, "on", 60, 60)
-  }
-
+  for name in ["gps", "compass"] { bench.switched(name, 60) }
   for (start, end) in [(10_000, 15_000), (20_000, 20_800)] { bench.use("gps", "on", start, end) }
   for (start, end) in uses { bench.use("compass", "on", start, end) }
   run = Run(bench)
@@ -892,8 +856,7 @@ test "they don't if any is further apart, only half shared, or left over" {
 
 test "a resting state pairs off with nothing" {
   var bench = phone()
-  bench.state("doze", "off", 0, 0)
-  bench.state("doze", "on", 50, 50)
+  bench.switched("doze", 50)
   for (start, end) in [(0, 5400), (20_400, 40_400), (45_400, 60_000)] {
     bench.use("doze", "on", start, end)
   }
@@ -903,11 +866,7 @@ test "a resting state pairs off with nothing" {
 
 test "power that's drawn while only some of a group is logged is neither a drain nor a tail" {
   var bench = phone()
-  for name in ["gps", "compass"] {
-    bench.state(name, "off", 0, 0)
-    bench.state(name, "on", 60, 60)
-  }
-
+  for name in ["gps", "compass"] { bench.switched(name, 60) }
   for start in [26_000, 30_000, 34_000] {
     bench.use("gps", "on", start, start + 2000)
     bench.use("compass", "on", start + 500, start + 2500)
@@ -921,19 +880,8 @@ test "power that's drawn while only some of a group is logged is neither a drain
 
 test "a mean leaves out the time when only some of its paired states are logged" {
   var bench = Bench(60_000)
-  for cpu in ["little", "big"] {
-    bench.state(cpu, "asleep", 5, 5)
-    for speed in 1..=6 { bench.state(cpu, "speed{speed}", 100 * speed, 100 * speed) }
-  }
-
-  for second in 0..36 {
-    start = 10_000 + 1000 * second
-    bench.use("little", "speed{1 + second / 6}", start, start + 1000)
-    bench.use("big", "speed{1 + second % 6}", start, start + 1000)
-  }
-
-  bench.state("bus", "off", 0, 0)
-  bench.state("bus", "on", 0, 0)
+  Processors { start: 10_000, actual: 100 }.add_to(edit bench)
+  bench.switched("bus", 0)
   bench.use("bus", "on", 10_300, 16_000)
   [_, _, mean] = Run(bench).results.findings else panic("the bus is in the mean")
   expect mean.is_pool and mean.time == 35_700_000 and mean.verdict == :right
@@ -941,11 +889,7 @@ test "a mean leaves out the time when only some of its paired states are logged"
 
 test "a run that can only be measured while a pair is split is refused" {
   var bench = Bench(10_000)
-  for name in ["cpu", "gps", "compass"] {
-    bench.state(name, "off", 0, 0)
-    bench.state(name, "on", 30, 30)
-  }
-
+  for name in ["cpu", "gps", "compass"] { bench.switched(name, 30) }
   bench.use("gps", "on", 4000, 6000)
   bench.use("compass", "on", 4400, 6400)
   for start in 0..10_000 by 80 {
@@ -1003,11 +947,7 @@ test "a tail that ends at a logged change each time is still a tail" {
 test "a tail that ends just after another state's change isn't cut short" {
   var bench = Bench { length: 77_000, period: 1000 }
   for (start, end) in [(3000, 7000), (66_000, 72_000)] { bench.mark(start, end) }
-  for (name, power) in [("screen", 300), ("radio", 700)] {
-    bench.state(name, "off", 0, 0)
-    bench.state(name, "on", power, power)
-  }
-
+  for (name, power) in [("screen", 300), ("radio", 700)] { bench.switched(name, power) }
   for start in [21_000, 53_000] { bench.use("radio", "on", start, start + 5000) }
   for (start, end) in [(11_000, 16_000), (35_000, 43_000)] {
     bench.use("screen", "on", start, end)

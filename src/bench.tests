@@ -37,6 +37,12 @@ pub fn Bench.state(edit self, component: Str, state: Str, estimate: Int, actual:
   @listed.push(Listed { component, state, estimate, actual })
 }
 
+// Lists a component that draws nothing when it's off, and whose estimates are right.
+pub fn Bench.switched(edit self, component: Str, power: Int, off: Str = "off", on: Str = "on") {
+  @state(component, off, 0, 0)
+  @state(component, on, power, power)
+}
+
 // A component's uses have to be added in order.
 pub fn Bench.use(edit self, component: Str, state: Str, start: Int, end: Int) {
   @uses.push(Use { component, state, start, end })

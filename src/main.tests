@@ -1,6 +1,7 @@
 // These tests run the real main on a simulated machine.
 import server/scenarios { CommandResult, run_command, write_file }
 import ./bench { Bench }
+import ./tests/support/phones { Processors, scripted_phone }
 
 const arguments = "--profile profile.csv --log log.csv --meter meter.csv"
 
@@ -199,19 +200,8 @@ test "a dip is listed apart from the drains" with scenarios {
 
 test "two processors that always wake together, at many speeds, get one mean cost" with scenarios {
   var bench = Bench(60_000)
-  for cpu in ["little", "big"] {
-    bench.state(cpu, "asleep", 5, 5)
-    for speed in 1..=6 { bench.state(cpu, "speed{speed}", 100 * speed, 150 * speed) }
-  }
-
-  for second in 0..36 {
-    start = 10_000 + 1000 * second
-    bench.use("little", "speed{1 + second / 6}", start, start + 1000)
-    bench.use("big", "speed{1 + second % 6}", start, start + 1000)
-  }
-
-  bench.state("screen", "off", 0, 0)
-  bench.state("screen", "on", 300, 300)
+  Processors { start: 10_000 }.add_to(edit bench)
+  bench.switched("screen", 300)
   bench.use("screen", "on", 5000, 20_000)
   with_bench(bench, () => {
     text = run_command(arguments).stdout
@@ -348,16 +338,11 @@ test "a missing file is refused" with scenarios {
   })
 }
 
-// A script that tries one component after another, sampled once a second. Its estimates are right.
-fn scripted_phone() -> Bench {
-  var bench = Bench { length: 110_000, period: 1000, offset: 2000 }
-  bench.mark(3000, 7000)
-  bench.mark(99_000, 105_000)
-  bench.state("cpu", "idle", 30, 30)
-  bench.state("screen", "off", 0, 0)
-  bench.state("screen", "on", 300, 300)
-  bench.state("gps", "off", 0, 0)
-  bench.state("gps", "on", 60, 60)
+// A script that tries one component after another. Its estimates are right.
+fn screen_then_gps() -> Bench {
+  var bench = scripted_phone()
+  bench.switched("screen", 300)
+  bench.switched("gps", 60)
   for start in [11_000, 26_000, 36_000] { bench.use("screen", "on", start, start + 6000) }
   for start in [52_000, 66_000] { bench.use("gps", "on", start, start + 6000) }
   bench
@@ -370,7 +355,7 @@ fn expect_report(bench: Bench, report: Str, options: Str = "") {
 }
 
 test "a stuck wake lock isn't blamed on a state that's only used during it" with scenarios {
-  var bench = scripted_phone()
+  var bench = screen_then_gps()
   bench.draw(47_000, 77_000, 80)
   expect_report(bench, """
     Wrong estimates
@@ -417,7 +402,7 @@ test "a stuck wake lock isn't blamed on a state that's only used during it" with
 }
 
 test "a wrong estimate is still caught during a stuck wake lock" with scenarios {
-  var bench = scripted_phone()
+  var bench = screen_then_gps()
   bench.draw(47_000, 77_000, 80)
   for start in [52_000, 66_000] { bench.draw(start, start + 6000, 40) }
   expect_report(bench, """
@@ -465,9 +450,8 @@ test "a wrong estimate is still caught during a stuck wake lock" with scenarios 
 }
 
 test "a stuck wake lock isn't blamed on a group, and is split at a long gap" with scenarios {
-  var bench = Bench { ..scripted_phone(), gaps: [(62_000, 63_000)] }
-  bench.state("compass", "off", 0, 0)
-  bench.state("compass", "on", 15, 15)
+  var bench = Bench { ..screen_then_gps(), gaps: [(62_000, 63_000)] }
+  bench.switched("compass", 15)
   for start in [52_000, 66_000] { bench.use("compass", "on", start, start + 6000) }
   bench.draw(47_000, 77_000, 80)
   expect_report(bench, """
@@ -518,7 +502,7 @@ test "a stuck wake lock isn't blamed on a group, and is split at a long gap" wit
 }
 
 test "a dip within one state isn't the true level" with scenarios {
-  var bench = scripted_phone()
+  var bench = screen_then_gps()
   bench.draw(28_000, 30_000, -300)
   expect_report(bench, """
     Wrong estimates
@@ -568,7 +552,7 @@ test "a dip within one state isn't the true level" with scenarios {
 }
 
 test "a wake lock that's never released isn't the baseline" with scenarios {
-  var bench = scripted_phone()
+  var bench = screen_then_gps()
   bench.draw(21_000, 120_000, 80)
   expect_report(bench, """
     Wrong estimates
@@ -615,7 +599,7 @@ test "a wake lock that's never released isn't the baseline" with scenarios {
 }
 
 test "a wake lock that's held from the start isn't the baseline" with scenarios {
-  var bench = scripted_phone()
+  var bench = screen_then_gps()
   bench.draw(-10_000, 85_000, 80)
   expect_report(bench, """
     Wrong estimates
@@ -662,7 +646,7 @@ test "a wake lock that's held from the start isn't the baseline" with scenarios 
 }
 
 test "a drain that fills the whole log is the baseline" with scenarios {
-  var bench = scripted_phone()
+  var bench = screen_then_gps()
   bench.draw(-10_000, 120_000, 80)
   expect_report(bench, """
     Wrong estimates
@@ -709,7 +693,7 @@ test "a drain that fills the whole log is the baseline" with scenarios {
 
 // At one sample a second, no slice lies within a second of a logged change.
 test "a wake lock may start and stop just one sample from logged changes" with scenarios {
-  var bench = scripted_phone()
+  var bench = screen_then_gps()
   (start, end) =
     each((43_000, 98_000), (42_000, 100_000), (51_000, 73_000), (10_000, 43_000), (25_000, 71_000))
   bench.draw(start, end, 80)
@@ -718,13 +702,10 @@ test "a wake lock may start and stop just one sample from logged changes" with s
   })
 }
 
-// A script that sends requests of four seconds each, with a meter that's sampled once a second. The
-// radio draws 450 mW more during a request than just after it.
+// A script that sends requests of four seconds each. The radio draws 450 mW more during a request
+// than just after it.
 fn requests(starts: [Int], estimate: Int, screen_power: Int = 300) -> Bench {
-  var bench = Bench { length: 110_000, period: 1000, offset: 2000 }
-  bench.mark(3000, 7000)
-  bench.mark(99_000, 105_000)
-  bench.state("cpu", "idle", 30, 30)
+  var bench = scripted_phone()
   bench.state("screen", "off", 0, 0)
   bench.state("screen", "on", 300, screen_power)
   bench.state("radio", "idle", 0, 0)
@@ -1143,7 +1124,7 @@ test "a lock that passes for a tail is a drain even if it's hard to find as one"
 }
 
 test "a NaN with a sign starts a gap too" with scenarios {
-  with_bench(scripted_phone(), () => {
+  with_bench(screen_then_gps(), () => {
     var recorded = scenarios.read_file("meter.csv") else panic("it was written")
     for at, cell in ["-nan", "-nan", "+nan", "-NaN", "NaN"] {
       recorded = recorded.replace("\n{46 + at}000000e-6,30000e-3", "\n{46 + at},{cell}")
@@ -1198,10 +1179,7 @@ test "a NaN with a sign starts a gap too" with scenarios {
 // The phone expects 30 mW of its processor at rest, 200 when it's slow and 900 when it's fast, and
 // 100 of its screen. These are what they really draw.
 fn two_speeds(idle: Int, slow: Int, fast: Int, screen: Int) -> Bench {
-  var bench = Bench { length: 110_000, period: 1000, offset: 2000 }
-  bench.mark(3000, 7000)
-  bench.mark(99_000, 105_000)
-  bench.state("cpu", "idle", 30, idle)
+  var bench = scripted_phone(idle: idle)
   bench.state("cpu", "slow", 200, slow)
   bench.state("cpu", "fast", 900, fast)
   bench.state("screen", "off", 0, 0)
@@ -1391,8 +1369,7 @@ test "a baseline that's close enough excuses nothing" with scenarios {
 
 test "the baseline's error counts when it's in a group too" with scenarios {
   var bench = two_speeds(idle: 60, slow: 200, fast: 900, screen: 100)
-  bench.state("doze", "off", 0, 0)
-  bench.state("doze", "on", 5, 5)
+  bench.switched("doze", 5)
   for (start, end) in [(0, 11_000), (18_000, 53_000), (60_000, 110_000)] {
     bench.use("doze", "on", start, end)
   }
@@ -1515,10 +1492,7 @@ test "a fast meter doesn't split states that are logged 50 ms apart" with scenar
 
 // A standby test. The screen is off from 32 to 85 s, and a lock is held for just that time.
 fn standby(screen_power: Int, lock_power: Int) -> Bench {
-  var bench = Bench { length: 110_000, period: 1000, offset: 2000 }
-  bench.mark(3000, 7000)
-  bench.mark(99_000, 105_000)
-  bench.state("cpu", "idle", 30, 30)
+  var bench = scripted_phone()
   bench.state("screen", "off", 0, 0)
   bench.state("screen", "on", 300, screen_power)
   for start in [11_000, 26_000, 85_000] { bench.use("screen", "on", start, start + 6000) }
@@ -1571,8 +1545,7 @@ test "a lock that's held from screen off to screen on is a drain" with scenarios
 
 test "it's still one if the screen's estimate is wrong, and a radio is used in it" with scenarios {
   var bench = standby(screen_power: 420, lock_power: 80)
-  bench.state("radio", "idle", 0, 0)
-  bench.state("radio", "active", 700, 700)
+  bench.switched("radio", 700, "idle", "active")
   bench.use("radio", "active", 55_000, 60_000)
   expect_report(bench, """
     Wrong estimates
@@ -1641,22 +1614,15 @@ fn expect_varying_report(bench: Bench, list: Str, report: Str) {
   expect_report(bench, report, " --varies {list}")
 }
 
-// Its meter takes a sample a second.
-fn working_phone(length: Int = 110_000) -> Bench {
-  var bench = Bench { length, period: 1000, offset: 2000 }
-  bench.mark(3000, 7000)
-  bench.mark(length - 11_000, length - 5000)
-  bench.state("cpu", "idle", 30, 30)
-  bench
-}
-
-fn Bench.switched(edit self, component: Str, power: Int, off: Str = "off", on: Str = "on") {
-  @state(component, off, 0, 0)
-  @state(component, on, power, power)
-}
-
 // A use that starts at this second, and draws `excess` and each of `swings` for a second.
-fn Bench.work(edit self, component: Str, state: Str, second: Int, excess: Int, swings: [Int]) {
+fn Bench.use_varying(
+  edit self,
+  component: Str,
+  state: Str,
+  second: Int,
+  excess: Int,
+  swings: [Int],
+) {
   @use(component, state, 1000 * second, 1000 * (second + swings.size))
   @vary(1000 * second, swings.map(swing => excess + swing))
 }
@@ -1666,11 +1632,11 @@ const eight_swings: List<Int> = [0, 0, 60, -60, -60, 60, 0, 0]
 const sixteen_swings: List<Int> = [0, 0, 1, -1, -1, 1, 0, 0, 0, 1, -1, -1, 1, 0, 0, 0]
 
 test "a screen that varies gets its mean cost, and no drain" with scenarios {
-  var bench = working_phone()
+  var bench = scripted_phone()
   bench.switched("screen", 300)
   bench.switched("gps", 60)
   for (second, excess) in [(11, -15), (26, 5), (41, 15), (56, -5)] {
-    bench.work("screen", "on", second, excess, eight_swings)
+    bench.use_varying("screen", "on", second, excess, eight_swings)
   }
 
   for start in [70_000, 84_000] { bench.use("gps", "on", start, start + 6000) }
@@ -1726,15 +1692,15 @@ test "a screen that varies gets its mean cost, and no drain" with scenarios {
 }
 
 test "a varying state's estimate is wrong if it's further off than its margin" with scenarios {
-  var bench = working_phone()
+  var bench = scripted_phone()
   bench.state("cpu", "busy", 900, 630)
   bench.switched("screen", 300)
   for (second, excess) in [(11, 35), (32, 15), (54, 5), (76, 25)] {
-    bench.work("screen", "on", second, excess, six_swings)
+    bench.use_varying("screen", "on", second, excess, six_swings)
   }
 
   for (second, excess) in [(21, -90), (43, 30), (65, 90), (87, -30)] {
-    bench.work("cpu", "busy", second, excess, six_swings)
+    bench.use_varying("cpu", "busy", second, excess, six_swings)
   }
 
   expect_varying_report(
@@ -1790,15 +1756,17 @@ test "a varying state's estimate is wrong if it's further off than its margin" w
 }
 
 test "a drain outside the allowance is measured from the fitted costs" with scenarios {
-  var bench = working_phone()
+  var bench = scripted_phone()
   bench.switched("screen", 300)
-  bench.work("screen", "on", 10, 0, sixteen_swings.map(sign => 80 * sign))
+  bench.use_varying("screen", "on", 10, 0, sixteen_swings.map(sign => 80 * sign))
   bench.use("screen", "on", 31_000, 47_000)
   bench.draw(34_000, 37_000, 100)
   bench.draw(41_000, 44_000, -100)
   bench.use("screen", "on", 52_000, 68_000)
   bench.vary(53_000, [70, -70, 0, 0, 200, 200, 200, 200, 200, 0, 0, 0, -70, 70])
-  bench.work("screen", "on", 73, 0, [0, 0, 0, 0, 80, -80, -80, 80, 0, 0, 80, -80, -80, 80, 0, 0])
+  bench.use_varying("screen", "on", 73, 0, [
+    0, 0, 0, 0, 80, -80, -80, 80, 0, 0, 80, -80, -80, 80, 0, 0,
+  ])
   expect_varying_report(
     bench,
     "screen=30",
@@ -1850,12 +1818,12 @@ test "a drain outside the allowance is measured from the fitted costs" with scen
 }
 
 test "the report says which rows need more measurements, and which can't vary" with scenarios {
-  var bench = working_phone(200_000)
+  var bench = scripted_phone(200_000)
   bench.switched("radio", 700, "idle", "active")
   bench.switched("gps", 60)
   bench.switched("compass", 15)
   for (second, excess) in [(12, -40), (24, 60), (37, -20)] {
-    bench.work("radio", "active", second, excess, six_swings)
+    bench.use_varying("radio", "active", second, excess, six_swings)
   }
 
   for name in ["gps", "compass"] { bench.use(name, "on", 50_000, 170_000) }
@@ -1919,14 +1887,20 @@ test "the report says which rows need more measurements, and which can't vary" w
 }
 
 test "a steady state that's only used beside a varying one needs measurements too" with scenarios {
-  var bench = working_phone(160_000)
+  var bench = scripted_phone(160_000)
   bench.switched("screen", 300)
   bench.switched("radio", 700, "idle", "active")
   bench.switched("gps", 60)
-  bench.work("screen", "on", 10, 0, sixteen_swings.map(sign => 70 * sign))
-  bench.work("screen", "on", 31, 0, [0, 50, -50, 0, 0, 0, 70, -70, -70, 70, 0, 0, 0, -50, 50, 0])
-  bench.work("screen", "on", 52, 0, [0, -60, 60, 0, 0, 0, 40, -40, -40, 40, 0, 0, 0, 60, -60, 0])
-  bench.work("screen", "on", 73, 0, [0, 0, 0, 0, 70, -70, -70, 70, 0, 0, 70, -70, -70, 70, 0, 0])
+  bench.use_varying("screen", "on", 10, 0, sixteen_swings.map(sign => 70 * sign))
+  bench.use_varying("screen", "on", 31, 0, [
+    0, 50, -50, 0, 0, 0, 70, -70, -70, 70, 0, 0, 0, -50, 50, 0,
+  ])
+  bench.use_varying("screen", "on", 52, 0, [
+    0, -60, 60, 0, 0, 0, 40, -40, -40, 40, 0, 0, 0, 60, -60, 0,
+  ])
+  bench.use_varying("screen", "on", 73, 0, [
+    0, 0, 0, 0, 70, -70, -70, 70, 0, 0, 70, -70, -70, 70, 0, 0,
+  ])
   for start in [36_000, 57_000] { bench.use("gps", "on", start, start + 6000) }
   for (start, end) in [(96_000, 100_000), (113_000, 118_000), (132_000, 136_000)] {
     bench.use("radio", "active", start, end)
@@ -1990,7 +1964,7 @@ test "a steady state that's only used beside a varying one needs measurements to
 }
 
 test "there's no table of varying power if no row varies" with scenarios {
-  var bench = working_phone()
+  var bench = scripted_phone()
   bench.switched("screen", 300)
   bench.switched("doze", 5)
   bench.use("doze", "on", 0, 20_000)
@@ -2007,10 +1981,10 @@ test "there's no table of varying power if no row varies" with scenarios {
 }
 
 test "a drain that's seen on both sides of a varying use runs through it" with scenarios {
-  var bench = working_phone()
+  var bench = scripted_phone()
   bench.switched("screen", 300)
   for (second, excess) in [(11, -5), (33, 15), (48, -15), (78, 5)] {
-    bench.work("screen", "on", second, excess, eight_swings)
+    bench.use_varying("screen", "on", second, excess, eight_swings)
   }
 
   bench.draw(26_000, 64_000, 40)
@@ -2065,14 +2039,14 @@ test "a drain that's seen on both sides of a varying use runs through it" with s
 }
 
 test "one that's seen on one side has that use left out of the fit" with scenarios {
-  var bench = working_phone()
+  var bench = scripted_phone()
   bench.switched("screen", 300)
   for (second, excess) in [(11, -15), (24, 5), (37, 15)] {
-    bench.work("screen", "on", second, excess, eight_swings)
+    bench.use_varying("screen", "on", second, excess, eight_swings)
   }
 
-  bench.work("screen", "on", 52, 0, [0, 0, 20, -20, -20, 20, 0, 0])
-  bench.work("screen", "on", 84, -5, eight_swings)
+  bench.use_varying("screen", "on", 52, 0, [0, 0, 20, -20, -20, 20, 0, 0])
+  bench.use_varying("screen", "on", 84, -5, eight_swings)
   bench.draw(56_000, 74_000, 40)
   expect_varying_report(
     bench,
@@ -2125,9 +2099,9 @@ test "one that's seen on one side has that use left out of the fit" with scenari
 }
 
 test "a row whose every use is left out has no lowest or highest measurement" with scenarios {
-  var bench = working_phone()
+  var bench = scripted_phone()
   bench.switched("screen", 300)
-  bench.work("screen", "on", 20, 0, eight_swings)
+  bench.use_varying("screen", "on", 20, 0, eight_swings)
   bench.draw(28_000, 50_000, 40)
   with_bench(bench, () => {
     expect section_in(run_command("{arguments} --varies screen=30").stdout, "Varying power")[1..]
@@ -2156,7 +2130,7 @@ fn expect_profile(bench: Bench, rows: [Str], left: [Str] = [], options: Str = ""
 }
 
 test "the printed profile corrects a wrong estimate, and keeps one that's close" with scenarios {
-  var bench = scripted_phone()
+  var bench = screen_then_gps()
   for start in [11_000, 26_000, 36_000] { bench.draw(start, start + 6000, 120) }
   for start in [52_000, 66_000] { bench.draw(start, start + 6000, 4) }
   bench.draw(45_000, 80_000, 80)
@@ -2220,15 +2194,15 @@ test "a state in a tie that isn't settled keeps its estimate" with scenarios {
 }
 
 test "so does a varying state with too few measurements" with scenarios {
-  var bench = working_phone()
+  var bench = scripted_phone()
   bench.state("cpu", "busy", 900, 630)
   bench.switched("screen", 300)
   for (second, excess) in [(11, 105), (21, 135), (31, 115), (41, 125)] {
-    bench.work("screen", "on", second, excess, [0; 6])
+    bench.use_varying("screen", "on", second, excess, [0; 6])
   }
 
   for (second, excess) in [(55, 20), (66, -20), (78, 0)] {
-    bench.work("cpu", "busy", second, excess, [0; 6])
+    bench.use_varying("cpu", "busy", second, excess, [0; 6])
   }
 
   rows = ["cpu,idle,30", "cpu,busy,900", "screen,off,0", "screen,on,420"]
@@ -2241,7 +2215,7 @@ test "a run that gets no report fails in the same way, and prints no profile" wi
     ("--varies torch=10", 2, "torch"),
     ("--max-step 0s", 2, "must be above 0s"),
   )
-  bench = scripted_phone()
+  bench = screen_then_gps()
   unmarked = bench.files()[1].1.lines().filter(line => not line.contains("marker"))
   with_bench(bench, () => {
     write_file("log.csv", (unmarked + ["110,cpu,idle"]).join("\n"))
@@ -2265,7 +2239,7 @@ test "a wrong group keeps its estimates, and the lines are in the report's order
 }
 
 test "a state that's wrong and lingers is corrected, and its tail is still named" with scenarios {
-  var bench = working_phone()
+  var bench = scripted_phone()
   bench.switched("\u{1b}radio", 300)
   for start in [20_000, 40_000, 60_000] {
     bench.use("\u{1b}radio", "on", start, start + 6000)
@@ -2282,7 +2256,7 @@ test "a state that's wrong and lingers is corrected, and its tail is still named
 }
 
 test "a cost that's too large to give back isn't corrected" with scenarios {
-  var bench = working_phone()
+  var bench = scripted_phone()
   bench.state("heater", "off", 900_000_000, 820_000_000)
   bench.state("heater", "on", 900_000_001, 990_000_000)
   for start in [20_000, 40_000] { bench.use("heater", "on", start, start + 6000) }
@@ -2338,8 +2312,7 @@ test "a state whose first row comes a second into the log keeps its right estima
   bench.state("cpu", "idle", 30, 30)
   bench.state("wifi", "idle", 80, 80)
   bench.state("wifi", "off", 0, 0)
-  bench.state("gps", "off", 0, 0)
-  bench.state("gps", "on", 60, 60)
+  bench.switched("gps", 60)
   for (start, end) in [(5000, 10_000), (13_000, 19_000), (24_000, 28_000)] {
     bench.use("gps", "on", start, end)
   }
@@ -2358,8 +2331,7 @@ fn metronome(hidden: [Int]) -> Bench {
   for at in 0..80 { bench.mark(4000 + 20_000 * at, 8000 + 20_000 * at) }
   bench.gaps = hidden.map(at => (3000 + 20_000 * at, 9000 + 20_000 * at))
   bench.state("cpu", "idle", 30, 30)
-  bench.state("radio", "idle", 0, 0)
-  bench.state("radio", "active", 700, 700)
+  bench.switched("radio", 700, "idle", "active")
   for start in 32_000..1_500_000 by 120_000 { bench.use("radio", "active", start, start + 7000) }
   bench
 }
@@ -2445,8 +2417,7 @@ test "a step down has its tail, though the profile has one estimate for both sta
   var bench = Bench { length: 440_000, period: 1000, offset: 2000 }
   for (start, end) in [(3, 7), (421, 424), (429, 435)] { bench.mark(1000 * start, 1000 * end) }
   bench.state("cpu", "idle", 30, 30)
-  bench.state("radio", "idle", 0, 0)
-  bench.state("radio", "connected", 300, 300)
+  bench.switched("radio", 300, "idle", "connected")
   bench.state("radio", "active", 300, 700)
   for (start, end) in [
     (13, 33),
@@ -2477,8 +2448,7 @@ test "a step down has its tail, though the profile has one estimate for both sta
 fn work_in_a_tail(estimate: Int, delay: Int = 0) -> Bench {
   var bench = Bench { length: 230_000, period: 1000, offset: 2000 }
   for (start, end) in [(3, 7), (211, 214), (219, 225)] { bench.mark(1000 * start, 1000 * end) }
-  bench.state("radio", "idle", 0, 0)
-  bench.state("radio", "active", 700, 700)
+  bench.switched("radio", 700, "idle", "active")
   bench.state("cpu", "idle", 30, 30)
   bench.state("cpu", "busy", estimate, 900)
   for end in [20_000, 67_000, 117_000, 165_000] {
@@ -2659,10 +2629,7 @@ test "work whose estimate is near neither cost is unsure, and its other cost is 
 
 // A screen that draws 420 mW where the phone expects 300, and a marker at 3 s and at this time.
 fn bright_screen(second_marker: Int = 99_000) -> Bench {
-  var bench = Bench { length: 110_000, period: 1000, offset: 2000 }
-  bench.mark(3000, 7000)
-  bench.mark(second_marker, second_marker + 6000)
-  bench.state("cpu", "idle", 30, 30)
+  var bench = scripted_phone(second_marker: second_marker)
   bench.state("screen", "off", 0, 0)
   bench.state("screen", "on", 300, 420)
   for (start, end) in [(22_000, 28_000), (40_000, 47_000), (61_000, 69_000)] {
@@ -2773,20 +2740,8 @@ test "a wrong mean keeps its states' estimates, and is named as not corrected" w
     bench.draw(start, end, 4000)
   }
 
-  var rows = List<Text>()
-  for cpu in ["little", "big"] {
-    for speed in 0..=6 {
-      bench.state(cpu, "speed{speed}", 100 * speed, 150 * speed)
-      rows.push("{cpu},speed{speed},{100 * speed}")
-    }
-  }
-
-  for at in 0..36 {
-    start = 20_000 + 4000 * at
-    bench.use("little", "speed{1 + at / 6}", start, start + 4000)
-    bench.use("big", "speed{1 + at % 6}", start, start + 4000)
-  }
-
+  Processors { start: 20_000, length: 4000, asleep: 0 }.add_to(edit bench)
+  rows = bench.listed.map(each => "{each.component},{each.state},{each.estimate}")
   expect_profile(bench, rows.map(row => row[..]), [
     "little + big (mean) draws 1050.0 mW, not 700.0: the phone counts 50.400 J too little.",
   ])

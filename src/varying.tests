@@ -1,6 +1,7 @@
 // Phones whose states vary with their work. Times are in seconds, and powers are in milliwatts.
 import random
 import ./bench { Bench }
+import ./tests/support/phones { Processors }
 import ./tests/support/runs { Run, whole_milliwatts, whole_seconds }
 
 // The screen is allowed 90 mW either way, and a busy processor 150. The others are steady.
@@ -315,7 +316,7 @@ test "a burst's tail is found though the allowance hides its first pause, or its
 
 // Anything may vary by up to its allowance, from second to second or for many seconds at a time.
 // Each mix of states is kept at its mean, so the true costs are known exactly.
-fn working_phone(seed: Int) -> (Bench, Text) {
+fn phone_within_allowances(seed: Int) -> (Bench, Text) {
   var rng = random.new(seed), bench = Bench { length: 200_000, period: 1000, offset: 2000 }
   for (start, end) in [(3000, 7000), (189_000, 195_000)] {
     bench.mark(start, end)
@@ -369,7 +370,7 @@ fn working_phone(seed: Int) -> (Bench, Text) {
 
 test "power that stays within the allowance is never listed, and the costs are its means" {
   set_time_limit(120s)
-  (bench, list) = working_phone(each(0..1000))
+  (bench, list) = phone_within_allowances(each(0..1000))
   run = Run.varying(bench, list)
   expect run.lists_nothing()
   for row in run.results.findings {
@@ -466,18 +467,17 @@ test "a varying state's own tail is listed, though it's less than that state's a
 
 test "a mean row takes its states' largest percentage of what it adds" {
   var bench = Bench { ..phone(), period: 100 }
-  for name in ["big", "little"] {
-    for speed in 0..=6 { bench.state(name, "speed{speed}", 50 * speed, 50 * speed) }
-  }
+  Processors {
+    start: 20_000,
+    length: 5000,
+    pause: 2000,
+    asleep: 0,
+    estimate: 50,
+    actual: 50,
+  }.add_to(edit bench)
 
-  for at in 0..36 {
-    start = 20_000 + 7000 * at
-    bench.use("big", "speed{1 + at / 6}", start, start + 5000)
-    bench.use("little", "speed{1 + at % 6}", start, start + 5000)
-    bench.vary(start + 1000, [70, -70])
-  }
-
-  run = Run.varying(bench, "big=5,little=20")
+  for at in 0..36 { bench.vary(21_000 + 7000 * at, [70, -70]) }
+  run = Run.varying(bench, "little=5,big=20")
   row = run.results.findings[2]
   expect row.is_pool and row.allowance == 70_000 and run.excesses(2) == List.filled(36, 0)
   expect run.lists_nothing() and row.verdict == :right
