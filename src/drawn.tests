@@ -129,15 +129,15 @@ fn Bench.logged_lock(self) -> Lock {
   }
 }
 
-// A modem's uses, and what it draws after each one until `length` is up or it's used again.
-data Burst { uses: List<(Int, Int)>, length: Int, power: Int }
+// A state's uses, and what it draws after each one until `length` is up or it's used again.
+data Tail { uses: List<(Int, Int)>, length: Int, power: Int }
 
 // How long a burst's pauses may be: two samples, as long as the tail, or half as long again.
 type Pace = back_to_back | within_the_tail | uneven
 
 // Adds two to ten uses of a modem whose estimate is right. They may start with the log, or go on
 // until it ends. A GPS may be used with it.
-fn Bench.burst(edit self, pace: Pace) -> Burst {
+fn Bench.add_burst(edit self, pace: Pace) -> Tail {
   var rng = random.new(@seed + (2 << 40))
   (beat, least) = (@beat(), max(40, (5.0 * @noise).to_int_clamped()))
   (length, power) = (rng.between(2 * beat, 6 * beat), rng.between(least, 400))
@@ -164,11 +164,11 @@ fn Bench.burst(edit self, pace: Pace) -> Burst {
     for (from, to) in uses { @use(name, "on", from, to) }
   }
 
-  Burst { uses, length, power }
+  Tail { uses, length, power }
 }
 
 // When the tail is drawn.
-fn Burst.tails(self) -> List<(Int, Int)> {
+fn Tail.spans(self) -> List<(Int, Int)> {
   List.filled_by(@uses.size, at => {
     end = @uses[at].1
     (end, min(end + @length, @uses.get(at + 1)?.0 else end + @length))
@@ -176,15 +176,15 @@ fn Burst.tails(self) -> List<(Int, Int)> {
 }
 
 // A run, and the drain and the tail that were added to its phone, if there are any.
-data Trial { run: Run, lock: Lock?, burst: Burst? }
+data Trial { run: Run, lock: Lock?, tail: Tail? }
 
-fn Trial.new(take bench: Bench, lock: Lock?, take burst: Burst? = none) -> Trial {
+fn Trial.new(take bench: Bench, lock: Lock?, take tail: Tail? = none) -> Trial {
   if lock is some(drain) { bench.draw(drain.start, drain.end, drain.power) }
-  if burst is some(tailed) {
-    for (start, end) in tailed.tails() { bench.draw(start, end, tailed.power) }
+  if tail is some(lingering) {
+    for (start, end) in lingering.spans() { bench.draw(start, end, lingering.power) }
   }
 
-  Trial { run: Run(bench), lock, burst }
+  Trial { run: Run(bench), lock, tail }
 }
 
 fn Trial.true_cost(self, finding: Finding) -> Int {
@@ -241,9 +241,9 @@ fn Trial.faults_in(self, finding: Finding) -> List<Text> {
   if not @owes_verdict(finding) { return faults }
   margin = finding.margin else return faults + ["it needs a margin"]
 
-  // A burst isn't laid out in beats, so it may overlap a state more closely than others do. And its
-  // tail's end is only timed to a slice or so, which leaves some scatter in the states around it.
-  if margin > error * (if @burst is none { 12 } else { 24 }) {
+  // Uses with a tail aren't laid out in beats, so they may overlap a state more closely than others
+  // do. And the tail's end is only timed to a slice or so, which leaves some scatter around it.
+  if margin > error * (if @tail is none { 12 } else { 24 }) {
     faults.push("its margin is too wide")
   }
 
@@ -283,16 +283,16 @@ fn Trial.lists_the_drain(self) -> Bool {
 // The tail is one stage, with its own power and time. That leaves out any in which a sensor is
 // logged.
 fn Trial.lists_the_tail(self) -> Bool {
-  burst = @burst else return @run.results.lingering.is_empty()
+  tail = @tail else return @run.results.lingering.is_empty()
   [stage] = @run.results.lingering else return false
   sensors = @run.bench.sensor_states()
   idle = @run.bench.log().timeline.spans_where(mix => not mix.any(state => sensors.has(state)))
-  time = burst.tails().sum(((start, end)) => {
+  time = tail.spans().sum(((start, end)) => {
     idle.sum(span => @run.bench.measured(max(start, span.start / 1000), min(end, span.end / 1000)))
   })
 
-  slack = 2 * max(@run.bench.period, 100) * burst.uses.size
-  F64((stage.power - 1000 * burst.power).abs()) <= 20.0 + 2000.0 * @run.bench.noise
+  slack = 2 * max(@run.bench.period, 100) * tail.uses.size
+  F64((stage.power - 1000 * tail.power).abs()) <= 20.0 + 2000.0 * @run.bench.noise
     and (stage.time / 1000 - time).abs() <= slack
 }
 
@@ -437,21 +437,21 @@ test "each lock in a standby test is a drain of its own, and none moves a cost" 
 test "a tail changes no cost or verdict, however closely the uses follow each other" {
   set_time_limit(120s)
   var bench = phone(each(0..seeds), [100])
-  burst = bench.burst(each(Pace.all))
-  expect Trial(bench, none, burst).faults() == []
+  tail = bench.add_burst(each(Pace.all))
+  expect Trial(bench, none, tail).faults() == []
 }
 
 test "nor does a lock that's taken with a burst's first use, and passes for its tail" {
   set_time_limit(120s)
   var bench = phone(each(0..seeds), [100])
-  burst = bench.burst(:within_the_tail)
-  end = min(burst.uses[burst.uses.size - 1].1 + burst.length, bench.length)
-  expect Trial(bench, Lock { start: burst.uses[0].0, end, power: burst.power }).faults() == []
+  tail = bench.add_burst(:within_the_tail)
+  end = min(tail.uses[tail.uses.size - 1].1 + tail.length, bench.length)
+  expect Trial(bench, Lock { start: tail.uses[0].0, end, power: tail.power }).faults() == []
 }
 
 // Adds a modem that steps down from high to low three to five times, and then rests. The tail that
 // follows each step may take it above high. Either estimate may put the two in the wrong order.
-fn Bench.step_down(edit self) -> Burst {
+fn Bench.add_step_down(edit self) -> Tail {
   var rng = random.new(@seed + (6 << 40)), uses = List<(Int, Int)>()
   (beat, least) = (@beat(), max(40, (5.0 * @noise).to_int_clamped()))
   (low, length) = (rng.between(100, 300), rng.between(2 * beat, 8 * beat))
@@ -470,13 +470,13 @@ fn Bench.step_down(edit self) -> Burst {
     start = end + rng.between(beat, 5 * beat)
   }
 
-  Burst { uses, length, power: rng.between(least, 400) }
+  Tail { uses, length, power: rng.between(least, 400) }
 }
 
 test "a step to a state that draws less has its tail, whatever their estimates" {
   set_time_limit(120s)
   var bench = phone(each(0..seeds), [100])
-  tail = bench.step_down()
+  tail = bench.add_step_down()
   expect Trial(bench, none, tail).faults() == []
 }
 
@@ -485,7 +485,7 @@ type Script = in_the_tail | later_in_the_tail | with_its_own_tail
 
 // Adds three to five uses of a modem, each followed by the same work. If the work's estimate may be
 // wrong, there's one more use of it, well after those.
-fn Bench.work(edit self, script: Script, is_estimate_right: Bool) -> Burst {
+fn Bench.add_work(edit self, script: Script, is_estimate_right: Bool) -> Tail {
   var rng = random.new(@seed + (7 << 40)), uses = List<(Int, Int)>(), work = List<(Int, Int)>()
   (beat, least) = (@beat(), max(40, (5.0 * @noise).to_int_clamped()))
   (cost, power) = (rng.between(100, 900), rng.between(least, 400))
@@ -513,20 +513,20 @@ fn Bench.work(edit self, script: Script, is_estimate_right: Bool) -> Burst {
   if not is_estimate_right { work.push((105 * beat, 105 * beat + busy)) }
   for (from, to) in uses { @use("modem", "on", from, to) }
   for (from, to) in work { @use("worker", "on", from, to) }
-  if has_own_tail { return Burst { uses: work, length: left, power } }
-  Burst { uses, length: delay + busy + left, power }
+  if has_own_tail { return Tail { uses: work, length: left, power } }
+  Tail { uses, length: delay + busy + left, power }
 }
 
 test "a tail goes to the right state, if the work's estimate or another use of it says which" {
   set_time_limit(120s)
   var bench = phone(each(0..seeds / 2), [100])
-  tail = bench.work(each(Script.all), is_estimate_right: each(true, false))
+  tail = bench.add_work(each(Script.all), is_estimate_right: each(true, false))
   expect Trial(bench, none, tail).faults() == []
 }
 
 // Adds two or three sensors that run together, and returns when they really do. The log has each
 // within half a second of the one before it, so the first and the third may be further apart.
-fn Bench.sensors(edit self) -> List<(Int, Int)> {
+fn Bench.add_sensors(edit self) -> List<(Int, Int)> {
   var rng = random.new(@seed + (3 << 40)), uses = List<(Int, Int)>()
   var start = rng.between(5, 50) * @beat() + 7 * @beat() / 2
   for _ in 0..rng.between(2, 4) {
@@ -557,8 +557,8 @@ fn Bench.sensor_states(self) -> List<Int> {
 test "states that run together share one true cost and any tail, however they're logged" {
   set_time_limit(120s)
   var bench = phone(each(0..seeds), [100])
-  uses = bench.sensors()
-  tail: Burst? = each(none, Burst { uses, length: 4 * bench.beat(), power: 200 })
+  uses = bench.add_sensors()
+  tail: Tail? = each(none, Tail { uses, length: 4 * bench.beat(), power: 200 })
   trial = Trial(bench, none, tail)
   states = bench.sensor_states()
   rows = trial.run.results.findings.filter(row => row.states.any(state => states.has(state)))
