@@ -1,9 +1,11 @@
 // These tests run the real main on a simulated machine.
 import server/scenarios { CommandResult, run_command, write_file }
 import ./bench { Bench }
+import ./tests/support/command {
+  arguments, expect_printed, expect_profile, expect_report, expect_varying_report, printed_profile,
+  printing, section_in,
+}
 import ./tests/support/phones { Processors, scripted_phone }
-
-const arguments = "--profile profile.csv --log log.csv --meter meter.csv"
 
 // The screen draws more than the phone thinks, and the radio and the GPS are only used together.
 // Power lingers after them, and something unlogged draws power for three seconds.
@@ -28,7 +30,7 @@ fn phone() -> Bench {
   bench
 }
 
-fn with_bench(bench: Bench, scene: fn()) {
+pub fn with_bench(bench: Bench, scene: fn()) {
   scenarios.run(main, autostart: false, () => {
     for (name, contents) in bench.files() { write_file(name, contents) }
     scene()
@@ -96,13 +98,6 @@ test "the whole report" with scenarios {
 
       """
   })
-}
-
-// The lines under one of the report's titles.
-fn section_in(report: Str, title: Str) -> List<Text> {
-  part = report.split_text("\n\n").first_where(each => each.starts_with("{title}\n"))
-    else panic("the report has that section")
-  part.lines()[1..].map(line => copy line)
 }
 
 fn last_figure(line: Str) -> Int {
@@ -348,105 +343,35 @@ fn screen_then_gps() -> Bench {
   bench
 }
 
-fn expect_report(bench: Bench, report: Str, options: Str = "") {
-  with_bench(bench, () => {
-    expect run_command("{arguments}{options}") == CommandResult { exit_code: 0, stdout: report }
-  })
-}
-
 test "a stuck wake lock isn't blamed on a state that's only used during it" with scenarios {
   var bench = screen_then_gps()
   bench.draw(47_000, 77_000, 80)
-  expect_report(bench, """
-    Wrong estimates
-      None found.
-
-    Costs
-      State       Time s  Estimate mW  Corrected mW  ± mW  Verdict
-      baseline   110.000         30.0          30.0   0.0  ok
-      marker on   10.000            -        2000.0   0.0  no estimate
-      screen on   18.000        300.0         300.0   0.0  ok
-      gps on      12.000         60.0          60.0   0.0  ok
-      The baseline is the phone at rest: cpu idle, screen off, gps off.
-      Other rows take the phone's estimates for those resting states as right.
-
-    Lingering power
-      None found.
-
-    Unexplained drain
-       Phone's clock s   Meter's clock s  Measured s    mW          µJ
-      47.000 to 77.000  49.000 to 79.000      30.000  80.0  +2,400,000
-
-    Energy
-                                         µJ
-      Attributed                 29,420,000
-        baseline                  3,300,000
-        marker on                20,000,000
-        screen on                 5,400,000
-        gps on                      720,000
-      Remainder                  +2,520,000
-        before or after the log    +120,000
-        in unexplained periods   +2,400,000
-        scattered                         0
-      Meter's total              31,940,000
-
-    Alignment
-      Found 2 of 2 markers, to within 0.000 s.
-      The log runs from 2.000 to 112.000 s on the meter's clock.
-      The markers show no drift between the clocks.
-
-    Recording
-      The meter measured 114.000 s, and the costs rest on 56.000 s of that.
-
-    """)
+  expect_report(
+    bench,
+    "lock_over_a_state",
+    """
+      Costs
+        gps on      12.000         60.0          60.0   0.0  ok
+      Unexplained drain
+        47.000 to 77.000  49.000 to 79.000      30.000  80.0  +2,400,000
+      """,
+  )
 }
 
 test "a wrong estimate is still caught during a stuck wake lock" with scenarios {
   var bench = screen_then_gps()
   bench.draw(47_000, 77_000, 80)
   for start in [52_000, 66_000] { bench.draw(start, start + 6000, 40) }
-  expect_report(bench, """
-    Wrong estimates
-      gps on draws 100.0 mW, not 60.0: the phone counts 0.480 J too little.
-
-    Costs
-      State       Time s  Estimate mW  Corrected mW  ± mW  Verdict
-      baseline   110.000         30.0          30.0   0.0  ok
-      marker on   10.000            -        2000.0   0.0  no estimate
-      screen on   18.000        300.0         300.0   0.0  ok
-      gps on      12.000         60.0         100.0   0.0  too low
-      The baseline is the phone at rest: cpu idle, screen off, gps off.
-      Other rows take the phone's estimates for those resting states as right.
-
-    Lingering power
-      None found.
-
-    Unexplained drain
-       Phone's clock s   Meter's clock s  Measured s    mW          µJ
-      47.000 to 77.000  49.000 to 79.000      30.000  80.0  +2,400,000
-
-    Energy
-                                         µJ
-      Attributed                 29,900,000
-        baseline                  3,300,000
-        marker on                20,000,000
-        screen on                 5,400,000
-        gps on                    1,200,000
-      Remainder                  +2,520,000
-        before or after the log    +120,000
-        in unexplained periods   +2,400,000
-        scattered                         0
-      Meter's total              32,420,000
-
-    Alignment
-      Found 2 of 2 markers, to within 0.000 s.
-      The log runs from 2.000 to 112.000 s on the meter's clock.
-      The markers show no drift between the clocks.
-
-    Recording
-      The meter measured 114.000 s, and the costs rest on 56.000 s of that.
-
-    """)
+  expect_report(
+    bench,
+    "lock_over_a_wrong_state",
+    """
+      Wrong estimates
+        gps on draws 100.0 mW, not 60.0: the phone counts 0.480 J too little.
+      Unexplained drain
+        47.000 to 77.000  49.000 to 79.000      30.000  80.0  +2,400,000
+      """,
+  )
 }
 
 test "a stuck wake lock isn't blamed on a group, and is split at a long gap" with scenarios {
@@ -454,241 +379,80 @@ test "a stuck wake lock isn't blamed on a group, and is split at a long gap" wit
   bench.switched("compass", 15)
   for start in [52_000, 66_000] { bench.use("compass", "on", start, start + 6000) }
   bench.draw(47_000, 77_000, 80)
-  expect_report(bench, """
-    Wrong estimates
-      None found.
-
-    Costs
-      State                 Time s  Estimate mW  Corrected mW  ± mW  Verdict
-      baseline             108.000         30.0          30.0   0.0  ok
-      marker on             10.000            -        2000.0   0.0  no estimate
-      screen on             18.000        300.0         300.0   0.0  ok
-      gps on + compass on   12.000         75.0          75.0   0.0  ok
-      The baseline is the phone at rest: cpu idle, screen off, gps off, compass off.
-      Other rows take the phone's estimates for those resting states as right.
-      States joined by + can't be told apart in this run, so they share one cost.
-
-    Lingering power
-      None found.
-
-    Unexplained drain
-       Phone's clock s   Meter's clock s  Measured s    mW          µJ
-      47.000 to 61.000  49.000 to 63.000      14.000  80.0  +1,120,000
-      63.000 to 77.000  65.000 to 79.000      14.000  80.0  +1,120,000
-
-    Energy
-                                         µJ
-      Attributed                 29,540,000
-        baseline                  3,240,000
-        marker on                20,000,000
-        screen on                 5,400,000
-        gps on + compass on         900,000
-      Remainder                  +2,360,000
-        before or after the log    +120,000
-        in unexplained periods   +2,240,000
-        scattered                         0
-      Meter's total              31,900,000
-
-    Alignment
-      Found 2 of 2 markers, to within 0.000 s.
-      The log runs from 2.000 to 112.000 s on the meter's clock.
-      The markers show no drift between the clocks.
-
-    Recording
-      The meter measured 112.000 s, and the costs rest on 56.000 s of that.
-      Gap from 63.000 to 65.000 s on the meter's clock, excluded.
-
-    """)
+  expect_report(
+    bench,
+    "lock_over_a_group",
+    """
+      Costs
+        gps on + compass on   12.000         75.0          75.0   0.0  ok
+      Unexplained drain
+        47.000 to 61.000  49.000 to 63.000      14.000  80.0  +1,120,000
+        63.000 to 77.000  65.000 to 79.000      14.000  80.0  +1,120,000
+      """,
+  )
 }
 
 test "a dip within one state isn't the true level" with scenarios {
   var bench = screen_then_gps()
   bench.draw(28_000, 30_000, -300)
-  expect_report(bench, """
-    Wrong estimates
-      None found.
-
-    Costs
-      State       Time s  Estimate mW  Corrected mW  ± mW  Verdict
-      baseline   110.000         30.0          30.0   0.0  ok
-      marker on   10.000            -        2000.0   0.0  no estimate
-      screen on   18.000        300.0         300.0   0.0  ok
-      gps on      12.000         60.0          60.0   0.0  ok
-      The baseline is the phone at rest: cpu idle, screen off, gps off.
-      Other rows take the phone's estimates for those resting states as right.
-
-    Lingering power
-      None found.
-
-    Unexplained drain
-      None found.
-
-    Less power than the log accounts for
-       Phone's clock s   Meter's clock s  Measured s      mW        µJ
-      28.000 to 30.000  30.000 to 32.000       2.000  -300.0  -600,000
-
-    Energy
-                                         µJ
-      Attributed                 29,420,000
-        baseline                  3,300,000
-        marker on                20,000,000
-        screen on                 5,400,000
-        gps on                      720,000
-      Remainder                    -480,000
-        before or after the log    +120,000
-        in unexplained periods     -600,000
-        scattered                         0
-      Meter's total              28,940,000
-
-    Alignment
-      Found 2 of 2 markers, to within 0.000 s.
-      The log runs from 2.000 to 112.000 s on the meter's clock.
-      The markers show no drift between the clocks.
-
-    Recording
-      The meter measured 114.000 s, and the costs rest on 76.000 s of that.
-
-    """)
+  expect_report(
+    bench,
+    "dip",
+    """
+      Costs
+        baseline   110.000         30.0          30.0   0.0  ok
+        screen on   18.000        300.0         300.0   0.0  ok
+      Unexplained drain
+        None found.
+      Less power than the log accounts for
+        28.000 to 30.000  30.000 to 32.000       2.000  -300.0  -600,000
+      """,
+  )
 }
 
 test "a wake lock that's never released isn't the baseline" with scenarios {
   var bench = screen_then_gps()
   bench.draw(21_000, 120_000, 80)
-  expect_report(bench, """
-    Wrong estimates
-      None found.
-
-    Costs
-      State       Time s  Estimate mW  Corrected mW  ± mW  Verdict
-      baseline   110.000         30.0          30.0   0.0  ok
-      marker on   10.000            -        2000.0   0.0  no estimate
-      screen on   18.000        300.0         300.0   0.0  ok
-      gps on      12.000         60.0          60.0   0.0  ok
-      The baseline is the phone at rest: cpu idle, screen off, gps off.
-      Other rows take the phone's estimates for those resting states as right.
-
-    Lingering power
-      None found.
-
-    Unexplained drain
-        Phone's clock s    Meter's clock s  Measured s    mW          µJ
-      21.000 to 109.000  23.000 to 111.000      88.000  80.0  +7,040,000
-
-    Energy
-                                         µJ
-      Attributed                 29,420,000
-        baseline                  3,300,000
-        marker on                20,000,000
-        screen on                 5,400,000
-        gps on                      720,000
-      Remainder                  +7,400,000
-        before or after the log    +280,000
-        in unexplained periods   +7,040,000
-        scattered                   +80,000
-      Meter's total              36,820,000
-
-    Alignment
-      Found 2 of 2 markers, to within 0.000 s.
-      The log runs from 2.000 to 112.000 s on the meter's clock.
-      The markers show no drift between the clocks.
-
-    Recording
-      The meter measured 114.000 s, and the costs rest on 11.000 s of that.
-
-    """)
+  expect_report(
+    bench,
+    "lock_never_released",
+    """
+      Costs
+        baseline   110.000         30.0          30.0   0.0  ok
+      Unexplained drain
+        21.000 to 109.000  23.000 to 111.000      88.000  80.0  +7,040,000
+      """,
+  )
 }
 
 test "a wake lock that's held from the start isn't the baseline" with scenarios {
   var bench = screen_then_gps()
   bench.draw(-10_000, 85_000, 80)
-  expect_report(bench, """
-    Wrong estimates
-      None found.
-
-    Costs
-      State       Time s  Estimate mW  Corrected mW  ± mW  Verdict
-      baseline   110.000         30.0          30.0   0.0  ok
-      marker on   10.000            -        2000.0   0.0  no estimate
-      screen on   18.000        300.0         300.0   0.0  ok
-      gps on      12.000         60.0          60.0   0.0  ok
-      The baseline is the phone at rest: cpu idle, screen off, gps off.
-      Other rows take the phone's estimates for those resting states as right.
-
-    Lingering power
-      None found.
-
-    Unexplained drain
-      Phone's clock s  Meter's clock s  Measured s    mW          µJ
-      1.000 to 85.000  3.000 to 87.000      84.000  80.0  +6,720,000
-
-    Energy
-                                         µJ
-      Attributed                 29,420,000
-        baseline                  3,300,000
-        marker on                20,000,000
-        screen on                 5,400,000
-        gps on                      720,000
-      Remainder                  +7,080,000
-        before or after the log    +280,000
-        in unexplained periods   +6,720,000
-        scattered                   +80,000
-      Meter's total              36,500,000
-
-    Alignment
-      Found 2 of 2 markers, to within 0.000 s.
-      The log runs from 2.000 to 112.000 s on the meter's clock.
-      The markers show no drift between the clocks.
-
-    Recording
-      The meter measured 114.000 s, and the costs rest on 19.000 s of that.
-
-    """)
+  expect_report(
+    bench,
+    "lock_from_the_start",
+    """
+      Costs
+        baseline   110.000         30.0          30.0   0.0  ok
+      Unexplained drain
+        1.000 to 85.000  3.000 to 87.000      84.000  80.0  +6,720,000
+      """,
+  )
 }
 
 test "a drain that fills the whole log is the baseline" with scenarios {
   var bench = screen_then_gps()
   bench.draw(-10_000, 120_000, 80)
-  expect_report(bench, """
-    Wrong estimates
-      baseline draws 110.0 mW, not 30.0: the phone counts 8.800 J too little.
-
-    Costs
-      State       Time s  Estimate mW  Corrected mW  ± mW  Verdict
-      baseline   110.000         30.0         110.0   0.0  too low
-      marker on   10.000            -        2000.0   0.0  no estimate
-      screen on   18.000        300.0         300.0   0.0  ok
-      gps on      12.000         60.0          60.0   0.0  ok
-      The baseline is the phone at rest: cpu idle, screen off, gps off.
-      Other rows take the phone's estimates for those resting states as right.
-
-    Lingering power
-      None found.
-
-    Unexplained drain
-      None found.
-
-    Energy
-                                         µJ
-      Attributed                 38,220,000
-        baseline                 12,100,000
-        marker on                20,000,000
-        screen on                 5,400,000
-        gps on                      720,000
-      Remainder                    +440,000
-        before or after the log    +440,000
-        in unexplained periods            0
-        scattered                         0
-      Meter's total              38,660,000
-
-    Alignment
-      Found 2 of 2 markers, to within 0.000 s.
-      The log runs from 2.000 to 112.000 s on the meter's clock.
-      The markers show no drift between the clocks.
-
-    Recording
-      The meter measured 114.000 s, and the costs rest on 80.000 s of that.
-
-    """)
+  expect_report(
+    bench,
+    "lock_throughout",
+    """
+      Wrong estimates
+        baseline draws 110.0 mW, not 30.0: the phone counts 8.800 J too little.
+      Unexplained drain
+        None found.
+      """,
+  )
 }
 
 // At one sample a second, no slice lies within a second of a logged change.
@@ -723,336 +487,114 @@ fn three_requests(estimate: Int) -> Bench {
 }
 
 test "a burst of requests keeps its tail, and its right estimate" with scenarios {
-  expect_report(three_requests(700), """
-    Wrong estimates
-      radio active lingers for 8.0 s: the phone counts 4.500 J too little.
-
-    Costs
-      State          Time s  Estimate mW  Corrected mW  ± mW  Verdict
-      baseline      110.000         30.0          30.0   0.0  ok
-      marker on      10.000            -        2000.0   0.0  no estimate
-      screen on      12.000        300.0         300.0   0.0  ok
-      radio active   12.000        700.0         700.0   0.0  ok
-      The baseline is the phone at rest: cpu idle, screen off, radio idle.
-      Other rows take the phone's estimates for those resting states as right.
-
-    Lingering power
-      After         While       Times   Lasting s  Extra mW  ± mW
-      radio active  radio idle      3  0.0 to 8.0     250.0   0.0
-
-    Unexplained drain
-      None found.
-
-    Energy
-                                                 µJ
-      Attributed                         39,800,000
-        baseline                          3,300,000
-        marker on                        20,000,000
-        screen on                         3,600,000
-        radio active                      8,400,000
-        0.0 to 8.0 s after radio active   4,500,000
-      Remainder                            +120,000
-        before or after the log            +120,000
-        in unexplained periods                    0
-        scattered                                 0
-      Meter's total                      39,920,000
-
-    Alignment
-      Found 2 of 2 markers, to within 0.000 s.
-      The log runs from 2.000 to 112.000 s on the meter's clock.
-      The markers show no drift between the clocks.
-
-    Recording
-      The meter measured 114.000 s, and the costs rest on 78.000 s of that.
-
-    """)
+  expect_report(
+    three_requests(700),
+    "burst_with_tail",
+    """
+      Costs
+        radio active   12.000        700.0         700.0   0.0  ok
+      Lingering power
+        radio active  radio idle      3  0.0 to 8.0     250.0   0.0
+      Unexplained drain
+        None found.
+      """,
+  )
 }
 
 test "a close estimate finds the tail of two requests, under another state" with scenarios {
   var bench = requests([40_000, 49_000], 660, screen_power: 420)
   bench.use("screen", "on", 57_000, 66_000)
   bench.draw(40_000, 61_000, 250)
-  expect_report(bench, """
-    Wrong estimates
-      radio active lingers for 8.0 s: the phone counts 3.250 J too little.
-      screen on draws 420.0 mW, not 300.0: the phone counts 2.520 J too little.
-
-    Costs
-      State          Time s  Estimate mW  Corrected mW  ± mW  Verdict
-      baseline      110.000         30.0          30.0   0.0  ok
-      marker on      10.000            -        2000.0   0.0  no estimate
-      screen on      21.000        300.0         420.0   0.0  too low
-      radio active    8.000        660.0         700.0   0.0  ok
-      The baseline is the phone at rest: cpu idle, screen off, radio idle.
-      Other rows take the phone's estimates for those resting states as right.
-
-    Lingering power
-      After         While       Times   Lasting s  Extra mW  ± mW
-      radio active  radio idle      2  0.0 to 8.0     250.0   0.0
-
-    Unexplained drain
-      None found.
-
-    Energy
-                                                 µJ
-      Attributed                         40,970,000
-        baseline                          3,300,000
-        marker on                        20,000,000
-        screen on                         8,820,000
-        radio active                      5,600,000
-        0.0 to 8.0 s after radio active   3,250,000
-      Remainder                            +120,000
-        before or after the log            +120,000
-        in unexplained periods                    0
-        scattered                                 0
-      Meter's total                      41,090,000
-
-    Alignment
-      Found 2 of 2 markers, to within 0.000 s.
-      The log runs from 2.000 to 112.000 s on the meter's clock.
-      The markers show no drift between the clocks.
-
-    Recording
-      The meter measured 114.000 s, and the costs rest on 78.000 s of that.
-
-    """)
+  expect_report(
+    bench,
+    "burst_under_a_state",
+    """
+      Wrong estimates
+        radio active lingers for 8.0 s: the phone counts 3.250 J too little.
+        screen on draws 420.0 mW, not 300.0: the phone counts 2.520 J too little.
+      Costs
+        radio active    8.000        660.0         700.0   0.0  ok
+      """,
+  )
 }
 
 test "a gap in a burst's pause counts for nothing" with scenarios {
   with_bench(three_requests(700), () => {
     recorded = scenarios.read_file("meter.csv") else panic("it was written")
     write_file("meter.csv", recorded.replace("\n48000000e-6,280000e-3", "\n48,"))
-    expect run_command(arguments).stdout == """
-      Wrong estimates
-        radio active lingers for 8.0 s: the phone counts 4.250 J too little.
-
-      Costs
-        State          Time s  Estimate mW  Corrected mW  ± mW  Verdict
-        baseline      109.000         30.0          30.0   0.0  ok
-        marker on      10.000            -        2000.0   0.0  no estimate
-        screen on      12.000        300.0         300.0   0.0  ok
-        radio active   12.000        700.0         700.0   0.0  ok
-        The baseline is the phone at rest: cpu idle, screen off, radio idle.
-        Other rows take the phone's estimates for those resting states as right.
-
-      Lingering power
-        After         While       Times   Lasting s  Extra mW  ± mW
-        radio active  radio idle      3  0.0 to 8.0     250.0   0.0
-
-      Unexplained drain
-        None found.
-
-      Energy
-                                                   µJ
-        Attributed                         39,520,000
-          baseline                          3,270,000
-          marker on                        20,000,000
-          screen on                         3,600,000
-          radio active                      8,400,000
-          0.0 to 8.0 s after radio active   4,250,000
-        Remainder                            +120,000
-          before or after the log            +120,000
-          in unexplained periods                    0
-          scattered                                 0
-        Meter's total                      39,640,000
-
-      Alignment
-        Found 2 of 2 markers, to within 0.000 s.
-        The log runs from 2.000 to 112.000 s on the meter's clock.
-        The markers show no drift between the clocks.
-
-      Recording
-        The meter measured 113.000 s, and the costs rest on 77.000 s of that.
-        Gap from 48.000 to 49.000 s on the meter's clock, excluded.
-
+    expect_printed(
+      run_command(arguments),
+      "burst_with_gap",
       """
+        Wrong estimates
+          radio active lingers for 8.0 s: the phone counts 4.250 J too little.
+        Lingering power
+          radio active  radio idle      3  0.0 to 8.0     250.0   0.0
+        Recording
+          Gap from 48.000 to 49.000 s on the meter's clock, excluded.
+        """,
+    )
   })
 }
 
 test "a lock that's taken with the first request is a drain if the estimate says so"
     with scenarios {
-  expect_report(three_requests(450), """
-    Wrong estimates
-      None found.
-
-    Costs
-      State          Time s  Estimate mW  Corrected mW  ± mW  Verdict
-      baseline      110.000         30.0          30.0   0.0  ok
-      marker on      10.000            -        2000.0   0.0  no estimate
-      screen on      12.000        300.0         300.0   0.0  ok
-      radio active   12.000        450.0         450.0   0.0  ok
-      The baseline is the phone at rest: cpu idle, screen off, radio idle.
-      Other rows take the phone's estimates for those resting states as right.
-
-    Lingering power
-      None found.
-
-    Unexplained drain
-       Phone's clock s   Meter's clock s  Measured s     mW          µJ
-      41.000 to 70.000  43.000 to 72.000      29.000  250.0  +7,250,000
-
-    Energy
-                                         µJ
-      Attributed                 32,300,000
-        baseline                  3,300,000
-        marker on                20,000,000
-        screen on                 3,600,000
-        radio active              5,400,000
-      Remainder                  +7,620,000
-        before or after the log    +120,000
-        in unexplained periods   +7,250,000
-        scattered                  +250,000
-      Meter's total              39,920,000
-
-    Alignment
-      Found 2 of 2 markers, to within 0.000 s.
-      The log runs from 2.000 to 112.000 s on the meter's clock.
-      The markers show no drift between the clocks.
-
-    Recording
-      The meter measured 114.000 s, and the costs rest on 60.000 s of that.
-
-    """)
+  expect_report(
+    three_requests(450),
+    "burst_with_lock",
+    """
+      Costs
+        radio active   12.000        450.0         450.0   0.0  ok
+      Lingering power
+        None found.
+      Unexplained drain
+        41.000 to 70.000  43.000 to 72.000      29.000  250.0  +7,250,000
+      """,
+  )
 }
 
 test "power that stays through a pause longer than it lingers is a drain" with scenarios {
   var bench = requests([40_000, 60_000], 900)
   bench.draw(40_000, 70_000, 250)
-  expect_report(bench, """
-    Wrong estimates
-      radio active draws 450.0 mW, not 900.0: the phone counts 3.600 J too much.
-
-    Costs
-      State          Time s  Estimate mW  Corrected mW  ± mW  Verdict
-      baseline      110.000         30.0          30.0   0.0  ok
-      marker on      10.000            -        2000.0   0.0  no estimate
-      screen on      12.000        300.0         300.0   0.0  ok
-      radio active    8.000        900.0         450.0   0.0  too high
-      The baseline is the phone at rest: cpu idle, screen off, radio idle.
-      Other rows take the phone's estimates for those resting states as right.
-
-    Lingering power
-      None found.
-
-    Unexplained drain
-       Phone's clock s   Meter's clock s  Measured s     mW          µJ
-      41.000 to 70.000  43.000 to 72.000      29.000  250.0  +7,250,000
-
-    Energy
-                                         µJ
-      Attributed                 30,500,000
-        baseline                  3,300,000
-        marker on                20,000,000
-        screen on                 3,600,000
-        radio active              3,600,000
-      Remainder                  +7,620,000
-        before or after the log    +120,000
-        in unexplained periods   +7,250,000
-        scattered                  +250,000
-      Meter's total              38,120,000
-
-    Alignment
-      Found 2 of 2 markers, to within 0.000 s.
-      The log runs from 2.000 to 112.000 s on the meter's clock.
-      The markers show no drift between the clocks.
-
-    Recording
-      The meter measured 114.000 s, and the costs rest on 60.000 s of that.
-
-    """)
+  expect_report(
+    bench,
+    "burst_with_long_pause",
+    """
+      Wrong estimates
+        radio active draws 450.0 mW, not 900.0: the phone counts 3.600 J too much.
+      Unexplained drain
+        41.000 to 70.000  43.000 to 72.000      29.000  250.0  +7,250,000
+      """,
+  )
 }
 
 test "power that comes before the first request is a drain" with scenarios {
   var bench = requests([40_000, 49_000, 58_000], 700)
   bench.draw(36_000, 70_000, 250)
-  expect_report(bench, """
-    Wrong estimates
-      radio active draws 450.0 mW, not 700.0: the phone counts 3.000 J too much.
-
-    Costs
-      State          Time s  Estimate mW  Corrected mW  ± mW  Verdict
-      baseline      110.000         30.0          30.0   0.0  ok
-      marker on      10.000            -        2000.0   0.0  no estimate
-      screen on      12.000        300.0         300.0   0.0  ok
-      radio active   12.000        700.0         450.0   0.0  too high
-      The baseline is the phone at rest: cpu idle, screen off, radio idle.
-      Other rows take the phone's estimates for those resting states as right.
-
-    Lingering power
-      None found.
-
-    Unexplained drain
-       Phone's clock s   Meter's clock s  Measured s     mW          µJ
-      36.000 to 70.000  38.000 to 72.000      34.000  250.0  +8,500,000
-
-    Energy
-                                         µJ
-      Attributed                 32,300,000
-        baseline                  3,300,000
-        marker on                20,000,000
-        screen on                 3,600,000
-        radio active              5,400,000
-      Remainder                  +8,620,000
-        before or after the log    +120,000
-        in unexplained periods   +8,500,000
-        scattered                         0
-      Meter's total              40,920,000
-
-    Alignment
-      Found 2 of 2 markers, to within 0.000 s.
-      The log runs from 2.000 to 112.000 s on the meter's clock.
-      The markers show no drift between the clocks.
-
-    Recording
-      The meter measured 114.000 s, and the costs rest on 56.000 s of that.
-
-    """)
+  expect_report(
+    bench,
+    "burst_with_early_lock",
+    """
+      Wrong estimates
+        radio active draws 450.0 mW, not 700.0: the phone counts 3.000 J too much.
+      Unexplained drain
+        36.000 to 70.000  38.000 to 72.000      34.000  250.0  +8,500,000
+      """,
+  )
 }
 
 test "a tie that the estimate can't settle is unsure, and names the other cost" with scenarios {
-  expect_report(three_requests(900), """
-    Wrong estimates
-      None found.
-
-    Costs
-      State          Time s  Estimate mW  Corrected mW  ± mW  Verdict
-      baseline      110.000         30.0          30.0   0.0  ok
-      marker on      10.000            -        2000.0   0.0  no estimate
-      screen on      12.000        300.0         300.0   0.0  ok
-      radio active   12.000        900.0         450.0     ?  unsure
-      The baseline is the phone at rest: cpu idle, screen off, radio idle.
-      Other rows take the phone's estimates for those resting states as right.
-      radio active may instead draw 700.0 mW and linger. Use it again after a longer pause.
-
-    Lingering power
-      None found.
-
-    Unexplained drain
-       Phone's clock s   Meter's clock s  Measured s     mW          µJ
-      41.000 to 70.000  43.000 to 72.000      29.000  250.0  +7,250,000
-
-    Energy
-                                         µJ
-      Attributed                 32,300,000
-        baseline                  3,300,000
-        marker on                20,000,000
-        screen on                 3,600,000
-        radio active              5,400,000
-      Remainder                  +7,620,000
-        before or after the log    +120,000
-        in unexplained periods   +7,250,000
-        scattered                  +250,000
-      Meter's total              39,920,000
-
-    Alignment
-      Found 2 of 2 markers, to within 0.000 s.
-      The log runs from 2.000 to 112.000 s on the meter's clock.
-      The markers show no drift between the clocks.
-
-    Recording
-      The meter measured 114.000 s, and the costs rest on 60.000 s of that.
-
-    """)
+  expect_report(
+    three_requests(900),
+    "burst_unsettled",
+    """
+      Costs
+        radio active   12.000        900.0         450.0     ?  unsure
+        radio active may instead draw 700.0 mW and linger. Use it again after a longer pause.
+      Unexplained drain
+        41.000 to 70.000  43.000 to 72.000      29.000  250.0  +7,250,000
+      """,
+  )
 }
 
 // The radio's row, with single spaces between its cells, and the last line of the Costs section.
@@ -1131,48 +673,16 @@ test "a NaN with a sign starts a gap too" with scenarios {
     }
 
     write_file("meter.csv", recorded)
-    expect run_command(arguments).stdout == """
-      Wrong estimates
-        None found.
-
-      Costs
-        State       Time s  Estimate mW  Corrected mW  ± mW  Verdict
-        baseline   105.000         30.0          30.0   0.0  ok
-        marker on   10.000            -        2000.0   0.0  no estimate
-        screen on   18.000        300.0         300.0   0.0  ok
-        gps on      12.000         60.0          60.0   0.0  ok
-        The baseline is the phone at rest: cpu idle, screen off, gps off.
-        Other rows take the phone's estimates for those resting states as right.
-
-      Lingering power
-        None found.
-
-      Unexplained drain
-        None found.
-
-      Energy
-                                           µJ
-        Attributed                 29,270,000
-          baseline                  3,150,000
-          marker on                20,000,000
-          screen on                 5,400,000
-          gps on                      720,000
-        Remainder                    +120,000
-          before or after the log    +120,000
-          in unexplained periods            0
-          scattered                         0
-        Meter's total              29,390,000
-
-      Alignment
-        Found 2 of 2 markers, to within 0.000 s.
-        The log runs from 2.000 to 112.000 s on the meter's clock.
-        The markers show no drift between the clocks.
-
-      Recording
-        The meter measured 109.000 s, and the costs rest on 75.000 s of that.
-        Gap from 46.000 to 51.000 s on the meter's clock, excluded.
-
+    expect_printed(
+      run_command(arguments),
+      "signed_nan",
       """
+        Costs
+          baseline   105.000         30.0          30.0   0.0  ok
+        Recording
+          Gap from 46.000 to 51.000 s on the meter's clock, excluded.
+        """,
+    )
   })
 }
 
@@ -1194,146 +704,45 @@ fn two_speeds(idle: Int, slow: Int, fast: Int, screen: Int) -> Bench {
 }
 
 test "a resting estimate that's too low gets no other state blamed" with scenarios {
-  expect_report(two_speeds(idle: 60, slow: 200, fast: 900, screen: 75), """
-    Wrong estimates
-      baseline draws 60.0 mW, not 30.0: the phone counts 3.300 J too little.
-      screen on draws 75.0 mW, not 100.0: the phone counts 0.350 J too much.
-
-    Costs
-      State       Time s  Estimate mW  Corrected mW  ± mW  Verdict
-      baseline   110.000         30.0          60.0   0.0  too low
-      marker on   10.000            -        2000.0   0.0  no estimate
-      cpu slow    14.000        200.0         170.0   0.0  unsure
-      cpu fast    14.000        900.0         870.0   0.0  ok
-      screen on   14.000        100.0          75.0   0.0  too high
-      The baseline is the phone at rest: cpu idle, screen off.
-      Other rows take the phone's estimates for those resting states as right.
-      cpu slow may be right, if the baseline's error is in its resting state.
-
-    Lingering power
-      None found.
-
-    Unexplained drain
-      None found.
-
-    Energy
-                                         µJ
-      Attributed                 41,370,000
-        baseline                  6,600,000
-        marker on                20,000,000
-        cpu slow                  1,960,000
-        cpu fast                 11,760,000
-        screen on                 1,050,000
-      Remainder                    +240,000
-        before or after the log    +240,000
-        in unexplained periods            0
-        scattered                         0
-      Meter's total              41,610,000
-
-    Alignment
-      Found 2 of 2 markers, to within 0.000 s.
-      The log runs from 2.000 to 112.000 s on the meter's clock.
-      The markers show no drift between the clocks.
-
-    Recording
-      The meter measured 114.000 s, and the costs rest on 76.000 s of that.
-
-    """)
+  expect_report(
+    two_speeds(idle: 60, slow: 200, fast: 900, screen: 75),
+    "baseline_too_low",
+    """
+      Wrong estimates
+        baseline draws 60.0 mW, not 30.0: the phone counts 3.300 J too little.
+        screen on draws 75.0 mW, not 100.0: the phone counts 0.350 J too much.
+      Costs
+        cpu slow    14.000        200.0         170.0   0.0  unsure
+        cpu slow may be right, if the baseline's error is in its resting state.
+      """,
+  )
 }
 
 test "nor does one that's too high" with scenarios {
-  expect_report(two_speeds(idle: 5, slow: 200, fast: 1200, screen: 100), """
-    Wrong estimates
-      cpu fast draws 1225.0 mW, not 900.0: the phone counts 4.550 J too little.
-      baseline draws 5.0 mW, not 30.0: the phone counts 2.750 J too much.
-
-    Costs
-      State       Time s  Estimate mW  Corrected mW  ± mW  Verdict
-      baseline   110.000         30.0           5.0   0.0  too high
-      marker on   10.000            -        2000.0   0.0  no estimate
-      cpu slow    14.000        200.0         225.0   0.0  unsure
-      cpu fast    14.000        900.0        1225.0   0.0  too low
-      screen on   14.000        100.0         100.0   0.0  ok
-      The baseline is the phone at rest: cpu idle, screen off.
-      Other rows take the phone's estimates for those resting states as right.
-      cpu slow may be right, if the baseline's error is in its resting state.
-
-    Lingering power
-      None found.
-
-    Unexplained drain
-      None found.
-
-    Energy
-                                         µJ
-      Attributed                 41,410,000
-        baseline                    550,000
-        marker on                20,000,000
-        cpu slow                  2,730,000
-        cpu fast                 16,730,000
-        screen on                 1,400,000
-      Remainder                     +20,000
-        before or after the log     +20,000
-        in unexplained periods            0
-        scattered                         0
-      Meter's total              41,430,000
-
-    Alignment
-      Found 2 of 2 markers, to within 0.000 s.
-      The log runs from 2.000 to 112.000 s on the meter's clock.
-      The markers show no drift between the clocks.
-
-    Recording
-      The meter measured 114.000 s, and the costs rest on 76.000 s of that.
-
-    """)
+  expect_report(
+    two_speeds(idle: 5, slow: 200, fast: 1200, screen: 100),
+    "baseline_too_high",
+    """
+      Wrong estimates
+        cpu fast draws 1225.0 mW, not 900.0: the phone counts 4.550 J too little.
+        baseline draws 5.0 mW, not 30.0: the phone counts 2.750 J too much.
+      Costs
+        cpu slow    14.000        200.0         225.0   0.0  unsure
+        cpu slow may be right, if the baseline's error is in its resting state.
+      """,
+  )
 }
 
 test "a state is still wrong if all of the baseline's error wouldn't make it right" with scenarios {
-  expect_report(two_speeds(idle: 60, slow: 170, fast: 900, screen: 100), """
-    Wrong estimates
-      baseline draws 60.0 mW, not 30.0: the phone counts 3.300 J too little.
-      cpu slow draws 140.0 mW, not 200.0: the phone counts 0.840 J too much.
-
-    Costs
-      State       Time s  Estimate mW  Corrected mW  ± mW  Verdict
-      baseline   110.000         30.0          60.0   0.0  too low
-      marker on   10.000            -        2000.0   0.0  no estimate
-      cpu slow    14.000        200.0         140.0   0.0  too high
-      cpu fast    14.000        900.0         870.0   0.0  ok
-      screen on   14.000        100.0         100.0   0.0  ok
-      The baseline is the phone at rest: cpu idle, screen off.
-      Other rows take the phone's estimates for those resting states as right.
-
-    Lingering power
-      None found.
-
-    Unexplained drain
-      None found.
-
-    Energy
-                                         µJ
-      Attributed                 41,300,000
-        baseline                  6,600,000
-        marker on                20,000,000
-        cpu slow                  1,540,000
-        cpu fast                 11,760,000
-        screen on                 1,400,000
-      Remainder                    +240,000
-        before or after the log    +240,000
-        in unexplained periods            0
-        scattered                         0
-      Meter's total              41,540,000
-
-    Alignment
-      Found 2 of 2 markers, to within 0.000 s.
-      The log runs from 2.000 to 112.000 s on the meter's clock.
-      The markers show no drift between the clocks.
-
-    Recording
-      The meter measured 114.000 s, and the costs rest on 76.000 s of that.
-
-    """)
+  expect_report(
+    two_speeds(idle: 60, slow: 170, fast: 900, screen: 100),
+    "baseline_excuses_too_little",
+    """
+      Wrong estimates
+        baseline draws 60.0 mW, not 30.0: the phone counts 3.300 J too little.
+        cpu slow draws 140.0 mW, not 200.0: the phone counts 0.840 J too much.
+      """,
+  )
 }
 
 // The last cell of each row of Costs after the marker's, and the lines on rows that may be right.
@@ -1397,90 +806,28 @@ fn late_compass(delay: Int, compass_power: Int) -> Bench {
 }
 
 test "states that run together are one group, though one is logged late" with scenarios {
-  expect_report(late_compass(400, compass_power: 0), """
-    Wrong estimates
-      None found.
-
-    Costs
-      State                Time s  Estimate mW  Corrected mW  ± mW  Verdict
-      baseline             36.000         30.0          30.0   0.0  ok
-      marker on             3.000            -        2000.0   0.0  no estimate
-      gps on + compass on  13.800         75.0          75.0   0.0  ok
-      The baseline is the phone at rest: cpu idle, gps off, compass off.
-      Other rows take the phone's estimates for those resting states as right.
-      States joined by + can't be told apart in this run, so they share one cost.
-
-    Lingering power
-      None found.
-
-    Unexplained drain
-      None found.
-
-    Energy
-                                        µJ
-      Attributed                 8,115,000
-        baseline                 1,080,000
-        marker on                6,000,000
-        gps on + compass on      1,035,000
-      Remainder                   +210,000
-        before or after the log   +120,000
-        in unexplained periods           0
-        scattered                  +90,000
-      Meter's total              8,325,000
-
-    Alignment
-      Found 2 of 2 markers, to within 0.000 s.
-      The log runs from 2.000 to 38.000 s on the meter's clock.
-      The markers show no drift between the clocks.
-
-    Recording
-      The meter measured 40.000 s, and the costs rest on 31.400 s of that.
-
-    """)
+  expect_report(
+    late_compass(400, compass_power: 0),
+    "group_logged_late",
+    """
+      Costs
+        gps on + compass on  13.800         75.0          75.0   0.0  ok
+      Unexplained drain
+        None found.
+      """,
+  )
 }
 
 test "states that are logged over half a second apart have their own costs" with scenarios {
-  expect_report(late_compass(600, compass_power: 15), """
-    Wrong estimates
-      None found.
-
-    Costs
-      State       Time s  Estimate mW  Corrected mW  ± mW  Verdict
-      baseline    36.000         30.0          30.0   0.0  ok
-      marker on    3.000            -        2000.0   0.0  no estimate
-      gps on      15.000         60.0          60.0   0.0  ok
-      compass on  15.000         15.0          15.0   0.0  ok
-      The baseline is the phone at rest: cpu idle, gps off, compass off.
-      Other rows take the phone's estimates for those resting states as right.
-
-    Lingering power
-      None found.
-
-    Unexplained drain
-      None found.
-
-    Energy
-                                        µJ
-      Attributed                 8,205,000
-        baseline                 1,080,000
-        marker on                6,000,000
-        gps on                     900,000
-        compass on                 225,000
-      Remainder                   +120,000
-        before or after the log   +120,000
-        in unexplained periods           0
-        scattered                        0
-      Meter's total              8,325,000
-
-    Alignment
-      Found 2 of 2 markers, to within 0.000 s.
-      The log runs from 2.000 to 38.000 s on the meter's clock.
-      The markers show no drift between the clocks.
-
-    Recording
-      The meter measured 40.000 s, and the costs rest on 32.600 s of that.
-
-    """)
+  expect_report(
+    late_compass(600, compass_power: 15),
+    "states_logged_apart",
+    """
+      Costs
+        gps on      15.000         60.0          60.0   0.0  ok
+        compass on  15.000         15.0          15.0   0.0  ok
+      """,
+  )
 }
 
 test "a fast meter doesn't split states that are logged 50 ms apart" with scenarios {
@@ -1501,94 +848,34 @@ fn standby(screen_power: Int, lock_power: Int) -> Bench {
 }
 
 test "a lock that's held from screen off to screen on is a drain" with scenarios {
-  expect_report(standby(screen_power: 300, lock_power: 150), """
-    Wrong estimates
-      None found.
-
-    Costs
-      State       Time s  Estimate mW  Corrected mW  ± mW  Verdict
-      baseline   110.000         30.0          30.0   0.0  ok
-      marker on   10.000            -        2000.0   0.0  no estimate
-      screen on   18.000        300.0         300.0   0.0  ok
-      The baseline is the phone at rest: cpu idle, screen off.
-      Other rows take the phone's estimates for those resting states as right.
-
-    Lingering power
-      None found.
-
-    Unexplained drain
-       Phone's clock s   Meter's clock s  Measured s     mW          µJ
-      33.000 to 84.000  35.000 to 86.000      51.000  150.0  +7,650,000
-
-    Energy
-                                         µJ
-      Attributed                 28,700,000
-        baseline                  3,300,000
-        marker on                20,000,000
-        screen on                 5,400,000
-      Remainder                  +8,070,000
-        before or after the log    +120,000
-        in unexplained periods   +7,650,000
-        scattered                  +300,000
-      Meter's total              36,770,000
-
-    Alignment
-      Found 2 of 2 markers, to within 0.000 s.
-      The log runs from 2.000 to 112.000 s on the meter's clock.
-      The markers show no drift between the clocks.
-
-    Recording
-      The meter measured 114.000 s, and the costs rest on 37.000 s of that.
-
-    """)
+  expect_report(
+    standby(screen_power: 300, lock_power: 150),
+    "standby",
+    """
+      Costs
+        screen on   18.000        300.0         300.0   0.0  ok
+      Unexplained drain
+        33.000 to 84.000  35.000 to 86.000      51.000  150.0  +7,650,000
+      """,
+  )
 }
 
 test "it's still one if the screen's estimate is wrong, and a radio is used in it" with scenarios {
   var bench = standby(screen_power: 420, lock_power: 80)
   bench.switched("radio", 700, "idle", "active")
   bench.use("radio", "active", 55_000, 60_000)
-  expect_report(bench, """
-    Wrong estimates
-      screen on draws 420.0 mW, not 300.0: the phone counts 2.160 J too little.
-
-    Costs
-      State          Time s  Estimate mW  Corrected mW  ± mW  Verdict
-      baseline      110.000         30.0          30.0   0.0  ok
-      marker on      10.000            -        2000.0   0.0  no estimate
-      screen on      18.000        300.0         420.0   0.0  too low
-      radio active    5.000        700.0         700.0   0.0  ok
-      The baseline is the phone at rest: cpu idle, screen off, radio idle.
-      Other rows take the phone's estimates for those resting states as right.
-
-    Lingering power
-      None found.
-
-    Unexplained drain
-       Phone's clock s   Meter's clock s  Measured s    mW          µJ
-      33.000 to 84.000  35.000 to 86.000      51.000  80.0  +4,080,000
-
-    Energy
-                                         µJ
-      Attributed                 34,360,000
-        baseline                  3,300,000
-        marker on                20,000,000
-        screen on                 7,560,000
-        radio active              3,500,000
-      Remainder                  +4,360,000
-        before or after the log    +120,000
-        in unexplained periods   +4,080,000
-        scattered                  +160,000
-      Meter's total              38,720,000
-
-    Alignment
-      Found 2 of 2 markers, to within 0.000 s.
-      The log runs from 2.000 to 112.000 s on the meter's clock.
-      The markers show no drift between the clocks.
-
-    Recording
-      The meter measured 114.000 s, and the costs rest on 37.000 s of that.
-
-    """)
+  expect_report(
+    bench,
+    "standby_with_radio",
+    """
+      Wrong estimates
+        screen on draws 420.0 mW, not 300.0: the phone counts 2.160 J too little.
+      Costs
+        radio active    5.000        700.0         700.0   0.0  ok
+      Unexplained drain
+        33.000 to 84.000  35.000 to 86.000      51.000  80.0  +4,080,000
+      """,
+  )
 }
 
 test "a bad item of --varies is refused by name" with scenarios {
@@ -1608,10 +895,6 @@ test "a bad item of --varies is refused by name" with scenarios {
     expect run_command("{arguments} --varies {list}")
       == CommandResult { exit_code: 2, stderr: "meterfit: --varies: '{item}' {reason}\n" }
   })
-}
-
-fn expect_varying_report(bench: Bench, list: Str, report: Str) {
-  expect_report(bench, report, " --varies {list}")
 }
 
 // A use that starts at this second, and draws `excess` and each of `swings` for a second.
@@ -1643,50 +926,14 @@ test "a screen that varies gets its mean cost, and no drain" with scenarios {
   expect_varying_report(
     bench,
     "screen=30",
+    "varying_screen",
     """
-      Wrong estimates
-        None found.
-
       Costs
-        State       Time s  Estimate mW  Corrected mW  ± mW  Verdict
-        baseline   110.000         30.0          30.0   0.0  ok
-        marker on   10.000            -        2000.0   0.0  no estimate
         screen on   32.000        300.0         300.0  19.4  ok
-        gps on      12.000         60.0          60.0   0.0  ok
-        The baseline is the phone at rest: cpu idle, screen off, gps off.
-        Other rows take the phone's estimates for those resting states as right.
-
       Varying power
-        State      Measurements  Lowest mW  Highest mW  Allowed ± mW
         screen on             4      285.0       315.0          90.0
-
-      Lingering power
-        None found.
-
       Unexplained drain
         None found.
-
-      Energy
-                                           µJ
-        Attributed                 33,620,000
-          baseline                  3,300,000
-          marker on                20,000,000
-          screen on                 9,600,000
-          gps on                      720,000
-        Remainder                    +120,000
-          before or after the log    +120,000
-          in unexplained periods            0
-          scattered                         0
-        Meter's total              33,740,000
-
-      Alignment
-        Found 2 of 2 markers, to within 0.000 s.
-        The log runs from 2.000 to 112.000 s on the meter's clock.
-        The markers show no drift between the clocks.
-
-      Recording
-        The meter measured 114.000 s, and the costs rest on 76.000 s of that.
-
       """,
   )
 }
@@ -1706,51 +953,14 @@ test "a varying state's estimate is wrong if it's further off than its margin" w
   expect_varying_report(
     bench,
     "screen=30,cpu=25",
+    "varying_wrong_estimate",
     """
-      Wrong estimates
-        cpu busy draws 630.0 mW, not 900.0: the phone counts 6.480 J too much.
-
       Costs
-        State       Time s  Estimate mW  Corrected mW   ± mW  Verdict
-        baseline   110.000         30.0          30.0    0.0  ok
-        marker on   10.000            -        2000.0    0.0  no estimate
         cpu busy    24.000        900.0         630.0  116.2  too high
         screen on   24.000        300.0         320.0   19.4  unsure
-        The baseline is the phone at rest: cpu idle, screen off.
-        Other rows take the phone's estimates for those resting states as right.
-
       Varying power
-        State      Measurements  Lowest mW  Highest mW  Allowed ± mW
         cpu busy              4      540.0       720.0         150.0
         screen on             4      305.0       335.0          96.0
-
-      Lingering power
-        None found.
-
-      Unexplained drain
-        None found.
-
-      Energy
-                                           µJ
-        Attributed                 45,380,000
-          baseline                  3,300,000
-          marker on                20,000,000
-          cpu busy                 14,400,000
-          screen on                 7,680,000
-        Remainder                    +120,000
-          before or after the log    +120,000
-          in unexplained periods            0
-          scattered                         0
-        Meter's total              45,500,000
-
-      Alignment
-        Found 2 of 2 markers, to within 0.000 s.
-        The log runs from 2.000 to 112.000 s on the meter's clock.
-        The markers show no drift between the clocks.
-
-      Recording
-        The meter measured 114.000 s, and the costs rest on 68.000 s of that.
-
       """,
   )
 }
@@ -1770,49 +980,12 @@ test "a drain outside the allowance is measured from the fitted costs" with scen
   expect_varying_report(
     bench,
     "screen=30",
+    "varying_with_drain",
     """
-      Wrong estimates
-        None found.
-
-      Costs
-        State       Time s  Estimate mW  Corrected mW  ± mW  Verdict
-        baseline   110.000         30.0          30.0   0.0  ok
-        marker on   10.000            -        2000.0   0.0  no estimate
-        screen on   64.000        300.0         300.0   0.0  ok
-        The baseline is the phone at rest: cpu idle, screen off.
-        Other rows take the phone's estimates for those resting states as right.
-
       Varying power
-        State      Measurements  Lowest mW  Highest mW  Allowed ± mW
         screen on             4      300.0       300.0          90.0
-
-      Lingering power
-        None found.
-
       Unexplained drain
-         Phone's clock s   Meter's clock s  Measured s     mW          µJ
         57.000 to 62.000  59.000 to 64.000       5.000  200.0  +1,000,000
-
-      Energy
-                                           µJ
-        Attributed                 42,500,000
-          baseline                  3,300,000
-          marker on                20,000,000
-          screen on                19,200,000
-        Remainder                  +1,120,000
-          before or after the log    +120,000
-          in unexplained periods   +1,000,000
-          scattered                         0
-        Meter's total              43,620,000
-
-      Alignment
-        Found 2 of 2 markers, to within 0.000 s.
-        The log runs from 2.000 to 112.000 s on the meter's clock.
-        The markers show no drift between the clocks.
-
-      Recording
-        The meter measured 114.000 s, and the costs rest on 77.000 s of that.
-
       """,
   )
 }
@@ -1834,54 +1007,15 @@ test "the report says which rows need more measurements, and which can't vary" w
   expect_varying_report(
     bench,
     "compass=10,gps=40,radio=20,cpu=50",
+    "varying_too_few_uses",
     """
-      Wrong estimates
-        None found.
-
       Costs
-        State                 Time s  Estimate mW  Corrected mW  ± mW  Verdict
-        baseline             200.000         30.0          30.0   0.0  ok
-        marker on             10.000            -        2000.0   0.0  no estimate
         radio active          18.000        700.0         700.0     ?  unsure
-        gps on + compass on  120.000         75.0          75.0   0.0  ok
-        The baseline is the phone at rest: cpu idle, radio idle, gps off, compass off.
-        Other rows take the phone's estimates for those resting states as right.
-        States joined by + can't be told apart in this run, so they share one cost.
-
       Varying power
-        State                Measurements  Lowest mW  Highest mW  Allowed ± mW
         radio active                    3      660.0       760.0         140.0
         gps on + compass on             4       75.0        75.0          30.0
         radio active needs at least 4 measurements.
         cpu has no measured state that can vary.
-
-      Lingering power
-        None found.
-
-      Unexplained drain
-        None found.
-
-      Energy
-                                           µJ
-        Attributed                 47,600,000
-          baseline                  6,000,000
-          marker on                20,000,000
-          radio active             12,600,000
-          gps on + compass on       9,000,000
-        Remainder                    +120,000
-          before or after the log    +120,000
-          in unexplained periods            0
-          scattered                         0
-        Meter's total              47,720,000
-
-      Alignment
-        Found 2 of 2 markers, to within 0.000 s.
-        The log runs from 2.000 to 202.000 s on the meter's clock.
-        The markers show no drift between the clocks.
-
-      Recording
-        The meter measured 204.000 s, and the costs rest on 174.000 s of that.
-
       """,
   )
 }
@@ -1910,55 +1044,13 @@ test "a steady state that's only used beside a varying one needs measurements to
   expect_varying_report(
     bench,
     "screen=30",
+    "varying_beside_steady",
     """
-      Wrong estimates
-        radio active lingers for 8.0 s: the phone counts 6.000 J too little.
-
       Costs
-        State          Time s  Estimate mW  Corrected mW  ± mW  Verdict
-        baseline      160.000         30.0          30.0   0.0  ok
-        marker on      10.000            -        2000.0   0.0  no estimate
-        screen on      64.000        300.0         300.0   0.0  ok
-        radio active   13.000        700.0         700.0   0.0  ok
         gps on         12.000         60.0          60.0     ?  unsure
-        The baseline is the phone at rest: cpu idle, screen off, radio idle, gps off.
-        Other rows take the phone's estimates for those resting states as right.
-
       Varying power
-        State      Measurements  Lowest mW  Highest mW  Allowed ± mW
         screen on             4      300.0       300.0          90.0
         gps on needs at least 4 measurements.
-
-      Lingering power
-        After         While       Times   Lasting s  Extra mW  ± mW
-        radio active  radio idle      3  0.0 to 8.0     250.0   0.0
-
-      Unexplained drain
-        None found.
-
-      Energy
-                                                   µJ
-        Attributed                         59,820,000
-          baseline                          4,800,000
-          marker on                        20,000,000
-          screen on                        19,200,000
-          radio active                      9,100,000
-          gps on                              720,000
-          0.0 to 8.0 s after radio active   6,000,000
-        Remainder                            +120,000
-          before or after the log            +120,000
-          in unexplained periods                    0
-          scattered                                 0
-        Meter's total                      59,940,000
-
-      Alignment
-        Found 2 of 2 markers, to within 0.000 s.
-        The log runs from 2.000 to 162.000 s on the meter's clock.
-        The markers show no drift between the clocks.
-
-      Recording
-        The meter measured 164.000 s, and the costs rest on 108.000 s of that.
-
       """,
   )
 }
@@ -1991,49 +1083,12 @@ test "a drain that's seen on both sides of a varying use runs through it" with s
   expect_varying_report(
     bench,
     "screen=30",
+    "varying_drain_on_both_sides",
     """
-      Wrong estimates
-        None found.
-
-      Costs
-        State       Time s  Estimate mW  Corrected mW  ± mW  Verdict
-        baseline   110.000         30.0          30.0   0.0  ok
-        marker on   10.000            -        2000.0   0.0  no estimate
-        screen on   32.000        300.0         300.0  19.4  ok
-        The baseline is the phone at rest: cpu idle, screen off.
-        Other rows take the phone's estimates for those resting states as right.
-
       Varying power
-        State      Measurements  Lowest mW  Highest mW  Allowed ± mW
         screen on             4      285.0       315.0          90.0
-
-      Lingering power
-        None found.
-
       Unexplained drain
-         Phone's clock s   Meter's clock s  Measured s    mW          µJ
         26.000 to 64.000  28.000 to 66.000      38.000  40.0  +1,520,000
-
-      Energy
-                                           µJ
-        Attributed                 32,900,000
-          baseline                  3,300,000
-          marker on                20,000,000
-          screen on                 9,600,000
-        Remainder                  +1,640,000
-          before or after the log    +120,000
-          in unexplained periods   +1,520,000
-          scattered                         0
-        Meter's total              34,540,000
-
-      Alignment
-        Found 2 of 2 markers, to within 0.000 s.
-        The log runs from 2.000 to 112.000 s on the meter's clock.
-        The markers show no drift between the clocks.
-
-      Recording
-        The meter measured 114.000 s, and the costs rest on 52.000 s of that.
-
       """,
   )
 }
@@ -2051,49 +1106,14 @@ test "one that's seen on one side has that use left out of the fit" with scenari
   expect_varying_report(
     bench,
     "screen=30",
+    "varying_drain_on_one_side",
     """
-      Wrong estimates
-        None found.
-
       Costs
-        State       Time s  Estimate mW  Corrected mW  ± mW  Verdict
-        baseline   110.000         30.0          30.0   0.0  ok
-        marker on   10.000            -        2000.0   0.0  no estimate
         screen on   40.000        300.0         300.0  19.4  ok
-        The baseline is the phone at rest: cpu idle, screen off.
-        Other rows take the phone's estimates for those resting states as right.
-
       Varying power
-        State      Measurements  Lowest mW  Highest mW  Allowed ± mW
         screen on             4      285.0       315.0          90.0
-
-      Lingering power
-        None found.
-
       Unexplained drain
-         Phone's clock s   Meter's clock s  Measured s    mW        µJ
         61.000 to 74.000  63.000 to 76.000      13.000  40.0  +520,000
-
-      Energy
-                                           µJ
-        Attributed                 35,300,000
-          baseline                  3,300,000
-          marker on                20,000,000
-          screen on                12,000,000
-        Remainder                    +840,000
-          before or after the log    +120,000
-          in unexplained periods     +520,000
-          scattered                  +200,000
-        Meter's total              36,140,000
-
-      Alignment
-        Found 2 of 2 markers, to within 0.000 s.
-        The log runs from 2.000 to 112.000 s on the meter's clock.
-        The markers show no drift between the clocks.
-
-      Recording
-        The meter measured 114.000 s, and the costs rest on 60.000 s of that.
-
       """,
   )
 }
@@ -2109,23 +1129,6 @@ test "a row whose every use is left out has no lowest or highest measurement" wi
         "  screen on             0          -           -          90.0",
         "  screen on needs at least 4 measurements.",
       ]
-  })
-}
-
-const printing = "{arguments} --print-profile"
-
-// A run that prints these rows under the header, and leaves these lines of Wrong estimates.
-fn printed_profile(rows: [Str], left: [Str] = []) -> CommandResult {
-  CommandResult {
-    exit_code: 0,
-    stdout: "component,state,power_mw\n" + rows.map(row => "{row}\n").join(""),
-    stderr: left.map(line => "not corrected: {line}\n").join(""),
-  }
-}
-
-fn expect_profile(bench: Bench, rows: [Str], left: [Str] = [], options: Str = "") {
-  with_bench(bench, () => {
-    expect run_command("{printing}{options}") == printed_profile(rows, left)
   })
 }
 
@@ -2367,48 +1370,19 @@ test "an active state whose estimate is 0 is corrected, and gets no tail" with s
   with_bench(bench, () => {
     profile = bench.files()[0].1.replace("screen,off,0\nscreen,on,0", "screen,on,0\nscreen,off,0")
     write_file("profile.csv", profile)
-    expect run_command(arguments).stdout == """
-      Wrong estimates
-        radio active draws 700.0 mW, not 0.0: the phone counts 14.000 J too little.
-        screen on draws 400.0 mW, not 0.0: the phone counts 7.600 J too little.
-
-      Costs
-        State          Time s  Estimate mW  Corrected mW  ± mW  Verdict
-        baseline      130.000         40.0          40.0   0.0  ok
-        marker on      15.000            -        2000.0   0.0  no estimate
-        screen on      19.000          0.0         400.0   0.0  too low
-        radio active   20.000          0.0         700.0   0.0  too low
-        The baseline is the phone at rest: cpu idle, screen off, radio idle.
-        Other rows take the phone's estimates for those resting states as right.
-
-      Lingering power
-        None found.
-
-      Unexplained drain
-        None found.
-
-      Energy
-                                           µJ
-        Attributed                 56,600,000
-          baseline                  5,200,000
-          marker on                30,000,000
-          screen on                 7,600,000
-          radio active             13,800,000
-        Remainder                    +160,000
-          before or after the log    +160,000
-          in unexplained periods            0
-          scattered                         0
-        Meter's total              56,760,000
-
-      Alignment
-        Found 3 of 3 markers, to within 0.000 s.
-        The log runs from 2.000 to 132.000 s on the meter's clock.
-        The markers show no drift between the clocks.
-
-      Recording
-        The meter measured 134.000 s, and the costs rest on 88.000 s of that.
-
+    expect_printed(
+      run_command(arguments),
+      "zero_estimates",
       """
+        Wrong estimates
+          radio active draws 700.0 mW, not 0.0: the phone counts 14.000 J too little.
+          screen on draws 400.0 mW, not 0.0: the phone counts 7.600 J too little.
+        Costs
+          The baseline is the phone at rest: cpu idle, screen off, radio idle.
+        Lingering power
+          None found.
+        """,
+    )
   })
 }
 
@@ -2461,49 +1435,16 @@ fn work_in_a_tail(estimate: Int, delay: Int = 0) -> Bench {
 }
 
 test "work during a tail keeps its right estimate, and the tail stays the radio's" with scenarios {
-  expect_report(work_in_a_tail(900), """
-    Wrong estimates
-      radio active lingers for 16.0 s: the phone counts 16.000 J too little.
-
-    Costs
-      State          Time s  Estimate mW  Corrected mW  ± mW  Verdict
-      baseline      230.000         30.0          30.0   0.0  ok
-      marker on      13.000            -        2000.0   0.0  no estimate
-      radio active   28.000        700.0         700.0   0.0  ok
-      cpu busy       32.000        900.0         900.0   0.0  ok
-      The baseline is the phone at rest: radio idle, cpu idle.
-      Other rows take the phone's estimates for those resting states as right.
-
-    Lingering power
-      After         While       Times    Lasting s  Extra mW  ± mW
-      radio active  radio idle      4  0.0 to 16.0     250.0   0.0
-
-    Unexplained drain
-      None found.
-
-    Energy
-                                                  µJ
-      Attributed                          96,340,000
-        baseline                           6,900,000
-        marker on                         26,000,000
-        radio active                      19,600,000
-        cpu busy                          27,840,000
-        0.0 to 16.0 s after radio active  16,000,000
-      Remainder                             +120,000
-        before or after the log             +120,000
-        in unexplained periods                     0
-        scattered                                  0
-      Meter's total                       96,460,000
-
-    Alignment
-      Found 3 of 3 markers, to within 0.000 s.
-      The log runs from 2.000 to 232.000 s on the meter's clock.
-      The markers show no drift between the clocks.
-
-    Recording
-      The meter measured 234.000 s, and the costs rest on 184.000 s of that.
-
-    """)
+  expect_report(
+    work_in_a_tail(900),
+    "work_in_a_tail",
+    """
+      Costs
+        cpu busy       32.000        900.0         900.0   0.0  ok
+      Lingering power
+        radio active  radio idle      4  0.0 to 16.0     250.0   0.0
+      """,
+  )
 }
 
 test "the work's estimate may say that it has the tail itself" with scenarios {
@@ -2581,50 +1522,17 @@ test "a tail that's never seen after the work is no tie, and the work gets the h
 
 test "work whose estimate is near neither cost is unsure, and its other cost is named"
     with scenarios {
-  expect_report(work_in_a_tail(500), """
-    Wrong estimates
-      radio active lingers for 16.0 s: the phone counts 16.000 J too little.
-
-    Costs
-      State          Time s  Estimate mW  Corrected mW  ± mW  Verdict
-      baseline      230.000         30.0          30.0   0.0  ok
-      marker on      13.000            -        2000.0   0.0  no estimate
-      radio active   28.000        700.0         700.0   0.0  ok
-      cpu busy       32.000        500.0         900.0     ?  unsure
-      The baseline is the phone at rest: radio idle, cpu idle.
-      Other rows take the phone's estimates for those resting states as right.
-      cpu busy may instead draw 1150.0 mW and linger. Use it again after a longer pause.
-
-    Lingering power
-      After         While       Times    Lasting s  Extra mW  ± mW
-      radio active  radio idle      4  0.0 to 16.0     250.0   0.0
-
-    Unexplained drain
-      None found.
-
-    Energy
-                                                  µJ
-      Attributed                          96,340,000
-        baseline                           6,900,000
-        marker on                         26,000,000
-        radio active                      19,600,000
-        cpu busy                          27,840,000
-        0.0 to 16.0 s after radio active  16,000,000
-      Remainder                             +120,000
-        before or after the log             +120,000
-        in unexplained periods                     0
-        scattered                                  0
-      Meter's total                       96,460,000
-
-    Alignment
-      Found 3 of 3 markers, to within 0.000 s.
-      The log runs from 2.000 to 232.000 s on the meter's clock.
-      The markers show no drift between the clocks.
-
-    Recording
-      The meter measured 234.000 s, and the costs rest on 184.000 s of that.
-
-    """)
+  expect_report(
+    work_in_a_tail(500),
+    "work_unsettled",
+    """
+      Wrong estimates
+        radio active lingers for 16.0 s: the phone counts 16.000 J too little.
+      Costs
+        cpu busy       32.000        500.0         900.0     ?  unsure
+        cpu busy may instead draw 1150.0 mW and linger. Use it again after a longer pause.
+      """,
+  )
 }
 
 // A screen that draws 420 mW where the phone expects 300, and a marker at 3 s and at this time.
@@ -2640,89 +1548,29 @@ fn bright_screen(second_marker: Int = 99_000) -> Bench {
 }
 
 test "missing rows are a gap, which starts at the sample before them" with scenarios {
-  expect_report(Bench { ..bright_screen(), gaps: [(31_000, 35_000)] }, """
-    Wrong estimates
-      screen on draws 420.0 mW, not 300.0: the phone counts 2.520 J too little.
-
-    Costs
-      State       Time s  Estimate mW  Corrected mW  ± mW  Verdict
-      baseline   105.000         30.0          30.0   0.0  ok
-      marker on   10.000            -        2000.0   0.0  no estimate
-      screen on   21.000        300.0         420.0   0.0  too low
-      The baseline is the phone at rest: cpu idle, screen off.
-      Other rows take the phone's estimates for those resting states as right.
-
-    Lingering power
-      None found.
-
-    Unexplained drain
-      None found.
-
-    Energy
-                                         µJ
-      Attributed                 31,970,000
-        baseline                  3,150,000
-        marker on                20,000,000
-        screen on                 8,820,000
-      Remainder                    +120,000
-        before or after the log    +120,000
-        in unexplained periods            0
-        scattered                         0
-      Meter's total              32,090,000
-
-    Alignment
-      Found 2 of 2 markers, to within 0.000 s.
-      The log runs from 2.000 to 112.000 s on the meter's clock.
-      The markers show no drift between the clocks.
-
-    Recording
-      The meter measured 109.000 s, and the costs rest on 83.000 s of that.
-      Gap from 32.000 to 37.000 s on the meter's clock, excluded.
-
-    """)
+  expect_report(
+    Bench { ..bright_screen(), gaps: [(31_000, 35_000)] },
+    "missing_rows",
+    """
+      Costs
+        baseline   105.000         30.0          30.0   0.0  ok
+      Recording
+        Gap from 32.000 to 37.000 s on the meter's clock, excluded.
+      """,
+  )
 }
 
 test "markers that span under half of the log still get a report, with a warning" with scenarios {
-  expect_report(bright_screen(second_marker: 11_000), """
-    Wrong estimates
-      screen on draws 420.0 mW, not 300.0: the phone counts 2.520 J too little.
-
-    Costs
-      State       Time s  Estimate mW  Corrected mW  ± mW  Verdict
-      baseline   110.000         30.0          30.0   0.0  ok
-      marker on   10.000            -        2000.0   0.0  no estimate
-      screen on   21.000        300.0         420.0   0.0  too low
-      The baseline is the phone at rest: cpu idle, screen off.
-      Other rows take the phone's estimates for those resting states as right.
-
-    Lingering power
-      None found.
-
-    Unexplained drain
-      None found.
-
-    Energy
-                                         µJ
-      Attributed                 32,120,000
-        baseline                  3,300,000
-        marker on                20,000,000
-        screen on                 8,820,000
-      Remainder                    +120,000
-        before or after the log    +120,000
-        in unexplained periods            0
-        scattered                         0
-      Meter's total              32,240,000
-
-    Alignment
-      Found 2 of 2 markers, to within 0.000 s.
-      The log runs from 2.000 to 112.000 s on the meter's clock.
-      The markers show no drift between the clocks.
-      Warning: those markers span under half of the log, so the rest may be misaligned.
-
-    Recording
-      The meter measured 114.000 s, and the costs rest on 88.000 s of that.
-
-    """)
+  expect_report(
+    bright_screen(second_marker: 11_000),
+    "markers_at_one_end",
+    """
+      Wrong estimates
+        screen on draws 420.0 mW, not 300.0: the phone counts 2.520 J too little.
+      Alignment
+        Warning: those markers span under half of the log, so the rest may be misaligned.
+      """,
+  )
 }
 
 test "a meter whose clock gains 2% gives the true cost, if --max-drift allows that" with scenarios {

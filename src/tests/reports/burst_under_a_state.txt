@@ -1,0 +1,41 @@
+Wrong estimates
+  radio active lingers for 8.0 s: the phone counts 3.250 J too little.
+  screen on draws 420.0 mW, not 300.0: the phone counts 2.520 J too little.
+
+Costs
+  State          Time s  Estimate mW  Corrected mW  ± mW  Verdict
+  baseline      110.000         30.0          30.0   0.0  ok
+  marker on      10.000            -        2000.0   0.0  no estimate
+  screen on      21.000        300.0         420.0   0.0  too low
+  radio active    8.000        660.0         700.0   0.0  ok
+  The baseline is the phone at rest: cpu idle, screen off, radio idle.
+  Other rows take the phone's estimates for those resting states as right.
+
+Lingering power
+  After         While       Times   Lasting s  Extra mW  ± mW
+  radio active  radio idle      2  0.0 to 8.0     250.0   0.0
+
+Unexplained drain
+  None found.
+
+Energy
+                                             µJ
+  Attributed                         40,970,000
+    baseline                          3,300,000
+    marker on                        20,000,000
+    screen on                         8,820,000
+    radio active                      5,600,000
+    0.0 to 8.0 s after radio active   3,250,000
+  Remainder                            +120,000
+    before or after the log            +120,000
+    in unexplained periods                    0
+    scattered                                 0
+  Meter's total                      41,090,000
+
+Alignment
+  Found 2 of 2 markers, to within 0.000 s.
+  The log runs from 2.000 to 112.000 s on the meter's clock.
+  The markers show no drift between the clocks.
+
+Recording
+  The meter measured 114.000 s, and the costs rest on 78.000 s of that.

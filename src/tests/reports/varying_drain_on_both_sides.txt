@@ -1,0 +1,41 @@
+Wrong estimates
+  None found.
+
+Costs
+  State       Time s  Estimate mW  Corrected mW  ± mW  Verdict
+  baseline   110.000         30.0          30.0   0.0  ok
+  marker on   10.000            -        2000.0   0.0  no estimate
+  screen on   32.000        300.0         300.0  19.4  ok
+  The baseline is the phone at rest: cpu idle, screen off.
+  Other rows take the phone's estimates for those resting states as right.
+
+Varying power
+  State      Measurements  Lowest mW  Highest mW  Allowed ± mW
+  screen on             4      285.0       315.0          90.0
+
+Lingering power
+  None found.
+
+Unexplained drain
+   Phone's clock s   Meter's clock s  Measured s    mW          µJ
+  26.000 to 64.000  28.000 to 66.000      38.000  40.0  +1,520,000
+
+Energy
+                                     µJ
+  Attributed                 32,900,000
+    baseline                  3,300,000
+    marker on                20,000,000
+    screen on                 9,600,000
+  Remainder                  +1,640,000
+    before or after the log    +120,000
+    in unexplained periods   +1,520,000
+    scattered                         0
+  Meter's total              34,540,000
+
+Alignment
+  Found 2 of 2 markers, to within 0.000 s.
+  The log runs from 2.000 to 112.000 s on the meter's clock.
+  The markers show no drift between the clocks.
+
+Recording
+  The meter measured 114.000 s, and the costs rest on 52.000 s of that.
