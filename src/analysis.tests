@@ -318,7 +318,7 @@ test "work keeps its right estimate wherever it is in a tail" {
 }
 
 // The sample after a logged change isn't fitted, so the tail has to outlast the work by two.
-test "on a slow meter, it isn't blamed if the tail ends too soon after it to be measured" {
+test "work isn't blamed if the tail ends too soon after it for a slow meter to measure" {
   bench = with_work([("cpu", each(0..8), each(12..=14))], period: 1000)
   expect Run(bench).blames_nothing()
 }
@@ -329,7 +329,7 @@ test "the work in a tail may be several uses, or several states" {
   expect run.finds_all_right() and run.tails() == ["radio active 16000 350"]
 }
 
-test "the work in a tail may have a tail of its own too" {
+test "the work in a tail may also have a tail of its own" {
   var bench = with_work([("cpu", 0, 8)])
   for end in [28_000, 75_000, 125_000, 173_000] { bench.draw(end, end + 3000, 120) }
   run = Run(bench)
@@ -842,7 +842,7 @@ test "uses pair off if they're half a second apart in the log, whatever the mete
     == ["gps on + compass on 4400"]
 }
 
-test "they don't if any is further apart, only half shared, or left over" {
+test "uses don't pair off if any is over half a second apart, only half shared, or left over" {
   uses = each(
     [(10_501, 15_000), (20_000, 20_800)][..],
     [(10_000, 15_501), (20_000, 20_800)][..],
@@ -915,7 +915,7 @@ test "a lock between a state's only two uses is harmless, whatever its estimate 
   expect_harmless(screen_at([10_000, second], each(300, 500)), 15_000, second, 80)
 }
 
-test "so is one between the markers, or around any two of a state's three uses" {
+test "a lock between the markers, or around any two of a state's three uses, is harmless" {
   (start, end) = each((15_000, 100_000), (50_000, 105_000), (10_000, 55_000))
   expect_harmless(screen_at([10_000, 50_000, 100_000], 500), start, end, 80)
 

@@ -57,7 +57,7 @@ test "the baseline, a group and a mean aren't put right" {
   expect apply(given(), [row]) == given() and not puts_right(given(), row)
 }
 
-test "nor is a cost that a profile can't hold" {
+test "a cost that a profile can't hold isn't put right" {
   row = row_for([busy], :too_low, units.max_power + 51)
   expect apply(given(), [row]) == given() and not puts_right(given(), row)
 }

@@ -382,7 +382,7 @@ test "a steady drain with an edge at a logged change gets no right estimate call
   expect faults_with_lock(phone(each(0..seeds), [100]), :at_a_change) == []
 }
 
-test "nor does one from any logged change to any other, if it's seen at rest" {
+test "a steady drain between any two logged changes changes no verdict, if it's seen at rest" {
   set_time_limit(120s)
   bench = phone(each(0..seeds), [100])
   expect Trial(bench, bench.logged_lock()).faults() == []
@@ -441,7 +441,7 @@ test "a tail changes no cost or verdict, however closely the uses follow each ot
   expect Trial(bench, none, tail).faults() == []
 }
 
-test "nor does a lock that's taken with a burst's first use, and passes for its tail" {
+test "a lock that's taken with a burst's first use changes no cost or verdict" {
   set_time_limit(120s)
   var bench = phone(each(0..seeds), [100])
   tail = bench.add_burst(:within_the_tail)
@@ -517,7 +517,7 @@ fn Bench.add_work(edit self, script: Script, is_estimate_right: Bool) -> Tail {
   Tail { uses, length: delay + busy + left, power }
 }
 
-test "a tail goes to the right state, if the work's estimate or another use of it says which" {
+test "a tail goes to the right state, if the estimate or another use of the work in it says which" {
   set_time_limit(120s)
   var bench = phone(each(0..seeds / 2), [100])
   tail = bench.add_work(each(Script.all), is_estimate_right: each(true, false))

@@ -607,7 +607,7 @@ fn radio_cost(bench: Bench, options: Str = "") -> (Text, Text) {
   (costs[4].words().list().join(" "), costs[costs.size - 1].trim())
 }
 
-test "either option lets an estimate settle a tie, and the tail wins if both are as near"
+test "--tolerance or --min-drain lets an estimate settle a tie, and the tail wins if both are as near"
     with scenarios {
   (estimate, options, row) = each(
     (575, "", "450.0 ? unsure"),
@@ -622,7 +622,7 @@ test "either option lets an estimate settle a tie, and the tail wins if both are
   expect radio_cost(three_requests(estimate), options).0 == "radio active 12.000 {estimate}.0 {row}"
 }
 
-test "it's only a tie if the power lasts as long as the longest pause, or to the log's end"
+test "a burst is only a tie if its power lasts as long as the longest pause, or to the log's end"
     with scenarios {
   (starts, end, verdict) = each(
     ([40_000, 52_000][..], 64_000, "? unsure"),
@@ -665,7 +665,7 @@ test "a lock that passes for a tail is a drain even if it's hard to find as one"
   })
 }
 
-test "a NaN with a sign starts a gap too" with scenarios {
+test "a NaN with a sign starts a gap" with scenarios {
   with_bench(screen_then_gps(), () => {
     var recorded = scenarios.read_file("meter.csv") else panic("it was written")
     for at, cell in ["-nan", "-nan", "+nan", "-NaN", "NaN"] {
@@ -718,7 +718,7 @@ test "a resting estimate that's too low gets no other state blamed" with scenari
   )
 }
 
-test "nor does one that's too high" with scenarios {
+test "a resting estimate that's too high gets no other state blamed" with scenarios {
   expect_report(
     two_speeds(idle: 5, slow: 200, fast: 1200, screen: 100),
     "baseline_too_high",
@@ -776,7 +776,7 @@ test "a baseline that's close enough excuses nothing" with scenarios {
   expect excuses_in(bench) == (["too high", "ok", "ok"], [])
 }
 
-test "the baseline's error counts when it's in a group too" with scenarios {
+test "the baseline's error may excuse a state even when the baseline is in a group" with scenarios {
   var bench = two_speeds(idle: 60, slow: 200, fast: 900, screen: 100)
   bench.switched("doze", 5)
   for (start, end) in [(0, 11_000), (18_000, 53_000), (60_000, 110_000)] {
@@ -860,7 +860,8 @@ test "a lock that's held from screen off to screen on is a drain" with scenarios
   )
 }
 
-test "it's still one if the screen's estimate is wrong, and a radio is used in it" with scenarios {
+test "a standby lock is a drain even if the screen's estimate is wrong and a radio is used in it"
+    with scenarios {
   var bench = standby(screen_power: 420, lock_power: 80)
   bench.switched("radio", 700, "idle", "active")
   bench.use("radio", "active", 55_000, 60_000)
@@ -1020,7 +1021,7 @@ test "the report says which rows need more measurements, and which can't vary" w
   )
 }
 
-test "a steady state that's only used beside a varying one needs measurements too" with scenarios {
+test "a steady state that's only used beside a varying one needs four measurements" with scenarios {
   var bench = scripted_phone(160_000)
   bench.switched("screen", 300)
   bench.switched("radio", 700, "idle", "active")
@@ -1093,7 +1094,8 @@ test "a drain that's seen on both sides of a varying use runs through it" with s
   )
 }
 
-test "one that's seen on one side has that use left out of the fit" with scenarios {
+test "a drain that's seen on one side of a varying use has that use left out of the fit"
+    with scenarios {
   var bench = scripted_phone()
   bench.switched("screen", 300)
   for (second, excess) in [(11, -15), (24, 5), (37, 15)] {
@@ -1140,7 +1142,8 @@ test "the printed profile corrects a wrong estimate, and keeps one that's close"
   expect_profile(bench, ["cpu,idle,30", "screen,off,0", "screen,on,420", "gps,off,0", "gps,on,60"])
 }
 
-test "it keeps the given order and exact estimates, and drops other columns" with scenarios {
+test "the printed profile keeps the given order and exact estimates, and drops other columns"
+    with scenarios {
   bench = two_speeds(idle: 30, slow: 260, fast: 630, screen: 100)
   with_bench(bench, () => {
     write_file("meter.csv", bench.files()[2].1.replace(",260000e-3", ",260.260"))
@@ -1170,7 +1173,7 @@ test "it keeps the given order and exact estimates, and drops other columns" wit
   })
 }
 
-test "a tail has no place in it, and is named as not corrected" with scenarios {
+test "a tail has no place in the printed profile, and is named as not corrected" with scenarios {
   var bench = requests([40_000, 49_000, 58_000], 700, screen_power: 420)
   bench.draw(40_000, 70_000, 250)
   expect_profile(
@@ -1180,7 +1183,8 @@ test "a tail has no place in it, and is named as not corrected" with scenarios {
   )
 }
 
-test "so is a wrong baseline, and a state that it may explain keeps its estimate" with scenarios {
+test "a wrong baseline is named as not corrected, and a state that it may explain is kept"
+    with scenarios {
   expect_profile(
     two_speeds(idle: 80, slow: 200, fast: 630, screen: 150),
     ["cpu,idle,30", "cpu,slow,200", "cpu,fast,580", "screen,off,0", "screen,on,150"],
@@ -1196,7 +1200,7 @@ test "a state in a tie that isn't settled keeps its estimate" with scenarios {
   ])
 }
 
-test "so does a varying state with too few measurements" with scenarios {
+test "a varying state with too few measurements keeps its estimate" with scenarios {
   var bench = scripted_phone()
   bench.state("cpu", "busy", 900, 630)
   bench.switched("screen", 300)
@@ -1343,7 +1347,8 @@ test "two gaps among many even markers don't move the log" with scenarios {
   expect_profile(metronome([5, 10]), ["cpu,idle,30", "radio,idle,0", "radio,active,700"])
 }
 
-test "they leave two ways to align it if one hides the last marker" with scenarios {
+test "gaps among many even markers leave two ways to align the log if one hides the last"
+    with scenarios {
   with_bench(metronome([5, 79]), () => {
     run = run_command(printing)
     expect run.exit_code == 1 and run.stdout == ""
@@ -1447,7 +1452,7 @@ test "work during a tail keeps its right estimate, and the tail stays the radio'
   )
 }
 
-test "the work's estimate may say that it has the tail itself" with scenarios {
+test "the estimate of work in a tail may say that the work has the tail itself" with scenarios {
   expect_profile(
     work_in_a_tail(1150),
     ["radio,idle,0", "radio,active,700", "cpu,idle,30", "cpu,busy,1150"],
@@ -1455,7 +1460,8 @@ test "the work's estimate may say that it has the tail itself" with scenarios {
   )
 }
 
-test "if it's near neither cost, the radio has the tail and the work is unsure" with scenarios {
+test "work whose estimate is near neither cost leaves the tail to the radio, wherever it starts"
+    with scenarios {
   bench = work_in_a_tail(500, delay: each(0, 3000))
   expect_profile(
     bench,
@@ -1470,7 +1476,8 @@ test "if it's near neither cost, the radio has the tail and the work is unsure" 
   })
 }
 
-test "a use outside the tail says which, whatever the estimate" with scenarios {
+test "a use of the work outside the tail says whose the tail is, whatever the estimate"
+    with scenarios {
   var bench = work_in_a_tail(1150, delay: each(0, 3000, 8000))
   bench.use("cpu", "busy", 195_000, 203_000)
   expect_profile(

@@ -53,7 +53,7 @@ test "a drain that starts and stops with logged changes is steady only if it's s
   expect found_with([drain]) == [drain]
 }
 
-test "nor is it steady if the phone is never seen at rest without it" {
+test "a drain between logged changes isn't steady if the phone never rests without it" {
   var bench = phone()
   bench.state("screen", "off", 0, 0)
   bench.state("screen", "on", 0, 0)

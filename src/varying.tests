@@ -295,7 +295,7 @@ test "locks that fill a varying state's pauses get no right estimate called wron
   expect run.rough_periods().map(each => each.2) == [40, 40, 40, 40, 40]
 }
 
-test "they're one lock if the estimate fits that, or fits neither" {
+test "locks in a varying state's pauses are one lock if the estimate fits that, or fits neither" {
   var bench = phone()
   cost = each(300, 200)
   bench.screen([5, -5, 5, -5, 5, -5][..].map(excess => cost - 300 + excess))
@@ -523,7 +523,7 @@ test "a working phone's wrong estimates are reported, with no false periods" {
   expect run.lists_nothing()
 }
 
-test "a lock on that phone is one period, and gets no right estimate called wrong" {
+test "a lock on a working phone is one period, and gets no right estimate called wrong" {
   set_time_limit(120s)
   var bench = ten_minutes(each(0..60))
   rests = bench.profile().cheapest_states(_ => true)
