@@ -1,27 +1,19 @@
 import random
 import ./bench { Bench }
-import ./tests/support/phones { Processors }
+import ./tests/support/phones {
+  Processors, screen_and_cpu, screen_and_cpu_costs, screen_at, with_radio,
+}
 import ./tests/support/runs { Run }
 
-// A minute in which the screen and the processor are used, partly at the same time.
-fn phone() -> Bench {
-  var bench = Bench(60_000)
-  bench.state("screen", "off", 0, 0)
-  bench.state("screen", "on", 300, 420)
-  bench.state("cpu", "idle", 20, 20)
-  bench.state("cpu", "busy", 600, 600)
-  bench.use("screen", "on", 5000, 20_000)
-  bench.use("screen", "on", 40_000, 45_000)
-  bench.use("cpu", "busy", 15_000, 25_000)
-  bench.use("cpu", "busy", 48_000, 52_000)
-  bench
-}
-
-const true_costs: List<Text> = ["base 20", "marker on 2000", "screen on 420", "cpu busy 580"]
-
 test "the true costs are found, whatever the meter's rate and clock" {
-  bench = Bench { ..phone(), period: each(7, 50, 130), drift: each(0.0, -0.0008), offset: -31_337 }
-  expect Run(bench).added_powers() == true_costs
+  bench = Bench {
+    ..screen_and_cpu(),
+    period: each(7, 50, 130),
+    drift: each(0.0, -0.0008),
+    offset: -31_337,
+  }
+
+  expect Run(bench).added_powers() == screen_and_cpu_costs
 }
 
 type GapStart = Int where 3000 <= it <= 54_000
@@ -29,12 +21,12 @@ type GapLength = Int where 1 <= it <= 2000
 type Gaps = List<(GapStart, GapLength)> where it.size <= 4
 
 test "gaps move no cost" (gaps: Gaps) {
-  bench = Bench { ..phone(), gaps: gaps.map(((start, length)) => (start, start + length)) }
-  expect Run(bench).added_powers() == true_costs
+  bench = Bench { ..screen_and_cpu(), gaps: gaps.map(((start, length)) => (start, start + length)) }
+  expect Run(bench).added_powers() == screen_and_cpu_costs
 }
 
 test "states that are logged a few milliseconds apart still count as together" {
-  var bench = Bench { ..phone(), period: 2 }
+  var bench = Bench { ..screen_and_cpu(), period: 2 }
   bench.state("gpu", "off", 0, 0)
   bench.state("gpu", "on", 100, 150)
   bench.use("gpu", "on", 5006, 20_004)
@@ -43,7 +35,7 @@ test "states that are logged a few milliseconds apart still count as together" {
 }
 
 test "a state that fills the screen's time off is grouped with the baseline" {
-  var bench = phone()
+  var bench = screen_and_cpu()
   bench.state("doze", "off", 0, 0)
   bench.state("doze", "on", 5, 8)
   for (start, end) in [(0, 5000), (20_000, 40_000), (45_000, 60_000)] {
@@ -54,7 +46,7 @@ test "a state that fills the screen's time off is grouped with the baseline" {
 }
 
 test "a state in which the power drops costs nothing, and not less" {
-  var bench = phone()
+  var bench = screen_and_cpu()
   bench.state("gps", "off", 0, 0)
   bench.state("gps", "on", 50, -5)
   bench.use("gps", "on", 30_000, 35_000)
@@ -79,12 +71,12 @@ test "a burst isn't taken for the only marker at one end" {
 }
 
 test "a corrected cost includes its component's resting estimate" {
-  expect Run(phone()).verdicts()
+  expect Run(screen_and_cpu()).verdicts()
     == ["20 20 right", "- 2000 no_estimate", "300 420 too_low", "600 600 right"]
 }
 
 test "a group is judged by the sum of its estimates" {
-  var bench = phone()
+  var bench = screen_and_cpu()
   bench.state("gpu", "idle", 7, 7)
   bench.state("gpu", "on", 400, 150)
   bench.use("gpu", "on", 5000, 20_000)
@@ -93,7 +85,7 @@ test "a group is judged by the sum of its estimates" {
 }
 
 test "a group with the baseline counts each component once" {
-  var bench = phone()
+  var bench = screen_and_cpu()
   bench.state("doze", "light", 3, 3)
   bench.state("doze", "deep", 5, 5)
   for (start, end) in [(0, 5000), (20_000, 40_000), (45_000, 60_000)] {
@@ -104,7 +96,7 @@ test "a group with the baseline counts each component once" {
 }
 
 test "a brief state in a noisy recording gets no verdict, and a briefer one no cost" {
-  var bench = Bench { ..phone(), noise: 20.0 }
+  var bench = Bench { ..screen_and_cpu(), noise: 20.0 }
   bench.switched("gps", 50)
   bench.state("gps", "starting", 90, 90)
   bench.use("gps", "starting", 29_000, 29_060)
@@ -116,7 +108,7 @@ test "a brief state in a noisy recording gets no verdict, and a briefer one no c
 }
 
 test "a state's time leaves out the gaps" {
-  bench = Bench { ..phone(), gaps: [(6050, 8000)] }
+  bench = Bench { ..screen_and_cpu(), gaps: [(6050, 8000)] }
   expect Run(bench).results.findings[2].time == 18_000_000
 }
 
@@ -129,7 +121,7 @@ test "a hidden drain is reported, and moves no cost" (
   length: DrainLength,
   power: DrainPower,
 ) {
-  var bench = phone()
+  var bench = screen_and_cpu()
   bench.draw(start * 1000, (start + length) * 1000, power)
   run = Run(bench)
   for at, cost in run.results.solution.costs {
@@ -149,7 +141,7 @@ test "a hidden drain is reported, and moves no cost" (
 }
 
 test "a drain through most of a state's time isn't its cost, but makes that unsure" {
-  var bench = phone()
+  var bench = screen_and_cpu()
   bench.switched("gps", 50)
   bench.use("gps", "on", 27_000, 37_000)
   bench.draw(30_050, 36_050, 300)
@@ -159,7 +151,7 @@ test "a drain through most of a state's time isn't its cost, but makes that unsu
 }
 
 test "a dip is reported, and doesn't turn the rest of its state into a drain" {
-  var bench = phone()
+  var bench = screen_and_cpu()
   bench.draw(7050, 10_050, -400)
   run = Run(bench)
   expect run.periods() == [(7050, 10_050, -400)]
@@ -167,7 +159,7 @@ test "a dip is reported, and doesn't turn the rest of its state into a drain" {
 }
 
 test "a dip inside a drain isn't counted in the drain too" {
-  var bench = phone()
+  var bench = screen_and_cpu()
   bench.draw(7000, 12_000, 400)
   bench.draw(9000, 9300, -700)
   periods = Run(bench).results.unexplained
@@ -175,7 +167,7 @@ test "a dip inside a drain isn't counted in the drain too" {
 }
 
 test "no time is in two unexplained periods, however the power swings" (seed: u16) {
-  var bench = phone(), rng = random.new(seed), start = rng.between(5000, 45_000)
+  var bench = screen_and_cpu(), rng = random.new(seed), start = rng.between(5000, 45_000)
   for _ in 0..rng.between(2, 12) {
     end = start + rng.between(100, 900)
     bench.draw(start, end, rng.between(-400, 400))
@@ -246,7 +238,7 @@ test "the unexplained energy is what was drawn, whether or not it goes on in a b
 }
 
 test "a state that's noisier than the others isn't full of drains, and has a wider margin" {
-  var bench = Bench { ..phone(), noise: 2.0 }, rng = random.new(1)
+  var bench = Bench { ..screen_and_cpu(), noise: 2.0 }, rng = random.new(1)
   bench.switched("camera", 900)
   bench.use("camera", "on", 27_000, 37_000)
   for start in 27_000..37_000 by 50 { bench.draw(start, start + 50, rng.between(-300, 300)) }
@@ -258,29 +250,17 @@ test "a state that's noisier than the others isn't full of drains, and has a wid
   expect run.results.findings[4].margin is some(margin) and 40_000 < margin < 50_000
 }
 
-// The radio's uses end at these times, and its tail is cut short by the next use.
-fn with_radio(take bench: Bench, ends: [Int], tail_length: Int) -> Bench {
-  bench.state("radio", "idle", 10, 10)
-  bench.state("radio", "active", 700, 700)
-  for at, end in ends {
-    bench.use("radio", "active", end - 1000, end)
-    bench.draw(end, min(end + tail_length, (ends.get(at + 1) else Int.max_value()) - 1000), 350)
-  }
-
-  bench
-}
-
 test "a tail is neither a cost nor unexplained, even if it fills most of the time" {
   length = each(1250, 4000, 11_000)
-  bench = with_radio(phone(), [4000, 7000, 22_000, 37_000], length)
+  bench = with_radio(screen_and_cpu(), [4000, 7000, 22_000, 37_000], length)
   run = Run(bench)
   expect run.tails() == ["radio active {length} 350"]
-  expect run.added_powers()[..5] == ["base 30"] + true_costs[1..] + ["radio active 690"]
+  expect run.added_powers()[..5] == ["base 30"] + screen_and_cpu_costs[1..] + ["radio active 690"]
   expect run.periods().is_empty()
 }
 
 test "a tail isn't blamed on a component that often stops at the same time" {
-  var bench = with_radio(phone(), [4000, 11_000, 22_000, 30_000, 37_000], 3000)
+  var bench = with_radio(screen_and_cpu(), [4000, 11_000, 22_000, 30_000, 37_000], 3000)
   bench.switched("gps", 50)
   for end in [4000, 11_000, 22_000, 30_000, 47_000] { bench.use("gps", "on", end - 2000, end) }
   expect Run(bench).tails() == ["radio active 3000 350"]
@@ -288,7 +268,7 @@ test "a tail isn't blamed on a component that often stops at the same time" {
 
 test "two tails that overlap, a gap and a drain are all told apart" {
   var bench =
-    with_radio(Bench { ..phone(), gaps: [(23_000, 24_000)] }, [4000, 19_000, 32_000], 6000)
+    with_radio(Bench { ..screen_and_cpu(), gaps: [(23_000, 24_000)] }, [4000, 19_000, 32_000], 6000)
   for end in [20_000, 45_000] { bench.draw(end, end + 2000, 120) }
   bench.draw(35_050, 39_050, 500)
   run = Run(bench)
@@ -338,25 +318,25 @@ test "the work in a tail may also have a tail of its own" {
 }
 
 test "power that lingers only once is unexplained" {
-  bench = with_radio(phone(), [30_000], 3050)
+  bench = with_radio(screen_and_cpu(), [30_000], 3050)
   run = Run(bench)
   expect run.tails().is_empty()
   expect run.periods() == [(30_050, 33_050, 350)]
 }
 
 test "a state that draws less than the supposed rest becomes the rest" {
-  var bench = phone()
+  var bench = screen_and_cpu()
   bench.state("link", "wifi", 100, 300)
   bench.state("link", "cell", 150, 150)
   bench.use("link", "cell", 10_000, 30_000)
   run = Run(bench)
-  expect run.added_powers() == ["base 170"] + true_costs[1..] + ["link wifi 150"]
+  expect run.added_powers() == ["base 170"] + screen_and_cpu_costs[1..] + ["link wifi 150"]
   expect run.verdicts()[4] == "100 300 too_low"
   expect run.periods().is_empty()
 }
 
 test "a state that draws the same as its rest doesn't replace it" {
-  var bench = phone()
+  var bench = screen_and_cpu()
   bench.state("link", "wifi", 100, 100)
   bench.state("link", "cell", 150, 100)
   bench.use("link", "cell", 10_000, 30_000)
@@ -365,7 +345,7 @@ test "a state that draws the same as its rest doesn't replace it" {
 
 test "a rest that's estimated at zero gives way to a state that draws just --min-drain less" {
   (actual, rest) = each((29, "link on"), (30, "link off"))
-  var bench = phone()
+  var bench = screen_and_cpu()
   bench.state("link", "off", 10, 10)
   bench.state("link", "on", 0, actual)
   for start in [10_000, 30_000] { bench.use("link", "on", start, start + 6000) }
@@ -382,7 +362,7 @@ test "a pool that has the baseline is the whole phone's mean power" {
 }
 
 test "a tail that fades is followed in stages, and leaves nothing unexplained" {
-  var bench = with_radio(phone(), [4000, 22_000, 37_000], 0)
+  var bench = with_radio(screen_and_cpu(), [4000, 22_000, 37_000], 0)
   for end in [4000, 22_000, 37_000] {
     for step in 1..=60 { bench.draw(end, end + 100 * step, 4) }
   }
@@ -466,7 +446,7 @@ test "a steady drain is harmless if it leaves a tenth of the log, at either end"
 }
 
 test "a steady drain is one period, even through a state whose noise hides it" {
-  var bench = Bench { ..phone(), noise: 1.0 }, rng = random.new(1)
+  var bench = Bench { ..screen_and_cpu(), noise: 1.0 }, rng = random.new(1)
   bench.switched("camera", 900)
   bench.use("camera", "on", 27_000, 37_000)
   for start in 27_000..37_000 by 100 {
@@ -479,7 +459,7 @@ test "a steady drain is one period, even through a state whose noise hides it" {
 }
 
 test "a state that's only used during a drain that isn't steady is unsure" {
-  var bench = phone()
+  var bench = screen_and_cpu()
   bench.switched("gps", 50)
   bench.use("gps", "on", 29_000, 35_000)
   for start in 27_050..38_000 by 800 { bench.draw(start, start + 200, 400) }
@@ -487,14 +467,14 @@ test "a state that's only used during a drain that isn't steady is unsure" {
 }
 
 test "a drain that starts and stops with a state is that state's cost" {
-  var bench = phone()
+  var bench = screen_and_cpu()
   for (start, end) in [(15_000, 25_000), (48_000, 52_000)] { bench.draw(start, end, 80) }
   run = Run(bench)
   expect run.verdicts()[3] == "600 680 too_low" and run.periods().is_empty()
 }
 
 test "a state that's slow to start each time keeps its cost, and its tail" {
-  var bench = with_radio(phone(), [], 0)
+  var bench = with_radio(screen_and_cpu(), [], 0)
   for start in [3000, 26_000, 33_000, 53_000] {
     bench.use("radio", "active", start, start + 3000)
     bench.draw(start, start + 800, -690)
@@ -559,7 +539,7 @@ test "a weak drain in a noisy run is found, though the states in it overlap brie
 }
 
 test "a steady drain may start or stop with a state, even one that's used only once" {
-  var bench = Bench { ..phone(), period: 100 }
+  var bench = Bench { ..screen_and_cpu(), period: 100 }
   bench.switched("gps", 60)
   bench.use("gps", "on", 29_000, 35_000)
   (start, end) = each(
@@ -577,7 +557,7 @@ test "a steady drain may start or stop with a state, even one that's used only o
 }
 
 test "a steady drain may start or stop with a state that only steps to another" {
-  var bench = Bench { ..phone(), period: 100 }
+  var bench = Bench { ..screen_and_cpu(), period: 100 }
   for (state, power) in [("off", 0), ("searching", 150), ("tracking", 60)] {
     bench.state("gps", state, power, power)
   }
@@ -617,7 +597,7 @@ test "a steady drain may stop just before a change that hardly moves the power" 
 // That's why README.md has a limit for an edge at a change of a state whose estimate is wrong.
 test "two phones with different costs can give the same files" {
   files = [(60, 29_000), (140, 35_000)][..].map(((cost, start)) => {
-    var bench = phone()
+    var bench = screen_and_cpu()
     bench.state("gps", "off", 0, 0)
     bench.state("gps", "on", 100, cost)
     bench.use("gps", "on", 29_000, 35_000)
@@ -629,7 +609,7 @@ test "two phones with different costs can give the same files" {
 }
 
 test "an estimate isn't believed because the power passes through it on its way up" {
-  var bench = phone()
+  var bench = screen_and_cpu()
   bench.state("gps", "off", 0, 0)
   bench.state("gps", "on", 100, 200)
   bench.use("gps", "on", 29_000, 35_000)
@@ -642,7 +622,7 @@ test "an estimate isn't believed because the power passes through it on its way 
 
 // The GPS's estimate is wrong, so it can't help to find the cost.
 test "a steady drain may start or stop a moment from the only use of a state" {
-  var bench = Bench { ..phone(), period: 100 }
+  var bench = Bench { ..screen_and_cpu(), period: 100 }
   bench.state("gps", "off", 0, 0)
   bench.state("gps", "on", 200, 60)
   bench.use("gps", "on", 29_000, 35_000)
@@ -855,17 +835,17 @@ test "uses don't pair off if any is over half a second apart, only half shared, 
 }
 
 test "a resting state pairs off with nothing" {
-  var bench = phone()
+  var bench = screen_and_cpu()
   bench.switched("doze", 50)
   for (start, end) in [(0, 5400), (20_400, 40_400), (45_400, 60_000)] {
     bench.use("doze", "on", start, end)
   }
 
-  expect Run(bench).added_powers() == true_costs + ["doze on 50"]
+  expect Run(bench).added_powers() == screen_and_cpu_costs + ["doze on 50"]
 }
 
 test "power that's drawn while only some of a group is logged is neither a drain nor a tail" {
-  var bench = phone()
+  var bench = screen_and_cpu()
   for name in ["gps", "compass"] { bench.switched(name, 60) }
   for start in [26_000, 30_000, 34_000] {
     bench.use("gps", "on", start, start + 2000)
@@ -874,7 +854,7 @@ test "power that's drawn while only some of a group is logged is neither a drain
   }
 
   run = Run(bench)
-  expect run.added_powers() == true_costs + ["gps on + compass on 120"]
+  expect run.added_powers() == screen_and_cpu_costs + ["gps on + compass on 120"]
   expect run.periods().is_empty() and run.tails().is_empty()
 }
 
@@ -898,16 +878,6 @@ test "a run that can only be measured while a pair is split is refused" {
   }
 
   expect Run(bench) fails NothingSteady {}
-}
-
-// Two minutes with a screen that draws 300 mW for five seconds from each of these times.
-fn screen_at(starts: [Int], estimate: Int) -> Bench {
-  var bench = Bench { ..Bench(120_000), period: 100 }
-  bench.state("cpu", "idle", 30, 30)
-  bench.state("screen", "off", 0, 0)
-  bench.state("screen", "on", estimate, 300)
-  for start in starts { bench.use("screen", "on", start, start + 5000) }
-  bench
 }
 
 test "a lock between a state's only two uses is harmless, whatever its estimate and length" {

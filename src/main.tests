@@ -5,29 +5,8 @@ import ./tests/support/command {
   arguments, expect_printed, expect_profile, expect_report, expect_varying_report, printed_profile,
   printing, section_in,
 }
-import ./tests/support/phones { Processors, scripted_phone }
-
-// The screen draws more than the phone thinks, and the radio and the GPS are only used together.
-// Power lingers after them, and something unlogged draws power for three seconds.
-fn phone() -> Bench {
-  var bench = Bench { ..Bench(40_000), period: 100, gaps: [(8100, 9000)] }
-  bench.state("screen", "off", 0, 0)
-  bench.state("screen", "on", 300, 420)
-  bench.state("screen", "dim", 100, 100)
-  bench.state("radio", "idle", 20, 20)
-  bench.state("radio", "active", 600, 600)
-  bench.state("gps", "off", 0, 0)
-  bench.state("gps", "on", 50, 60)
-  bench.use("screen", "on", 5000, 15_000)
-  bench.draw(17_000, 19_000, 250)
-  bench.draw(26_000, 28_000, 250)
-  bench.draw(30_000, 33_000, 150)
-  for (component, state) in [("radio", "active"), ("gps", "on")] {
-    bench.use(component, state, 12_000, 17_000)
-    bench.use(component, state, 24_000, 26_000)
-  }
-
-  bench
+import ./tests/support/phones {
+  Processors, bright_screen, requests, screen_then_gps, scripted_phone, two_speeds, untidy_phone,
 }
 
 pub fn with_bench(bench: Bench, scene: fn()) {
@@ -37,7 +16,7 @@ pub fn with_bench(bench: Bench, scene: fn()) {
   })
 }
 
-fn with_files(scene: fn()) { with_bench(phone(), scene) }
+fn with_files(scene: fn()) { with_bench(untidy_phone(), scene) }
 
 fn expect_refusal(file: Str, contents: Str, reason: Str) {
   with_files(() => {
@@ -109,15 +88,15 @@ fn in_seconds(milliseconds: Int) -> Text {
   "{milliseconds / 1000}.{(milliseconds % 1000).zero_pad(3)}"
 }
 
-type GapStart = Int where 3000 <= it <= 35_000
-type GapLength = Int where 1 <= it <= 1200
-type Gaps = List<(GapStart, GapLength)> where it.size <= 4
+type ShortGapStart = Int where 3000 <= it <= 35_000
+type ShortGapLength = Int where 1 <= it <= 1200
+type ShortGaps = List<(ShortGapStart, ShortGapLength)> where it.size <= 4
 
 // This works from the samples alone, which are 100 ms apart and 7 s ahead of the log.
-test "the printed times, gaps and energies are the recording's" (gaps: Gaps, seed: u8)
+test "the printed times, gaps and energies are the recording's" (gaps: ShortGaps, seed: u8)
     with scenarios {
   lost: List<(Int, Int)> = gaps.map(((start, length)) => (start, start + length))
-  bench = Bench { ..phone(), gaps: lost, noise: 3.0, seed }
+  bench = Bench { ..untidy_phone(), gaps: lost, noise: 3.0, seed }
   samples = bench.meter().samples
   var nanojoules = 0, measured = List<Int>(), gap_lines = List<Text>()
   var gap_start: Int? = none
@@ -160,7 +139,7 @@ test "the printed times, gaps and energies are the recording's" (gaps: Gaps, see
 }
 
 test "a tail with two stages is one wrong estimate" with scenarios {
-  var bench = phone()
+  var bench = untidy_phone()
   for end in [17_000, 26_000] { bench.draw(end, end + 1000, 300) }
   with_bench(bench, () => {
     text = run_command(arguments).stdout
@@ -172,7 +151,7 @@ test "a tail with two stages is one wrong estimate" with scenarios {
 
 test "an estimate that's too high is worded so, and a cost with no margin shows none"
     with scenarios {
-  var bench = phone()
+  var bench = untidy_phone()
   bench.draw(5000, 15_000, -220)
   bench.use("screen", "dim", 20_000, 20_300)
   with_bench(bench, () => {
@@ -183,7 +162,7 @@ test "an estimate that's too high is worded so, and a cost with no margin shows 
 }
 
 test "a dip is listed apart from the drains" with scenarios {
-  var bench = phone()
+  var bench = untidy_phone()
   bench.draw(6000, 7000, -300)
   with_bench(bench, () => {
     (drains, dips) = run_command(arguments).stdout.cut_text("Less power than the log accounts for")
@@ -207,7 +186,7 @@ test "two processors that always wake together, at many speeds, get one mean cos
 }
 
 test "blank and NaN readings give the same report as missing rows" with scenarios {
-  var bench = phone()
+  var bench = untidy_phone()
   bench.gaps = []
   lines = bench.files()[2].1.lines().map(line => {
     (time, _) = line.cut(',')
@@ -215,7 +194,7 @@ test "blank and NaN readings give the same report as missing rows" with scenario
     if is_lost { "{time},{if time.starts_with("155") { " NaN" } else { "" }}" } else { "{line}" }
   })
 
-  with_files(() => {
+  with_bench(untidy_phone(), () => {
     with_missing_rows = run_command(arguments)
     write_file("meter.csv", lines.join("\r\n"))
     expect run_command(arguments) == with_missing_rows
@@ -275,7 +254,7 @@ test "each option has its effect" with scenarios {
 }
 
 test "a large drift needs --max-drift" with scenarios {
-  with_bench(Bench { ..phone(), drift: -0.02 }, () => {
+  with_bench(Bench { ..untidy_phone(), drift: -0.02 }, () => {
     expect run_command(arguments).exit_code == 1
     expect run_command("{arguments} --max-drift 30000").stdout.contains("20000.0 ppm slow")
   })
@@ -331,16 +310,6 @@ test "a missing file is refused" with scenarios {
     expect run_command(arguments.replace("meter.csv", "x"))
       == CommandResult { exit_code: 2, stderr: "meterfit: x: no such file or folder\n" }
   })
-}
-
-// A script that tries one component after another. Its estimates are right.
-fn screen_then_gps() -> Bench {
-  var bench = scripted_phone()
-  bench.switched("screen", 300)
-  bench.switched("gps", 60)
-  for start in [11_000, 26_000, 36_000] { bench.use("screen", "on", start, start + 6000) }
-  for start in [52_000, 66_000] { bench.use("gps", "on", start, start + 6000) }
-  bench
 }
 
 test "a stuck wake lock isn't blamed on a state that's only used during it" with scenarios {
@@ -464,19 +433,6 @@ test "a wake lock may start and stop just one sample from logged changes" with s
   with_bench(bench, () => {
     expect run_command(arguments).stdout.starts_with("Wrong estimates\n  None found.\n")
   })
-}
-
-// A script that sends requests of four seconds each. The radio draws 450 mW more during a request
-// than just after it.
-fn requests(starts: [Int], estimate: Int, screen_power: Int = 300) -> Bench {
-  var bench = scripted_phone()
-  bench.state("screen", "off", 0, 0)
-  bench.state("screen", "on", 300, screen_power)
-  bench.state("radio", "idle", 0, 0)
-  bench.state("radio", "active", estimate, 450)
-  for start in [11_000, 26_000] { bench.use("screen", "on", start, start + 6000) }
-  for start in starts { bench.use("radio", "active", start, start + 4000) }
-  bench
 }
 
 // Either a radio that draws 700 mW and lingers for 8 s, or one that draws 450 mW on top of a lock.
@@ -684,23 +640,6 @@ test "a NaN with a sign starts a gap" with scenarios {
         """,
     )
   })
-}
-
-// The phone expects 30 mW of its processor at rest, 200 when it's slow and 900 when it's fast, and
-// 100 of its screen. These are what they really draw.
-fn two_speeds(idle: Int, slow: Int, fast: Int, screen: Int) -> Bench {
-  var bench = scripted_phone(idle: idle)
-  bench.state("cpu", "slow", 200, slow)
-  bench.state("cpu", "fast", 900, fast)
-  bench.state("screen", "off", 0, 0)
-  bench.state("screen", "on", 100, screen)
-  for start in [11_000, 53_000] {
-    bench.use("screen", "on", start, start + 7000)
-    bench.use("cpu", "slow", start + 13_000, start + 20_000)
-    bench.use("cpu", "fast", start + 27_000, start + 34_000)
-  }
-
-  bench
 }
 
 test "a resting estimate that's too low gets no other state blamed" with scenarios {
@@ -1233,7 +1172,7 @@ test "a run that gets no report fails in the same way, and prints no profile" wi
 }
 
 test "a wrong group keeps its estimates, and the lines are in the report's order" with scenarios {
-  var bench = phone()
+  var bench = untidy_phone()
   for (start, end) in [(12_000, 17_000), (24_000, 26_000)] { bench.draw(start, end, 100) }
   rows: List<Str> = [
     "screen,off,0", "screen,on,420", "screen,dim,100", "radio,idle,20", "radio,active,600",
@@ -1540,18 +1479,6 @@ test "work whose estimate is near neither cost is unsure, and its other cost is 
         cpu busy may instead draw 1150.0 mW and linger. Use it again after a longer pause.
       """,
   )
-}
-
-// A screen that draws 420 mW where the phone expects 300, and a marker at 3 s and at this time.
-fn bright_screen(second_marker: Int = 99_000) -> Bench {
-  var bench = scripted_phone(second_marker: second_marker)
-  bench.state("screen", "off", 0, 0)
-  bench.state("screen", "on", 300, 420)
-  for (start, end) in [(22_000, 28_000), (40_000, 47_000), (61_000, 69_000)] {
-    bench.use("screen", "on", start, end)
-  }
-
-  bench
 }
 
 test "missing rows are a gap, which starts at the sample before them" with scenarios {
