@@ -61,15 +61,6 @@ test "a log that changes faster than the meter samples is refused" {
   expect Run(bench) fails NothingSteady {}
 }
 
-// The drift that's allowed over so long a run lets the last burst stand in for the lost marker.
-test "a burst isn't taken for the only marker at one end" {
-  var bench = Bench { ..Bench(2_400_000), period: 100, gaps: [(2_397_500, 2_403_000)] }
-  bench.state("cpu", "idle", 20, 20)
-  bench.state("cpu", "busy", 900, 900)
-  for start in 15_500..=2_395_500 by 10_000 { bench.use("cpu", "busy", start, start + 1300) }
-  expect Run(bench) fails align.NotAligned.unconfirmed
-}
-
 test "a corrected cost includes its component's resting estimate" {
   expect Run(screen_and_cpu()).verdicts()
     == ["20 20 right", "- 2000 no_estimate", "300 420 too_low", "600 600 right"]

@@ -58,6 +58,19 @@ pub fn Bench.vary(edit self, start: Int, powers: [Int]) {
   for at, power in powers { @draw(start + 1000 * at, start + 1000 * (at + 1), power) }
 }
 
+// A use that starts at this second, and draws `excess` and each of `swings` for a second.
+pub fn Bench.use_varying(
+  edit self,
+  component: Str,
+  state: Str,
+  second: Int,
+  excess: Int,
+  swings: [Int],
+) {
+  @use(component, state, 1000 * second, 1000 * (second + swings.size))
+  @vary(1000 * second, swings.map(swing => excess + swing))
+}
+
 pub fn Bench.mark(edit self, start: Int, end: Int) {
   @use("marker", "on", start, end)
   @draw(start, end, 2000)

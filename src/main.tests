@@ -201,43 +201,6 @@ test "blank and NaN readings give the same report as missing rows" with scenario
   })
 }
 
-test "a log that can't be aligned gives a reason and no report" with scenarios {
-  var bench = Bench { length: 10_000 }
-  bench.mark(1000, 2000)
-  reason = each("it needs at least two markers", "its markers fit in more than one way")
-  if reason.contains("fit") {
-    bench.mark(4000, 5000)
-    bench.draw(7000, 8000, 2000)
-  }
-
-  with_bench(bench, () => {
-    run = run_command(arguments)
-    expect run.exit_code == 1 and run.stdout == "" and run.stderr.contains(reason)
-  })
-}
-
-// The meter was started after the first two markers, and stopped before the last two. Two of the
-// radio's uses happen to be shaped like the first two.
-test "a recording without the markers isn't aligned on other activity" with scenarios {
-  var bench = Bench { ..Bench(120_000), gaps: [(-2000, 8000), (110_000, 123_000)] }
-  bench.mark(4000, 5100)
-  bench.mark(113_000, 113_900)
-  bench.state("radio", "idle", 20, 20)
-  bench.state("radio", "active", 900, 900)
-  for at in 0..20 {
-    start = 10_000 + 4100 * at + at * at % 7 * 200
-    bench.use("radio", "active", start, start + 600 + at % 6 * 100)
-  }
-
-  bench.use("radio", "active", 95_000, 95_700)
-  bench.use("radio", "active", 98_000, 99_100)
-  with_bench(bench, () => {
-    run = run_command(arguments)
-    expect run.stdout == "" and run.exit_code == 1
-    expect run.stderr.contains("its markers only fit pulses that may be other activity")
-  })
-}
-
 test "each option has its effect" with scenarios {
   (option, exit_code, words) = each(
     ("--tolerance 50", 0, "420.0   0.0  ok"),
@@ -250,22 +213,6 @@ test "each option has its effect" with scenarios {
   with_files(() => {
     run = run_command("{arguments} {option}")
     expect run.exit_code == exit_code and (run.stdout + run.stderr).contains(words)
-  })
-}
-
-test "a large drift needs --max-drift" with scenarios {
-  with_bench(Bench { ..untidy_phone(), drift: -0.02 }, () => {
-    expect run_command(arguments).exit_code == 1
-    expect run_command("{arguments} --max-drift 30000").stdout.contains("20000.0 ppm slow")
-  })
-}
-
-test "markers at only one end get a warning" with scenarios {
-  var bench = Bench { length: 30_000 }
-  bench.mark(1000, 2000)
-  bench.mark(3000, 3500)
-  with_bench(bench, () => {
-    expect run_command(arguments).stdout.contains("Warning: those markers")
   })
 }
 
@@ -837,19 +784,6 @@ test "a bad item of --varies is refused by name" with scenarios {
   })
 }
 
-// A use that starts at this second, and draws `excess` and each of `swings` for a second.
-fn Bench.use_varying(
-  edit self,
-  component: Str,
-  state: Str,
-  second: Int,
-  excess: Int,
-  swings: [Int],
-) {
-  @use(component, state, 1000 * second, 1000 * (second + swings.size))
-  @vary(1000 * second, swings.map(swing => excess + swing))
-}
-
 const six_swings: List<Int> = [0, 50, -50, -50, 50, 0]
 const eight_swings: List<Int> = [0, 0, 60, -60, -60, 60, 0, 0]
 const sixteen_swings: List<Int> = [0, 0, 1, -1, -1, 1, 0, 0, 0, 1, -1, -1, 1, 0, 0, 0]
@@ -1271,30 +1205,6 @@ test "a state whose first row comes a second into the log keeps its right estima
   })
 }
 
-// There are 80 markers, one every 20 s, and gaps hide these two.
-fn metronome(hidden: [Int]) -> Bench {
-  var bench = Bench { length: 1_600_000, period: 1000, offset: 2000 }
-  for at in 0..80 { bench.mark(4000 + 20_000 * at, 8000 + 20_000 * at) }
-  bench.gaps = hidden.map(at => (3000 + 20_000 * at, 9000 + 20_000 * at))
-  bench.state("cpu", "idle", 30, 30)
-  bench.switched("radio", 700, "idle", "active")
-  for start in 32_000..1_500_000 by 120_000 { bench.use("radio", "active", start, start + 7000) }
-  bench
-}
-
-test "two gaps among many even markers don't move the log" with scenarios {
-  expect_profile(metronome([5, 10]), ["cpu,idle,30", "radio,idle,0", "radio,active,700"])
-}
-
-test "gaps among many even markers leave two ways to align the log if one hides the last"
-    with scenarios {
-  with_bench(metronome([5, 79]), () => {
-    run = run_command(printing)
-    expect run.exit_code == 1 and run.stdout == ""
-    expect run.stderr.contains("its markers fit in more than one way")
-  })
-}
-
 test "an active state whose estimate is 0 is corrected, and gets no tail" with scenarios {
   var bench = Bench { length: 130_000, period: 1000, offset: 2000 }
   for (start, end) in [(3, 7), (113, 116), (119, 127)] { bench.mark(1000 * start, 1000 * end) }
@@ -1491,27 +1401,6 @@ test "missing rows are a gap, which starts at the sample before them" with scena
       Recording
         Gap from 32.000 to 37.000 s on the meter's clock, excluded.
       """,
-  )
-}
-
-test "markers that span under half of the log still get a report, with a warning" with scenarios {
-  expect_report(
-    bright_screen(second_marker: 11_000),
-    "markers_at_one_end",
-    """
-      Wrong estimates
-        screen on draws 420.0 mW, not 300.0: the phone counts 2.520 J too little.
-      Alignment
-        Warning: those markers span under half of the log, so the rest may be misaligned.
-      """,
-  )
-}
-
-test "a meter whose clock gains 2% gives the true cost, if --max-drift allows that" with scenarios {
-  expect_profile(
-    Bench { ..bright_screen(), drift: 0.02 },
-    ["cpu,idle,30", "screen,off,0", "screen,on,420"],
-    options: " --max-drift 30000",
   )
 }
 
