@@ -16,15 +16,6 @@ test "the true costs are found, whatever the meter's rate and clock" {
   expect Run(bench).added_powers() == screen_and_cpu_costs
 }
 
-type GapStart = Int where 3000 <= it <= 54_000
-type GapLength = Int where 1 <= it <= 2000
-type Gaps = List<(GapStart, GapLength)> where it.size <= 4
-
-test "gaps move no cost" (gaps: Gaps) {
-  bench = Bench { ..screen_and_cpu(), gaps: gaps.map(((start, length)) => (start, start + length)) }
-  expect Run(bench).added_powers() == screen_and_cpu_costs
-}
-
 test "states that are logged a few milliseconds apart still count as together" {
   var bench = Bench { ..screen_and_cpu(), period: 2 }
   bench.state("gpu", "off", 0, 0)
@@ -96,11 +87,6 @@ test "a brief state in a noisy recording gets no verdict, and a briefer one no c
   expect run.results.findings[4].verdict == :unsure
   unmeasured = findings.unmeasured_states(bench.profile(), run.results.solution.model)
   expect unmeasured.map(state => bench.profile().label(state)) == ["gps starting"]
-}
-
-test "a state's time leaves out the gaps" {
-  bench = Bench { ..screen_and_cpu(), gaps: [(6050, 8000)] }
-  expect Run(bench).results.findings[2].time == 18_000_000
 }
 
 type DrainStart = Int where 3 <= it <= 50

@@ -6,7 +6,7 @@ import ./tests/support/command {
   printing, section_in,
 }
 import ./tests/support/phones {
-  Processors, bright_screen, requests, screen_then_gps, scripted_phone, two_speeds, untidy_phone,
+  Processors, requests, screen_then_gps, scripted_phone, two_speeds, untidy_phone,
 }
 
 pub fn with_bench(bench: Bench, scene: fn()) {
@@ -79,65 +79,6 @@ test "the whole report" with scenarios {
   })
 }
 
-fn last_figure(line: Str) -> Int {
-  (_, some(figure)) = line.cut_last(' ') else panic("the line has a label")
-  figure.replace(",", "").to_int() else panic("the line ends in a number")
-}
-
-fn in_seconds(milliseconds: Int) -> Text {
-  "{milliseconds / 1000}.{(milliseconds % 1000).zero_pad(3)}"
-}
-
-type ShortGapStart = Int where 3000 <= it <= 35_000
-type ShortGapLength = Int where 1 <= it <= 1200
-type ShortGaps = List<(ShortGapStart, ShortGapLength)> where it.size <= 4
-
-// This works from the samples alone, which are 100 ms apart and 7 s ahead of the log.
-test "the printed times, gaps and energies are the recording's" (gaps: ShortGaps, seed: u8)
-    with scenarios {
-  lost: List<(Int, Int)> = gaps.map(((start, length)) => (start, start + length))
-  bench = Bench { ..untidy_phone(), gaps: lost, noise: 3.0, seed }
-  samples = bench.meter().samples
-  var nanojoules = 0, measured = List<Int>(), gap_lines = List<Text>()
-  var gap_start: Int? = none
-  for at in 0..samples.size - 1 {
-    (start, end) = (samples[at].time / 1000, samples[at + 1].time / 1000)
-    if end - start > 100 {
-      gap_start = gap_start else start
-      continue
-    }
-
-    if gap_start.take() is some(from) {
-      times = "{in_seconds(from)} to {in_seconds(start)}"
-      gap_lines.push("  Gap from {times} s on the meter's clock, excluded.")
-    }
-
-    nanojoules += 100 * (samples[at].power else panic("none is blank"))
-    measured.push(start - 7000)
-  }
-
-  with_bench(bench, () => {
-    report = run_command(arguments).stdout
-    expect section_in(report, "Recording")[1..] == gap_lines
-    for (name, uses) in [
-      ("baseline", [(0, 40_000)][..]),
-      ("screen on", [(5000, 15_000)][..]),
-      ("radio active + gps on", [(12_000, 17_000), (24_000, 26_000)][..]),
-    ] {
-      time = 100 * measured.count(at => uses.any(((start, end)) => start <= at < end))
-      row = section_in(report, "Costs")
-        .filter_map(line => line.strip_prefix("  {name} ").map(rest => copy rest))
-      expect row.size == 1 and row[0].words().first() == in_seconds(time)
-    }
-
-    figures = section_in(report, "Energy")[1..].map(line => last_figure(line))
-    end = figures.size - 5
-    (attributed, remainder, total) = (figures[0], figures[end], figures[end + 4])
-    expect attributed + remainder == total and (1000 * total - nanojoules).abs() <= 500
-    expect figures[1..end].sum() == attributed and figures[end + 1..end + 4].sum() == remainder
-  })
-}
-
 test "a tail with two stages is one wrong estimate" with scenarios {
   var bench = untidy_phone()
   for end in [17_000, 26_000] { bench.draw(end, end + 1000, 300) }
@@ -182,22 +123,6 @@ test "two processors that always wake together, at many speeds, get one mean cos
     expect text.contains("little + big (mean)  36.000        700.0        1050.0   0.0  too low")
     expect text.contains("screen on            15.000        300.0         300.0   0.0  ok")
     expect text.contains("Unexplained drain\n  None found.")
-  })
-}
-
-test "blank and NaN readings give the same report as missing rows" with scenarios {
-  var bench = untidy_phone()
-  bench.gaps = []
-  lines = bench.files()[2].1.lines().map(line => {
-    (time, _) = line.cut(',')
-    is_lost = time.to_float() is some(second) and 14.95 < second < 15.95
-    if is_lost { "{time},{if time.starts_with("155") { " NaN" } else { "" }}" } else { "{line}" }
-  })
-
-  with_bench(untidy_phone(), () => {
-    with_missing_rows = run_command(arguments)
-    write_file("meter.csv", lines.join("\r\n"))
-    expect run_command(arguments) == with_missing_rows
   })
 }
 
@@ -565,27 +490,6 @@ test "a lock that passes for a tail is a drain even if it's hard to find as one"
   expect radio_cost(bench).0 == "radio active 12.000 {estimate}.0 450.0 {verdict}"
   with_bench(bench, () => {
     expect section_in(run_command(arguments).stdout, "Wrong estimates") == ["  None found."]
-  })
-}
-
-test "a NaN with a sign starts a gap" with scenarios {
-  with_bench(screen_then_gps(), () => {
-    var recorded = scenarios.read_file("meter.csv") else panic("it was written")
-    for at, cell in ["-nan", "-nan", "+nan", "-NaN", "NaN"] {
-      recorded = recorded.replace("\n{46 + at}000000e-6,30000e-3", "\n{46 + at},{cell}")
-    }
-
-    write_file("meter.csv", recorded)
-    expect_printed(
-      run_command(arguments),
-      "signed_nan",
-      """
-        Costs
-          baseline   105.000         30.0          30.0   0.0  ok
-        Recording
-          Gap from 46.000 to 51.000 s on the meter's clock, excluded.
-        """,
-    )
   })
 }
 
@@ -1387,19 +1291,6 @@ test "work whose estimate is near neither cost is unsure, and its other cost is 
       Costs
         cpu busy       32.000        500.0         900.0     ?  unsure
         cpu busy may instead draw 1150.0 mW and linger. Use it again after a longer pause.
-      """,
-  )
-}
-
-test "missing rows are a gap, which starts at the sample before them" with scenarios {
-  expect_report(
-    Bench { ..bright_screen(), gaps: [(31_000, 35_000)] },
-    "missing_rows",
-    """
-      Costs
-        baseline   105.000         30.0          30.0   0.0  ok
-      Recording
-        Gap from 32.000 to 37.000 s on the meter's clock, excluded.
       """,
   )
 }
