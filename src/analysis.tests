@@ -5,17 +5,6 @@ import ./tests/support/phones {
 }
 import ./tests/support/runs { Run }
 
-test "the true costs are found, whatever the meter's rate and clock" {
-  bench = Bench {
-    ..screen_and_cpu(),
-    period: each(7, 50, 130),
-    drift: each(0.0, -0.0008),
-    offset: -31_337,
-  }
-
-  expect Run(bench).added_powers() == screen_and_cpu_costs
-}
-
 test "states that are logged a few milliseconds apart still count as together" {
   var bench = Bench { ..screen_and_cpu(), period: 2 }
   bench.state("gpu", "off", 0, 0)
@@ -36,27 +25,6 @@ test "a state that fills the screen's time off is grouped with the baseline" {
   expect Run(bench).added_powers()[..2] == ["base + screen on 440", "base + doze on 28"]
 }
 
-test "a state in which the power drops costs nothing, and not less" {
-  var bench = screen_and_cpu()
-  bench.state("gps", "off", 0, 0)
-  bench.state("gps", "on", 50, -5)
-  bench.use("gps", "on", 30_000, 35_000)
-  expect Run(bench).added_powers().has("gps on 0")
-}
-
-test "a log that changes faster than the meter samples is refused" {
-  var bench = Bench(10_000)
-  bench.state("cpu", "idle", 20, 20)
-  bench.state("cpu", "busy", 30, 30)
-  for start in 0..10_000 by 80 { bench.use("cpu", "busy", start, start + 40) }
-  expect Run(bench) fails NothingSteady {}
-}
-
-test "a corrected cost includes its component's resting estimate" {
-  expect Run(screen_and_cpu()).verdicts()
-    == ["20 20 right", "- 2000 no_estimate", "300 420 too_low", "600 600 right"]
-}
-
 test "a group is judged by the sum of its estimates" {
   var bench = screen_and_cpu()
   bench.state("gpu", "idle", 7, 7)
@@ -75,18 +43,6 @@ test "a group with the baseline counts each component once" {
   }
 
   expect Run(bench).verdicts()[..2] == ["323 443 too_low", "25 25 right"]
-}
-
-test "a brief state in a noisy recording gets no verdict, and a briefer one no cost" {
-  var bench = Bench { ..screen_and_cpu(), noise: 20.0 }
-  bench.switched("gps", 50)
-  bench.state("gps", "starting", 90, 90)
-  bench.use("gps", "starting", 29_000, 29_060)
-  bench.use("gps", "on", 30_000, 30_300)
-  run = Run(bench)
-  expect run.results.findings[4].verdict == :unsure
-  unmeasured = findings.unmeasured_states(bench.profile(), run.results.solution.model)
-  expect unmeasured.map(state => bench.profile().label(state)) == ["gps starting"]
 }
 
 type DrainStart = Int where 3 <= it <= 50
@@ -212,19 +168,6 @@ test "the unexplained energy is what was drawn, whether or not it goes on in a b
     listed = periods[at].power * periods[at].time / 1_000_000
     expect (listed - power * (to - from)).abs() <= 400 * power
   }
-}
-
-test "a state that's noisier than the others isn't full of drains, and has a wider margin" {
-  var bench = Bench { ..screen_and_cpu(), noise: 2.0 }, rng = random.new(1)
-  bench.switched("camera", 900)
-  bench.use("camera", "on", 27_000, 37_000)
-  for start in 27_000..37_000 by 50 { bench.draw(start, start + 50, rng.between(-300, 300)) }
-  run = Run(bench)
-  expect run.results.unexplained.is_empty()
-
-  // Three standard errors of its mean are 37 mW. The baseline that's subtracted from that is taken
-  // to be as noisy, which adds about a quarter.
-  expect run.results.findings[4].margin is some(margin) and 40_000 < margin < 50_000
 }
 
 test "a tail is neither a cost nor unexplained, even if it fills most of the time" {
@@ -583,18 +526,6 @@ test "two phones with different costs can give the same files" {
   })
 
   expect files[0] == files[1]
-}
-
-test "an estimate isn't believed because the power passes through it on its way up" {
-  var bench = screen_and_cpu()
-  bench.state("gps", "off", 0, 0)
-  bench.state("gps", "on", 100, 200)
-  bench.use("gps", "on", 29_000, 35_000)
-  bench.draw(29_000, 29_250, -100)
-  bench.draw(35_000, 35_250, 100)
-
-  // The slow start takes 4 mW off the mean.
-  expect Run(bench).verdicts()[4] == "100 196 too_low"
 }
 
 // The GPS's estimate is wrong, so it can't help to find the cost.

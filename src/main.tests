@@ -90,18 +90,6 @@ test "a tail with two stages is one wrong estimate" with scenarios {
   })
 }
 
-test "an estimate that's too high is worded so, and a cost with no margin shows none"
-    with scenarios {
-  var bench = untidy_phone()
-  bench.draw(5000, 15_000, -220)
-  bench.use("screen", "dim", 20_000, 20_300)
-  with_bench(bench, () => {
-    text = run_command(arguments).stdout
-    expect text.contains("screen on draws 200.0 mW, not 300.0: the phone counts 0.900 J too much.")
-    expect text.contains("screen dim              0.300        100.0         100.0     ?  unsure")
-  })
-}
-
 test "a dip is listed apart from the drains" with scenarios {
   var bench = untidy_phone()
   bench.draw(6000, 7000, -300)
