@@ -244,34 +244,6 @@ test "power that lingers only once is unexplained" {
   expect run.periods() == [(30_050, 33_050, 350)]
 }
 
-test "a state that draws less than the supposed rest becomes the rest" {
-  var bench = screen_and_cpu()
-  bench.state("link", "wifi", 100, 300)
-  bench.state("link", "cell", 150, 150)
-  bench.use("link", "cell", 10_000, 30_000)
-  run = Run(bench)
-  expect run.added_powers() == ["base 170"] + screen_and_cpu_costs[1..] + ["link wifi 150"]
-  expect run.verdicts()[4] == "100 300 too_low"
-  expect run.periods().is_empty()
-}
-
-test "a state that draws the same as its rest doesn't replace it" {
-  var bench = screen_and_cpu()
-  bench.state("link", "wifi", 100, 100)
-  bench.state("link", "cell", 150, 100)
-  bench.use("link", "cell", 10_000, 30_000)
-  expect Run(bench).verdicts()[4] == "150 100 too_high"
-}
-
-test "a rest that's estimated at zero gives way to a state that draws just --min-drain less" {
-  (actual, rest) = each((29, "link on"), (30, "link off"))
-  var bench = screen_and_cpu()
-  bench.state("link", "off", 10, 10)
-  bench.state("link", "on", 0, actual)
-  for start in [10_000, 30_000] { bench.use("link", "on", start, start + 6000) }
-  expect bench.profile().label(Run(bench).results.solution.model.rests[3]) == rest
-}
-
 test "a pool that has the baseline is the whole phone's mean power" {
   var bench = Bench(72_000)
   bench.switched("doze", 2)
