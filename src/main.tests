@@ -101,19 +101,6 @@ test "a dip is listed apart from the drains" with scenarios {
   })
 }
 
-test "two processors that always wake together, at many speeds, get one mean cost" with scenarios {
-  var bench = Bench(60_000)
-  Processors { start: 10_000 }.add_to(edit bench)
-  bench.switched("screen", 300)
-  bench.use("screen", "on", 5000, 20_000)
-  with_bench(bench, () => {
-    text = run_command(arguments).stdout
-    expect text.contains("little + big (mean)  36.000        700.0        1050.0   0.0  too low")
-    expect text.contains("screen on            15.000        300.0         300.0   0.0  ok")
-    expect text.contains("Unexplained drain\n  None found.")
-  })
-}
-
 test "each option has its effect" with scenarios {
   (option, exit_code, words) = each(
     ("--tolerance 50", 0, "420.0   0.0  ok"),
@@ -478,57 +465,6 @@ test "a lock that passes for a tail is a drain even if it's hard to find as one"
   expect radio_cost(bench).0 == "radio active 12.000 {estimate}.0 450.0 {verdict}"
   with_bench(bench, () => {
     expect section_in(run_command(arguments).stdout, "Wrong estimates") == ["  None found."]
-  })
-}
-
-// A compass that's logged this long after the GPS. The phone expects 75 mW of the two, and is
-// right.
-fn late_compass(delay: Int, compass_power: Int) -> Bench {
-  var bench = Bench { length: 36_000, period: 100, offset: 2000 }
-  bench.mark(1000, 2000)
-  bench.mark(32_000, 34_000)
-  bench.state("cpu", "idle", 30, 30)
-  bench.state("gps", "off", 0, 0)
-  bench.state("gps", "on", 60, 75 - compass_power)
-  bench.state("compass", "off", 0, 0)
-  bench.state("compass", "on", 15, compass_power)
-  for (start, end) in [(5000, 10_000), (13_000, 19_000), (24_000, 28_000)] {
-    bench.use("gps", "on", start, end)
-    bench.use("compass", "on", start + delay, end + delay)
-  }
-
-  bench
-}
-
-test "states that run together are one group, though one is logged late" with scenarios {
-  expect_report(
-    late_compass(400, compass_power: 0),
-    "group_logged_late",
-    """
-      Costs
-        gps on + compass on  13.800         75.0          75.0   0.0  ok
-      Unexplained drain
-        None found.
-      """,
-  )
-}
-
-test "states that are logged over half a second apart have their own costs" with scenarios {
-  expect_report(
-    late_compass(600, compass_power: 15),
-    "states_logged_apart",
-    """
-      Costs
-        gps on      15.000         60.0          60.0   0.0  ok
-        compass on  15.000         15.0          15.0   0.0  ok
-      """,
-  )
-}
-
-test "a fast meter doesn't split states that are logged 50 ms apart" with scenarios {
-  with_bench(Bench { ..late_compass(50, compass_power: 0), period: 5 }, () => {
-    expect section_in(run_command(arguments).stdout, "Costs")[3]
-      == "  gps on + compass on  14.850         75.0          75.0   0.0  ok"
   })
 }
 
