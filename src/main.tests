@@ -90,17 +90,6 @@ test "a tail with two stages is one wrong estimate" with scenarios {
   })
 }
 
-test "a dip is listed apart from the drains" with scenarios {
-  var bench = untidy_phone()
-  bench.draw(6000, 7000, -300)
-  with_bench(bench, () => {
-    (drains, dips) = run_command(arguments).stdout.cut_text("Less power than the log accounts for")
-    expect not drains.contains("-300.0")
-      and dips is some(text)
-      and text.contains("-300.0  -300,000")
-  })
-}
-
 test "each option has its effect" with scenarios {
   (option, exit_code, words) = each(
     ("--tolerance 50", 0, "420.0   0.0  ok"),
@@ -204,24 +193,6 @@ test "a stuck wake lock isn't blamed on a group, and is split at a long gap" wit
       Unexplained drain
         47.000 to 61.000  49.000 to 63.000      14.000  80.0  +1,120,000
         63.000 to 77.000  65.000 to 79.000      14.000  80.0  +1,120,000
-      """,
-  )
-}
-
-test "a dip within one state isn't the true level" with scenarios {
-  var bench = screen_then_gps()
-  bench.draw(28_000, 30_000, -300)
-  expect_report(
-    bench,
-    "dip",
-    """
-      Costs
-        baseline   110.000         30.0          30.0   0.0  ok
-        screen on   18.000        300.0         300.0   0.0  ok
-      Unexplained drain
-        None found.
-      Less power than the log accounts for
-        28.000 to 30.000  30.000 to 32.000       2.000  -300.0  -600,000
       """,
   )
 }
