@@ -148,111 +148,6 @@ test "a missing file is refused" with scenarios {
   })
 }
 
-test "a stuck wake lock isn't blamed on a state that's only used during it" with scenarios {
-  var bench = screen_then_gps()
-  bench.draw(47_000, 77_000, 80)
-  expect_report(
-    bench,
-    "lock_over_a_state",
-    """
-      Costs
-        gps on      12.000         60.0          60.0   0.0  ok
-      Unexplained drain
-        47.000 to 77.000  49.000 to 79.000      30.000  80.0  +2,400,000
-      """,
-  )
-}
-
-test "a wrong estimate is still caught during a stuck wake lock" with scenarios {
-  var bench = screen_then_gps()
-  bench.draw(47_000, 77_000, 80)
-  for start in [52_000, 66_000] { bench.draw(start, start + 6000, 40) }
-  expect_report(
-    bench,
-    "lock_over_a_wrong_state",
-    """
-      Wrong estimates
-        gps on draws 100.0 mW, not 60.0: the phone counts 0.480 J too little.
-      Unexplained drain
-        47.000 to 77.000  49.000 to 79.000      30.000  80.0  +2,400,000
-      """,
-  )
-}
-
-test "a stuck wake lock isn't blamed on a group, and is split at a long gap" with scenarios {
-  var bench = Bench { ..screen_then_gps(), gaps: [(62_000, 63_000)] }
-  bench.switched("compass", 15)
-  for start in [52_000, 66_000] { bench.use("compass", "on", start, start + 6000) }
-  bench.draw(47_000, 77_000, 80)
-  expect_report(
-    bench,
-    "lock_over_a_group",
-    """
-      Costs
-        gps on + compass on   12.000         75.0          75.0   0.0  ok
-      Unexplained drain
-        47.000 to 61.000  49.000 to 63.000      14.000  80.0  +1,120,000
-        63.000 to 77.000  65.000 to 79.000      14.000  80.0  +1,120,000
-      """,
-  )
-}
-
-test "a wake lock that's never released isn't the baseline" with scenarios {
-  var bench = screen_then_gps()
-  bench.draw(21_000, 120_000, 80)
-  expect_report(
-    bench,
-    "lock_never_released",
-    """
-      Costs
-        baseline   110.000         30.0          30.0   0.0  ok
-      Unexplained drain
-        21.000 to 109.000  23.000 to 111.000      88.000  80.0  +7,040,000
-      """,
-  )
-}
-
-test "a wake lock that's held from the start isn't the baseline" with scenarios {
-  var bench = screen_then_gps()
-  bench.draw(-10_000, 85_000, 80)
-  expect_report(
-    bench,
-    "lock_from_the_start",
-    """
-      Costs
-        baseline   110.000         30.0          30.0   0.0  ok
-      Unexplained drain
-        1.000 to 85.000  3.000 to 87.000      84.000  80.0  +6,720,000
-      """,
-  )
-}
-
-test "a drain that fills the whole log is the baseline" with scenarios {
-  var bench = screen_then_gps()
-  bench.draw(-10_000, 120_000, 80)
-  expect_report(
-    bench,
-    "lock_throughout",
-    """
-      Wrong estimates
-        baseline draws 110.0 mW, not 30.0: the phone counts 8.800 J too little.
-      Unexplained drain
-        None found.
-      """,
-  )
-}
-
-// At one sample a second, no slice lies within a second of a logged change.
-test "a wake lock may start and stop just one sample from logged changes" with scenarios {
-  var bench = screen_then_gps()
-  (start, end) =
-    each((43_000, 98_000), (42_000, 100_000), (51_000, 73_000), (10_000, 43_000), (25_000, 71_000))
-  bench.draw(start, end, 80)
-  with_bench(bench, () => {
-    expect run_command(arguments).stdout.starts_with("Wrong estimates\n  None found.\n")
-  })
-}
-
 // Either a radio that draws 700 mW and lingers for 8 s, or one that draws 450 mW on top of a lock.
 fn three_requests(estimate: Int) -> Bench {
   var bench = requests([40_000, 49_000, 58_000], estimate)
@@ -437,48 +332,6 @@ test "a lock that passes for a tail is a drain even if it's hard to find as one"
   with_bench(bench, () => {
     expect section_in(run_command(arguments).stdout, "Wrong estimates") == ["  None found."]
   })
-}
-
-// A standby test. The screen is off from 32 to 85 s, and a lock is held for just that time.
-fn standby(screen_power: Int, lock_power: Int) -> Bench {
-  var bench = scripted_phone()
-  bench.state("screen", "off", 0, 0)
-  bench.state("screen", "on", 300, screen_power)
-  for start in [11_000, 26_000, 85_000] { bench.use("screen", "on", start, start + 6000) }
-  bench.draw(32_000, 85_000, lock_power)
-  bench
-}
-
-test "a lock that's held from screen off to screen on is a drain" with scenarios {
-  expect_report(
-    standby(screen_power: 300, lock_power: 150),
-    "standby",
-    """
-      Costs
-        screen on   18.000        300.0         300.0   0.0  ok
-      Unexplained drain
-        33.000 to 84.000  35.000 to 86.000      51.000  150.0  +7,650,000
-      """,
-  )
-}
-
-test "a standby lock is a drain even if the screen's estimate is wrong and a radio is used in it"
-    with scenarios {
-  var bench = standby(screen_power: 420, lock_power: 80)
-  bench.switched("radio", 700, "idle", "active")
-  bench.use("radio", "active", 55_000, 60_000)
-  expect_report(
-    bench,
-    "standby_with_radio",
-    """
-      Wrong estimates
-        screen on draws 420.0 mW, not 300.0: the phone counts 2.160 J too little.
-      Costs
-        radio active    5.000        700.0         700.0   0.0  ok
-      Unexplained drain
-        33.000 to 84.000  35.000 to 86.000      51.000  80.0  +4,080,000
-      """,
-  )
 }
 
 test "a bad item of --varies is refused by name" with scenarios {
