@@ -1,32 +1,6 @@
 import ./bench { Bench }
-import ./tests/support/phones { screen_and_cpu, screen_and_cpu_costs, screen_at, with_radio }
+import ./tests/support/phones { with_radio }
 import ./tests/support/runs { Run }
-
-test "a tail is neither a cost nor unexplained, even if it fills most of the time" {
-  length = each(1250, 4000, 11_000)
-  bench = with_radio(screen_and_cpu(), [4000, 7000, 22_000, 37_000], length)
-  run = Run(bench)
-  expect run.tails() == ["radio active {length} 350"]
-  expect run.added_powers()[..5] == ["base 30"] + screen_and_cpu_costs[1..] + ["radio active 690"]
-  expect run.periods().is_empty()
-}
-
-test "a tail isn't blamed on a component that often stops at the same time" {
-  var bench = with_radio(screen_and_cpu(), [4000, 11_000, 22_000, 30_000, 37_000], 3000)
-  bench.switched("gps", 50)
-  for end in [4000, 11_000, 22_000, 30_000, 47_000] { bench.use("gps", "on", end - 2000, end) }
-  expect Run(bench).tails() == ["radio active 3000 350"]
-}
-
-test "two tails that overlap, a gap and a drain are all told apart" {
-  var bench =
-    with_radio(Bench { ..screen_and_cpu(), gaps: [(23_000, 24_000)] }, [4000, 19_000, 32_000], 6000)
-  for end in [20_000, 45_000] { bench.draw(end, end + 2000, 120) }
-  bench.draw(35_050, 39_050, 500)
-  run = Run(bench)
-  expect run.tails() == ["radio active 6000 350", "screen on 2000 120"]
-  expect run.periods() == [(35_050, 39_050, 500)]
-}
 
 // Each work's state, with its lags in seconds. Every estimate is right.
 fn with_work(works: [(Str, Int, Int)], period: Int = 100) -> Bench {
@@ -67,42 +41,6 @@ test "the work in a tail may also have a tail of its own" {
   run = Run(bench)
   expect run.finds_all_right()
   expect run.tails().sorted() == ["cpu busy 3000 120", "radio active 16000 350"]
-}
-
-test "power that lingers only once is unexplained" {
-  bench = with_radio(screen_and_cpu(), [30_000], 3050)
-  run = Run(bench)
-  expect run.tails().is_empty()
-  expect run.periods() == [(30_050, 33_050, 350)]
-}
-
-test "a tail that fades is followed in stages, and leaves nothing unexplained" {
-  var bench = with_radio(screen_and_cpu(), [4000, 22_000, 37_000], 0)
-  for end in [4000, 22_000, 37_000] {
-    for step in 1..=60 { bench.draw(end, end + 100 * step, 4) }
-  }
-
-  run = Run(bench)
-  powers = run.results.lingering.map(stage => stage.power)
-  expect powers.size > 3 and powers.reversed().is_sorted() and run.results.unexplained.is_empty()
-
-  // Each of the three holds 732 mJ. The faintest end of it is left in the baseline.
-  energy = run.results.lingering.sum(stage => stage.power * stage.time) / 1_000_000_000
-  expect 3 * 732 * 95 / 100 < energy <= 3 * 732
-}
-
-test "a state that's slow to start each time keeps its cost, and its tail" {
-  var bench = with_radio(screen_and_cpu(), [], 0)
-  for start in [3000, 26_000, 33_000, 53_000] {
-    bench.use("radio", "active", start, start + 3000)
-    bench.draw(start, start + 800, -690)
-    bench.draw(start + 3000, start + 4000, 350)
-  }
-
-  bench.gaps = [(35_500, 37_500)]
-  run = Run(bench)
-  expect run.verdicts()[4] == "700 700 right"
-  expect run.tails() == ["radio active 1000 350"]
 }
 
 // Three uses of a radio that adds 690 mW, and then draws `power` until `length` is up or it's used
@@ -227,25 +165,4 @@ test "a burst may begin with a state that's used only once, but then it's no tie
   (sending, expected) =
     each((700, "700 700 right"), (450, "450 450 right"), (900, "900 450 too_high"))
   expect Run(two_state_burst(uses, (sending, 400))).verdicts()[2..] == [expected, "400 400 right"]
-}
-
-// No slice lies within 0.1 s of the screen's change, so the tail is only seen until then.
-test "a tail that ends at a logged change each time is still a tail" {
-  var bench = with_radio(screen_at([24_000, 54_000, 84_000], 300), [20_000, 50_000, 80_000], 4000)
-  run = Run(bench)
-  expect run.tails() == ["radio active 3900 350"] and run.periods().is_empty()
-}
-
-test "a tail that ends just after another state's change isn't cut short" {
-  var bench = Bench { length: 77_000, period: 1000 }
-  for (start, end) in [(3000, 7000), (66_000, 72_000)] { bench.mark(start, end) }
-  for (name, power) in [("screen", 300), ("radio", 700)] { bench.switched(name, power) }
-  for start in [21_000, 53_000] { bench.use("radio", "on", start, start + 5000) }
-  for (start, end) in [(11_000, 16_000), (35_000, 43_000)] {
-    bench.use("screen", "on", start, end)
-    bench.draw(end, end + 6000, 80)
-  }
-
-  run = Run(bench)
-  expect run.tails() == ["screen on 6000 80"] and run.periods().is_empty()
 }

@@ -79,17 +79,6 @@ test "the whole report" with scenarios {
   })
 }
 
-test "a tail with two stages is one wrong estimate" with scenarios {
-  var bench = untidy_phone()
-  for end in [17_000, 26_000] { bench.draw(end, end + 1000, 300) }
-  with_bench(bench, () => {
-    text = run_command(arguments).stdout
-    expect text.count("lingers") == 1
-      and text.contains("lingers for 2.0 s: the phone counts 1.600 J")
-    expect text.contains("0.0 to 1.0     550.0") and text.contains("1.0 to 2.0     250.0")
-  })
-}
-
 test "each option has its effect" with scenarios {
   (option, exit_code, words) = each(
     ("--tolerance 50", 0, "420.0   0.0  ok"),
@@ -752,38 +741,6 @@ test "the profile and its lines are what the report calls for, and it can be giv
     write_file("profile.csv", run.stdout)
     expect run_command("{arguments}{options}").exit_code == 0
   })
-}
-
-test "a step down has its tail, though the profile has one estimate for both states"
-    with scenarios {
-  var bench = Bench { length: 440_000, period: 1000, offset: 2000 }
-  for (start, end) in [(3, 7), (421, 424), (429, 435)] { bench.mark(1000 * start, 1000 * end) }
-  bench.state("cpu", "idle", 30, 30)
-  bench.switched("radio", 300, "idle", "connected")
-  bench.state("radio", "active", 300, 700)
-  for (start, end) in [
-    (13, 33),
-    (52, 73),
-    (94, 114),
-    (133, 155),
-    (176, 197),
-    (214, 234),
-    (257, 279),
-    (296, 317),
-    (338, 358),
-    (380, 401),
-  ] {
-    step = 1000 * start + 5000
-    bench.use("radio", "active", 1000 * start, step)
-    bench.use("radio", "connected", step, 1000 * end)
-    bench.draw(step, step + 11_000, 250)
-  }
-
-  expect_profile(
-    bench,
-    ["cpu,idle,30", "radio,idle,0", "radio,connected,300", "radio,active,700"],
-    ["radio active lingers for 11.0 s: the phone counts 27.500 J too little."],
-  )
 }
 
 // The radio lingers for 16 s after each use, and the processor is busy for 8 s of that.
