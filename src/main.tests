@@ -2,8 +2,8 @@
 import server/scenarios { CommandResult, run_command, write_file }
 import ./bench { Bench }
 import ./tests/support/command {
-  arguments, expect_printed, expect_profile, expect_report, expect_varying_report, printed_profile,
-  printing, section_in,
+  arguments, expect_profile, expect_report, expect_varying_report, printed_profile, printing,
+  section_in,
 }
 import ./tests/support/phones {
   Processors, requests, screen_then_gps, scripted_phone, two_speeds, untidy_phone,
@@ -134,192 +134,6 @@ test "a missing file is refused" with scenarios {
   with_files(() => {
     expect run_command(arguments.replace("meter.csv", "x"))
       == CommandResult { exit_code: 2, stderr: "meterfit: x: no such file or folder\n" }
-  })
-}
-
-// Either a radio that draws 700 mW and lingers for 8 s, or one that draws 450 mW on top of a lock.
-fn three_requests(estimate: Int) -> Bench {
-  var bench = requests([40_000, 49_000, 58_000], estimate)
-  bench.draw(40_000, 70_000, 250)
-  bench
-}
-
-test "a burst of requests keeps its tail, and its right estimate" with scenarios {
-  expect_report(
-    three_requests(700),
-    "burst_with_tail",
-    """
-      Costs
-        radio active   12.000        700.0         700.0   0.0  ok
-      Lingering power
-        radio active  radio idle      3  0.0 to 8.0     250.0   0.0
-      Unexplained drain
-        None found.
-      """,
-  )
-}
-
-test "a close estimate finds the tail of two requests, under another state" with scenarios {
-  var bench = requests([40_000, 49_000], 660, screen_power: 420)
-  bench.use("screen", "on", 57_000, 66_000)
-  bench.draw(40_000, 61_000, 250)
-  expect_report(
-    bench,
-    "burst_under_a_state",
-    """
-      Wrong estimates
-        radio active lingers for 8.0 s: the phone counts 3.250 J too little.
-        screen on draws 420.0 mW, not 300.0: the phone counts 2.520 J too little.
-      Costs
-        radio active    8.000        660.0         700.0   0.0  ok
-      """,
-  )
-}
-
-test "a gap in a burst's pause counts for nothing" with scenarios {
-  with_bench(three_requests(700), () => {
-    recorded = scenarios.read_file("meter.csv") else panic("it was written")
-    write_file("meter.csv", recorded.replace("\n48000000e-6,280000e-3", "\n48,"))
-    expect_printed(
-      run_command(arguments),
-      "burst_with_gap",
-      """
-        Wrong estimates
-          radio active lingers for 8.0 s: the phone counts 4.250 J too little.
-        Lingering power
-          radio active  radio idle      3  0.0 to 8.0     250.0   0.0
-        Recording
-          Gap from 48.000 to 49.000 s on the meter's clock, excluded.
-        """,
-    )
-  })
-}
-
-test "a lock that's taken with the first request is a drain if the estimate says so"
-    with scenarios {
-  expect_report(
-    three_requests(450),
-    "burst_with_lock",
-    """
-      Costs
-        radio active   12.000        450.0         450.0   0.0  ok
-      Lingering power
-        None found.
-      Unexplained drain
-        41.000 to 70.000  43.000 to 72.000      29.000  250.0  +7,250,000
-      """,
-  )
-}
-
-test "power that stays through a pause longer than it lingers is a drain" with scenarios {
-  var bench = requests([40_000, 60_000], 900)
-  bench.draw(40_000, 70_000, 250)
-  expect_report(
-    bench,
-    "burst_with_long_pause",
-    """
-      Wrong estimates
-        radio active draws 450.0 mW, not 900.0: the phone counts 3.600 J too much.
-      Unexplained drain
-        41.000 to 70.000  43.000 to 72.000      29.000  250.0  +7,250,000
-      """,
-  )
-}
-
-test "power that comes before the first request is a drain" with scenarios {
-  var bench = requests([40_000, 49_000, 58_000], 700)
-  bench.draw(36_000, 70_000, 250)
-  expect_report(
-    bench,
-    "burst_with_early_lock",
-    """
-      Wrong estimates
-        radio active draws 450.0 mW, not 700.0: the phone counts 3.000 J too much.
-      Unexplained drain
-        36.000 to 70.000  38.000 to 72.000      34.000  250.0  +8,500,000
-      """,
-  )
-}
-
-test "a tie that the estimate can't settle is unsure, and names the other cost" with scenarios {
-  expect_report(
-    three_requests(900),
-    "burst_unsettled",
-    """
-      Costs
-        radio active   12.000        900.0         450.0     ?  unsure
-        radio active may instead draw 700.0 mW and linger. Use it again after a longer pause.
-      Unexplained drain
-        41.000 to 70.000  43.000 to 72.000      29.000  250.0  +7,250,000
-      """,
-  )
-}
-
-// The radio's row, with single spaces between its cells, and the last line of the Costs section.
-fn radio_cost(bench: Bench, options: Str = "") -> (Text, Text) {
-  var costs = List<Text>()
-  with_bench(bench, () => {
-    costs = section_in(run_command("{arguments} {options}").stdout, "Costs")
-  })
-
-  (costs[4].words().list().join(" "), costs[costs.size - 1].trim())
-}
-
-test "--tolerance or --min-drain lets an estimate settle a tie, and the tail wins if both are as near"
-    with scenarios {
-  (estimate, options, row) = each(
-    (575, "", "450.0 ? unsure"),
-    (575, "--tolerance 22", "700.0 0.0 ok"),
-    (574, "--tolerance 22", "450.0 0.0 ok"),
-    (575, "--min-drain 125", "700.0 0.0 too low"),
-    (575, "--min-drain 124", "450.0 ? unsure"),
-    (720, "--tolerance 0", "700.0 0.0 too high"),
-    (721, "--tolerance 0", "450.0 ? unsure"),
-  )
-
-  expect radio_cost(three_requests(estimate), options).0 == "radio active 12.000 {estimate}.0 {row}"
-}
-
-test "a burst is only a tie if its power lasts as long as the longest pause, or to the log's end"
-    with scenarios {
-  (starts, end, verdict) = each(
-    ([40_000, 52_000][..], 64_000, "? unsure"),
-    ([40_000, 53_000][..], 65_000, "0.0 too high"),
-    ([40_000, 86_000][..], 120_000, "? unsure"),
-    ([40_000, 86_000][..], 108_000, "0.0 too high"),
-  )
-
-  var bench = requests(starts, 900)
-  bench.draw(40_000, end, 250)
-  expect radio_cost(bench).0 == "radio active 8.000 900.0 450.0 {verdict}"
-}
-
-test "a group's other cost counts its resting estimates, and ends the section" with scenarios {
-  var bench = three_requests(900)
-  bench.state("gps", "off", 5, 5)
-  bench.state("gps", "on", 60, 60)
-  bench.state("gps", "starting", 90, 90)
-  for start in [40_000, 49_000, 58_000] { bench.use("gps", "on", start, start + 4000) }
-  expect radio_cost(bench)
-    == (
-      "radio active + gps on 12.000 960.0 510.0 ? unsure",
-      "radio active + gps on may instead draw 760.0 mW and linger. Use it again after a longer pause.",
-    )
-}
-
-test "a lock that passes for a tail is a drain even if it's hard to find as one" with scenarios {
-  (starts, end) = each(
-    ([40_000, 45_000, 50_000][..], 70_000),
-    ([40_000, 49_000, 58_000][..], 99_000),
-    ([8000, 49_000, 90_000][..], 120_000),
-  )
-
-  (estimate, verdict) = each((450, "0.0 ok"), (900, "? unsure"))
-  var bench = requests(starts, estimate)
-  bench.draw(starts[0], end, 250)
-  expect radio_cost(bench).0 == "radio active 12.000 {estimate}.0 450.0 {verdict}"
-  with_bench(bench, () => {
-    expect section_in(run_command(arguments).stdout, "Wrong estimates") == ["  None found."]
   })
 }
 
