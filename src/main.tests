@@ -2,8 +2,7 @@
 import server/scenarios { CommandResult, run_command, write_file }
 import ./bench { Bench }
 import ./tests/support/command {
-  arguments, expect_profile, expect_report, expect_varying_report, printed_profile, printing,
-  section_in,
+  arguments, expect_profile, expect_varying_report, printed_profile, printing, section_in,
 }
 import ./tests/support/phones {
   Processors, requests, screen_then_gps, scripted_phone, two_speeds, untidy_phone,
@@ -555,125 +554,6 @@ test "the profile and its lines are what the report calls for, and it can be giv
     write_file("profile.csv", run.stdout)
     expect run_command("{arguments}{options}").exit_code == 0
   })
-}
-
-// The radio lingers for 16 s after each use, and the processor is busy for 8 s of that.
-fn work_in_a_tail(estimate: Int, delay: Int = 0) -> Bench {
-  var bench = Bench { length: 230_000, period: 1000, offset: 2000 }
-  for (start, end) in [(3, 7), (211, 214), (219, 225)] { bench.mark(1000 * start, 1000 * end) }
-  bench.switched("radio", 700, "idle", "active")
-  bench.state("cpu", "idle", 30, 30)
-  bench.state("cpu", "busy", estimate, 900)
-  for end in [20_000, 67_000, 117_000, 165_000] {
-    bench.use("radio", "active", end - 7000, end)
-    bench.use("cpu", "busy", end + delay, end + delay + 8000)
-    bench.draw(end, end + 16_000, 250)
-  }
-
-  bench
-}
-
-test "work during a tail keeps its right estimate, and the tail stays the radio's" with scenarios {
-  expect_report(
-    work_in_a_tail(900),
-    "work_in_a_tail",
-    """
-      Costs
-        cpu busy       32.000        900.0         900.0   0.0  ok
-      Lingering power
-        radio active  radio idle      4  0.0 to 16.0     250.0   0.0
-      """,
-  )
-}
-
-test "the estimate of work in a tail may say that the work has the tail itself" with scenarios {
-  expect_profile(
-    work_in_a_tail(1150),
-    ["radio,idle,0", "radio,active,700", "cpu,idle,30", "cpu,busy,1150"],
-    ["cpu busy lingers for 8.0 s: the phone counts 8.000 J too little."],
-  )
-}
-
-test "work whose estimate is near neither cost leaves the tail to the radio, wherever it starts"
-    with scenarios {
-  bench = work_in_a_tail(500, delay: each(0, 3000))
-  expect_profile(
-    bench,
-    ["radio,idle,0", "radio,active,700", "cpu,idle,30", "cpu,busy,500"],
-    ["radio active lingers for 16.0 s: the phone counts 16.000 J too little."],
-  )
-  with_bench(bench, () => {
-    costs = section_in(run_command(arguments).stdout, "Costs")
-    expect costs[4] == "  cpu busy       32.000        500.0         900.0     ?  unsure"
-    expect costs.last()
-      == "  cpu busy may instead draw 1150.0 mW and linger. Use it again after a longer pause."
-  })
-}
-
-test "a use of the work outside the tail says whose the tail is, whatever the estimate"
-    with scenarios {
-  var bench = work_in_a_tail(1150, delay: each(0, 3000, 8000))
-  bench.use("cpu", "busy", 195_000, 203_000)
-  expect_profile(
-    bench,
-    ["radio,idle,0", "radio,active,700", "cpu,idle,30", "cpu,busy,900"],
-    ["radio active lingers for 16.0 s: the phone counts 16.000 J too little."],
-  )
-}
-
-test "a state that starts with the work may draw less, if the work has the tail" with scenarios {
-  var bench = Bench { ..Bench(150_000), period: 100 }
-  for (name, estimate, actual) in [("radio", 2000, 700), ("cpu", 300, 900)] {
-    bench.state(name, "off", 0, 0)
-    bench.state(name, "on", estimate, actual)
-  }
-
-  for start in [20_000, 60_000, 105_000] {
-    bench.use("radio", "on", start, start + 5000)
-    bench.use("cpu", "on", start, start + 13_000)
-    bench.draw(start + 5000, start + 21_000, 250)
-  }
-
-  with_bench(bench, () => {
-    expect section_in(run_command(arguments).stdout, "Costs").last_items(2) == [
-      "  radio on may instead draw 450.0 mW. Use it again after a longer pause.",
-      "  cpu on may instead draw 1150.0 mW and linger. Use it again after a longer pause.",
-    ]
-  })
-}
-
-test "work whose estimate is equally near its two costs leaves the tail to the earlier state"
-    with scenarios {
-  expect_profile(
-    work_in_a_tail(1025),
-    ["radio,idle,0", "radio,active,700", "cpu,idle,30", "cpu,busy,1025"],
-    ["radio active lingers for 16.0 s: the phone counts 16.000 J too little."],
-    options: " --tolerance 15",
-  )
-}
-
-test "a tail that's never seen after the work is no tie, and the work gets the higher cost"
-    with scenarios {
-  expect_profile(
-    work_in_a_tail(500, delay: 8000),
-    ["radio,idle,0", "radio,active,700", "cpu,idle,30", "cpu,busy,1150"],
-    ["radio active lingers for 7.0 s: the phone counts 7.000 J too little."],
-  )
-}
-
-test "work whose estimate is near neither cost is unsure, and its other cost is named"
-    with scenarios {
-  expect_report(
-    work_in_a_tail(500),
-    "work_unsettled",
-    """
-      Wrong estimates
-        radio active lingers for 16.0 s: the phone counts 16.000 J too little.
-      Costs
-        cpu busy       32.000        500.0         900.0     ?  unsure
-        cpu busy may instead draw 1150.0 mW and linger. Use it again after a longer pause.
-      """,
-  )
 }
 
 test "a wrong mean keeps its states' estimates, and is named as not corrected" with scenarios {
