@@ -1,8 +1,8 @@
 // Phones whose states vary with their work. Times are in seconds, and powers are in milliwatts.
 import random
-import ./bench { Bench }
-import ./tests/support/phones { Processors }
-import ./tests/support/runs { Run, whole_milliwatts, whole_seconds }
+import /src/bench { Bench }
+import ./support/phones { Processors }
+import ./support/runs { Run, whole_milliwatts, whole_seconds }
 
 // The screen is allowed 90 mW either way, and a busy processor 150. The others are steady.
 fn phone() -> Bench {
@@ -70,6 +70,32 @@ test "a resting state has no allowance" {
   expect Run.varying(bench, "cpu=100,screen=100").rough_periods() == [(200, 205, 25)]
 }
 
+test "a state with a wide allowance doesn't push one with a narrow allowance out of it" {
+  var bench = phone()
+  bench.screen([80, 80, 80, -80, -80, -80])
+  bench.on("gps", 15, 125)
+  run = Run.varying(bench, "screen=30,gps=10")
+  expect run.lists_nothing() and run.costs() is [30, 296..=304, 56..=64]
+}
+
+test "a mean row takes its states' largest percentage of what it adds" {
+  var bench = Bench { ..phone(), period: 100 }
+  Processors {
+    start: 20_000,
+    length: 5000,
+    pause: 2000,
+    asleep: 0,
+    estimate: 50,
+    actual: 50,
+  }.add_to(edit bench)
+
+  for at in 0..36 { bench.vary(21_000 + 7000 * at, [70, -70]) }
+  run = Run.varying(bench, "little=5,big=20")
+  row = run.results.findings[2]
+  expect row.is_pool and row.allowance == 70_000 and run.excesses(2) == List.filled(36, 0)
+  expect run.lists_nothing() and row.verdict == :right
+}
+
 test "a steady state's cost owes nothing to its time beside a varying one" {
   var bench = phone()
   bench.screen([80, -80, 0, 0])
@@ -77,43 +103,6 @@ test "a steady state's cost owes nothing to its time beside a varying one" {
   run = Run.varying(bench)
   expect run.costs() == [30, 300, 60] and run.lists_nothing()
   expect run.results.findings[3].margin is some(margin) and margin < 50  // printed as 0.0
-}
-
-// Uses the radio for 4 s, and adds a tail of 6 s.
-fn Bench.radio(edit self, starts: [Int], tail: Int) {
-  for start in starts {
-    @on("radio", start, start + 4)
-    @add(start + 4, start + 10, tail)
-  }
-}
-
-test "a tail under a varying state is listed if it's outside the allowance" {
-  var bench = phone()
-  bench.screen([0, 0, 0, 0, 0, 0])
-  power = each(180, 400)
-  bench.radio([22, 62, 102, 142], power)
-  for start in [26, 33, 66, 73, 106, 113] { bench.vary(1000 * start, [0, 25, -25, 0]) }
-  run = Run.varying(bench)
-  expect run.rough_tails() == [(6, power)] and run.rough_periods() == []
-}
-
-test "variation that follows each ending isn't a tail, though it steps by twice the allowance" {
-  var bench = phone()
-  bench.screen([0, 0, 0, 0])
-  bench.radio([22, 62, 102, 142], 85)
-  for start in [32, 72, 112, 152] { bench.add(start, start + 6, -85) }
-  expect Run.varying(bench).lists_nothing()
-}
-
-test "a tail that's seen while nothing varies also counts where the allowance hides it" {
-  var bench = phone()
-  bench.screen([20, -20, 20, -20])
-  bench.radio([22, 62, 102, 142, 200, 240], 50)
-  run = Run.varying(bench)
-  expect run.rough_tails() == [(6, 50)]
-    and run.rough_periods() == []
-    and run.costs()[..2] == [30, 300]
-  expect run.results.lingering[0].count == 6
 }
 
 type Excess = Int where -45 <= it <= 45
@@ -176,6 +165,25 @@ test "a state that's mostly in unexplained periods has no margin, however many u
   expect Run.varying(bench).margin(2) is none
 }
 
+test "a baseline that's only measured beside varying states is exact, and has measurements" {
+  var bench = phone()
+  bench.on("screen", 0, 3)
+  bench.on("screen", 7, 150)
+  bench.on("cpu", 100, 289)
+  bench.on("cpu", 295, 300)
+  run = Run.varying(bench, "screen=1,cpu=100")
+  expect run.results.findings.map(row => row.corrected) == [30_000, 2_000_000, 630_000, 300_000]
+  expect run.excesses(0) == List.filled(10, 0) and run.margin(0) == 0
+}
+
+test "a drain that's only in varying time, and within the allowance, counts in the cost" {
+  var bench = Bench { ..phone(), period: 100 }
+  bench.screen([0, 0, 0, 0])
+  bench.add(25, 35, 40)
+  run = Run.varying(bench)
+  expect run.costs() == [30, 305] and run.lists_nothing()
+}
+
 test "a drain through varying uses moves no cost, and stays a drain if they run low" {
   var bench = phone()
   bench.screen([60, -60, -60, 60])
@@ -214,14 +222,6 @@ test "a long stretch that's left out takes no margin from the other rows" {
   expect run.margin(0) == 0 and run.excesses(2) == []
 }
 
-test "a drain that's only in varying time, and within the allowance, counts in the cost" {
-  var bench = Bench { ..phone(), period: 100 }
-  bench.screen([0, 0, 0, 0])
-  bench.add(25, 35, 40)
-  run = Run.varying(bench)
-  expect run.costs() == [30, 305] and run.lists_nothing()
-}
-
 test "a drain that's too strong to hide is followed into a use, which is still measured" {
   var bench = phone()
   bench.screen([0, 0, 0, 0])
@@ -241,14 +241,6 @@ test "a drain is followed through time that varies too little to hide it" {
   expect run.costs() == [30, 300, 60] and run.rough_periods() is [(50, 100, _)]
 }
 
-test "a state with a wide allowance doesn't push one with a narrow allowance out of it" {
-  var bench = phone()
-  bench.screen([80, 80, 80, -80, -80, -80])
-  bench.on("gps", 15, 125)
-  run = Run.varying(bench, "screen=30,gps=10")
-  expect run.lists_nothing() and run.costs() is [30, 296..=304, 56..=64]
-}
-
 test "a drain isn't blamed on a steady state that's only switched while another varies" {
   var bench = phone()
   bench.screen([0, 0, 0, 0, 0, 0])
@@ -256,6 +248,138 @@ test "a drain isn't blamed on a steady state that's only switched while another 
   bench.add(85, 250, 40)
   run = Run.varying(bench)
   expect run.costs() == [30, 300, 60] and run.rough_periods() == [(85, 250, 40)]
+}
+
+test "a lock that the uses beside it plainly don't have leaves neither out" {
+  var bench = phone()
+  bench.screen([0, 0, 0, 0])
+  for start in [76, 100] {
+    bench.vary(1000 * start, [-50, -50, 50, 50][..].map(each => if start == 76 {
+      each
+    } else {
+      -each
+    }))
+  }
+
+  bench.add(80, 100, 150)
+  run = Run.varying(bench)
+  expect run.rough_periods() is [(_, _, 150)] and run.excesses(2) is some([_, _, _, _])
+}
+
+test "a drain over a steady state's only time without variation isn't taken for its cost" {
+  var bench = phone()
+  bench.screen([0, 0, 0, 0])
+  for (start, end) in [(25, 35), (65, 75), (105, 115), (170, 176)] { bench.on("gps", start, end) }
+  bench.add(170, 176, 400)
+  run = Run.varying(bench)
+  expect run.costs() == [30, 300, 60] and run.rough_periods() is [(170 | 171, 175 | 176, 400)]
+}
+
+test "a gap splits a drain that runs through varying time, and moves no cost" {
+  var bench = Bench { ..phone(), gaps: [(68_000, 72_000)] }
+  bench.screen([10, 0, -20, 10])
+  bench.add(50, 90, 40)
+  run = Run.varying(bench)
+  expect run.rough_periods() is [(50, 67 | 68, 40), (72, 90, 40)]
+    and run.excesses(2) is some([_, _, _, _])
+  expect run.costs() == [30, 300]
+}
+
+test "a stretch of varying time goes on from one row to the next" {
+  var bench = phone()
+  bench.screen([0, 0, 0, 0, 0])
+  for start in [80, 225, 240, 255, 270] { bench.on("cpu", start, start + 10) }
+  (end, seen_until, count) = each((95, 95, 5), (65, 60, 4), (85, 60, 4))
+  bench.add(50, end, 40)
+  run = Run.varying(bench)
+  expect run.rough_periods() is [(50, to, 40)] and (to == seen_until or to == seen_until - 1)
+  expect run.costs() == [30, 630, 300] and [2, 3].all(row => run.excesses(row)?.size == count)
+}
+
+// The same recording could be one lock that runs through the uses, at a cost of 260.
+test "locks that fill a varying state's pauses get no right estimate called wrong" {
+  var bench = phone()
+  bench.screen([5, -5, 5, -5, 5, -5])
+  for start in 40..220 by 40 { bench.add(start, start + 20, 40) }
+  run = Run.varying(bench)
+  expect run.costs() == [30, 300] and run.results.findings[2].verdict == :unsure
+  expect run.rough_periods().map(each => each.2) == [40, 40, 40, 40, 40]
+}
+
+test "locks in a varying state's pauses are one lock if the estimate fits that, or fits neither" {
+  var bench = phone()
+  cost = each(300, 200)
+  bench.screen([5, -5, 5, -5, 5, -5][..].map(excess => cost - 300 + excess))
+  bench.add(30, 230, 40)
+  run = Run.varying(bench)
+  expect run.costs() == [30, cost] and run.rough_periods() is [(_, _, 40)]
+}
+
+// Uses the radio for 4 s, and adds a tail of 6 s.
+fn Bench.radio(edit self, starts: [Int], tail: Int) {
+  for start in starts {
+    @on("radio", start, start + 4)
+    @add(start + 4, start + 10, tail)
+  }
+}
+
+test "a tail under a varying state is listed if it's outside the allowance" {
+  var bench = phone()
+  bench.screen([0, 0, 0, 0, 0, 0])
+  power = each(180, 400)
+  bench.radio([22, 62, 102, 142], power)
+  for start in [26, 33, 66, 73, 106, 113] { bench.vary(1000 * start, [0, 25, -25, 0]) }
+  run = Run.varying(bench)
+  expect run.rough_tails() == [(6, power)] and run.rough_periods() == []
+}
+
+test "variation that follows each ending isn't a tail, though it steps by twice the allowance" {
+  var bench = phone()
+  bench.screen([0, 0, 0, 0])
+  bench.radio([22, 62, 102, 142], 85)
+  for start in [32, 72, 112, 152] { bench.add(start, start + 6, -85) }
+  expect Run.varying(bench).lists_nothing()
+}
+
+test "a tail that's seen while nothing varies also counts where the allowance hides it" {
+  var bench = phone()
+  bench.screen([20, -20, 20, -20])
+  bench.radio([22, 62, 102, 142, 200, 240], 50)
+  run = Run.varying(bench)
+  expect run.rough_tails() == [(6, 50)]
+    and run.rough_periods() == []
+    and run.costs()[..2] == [30, 300]
+  expect run.results.lingering[0].count == 6
+}
+
+test "a tail that's outside the allowance is found in noise, though the lulls go on at rest" {
+  var bench = Bench { ..phone(), period: 100, noise: 5.0, seed: each(0..5) }
+  bench.screen([0, 0, 0, 0, 0, 0])
+  bench.radio([22, 62, 102], 160)
+  run = Run.varying(bench)
+  expect run.rough_tails() is [(6, 158..=162)] and run.rough_periods() == []
+}
+
+test "a tail is found though a varying state runs low as it starts" {
+  var bench = phone()
+  bench.screen([0, 0, 0, 0])
+  bench.radio([33, 73, 113], 50)
+  for start in [24, 64, 104] {
+    bench.add(start, start + 3, 80)
+    bench.add(start + 13, start + 16, -80)
+  }
+
+  for end in [43, 83, 123] { bench.add(end, end + 4, 50) }
+  run = Run.varying(bench)
+  expect run.rough_tails() == [(10, 50)] and run.rough_periods() == []
+}
+
+test "a varying state's own tail is listed, though it's less than that state's allowance" {
+  var bench = phone()
+  bench.radio([20, 50, 80, 110], 30)
+  for start in [21, 51, 81, 111] { bench.vary(1000 * start, [100, -100]) }
+  run = Run.varying(bench, "radio=20")
+  expect run.rough_tails() == [(6, 30)] and run.rough_periods() == [] and run.costs() == [30, 700]
 }
 
 // Uses the radio five times for 6 s, with pauses of 5 s. Extra power lasts until 8 s after that.
@@ -283,25 +407,6 @@ test "the estimate settles a varying state's tie, whether or not the allowance h
   expect unsettled.other_cost is some(other)
     and whole_milliwatts(other.power) == 700
     and unsettled.margin is none
-}
-
-// The same recording could be one lock that runs through the uses, at a cost of 260.
-test "locks that fill a varying state's pauses get no right estimate called wrong" {
-  var bench = phone()
-  bench.screen([5, -5, 5, -5, 5, -5])
-  for start in 40..220 by 40 { bench.add(start, start + 20, 40) }
-  run = Run.varying(bench)
-  expect run.costs() == [30, 300] and run.results.findings[2].verdict == :unsure
-  expect run.rough_periods().map(each => each.2) == [40, 40, 40, 40, 40]
-}
-
-test "locks in a varying state's pauses are one lock if the estimate fits that, or fits neither" {
-  var bench = phone()
-  cost = each(300, 200)
-  bench.screen([5, -5, 5, -5, 5, -5][..].map(excess => cost - 300 + excess))
-  bench.add(30, 230, 40)
-  run = Run.varying(bench)
-  expect run.costs() == [30, cost] and run.rough_periods() is [(_, _, 40)]
 }
 
 test "a burst's tail is found though the allowance hides its first pause, or its end" {
@@ -376,111 +481,6 @@ test "power that stays within the allowance is never listed, and the costs are i
   for row in run.results.findings {
     expect (row.corrected - (row.estimate else continue)).abs() <= 10
   }
-}
-
-test "a baseline that's only measured beside varying states is exact, and has measurements" {
-  var bench = phone()
-  bench.on("screen", 0, 3)
-  bench.on("screen", 7, 150)
-  bench.on("cpu", 100, 289)
-  bench.on("cpu", 295, 300)
-  run = Run.varying(bench, "screen=1,cpu=100")
-  expect run.results.findings.map(row => row.corrected) == [30_000, 2_000_000, 630_000, 300_000]
-  expect run.excesses(0) == List.filled(10, 0) and run.margin(0) == 0
-}
-
-test "a tail that's outside the allowance is found in noise, though the lulls go on at rest" {
-  var bench = Bench { ..phone(), period: 100, noise: 5.0, seed: each(0..5) }
-  bench.screen([0, 0, 0, 0, 0, 0])
-  bench.radio([22, 62, 102], 160)
-  run = Run.varying(bench)
-  expect run.rough_tails() is [(6, 158..=162)] and run.rough_periods() == []
-}
-
-test "a tail is found though a varying state runs low as it starts" {
-  var bench = phone()
-  bench.screen([0, 0, 0, 0])
-  bench.radio([33, 73, 113], 50)
-  for start in [24, 64, 104] {
-    bench.add(start, start + 3, 80)
-    bench.add(start + 13, start + 16, -80)
-  }
-
-  for end in [43, 83, 123] { bench.add(end, end + 4, 50) }
-  run = Run.varying(bench)
-  expect run.rough_tails() == [(10, 50)] and run.rough_periods() == []
-}
-
-test "a lock that the uses beside it plainly don't have leaves neither out" {
-  var bench = phone()
-  bench.screen([0, 0, 0, 0])
-  for start in [76, 100] {
-    bench.vary(1000 * start, [-50, -50, 50, 50][..].map(each => if start == 76 {
-      each
-    } else {
-      -each
-    }))
-  }
-
-  bench.add(80, 100, 150)
-  run = Run.varying(bench)
-  expect run.rough_periods() is [(_, _, 150)] and run.excesses(2) is some([_, _, _, _])
-}
-
-test "a drain over a steady state's only time without variation isn't taken for its cost" {
-  var bench = phone()
-  bench.screen([0, 0, 0, 0])
-  for (start, end) in [(25, 35), (65, 75), (105, 115), (170, 176)] { bench.on("gps", start, end) }
-  bench.add(170, 176, 400)
-  run = Run.varying(bench)
-  expect run.costs() == [30, 300, 60] and run.rough_periods() is [(170 | 171, 175 | 176, 400)]
-}
-
-test "a gap splits a drain that runs through varying time, and moves no cost" {
-  var bench = Bench { ..phone(), gaps: [(68_000, 72_000)] }
-  bench.screen([10, 0, -20, 10])
-  bench.add(50, 90, 40)
-  run = Run.varying(bench)
-  expect run.rough_periods() is [(50, 67 | 68, 40), (72, 90, 40)]
-    and run.excesses(2) is some([_, _, _, _])
-  expect run.costs() == [30, 300]
-}
-
-test "a stretch of varying time goes on from one row to the next" {
-  var bench = phone()
-  bench.screen([0, 0, 0, 0, 0])
-  for start in [80, 225, 240, 255, 270] { bench.on("cpu", start, start + 10) }
-  (end, seen_until, count) = each((95, 95, 5), (65, 60, 4), (85, 60, 4))
-  bench.add(50, end, 40)
-  run = Run.varying(bench)
-  expect run.rough_periods() is [(50, to, 40)] and (to == seen_until or to == seen_until - 1)
-  expect run.costs() == [30, 630, 300] and [2, 3].all(row => run.excesses(row)?.size == count)
-}
-
-test "a varying state's own tail is listed, though it's less than that state's allowance" {
-  var bench = phone()
-  bench.radio([20, 50, 80, 110], 30)
-  for start in [21, 51, 81, 111] { bench.vary(1000 * start, [100, -100]) }
-  run = Run.varying(bench, "radio=20")
-  expect run.rough_tails() == [(6, 30)] and run.rough_periods() == [] and run.costs() == [30, 700]
-}
-
-test "a mean row takes its states' largest percentage of what it adds" {
-  var bench = Bench { ..phone(), period: 100 }
-  Processors {
-    start: 20_000,
-    length: 5000,
-    pause: 2000,
-    asleep: 0,
-    estimate: 50,
-    actual: 50,
-  }.add_to(edit bench)
-
-  for at in 0..36 { bench.vary(21_000 + 7000 * at, [70, -70]) }
-  run = Run.varying(bench, "little=5,big=20")
-  row = run.results.findings[2]
-  expect row.is_pool and row.allowance == 70_000 and run.excesses(2) == List.filled(36, 0)
-  expect run.lists_nothing() and row.verdict == :right
 }
 
 // Ten minutes in which a screen, a processor and a radio each stray by up to 25% from second to
