@@ -1,12 +1,12 @@
 // Phones of many shapes, each drawn from a seed, and what the analysis has to find in them.
 import random
-import ./align
-import ./analysis { Settings }
-import ./bench { Bench, Listed }
-import ./findings { Finding, Verdict }
-import ./model { baseline }
-import ./profile
-import ./tests/support/runs { Run, whole_milliwatts }
+import /src/align
+import /src/analysis { Settings }
+import /src/bench { Bench, Listed }
+import /src/findings { Finding, Verdict }
+import /src/model { baseline }
+import /src/profile
+import ./support/runs { Run, whole_milliwatts }
 
 // A phone is laid out in beats, so that even a slow meter has ten samples between logged changes.
 fn Bench.beat(self) -> Int { max(1000, 10 * @period) }
@@ -53,13 +53,6 @@ fn phone(seed: Int, percentages: [Int] = [100, 100, 70, 150]) -> Bench {
   bench
 }
 
-// A steady drain.
-data Lock { start: Int, end: Int, power: Int }
-
-// Where one of a drain's edges is. Near a change is from four samples to a beat away, and at one is
-// within three samples.
-type Placing = anywhere | near_a_change | at_a_change
-
 // In milliseconds, counting only what the meter measured.
 fn Bench.measured(self, start: Int, end: Int) -> Int {
   var time = 0
@@ -77,95 +70,11 @@ fn Bench.changes(self) -> List<Int> {
   @log().timeline.stretches[1..].map(stretch => stretch.span.start / 1000)
 }
 
-// Whether the meter measured this long between a time and every logged change.
-fn Bench.is_clear(self, time: Int, length: Int) -> Bool {
-  near = @changes().filter(change => (change - time).abs() < 5 * @beat())
-  time == 0
-    or time == @length
-    or near.all(change => @measured(min(time, change), max(time, change)) >= length)
-}
-
-// The drain is within README.md's limits. It's well above the noise, and one edge is clear of the
-// logged changes or is an end of the log.
-fn Bench.lock(self, placing: Placing) -> Lock {
-  var rng = random.new(@seed + (1 << 40))
-  (beat, changes) = (@beat(), @changes())
-  loop {
-    one = [0, @length][..].get(rng.below(8)) else rng.between(3 * beat, 116 * beat)
-    change = changes[rng.between(2, changes.size - 3)]
-    other = match placing {
-      :anywhere => rng.between(3 * beat, 116 * beat)
-      :near_a_change => change + [-1, 1][rng.below(2)] * rng.between(0, beat)
-      :at_a_change => change + rng.below(2) * rng.between(-3 * @period, 3 * @period)
-    }
-
-    (start, end) = (min(one, other), max(one, other))
-    is_placed = @is_clear(one, max(700, 4 * @period))
-      and (placing == :at_a_change or @is_clear(other, max(250, 4 * @period)))
-    if not is_placed or end - start > 100 * beat or @measured(start, end) < 2 * beat { continue }
-    least = max(30, (5.0 * @noise).to_int_clamped())
-    return Lock { start, end, power: rng.between(least, [least + 30, 400][rng.below(2)]) }
-  }
-}
-
-// In milliseconds, how long the meter measured the phone at rest between two times.
-fn Bench.rested(self, start: Int, end: Int) -> Int {
-  rests = @profile().cheapest_states(_ => true)
-  @log().timeline
-    .spans_where(mix => mix == rests)
-    .sum(span => @measured(max(start, span.start / 1000), min(end, span.end / 1000)))
-}
-
-// A drain from one logged change to another, with some rest in it and outside it.
-fn Bench.logged_lock(self) -> Lock {
-  var rng = random.new(@seed + (4 << 40))
-  (beat, changes) = (@beat(), @changes())
-  loop {
-    (start, end) = (changes[rng.below(changes.size)], changes[rng.below(changes.size)])
-    if not 0 < end - start <= 100 * beat { continue }
-    if min(@rested(start, end), @rested(0, start) + @rested(end, @length)) < beat { continue }
-    least = max(30, (5.0 * @noise).to_int_clamped())
-    return Lock { start, end, power: rng.between(least, [least + 30, 400][rng.below(2)]) }
-  }
-}
+// A steady drain.
+data Lock { start: Int, end: Int, power: Int }
 
 // A state's uses, and what it draws after each one until `length` is up or it's used again.
 data Tail { uses: List<(Int, Int)>, length: Int, power: Int }
-
-// How long a burst's pauses may be: two samples, as long as the tail, or half as long again.
-type Pace = back_to_back | within_the_tail | uneven
-
-// Adds two to ten uses of a modem whose estimate is right. They may start with the log, or go on
-// until it ends. A GPS may be used with it.
-fn Bench.add_burst(edit self, pace: Pace) -> Tail {
-  var rng = random.new(@seed + (2 << 40))
-  (beat, least) = (@beat(), max(40, (5.0 * @noise).to_int_clamped()))
-  (length, power) = (rng.between(2 * beat, 6 * beat), rng.between(least, 400))
-  longest_pause = match pace {
-    :back_to_back => 2 * @period
-    :within_the_tail => length
-    :uneven => length * 3 / 2
-  }
-
-  var uses = List<(Int, Int)>(), end = 0
-  for at in 0..rng.between(2, 10) {
-    start = if at == 0 { 0 } else { end + rng.between(1, longest_pause) }
-    end = start + rng.between(beat, 2 * beat)
-    uses.push((start, end))
-  }
-
-  shift = [0, @length - end - rng.between(2 * beat, length)][..].get(rng.below(6))
-    else rng.between(3 * beat, 114 * beat - end - length)
-  uses = uses.map(((from, to)) => (from + shift, to + shift))
-  cost = power + rng.below(4) * 150
-  for (name, adds) in [("modem", cost), ("gps", 60)][..rng.between(1, 2)] {
-    @state(name, "rest", 10, 10)
-    @state(name, "on", 10 + adds, 10 + adds)
-    for (from, to) in uses { @use(name, "on", from, to) }
-  }
-
-  Tail { uses, length, power }
-}
 
 // When the tail is drawn.
 fn Tail.spans(self) -> List<(Int, Int)> {
@@ -308,10 +217,6 @@ fn Trial.faults(self) -> List<Text> {
   faults
 }
 
-fn faults_with_lock(bench: Bench, placing: Placing) -> List<Text> {
-  Trial(bench, bench.lock(placing)).faults()
-}
-
 // The seeds are fixed, since noise and the rare misses that README.md counts would fail a few in
 // every thousand of those that a search drew.
 const seeds = 200
@@ -369,6 +274,66 @@ test "the state that draws the least is the resting one, whatever the others' es
     rest => estimates.states[rest].name == "rest"
   )
   expect trial.faults() == []
+}
+
+// Where one of a drain's edges is. Near a change is from four samples to a beat away, and at one is
+// within three samples.
+type Placing = anywhere | near_a_change | at_a_change
+
+// Whether the meter measured this long between a time and every logged change.
+fn Bench.is_clear(self, time: Int, length: Int) -> Bool {
+  near = @changes().filter(change => (change - time).abs() < 5 * @beat())
+  time == 0
+    or time == @length
+    or near.all(change => @measured(min(time, change), max(time, change)) >= length)
+}
+
+// The drain is within README.md's limits. It's well above the noise, and one edge is clear of the
+// logged changes or is an end of the log.
+fn Bench.lock(self, placing: Placing) -> Lock {
+  var rng = random.new(@seed + (1 << 40))
+  (beat, changes) = (@beat(), @changes())
+  loop {
+    one = [0, @length][..].get(rng.below(8)) else rng.between(3 * beat, 116 * beat)
+    change = changes[rng.between(2, changes.size - 3)]
+    other = match placing {
+      :anywhere => rng.between(3 * beat, 116 * beat)
+      :near_a_change => change + [-1, 1][rng.below(2)] * rng.between(0, beat)
+      :at_a_change => change + rng.below(2) * rng.between(-3 * @period, 3 * @period)
+    }
+
+    (start, end) = (min(one, other), max(one, other))
+    is_placed = @is_clear(one, max(700, 4 * @period))
+      and (placing == :at_a_change or @is_clear(other, max(250, 4 * @period)))
+    if not is_placed or end - start > 100 * beat or @measured(start, end) < 2 * beat { continue }
+    least = max(30, (5.0 * @noise).to_int_clamped())
+    return Lock { start, end, power: rng.between(least, [least + 30, 400][rng.below(2)]) }
+  }
+}
+
+// In milliseconds, how long the meter measured the phone at rest between two times.
+fn Bench.rested(self, start: Int, end: Int) -> Int {
+  rests = @profile().cheapest_states(_ => true)
+  @log().timeline
+    .spans_where(mix => mix == rests)
+    .sum(span => @measured(max(start, span.start / 1000), min(end, span.end / 1000)))
+}
+
+// A drain from one logged change to another, with some rest in it and outside it.
+fn Bench.logged_lock(self) -> Lock {
+  var rng = random.new(@seed + (4 << 40))
+  (beat, changes) = (@beat(), @changes())
+  loop {
+    (start, end) = (changes[rng.below(changes.size)], changes[rng.below(changes.size)])
+    if not 0 < end - start <= 100 * beat { continue }
+    if min(@rested(start, end), @rested(0, start) + @rested(end, @length)) < beat { continue }
+    least = max(30, (5.0 * @noise).to_int_clamped())
+    return Lock { start, end, power: rng.between(least, [least + 30, 400][rng.below(2)]) }
+  }
+}
+
+fn faults_with_lock(bench: Bench, placing: Placing) -> List<Text> {
+  Trial(bench, bench.lock(placing)).faults()
 }
 
 test "a steady drain changes no cost or verdict on a phone of any shape" {
@@ -434,21 +399,6 @@ test "each lock in a standby test is a drain of its own, and none moves a cost" 
   }
 }
 
-test "a tail changes no cost or verdict, however closely the uses follow each other" {
-  set_time_limit(120s)
-  var bench = phone(each(0..seeds), [100])
-  tail = bench.add_burst(each(Pace.all))
-  expect Trial(bench, none, tail).faults() == []
-}
-
-test "a lock that's taken with a burst's first use changes no cost or verdict" {
-  set_time_limit(120s)
-  var bench = phone(each(0..seeds), [100])
-  tail = bench.add_burst(:within_the_tail)
-  end = min(tail.uses[tail.uses.size - 1].1 + tail.length, bench.length)
-  expect Trial(bench, Lock { start: tail.uses[0].0, end, power: tail.power }).faults() == []
-}
-
 // Adds a modem that steps down from high to low three to five times, and then rests. The tail that
 // follows each step may take it above high. Either estimate may put the two in the wrong order.
 fn Bench.add_step_down(edit self) -> Tail {
@@ -478,6 +428,56 @@ test "a step to a state that draws less has its tail, whatever their estimates" 
   var bench = phone(each(0..seeds), [100])
   tail = bench.add_step_down()
   expect Trial(bench, none, tail).faults() == []
+}
+
+// How long a burst's pauses may be: two samples, as long as the tail, or half as long again.
+type Pace = back_to_back | within_the_tail | uneven
+
+// Adds two to ten uses of a modem whose estimate is right. They may start with the log, or go on
+// until it ends. A GPS may be used with it.
+fn Bench.add_burst(edit self, pace: Pace) -> Tail {
+  var rng = random.new(@seed + (2 << 40))
+  (beat, least) = (@beat(), max(40, (5.0 * @noise).to_int_clamped()))
+  (length, power) = (rng.between(2 * beat, 6 * beat), rng.between(least, 400))
+  longest_pause = match pace {
+    :back_to_back => 2 * @period
+    :within_the_tail => length
+    :uneven => length * 3 / 2
+  }
+
+  var uses = List<(Int, Int)>(), end = 0
+  for at in 0..rng.between(2, 10) {
+    start = if at == 0 { 0 } else { end + rng.between(1, longest_pause) }
+    end = start + rng.between(beat, 2 * beat)
+    uses.push((start, end))
+  }
+
+  shift = [0, @length - end - rng.between(2 * beat, length)][..].get(rng.below(6))
+    else rng.between(3 * beat, 114 * beat - end - length)
+  uses = uses.map(((from, to)) => (from + shift, to + shift))
+  cost = power + rng.below(4) * 150
+  for (name, adds) in [("modem", cost), ("gps", 60)][..rng.between(1, 2)] {
+    @state(name, "rest", 10, 10)
+    @state(name, "on", 10 + adds, 10 + adds)
+    for (from, to) in uses { @use(name, "on", from, to) }
+  }
+
+  Tail { uses, length, power }
+}
+
+test "a tail changes no cost or verdict, however closely the uses follow each other" {
+  set_time_limit(120s)
+  var bench = phone(each(0..seeds), [100])
+  tail = bench.add_burst(each(Pace.all))
+  expect Trial(bench, none, tail).faults() == []
+}
+
+test "a lock that's taken with a burst's first use changes no cost or verdict" {
+  set_time_limit(120s)
+  var bench = phone(each(0..seeds), [100])
+  tail = bench.add_burst(:within_the_tail)
+  end = min(tail.uses[tail.uses.size - 1].1 + tail.length, bench.length)
+  expect Trial(bench, Lock { start: tail.uses[0].0, end, power: tail.power }).faults() == []
 }
 
 // How a worker's uses go with a modem's, and which of the two has the tail.
