@@ -1,4 +1,5 @@
-// These tests run the real main on a simulated machine.
+// The report's layout, the options and bad files. These run the real main on a simulated machine,
+// as do many of the tests in tests/, which are by subject.
 import server/scenarios { CommandResult, run_command, write_file }
 import ./bench { Bench }
 import ./tests/support/command { arguments }
@@ -125,6 +126,15 @@ test "a bad log is refused, with its line" with scenarios {
   expect_refusal("log.csv", "time_s,component,state\n{rows}\n", reason)
 }
 
+test "a log whose time goes back partway through is refused, with that line" with scenarios {
+  rows = "0,radio,idle\n0,screen,off\n3,marker,on\n7,marker,off\n22,screen,on\n21,screen,off"
+  expect_refusal(
+    "log.csv",
+    "time_s,component,state\n{rows}\n40,screen,on\n",
+    "line 7: time_s is earlier than in the row before",
+  )
+}
+
 test "a missing file is refused" with scenarios {
   with_files(() => {
     expect run_command(arguments.replace("meter.csv", "x"))
@@ -149,13 +159,4 @@ test "a bad item of --varies is refused by name" with scenarios {
     expect run_command("{arguments} --varies {list}")
       == CommandResult { exit_code: 2, stderr: "meterfit: --varies: '{item}' {reason}\n" }
   })
-}
-
-test "a log whose time goes back partway through is refused, with that line" with scenarios {
-  rows = "0,radio,idle\n0,screen,off\n3,marker,on\n7,marker,off\n22,screen,on\n21,screen,off"
-  expect_refusal(
-    "log.csv",
-    "time_s,component,state\n{rows}\n40,screen,on\n",
-    "line 7: time_s is earlier than in the row before",
-  )
 }

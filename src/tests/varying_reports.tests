@@ -1,6 +1,5 @@
 // How the report shows states that vary. varying.tests has the analysis behind it.
 import server/scenarios { run_command }
-import /src/bench
 import /src/main { with_bench }
 import ./support/command { arguments, expect_varying_report, section_in }
 import ./support/phones { scripted_phone }
