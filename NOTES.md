@@ -4,16 +4,17 @@
 1. The attributed energy and the signed remainder add up exactly to the meter's total, in whole microjoules.
 2. A gap in the recording is never read as zero power. It adds no time and no energy to any figure, and moves no cost.
 3. No corrected cost is negative.
-4. States that occur together, as README.md defines it, are reported as a group, and never given separate costs.
+4. States that occur together, as docs/RULES.md defines it, are reported as a group, and never given separate costs.
 5. The clocks are never aligned by a guess. If the markers don't fit the recording, fit it in two ways with as many markers, or only fit what may be other activity, there's no report. Taking the fit with more markers is no guess, even if a gap hides one of the other's.
-6. Drain that no logged activity explains is reported as that, and isn't blamed on the states that happened to be active. Within the limits in README.md:
+6. Drain that no logged activity explains is reported as that, and isn't blamed on the states that happened to be active. Within the limits in docs/LIMITS.md:
    - a steady drain, even a lock from one logged change to another, moves no corrected cost by more than the noise does
    - no steady drain, no tail and no other state's wrong estimate gets a right estimate called wrong, however closely the uses follow each other.
-7. No state is called wrong where the baseline's error could explain it, as README.md describes.
+7. No state is called wrong where the baseline's error could explain it, as docs/RULES.md describes.
 8. Power that stays within the allowance of `--varies` is never, by itself, listed as a drain, a dip or a tail.
 9. A printed profile can be given back as `--profile`, with the same states. An estimate that wasn't called wrong comes back exactly as it was, and nothing under Wrong estimates is passed over in silence.
 
 ## Other rules
+These are the ones that SPEC.md, README.md and its pages in docs/ don't give.
 
 ### The files
 - A time may be up to 10^10 s either side of zero, and a power up to 10^9 mW. A meter's reading may be negative.

@@ -288,8 +288,8 @@ fn Bench.is_clear(self, time: Int, length: Int) -> Bool {
     or near.all(change => @measured(min(time, change), max(time, change)) >= length)
 }
 
-// The drain is within README.md's limits. It's well above the noise, and one edge is clear of the
-// logged changes or is an end of the log.
+// The drain is within the limits in docs/LIMITS.md. It's well above the noise, and one edge is
+// clear of the logged changes or is an end of the log.
 fn Bench.lock(self, placing: Placing) -> Lock {
   var rng = random.new(@seed + (1 << 40))
   (beat, changes) = (@beat(), @changes())

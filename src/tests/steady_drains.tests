@@ -338,7 +338,7 @@ test "a steady drain may start or stop a moment from the only use of a state" {
   expect_harmless(bench, start, end, 80)
 }
 
-// That's why README.md has a limit for an edge at a change of a state whose estimate is wrong.
+// That's why docs/LIMITS.md has a limit for an edge at a change of a state whose estimate is wrong.
 test "two phones with different costs can give the same files" {
   files = [(60, 29_000), (140, 35_000)][..].map(((cost, start)) => {
     var bench = screen_and_cpu()
